@@ -1,0 +1,14 @@
+// The project's villages.
+import ../../src/villages
+import ./layout { Layout }
+
+view VillagesScreen() at "/" in Layout {
+  live names = await Server.villages.list()
+
+  <h1>"Villages"</h1>
+  if @names.is_empty() { <p class="empty">"There are no villages yet."</p> }
+  <ul class="list">
+    for name in @names { <li>{name}</li> }
+  </ul>
+  <button on.click={Server.sign_out("/")}>"Sign out"</button>
+}
