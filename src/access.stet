@@ -1,7 +1,51 @@
 // Who may see and do what. Queries and mutations get their rows from these functions, and don't
 // test the user themselves.
-import server/backend { User }
+import calls
+import server/backend { Tx, User }
 import ./records { Village }
+import ./roles { Role }
 import ./state { State }
 
-pub fn villages(db: State, _user: User) -> List<(Text, Village)> { db.villages.all().to_list() }
+// To carry is to ask and tell for villages, and to advise is to group and answer questions.
+pub type Action = read_board | carry | advise | manage
+
+table may(role: Role, action: Action) -> Bool {
+  :newcomer    | _           => false
+  _            | :read_board => true
+  :agent       | :carry      => true
+  :agronomist  | :advise     => true
+  :coordinator | :manage     => true
+  _            | _           => false
+}
+
+table refusal(action: Action) -> Str {
+  :read_board => "A coordinator hasn't given you a role yet."
+  :carry      => "Only a field agent can do that."
+  :advise     => "Only an agronomist can do that."
+  :manage     => "Only a coordinator can do that."
+}
+
+// Someone who has been let in. Only this module can make one, so no export can skip the test.
+pub check Member { pub readonly id: Text, pub readonly role: Role }
+
+fn permit(id: Str, rank: Int, action: Action) -> Member {
+  role = roles.with_rank(rank)
+  if not may(role, action) { fail calls.forbidden(refusal(action)) }
+  Member { id, role }
+}
+
+// Every query begins with this.
+pub fn viewer(user: User, action: Action = :read_board) -> Member {
+  permit(user.id, user.role, action)
+}
+
+// Every mutation begins with this. It goes by the Tx, since that's who `State.rules` judges.
+pub fn actor(tx: Tx, action: Action) -> Member { permit(tx.user_id, tx.role, action) }
+
+pub fn allowed(user: User) -> List<Action> {
+  Action.all.filter(action => may(roles.with_rank(user.role), action))
+}
+
+// ## Villages
+
+pub fn villages(db: State, _member: Member) -> List<(Text, Village)> { db.villages.all().to_list() }

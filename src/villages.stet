@@ -4,5 +4,5 @@ import ./access
 import ./state { State }
 
 export query list(user: User, db: State) -> List<Text> {
-  access.villages(db, user).map(((_, village)) => Text(village.name))
+  access.villages(db, access.viewer(user)).map(((_, village)) => Text(village.name))
 }

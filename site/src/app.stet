@@ -2,7 +2,8 @@
 // import that file here.
 import calls { CallError }
 import site
-import ./layout { Layout }
+import ./home_screen
+import ./layout { Plain }
 import ./account_screen
 import ./people_screen
 import ./reset_screens
@@ -14,7 +15,7 @@ const config = site.Config {}
 
 // This takes a screen's place if there's no such address, or if a query that the screen awaits is
 // refused.
-view ErrorPage(error: CallError) at else in Layout {
+view ErrorPage(error: CallError) at else in Plain {
   // If a session has just ended, the layout is already offering a sign-in.
   if error.kind is :signed_out and not Server.session_ended {
     <SignInForm/>

@@ -1,8 +1,8 @@
 // The project's villages.
 import ../../src/villages
-import ./layout { Layout }
+import ./layout { Shell }
 
-view VillagesScreen() at "/" in Layout {
+view VillagesScreen() at "/villages" in Shell {
   live names = await Server.villages.list()
 
   <h1>"Villages"</h1>
@@ -10,5 +10,4 @@ view VillagesScreen() at "/" in Layout {
   <ul class="list">
     for name in @names { <li>{name}</li> }
   </ul>
-  <button on.click={Server.sign_out("/")}>"Sign out"</button>
 }

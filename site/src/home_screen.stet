@@ -1,0 +1,23 @@
+// The first address sends each person on to their own work.
+import icons { Icon }
+import router
+import ../../src/account
+import ./layout { Shell }
+
+view HomeScreen() at "/" in Shell {
+  live me = await Server.account.me()
+
+  task go_to_work {
+    restart on @me.role
+
+    if @me.role is not :newcomer { router.replace("/villages") }
+  }
+
+  if @me.role is :newcomer {
+    <div class="empty">
+      <Icon name={icons.sprout}/>
+      <h1>"Welcome, {@me.name}"</h1>
+      <p>"Ask your coordinator to give you a role. This page will move on as soon as they have."</p>
+    </div>
+  }
+}
