@@ -49,3 +49,7 @@ pub fn allowed(user: User) -> List<Action> {
 // ## Villages
 
 pub fn villages(db: State, _member: Member) -> List<(Text, Village)> { db.villages.all().to_list() }
+
+pub fn village(db: State, _member: Member, id: Str) -> Village {
+  db.villages.get(id) else fail calls.not_found("There's no such village.")
+}

@@ -2,6 +2,7 @@ import server/access_test { Customer }
 import server/scenarios { anonymous }
 import server/two_worlds
 import ./account { joined, signed_in }
+import ./helpers { add_village }
 import ./main { play }
 import ./people { invited }
 
@@ -35,13 +36,15 @@ const for_readers = "{for_anyone} /_calls/villages/list"
 fn set_up_users(name: Str) -> Customer {
   (newcomer, signed_out, admin) = (joined("new-{name}"), joined("old-{name}"), signed_in("admin"))
   expect signed_out.post("/_calls/sign_out", "").status() == 204
-  ((agent, _), (agronomist, _)) = (invited(name, :agent), invited("agro-{name}", :agronomist))
+  ((agent, agent_id), (agronomist, _)) =
+    (invited(name, :agent), invited("agro-{name}", :agronomist))
   (leaver, leaver_id) = invited("left-{name}", :coordinator)
   admin.send(Server.people.set_disabled(leaver_id, true))
+  _ = add_village(admin, "{name} village", [agent_id])
   Customer {
     people: [copy agent, copy agronomist],
     staff: [admin],
-    staff_only: ["/_calls/people/*"],
+    staff_only: ["/_calls/people/*", "/_calls/villages/* except /_calls/villages/list"],
     refused: [
       (signed_out, "/_calls/account/me"),
       (leaver, "/_calls/* except {for_anyone}"),

@@ -25,3 +25,17 @@ test "only a coordinator changes a village" {
   )
   expect not is_allowed("bo", current => current.villages.put("tera", village))
 }
+
+test "only a coordinator assigns agents" {
+  key: (Text, Text) = ("tera", "awa")
+  expect is_allowed(
+    "ann",
+    Role.coordinator.rank(),
+    current => current.assignments.put(key, Assignment {}),
+  )
+  expect not is_allowed(
+    "awa",
+    Role.agent.rank(),
+    current => current.assignments.put(key, Assignment {}),
+  )
+}

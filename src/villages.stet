@@ -1,8 +1,100 @@
-// The project's villages.
-import server/backend { User }
-import ./access
-import ./state { State }
+// The project's villages, and the agents who are assigned to them.
+import calls { Edit }
+import fields
+import text_search
+import unicode
+import server/backend { Tx, User }
+import ./access { Member }
+import ./account
+import ./records { Assignment, Label, Village }
+import ./roles
+import ./state { database, State }
 
-export query list(user: User, db: State) -> List<Text> {
-  access.villages(db, access.viewer(user)).map(((_, village)) => Text(village.name))
+pub data Details { name: Label, district: Label, language: Label }
+
+pub Details is fields.Fields
+
+pub fn Details.new(village: Village) -> Details {
+  Details { name: village.name, district: village.district, language: village.language }
+}
+
+pub data Agent { key id: Text, name: Text }
+
+pub Agent is fields.Fields
+
+pub data ListedVillage { key id: Text, details: Details, agents: List<Agent> }
+
+pub ListedVillage is fields.Fields
+
+pub fn agents_of(db: State, village_id: Str) -> List<Agent> {
+  ids = db.assignments.all().under(village_id).keys().map(key => copy key.1)
+  ids.map(id => Agent { id, name: account.name_of(db, id) }).sorted_by(agent => copy agent.name)
+}
+
+export query list(user: User, db: State) -> List<ListedVillage> {
+  access.villages(db, access.viewer(user)).map(((id, village)) => {
+    ListedVillage { id, details: Details(village), agents: agents_of(db, id) }
+  })
+}
+
+// The people who can be assigned to a village.
+export query agents(user: User) -> List<Agent> {
+  _ = access.viewer(user, :manage)
+  working = database.members().list().items.filter(it => is_working_agent(it.role, it.disabled))
+  working.map(it => Agent { id: it.id, name: account.name_of(database.state(), it.id) })
+}
+
+fn is_working_agent(rank: Int, is_disabled: Bool) -> Bool {
+  roles.with_rank(rank) is :agent and not is_disabled
+}
+
+export mutation add(edit db: State, edit tx: Tx, details: Details) -> Text {
+  coordinator = access.actor(tx, :manage)
+  id = tx.new_id()
+  save(edit db, coordinator, id, details)
+  id
+}
+
+export mutation update(edit db: State, edit tx: Tx, id: Text, change: Edit<Details>) -> Details {
+  coordinator = access.actor(tx, :manage)
+  details = change.over(Details(access.village(db, coordinator, id)))
+  save(edit db, coordinator, id, details)
+  details
+}
+
+fn save(edit db: State, coordinator: Member, id: Str, details: Details) {
+  village = Village { name: details.name, district: details.district, language: details.language }
+  for (other_id, other) in access.villages(db, coordinator) {
+    if other_id != id and spelling(other) == spelling(village) {
+      fail calls.invalid("{other.name} in {other.district} is already listed.", field: "name")
+    }
+  }
+
+  db.villages.put(id, village)
+}
+
+// Names are spelled with and without their accents, so "Tera" and "Téra" count as the same.
+fn spelling(village: Village) -> (Text, Text) {
+  (text_search.fold(unicode.trim(village.name)), text_search.fold(unicode.trim(village.district)))
+}
+
+export mutation assign(edit db: State, edit tx: Tx, village_id: Text, agent_id: Text) {
+  _ = access.village(db, access.actor(tx, :manage), village_id)
+  if not (tx.members.get(agent_id) is some(it) and is_working_agent(it.role, it.disabled)) {
+    fail calls.invalid("Only a field agent whose account is enabled can be assigned to a village.")
+  }
+
+  db.assignments.put((village_id, agent_id), Assignment {})
+}
+
+export mutation unassign(edit db: State, edit tx: Tx, village_id: Text, agent_id: Text) {
+  _ = access.actor(tx, :manage)
+  db.assignments.remove((village_id, agent_id))
+}
+
+// Without this, a village would seem to be looked after by someone who can no longer visit it.
+pub fn unassign_everywhere(edit db: State, agent_id: Str) {
+  for key in db.assignments.all_with_key(it => it.agent, agent_id).keys() {
+    db.assignments.remove(key)
+  }
 }

@@ -1,10 +1,78 @@
-import test_tabs
+import test_tabs { css }
 import server/scenarios
 import ./account { signed_in }
+import ./helpers { Team, new_team }
 import ./main { play }
+import ./people { invited }
 
-test "a new server has no villages" with scenarios, test_tabs {
+// Gives the agents' names for Tera, Dori and Kaya.
+fn assigned(team: Team) -> List<Text> {
+  team.coordinator.send(Server.villages.list()).map(it => it.agents.map(a => copy a.name).join(" "))
+}
+
+test "a coordinator adds a village, renames it and assigns an agent" with scenarios, test_tabs {
   play(() => {
-    expect signed_in("admin").open_tab("/").is_visible("There are no villages yet.")
+    _ = invited("awa", :agent)
+    tab = signed_in("admin").open_tab("/villages")
+    expect tab.is_visible("There are no villages yet.")
+    tab.click("Add a village")
+    tab.type("Village name", "Terra")
+    tab.type("District or commune", "Tillabéri")
+    tab.type("Language spoken", "Zarma")
+    tab.click("Save")
+    tab.click("Edit Terra")
+    tab.type("Village name", "Téra")
+    tab.click("Save")
+    expect tab.texts(css("tbody td"))[..3] == ["Téra", "Tillabéri", "Zarma"]
+
+    tab.type("Agents for Téra", "a")
+    expect tab.texts(css("[role=option]")) == ["awa"]
+    tab.click(css("[role=option]"))
+    tab.reload()
+    expect tab.has_text(css(".chip"), "awa")
+    tab.click(css(".chip-remove"))
+    tab.reload()
+    expect tab.count(css(".chip")) == 0
+  })
+}
+
+test "a district can't have two villages of one name, however it's spelled" with scenarios {
+  play(() => {
+    team = new_team()
+    twin = Details { name: " TÉRA", district: "liptako", language: "Zarma" }
+    expect team.coordinator.send(Server.villages.add(twin)) fails e
+      and e.message == "Tera in Liptako is already listed."
+
+    dori = Details { name: "Dori", district: "Liptako", language: "Fulfulde" }
+    expect team.coordinator.send(Server.villages.update(team.dori, Edit.of(dori, twin))) fails e
+      and e.message == "Tera in Liptako is already listed."
+
+    _ = team.coordinator.send(Server.villages.add(Details { ..twin, district: "Gourma" }))
+  })
+}
+
+test "an agent can't assign themselves" with scenarios {
+  play(() => {
+    team = new_team()
+    expect team.awa.send(Server.villages.assign(team.kaya, team.awa_id)) fails e
+      and e.message == "Only a coordinator can do that."
+    expect assigned(team) == ["awa", "awa bouba", "bouba"]
+  })
+}
+
+test "an agent who leaves or changes role loses their villages" with scenarios {
+  play(() => {
+    team = new_team()
+    team.coordinator.send(Server.people.set_role(team.awa_id, :agent))
+    expect assigned(team) == ["awa", "awa bouba", "bouba"]
+    team.coordinator.send(Server.people.set_role(team.awa_id, :agronomist))
+    expect assigned(team) == ["", "bouba", "bouba"]
+    team.coordinator.send(Server.people.set_disabled(team.bouba_id, true))
+    expect assigned(team) == ["", "", ""]
+
+    for id in [team.awa_id, team.bouba_id, "nobody"] {
+      expect team.coordinator.send(Server.villages.assign(team.tera, id)) fails e
+        and e.message.starts_with("Only a field agent")
+    }
   })
 }
