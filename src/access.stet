@@ -2,7 +2,8 @@
 // test the user themselves.
 import calls
 import server/backend { Tx, User }
-import ./records { Village }
+import server/private_rows
+import ./records { Question, Village }
 import ./roles { Role }
 import ./state { State }
 
@@ -52,4 +53,38 @@ pub fn villages(db: State, _member: Member) -> List<(Text, Village)> { db.villag
 
 pub fn village(db: State, _member: Member, id: Str) -> Village {
   db.villages.get(id) else fail calls.not_found("There's no such village.")
+}
+
+pub fn is_assigned(db: State, member: Member, village_id: Str) -> Bool {
+  member.role is :agent and db.assignments.has((village_id, member.id))
+}
+
+pub fn check_assigned(db: State, member: Member, village_id: Str) {
+  name = village(db, member, village_id).name
+  if not is_assigned(db, member, village_id) {
+    fail calls.forbidden("You aren't assigned to {name}.")
+  }
+}
+
+// ## Questions
+
+pub fn question(db: State, _member: Member, id: Str) -> Question {
+  db.questions.get(id) else fail calls.not_found("There's no such question.")
+}
+
+pub fn questions_from(db: State, _member: Member, village_id: Str) -> List<(Text, Question)> {
+  db.questions.all_with_key(it => it.village, village_id).to_list()
+}
+
+// Returns the name of the farmer who asked, if it was noted and the member works in their village.
+pub fn farmer(db: State, member: Member, question_id: Str) -> Text? {
+  claim if result is not none {
+    member.role is :agent
+      and db.farmers.row(question_id) is some(row)
+      and db.assignments.row((row.owner, member.id)) is not none
+  }
+
+  stored = try db.farmers.get(question_id)
+  if not is_assigned(db, member, stored.owner) { return none }
+  Text((try stored.read(private_rows.read_as(stored.owner))).name)
 }

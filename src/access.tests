@@ -2,9 +2,10 @@ import server/access_test { Customer }
 import server/scenarios { anonymous }
 import server/two_worlds
 import ./account { joined, signed_in }
-import ./helpers { add_village }
+import ./helpers { add_village, ask, days_ago, new_team }
 import ./main { play }
 import ./people { invited }
+import ./questions { Asking }
 
 // This finds each export by itself, and fails if a role can use one that isn't listed for it. The
 // board is shared by everyone who has a role.
@@ -28,9 +29,24 @@ test "only a coordinator can tell what a member's email address is" with scenari
   })
 }
 
+test "only a village's own agents can tell which farmer asked" with scenarios {
+  set_time_limit(5m)
+  two_worlds.run(play, worlds => {
+    team = new_team()
+    asking = Asking { village_id: team.tera, text: "When do we sow?", asked_on: days_ago(3) }
+    _ = worlds.secretly_either(
+      owner: team.awa,
+      outsiders: [team.bouba, team.fanta, anonymous()],
+      () => team.awa.post_call(Server.questions.ask(Asking { ..asking, farmer: "Hadiza" })),
+      () => team.awa.post_call(Server.questions.ask(Asking { ..asking, farmer: "Moussa" })),
+    )
+  })
+}
+
 // Each list says what a role may use, so a route that's added later is refused until it's listed.
 const for_anyone = "/_calls/account/* /_calls/reset/* /_calls/session /_calls/sign_out"
-const for_readers = "{for_anyone} /_calls/villages/list"
+const for_readers = "{for_anyone} /_calls/villages/list /_calls/questions/unsorted_in"
+const for_agents = "{for_readers} /_calls/questions/ask /_calls/questions/withdraw"
 
 // This is called for each of two teams, on one server.
 fn set_up_users(name: Str) -> Customer {
@@ -40,7 +56,8 @@ fn set_up_users(name: Str) -> Customer {
     (invited(name, :agent), invited("agro-{name}", :agronomist))
   (leaver, leaver_id) = invited("left-{name}", :coordinator)
   admin.send(Server.people.set_disabled(leaver_id, true))
-  _ = add_village(admin, "{name} village", [agent_id])
+  village = add_village(admin, "{name} village", [agent_id])
+  _ = ask(agent, village, "When does {name} sow?", 3)
   Customer {
     people: [copy agent, copy agronomist],
     staff: [admin],
@@ -49,7 +66,7 @@ fn set_up_users(name: Str) -> Customer {
       (signed_out, "/_calls/account/me"),
       (leaver, "/_calls/* except {for_anyone}"),
       (newcomer, "/_calls/* except {for_anyone}"),
-      (agent, "/_calls/* except {for_readers}"),
+      (agent, "/_calls/* except {for_agents}"),
       (agronomist, "/_calls/* except {for_readers}"),
     ],
   }

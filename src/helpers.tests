@@ -1,8 +1,10 @@
 // The project that most scenes start from.
+import time { Date }
 import server/scenarios { TestClient }
 import ./account { signed_in }
 import ./people { invited }
-import ./records { Label }
+import ./questions
+import ./records { Label, QuestionText }
 import ./villages
 
 // Awa is the agent for Tera and Dori, Bouba for Dori and Kaya, and Fanta is the agronomist.
@@ -39,4 +41,14 @@ pub fn add_village(coordinator: TestClient, name: Label, agent_ids: [Text]) -> T
   id = coordinator.send(Server.villages.add(details))
   for agent_id in agent_ids { coordinator.send(Server.villages.assign(id, agent_id)) }
   id
+}
+
+// A scene starts on March 1, 2027. This counts back from the day that it has reached.
+pub fn days_ago(days: Int) -> Date {
+  time.date(Clock.now()).plus_days(-days) else panic("too far")
+}
+
+// Types in a question that was asked `age` days ago, and returns its id.
+pub fn ask(agent: TestClient, village_id: Str, text: QuestionText, age: Int) -> Text {
+  agent.send(Server.questions.ask(questions.Asking { village_id, text, asked_on: days_ago(age) }))
 }

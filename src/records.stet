@@ -1,4 +1,5 @@
 // The rows that the server saves. A form shows the message that follows each `where`.
+import time { Date }
 import server/store
 
 pub type UserName = Text
@@ -6,6 +7,12 @@ pub type UserName = Text
 
 pub type Label = Text
   where not it.is_blank() and it.char_count() <= 60, "Enter a name of up to 60 characters."
+
+pub type QuestionText = Text
+  where not it.is_blank() and it.char_count() <= 1_000,
+    "Enter the question, in up to 1,000 characters."
+
+// ## Villages
 
 // `language` is the one that answers are told in there.
 pub data Village { name: Label, district: Label, language: Label }
@@ -18,3 +25,24 @@ pub data AssignmentIndexes { agent: store.Index<Text> }
 pub AssignmentIndexes is store.Indexes<(Text, Text), Assignment> {
   fn add_keys(edit self, key: (Text, Text), _row: Assignment) { @agent.add(key.1) }
 }
+
+// ## Questions
+
+// What one village asked. `typed_by` is an agent's id.
+pub data Question {
+  village_id: Text,
+  text: QuestionText,
+  asked_on: Date,
+  typed_by: Text,
+  is_withdrawn: Bool = false,
+}
+
+pub fn Question.is_unsorted(self) -> Bool { not @is_withdrawn }
+
+pub data QuestionIndexes { village: store.Index<Text> }
+
+pub QuestionIndexes is store.Indexes<Text, Question> {
+  fn add_keys(edit self, _id: Text, question: Question) { @village.add(question.village_id) }
+}
+
+pub data Farmer { name: Label }

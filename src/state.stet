@@ -1,10 +1,14 @@
 // What the server saves, and the rules that it follows. Rows are held in memory, and each change is
 // synced to a log on disk before the reply is sent.
 import server/members
+import server/private_rows { Private }
 import server/saved_state
 import server/store
-import ./records { Assignment, AssignmentIndexes, UserName, Village }
+import ./records {
+  Assignment, AssignmentIndexes, Farmer, Question, QuestionIndexes, UserName, Village,
+}
 import ./roles { Role }
+import ./rules
 
 pub type State {
   // By user id. Show these to others, and not email addresses.
@@ -14,6 +18,11 @@ pub type State {
   // By village id and then agent id.
   pub assignments: store.Table<(Text, Text), Assignment, store.InMemory, AssignmentIndexes> =
     store.Table(),
+
+  pub questions: store.Table<Text, Question, store.InMemory, QuestionIndexes> = store.Table(),
+
+  // Who asked, by question id. Each row's owner is the village.
+  pub farmers: store.Table<Text, Private<Farmer>> = store.Table(),
 }
 
 pub State is store.Tables
@@ -36,19 +45,45 @@ pub State is saved_state.Stored {
   staff_role = Role.coordinator.rank()  // The lowest rank for an export that takes `Staff`.
 
   // This runs after every change, whichever mutation made it. If a rule is broken, nothing is
-  // saved, and `stet prove` shows that no mutation can break one.
+  // saved. Where there's a `proved require`, `stet prove` also shows that no mutation can break it.
   fn rules(before: State, after: State, edit tx: saved_state.Tx) {
     // A new table won't compile until it's listed here.
-    State { names, villages, assignments } = after
-    is_coordinator = tx.role >= Role.coordinator.rank()
+    State { names, villages: _, assignments: _, questions: _, farmers: _ } = after
 
-    only_own_name = names.all_changes(before.names, (id, _, _) => id == tx.user_id)
-    tx.guard_rule("only a coordinator sets someone else's name", only_own_name or is_coordinator)
+    tx.guard_rule(
+      "only a coordinator sets someone else's name",
+      tx.role >= Role.coordinator.rank()
+        or names.all_changes(before.names, (id, _, _) => id == tx.user_id),
+    )
 
-    villages_are_managed = villages.all_changes(before.villages, (_, _, _) => is_coordinator)
-      and assignments.all_changes(before.assignments, (_, _, _) => is_coordinator)
-    kept_villages =
-      tx.keeps_rule("only a coordinator changes villages or assigns agents", villages_are_managed)
+    kept_villages = tx.keeps_rule(
+      "only a coordinator changes villages or assigns agents",
+      rules.only_coordinators_manage(before, after, tx),
+    )
     proved require kept_villages
+
+    kept_askers = tx.keeps_rule(
+      "only a village's agent asks for it, in their own name and not in the future",
+      rules.only_its_agents_ask(before, after, tx),
+    )
+    proved require kept_askers
+
+    kept_askings = tx.keeps_rule(
+      "a question keeps its village, its words and its date",
+      rules.questions_stay_as_asked(before, after),
+    )
+    proved require kept_askings
+
+    kept_withdrawals = tx.keeps_rule(
+      "only a village's agent withdraws its question",
+      rules.only_its_agents_withdraw(before, after, tx),
+    )
+    proved require kept_withdrawals
+
+    kept_farmers = tx.keeps_rule(
+      "a farmer's name belongs to the village that asked",
+      rules.farmers_belong_to_their_village(before, after, tx),
+    )
+    proved require kept_farmers
   }
 }

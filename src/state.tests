@@ -1,41 +1,81 @@
 // These tests break each rule in `State.rules` on purpose. The mutations never do, so nothing else
-// would notice if a rule were weakened or removed. The same works for a rule that you add.
+// would notice if a rule were weakened or removed.
+import time { Date }
 
-// Returns whether the rules let `user_id` make this edit.
-fn is_allowed(user_id: Str, role: Int = 0, make_edit: fn(edit State)) -> Bool {
-  before = State {}
-  var after = copy before, tx = saved_state.fake_tx(user_id, Moment.epoch(), role)
-  make_edit(edit after)
-  saved_state.run_rules(before, after, edit tx)
-  tx.broken_rule is none  // It's an Error, whose text() is the rule's message, or else its name.
+fn march(day: Int) -> Date { Date.of(2027, 3, day) else panic("no such day") }
+
+fn from_tera(asked_on: Date = march(2)) -> Question {
+  Question { village_id: "tera", text: "When do we sow?", asked_on, typed_by: "awa" }
 }
 
-test "only a coordinator can set someone else's name" {
-  expect is_allowed("ann", current => current.names.put("ann", "Ann"))
-  expect not is_allowed("bo", current => current.names.put("ann", "Ann"))
-  expect is_allowed("bo", Role.coordinator.rank(), current => current.names.put("ann", "Ann"))
+// Awa is Tera's agent, and Bouba is Kaya's. Fanta is the agronomist, and has an assignment that's
+// left over.
+fn sample() -> State {
+  var db = State {}
+  for id in ["tera", "kaya"] { db.villages.put(id, a_village) }
+  db.assignments.put(("tera", "awa"), Assignment {})
+  db.assignments.put(("tera", "fanta"), Assignment {})
+  db.assignments.put(("kaya", "bouba"), Assignment {})
+  db.questions.put("unsorted", from_tera())
+  db
 }
 
-test "only a coordinator changes a village" {
-  village = Village { name: "Tera", district: "Tillabéri", language: "Zarma" }
-  expect is_allowed(
-    "ann",
-    Role.coordinator.rank(),
-    current => current.villages.put("tera", village),
-  )
-  expect not is_allowed("bo", current => current.villages.put("tera", village))
+const a_village = Village { name: "Somewhere", district: "Liptako", language: "Zarma" }
+
+table role_of(user_id: Str) -> Role {
+  "awa" or "bouba" => :agent
+  "fanta"          => :agronomist
+  "chief"          => :coordinator
+  else             => :newcomer
 }
 
-test "only a coordinator assigns agents" {
-  key: (Text, Text) = ("tera", "awa")
-  expect is_allowed(
-    "ann",
-    Role.coordinator.rank(),
-    current => current.assignments.put(key, Assignment {}),
-  )
-  expect not is_allowed(
-    "awa",
-    Role.agent.rank(),
-    current => current.assignments.put(key, Assignment {}),
-  )
+// Returns the people whom the rules let make this edit to the sample, on March 10.
+fn who_may(make_edit: fn(edit State)) -> List<Str> {
+  ["awa", "bouba", "fanta", "chief", "stranger"].filter(user_id => {
+    before = sample()
+    var after = copy before
+    var tx = saved_state.fake_tx(user_id, march(10).start_of_day(), role_of(user_id).rank())
+    make_edit(edit after)
+    saved_state.run_rules(before, after, edit tx)
+    tx.broken_rule is none
+  })
+}
+
+fn who_may_change(question_id: Str, change: fn(edit Question)) -> List<Str> {
+  who_may(db => _ = db.questions.update(question_id, change))
+}
+
+test "only a coordinator sets someone else's name" {
+  expect who_may(db => db.names.put("awa", "Awa")) == ["awa", "chief"]
+}
+
+test "only a coordinator changes villages or assigns agents" {
+  expect who_may(db => db.villages.put("dori", a_village)) == ["chief"]
+  expect who_may(db => db.assignments.put(("kaya", "awa"), Assignment {})) == ["chief"]
+  expect who_may(db => db.assignments.remove(("tera", "awa"))) == ["chief"]
+}
+
+test "only a village's agent asks for it, in their own name and not in the future" {
+  expect who_may(db => db.questions.put("new", from_tera(march(10)))) == ["awa"]
+  expect who_may(db => db.questions.put("new", from_tera(march(11)))) == []
+  by_another = Question { ..from_tera(), typed_by: each("bouba", "fanta") }
+  expect who_may(db => db.questions.put("new", by_another)) == []
+}
+
+test "a question keeps its village, its words and its date" {
+  expect who_may_change("unsorted", it => it.asked_on = march(each(1, 3))) == []
+  expect who_may_change("unsorted", it => it.village_id = "kaya") == []
+  expect who_may_change("unsorted", it => it.text = "Something else") == []
+  expect who_may_change("unsorted", it => it.typed_by = "bouba") == []
+  expect who_may(db => db.questions.remove("unsorted")) == []
+}
+
+test "only a village's agent withdraws its question" {
+  expect who_may_change("unsorted", it => it.is_withdrawn = true) == ["awa"]
+}
+
+test "a farmer's name belongs to the village that asked" {
+  name = Farmer { name: "Hadiza" }
+  expect who_may(db => db.farmers.put("unsorted", Private("tera", name))) == ["awa"]
+  expect who_may(db => db.farmers.put("unsorted", Private("kaya", name))) == []
 }

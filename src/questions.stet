@@ -1,0 +1,77 @@
+// The questions that agents type in for their villages.
+import calls
+import time { Date }
+import server/backend { Now, Tx, User }
+import server/private_rows { Private }
+import ../share/limits { oldest_question_days }
+import ./access { Member }
+import ./account
+import ./records { Farmer, Label, Question, QuestionText }
+import ./state { State }
+
+// `farmer` is none if no name was noted, or if this reader may not see it.
+pub data ShownQuestion {
+  key id: Text,
+  text: Text,
+  village_id: Text,
+  village: Text,
+  farmer: Text?,
+  typed_by: Text,
+  asked_on: Date,
+  days_waited: Int,
+}
+
+pub fn shown(db: State, member: Member, today: Date, id: Str, question: Question) -> ShownQuestion {
+  ShownQuestion {
+    id,
+    text: question.text,
+    village_id: question.village_id,
+    village: access.village(db, member, question.village_id).name,
+    farmer: access.farmer(db, member, id),
+    typed_by: account.name_of(db, question.typed_by),
+    asked_on: question.asked_on,
+    days_waited: today.day_number() - question.asked_on.day_number(),
+  }
+}
+
+// A village's questions that are in no topic yet, newest first.
+export query unsorted_in(user: User, db: State, now: Now, village_id: Text) -> List<ShownQuestion> {
+  member = access.viewer(user)
+  access.questions_from(db, member, village_id)
+    .filter(((_, question)) => question.is_unsorted())
+    .map(((id, question)) => shown(db, member, time.date(now), id, question))
+    .reversed()
+}
+
+pub data Asking { village_id: Text, text: QuestionText, asked_on: Date, farmer: Label? = none }
+
+export mutation ask(edit db: State, edit tx: Tx, asking: Asking) -> Text {
+  agent = access.actor(tx, :carry)
+  Asking { village_id, text, asked_on, farmer } = asking
+  access.check_assigned(db, agent, village_id)
+  check_asking_date(asked_on, time.date(tx.now))
+
+  id = tx.new_id()
+  db.questions.insert(id, Question { village_id, text, asked_on, typed_by: agent.id })
+  if farmer is some(name) { db.farmers.insert(id, Private(village_id, Farmer { name })) }
+  id
+}
+
+fn check_asking_date(asked_on: Date, today: Date) {
+  if asked_on > today {
+    fail calls.invalid("That day hasn't come yet.", field: "asked_on")
+  }
+
+  if today.day_number() - asked_on.day_number() > oldest_question_days {
+    fail calls.invalid("That's over a year ago. Check the year.", field: "asked_on")
+  }
+}
+
+// Takes back a question that was typed in by mistake, and forgets who asked it.
+export mutation withdraw(edit db: State, edit tx: Tx, id: Text) {
+  agent = access.actor(tx, :carry)
+  question = access.question(db, agent, id)
+  access.check_assigned(db, agent, question.village_id)
+  db.questions.put(id, Question { ..question, is_withdrawn: true })
+  db.farmers.remove(id)
+}

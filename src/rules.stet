@@ -1,0 +1,63 @@
+// The tests that `State.rules` puts to every change. Each compares the saved data before and after
+// it. They don't call access.stet, so that one slip can't loosen both.
+import time
+import server/saved_state { Tx }
+import ./records { Question }
+import ./roles { Role }
+import ./state { State }
+
+fn is_agent_of(before: State, tx: Tx, village_id: Str) -> Bool {
+  tx.role == Role.agent.rank() and before.assignments.has((village_id, tx.user_id))
+}
+
+pub fn only_coordinators_manage(before: State, after: State, tx: Tx) -> Bool {
+  is_coordinator = tx.role >= Role.coordinator.rank()
+  after.villages.all_changes(before.villages, (_, _, _) => is_coordinator)
+    and after.assignments.all_changes(before.assignments, (_, _, _) => is_coordinator)
+}
+
+// ## Questions
+
+pub fn only_its_agents_ask(before: State, after: State, tx: Tx) -> Bool {
+  after.questions.all_changes(before.questions, (_, was, now) => match (was, now) {
+    (none, some(added)) => {
+      is_agent_of(before, tx, added.village_id)
+        and added.typed_by == tx.user_id
+        and added.asked_on <= time.date(tx.now)
+    }
+    else => true
+  })
+}
+
+pub fn questions_stay_as_asked(before: State, after: State) -> Bool {
+  after.questions.all_changes(before.questions, (_, was, now) => match (was, now) {
+    (some(earlier), some(later)) => is_same_asking(earlier, later)
+    (some(_), none) => false
+    (none, _) => true
+  })
+}
+
+fn is_same_asking(earlier: Question, later: Question) -> Bool {
+  later.village_id == earlier.village_id
+    and later.asked_on == earlier.asked_on
+    and later.text == earlier.text
+    and later.typed_by == earlier.typed_by
+}
+
+pub fn only_its_agents_withdraw(before: State, after: State, tx: Tx) -> Bool {
+  after.questions.all_changes(before.questions, (_, was, now) => match (was, now) {
+    (some(earlier), some(later)) if earlier.is_withdrawn != later.is_withdrawn => {
+      is_agent_of(before, tx, earlier.village_id)
+    }
+    else => true
+  })
+}
+
+// A name's owner decides who can read it, so it has to be the village that asked.
+pub fn farmers_belong_to_their_village(before: State, after: State, tx: Tx) -> Bool {
+  after.farmers.all_changes(before.farmers, (question_id, _, name) => {
+    after.questions.get(question_id) is some(question)
+      and is_agent_of(before, tx, question.village_id)
+      and (name is none or name?.owner == question.village_id)
+  })
+}
