@@ -19,6 +19,12 @@ h1, h2, h3, p, li { overflow-wrap: anywhere }
 .account a { display: flex; align-items: center; gap: .6rem; min-width: 0; color: inherit; text-decoration: none }
 .account small { display: block; color: var(--muted-foreground) }
 
+/* Questions */
+textarea { min-height: 6rem }
+.field-pair { display: grid; grid-template-columns: repeat(auto-fit, minmax(11rem, 1fr)); gap: 1rem }
+.question q { display: block; quotes: none; white-space: pre-line }
+.question small { display: block; color: var(--muted-foreground) }
+
 /* Signing in */
 .sign-in { width: 100%; max-width: 24rem; margin-inline: auto }
 .signed-out { visibility: hidden }

@@ -59,6 +59,10 @@ pub fn is_assigned(db: State, member: Member, village_id: Str) -> Bool {
   member.role is :agent and db.assignments.has((village_id, member.id))
 }
 
+pub fn own_villages(db: State, member: Member) -> List<(Text, Village)> {
+  villages(db, member).filter(((id, _)) => is_assigned(db, member, id))
+}
+
 pub fn check_assigned(db: State, member: Member, village_id: Str) {
   name = village(db, member, village_id).name
   if not is_assigned(db, member, village_id) {

@@ -46,7 +46,9 @@ test "only a village's own agents can tell which farmer asked" with scenarios {
 // Each list says what a role may use, so a route that's added later is refused until it's listed.
 const for_anyone = "/_calls/account/* /_calls/reset/* /_calls/session /_calls/sign_out"
 const for_readers = "{for_anyone} /_calls/villages/list /_calls/questions/unsorted_in"
-const for_agents = "{for_readers} /_calls/questions/ask /_calls/questions/withdraw"
+const for_agents = """
+  {for_readers} /_calls/questions/asking_choices /_calls/questions/ask /_calls/questions/withdraw
+  """
 
 // This is called for each of two teams, on one server.
 fn set_up_users(name: Str) -> Customer {

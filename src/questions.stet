@@ -43,6 +43,15 @@ export query unsorted_in(user: User, db: State, now: Now, village_id: Text) -> L
     .reversed()
 }
 
+pub data VillageChoice { key id: Text, name: Text }
+pub data AskingChoices { today: Date, villages: List<VillageChoice> }
+
+export query asking_choices(user: User, db: State, now: Now) -> AskingChoices {
+  own = access.own_villages(db, access.viewer(user, :carry))
+  villages = own.map(((id, village)) => VillageChoice { id, name: village.name })
+  AskingChoices { today: time.date(now), villages: villages.sorted_by(it => copy it.name) }
+}
+
 pub data Asking { village_id: Text, text: QuestionText, asked_on: Date, farmer: Label? = none }
 
 export mutation ask(edit db: State, edit tx: Tx, asking: Asking) -> Text {

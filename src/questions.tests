@@ -1,6 +1,8 @@
+import test_tabs { css }
 import server/scenarios
 import ./helpers { ask, days_ago, new_team }
 import ./main { play }
+import ./people { invited }
 import ./villages
 
 test "an agent asks for their own villages, and nobody else does" with scenarios {
@@ -51,5 +53,64 @@ test "either of a village's agents can withdraw its question, and no other" with
     team.bouba.send(Server.questions.withdraw(at_dori))
     expect team.awa.send(Server.questions.unsorted_in(team.tera)).size == 1
     expect team.awa.send(Server.questions.unsorted_in(team.dori)).is_empty()
+  })
+}
+
+// ## Through the page
+
+test "an agent types in a batch of questions, and withdraws one" with scenarios, test_tabs {
+  play(() => {
+    tab = new_team().awa.open_tab("/ask")
+    expect tab.texts(css("option")) == ["Choose a village", "Dori", "Tera"]
+    expect tab.value("Asked on") == "2027-03-01"
+    tab.type("Village", "Tera")
+    tab.type("Asked on", "2027-02-20")
+    tab.type("Question", "When do we sow?")
+    tab.type("Farmer's name (optional)", "Hadiza")
+    tab.click("Save the question")
+    tab.type("Question", "How deep?")
+    tab.click("Save the question")
+    expect tab.texts(css(".question q")) == ["How deep?", "When do we sow?"]
+    expect tab.texts(css(".question small"))
+      == ["Tera asked on Feb 20, 2027", "Hadiza asked on Feb 20, 2027"]
+
+    tab.click("Withdraw How deep?")
+    tab.click("Withdraw it")
+    expect tab.texts(css(".question q")) == ["When do we sow?"]
+  })
+}
+
+test "a mistake is explained, and what was typed stays" with scenarios, test_tabs {
+  play(() => {
+    team = new_team()
+    tab = team.awa.open_tab("/ask?village={team.tera}")
+    tab.type("Question", " ")
+    tab.click("Save the question")
+    expect tab.is_visible("Enter the question, in up to 1,000 characters.")
+    tab.type("Question", "When do we sow?")
+    tab.type("Asked on", "2027-03-02")
+    tab.click("Save the question")
+    expect tab.is_visible("That day hasn't come yet.")
+      and tab.value("Question") == "When do we sow?"
+  })
+}
+
+test "a question is saved once, whatever the network does" with scenarios, test_tabs {
+  play(() => {
+    team = new_team()
+    tab = team.awa.open_tab("/ask?village={team.tera}")
+    tab.type("Question", "When do we sow?")
+    tab.set_network(each(:lost_request(1), :lost_reply(1), :repeat(5s)))
+    tab.click("Save the question")
+    scenarios.wait(45s)
+    expect team.awa.send(Server.questions.unsorted_in(team.tera)).size == 1
+    expect tab.value("Question") == ""
+  })
+}
+
+test "an agent who has no villages is told whom to ask" with scenarios, test_tabs {
+  play(() => {
+    tab = invited("awa", :agent).0.open_tab("/ask")
+    expect tab.has_text(css("main"), "Ask your coordinator to assign you to one.")
   })
 }

@@ -2,6 +2,7 @@
 // import that file here.
 import calls { CallError }
 import site
+import ./ask_screen
 import ./home_screen
 import ./layout { Plain }
 import ./account_screen

@@ -10,7 +10,12 @@ view HomeScreen() at "/" in Shell {
   task go_to_work {
     restart on @me.role
 
-    if @me.role is not :newcomer { router.replace("/villages") }
+    match @me.role {
+      :newcomer => {}
+      :agent => router.replace("/ask")
+      :agronomist => router.replace("/account")
+      :coordinator => router.replace("/villages")
+    }
   }
 
   if @me.role is :newcomer {

@@ -32,6 +32,9 @@ pub view Shell(children: view()) in Layout {
     <header>
       <a class="brand" href="/"><Icon name={icons.sprout}/>"Answers Back"</a>
       <nav aria-label="Main">
+        if @me.allowed.has(:carry) {
+          <NavLink path="ask"><Icon name={icons.message_circle_plus}/>"Ask"</NavLink>
+        }
         if @me.allowed.has(:manage) {
           <NavLink path="villages"><Icon name={icons.map_pin}/>"Villages"</NavLink>
           <NavLink path="people"><Icon name={icons.users}/>"People"</NavLink>
