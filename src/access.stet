@@ -3,7 +3,7 @@
 import calls
 import server/backend { Tx, User }
 import server/private_rows
-import ./records { Question, Village }
+import ./records { Question, Topic, Village }
 import ./roles { Role }
 import ./state { State }
 
@@ -91,4 +91,10 @@ pub fn farmer(db: State, member: Member, question_id: Str) -> Text? {
   stored = try db.farmers.get(question_id)
   if not is_assigned(db, member, stored.owner) { return none }
   Text((try stored.read(private_rows.read_as(stored.owner))).name)
+}
+
+// ## Topics
+
+pub fn topic(db: State, _member: Member, id: Str) -> Topic {
+  db.topics.get(id) else fail calls.not_found("There's no such topic.")
 }

@@ -1,7 +1,10 @@
+import calls { Edit }
 import server/access_test { Customer }
-import server/scenarios { anonymous }
+import server/scenarios { TestClient, anonymous }
 import server/two_worlds
 import ./account { joined, signed_in }
+import ./answers { Wording }
+import ./grouping
 import ./helpers { add_village, ask, days_ago, new_team }
 import ./main { play }
 import ./people { invited }
@@ -49,6 +52,7 @@ const for_readers = "{for_anyone} /_calls/villages/list /_calls/questions/unsort
 const for_agents = """
   {for_readers} /_calls/questions/asking_choices /_calls/questions/ask /_calls/questions/withdraw
   """
+const for_agronomists = "{for_readers} /_calls/grouping/* /_calls/answers/*"
 
 // This is called for each of two teams, on one server.
 fn set_up_users(name: Str) -> Customer {
@@ -59,7 +63,7 @@ fn set_up_users(name: Str) -> Customer {
   (leaver, leaver_id) = invited("left-{name}", :coordinator)
   admin.send(Server.people.set_disabled(leaver_id, true))
   village = add_village(admin, "{name} village", [agent_id])
-  _ = ask(agent, village, "When does {name} sow?", 3)
+  set_up_board(name, agent, agronomist, village)
   Customer {
     people: [copy agent, copy agronomist],
     staff: [admin],
@@ -69,7 +73,18 @@ fn set_up_users(name: Str) -> Customer {
       (leaver, "/_calls/* except {for_anyone}"),
       (newcomer, "/_calls/* except {for_anyone}"),
       (agent, "/_calls/* except {for_agents}"),
-      (agronomist, "/_calls/* except {for_readers}"),
+      (agronomist, "/_calls/* except {for_agronomists}"),
     ],
   }
+}
+
+// Takes some questions through each step, so that the test has a request that works for each.
+fn set_up_board(name: Str, agent: TestClient, agronomist: TestClient, village: Str) {
+  ids = [1, 2, 3, 4].map(age => ask(agent, village, "When does {name} sow?", age))
+  topic = agronomist.send(Server.grouping.start_topic([ids[0], ids[1]], "Sowing"))
+  agronomist.send(Server.grouping.add_to_topic([ids[2]], topic))
+  agronomist.send(Server.grouping.take_out(ids[2], topic))
+  blank = Wording { title: "Sowing", text: none }
+  change = Edit.of(blank, Wording { ..blank, text: "In June, {name}." })
+  _ = agronomist.send(Server.answers.write(topic, change, none))
 }

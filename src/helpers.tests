@@ -2,9 +2,10 @@
 import time { Date }
 import server/scenarios { TestClient }
 import ./account { signed_in }
+import ./grouping
 import ./people { invited }
 import ./questions
-import ./records { Label, QuestionText }
+import ./records { Label, QuestionText, Title }
 import ./villages
 
 // Awa is the agent for Tera and Dori, Bouba for Dori and Kaya, and Fanta is the agronomist.
@@ -51,4 +52,8 @@ pub fn days_ago(days: Int) -> Date {
 // Types in a question that was asked `age` days ago, and returns its id.
 pub fn ask(agent: TestClient, village_id: Str, text: QuestionText, age: Int) -> Text {
   agent.send(Server.questions.ask(questions.Asking { village_id, text, asked_on: days_ago(age) }))
+}
+
+pub fn new_topic(team: Team, title: Title, question_ids: List<Text>) -> Text {
+  team.fanta.send(Server.grouping.start_topic(question_ids, title))
 }

@@ -81,6 +81,10 @@ export mutation withdraw(edit db: State, edit tx: Tx, id: Text) {
   agent = access.actor(tx, :carry)
   question = access.question(db, agent, id)
   access.check_assigned(db, agent, question.village_id)
+  if question.topic_id is not none {
+    fail calls.invalid("That question is in a topic now. Ask an agronomist to take it out first.")
+  }
+
   db.questions.put(id, Question { ..question, is_withdrawn: true })
   db.farmers.remove(id)
 }

@@ -12,6 +12,13 @@ pub type QuestionText = Text
   where not it.is_blank() and it.char_count() <= 1_000,
     "Enter the question, in up to 1,000 characters."
 
+pub type Title = Text
+  where not it.is_blank() and it.char_count() <= 120, "Enter a title of up to 120 characters."
+
+pub type AnswerText = Text
+  where not it.is_blank() and it.char_count() <= 4_000,
+    "Enter the answer, in up to 4,000 characters."
+
 // ## Villages
 
 // `language` is the one that answers are told in there.
@@ -34,10 +41,11 @@ pub data Question {
   text: QuestionText,
   asked_on: Date,
   typed_by: Text,
+  topic_id: Text? = none,
   is_withdrawn: Bool = false,
-}
+} where not is_withdrawn or topic_id is none
 
-pub fn Question.is_unsorted(self) -> Bool { not @is_withdrawn }
+pub fn Question.is_unsorted(self) -> Bool { @topic_id is none and not @is_withdrawn }
 
 pub data QuestionIndexes { village: store.Index<Text> }
 
@@ -46,3 +54,11 @@ pub QuestionIndexes is store.Indexes<Text, Question> {
 }
 
 pub data Farmer { name: Label }
+
+// ## Topics
+
+// One version of a topic's answer. A correction changes the advice, and not just its wording.
+pub data Answer { text: AnswerText, written_by: Text, written_on: Date, is_correction: Bool }
+
+// A group of similar questions. `answers` has each version of its answer, oldest first.
+pub data Topic { title: Title, answers: List<Answer> = [] }

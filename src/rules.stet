@@ -2,7 +2,7 @@
 // it. They don't call access.stet, so that one slip can't loosen both.
 import time
 import server/saved_state { Tx }
-import ./records { Question }
+import ./records { Question, Topic }
 import ./roles { Role }
 import ./state { State }
 
@@ -19,14 +19,15 @@ pub fn only_coordinators_manage(before: State, after: State, tx: Tx) -> Bool {
 // ## Questions
 
 pub fn only_its_agents_ask(before: State, after: State, tx: Tx) -> Bool {
-  after.questions.all_changes(before.questions, (_, was, now) => match (was, now) {
-    (none, some(added)) => {
-      is_agent_of(before, tx, added.village_id)
-        and added.typed_by == tx.user_id
-        and added.asked_on <= time.date(tx.now)
-    }
-    else => true
-  })
+  after.questions.all_new_values(
+    before.questions,
+    question => (question.village_id, question.typed_by, question.asked_on),
+    ((village_id, typed_by, asked_on)) => {
+      is_agent_of(before, tx, village_id)
+        and typed_by == tx.user_id
+        and asked_on <= time.date(tx.now)
+    },
+  )
 }
 
 pub fn questions_stay_as_asked(before: State, after: State) -> Bool {
@@ -44,13 +45,13 @@ fn is_same_asking(earlier: Question, later: Question) -> Bool {
     and later.typed_by == earlier.typed_by
 }
 
+// Question's `where` adds that a withdrawn question is in no topic.
 pub fn only_its_agents_withdraw(before: State, after: State, tx: Tx) -> Bool {
-  after.questions.all_changes(before.questions, (_, was, now) => match (was, now) {
-    (some(earlier), some(later)) if earlier.is_withdrawn != later.is_withdrawn => {
-      is_agent_of(before, tx, earlier.village_id)
-    }
-    else => true
-  })
+  after.questions.all_new_values(
+    before.questions,
+    question => (question.is_withdrawn, question.village_id),
+    ((_, village_id)) => is_agent_of(before, tx, village_id),
+  )
 }
 
 // A name's owner decides who can read it, so it has to be the village that asked.
@@ -60,4 +61,28 @@ pub fn farmers_belong_to_their_village(before: State, after: State, tx: Tx) -> B
       and is_agent_of(before, tx, question.village_id)
       and (name is none or name?.owner == question.village_id)
   })
+}
+
+// ## Topics
+
+pub fn only_agronomists_group(before: State, after: State, tx: Tx) -> Bool {
+  after.questions.all_changes(before.questions, (_, was, now) => match (was, now) {
+    (some(earlier), some(later)) if earlier.topic_id != later.topic_id => {
+      tx.role == Role.agronomist.rank()
+    }
+    else => true
+  })
+}
+
+pub fn only_agronomists_answer(before: State, after: State, tx: Tx) -> Bool {
+  after.topics.all_changes(before.topics, (_, was, now) => {
+    tx.role == Role.agronomist.rank()
+      and now is some(later)
+      and (if was is some(earlier) { keeps_versions(earlier, later) } else { true })
+  })
+}
+
+fn keeps_versions(earlier: Topic, later: Topic) -> Bool {
+  count = earlier.answers.size
+  count <= later.answers.size and later.answers[..count] == earlier.answers[..]
 }

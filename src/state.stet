@@ -5,7 +5,7 @@ import server/private_rows { Private }
 import server/saved_state
 import server/store
 import ./records {
-  Assignment, AssignmentIndexes, Farmer, Question, QuestionIndexes, UserName, Village,
+  Assignment, AssignmentIndexes, Farmer, Question, QuestionIndexes, Topic, UserName, Village,
 }
 import ./roles { Role }
 import ./rules
@@ -20,6 +20,7 @@ pub type State {
     store.Table(),
 
   pub questions: store.Table<Text, Question, store.InMemory, QuestionIndexes> = store.Table(),
+  pub topics: store.Table<Text, Topic> = store.Table(),
 
   // Who asked, by question id. Each row's owner is the village.
   pub farmers: store.Table<Text, Private<Farmer>> = store.Table(),
@@ -48,7 +49,7 @@ pub State is saved_state.Stored {
   // saved. Where there's a `proved require`, `stet prove` also shows that no mutation can break it.
   fn rules(before: State, after: State, edit tx: saved_state.Tx) {
     // A new table won't compile until it's listed here.
-    State { names, villages: _, assignments: _, questions: _, farmers: _ } = after
+    State { names, villages: _, assignments: _, questions: _, topics: _, farmers: _ } = after
 
     tx.guard_rule(
       "only a coordinator sets someone else's name",
@@ -85,5 +86,17 @@ pub State is saved_state.Stored {
       rules.farmers_belong_to_their_village(before, after, tx),
     )
     proved require kept_farmers
+
+    kept_groups = tx.keeps_rule(
+      "only an agronomist moves a question",
+      rules.only_agronomists_group(before, after, tx),
+    )
+    proved require kept_groups
+
+    kept_answers = tx.keeps_rule(
+      "only an agronomist answers, and earlier versions are kept",
+      rules.only_agronomists_answer(before, after, tx),
+    )
+    proved require kept_answers
   }
 }

@@ -1,6 +1,7 @@
 // These tests break each rule in `State.rules` on purpose. The mutations never do, so nothing else
 // would notice if a rule were weakened or removed.
 import time { Date }
+import ./records { Answer, AnswerText }
 
 fn march(day: Int) -> Date { Date.of(2027, 3, day) else panic("no such day") }
 
@@ -17,7 +18,14 @@ fn sample() -> State {
   db.assignments.put(("tera", "fanta"), Assignment {})
   db.assignments.put(("kaya", "bouba"), Assignment {})
   db.questions.put("unsorted", from_tera())
+  db.questions.put("grouped", Question { ..from_tera(), topic_id: "sowing" })
+  db.topics.put("sowing", Topic { title: "Sowing", answers: [an_answer("Sow in June.")] })
+  db.topics.put("goats", Topic { title: "Goats" })
   db
+}
+
+fn an_answer(text: AnswerText) -> Answer {
+  Answer { text, written_by: "fanta", written_on: march(4), is_correction: false }
 }
 
 const a_village = Village { name: "Somewhere", district: "Liptako", language: "Zarma" }
@@ -72,10 +80,26 @@ test "a question keeps its village, its words and its date" {
 
 test "only a village's agent withdraws its question" {
   expect who_may_change("unsorted", it => it.is_withdrawn = true) == ["awa"]
+  expect who_may_change("grouped", it => it = Question { ..from_tera(), is_withdrawn: true }) == []
 }
 
 test "a farmer's name belongs to the village that asked" {
   name = Farmer { name: "Hadiza" }
   expect who_may(db => db.farmers.put("unsorted", Private("tera", name))) == ["awa"]
   expect who_may(db => db.farmers.put("unsorted", Private("kaya", name))) == []
+}
+
+test "only an agronomist moves a question, and it keeps its date" {
+  expect who_may_change("unsorted", it => it.topic_id = "sowing") == ["fanta"]
+  expect who_may_change("grouped", it => it.topic_id = each(none, some("goats"))) == ["fanta"]
+  redated = Question { ..from_tera(march(9)), topic_id: "sowing" }
+  expect who_may(db => db.questions.put("unsorted", redated)) == []
+}
+
+test "only an agronomist answers, and earlier versions are kept" {
+  answer = an_answer("Sow in July.")
+  expect who_may(db => _ = db.topics.update("sowing", it => it.answers.push(answer))) == ["fanta"]
+  expect who_may(db => _ = db.topics.update("sowing", it => it.answers = [answer])) == []
+  expect who_may(db => _ = db.topics.update("sowing", it => it.answers = [])) == []
+  expect who_may(db => db.topics.remove("goats")) == []
 }

@@ -1,0 +1,69 @@
+// How an agronomist gathers similar questions into topics.
+import calls
+import server/backend { Tx }
+import ./access { Member }
+import ./records { Question, Title, Topic }
+import ./state { State }
+
+// Returns the new topic's id.
+export mutation start_topic(
+  edit db: State,
+  edit tx: Tx,
+  question_ids: List<Text>,
+  title: Title,
+) -> Text {
+  agronomist = access.actor(tx, :advise)
+  topic_id = tx.new_id()
+  db.topics.insert(topic_id, Topic { title })
+  group(edit db, agronomist, question_ids, topic_id)
+  topic_id
+}
+
+export mutation add_to_topic(
+  edit db: State,
+  edit tx: Tx,
+  question_ids: List<Text>,
+  topic_id: Text,
+) {
+  agronomist = access.actor(tx, :advise)
+  _ = access.topic(db, agronomist, topic_id)
+  group(edit db, agronomist, question_ids, topic_id)
+}
+
+// If someone else has dealt with one of the questions meanwhile, none of them is moved.
+fn group(edit db: State, agronomist: Member, question_ids: [Text], topic_id: Str) {
+  if question_ids.is_empty() { fail calls.invalid("Choose at least one question.") }
+  for id in question_ids {
+    invariant every other: Text {
+      is_only_grouped((old db).questions.row(other), db.questions.row(other))
+    }
+
+    question = access.question(db, agronomist, id)
+    if question.is_withdrawn { fail calls.invalid("“{question.text}” has been withdrawn.") }
+    if question.topic_id is some(current) {
+      if current == topic_id { continue }
+      title = access.topic(db, agronomist, current).title
+      fail calls.invalid("“{question.text}” has already been grouped under “{title}”.")
+    }
+
+    db.questions.put(id, Question { ..question, topic_id: Text(topic_id) })
+  }
+}
+
+spec fn is_only_grouped(was: Question?, now: Question?) -> Bool {
+  match (was, now) {
+    (some(earlier), some(later)) => {
+      later == earlier
+        or (earlier.is_unsorted() and later == Question { ..earlier, topic_id: later.topic_id })
+    }
+    (none, none) => true
+    else => false
+  }
+}
+
+// Sends a question back to the inbox. It names the topic, since the screen may be out of date.
+export mutation take_out(edit db: State, edit tx: Tx, question_id: Text, topic_id: Text) {
+  question = access.question(db, access.actor(tx, :advise), question_id)
+  if question.topic_id != topic_id { fail calls.invalid("That question has already been moved.") }
+  db.questions.put(question_id, Question { ..question, topic_id: none })
+}
