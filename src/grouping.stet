@@ -65,5 +65,9 @@ spec fn is_only_grouped(was: Question?, now: Question?) -> Bool {
 export mutation take_out(edit db: State, edit tx: Tx, question_id: Text, topic_id: Text) {
   question = access.question(db, access.actor(tx, :advise), question_id)
   if question.topic_id != topic_id { fail calls.invalid("That question has already been moved.") }
+  if question.hearing is not none {
+    fail calls.invalid("The village has heard this answer, so its question stays here.")
+  }
+
   db.questions.put(question_id, Question { ..question, topic_id: none })
 }

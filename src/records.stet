@@ -19,6 +19,8 @@ pub type AnswerText = Text
   where not it.is_blank() and it.char_count() <= 4_000,
     "Enter the answer, in up to 4,000 characters."
 
+pub type Note = Text where it.char_count() <= 1_000, "Keep the note to 1,000 characters."
+
 // ## Villages
 
 // `language` is the one that answers are told in there.
@@ -35,22 +37,46 @@ pub AssignmentIndexes is store.Indexes<(Text, Text), Assignment> {
 
 // ## Questions
 
-// What one village asked. `typed_by` is an agent's id.
+// When a question's answer reached its village, and by which telling.
+pub data Hearing { telling_id: Text, on: Date }
+
+// What one village asked. `typed_by` is an agent's id, and a follow-up has the id of the topic
+// whose answer prompted it.
 pub data Question {
   village_id: Text,
   text: QuestionText,
   asked_on: Date,
   typed_by: Text,
+  follows_topic_id: Text? = none,
   topic_id: Text? = none,
+  hearing: Hearing? = none,
   is_withdrawn: Bool = false,
-} where not is_withdrawn or topic_id is none
+}
+  where not is_withdrawn or topic_id is none,
+    hearing is none or topic_id is not none,
+    (hearing?.on else asked_on) >= asked_on
 
 pub fn Question.is_unsorted(self) -> Bool { @topic_id is none and not @is_withdrawn }
 
-pub data QuestionIndexes { village: store.Index<Text> }
+// `thread` is by village id and topic id, and `telling` by the telling that it was heard in.
+pub data QuestionIndexes {
+  village: store.Index<Text>,
+  topic: store.Index<Text>,
+  thread: store.Index<(Text, Text)>,
+  telling: store.Index<Text>,
+  inbox: store.Index<Date>,
+}
 
 pub QuestionIndexes is store.Indexes<Text, Question> {
-  fn add_keys(edit self, _id: Text, question: Question) { @village.add(question.village_id) }
+  fn add_keys(edit self, _id: Text, question: Question) {
+    @village.add(question.village_id)
+    if question.is_unsorted() { @inbox.add(question.asked_on) }
+    if question.hearing is some(hearing) { @telling.add(hearing.telling_id) }
+    if question.topic_id is some(topic_id) {
+      @topic.add(topic_id)
+      @thread.add((question.village_id, topic_id))
+    }
+  }
 }
 
 pub data Farmer { name: Label }
@@ -62,3 +88,32 @@ pub data Answer { text: AnswerText, written_by: Text, written_on: Date, is_corre
 
 // A group of similar questions. `answers` has each version of its answer, oldest first.
 pub data Topic { title: Title, answers: List<Answer> = [] }
+
+// ## Tellings
+
+// An answer's versions are numbered from 1.
+pub type Version = Int where it >= 1
+
+// An agent's record of having told one version of a topic's answer in one village.
+pub data Telling {
+  village_id: Text,
+  topic_id: Text,
+  version: Version,
+  told_on: Date,
+  told_by: Text,
+  note: Note? = none,
+}
+
+pub data TellingIndexes {
+  village: store.Index<Text>,
+  topic: store.Index<Text>,
+  thread: store.Index<(Text, Text)>,
+}
+
+pub TellingIndexes is store.Indexes<Text, Telling> {
+  fn add_keys(edit self, _id: Text, telling: Telling) {
+    @village.add(telling.village_id)
+    @topic.add(telling.topic_id)
+    @thread.add((telling.village_id, telling.topic_id))
+  }
+}

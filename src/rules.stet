@@ -2,7 +2,7 @@
 // it. They don't call access.stet, so that one slip can't loosen both.
 import time
 import server/saved_state { Tx }
-import ./records { Question, Topic }
+import ./records { Hearing, Question, Topic }
 import ./roles { Role }
 import ./state { State }
 
@@ -68,7 +68,7 @@ pub fn farmers_belong_to_their_village(before: State, after: State, tx: Tx) -> B
 pub fn only_agronomists_group(before: State, after: State, tx: Tx) -> Bool {
   after.questions.all_changes(before.questions, (_, was, now) => match (was, now) {
     (some(earlier), some(later)) if earlier.topic_id != later.topic_id => {
-      tx.role == Role.agronomist.rank()
+      tx.role == Role.agronomist.rank() and earlier.hearing is none
     }
     else => true
   })
@@ -85,4 +85,52 @@ pub fn only_agronomists_answer(before: State, after: State, tx: Tx) -> Bool {
 fn keeps_versions(earlier: Topic, later: Topic) -> Bool {
   count = earlier.answers.size
   count <= later.answers.size and later.answers[..count] == earlier.answers[..]
+}
+
+// ## Tellings
+
+pub fn only_its_agents_tell(before: State, after: State, tx: Tx) -> Bool {
+  after.tellings.all_changes(before.tellings, (_, was, now) => match (was, now) {
+    (none, some(telling)) | (some(telling), none) => {
+      is_agent_of(before, tx, telling.village_id) and telling.told_by == tx.user_id
+    }
+    else => false  // A telling is never edited.
+  })
+}
+
+pub fn tellings_follow_answers(before: State, after: State, tx: Tx) -> Bool {
+  after.tellings.all_new_values(
+    before.tellings,
+    telling => (telling.topic_id, telling.version, telling.told_on),
+    ((topic_id, version, told_on)) => {
+      before.topics.get(topic_id) is some(topic)
+        and topic.answers.get(version - 1) is some(answer)
+        and answer.written_on <= told_on <= time.date(tx.now)
+    },
+  )
+}
+
+pub fn questions_need_their_own_telling(before: State, after: State) -> Bool {
+  after.questions.all_changes(before.questions, (_, was, now) => {
+    question = now else return true
+    match (was?.hearing, question.hearing) {
+      (none, some(hearing)) => is_by_new_telling(before, after, question, hearing)
+      (some(hearing), none) => not after.tellings.has(hearing.telling_id)
+      (earlier, later) => earlier == later
+    }
+  })
+}
+
+fn is_by_new_telling(before: State, after: State, question: Question, hearing: Hearing) -> Bool {
+  not before.tellings.has(hearing.telling_id)
+    and after.tellings.get(hearing.telling_id) is some(telling)
+    and telling.village_id == question.village_id
+    and question.topic_id == telling.topic_id
+    and telling.told_on == hearing.on
+}
+
+pub fn undone_tellings_leave_nothing_heard(before: State, after: State) -> Bool {
+  after.tellings.all_changes(before.tellings, (id, _, now) => {
+    now is not none or after.questions.count_by(it => it.telling, id) == 0
+  })
 }

@@ -5,7 +5,8 @@ import server/private_rows { Private }
 import server/saved_state
 import server/store
 import ./records {
-  Assignment, AssignmentIndexes, Farmer, Question, QuestionIndexes, Topic, UserName, Village,
+  Assignment, AssignmentIndexes, Farmer, Question, QuestionIndexes, Telling, TellingIndexes, Topic,
+  UserName, Village,
 }
 import ./roles { Role }
 import ./rules
@@ -21,6 +22,7 @@ pub type State {
 
   pub questions: store.Table<Text, Question, store.InMemory, QuestionIndexes> = store.Table(),
   pub topics: store.Table<Text, Topic> = store.Table(),
+  pub tellings: store.Table<Text, Telling, store.InMemory, TellingIndexes> = store.Table(),
 
   // Who asked, by question id. Each row's owner is the village.
   pub farmers: store.Table<Text, Private<Farmer>> = store.Table(),
@@ -49,7 +51,8 @@ pub State is saved_state.Stored {
   // saved. Where there's a `proved require`, `stet prove` also shows that no mutation can break it.
   fn rules(before: State, after: State, edit tx: saved_state.Tx) {
     // A new table won't compile until it's listed here.
-    State { names, villages: _, assignments: _, questions: _, topics: _, farmers: _ } = after
+    State { names, villages: _, assignments: _, questions: _, topics: _, tellings: _, farmers: _ } =
+      after
 
     tx.guard_rule(
       "only a coordinator sets someone else's name",
@@ -88,7 +91,7 @@ pub State is saved_state.Stored {
     proved require kept_farmers
 
     kept_groups = tx.keeps_rule(
-      "only an agronomist moves a question",
+      "only an agronomist moves a question, and only until it's heard",
       rules.only_agronomists_group(before, after, tx),
     )
     proved require kept_groups
@@ -98,5 +101,29 @@ pub State is saved_state.Stored {
       rules.only_agronomists_answer(before, after, tx),
     )
     proved require kept_answers
+
+    kept_tellers = tx.keeps_rule(
+      "only a village's agent marks an answer as told there, or undoes their own telling",
+      rules.only_its_agents_tell(before, after, tx),
+    )
+    proved require kept_tellers
+
+    kept_telling_dates = tx.keeps_rule(
+      "an answer is told after it was written, and not in the future",
+      rules.tellings_follow_answers(before, after, tx),
+    )
+    proved require kept_telling_dates
+
+    kept_hearings = tx.keeps_rule(
+      "a question is heard only by a new telling in its own village",
+      rules.questions_need_their_own_telling(before, after),
+    )
+    proved require kept_hearings
+
+    kept_undoings = tx.keeps_rule(
+      "undoing a telling leaves its questions unheard",
+      rules.undone_tellings_leave_nothing_heard(before, after),
+    )
+    proved require kept_undoings
   }
 }

@@ -1,7 +1,7 @@
 // These tests break each rule in `State.rules` on purpose. The mutations never do, so nothing else
 // would notice if a rule were weakened or removed.
 import time { Date }
-import ./records { Answer, AnswerText }
+import ./records { Answer, AnswerText, Hearing }
 
 fn march(day: Int) -> Date { Date.of(2027, 3, day) else panic("no such day") }
 
@@ -21,7 +21,23 @@ fn sample() -> State {
   db.questions.put("grouped", Question { ..from_tera(), topic_id: "sowing" })
   db.topics.put("sowing", Topic { title: "Sowing", answers: [an_answer("Sow in June.")] })
   db.topics.put("goats", Topic { title: "Goats" })
+  tell(edit db, "old", at_tera, "heard")
   db
+}
+
+const at_tera = Telling {
+  village_id: "tera",
+  topic_id: "sowing",
+  version: 1,
+  told_on: march(6),
+  told_by: "awa",
+}
+
+// Records a telling, and has a question heard by it, with none of the mutation's checks.
+fn tell(edit db: State, telling_id: Str, telling: Telling, question_id: Str) {
+  db.tellings.put(telling_id, telling)
+  hearing = Hearing { telling_id, on: march(6) }
+  db.questions.put(question_id, Question { ..from_tera(), topic_id: "sowing", hearing })
 }
 
 fn an_answer(text: AnswerText) -> Answer {
@@ -102,4 +118,47 @@ test "only an agronomist answers, and earlier versions are kept" {
   expect who_may(db => _ = db.topics.update("sowing", it => it.answers = [answer])) == []
   expect who_may(db => _ = db.topics.update("sowing", it => it.answers = [])) == []
   expect who_may(db => db.topics.remove("goats")) == []
+}
+
+test "nobody moves a question that has been heard" {
+  expect who_may_change("heard", it => it.topic_id = "goats") == []
+}
+
+test "only a village's agent marks an answer as told there, in their own name" {
+  expect who_may(db => tell(edit db, "new", at_tera, "grouped")) == ["awa"]
+  by_another = Telling { ..at_tera, told_by: each("bouba", "fanta", "chief") }
+  expect who_may(db => db.tellings.put("new", by_another)) == []
+  expect who_may(db => db.tellings.put("old", Telling { ..at_tera, note: "Edited" })) == []
+}
+
+test "an answer is told after it was written, and not in the future" {
+  on_time = Telling { ..at_tera, told_on: march(each(4, 10)) }
+  expect who_may(db => db.tellings.put("new", on_time)) == ["awa"]
+  impossible = each(
+    Telling { ..at_tera, told_on: march(3) },
+    Telling { ..at_tera, told_on: march(11) },
+    Telling { ..at_tera, version: 2 },
+    Telling { ..at_tera, topic_id: "goats" },
+  )
+  expect who_may(db => db.tellings.put("new", impossible)) == []
+}
+
+test "a question is heard only by a new telling in its own village" {
+  expect who_may(db => tell(edit db, "old", at_tera, each("grouped", "new"))) == []
+  elsewhere = Telling { ..at_tera, village_id: "kaya", told_by: "bouba" }
+  expect who_may(db => tell(edit db, "new", elsewhere, "grouped")) == []
+  expect who_may(db => tell(edit db, "new", Telling { ..at_tera, told_on: march(9) }, "grouped"))
+    == []
+  expect who_may(db => tell(edit db, "new", at_tera, "heard")) == []
+}
+
+test "a telling is undone by its own agent, along with what it settled" {
+  expect who_may(db => db.tellings.remove("old")) == []
+  expect who_may_change("heard", it => it.hearing = none) == []
+  undoers = who_may(db => {
+    db.tellings.remove("old")
+    _ = db.questions.update("heard", it => it.hearing = none)
+  })
+
+  expect undoers == ["awa"]
 }
