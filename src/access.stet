@@ -3,7 +3,7 @@
 import calls
 import server/backend { Tx, User }
 import server/private_rows
-import ./records { Question, Topic, Village }
+import ./records { Question, Telling, Topic, Village }
 import ./roles { Role }
 import ./state { State }
 
@@ -80,6 +80,15 @@ pub fn questions_from(db: State, _member: Member, village_id: Str) -> List<(Text
   db.questions.all_with_key(it => it.village, village_id).to_list()
 }
 
+pub fn questions_of_thread(
+  db: State,
+  _member: Member,
+  village_id: Str,
+  topic_id: Str,
+) -> List<(Text, Question)> {
+  db.questions.all_with_key(it => it.thread, (village_id, topic_id)).to_list()
+}
+
 // Returns the name of the farmer who asked, if it was noted and the member works in their village.
 pub fn farmer(db: State, member: Member, question_id: Str) -> Text? {
   claim if result is not none {
@@ -97,4 +106,23 @@ pub fn farmer(db: State, member: Member, question_id: Str) -> Text? {
 
 pub fn topic(db: State, _member: Member, id: Str) -> Topic {
   db.topics.get(id) else fail calls.not_found("There's no such topic.")
+}
+
+// ## Tellings
+
+pub fn tellings_at(db: State, _member: Member, village_id: Str) -> List<(Text, Telling)> {
+  db.tellings.all_with_key(it => it.village, village_id).to_list()
+}
+
+pub fn tellings_of_thread(
+  db: State,
+  _member: Member,
+  village_id: Str,
+  topic_id: Str,
+) -> List<Telling> {
+  db.tellings.all_with_key(it => it.thread, (village_id, topic_id)).values()
+}
+
+pub fn may_undo(db: State, member: Member, telling: Telling) -> Bool {
+  telling.told_by == member.id and is_assigned(db, member, telling.village_id)
 }

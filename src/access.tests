@@ -5,10 +5,11 @@ import server/two_worlds
 import ./account { joined, signed_in }
 import ./answers { Wording }
 import ./grouping
-import ./helpers { add_village, ask, days_ago, new_team }
+import ./helpers { add_village, ask, days_ago, new_team, tell }
 import ./main { play }
 import ./people { invited }
 import ./questions { Asking }
+import ./tellings
 
 // This finds each export by itself, and fails if a role can use one that isn't listed for it. The
 // board is shared by everyone who has a role.
@@ -48,9 +49,13 @@ test "only a village's own agents can tell which farmer asked" with scenarios {
 
 // Each list says what a role may use, so a route that's added later is refused until it's listed.
 const for_anyone = "/_calls/account/* /_calls/reset/* /_calls/session /_calls/sign_out"
-const for_readers = "{for_anyone} /_calls/villages/list /_calls/questions/unsorted_in"
+
+const for_readers =
+  "{for_anyone} /_calls/villages/list /_calls/questions/unsorted_in /_calls/visits/*"
+
 const for_agents = """
   {for_readers} /_calls/questions/asking_choices /_calls/questions/ask /_calls/questions/withdraw
+  /_calls/tellings/*
   """
 const for_agronomists = "{for_readers} /_calls/grouping/* /_calls/answers/*"
 
@@ -87,4 +92,7 @@ fn set_up_board(name: Str, agent: TestClient, agronomist: TestClient, village: S
   blank = Wording { title: "Sowing", text: none }
   change = Edit.of(blank, Wording { ..blank, text: "In June, {name}." })
   _ = agronomist.send(Server.answers.write(topic, change, none))
+  agent.send(Server.tellings.undo(tell(agent, village, topic)))
+  _ = tell(agent, village, topic)
+  agronomist.send(Server.grouping.add_to_topic([ids[2]], topic))
 }

@@ -1,16 +1,38 @@
 // How an agronomist writes a topic's answer, and changes it later.
 import calls { Edit }
-import time
-import server/backend { Tx }
+import time { Date }
+import server/backend { Tx, User }
 import ./access
+import ./account
 import ./records { Answer, AnswerText, Title, Topic }
 import ./state { State }
+
+pub data ShownAnswer {
+  key version: Int,
+  text: Text,
+  author: Text,
+  written_on: Date,
+  is_correction: Bool,
+}
+
+// Returns each version of the topic's answer, oldest first.
+pub fn shown(db: State, topic: Topic) -> List<ShownAnswer> {
+  List.filled_by(topic.answers.size, i => {
+    Answer { text, written_by, written_on, is_correction } = topic.answers[i]
+    author = account.name_of(db, written_by)
+    ShownAnswer { version: i + 1, text, author, written_on, is_correction }
+  })
+}
 
 // `text` is none until the topic has been answered.
 pub data Wording { title: Title, text: AnswerText? }
 
 pub fn Wording.new(topic: Topic) -> Wording {
   Wording { title: topic.title, text: topic.answers.last()?.text }
+}
+
+export query wording(user: User, db: State, topic_id: Text) -> Wording {
+  Wording(access.topic(db, access.viewer(user, :advise), topic_id))
 }
 
 // A correction has to be carried back to the villages that heard an earlier version.
@@ -26,13 +48,13 @@ export mutation write(
   agronomist = access.actor(tx, :advise)
   var topic = access.topic(db, agronomist, topic_id)
   saved = Wording(topic)
-  wording = change.over(saved)
-  topic.title = wording.title
+  wanted = change.over(saved)
+  topic.title = wanted.title
 
   // The same words can be saved again as a correction, if they were taken for a rewording before.
   is_correction = saved.text is not none and revision == :correction
-  if wording.text != saved.text or is_correction {
-    text = wording.text else fail calls.invalid("An answer can be changed, but not removed.")
+  if wanted.text != saved.text or is_correction {
+    text = wanted.text else fail calls.invalid("An answer can be changed, but not removed.")
     if saved.text is not none and revision is none {
       fail calls.invalid("Say whether the advice itself has changed.", field: "revision")
     }
@@ -42,5 +64,5 @@ export mutation write(
   }
 
   db.topics.put(topic_id, topic)
-  wording
+  wanted
 }

@@ -1,12 +1,16 @@
 // The project that most scenes start from.
+import calls { Edit, Seen }
 import time { Date }
 import server/scenarios { TestClient }
 import ./account { signed_in }
+import ./answers { Revision, Wording }
 import ./grouping
 import ./people { invited }
 import ./questions
-import ./records { Label, QuestionText, Title }
+import ./records { AnswerText, Label, QuestionText, Title }
+import ./tellings { Errand, Report }
 import ./villages
+import ./visits
 
 // Awa is the agent for Tera and Dori, Bouba for Dori and Kaya, and Fanta is the agronomist.
 pub data Team {
@@ -56,4 +60,39 @@ pub fn ask(agent: TestClient, village_id: Str, text: QuestionText, age: Int) -> 
 
 pub fn new_topic(team: Team, title: Title, question_ids: List<Text>) -> Text {
   team.fanta.send(Server.grouping.start_topic(question_ids, title))
+}
+
+// Starts a topic, and answers it with "Sow in June."
+pub fn answered_topic(team: Team, title: Title, question_ids: List<Text>) -> Text {
+  id = new_topic(team, title, question_ids)
+  change = Edit.of(Wording { title, text: none }, Wording { title, text: "Sow in June." })
+  _ = team.fanta.send(Server.answers.write(id, change, none))
+  id
+}
+
+// Writes a topic's next version.
+pub fn answer(team: Team, topic_id: Str, text: AnswerText, revision: Revision) {
+  saved = team.fanta.send(Server.answers.wording(topic_id))
+  _ = team.fanta.send(
+    Server.answers.write(topic_id, Edit.of(saved, Wording { ..saved, text }), revision)
+  )
+}
+
+// Gives each line of a village's list, as its title and its wait in days.
+pub fn to_tell(team: Team, village_id: Str) -> List<Text> {
+  team.fanta.send(Server.visits.plan(village_id)).deliveries.map(it => {
+    "{it.title} {it.days_waited}{if it.is_correction { " correction" } else { "" }}"
+  })
+}
+
+pub fn errand_on_list(reader: TestClient, village_id: Str, topic_id: Str) -> Errand {
+  listed = reader.send(Server.visits.plan(village_id)).deliveries
+  copy (listed.first_where(it => it.topic_id == topic_id) else panic("it isn't on the list")).errand
+}
+
+// Records that the latest version was told `age` days ago, and returns the telling's id.
+pub fn tell(agent: TestClient, village_id: Str, topic_id: Str, age: Int = 0) -> Text {
+  errand = errand_on_list(agent, village_id, topic_id)
+  report = Report { told_on: days_ago(age), version: errand.latest_version }
+  agent.send(Server.tellings.tell(Seen.of(errand), report))
 }

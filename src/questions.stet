@@ -6,10 +6,14 @@ import server/private_rows { Private }
 import ../share/limits { oldest_question_days }
 import ./access { Member }
 import ./account
+import ./ledger { days_between }
 import ./records { Farmer, Label, Question, QuestionText }
 import ./state { State }
 
-// `farmer` is none if no name was noted, or if this reader may not see it.
+pub data TopicLink { id: Text, title: Text }
+
+// `farmer` is none if no name was noted, or if this reader may not see it. The wait runs until the
+// question is heard.
 pub data ShownQuestion {
   key id: Text,
   text: Text,
@@ -18,10 +22,13 @@ pub data ShownQuestion {
   farmer: Text?,
   typed_by: Text,
   asked_on: Date,
+  heard_on: Date?,
   days_waited: Int,
+  topic: TopicLink?,
+  follows: TopicLink?,
 }
 
-pub fn shown(db: State, member: Member, today: Date, id: Str, question: Question) -> ShownQuestion {
+fn shown(db: State, member: Member, today: Date, id: Str, question: Question) -> ShownQuestion {
   ShownQuestion {
     id,
     text: question.text,
@@ -30,8 +37,24 @@ pub fn shown(db: State, member: Member, today: Date, id: Str, question: Question
     farmer: access.farmer(db, member, id),
     typed_by: account.name_of(db, question.typed_by),
     asked_on: question.asked_on,
-    days_waited: today.day_number() - question.asked_on.day_number(),
+    heard_on: question.hearing?.on,
+    days_waited: days_between(question.asked_on, question.hearing?.on else today),
+    topic: question.topic_id.map(topic_id => link(db, member, topic_id)),
+    follows: question.follows_topic_id.map(topic_id => link(db, member, topic_id)),
   }
+}
+
+pub fn link(db: State, member: Member, topic_id: Str) -> TopicLink {
+  TopicLink { id: topic_id, title: access.topic(db, member, topic_id).title }
+}
+
+pub fn oldest_first(
+  db: State,
+  member: Member,
+  today: Date,
+  rows: [(Text, Question)],
+) -> List<ShownQuestion> {
+  rows.map(((id, question)) => shown(db, member, today, id, question)).sorted_by(it => it.asked_on)
 }
 
 // A village's questions that are in no topic yet, newest first.
@@ -59,10 +82,16 @@ export mutation ask(edit db: State, edit tx: Tx, asking: Asking) -> Text {
   Asking { village_id, text, asked_on, farmer } = asking
   access.check_assigned(db, agent, village_id)
   check_asking_date(asked_on, time.date(tx.now))
+  add(edit db, edit tx, Question { village_id, text, asked_on, typed_by: agent.id }, farmer)
+}
 
+pub fn add(edit db: State, edit tx: Tx, question: Question, farmer: Label?) -> Text {
   id = tx.new_id()
-  db.questions.insert(id, Question { village_id, text, asked_on, typed_by: agent.id })
-  if farmer is some(name) { db.farmers.insert(id, Private(village_id, Farmer { name })) }
+  db.questions.insert(id, question)
+  if farmer is some(name) {
+    db.farmers.insert(id, Private(question.village_id, Farmer { name }))
+  }
+
   id
 }
 
@@ -71,7 +100,7 @@ fn check_asking_date(asked_on: Date, today: Date) {
     fail calls.invalid("That day hasn't come yet.", field: "asked_on")
   }
 
-  if today.day_number() - asked_on.day_number() > oldest_question_days {
+  if days_between(asked_on, today) > oldest_question_days {
     fail calls.invalid("That's over a year ago. Check the year.", field: "asked_on")
   }
 }

@@ -104,6 +104,13 @@ pub data Telling {
   note: Note? = none,
 }
 
+pub fn Question.is_settled_by(self, telling: Telling) -> Bool {
+  @hearing is none
+    and @village_id == telling.village_id
+    and @topic_id == telling.topic_id
+    and @asked_on <= telling.told_on
+}
+
 pub data TellingIndexes {
   village: store.Index<Text>,
   topic: store.Index<Text>,

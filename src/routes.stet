@@ -9,7 +9,9 @@ import ./people
 import ./questions
 import ./reset
 import ./state { database }
+import ./tellings
 import ./villages
+import ./visits
 
 // To keep one user from filling the server, add `calls_per_tenant` (`stet doc OVERLOAD`).
 pub fn config() -> http.Config {
@@ -26,7 +28,9 @@ pub fn add(edit router: backend.Router) {
   people.add_routes(edit router)
   questions.add_routes(edit router)
   reset.add_routes(edit router)
+  tellings.add_routes(edit router)
   villages.add_routes(edit router)
+  visits.add_routes(edit router)
   backend.add_sign_out(edit router, database)
   router.background(() => account_mail.send_codes(database))
   router.background(() => account_mail.send_links(database))

@@ -26,15 +26,17 @@ pub data ListedVillage { key id: Text, details: Details, agents: List<Agent> }
 
 pub ListedVillage is fields.Fields
 
-pub fn agents_of(db: State, village_id: Str) -> List<Agent> {
+pub fn listed(db: State, id: Str, village: Village) -> ListedVillage {
+  ListedVillage { id, details: Details(village), agents: agents_of(db, id) }
+}
+
+fn agents_of(db: State, village_id: Str) -> List<Agent> {
   ids = db.assignments.all().under(village_id).keys().map(key => copy key.1)
   ids.map(id => Agent { id, name: account.name_of(db, id) }).sorted_by(agent => copy agent.name)
 }
 
 export query list(user: User, db: State) -> List<ListedVillage> {
-  access.villages(db, access.viewer(user)).map(((id, village)) => {
-    ListedVillage { id, details: Details(village), agents: agents_of(db, id) }
-  })
+  access.villages(db, access.viewer(user)).map(((id, village)) => listed(db, id, village))
 }
 
 // The people who can be assigned to a village.
