@@ -1,0 +1,162 @@
+import tasks
+import server/scenarios { TestClient, anonymous, kill, start }
+import ./grouping
+import ./helpers {
+  Team, answer, answered_topic, ask, days_ago, errand_on_list, new_team, new_topic, tell, to_tell,
+}
+import ./main { play }
+import ./villages
+import ./visits
+
+// Dori asked ten days before the topic was answered, which was five days ago.
+fn dori_is_owed() -> (Team, Text) {
+  team = new_team()
+  topic = answered_topic(team, "Sowing", [ask(team.awa, team.dori, "When?", 10)])
+  scenarios.wait(120h)
+  (team, topic)
+}
+
+fn telling(errand: Errand, age: Int = 0, version: Version = 1) -> calls.ExportCall<Text> {
+  Server.tellings.tell(Seen.of(errand), Report { told_on: days_ago(age), version })
+}
+
+test "only an agent who is assigned to a village can mark an answer as told there" with scenarios {
+  play(() => {
+    (team, topic) = dori_is_owed()
+    call = telling(errand_on_list(team.bouba, team.dori, topic))
+    team.coordinator.send(Server.villages.unassign(team.dori, team.bouba_id))
+    expect team.bouba.send(call) fails e and e.message == "You aren't assigned to Dori."
+    for other in [team.fanta, team.coordinator] {
+      expect other.send(call) fails e and e.message == "Only a field agent can do that."
+    }
+
+    expect anonymous().send(call) fails e and e.kind is :signed_out
+    expect to_tell(team, team.dori) == ["Sowing 15"]
+    _ = team.awa.send(call)
+    expect to_tell(team, team.dori) == []
+  })
+}
+
+test "an answer isn't told in the future, or before it was written" with scenarios {
+  play(() => {
+    (team, topic) = dori_is_owed()
+    expect tell(team.awa, team.dori, topic, -1) fails e and e.message == "That day hasn't come yet."
+    expect tell(team.awa, team.dori, topic, 6) fails e
+      and e.message == "That version of the answer wasn't written until 2027-03-01."
+    _ = tell(team.awa, team.dori, topic, 5)
+  })
+}
+
+test "a topic can't be told before it's answered, or in a village that didn't ask" with scenarios {
+  play(() => {
+    (team, answered) = dori_is_owed()
+    question = ask(team.awa, team.tera, "Wells?", 1)
+    topic_id = new_topic(team, "Wells", [question])
+    early = Errand { village_id: team.tera, topic_id, latest_version: 0, question_ids: [question] }
+    expect team.awa.send(telling(early)) fails e
+      and e.message == "That answer hasn't been written yet."
+    expect team.awa.send(telling(Errand { ..early, topic_id: answered })) fails e
+      and e.message == "This village is no longer in that topic."
+  })
+}
+
+test "a telling that's recorded late doesn't settle what was asked since" with scenarios {
+  play(() => {
+    (team, topic) = dori_is_owed()
+    team.fanta.send(Server.grouping.add_to_topic([ask(team.awa, team.dori, "Again?", 1)], topic))
+    _ = tell(team.awa, team.dori, topic, 3)
+    expect to_tell(team, team.dori) == ["Sowing 1"]
+    expect tell(team.awa, team.dori, topic, 2) fails e and e.message.contains("wasn't waiting")
+    expect tell(team.awa, team.dori, topic, 4) fails e and e.message.contains("last told this on")
+    _ = tell(team.awa, team.dori, topic, 1)
+    expect to_tell(team, team.dori) == []
+  })
+}
+
+test "a list that's out of date can't settle a correction or a question that it didn't have"
+    with scenarios {
+  play(() => {
+    (team, topic) = dori_is_owed()
+    as_listed = errand_on_list(team.awa, team.dori, topic)
+    if each(true, false) {
+      answer(team, topic, "Sow in July.", :correction)
+    } else {
+      team.fanta.send(Server.grouping.add_to_topic([ask(team.awa, team.dori, "And?", 1)], topic))
+    }
+
+    expect team.awa.send(telling(as_listed)) fails e and e.code == "changed_elsewhere"
+    expect to_tell(team, team.dori) == ["Sowing 15"]
+  })
+}
+
+test "an old version that was read from paper leaves the correction owed" with scenarios {
+  play(() => {
+    (team, topic) = dori_is_owed()
+    answer(team, topic, "Sow in July.", :correction)
+    _ = team.awa.send(telling(errand_on_list(team.awa, team.dori, topic), version: 1))
+    expect to_tell(team, team.dori) == ["Sowing 0 correction"]
+    expect team.awa.send(telling(errand_on_list(team.awa, team.dori, topic), version: 1)) fails e
+      and e.message.contains("wasn't waiting for that version")
+
+    _ = tell(team.awa, team.dori, topic)
+    team.fanta.send(Server.grouping.add_to_topic([ask(team.awa, team.dori, "And?", 0)], topic))
+    expect team.awa.send(telling(errand_on_list(team.awa, team.dori, topic), version: 1)) fails e
+      and e.message == "The village has already heard a newer version."
+  })
+}
+
+test "an agent undoes their own telling, and the wait goes on from the first day" with scenarios {
+  play(() => {
+    (team, topic) = dori_is_owed()
+    question = errand_on_list(team.awa, team.dori, topic).question_ids[0]
+    undoing = Server.tellings.undo(tell(team.awa, team.dori, topic))
+    expect team.fanta.send(Server.grouping.take_out(question, topic)) fails e
+      and e.message == "The village has heard this answer, so its question stays here."
+    expect team.bouba.send(undoing) fails e
+      and e.message == "Only the agent who recorded a telling can undo it."
+
+    team.awa.send(undoing)
+    expect to_tell(team, team.dori) == ["Sowing 15"]
+    expect team.awa.send(undoing) fails e and e.message == "That telling has already been undone."
+  })
+}
+
+test "an agent who has left a village can't undo what they told there" with scenarios {
+  play(() => {
+    (team, topic) = dori_is_owed()
+    id = tell(team.awa, team.dori, topic)
+    team.coordinator.send(Server.villages.unassign(team.dori, team.awa_id))
+    expect team.awa.send(Server.tellings.undo(id)) fails e
+      and e.message == "You aren't assigned to Dori."
+  })
+}
+
+test "of two agents who record the same answer at once, one is told of the other" with scenarios {
+  play(() => {
+    team = new_team()
+    topic = answered_topic(team, "Sowing", [ask(team.awa, team.dori, "When?", 10)])
+    call = telling(errand_on_list(team.awa, team.dori, topic))
+    agents: List<TestClient> = [team.awa, team.bouba]
+    replies = tasks.map_index(2, i => agents[i].post_call(call))
+    expect replies.count(reply => reply.status() == 200) == 1
+    expect replies.count(reply => reply.contains("has already recorded this as told.")) == 1
+  })
+}
+
+test "a telling and its follow-up are saved once, even if the server crashes" with scenarios {
+  play(() => {
+    team = new_team()
+    topic = answered_topic(team, "Sowing", [ask(team.awa, team.dori, "When?", 10)])
+    seen = Seen.of(errand_on_list(team.awa, team.dori, topic))
+    call =
+      Server.tellings.tell(seen, Report { told_on: days_ago(0), version: 1, follow_up: "How?" })
+    same_call = team.awa.with_header("idempotency-key", "one-telling")
+    _ = simulate(() => same_call.post_call(call))
+    _ = same_call.send(call)
+
+    kill()
+    start([])
+    visit = team.awa.send(Server.visits.plan(team.dori))
+    expect visit.deliveries.is_empty() and visit.unanswered.map(it => copy it.text) == ["How?"]
+  })
+}
