@@ -51,14 +51,8 @@ fn group(edit db: State, agronomist: Member, question_ids: [Text], topic_id: Str
 }
 
 spec fn is_only_grouped(was: Question?, now: Question?) -> Bool {
-  match (was, now) {
-    (some(earlier), some(later)) => {
-      later == earlier
-        or (earlier.is_unsorted() and later == Question { ..earlier, topic_id: later.topic_id })
-    }
-    (none, none) => true
-    else => false
-  }
+  earlier = was else return now is none
+  now == was or (earlier.is_unsorted() and now == Question { ..earlier, topic_id: now?.topic_id })
 }
 
 // Sends a question back to the inbox. It names the topic, since the screen may be out of date.

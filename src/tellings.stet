@@ -99,9 +99,19 @@ fn settles_something(thread: Thread, report: Report) -> Bool {
 fn settle(edit db: State, question_ids: [Text], telling_id: Str, telling: Telling) {
   hearing = Hearing { telling_id, on: telling.told_on }
   for id in question_ids {
+    invariant every other: Text {
+      is_only_settled((old db).questions.row(other), db.questions.row(other), telling_id, telling)
+    }
+
     question = db.questions.get(id) else continue
     if question.is_settled_by(telling) { db.questions.put(id, Question { ..question, hearing }) }
   }
+}
+
+spec fn is_only_settled(was: Question?, now: Question?, telling_id: Str, telling: Telling) -> Bool {
+  earlier = was else return now is none
+  hearing = Hearing { telling_id, on: telling.told_on }
+  now == was or (earlier.is_settled_by(telling) and now == Question { ..earlier, hearing })
 }
 
 fn add_follow_up(edit db: State, edit tx: Tx, telling: Telling, report: Report) {
@@ -126,9 +136,25 @@ export mutation undo(edit db: State, edit tx: Tx, id: Text) {
     fail calls.forbidden("Only the agent who recorded a telling can undo it.")
   }
 
-  for question_id in db.questions.all_with_key(it => it.telling, id).keys() {
-    _ = db.questions.update(question_id, question => { question.hearing = none })
-  }
-
+  unsettle(edit db, id)
   db.tellings.remove(id)
+}
+
+fn unsettle(edit db: State, telling_id: Str) {
+  ids = db.questions.all_with_key(it => it.telling, telling_id).keys()
+  for done, id in ids {
+    invariant every other: Text {
+      is_only_unsettled((old db).questions.row(other), db.questions.row(other), telling_id)
+    }
+
+    invariant every i in 0..done { db.questions.row(ids[i])?.hearing is none }
+
+    _ = db.questions.update(id, question => { question.hearing = none })
+  }
+}
+
+spec fn is_only_unsettled(was: Question?, now: Question?, telling_id: Str) -> Bool {
+  earlier = was else return now is none
+  now == was
+    or (earlier.hearing?.telling_id == telling_id and now == Question { ..earlier, hearing: none })
 }
