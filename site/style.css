@@ -25,6 +25,28 @@ textarea { min-height: 6rem }
 .question q { display: block; quotes: none; white-space: pre-line }
 .question small { display: block; color: var(--muted-foreground) }
 
+.wait { flex: none; white-space: nowrap }
+
+/* An answer is read aloud, often outdoors, so it's the largest text on its screen. */
+.answer { margin: 0; padding: 1rem 1.25rem; border-radius: var(--radius); background: var(--sand) }
+.answer p { max-width: 68ch; font: 1.15rem/1.55 var(--font-heading); white-space: pre-line }
+.answer figcaption { margin-top: .6rem; font-size: .85rem; color: var(--muted-foreground) }
+
+/* Visits */
+.card-title { display: flex; align-items: baseline; justify-content: space-between; gap: 1rem }
+.card-title a { color: inherit; text-decoration: none }
+.card-title a:hover { text-decoration: underline }
+.deliveries { display: grid; gap: 1rem; padding: 0; list-style: none; counter-reset: delivery }
+.delivery { --gap: .75rem; break-inside: avoid }
+.delivery h3 { font-size: 1.2rem }
+.delivery h3::before { counter-increment: delivery; content: counter(delivery) ". "; color: var(--muted-foreground) }
+.telling-form { padding-top: 1rem; border-top: 1px solid var(--border) }
+
+/* A list is printed for villages that have no signal, with lines to write on. */
+.write-in { padding-top: .5rem; border-bottom: 1px dotted; color: var(--muted-foreground) }
+@media screen { .print-only { display: none } }
+@media print { .no-print, .shell > header { display: none } }
+
 /* Signing in */
 .sign-in { width: 100%; max-width: 24rem; margin-inline: auto }
 .signed-out { visibility: hidden }

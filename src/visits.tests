@@ -1,4 +1,5 @@
-import server/scenarios
+import test_tabs { css }
+import server/scenarios { becomes_true, wait }
 import ./grouping
 import ./helpers { answer, answered_topic, ask, new_team, new_topic, tell, to_tell }
 import ./main { play }
@@ -46,12 +47,87 @@ test "a correction is owed to those who heard the old advice, and a rewording is
     answer(team, topic, "Sow in the month of June.", :rewording)
     expect to_tell(team, team.tera) == []
 
-    scenarios.wait(24h)
+    wait(24h)
     answer(team, topic, "Sow in July.", :correction)
-    scenarios.wait(48h)
+    wait(48h)
     expect to_tell(team, team.tera) == ["Sowing 2 correction"]
     expect to_tell(team, team.dori) == ["Sowing 10"]
     _ = tell(team.awa, team.tera, topic)
     expect to_tell(team, team.tera) == []
+  })
+}
+
+// ## Through the page
+
+test "an agent works down a village's list, and brings back a follow-up" with scenarios, test_tabs {
+  play(() => {
+    team = new_team()
+    _ = answered_topic(team, "Goats", [ask(team.awa, team.tera, "Goats?", 11)])
+    _ = answered_topic(team, "Sowing", [ask(team.awa, team.tera, "When?", 28)])
+    _ = answered_topic(team, "Wells", [ask(team.awa, team.tera, "Wells?", 12)])
+    wait(48h)
+    tab = team.awa.open_tab("/visits/{team.tera}")
+    expect tab.is_visible("3 answers to tell")
+    expect tab.texts(css(".delivery h3")) == ["Sowing", "Wells", "Goats"]
+    expect tab.texts(css(".wait")) == ["Waiting 30 days", "Waiting 14 days", "Waiting 13 days"]
+    expect tab.texts(css(".wait.danger")) == ["Waiting 30 days"]
+    expect tab.texts(css(".wait.warning")) == ["Waiting 14 days"]
+
+    tab.click("Mark as told: Sowing")
+    tab.type("Told on", "2027-03-02")
+    tab.type("Follow-up question (optional)", "And if the rain is late?")
+    tab.type("Who asked it? (optional)", "Hadiza")
+    tab.click("Record the telling")
+    expect tab.texts(css(".delivery h3")) == ["Wells", "Goats"]
+    expect tab.texts(css(".unanswered small"))
+      == ["Hadiza asked on Mar 2, 2027, after hearing Sowing"]
+    expect tab.texts(css(".unanswered .wait")) == ["Waiting 1 day"]
+
+    wait(1s)
+    tab.click("Mark as told: Wells")
+    expect tab.value("Told on") == "2027-03-02"
+  })
+}
+
+test "only a village's agents are offered its buttons" with scenarios, test_tabs {
+  play(() => {
+    team = new_team()
+    _ = answered_topic(team, "Sowing", [ask(team.awa, team.tera, "When?", 3)])
+    _ = ask(team.awa, team.tera, "Salt?", 1)
+    for other in [team.bouba, team.fanta, team.coordinator] {
+      tab = other.open_tab("/visits/{team.tera}")
+      expect tab.is_visible("Sow in June.") and tab.is_visible("Salt?")
+      expect not tab.is_visible("Mark as told: Sowing") and not tab.is_visible("Withdraw Salt?")
+    }
+  })
+}
+
+test "an agent is stopped once if the answer is corrected under them" with scenarios, test_tabs {
+  play(() => {
+    team = new_team()
+    topic = answered_topic(team, "Sowing", [ask(team.awa, team.tera, "When?", 3)])
+    tab = team.awa.open_tab("/visits/{team.tera}")
+    tab.click("Mark as told: Sowing")
+    answer(team, topic, "Sow in July.", :correction)
+    expect becomes_true(5s, () => tab.is_visible("Sow in July."))
+    wait(1s)
+    tab.click("Record the telling")
+    expect tab.has_text(css("body"), "has changed since")
+    expect to_tell(team, team.tera) == ["Sowing 3"]
+
+    tab.type("Version you read out", "1")
+    tab.click("Record the telling")
+    expect tab.has_text(css(".delivery"), "What this village heard on Mar 1, 2027 is out of date.")
+  })
+}
+
+test "a village with nothing to hear says so" with scenarios, test_tabs {
+  play(() => {
+    team = new_team()
+    tab = team.awa.open_tab("/visits/{team.dori}")
+    expect tab.is_visible("Liptako · Fulfulde · awa, bouba")
+    expect tab.is_visible("There's no answer waiting to be carried here.")
+    tab.visit("/visits/nowhere")
+    expect tab.is_visible("There's no such village.")
   })
 }

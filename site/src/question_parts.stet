@@ -1,16 +1,48 @@
-// The pieces that several screens show for a question.
+// The pieces that several screens show for a question or its answer.
 import icons { Icon }
 import locale
 import widgets/dialog
+import ../../share/limits { behind_days, neglected_days }
+import ../../src/answers { ShownAnswer }
 import ../../src/questions { ShownQuestion }
+import ./wording { in_days }
 
-pub view QuestionSummary(question: ShownQuestion) {
+pub view QuestionSummary(question: ShownQuestion, shows_topic: Bool = false) {
   <div class="question">
     <q dir="auto">{question.text}</q>
     <small>
       "{question.farmer else question.village} asked on {locale.date(question.asked_on)}"
+      if question.follows is some(earlier) {
+        ", after hearing "
+        <a href="/topics/{earlier.id}">{earlier.title}</a>
+      }
+      if shows_topic and question.topic is some(topic) {
+        " · Grouped under "
+        <a href="/topics/{topic.id}">{topic.title}</a>
+      }
     </small>
   </div>
+}
+
+pub view AnswerText(answer: ShownAnswer) {
+  <figure class="answer">
+    <p dir="auto">{answer.text}</p>
+    <figcaption>
+      "{answer.author}, {locale.date(answer.written_on)} · Version {answer.version}"
+      if answer.is_correction { ", a correction" }
+    </figcaption>
+  </figure>
+}
+
+// A wait that's still running, colored by how long it has been.
+pub view WaitBadge(days: Int) {
+  <span
+    class="badge wait"
+    class.warning={behind_days <= days < neglected_days}
+    class.danger={days >= neglected_days}
+  >
+    if days == 0 { "Since today" } else { "Waiting {in_days(days)}" }
+  </span>
 }
 
 pub view WithdrawButton(question: ShownQuestion) {

@@ -1,0 +1,95 @@
+// One answer on a visit's list, and the form that records it as told.
+import calls
+import icons { Icon }
+import locale
+import time { Date }
+import widgets/toasts
+import ../../src/answers { ShownAnswer }
+import ../../src/tellings { Report }
+import ../../src/visits { Delivery }
+import ./layout { Field }
+import ./question_parts { AnswerText, QuestionSummary, WaitBadge }
+
+// `day` is what the form suggests, and `on.told` is given the day that was recorded.
+pub view DeliveryCard(delivery: Delivery, may_tell: Bool, day: Date, on.told: Date) {
+  live decision = calls.deciding_on(delivery.errand)
+  var is_recording = false
+
+  fn record(report: Report) {
+    title = copy delivery.title
+    _ = await Server.tellings.tell(@decision.seen, report)
+    toasts.show("“{title}” is recorded as told.", kind: :success)
+    @is_recording = false
+    await on.told(report.told_on)
+  }
+
+  <li class="card stack delivery">
+    <div class="card-title">
+      <h3><a href="/topics/{delivery.topic_id}">{delivery.title}</a></h3>
+      <WaitBadge days={delivery.days_waited}/>
+    </div>
+    <EarlierTelling delivery={delivery}/>
+    for question in delivery.questions { <QuestionSummary question={question}/> }
+    if delivery.answers.last() is some(answer) { <AnswerText answer={answer}/> }
+    <p class="print-only write-in">"Told on"</p>
+    <p class="print-only write-in">"Follow-up"</p>
+    if may_tell and @is_recording {
+      <form class="telling-form no-print" key={delivery.topic_id} on.submit={await record(form)}>
+        <TellingFields answers={delivery.answers} day={day}/>
+        <footer>
+          <button type="button" on.click={@is_recording = false}>"Cancel"</button>
+          <button class="primary">"Record the telling"</button>
+        </footer>
+      </form>
+    } else if may_tell {
+      <div class="row no-print">
+        <button aria-label="Mark as told: {delivery.title}" on.click={@is_recording = true}>
+          <Icon name={icons.check}/>
+          "Mark as told"
+        </button>
+      </div>
+    }
+  </li>
+}
+
+view EarlierTelling(delivery: Delivery) {
+  if delivery.last_told_on is some(day) {
+    if delivery.is_correction {
+      <p class="alert warning">
+        "The advice has been corrected. What this village heard on {locale.date(day)} is out of date."
+      </p>
+    } else {
+      <p class="muted">"This was told here on {locale.date(day)}, and has been asked again."</p>
+    }
+  }
+}
+
+view TellingFields(answers: List<ShownAnswer>, day: Date) {
+  <div class="field-pair">
+    <Field label="Told on" name="told_on" type="date" value={day} required/>
+    if answers.size == 1 {
+      <input type="hidden" name="version" value="1"/>
+    } else {
+      <div>
+        <label>
+          "Version you read out"
+          <select name="version" value="{answers.size}">
+            for answer in answers.reversed() {
+              <option value="{answer.version}">
+                "Version {answer.version}, of {locale.date(answer.written_on)}"
+              </option>
+            }
+          </select>
+        </label>
+      </div>
+    }
+  </div>
+  <Field label="How did it go? (optional)" name="note" autocomplete="off"/>
+  <div>
+    <label>"Follow-up question (optional)" <textarea name="follow_up"></textarea></label>
+  </div>
+  <Field label="Who asked it? (optional)" name="farmer" autocomplete="off" data-never-store=""/>
+  <small class="muted">
+    "A follow-up goes to the agronomist as a new question. Everyone on the project can read the note and the follow-up, but only this village's agents see who asked."
+  </small>
+}

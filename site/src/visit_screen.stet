@@ -1,0 +1,75 @@
+// The list that an agent takes to a village. Anyone on the project can read it.
+import icons { Icon }
+import locale
+import time { Date }
+import ../../src/questions { ShownQuestion }
+import ../../src/visits { Visit }
+import ./delivery_card { DeliveryCard }
+import ./layout { Shell }
+import ./question_parts { QuestionSummary, WaitBadge, WithdrawButton }
+import ./wording { agent_names }
+
+view VisitScreen(id: Text) at "/visits/{id}" in Shell {
+  live visit = await Server.visits.plan(id)
+
+  // Tellings are often typed in after the trip, so each starts from the day of the one before.
+  var visit_day: Date? = none
+
+  <title>"{@visit.village.details.name}"</title>
+  <VisitHeader visit={@visit}/>
+  <section>
+    <h2>"{@visit.deliveries.size.with_noun("answer", "answers")} to tell"</h2>
+    if @visit.deliveries.is_empty() {
+      <p class="empty">"There's no answer waiting to be carried here."</p>
+    }
+    <ol class="deliveries">
+      for delivery in @visit.deliveries {
+        <DeliveryCard
+          delivery={delivery}
+          may_tell={@visit.may_tell}
+          day={@visit_day else @visit.today}
+          on.told={@visit_day = value}
+        />
+      }
+    </ol>
+  </section>
+  if not @visit.unanswered.is_empty() {
+    <section>
+      <h2>"Still waiting for an answer"</h2>
+      <ul class="list unanswered">
+        for question in @visit.unanswered {
+          <UnansweredRow question={question} may_withdraw={@visit.may_tell}/>
+        }
+      </ul>
+    </section>
+  }
+}
+
+view VisitHeader(visit: Visit) {
+  live details = visit.village.details
+
+  <header>
+    <hgroup>
+      <h1>{@details.name}</h1>
+      <p>"{@details.district} · {@details.language} · {agent_names(visit.village.agents)}"</p>
+      <p class="print-only">"As of {locale.date(visit.today, :long)}"</p>
+    </hgroup>
+    <div class="row tight no-print">
+      <button on.click={Window.print()}><Icon name={icons.printer}/>"Print"</button>
+      if visit.may_tell {
+        <a class="button" href="/ask?village={visit.village.id}">
+          <Icon name={icons.plus}/>
+          "New question"
+        </a>
+      }
+    </div>
+  </header>
+}
+
+view UnansweredRow(question: ShownQuestion, may_withdraw: Bool) {
+  <li>
+    <QuestionSummary question={question} shows_topic={true}/>
+    if may_withdraw and question.topic is none { <WithdrawButton question={question}/> }
+    <WaitBadge days={question.days_waited}/>
+  </li>
+}
