@@ -11,6 +11,7 @@
 
 h1, h2, h3, p, li { overflow-wrap: anywhere }
 .tight { --gap: .5rem }
+.two-lines > small { display: block; font-weight: normal; color: var(--muted-foreground) }
 
 /* The frame */
 .shell > header { background: var(--sand) }
@@ -41,6 +42,15 @@ textarea { min-height: 6rem }
 .delivery h3 { font-size: 1.2rem }
 .delivery h3::before { counter-increment: delivery; content: counter(delivery) ". "; color: var(--muted-foreground) }
 .telling-form { padding-top: 1rem; border-top: 1px solid var(--border) }
+
+/* Topics */
+.answer-field { min-height: 12rem }
+.standings { display: grid; gap: 1.5rem; padding: 0; list-style: none }
+.standing { padding-inline-start: 1rem; border-inline-start: 3px solid var(--border) }
+.standing.heard { border-color: var(--primary) }
+.standing h3 small { font-family: var(--font-sans) }
+.standing button { flex: none }
+.told { font-size: .9rem; color: var(--primary-text) }
 
 /* A list is printed for villages that have no signal, with lines to write on. */
 .write-in { padding-top: .5rem; border-bottom: 1px dotted; color: var(--muted-foreground) }

@@ -80,6 +80,10 @@ pub fn questions_from(db: State, _member: Member, village_id: Str) -> List<(Text
   db.questions.all_with_key(it => it.village, village_id).to_list()
 }
 
+pub fn questions_in(db: State, _member: Member, topic_id: Str) -> List<Question> {
+  db.questions.all_with_key(it => it.topic, topic_id).values()
+}
+
 pub fn questions_of_thread(
   db: State,
   _member: Member,
@@ -87,6 +91,10 @@ pub fn questions_of_thread(
   topic_id: Str,
 ) -> List<(Text, Question)> {
   db.questions.all_with_key(it => it.thread, (village_id, topic_id)).to_list()
+}
+
+pub fn questions_settled_by(db: State, _member: Member, telling_id: Str) -> List<Question> {
+  db.questions.all_with_key(it => it.telling, telling_id).values()
 }
 
 // Returns the name of the farmer who asked, if it was noted and the member works in their village.
@@ -114,13 +122,17 @@ pub fn tellings_at(db: State, _member: Member, village_id: Str) -> List<(Text, T
   db.tellings.all_with_key(it => it.village, village_id).to_list()
 }
 
+pub fn tellings_of(db: State, _member: Member, topic_id: Str) -> List<Telling> {
+  db.tellings.all_with_key(it => it.topic, topic_id).values()
+}
+
 pub fn tellings_of_thread(
   db: State,
   _member: Member,
   village_id: Str,
   topic_id: Str,
-) -> List<Telling> {
-  db.tellings.all_with_key(it => it.thread, (village_id, topic_id)).values()
+) -> List<(Text, Telling)> {
+  db.tellings.all_with_key(it => it.thread, (village_id, topic_id)).to_list()
 }
 
 pub fn may_undo(db: State, member: Member, telling: Telling) -> Bool {

@@ -50,9 +50,10 @@ test "only a village's own agents can tell which farmer asked" with scenarios {
 // Each list says what a role may use, so a route that's added later is refused until it's listed.
 const for_anyone = "/_calls/account/* /_calls/reset/* /_calls/session /_calls/sign_out"
 
-const for_readers =
-  "{for_anyone} /_calls/villages/list /_calls/questions/unsorted_in /_calls/visits/*"
-
+const for_readers = """
+  {for_anyone} /_calls/villages/list /_calls/questions/unsorted_in /_calls/visits/*
+  /_calls/history/* /_calls/topics/*
+  """
 const for_agents = """
   {for_readers} /_calls/questions/asking_choices /_calls/questions/ask /_calls/questions/withdraw
   /_calls/tellings/*

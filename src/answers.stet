@@ -1,7 +1,7 @@
 // How an agronomist writes a topic's answer, and changes it later.
 import calls { Edit }
 import time { Date }
-import server/backend { Tx, User }
+import server/backend { Tx }
 import ./access
 import ./account
 import ./records { Answer, AnswerText, Title, Topic }
@@ -29,10 +29,6 @@ pub data Wording { title: Title, text: AnswerText? }
 
 pub fn Wording.new(topic: Topic) -> Wording {
   Wording { title: topic.title, text: topic.answers.last()?.text }
-}
-
-export query wording(user: User, db: State, topic_id: Text) -> Wording {
-  Wording(access.topic(db, access.viewer(user, :advise), topic_id))
 }
 
 // A correction has to be carried back to the villages that heard an earlier version.

@@ -9,6 +9,7 @@ import ./people { invited }
 import ./questions
 import ./records { AnswerText, Label, QuestionText, Title }
 import ./tellings { Errand, Report }
+import ./topics
 import ./villages
 import ./visits
 
@@ -72,7 +73,7 @@ pub fn answered_topic(team: Team, title: Title, question_ids: List<Text>) -> Tex
 
 // Writes a topic's next version.
 pub fn answer(team: Team, topic_id: Str, text: AnswerText, revision: Revision) {
-  saved = team.fanta.send(Server.answers.wording(topic_id))
+  saved = team.fanta.send(Server.topics.get(topic_id)).wording
   _ = team.fanta.send(
     Server.answers.write(topic_id, Edit.of(saved, Wording { ..saved, text }), revision)
   )

@@ -10,8 +10,15 @@ pub fn thread_of(db: State, member: Member, village_id: Str, topic_id: Str) -> T
   Thread {
     answers: access.topic(db, member, topic_id).answers,
     questions: access.questions_of_thread(db, member, village_id, topic_id).map(row => copy row.1),
-    tellings: access.tellings_of_thread(db, member, village_id, topic_id),
+    tellings: access.tellings_of_thread(db, member, village_id, topic_id).map(row => copy row.1),
   }
+}
+
+// Returns the ids of the villages that have asked about a topic, or been told its answer.
+pub fn villages_in(db: State, member: Member, topic_id: Str) -> List<Text> {
+  askers = access.questions_in(db, member, topic_id).map(question => copy question.village_id)
+  hearers = access.tellings_of(db, member, topic_id).map(telling => copy telling.village_id)
+  Set.of(askers + hearers).keys()
 }
 
 // One thing that a village is waiting for: a topic's answer, or else a question that's in no topic

@@ -5,11 +5,13 @@ import ./account
 import ./account_mail
 import ./answers
 import ./grouping
+import ./history
 import ./people
 import ./questions
 import ./reset
 import ./state { database }
 import ./tellings
+import ./topics
 import ./villages
 import ./visits
 
@@ -25,10 +27,12 @@ pub fn add(edit router: backend.Router) {
   account.add_routes(edit router)
   answers.add_routes(edit router)
   grouping.add_routes(edit router)
+  history.add_routes(edit router)
   people.add_routes(edit router)
   questions.add_routes(edit router)
   reset.add_routes(edit router)
   tellings.add_routes(edit router)
+  topics.add_routes(edit router)
   villages.add_routes(edit router)
   visits.add_routes(edit router)
   backend.add_sign_out(edit router, database)

@@ -9,6 +9,7 @@ import ./account_screen
 import ./people_screen
 import ./reset_screens
 import ./sign_in { SignInForm }
+import ./topic_screen
 import ./villages_screen
 import ./visit_screen
 

@@ -2,15 +2,18 @@
 import icons { Icon }
 import locale
 import time { Date }
+import ../../src/history
 import ../../src/questions { ShownQuestion }
 import ../../src/visits { Visit }
 import ./delivery_card { DeliveryCard }
+import ./history_table { HistoryTable }
 import ./layout { Shell }
 import ./question_parts { QuestionSummary, WaitBadge, WithdrawButton }
 import ./wording { agent_names }
 
 view VisitScreen(id: Text) at "/visits/{id}" in Shell {
   live visit = await Server.visits.plan(id)
+  live told = await Server.history.of_village(id)
 
   // Tellings are often typed in after the trip, so each starts from the day of the one before.
   var visit_day: Date? = none
@@ -43,6 +46,10 @@ view VisitScreen(id: Text) at "/visits/{id}" in Shell {
       </ul>
     </section>
   }
+  <section class="no-print">
+    <h2>"Already told"</h2>
+    <HistoryTable tellings={@told}/>
+  </section>
 }
 
 view VisitHeader(visit: Visit) {

@@ -1,5 +1,6 @@
 // How the screens put things into words.
 import ../../src/roles { Role }
+import ../../src/topics { Stage }
 import ../../src/villages { Agent }
 
 pub table role_title(role: Role) -> Str {
@@ -7,6 +8,13 @@ pub table role_title(role: Role) -> Str {
   :agent       => "Field agent"
   :agronomist  => "Agronomist"
   :coordinator => "Coordinator"
+}
+
+pub table stage_title(stage: Stage) -> Str {
+  :needs_answer  => "Needs an answer"
+  :being_carried => "Being carried back"
+  :heard_by_all  => "Heard by all"
+  :unused        => "No questions"
 }
 
 pub fn in_days(count: Int) -> Text { count.with_noun("day", "days") }

@@ -1,0 +1,46 @@
+// What has already been told, for a village's screen and a topic's.
+import fields
+import time { Date }
+import server/backend { User }
+import ./access { Member }
+import ./account
+import ./ledger { days_between }
+import ./records { Telling }
+import ./state { State }
+
+// `days_waited` is for the oldest question that it settled, and is none for a correction alone.
+pub data ShownTelling {
+  key id: Text,
+  topic_id: Text,
+  title: Text,
+  version: Int,
+  told_on: Date,
+  told_by: Text,
+  note: Text?,
+  days_waited: Int?,
+  may_undo: Bool,
+}
+
+pub ShownTelling is fields.Fields
+
+pub fn shown(db: State, member: Member, id: Str, telling: Telling) -> ShownTelling {
+  asked_on = access.questions_settled_by(db, member, id).map(it => it.asked_on).min()
+  ShownTelling {
+    id,
+    topic_id: telling.topic_id,
+    title: access.topic(db, member, telling.topic_id).title,
+    version: telling.version,
+    told_on: telling.told_on,
+    told_by: account.name_of(db, telling.told_by),
+    note: telling.note.map(note => Text(note)),
+    days_waited: asked_on.map(day => days_between(day, telling.told_on)),
+    may_undo: access.may_undo(db, member, telling),
+  }
+}
+
+// The latest to be recorded comes first.
+export query of_village(user: User, db: State, village_id: Text) -> List<ShownTelling> {
+  member = access.viewer(user)
+  rows = access.tellings_at(db, member, village_id)
+  rows.map(((id, telling)) => shown(db, member, id, telling)).reversed()
+}
