@@ -52,6 +52,23 @@ textarea { min-height: 6rem }
 .standing button { flex: none }
 .told { font-size: .9rem; color: var(--primary-text) }
 
+/* Waits */
+.strip { position: relative; min-width: 12rem; height: 1.25rem; margin-inline: .4rem; background: var(--muted) }
+.zone { position: absolute; inset-block: 0; inset-inline-end: 0 }
+.zone.behind { background: light-dark(#f8e7bd, #4a3a14) }
+.zone.neglected { background: light-dark(#f5cdbf, #572a1e) }
+.dot { display: inline-block; width: .75rem; height: .75rem; border: 2px solid var(--foreground); border-radius: 50%; background: var(--background) }
+.dot.ready { background: var(--foreground) }
+.strip .dot { position: absolute; top: .25rem; margin-inline-start: -.375rem }
+.legend { font-size: .85rem; color: var(--muted-foreground) }
+.legend > span { display: flex; align-items: center; gap: .35rem }
+.months { display: flex; max-width: 48rem; padding: 0; list-style: none; text-align: center }
+.months li { flex: 1; min-width: 0 }
+.months small { display: block; color: var(--muted-foreground) }
+.plot { display: flex; align-items: end; justify-content: center; height: 9rem; margin-block: 1.5rem .4rem; border-bottom: 1px solid var(--border) }
+.bar { position: relative; width: 55%; border-radius: 4px 4px 0 0; background: var(--primary) }
+.bar b { position: absolute; inset: auto -1.5rem 100%; font-size: .85rem; white-space: nowrap }
+
 /* A list is printed for villages that have no signal, with lines to write on. */
 .write-in { padding-top: .5rem; border-bottom: 1px dotted; color: var(--muted-foreground) }
 @media screen { .print-only { display: none } }

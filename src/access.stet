@@ -76,6 +76,8 @@ pub fn question(db: State, _member: Member, id: Str) -> Question {
   db.questions.get(id) else fail calls.not_found("There's no such question.")
 }
 
+pub fn questions(db: State, _member: Member) -> List<Question> { db.questions.all().values() }
+
 pub fn questions_from(db: State, _member: Member, village_id: Str) -> List<(Text, Question)> {
   db.questions.all_with_key(it => it.village, village_id).to_list()
 }

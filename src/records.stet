@@ -24,7 +24,7 @@ pub type Note = Text where it.char_count() <= 1_000, "Keep the note to 1,000 cha
 // ## Villages
 
 // `language` is the one that answers are told in there.
-pub data Village { name: Label, district: Label, language: Label }
+pub data Village { name: Label, district: Label, language: Label, added_on: Date }
 
 // An agent's posting to a village. Its key says all that there is to know.
 pub data Assignment {}

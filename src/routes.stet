@@ -14,6 +14,7 @@ import ./tellings
 import ./topics
 import ./villages
 import ./visits
+import ./waits
 
 // To keep one user from filling the server, add `calls_per_tenant` (`stet doc OVERLOAD`).
 pub fn config() -> http.Config {
@@ -35,6 +36,7 @@ pub fn add(edit router: backend.Router) {
   topics.add_routes(edit router)
   villages.add_routes(edit router)
   visits.add_routes(edit router)
+  waits.add_routes(edit router)
   backend.add_sign_out(edit router, database)
   router.background(() => account_mail.send_codes(database))
   router.background(() => account_mail.send_links(database))

@@ -44,7 +44,12 @@ fn an_answer(text: AnswerText) -> Answer {
   Answer { text, written_by: "fanta", written_on: march(4), is_correction: false }
 }
 
-const a_village = Village { name: "Somewhere", district: "Liptako", language: "Zarma" }
+const a_village = Village {
+  name: "Somewhere",
+  district: "Liptako",
+  language: "Zarma",
+  added_on: march(1),
+}
 
 table role_of(user_id: Str) -> Role {
   "awa" or "bouba" => :agent

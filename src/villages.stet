@@ -2,6 +2,7 @@
 import calls { Edit }
 import fields
 import text_search
+import time { Date }
 import unicode
 import server/backend { Tx, User }
 import ./access { Member }
@@ -53,19 +54,21 @@ fn is_working_agent(rank: Int, is_disabled: Bool) -> Bool {
 export mutation add(edit db: State, edit tx: Tx, details: Details) -> Text {
   coordinator = access.actor(tx, :manage)
   id = tx.new_id()
-  save(edit db, coordinator, id, details)
+  save(edit db, coordinator, id, details, time.date(tx.now))
   id
 }
 
 export mutation update(edit db: State, edit tx: Tx, id: Text, change: Edit<Details>) -> Details {
   coordinator = access.actor(tx, :manage)
-  details = change.over(Details(access.village(db, coordinator, id)))
-  save(edit db, coordinator, id, details)
+  saved = access.village(db, coordinator, id)
+  details = change.over(Details(saved))
+  save(edit db, coordinator, id, details, saved.added_on)
   details
 }
 
-fn save(edit db: State, coordinator: Member, id: Str, details: Details) {
-  village = Village { name: details.name, district: details.district, language: details.language }
+fn save(edit db: State, coordinator: Member, id: Str, details: Details, added_on: Date) {
+  Details { name, district, language } = details
+  village = Village { name, district, language, added_on }
   for (other_id, other) in access.villages(db, coordinator) {
     if other_id != id and spelling(other) == spelling(village) {
       fail calls.invalid("{other.name} in {other.district} is already listed.", field: "name")

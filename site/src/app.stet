@@ -12,6 +12,7 @@ import ./sign_in { SignInForm }
 import ./topic_screen
 import ./villages_screen
 import ./visit_screen
+import ./waits_screen
 
 // The page's settings, which an ordinary app leaves as they are.
 const config = site.Config {}

@@ -14,7 +14,7 @@ view HomeScreen() at "/" in Shell {
       :newcomer => {}
       :agent => router.replace("/ask")
       :agronomist => router.replace("/account")
-      :coordinator => router.replace("/villages")
+      :coordinator => router.replace("/waits")
     }
   }
 

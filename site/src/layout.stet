@@ -36,6 +36,9 @@ pub view Shell(children: view()) in Layout {
         if @me.allowed.has(:carry) {
           <NavLink path="ask"><Icon name={icons.message_circle_plus}/>"Ask"</NavLink>
         }
+        if @me.allowed.has(:read_board) {
+          <NavLink path="waits"><Icon name={icons.hourglass}/>"Waits"</NavLink>
+        }
         if @me.allowed.has(:manage) {
           <NavLink path="villages"><Icon name={icons.map_pin}/>"Villages"</NavLink>
           <NavLink path="people"><Icon name={icons.users}/>"People"</NavLink>

@@ -1,0 +1,86 @@
+import test_tabs { css }
+import server/scenarios { wait }
+import ./account { signed_in }
+import ./helpers { Team, add_village, answered_topic, ask, new_team, new_topic, tell }
+import ./main { play }
+import ./questions
+import ./visits
+
+// On March 1, Tera hears three questions after 2, 4 and 40 days, and Dori hears one after 9.
+// Kaya is owed a telling for two questions, and Dori an answer to two others.
+fn busy_team() -> Team {
+  team = new_team()
+  heard = [(team.tera, 2), (team.tera, 4), (team.tera, 40), (team.dori, 9)]
+  asked = heard.map(((village, age)) => ask(team.awa, village, "When?", age))
+    + [3, 75].map(age => ask(team.bouba, team.kaya, "When?", age))
+  topic = answered_topic(team, "Sowing", asked)
+  for village in [team.tera, team.dori] { _ = tell(team.awa, village, topic) }
+  _ = new_topic(team, "Wells", [ask(team.awa, team.dori, "Wells?", 15)])
+  _ = ask(team.awa, team.dori, "Salt?", 6)
+  team.awa.send(Server.questions.withdraw(ask(team.awa, team.tera, "A mistake", 99)))
+  team
+}
+
+fn column(number: Int) -> Text { css("tbody td:nth-child({number})") }
+
+test "the overview has each village's waits, with the most neglected first"
+    with scenarios, test_tabs {
+  play(() => {
+    team = busy_team()
+    _ = add_village(team.coordinator, "Arbinda", [])
+    tab = team.coordinator.open_tab("/waits")
+    expect tab.texts(css(".stats dd:nth-of-type(1)")) == ["1", "2", "1", "7 days"]
+    expect tab.is_visible("of 4") and tab.is_visible("4 heard in 90 days")
+
+    expect tab.texts(css("tbody a")) == ["Kaya", "Dori", "Tera", "Arbinda"]
+    expect tab.texts(css("tbody small")) == ["bouba", "awa, bouba", "awa", "No agent"]
+    expect tab.texts(column(2)) == ["Neglected", "Falling behind", "On track", "On track"]
+    expect tab.texts(column(4)) == ["75 days", "15 days", "–", "–"]
+    expect tab.texts(column(5)) == ["–", "9 days", "4 days", "–"]
+    expect tab.texts(column(6)) == ["Never", "Mar 1, 2027", "Mar 1, 2027", "Never"]
+  })
+}
+
+test "each open wait is a dot, placed by its length" with scenarios, test_tabs {
+  play(() => {
+    tab = busy_team().fanta.open_tab("/waits")
+    expect tab.count(css(".strip .dot")) == 3
+    for (dot, place) in [
+      (`.dot.ready[title="75 days"]`, "100%"),
+      (`.dot:not(.ready)[title="15 days"]`, "25%"),
+      (`.dot:not(.ready)[title="6 days"]`, "10%"),
+    ] {
+      expect (tab.attribute(css(dot), "style") else "").contains(" {place}")
+    }
+  })
+}
+
+test "a wait counts in the month that it ended, and for 90 days" with scenarios, test_tabs {
+  play(() => {
+    team = busy_team()
+    wait(24h * 89)
+    bouba = signed_in("bouba")
+    expect bouba.send(Server.waits.overview()).heard_count == 4
+    wait(24h)
+    topic = bouba.send(Server.visits.plan(team.kaya)).deliveries[0].topic_id
+    _ = tell(bouba, team.kaya, topic)
+
+    tab = bouba.open_tab("/waits")
+    expect tab.is_visible("2 heard in 90 days")
+    expect tab.texts(css(".months span")) == ["Dec", "Jan", "Feb", "Mar", "Apr", "May"]
+    expect tab.texts(css(".months small"))
+      == ["0 heard", "0 heard", "0 heard", "4 heard", "0 heard", "2 heard"]
+    expect tab.texts(css(".bar")) == ["7 days", "129 days"]
+    expect (tab.attribute(css(".bar", text: "7 days"), "style") else "").contains(" 5%")
+    expect tab.texts(css("tbody a")) == ["Dori", "Tera", "Kaya"]
+    expect tab.texts(column(2)) == ["Neglected", "Out of touch", "On track"]
+  })
+}
+
+test "the overview of a new project has no figures to show" with scenarios, test_tabs {
+  play(() => {
+    tab = signed_in("admin").open_tab("/waits")
+    expect tab.texts(css(".stats dd:nth-of-type(1)")) == ["0", "0", "0", "–"]
+    expect tab.is_visible("There are no villages yet.") and tab.count(css(".bar")) == 0
+  })
+}
