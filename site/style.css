@@ -11,7 +11,7 @@
 
 h1, h2, h3, p, li { overflow-wrap: anywhere }
 .tight { --gap: .5rem }
-.two-lines > small { display: block; font-weight: normal; color: var(--muted-foreground) }
+.two-lines > small { display: block; font: .85rem/1.4 var(--font-sans); color: var(--muted-foreground) }
 
 /* The frame */
 .shell > header { background: var(--sand) }
@@ -37,6 +37,12 @@ textarea { min-height: 6rem }
 .card-title { display: flex; align-items: baseline; justify-content: space-between; gap: 1rem }
 .card-title a { color: inherit; text-decoration: none }
 .card-title a:hover { text-decoration: underline }
+.village-cards { display: grid; grid-template-columns: repeat(auto-fill, minmax(min(18rem, 100%), 1fr)); gap: 1rem; padding: 0; list-style: none }
+.village-card { position: relative; --gap: .9rem }
+.village-card:hover { border-color: var(--primary) }
+.village-card h2 { font-size: 1.4rem }
+.village-card a::after { content: ""; position: absolute; inset: 0; z-index: 1 }
+.owed strong { font-size: 1.1rem }
 .deliveries { display: grid; gap: 1rem; padding: 0; list-style: none; counter-reset: delivery }
 .delivery { --gap: .75rem; break-inside: avoid }
 .delivery h3 { font-size: 1.2rem }
@@ -48,7 +54,6 @@ textarea { min-height: 6rem }
 .standings { display: grid; gap: 1.5rem; padding: 0; list-style: none }
 .standing { padding-inline-start: 1rem; border-inline-start: 3px solid var(--border) }
 .standing.heard { border-color: var(--primary) }
-.standing h3 small { font-family: var(--font-sans) }
 .standing button { flex: none }
 .told { font-size: .9rem; color: var(--primary-text) }
 

@@ -56,7 +56,7 @@ const for_readers = """
   """
 const for_agents = """
   {for_readers} /_calls/questions/asking_choices /_calls/questions/ask /_calls/questions/withdraw
-  /_calls/tellings/*
+  /_calls/tellings/* /_calls/waits/in_own_villages
   """
 const for_agronomists = "{for_readers} /_calls/grouping/* /_calls/answers/*"
 

@@ -53,7 +53,7 @@ test "a newcomer waits until a coordinator gives them a role" with scenarios, te
     office = signed_in("admin").open_tab("/people")
     office.click("Change ann@example.com")
     office.click("Make field agent")
-    expect becomes_true(15s, () => tab.address() == "/ask")
+    expect becomes_true(15s, () => tab.address() == "/visits")
   })
 }
 

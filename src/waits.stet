@@ -53,6 +53,11 @@ export query overview(user: User, db: State, now: Now) -> Overview {
   }
 }
 
+export query in_own_villages(user: User, db: State, now: Now) -> List<VillageWaits> {
+  agent = access.viewer(user, :carry)
+  worst_first(db, agent, time.date(now), access.own_villages(db, agent))
+}
+
 fn worst_first(
   db: State,
   member: Member,

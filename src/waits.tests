@@ -84,3 +84,18 @@ test "the overview of a new project has no figures to show" with scenarios, test
     expect tab.is_visible("There are no villages yet.") and tab.count(css(".bar")) == 0
   })
 }
+
+test "an agent starts from their own villages, with the most neglected first"
+    with scenarios, test_tabs {
+  play(() => {
+    tab = busy_team().bouba.open_tab("/")
+    expect tab.texts(css(".village-card a")) == ["Kaya", "Dori"]
+    expect tab.texts(css(".owed strong")) == ["1 answer to tell", "Nothing to tell"]
+    expect tab.texts(css(".owed small"))
+      == ["None waiting for an agronomist", "2 waiting for an agronomist"]
+    expect tab.texts(css(".facts"))
+      == ["Longest wait 75 days · Nothing told yet", "Longest wait 15 days · Last told Mar 1"]
+    tab.click("Kaya")
+    expect tab.texts(css(".delivery h3")) == ["Sowing"]
+  })
+}

@@ -6,6 +6,7 @@ import ./ask_screen
 import ./home_screen
 import ./layout { Plain }
 import ./account_screen
+import ./own_villages_screen
 import ./people_screen
 import ./reset_screens
 import ./sign_in { SignInForm }

@@ -12,7 +12,7 @@ view HomeScreen() at "/" in Shell {
 
     match @me.role {
       :newcomer => {}
-      :agent => router.replace("/ask")
+      :agent => router.replace("/visits")
       :agronomist => router.replace("/account")
       :coordinator => router.replace("/waits")
     }

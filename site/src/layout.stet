@@ -34,6 +34,7 @@ pub view Shell(children: view()) in Layout {
       <a class="brand" href="/"><Icon name={icons.sprout}/>"Answers Back"</a>
       <nav aria-label="Main">
         if @me.allowed.has(:carry) {
+          <NavLink path="visits"><Icon name={icons.footprints}/>"Visits"</NavLink>
           <NavLink path="ask"><Icon name={icons.message_circle_plus}/>"Ask"</NavLink>
         }
         if @me.allowed.has(:read_board) {
