@@ -50,6 +50,8 @@ textarea { min-height: 6rem }
 .telling-form { padding-top: 1rem; border-top: 1px solid var(--border) }
 
 /* Topics */
+.heard-count { display: inline-flex; align-items: center; gap: .6rem }
+.heard-count progress { width: 5rem }
 .answer-field { min-height: 12rem }
 .standings { display: grid; gap: 1.5rem; padding: 0; list-style: none }
 .standing { padding-inline-start: 1rem; border-inline-start: 3px solid var(--border) }

@@ -114,6 +114,8 @@ pub fn farmer(db: State, member: Member, question_id: Str) -> Text? {
 
 // ## Topics
 
+pub fn topics(db: State, _member: Member) -> List<(Text, Topic)> { db.topics.all().to_list() }
+
 pub fn topic(db: State, _member: Member, id: Str) -> Topic {
   db.topics.get(id) else fail calls.not_found("There's no such topic.")
 }

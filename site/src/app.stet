@@ -3,6 +3,7 @@
 import calls { CallError }
 import site
 import ./ask_screen
+import ./board_screen
 import ./home_screen
 import ./layout { Plain }
 import ./account_screen

@@ -38,6 +38,7 @@ pub view Shell(children: view()) in Layout {
           <NavLink path="ask"><Icon name={icons.message_circle_plus}/>"Ask"</NavLink>
         }
         if @me.allowed.has(:read_board) {
+          <NavLink path="topics"><Icon name={icons.messages_square}/>"Board"</NavLink>
           <NavLink path="waits"><Icon name={icons.hourglass}/>"Waits"</NavLink>
         }
         if @me.allowed.has(:manage) {
