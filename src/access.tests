@@ -52,7 +52,7 @@ const for_anyone = "/_calls/account/* /_calls/reset/* /_calls/session /_calls/si
 
 const for_readers = """
   {for_anyone} /_calls/villages/list /_calls/questions/unsorted_in /_calls/visits/*
-  /_calls/history/* /_calls/topics/* /_calls/board/* /_calls/waits/overview
+  /_calls/history/* /_calls/topics/* /_calls/board/* /_calls/waits/overview /_calls/suggestions/*
   """
 const for_agents = """
   {for_readers} /_calls/questions/asking_choices /_calls/questions/ask /_calls/questions/withdraw

@@ -11,6 +11,7 @@ import ./people
 import ./questions
 import ./reset
 import ./state { database }
+import ./suggestions
 import ./tellings
 import ./topics
 import ./villages
@@ -34,6 +35,7 @@ pub fn add(edit router: backend.Router) {
   people.add_routes(edit router)
   questions.add_routes(edit router)
   reset.add_routes(edit router)
+  suggestions.add_routes(edit router)
   tellings.add_routes(edit router)
   topics.add_routes(edit router)
   villages.add_routes(edit router)

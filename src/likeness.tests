@@ -1,0 +1,16 @@
+fn score_of(first: Str, second: Str) -> Int { score(keywords(first), keywords(second)) }
+
+test "keywords leave out filler, punctuation, accents and endings" {
+  expect keywords("Why are the goats eating our planted trees?").keys()
+    == ["goat", "eat", "plant", "tre"]
+  expect keywords("Comment protéger l’acacia des chèvres ?").keys()
+    == ["proteger", "acacia", "chevr"]
+  expect keywords("Why? How?").keys() == []
+}
+
+test "questions are alike if they share two keywords" {
+  expect score_of("Goats eat the seedlings", "How do we stop a goat eating each seedling?") == 3
+  expect score_of("Goats eat the seedlings", "When do we water seedlings?") == 0
+  expect score_of("Termites", "Termites are in the nursery") == 1
+  expect score_of("Why?", "Why?") == 0
+}

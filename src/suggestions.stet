@@ -1,0 +1,42 @@
+// Finds the topics that a question might belong to.
+import text_search
+import server/backend { User }
+import ./access { Member }
+import ./likeness
+import ./records { Topic }
+import ./state { State }
+
+// `answer` is none until there is one.
+pub data Suggestion { key id: Text, title: Text, answer: Text? }
+
+pub fn Suggestion.new(id: Str, topic: Topic) -> Suggestion {
+  Suggestion { id, title: topic.title, answer: topic.answers.last().map(it => Text(it.text)) }
+}
+
+const most_suggestions = 4
+
+// Gives the best match first. `text` is a question, or part of a title.
+export query for_text(user: User, db: State, text: Text) -> List<Suggestion> {
+  member = access.viewer(user)
+  if text.is_blank() { return [] }
+
+  wanted = likeness.keywords(text)
+  var scored = List<(Int, Suggestion)>()
+  for (id, topic) in access.topics(db, member).reversed() {
+    is_named = text_search.contains(topic.title, text.trim())
+    score = best_score(db, member, id, topic, wanted) + Int(is_named)
+    if score > 0 { scored.push((score, Suggestion(id, topic))) }
+  }
+
+  scored.sort_by(((score, _)) => -score)
+  scored.truncate(most_suggestions)
+  scored.map(((_, suggestion)) => copy suggestion)
+}
+
+// Each question is compared by itself, or a topic that had many would be like everything.
+fn best_score(db: State, member: Member, id: Str, topic: Topic, wanted: Set<Text>) -> Int {
+  asked = access.questions_in(db, member, id).map(question => Text(question.text))
+  scores =
+    (asked + [Text(topic.title)]).map(text => likeness.score(wanted, likeness.keywords(text)))
+  scores.max() else 0
+}

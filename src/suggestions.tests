@@ -1,0 +1,19 @@
+import server/scenarios
+import ./helpers { answered_topic, ask, new_team, new_topic }
+import ./main { play }
+
+test "topics are suggested by their questions or their titles, best first" with scenarios {
+  play(() => {
+    team = new_team()
+    _ = answered_topic(team, "Fencing", [ask(team.awa, team.tera, "Goats eat our seedlings", 1)])
+    _ = new_topic(team, "Insects", [ask(team.awa, team.tera, "Termites eat the seedlings", 1)])
+    _ = new_topic(team, "Watering", [ask(team.awa, team.tera, "How often for seedlings?", 1)])
+
+    found = team.awa.send(Server.suggestions.for_text("A goat is eating my seedlings"))
+    expect found.map(it => "{it.title}: {it.answer else "none"}")
+      == ["Fencing: Sow in June.", "Insects: none"]
+    expect team.awa.send(Server.suggestions.for_text("wat")).map(it => copy it.title)
+      == ["Watering"]
+    expect team.awa.send(Server.suggestions.for_text(" ")).is_empty()
+  })
+}
