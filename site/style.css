@@ -49,6 +49,16 @@ textarea { min-height: 6rem }
 .delivery h3::before { counter-increment: delivery; content: counter(delivery) ". "; color: var(--muted-foreground) }
 .telling-form { padding-top: 1rem; border-top: 1px solid var(--border) }
 
+/* The inbox */
+.unsorted > li { align-items: start }
+.unsorted input { margin-top: .2rem }
+.gather { font-size: .85rem }
+.selection { position: sticky; bottom: 1rem; padding: .75rem 1rem; box-shadow: 0 4px 20px #0003 }
+.group-dialog { width: 38rem }
+.chosen { max-height: 12rem; overflow: auto; padding: .75rem 1rem; border-radius: var(--radius); background: var(--sand) }
+.existing { padding-top: 1rem; border-top: 1px solid var(--border) }
+.two-lines.suggestion > small { display: -webkit-box; -webkit-box-orient: vertical; -webkit-line-clamp: 3; overflow: hidden }
+
 /* Topics */
 .heard-count { display: inline-flex; align-items: center; gap: .6rem }
 .heard-count progress { width: 5rem }

@@ -82,6 +82,10 @@ pub fn questions_from(db: State, _member: Member, village_id: Str) -> List<(Text
   db.questions.all_with_key(it => it.village, village_id).to_list()
 }
 
+pub fn unsorted_questions(db: State, _member: Member) -> List<(Text, Question)> {
+  db.questions.all_by(it => it.inbox).to_list()
+}
+
 pub fn questions_in(db: State, _member: Member, topic_id: Str) -> List<Question> {
   db.questions.all_with_key(it => it.topic, topic_id).values()
 }

@@ -58,7 +58,7 @@ const for_agents = """
   {for_readers} /_calls/questions/asking_choices /_calls/questions/ask /_calls/questions/withdraw
   /_calls/tellings/* /_calls/waits/in_own_villages
   """
-const for_agronomists = "{for_readers} /_calls/grouping/* /_calls/answers/*"
+const for_agronomists = "{for_readers} /_calls/grouping/* /_calls/answers/* /_calls/inbox/*"
 
 // This is called for each of two teams, on one server.
 fn set_up_users(name: Str) -> Customer {

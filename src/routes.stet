@@ -7,6 +7,7 @@ import ./answers
 import ./board
 import ./grouping
 import ./history
+import ./inbox
 import ./people
 import ./questions
 import ./reset
@@ -32,6 +33,7 @@ pub fn add(edit router: backend.Router) {
   board.add_routes(edit router)
   grouping.add_routes(edit router)
   history.add_routes(edit router)
+  inbox.add_routes(edit router)
   people.add_routes(edit router)
   questions.add_routes(edit router)
   reset.add_routes(edit router)

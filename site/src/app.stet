@@ -5,6 +5,7 @@ import site
 import ./ask_screen
 import ./board_screen
 import ./home_screen
+import ./inbox_screen
 import ./layout { Plain }
 import ./account_screen
 import ./own_villages_screen

@@ -68,7 +68,7 @@ view BoardScreen(
   </data_table.DataTable>
 }
 
-view TopicName(topic: TopicSummary) {
+pub view TopicName(topic: TopicSummary) {
   <div class="two-lines">
     <a href="/topics/{topic.id}" dir="auto">{topic.title}</a>
     if not topic.waiting.is_empty() { <small>"Owed to {topic.waiting.join(", ")}"</small> }

@@ -13,7 +13,7 @@ view HomeScreen() at "/" in Shell {
     match @me.role {
       :newcomer => {}
       :agent => router.replace("/visits")
-      :agronomist => router.replace("/account")
+      :agronomist => router.replace("/inbox")
       :coordinator => router.replace("/waits")
     }
   }

@@ -37,6 +37,9 @@ pub view Shell(children: view()) in Layout {
           <NavLink path="visits"><Icon name={icons.footprints}/>"Visits"</NavLink>
           <NavLink path="ask"><Icon name={icons.message_circle_plus}/>"Ask"</NavLink>
         }
+        if @me.allowed.has(:advise) {
+          <NavLink path="inbox"><Icon name={icons.inbox}/>"Inbox"</NavLink>
+        }
         if @me.allowed.has(:read_board) {
           <NavLink path="topics"><Icon name={icons.messages_square}/>"Board"</NavLink>
           <NavLink path="waits"><Icon name={icons.hourglass}/>"Waits"</NavLink>

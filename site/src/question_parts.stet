@@ -5,6 +5,7 @@ import widgets/dialog
 import ../../share/limits { behind_days, neglected_days }
 import ../../src/answers { ShownAnswer }
 import ../../src/questions { ShownQuestion }
+import ../../src/suggestions { Suggestion }
 import ./wording { in_days }
 
 pub view QuestionSummary(question: ShownQuestion, shows_topic: Bool = false) {
@@ -32,6 +33,13 @@ pub view AnswerText(answer: ShownAnswer) {
       if answer.is_correction { ", a correction" }
     </figcaption>
   </figure>
+}
+
+pub view SuggestedTopic(topic: Suggestion) {
+  <div class="two-lines suggestion">
+    <strong dir="auto">{topic.title}</strong>
+    <small dir="auto">{topic.answer else "Not answered yet."}</small>
+  </div>
 }
 
 // A wait that's still running, colored by how long it has been.

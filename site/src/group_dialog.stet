@@ -1,0 +1,63 @@
+// Puts the questions that an agronomist has chosen into a topic, new or old.
+import router
+import widgets/dialog
+import widgets/toasts
+import ../../src/grouping
+import ../../src/questions { ShownQuestion }
+import ../../src/suggestions { Suggestion }
+import ./layout { Field }
+import ./question_parts { QuestionSummary, SuggestedTopic }
+
+pub view GroupDialog(chosen: List<ShownQuestion>, on.close) {
+  live ids = chosen.map(question => copy question.id)
+
+  <dialog.Dialog class="group-dialog" aria-label="Choose a topic" on.close={on.close()}>
+    <div class="stack">
+      <div class="card-title">
+        <h2>"Put {chosen.size.with_noun("question", "questions")} in a topic"</h2>
+        <button class="ghost small" on.click={on.close()}>"Cancel"</button>
+      </div>
+      <div class="stack tight chosen">
+        for question in chosen { <QuestionSummary question={question}/> }
+      </div>
+      <form
+        key={1}
+        on.submit={
+          id = await Server.grouping.start_topic(@ids, form)
+          router.push("/topics/{id}")
+        }
+      >
+        <Field label="Title for a new topic" name="title" required autocomplete="off" autofocus/>
+        <footer><button class="primary">"Start the topic"</button></footer>
+      </form>
+      <ExistingTopics chosen={chosen} on.added={on.close()}/>
+    </div>
+  </dialog.Dialog>
+}
+
+view ExistingTopics(chosen: List<ShownQuestion>, on.added) {
+  var search = ""
+  live asked = chosen.map(question => copy question.text).join(" ")
+  live found = Server.suggestions.for_text(if @search.is_blank() { @asked } else { @search })
+
+  fn add_to(topic: Suggestion) {
+    await Server.grouping.add_to_topic(chosen.map(question => copy question.id), topic.id)
+    toasts.show("Added to “{topic.title}”.", kind: :success)
+    await on.added()
+  }
+
+  <label class="existing">
+    "Or find a topic on the board" <input type="search" value={edit @search}/>
+  </label>
+  if @found is some(found) {
+    if found.is_empty() { <p class="muted">"Nothing on the board looks like this."</p> }
+    <ul class="list">
+      for topic in found {
+        <li>
+          <SuggestedTopic topic={topic}/>
+          <button aria-label="Add to {topic.title}" on.click={await add_to(topic)}>"Add"</button>
+        </li>
+      }
+    </ul>
+  }
+}

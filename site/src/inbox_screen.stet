@@ -1,0 +1,92 @@
+// An agronomist's first screen, where they group questions and find the topics to answer.
+import icons { Icon }
+import ../../src/board { TopicSummary }
+import ../../src/inbox { Unsorted }
+import ../../src/questions { ShownQuestion }
+import ./board_screen { TopicName }
+import ./group_dialog { GroupDialog }
+import ./layout { Shell }
+import ./question_parts { QuestionSummary, WaitBadge }
+
+view InboxScreen() at "/inbox" in Shell {
+  live work = await Server.inbox.get()
+
+  <title>"Inbox"</title>
+  <header>
+    <hgroup>
+      <h1>"Inbox"</h1>
+      <p>"Group the questions that one answer will serve. Each village keeps its own date."</p>
+    </hgroup>
+  </header>
+  <div class="columns">
+    <section class="wide"><ToGroup rows={@work.to_group}/></section>
+    <section><ToAnswer topics={@work.to_answer}/></section>
+  </div>
+}
+
+view ToGroup(rows: List<Unsorted>) {
+  var ticked_ids = Set<Text>()
+  live ticked = rows.map(row => copy row.question).filter(question => @ticked_ids.has(question.id))
+
+  // The dialog keeps the questions that it opened with, so that none drops out of it unnoticed.
+  var being_grouped: List<ShownQuestion>? = none
+
+  fn tick(ids: List<Text>, is_ticked: Bool) {
+    for id in ids {
+      if is_ticked { @ticked_ids.add(id) } else { _ = @ticked_ids.swap_remove(id) }
+    }
+  }
+
+  <h2>"{rows.size.with_noun("question", "questions")} to group"</h2>
+  if rows.is_empty() {
+    <div class="empty"><Icon name={icons.inbox}/><p>"Every question is in a topic."</p></div>
+  }
+  <ul class="list unsorted">
+    for row in rows key row.question.id {
+      <li>
+        <input
+          type="checkbox"
+          aria-label="Select {row.question.text}"
+          checked={@ticked_ids.has(row.question.id)}
+          on.change={tick([row.question.id], checked)}
+        />
+        <UnsortedQuestion row={row} on.gather={tick(row.alike_ids + [row.question.id], true)}/>
+        <WaitBadge days={row.question.days_waited}/>
+      </li>
+    }
+  </ul>
+  if not @ticked.is_empty() {
+    <div class="card row selection">
+      <strong>"{@ticked.size} selected"</strong>
+      <button class="ghost end" on.click={@ticked_ids = Set()}>"Clear"</button>
+      <button class="primary" on.click={@being_grouped = @ticked}>"Put in a topic"</button>
+    </div>
+  }
+  if @being_grouped is some(chosen) {
+    <GroupDialog chosen={chosen} on.close={@being_grouped = none}/>
+  }
+}
+
+view UnsortedQuestion(row: Unsorted, on.gather) {
+  <div>
+    <QuestionSummary question={row.question}/>
+    if not row.alike_ids.is_empty() {
+      <button class="link gather" on.click={on.gather()}>
+        "Select with {row.alike_ids.size} similar"
+      </button>
+    }
+  </div>
+}
+
+view ToAnswer(topics: List<TopicSummary>) {
+  <h2>"{topics.size.with_noun("topic", "topics")} to answer"</h2>
+  if topics.is_empty() { <p class="empty">"Every topic has an answer."</p> }
+  <ul class="list to-answer">
+    for topic in topics {
+      <li>
+        <TopicName topic={topic}/>
+        if topic.longest_wait is some(days) { <WaitBadge days={days}/> }
+      </li>
+    }
+  </ul>
+}

@@ -1,0 +1,81 @@
+import test_tabs { css }
+import server/scenarios { wait }
+import ./helpers { answered_topic, ask, new_team, new_topic, to_tell }
+import ./main { play }
+
+test "an agronomist gathers similar questions into a topic, and answers it"
+    with scenarios, test_tabs {
+  play(() => {
+    team = new_team()
+    _ = ask(team.awa, team.tera, "Goats eat our seedlings", 3)
+    _ = ask(team.awa, team.tera, "How deep is a zaï pit?", 9)
+    _ = ask(team.bouba, team.kaya, "How do we stop goats eating the trees?", 21)
+    tab = team.fanta.open_tab("/")
+    expect tab.is_visible("3 questions to group")
+    expect tab.texts(css(".unsorted .wait"))
+      == ["Waiting 21 days", "Waiting 9 days", "Waiting 3 days"]
+    expect tab.texts(css(".gather")) == ["Select with 1 similar", "Select with 1 similar"]
+
+    tab.click(css("li:first-child .gather"))
+    expect tab.is_visible("2 selected") and not tab.is_checked("Select How deep is a zaï pit?")
+    tab.click("Put in a topic")
+    tab.type("Title for a new topic", "Goats")
+    tab.click("Start the topic")
+    tab.type("Answer", "Fence each tree with thorns.")
+    tab.click("Save the answer")
+    expect to_tell(team, team.kaya) == ["Goats 21"] and to_tell(team, team.tera) == ["Goats 3"]
+
+    tab.click("Inbox")
+    expect tab.texts(css(".unsorted q")) == ["How deep is a zaï pit?"]
+  })
+}
+
+test "an agronomist adds a question to a topic that's suggested, or one that they find"
+    with scenarios, test_tabs {
+  play(() => {
+    team = new_team()
+    _ = answered_topic(team, "Fencing", [ask(team.awa, team.tera, "Goats eat our seedlings", 3)])
+    _ = answered_topic(team, "Livestock", [
+      ask(team.awa, team.tera, "Where should cattle graze?", 2),
+    ])
+    _ = ask(team.bouba, team.kaya, "Goats are eating the trees", 21)
+    tab = team.fanta.open_tab("/inbox")
+    tab.click("Select Goats are eating the trees")
+    tab.click("Put in a topic")
+    expect tab.texts(css(".suggestion strong")) == ["Fencing"]
+    tab.type("Or find a topic on the board", "live")
+    tab.click("Add to Livestock")
+    expect tab.is_visible("Every question is in a topic.")
+    expect to_tell(team, team.kaya) == ["Livestock 21"]
+  })
+}
+
+test "topics to answer are listed by their longest wait" with scenarios, test_tabs {
+  play(() => {
+    team = new_team()
+    _ = new_topic(team, "Wells", [ask(team.awa, team.tera, "How deep?", 5)])
+    _ = new_topic(team, "Salt", [2, 8].map(age => ask(team.awa, team.dori, "Salt?", age)))
+    _ = answered_topic(team, "Sowing", [ask(team.awa, team.tera, "When?", 30)])
+    tab = team.fanta.open_tab("/inbox")
+    expect tab.texts(css(".to-answer a")) == ["Salt", "Wells"]
+    expect tab.texts(css(".to-answer .wait")) == ["Waiting 8 days", "Waiting 5 days"]
+  })
+}
+
+test "an agronomist is told if a colleague has grouped one of their questions first"
+    with scenarios, test_tabs {
+  play(() => {
+    team = new_team()
+    (taken, _) = (ask(team.awa, team.tera, "When?", 2), ask(team.awa, team.tera, "How?", 1))
+    tab = team.fanta.open_tab("/inbox")
+    for text in ["When?", "How?"] { tab.click("Select {text}") }
+    tab.click("Put in a topic")
+    tab.type("Title for a new topic", "Mine")
+    _ = new_topic(team, "Theirs", [taken])
+    wait(5s)
+    tab.click("Start the topic")
+    expect tab.is_visible("“When?” has already been grouped under “Theirs”.")
+    tab.click("Cancel")
+    expect tab.is_visible("1 selected") and tab.texts(css(".to-answer a")) == ["Theirs"]
+  })
+}
