@@ -26,6 +26,7 @@ textarea { min-height: 6rem }
 .question q { display: block; quotes: none; white-space: pre-line }
 .question small { display: block; color: var(--muted-foreground) }
 
+.topic-choice { display: grid; gap: .6rem; padding: .75rem 1rem; border-radius: var(--radius); background: var(--sand) }
 .wait { flex: none; white-space: nowrap }
 
 /* An answer is read aloud, often outdoors, so it's the largest text on its screen. */
@@ -35,6 +36,7 @@ textarea { min-height: 6rem }
 
 /* Visits */
 .card-title { display: flex; align-items: baseline; justify-content: space-between; gap: 1rem }
+.card-title button { flex: none }
 .card-title a { color: inherit; text-decoration: none }
 .card-title a:hover { text-decoration: underline }
 .village-cards { display: grid; grid-template-columns: repeat(auto-fill, minmax(min(18rem, 100%), 1fr)); gap: 1rem; padding: 0; list-style: none }
@@ -66,7 +68,6 @@ textarea { min-height: 6rem }
 .standings { display: grid; gap: 1.5rem; padding: 0; list-style: none }
 .standing { padding-inline-start: 1rem; border-inline-start: 3px solid var(--border) }
 .standing.heard { border-color: var(--primary) }
-.standing button { flex: none }
 .told { font-size: .9rem; color: var(--primary-text) }
 
 /* Waits */

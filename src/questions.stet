@@ -9,6 +9,7 @@ import ./account
 import ./ledger { days_between }
 import ./records { Farmer, Label, Question, QuestionText }
 import ./state { State }
+import ./suggestions { Suggestion }
 
 pub data TopicLink { id: Text, title: Text }
 
@@ -67,22 +68,38 @@ export query unsorted_in(user: User, db: State, now: Now, village_id: Text) -> L
 }
 
 pub data VillageChoice { key id: Text, name: Text }
-pub data AskingChoices { today: Date, villages: List<VillageChoice> }
 
-export query asking_choices(user: User, db: State, now: Now) -> AskingChoices {
-  own = access.own_villages(db, access.viewer(user, :carry))
-  villages = own.map(((id, village)) => VillageChoice { id, name: village.name })
-  AskingChoices { today: time.date(now), villages: villages.sorted_by(it => copy it.name) }
+// `topic` is the one that the agent came from, to add a village to it.
+pub data AskingChoices { today: Date, villages: List<VillageChoice>, topic: Suggestion? }
+
+export query asking_choices(user: User, db: State, now: Now, topic_id: Text?) -> AskingChoices {
+  agent = access.viewer(user, :carry)
+  villages = access.own_villages(db, agent).map(((id, it)) => VillageChoice { id, name: it.name })
+  AskingChoices {
+    today: time.date(now),
+    villages: villages.sorted_by(village => copy village.name),
+    topic: topic_id.map(id => Suggestion(id, access.topic(db, agent, id))),
+  }
 }
 
-pub data Asking { village_id: Text, text: QuestionText, asked_on: Date, farmer: Label? = none }
+// With a `topic_id`, the question joins that topic, and doesn't go to the inbox.
+pub data Asking {
+  village_id: Text,
+  text: QuestionText,
+  asked_on: Date,
+  farmer: Label? = none,
+  topic_id: Text? = none,
+}
 
 export mutation ask(edit db: State, edit tx: Tx, asking: Asking) -> Text {
   agent = access.actor(tx, :carry)
-  Asking { village_id, text, asked_on, farmer } = asking
+  Asking { village_id, text, asked_on, farmer, topic_id } = asking
   access.check_assigned(db, agent, village_id)
   check_asking_date(asked_on, time.date(tx.now))
-  add(edit db, edit tx, Question { village_id, text, asked_on, typed_by: agent.id }, farmer)
+  if topic_id is some(id) { _ = access.topic(db, agent, id) }
+
+  question = Question { village_id, text, asked_on, typed_by: agent.id, topic_id }
+  add(edit db, edit tx, question, farmer)
 }
 
 pub fn add(edit db: State, edit tx: Tx, question: Question, farmer: Label?) -> Text {

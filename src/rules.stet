@@ -63,6 +63,21 @@ pub fn farmers_belong_to_their_village(before: State, after: State, tx: Tx) -> B
   })
 }
 
+pub fn questions_refer_to_real_rows(before: State, after: State) -> Bool {
+  after.questions.all_new_values(
+    before.questions,
+    it => it.village_id,
+    id => after.villages.has(id),
+  )
+    and after.questions.all_new_values(
+      before.questions,
+      it => it.topic_id,
+      topic_id => { after.topics.has(topic_id else return true) },
+    )
+    and after.villages.all_changes(before.villages, (_, _, now) => now is not none)
+    and after.topics.all_changes(before.topics, (_, _, now) => now is not none)
+}
+
 // ## Topics
 
 pub fn only_agronomists_group(before: State, after: State, tx: Tx) -> Bool {

@@ -126,4 +126,13 @@ pub State is saved_state.Stored {
     )
     proved require kept_undoings
   }
+
+  // A release also tests this on the rows that it starts with.
+  fn invariants(before: State, after: State, edit checks: saved_state.Checks) {
+    kept_references = checks.keeps_rule(
+      "a question's village and topic exist",
+      rules.questions_refer_to_real_rows(before, after),
+    )
+    proved require kept_references
+  }
 }

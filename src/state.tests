@@ -167,3 +167,8 @@ test "a telling is undone by its own agent, along with what it settled" {
 
   expect undoers == ["awa"]
 }
+
+test "a question's village and topic exist" {
+  expect who_may_change("unsorted", it => it.topic_id = "nothing") == []
+  expect who_may(db => db.villages.remove("tera")) == []
+}

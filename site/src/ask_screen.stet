@@ -2,11 +2,12 @@
 import time { Date }
 import widgets/toasts
 import ../../src/questions { AskingChoices, Asking }
+import ../../src/suggestions { Suggestion }
 import ./layout { Field, Shell }
-import ./question_parts { NoVillages, QuestionSummary, WithdrawButton }
+import ./question_parts { NoVillages, QuestionSummary, SuggestedTopic, WithdrawButton }
 
-view AskScreen(village: Text = "") at "/ask" in Shell {
-  live choices = await Server.questions.asking_choices()
+view AskScreen(village: Text = "", topic: Text? = none) at "/ask" in Shell {
+  live choices = await Server.questions.asking_choices(topic)
 
   <title>"Type in a question"</title>
   <header>
@@ -34,15 +35,18 @@ view AskForm(choices: AskingChoices, suggested_village: Str) {
   var day: Date? = choices.today
   var typed = ""
   var farmer_name = ""
+  var joined_topic = choices.topic
 
   fn send(asking: Asking) {
-    _ = await Server.questions.ask(asking)
-    (@typed, @farmer_name) = ("", "")
-    toasts.show("The question is saved.", kind: :success)
+    topic = copy @joined_topic
+    _ = await Server.questions.ask(Asking { ..asking, topic_id: topic?.id })
+    (@typed, @farmer_name, @joined_topic) = ("", "", none)
+    toasts.show(what_happens_next(topic), kind: :success)
     Window.focus("question")
   }
 
   <div class="columns">
+    // allow(unchecked-edit): This only adds a question, and suggests its village and day.
     <form class="card wide" key={1} on.submit={await send(form)}>
       <div class="field-pair">
         <div>
@@ -62,6 +66,7 @@ view AskForm(choices: AskingChoices, suggested_village: Str) {
           <textarea id="question" name="text" value={edit @typed} required></textarea>
         </label>
       </div>
+      <TopicChoice question={@typed} chosen={edit @joined_topic}/>
       <Field
         label="Farmer's name (optional)"
         name="farmer"
@@ -76,6 +81,55 @@ view AskForm(choices: AskingChoices, suggested_village: Str) {
       <AlreadyTyped village_id={village.id} name={village.name}/>
     }
   </div>
+}
+
+fn what_happens_next(topic: Suggestion?) -> Str {
+  joined = topic else return "Saved. It's in the agronomist's inbox."
+  if joined.answer is none {
+    "Saved. It's waiting for that topic's answer."
+  } else {
+    "Saved. The answer is on the village's list, ready to tell."
+  }
+}
+
+// Offers the topics that look like what's being typed, so that a known answer needn't wait.
+view TopicChoice(question: Text, edit chosen: Suggestion?) {
+  var searched = ""
+  live found = Server.suggestions.for_text(@searched)
+
+  task search_after_a_pause {
+    restart on question
+
+    await sleep(500ms)
+    @searched = question
+  }
+
+  if @chosen is some(topic) {
+    <div class="topic-choice">
+      <small>"This question will join"</small>
+      <div class="card-title">
+        <SuggestedTopic topic={topic}/>
+        <button type="button" class="small" on.click={@chosen = none}>"Not this one"</button>
+      </div>
+    </div>
+  } else if @found is some(found) and not found.is_empty() {
+    <div class="topic-choice">
+      <small>"Has it been asked before?"</small>
+      for topic in found {
+        <div class="card-title">
+          <SuggestedTopic topic={topic}/>
+          <button
+            type="button"
+            class="small"
+            aria-label="Same as {topic.title}"
+            on.click={@chosen = topic}
+          >
+            "Same as this"
+          </button>
+        </div>
+      }
+    </div>
+  }
 }
 
 view AlreadyTyped(village_id: Text, name: Str) {

@@ -34,6 +34,7 @@ pub view DeliveryCard(delivery: Delivery, may_tell: Bool, day: Date, on.told: Da
     <p class="print-only write-in">"Told on"</p>
     <p class="print-only write-in">"Follow-up"</p>
     if may_tell and @is_recording {
+      // allow(unchecked-edit): This only adds a telling, and suggests its day and version.
       <form class="telling-form no-print" key={delivery.topic_id} on.submit={await record(form)}>
         <TellingFields answers={delivery.answers} day={day}/>
         <footer>

@@ -28,6 +28,9 @@ view TopicScreen(id: Text) at "/topics/{id}" in Shell {
         </span>
       </p>
     </hgroup>
+    if @me.allowed.has(:carry) {
+      <a class="button" href="/ask?topic={id}"><Icon name={icons.plus}/>"Add a village"</a>
+    }
   </header>
   <div class="columns">
     <section class="wide"><AnswerPanel topic={@topic} may_advise={@may_advise}/></section>
