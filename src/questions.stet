@@ -67,14 +67,15 @@ export query unsorted_in(user: User, db: State, now: Now, village_id: Text) -> L
     .reversed()
 }
 
-pub data VillageChoice { key id: Text, name: Text }
+pub data VillageChoice { key id: Text, name: Text, district: Text }
 
 // `topic` is the one that the agent came from, to add a village to it.
 pub data AskingChoices { today: Date, villages: List<VillageChoice>, topic: Suggestion? }
 
 export query asking_choices(user: User, db: State, now: Now, topic_id: Text?) -> AskingChoices {
   agent = access.viewer(user, :carry)
-  villages = access.own_villages(db, agent).map(((id, it)) => VillageChoice { id, name: it.name })
+  villages = access.own_villages(db, agent)
+    .map(((id, it)) => VillageChoice { id, name: it.name, district: it.district })
   AskingChoices {
     today: time.date(now),
     villages: villages.sorted_by(village => copy village.name),

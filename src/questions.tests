@@ -61,9 +61,9 @@ test "either of a village's agents can withdraw its question, and no other" with
 test "an agent types in a batch of questions, and withdraws one" with scenarios, test_tabs {
   play(() => {
     tab = new_team().awa.open_tab("/ask")
-    expect tab.texts(css("option")) == ["Choose a village", "Dori", "Tera"]
+    expect tab.texts(css("option")) == ["Choose a village", "Dori, Liptako", "Tera, Liptako"]
     expect tab.value("Asked on") == "2027-03-01"
-    tab.type("Village", "Tera")
+    tab.type("Village", "Tera, Liptako")
     tab.type("Asked on", "2027-02-20")
     tab.type("Question", "When do we sow?")
     tab.type("Farmer's name (optional)", "Hadiza")
@@ -110,7 +110,7 @@ test "an agent adds a village from a topic's screen" with scenarios, test_tabs {
     expect not team.fanta.open_tab("/topics/{topic}").is_visible("Add a village")
     tab = team.bouba.open_tab("/topics/{topic}")
     tab.click("Add a village")
-    tab.type("Village", "Dori")
+    tab.type("Village", "Dori, Liptako")
     tab.type("Question", "And sheep?")
     tab.click("Save the question")
     expect to_tell(team, team.dori) == ["Fencing 0"]

@@ -33,7 +33,7 @@ test "the overview has each village's waits, with the most neglected first"
     expect tab.is_visible("of 4") and tab.is_visible("4 heard in 90 days")
 
     expect tab.texts(css("tbody a")) == ["Kaya", "Dori", "Tera", "Arbinda"]
-    expect tab.texts(css("tbody small")) == ["bouba", "awa, bouba", "awa", "No agent"]
+    expect tab.texts(css("tbody small span")) == ["bouba", "awa, bouba", "awa", "No agent"]
     expect tab.texts(column(2)) == ["Neglected", "Falling behind", "On track", "On track"]
     expect tab.texts(column(4)) == ["75 days", "15 days", "–", "–"]
     expect tab.texts(column(5)) == ["–", "9 days", "4 days", "–"]
@@ -81,7 +81,7 @@ test "the overview of a new project has no figures to show" with scenarios, test
   play(() => {
     tab = signed_in("admin").open_tab("/waits")
     expect tab.texts(css(".stats dd:nth-of-type(1)")) == ["0", "0", "0", "–"]
-    expect tab.is_visible("There are no villages yet.") and tab.count(css(".bar")) == 0
+    expect tab.has_text(css("main"), "There are no villages yet.") and tab.count(css(".bar")) == 0
   })
 }
 

@@ -6,28 +6,30 @@ import ./ask_screen
 import ./board_screen
 import ./home_screen
 import ./inbox_screen
-import ./layout { Plain }
+import ./layout { Layout }
 import ./account_screen
 import ./own_villages_screen
 import ./people_screen
 import ./reset_screens
-import ./sign_in { SignInForm }
 import ./topic_screen
 import ./villages_screen
 import ./visit_screen
 import ./waits_screen
+import ./welcome { Welcome }
 
 // The page's settings, which an ordinary app leaves as they are.
 const config = site.Config {}
 
 // This takes a screen's place if there's no such address, or if a query that the screen awaits is
 // refused.
-view ErrorPage(error: CallError) at else in Plain {
+view ErrorPage(error: CallError) at else in Layout {
   // If a session has just ended, the layout is already offering a sign-in.
   if error.kind is :signed_out and not Server.session_ended {
-    <SignInForm/>
+    <Welcome/>
   } else {
-    <h1>{error.message}</h1>
-    <a href="/">"Go to the start"</a>
+    <main class="flow narrow">
+      <h1>{error.message}</h1>
+      <a href="/">"Go to the start"</a>
+    </main>
   }
 }

@@ -1,5 +1,4 @@
 // Where an agent types in the questions that they've brought back.
-import time { Date }
 import widgets/toasts
 import ../../src/questions { AskingChoices, Asking }
 import ../../src/suggestions { Suggestion }
@@ -32,7 +31,6 @@ fn first_choice(choices: AskingChoices, suggested: Str) -> Text {
 // The village and the day stay after a save, since questions come back from a trip in batches.
 view AskForm(choices: AskingChoices, suggested_village: Str) {
   var village_id = first_choice(choices, suggested_village)
-  var day: Date? = choices.today
   var typed = ""
   var farmer_name = ""
   var joined_topic = choices.topic
@@ -45,20 +43,22 @@ view AskForm(choices: AskingChoices, suggested_village: Str) {
     Window.focus("question")
   }
 
-  <div class="columns">
+  <div class="two-columns">
     // allow(unchecked-edit): This only adds a question, and suggests its village and day.
-    <form class="card wide" key={1} on.submit={await send(form)}>
+    <form class="card" key={1} on.submit={await send(form)}>
       <div class="field-pair">
         <div>
           <label>
             "Village"
             <select name="village_id" value={edit @village_id} required>
               <option value="">"Choose a village"</option>
-              for village in choices.villages { <option value={village.id}>{village.name}</option> }
+              for village in choices.villages {
+                <option value={village.id}>"{village.name}, {village.district}"</option>
+              }
             </select>
           </label>
         </div>
-        <Field label="Asked on" name="asked_on" type="date" value={edit @day} required/>
+        <Field label="Asked on" name="asked_on" type="date" value={choices.today} required/>
       </div>
       <div>
         <label>

@@ -28,7 +28,7 @@ pub view GroupDialog(chosen: List<ShownQuestion>, on.close) {
         }
       >
         <Field label="Title for a new topic" name="title" required autocomplete="off" autofocus/>
-        <footer><button class="primary">"Start the topic"</button></footer>
+        <div class="row"><button class="primary end">"Start the topic"</button></div>
       </form>
       <ExistingTopics chosen={chosen} on.added={on.close()}/>
     </div>

@@ -15,11 +15,13 @@ view InboxScreen() at "/inbox" in Shell {
   <header>
     <hgroup>
       <h1>"Inbox"</h1>
-      <p>"Group the questions that one answer will serve. Each village keeps its own date."</p>
+      <p>
+        "Tick the questions that one answer will serve, and put them in a topic. Each keeps its own date."
+      </p>
     </hgroup>
   </header>
-  <div class="columns">
-    <section class="wide"><ToGroup rows={@work.to_group}/></section>
+  <div class="two-columns">
+    <section><ToGroup rows={@work.to_group}/></section>
     <section><ToAnswer topics={@work.to_answer}/></section>
   </div>
 }

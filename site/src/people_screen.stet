@@ -19,7 +19,7 @@ view PeopleScreen() at "/people" in Shell {
     data_table.column("role", "Role"),
     data_table.actions_column("Change"),
   ]
-  live table = data_table.table(@everyone, person => person.id, @columns, default_sort: "role,name")
+  live table = data_table.table(@everyone, person => person.id, @columns, default_sort: "role")
   var is_inviting = false
 
   <title>"People"</title>

@@ -32,8 +32,8 @@ view TopicScreen(id: Text) at "/topics/{id}" in Shell {
       <a class="button" href="/ask?topic={id}"><Icon name={icons.plus}/>"Add a village"</a>
     }
   </header>
-  <div class="columns">
-    <section class="wide"><AnswerPanel topic={@topic} may_advise={@may_advise}/></section>
+  <div class="two-columns">
+    <section class="stack"><AnswerPanel topic={@topic} may_advise={@may_advise}/></section>
     <section>
       <h2>"Who asked"</h2>
       if @topic.standings.is_empty() { <p class="empty">"No village is in this topic now."</p> }

@@ -31,7 +31,7 @@ view VisitScreen(id: Text) at "/visits/{id}" in Shell {
           delivery={delivery}
           may_tell={@visit.may_tell}
           day={@visit_day else @visit.today}
-          on.told={@visit_day = value}
+          on.told={@visit_day = if value < @visit.today { value } else { none }}
         />
       }
     </ol>
@@ -76,7 +76,9 @@ view VisitHeader(visit: Visit) {
 view UnansweredRow(question: ShownQuestion, may_withdraw: Bool) {
   <li>
     <QuestionSummary question={question} shows_topic={true}/>
-    if may_withdraw and question.topic is none { <WithdrawButton question={question}/> }
-    <WaitBadge days={question.days_waited}/>
+    <span class="row-end">
+      <WaitBadge days={question.days_waited}/>
+      if may_withdraw and question.topic is none { <WithdrawButton question={question}/> }
+    </span>
   </li>
 }

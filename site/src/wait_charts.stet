@@ -49,7 +49,8 @@ pub view WaitLegend() {
   <p class="row legend">
     <span><span class="dot ready"></span>"To be told"</span>
     <span><span class="dot"></span>"To be answered"</span>
-    <span>"0 to {strip_days}+ days"</span>
+    <span><span class="swatch behind"></span>"{behind_days}+ days"</span>
+    <span><span class="swatch neglected"></span>"{neglected_days}+ days"</span>
   </p>
 }
 

@@ -67,7 +67,7 @@ fn days_or_dash(days: Int?) -> Text { days.map(in_days) else "–" }
 view VillageTable(villages: List<VillageWaits>) {
   live columns = [
     data_table.column("village.details.name", "Village"),
-    data_table.column("attention", "Status"),
+    data_table.column("attention", "Status", cell_class: "card-top"),
     data_table.column("strip", "Each open wait", has_data: false),
     data_table.column("longest_wait", "Longest"),
     data_table.column("typical_wait", "Typical"),
@@ -75,7 +75,11 @@ view VillageTable(villages: List<VillageWaits>) {
   ]
   live table = data_table.table(villages, it => it.village.id, @columns)
 
-  <data_table.Table table={@table} label="Waits by village" empty="There are no villages yet.">
+  <data_table.Table
+    table={@table}
+    label="Waits by village"
+    empty="There are no villages yet. A coordinator adds them under Villages."
+  >
     view cell(row, field) {
       match field {
         "attention" => <AttentionBadge attention={row.attention}/>
@@ -93,6 +97,9 @@ view VillageTable(villages: List<VillageWaits>) {
 view VillageName(row: VillageWaits) {
   <div class="two-lines">
     <a href="/visits/{row.village.id}">{row.village.details.name}</a>
-    <small class.danger={row.village.agents.is_empty()}>{agent_names(row.village.agents)}</small>
+    <small>
+      "{row.village.details.district} · "
+      <span class.danger={row.village.agents.is_empty()}>{agent_names(row.village.agents)}</span>
+    </small>
   </div>
 }
