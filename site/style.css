@@ -23,6 +23,7 @@ h1, h2, h3, p, q { overflow-wrap: anywhere }
 .shell > header { background: var(--sand) }
 .shell > header nav a[aria-current] { background: var(--deep-sand) }
 main section { border-top-color: var(--laterite) }
+.refusal { max-width: 40rem; margin: 3rem auto }
 .brand { font-family: var(--font-heading) }
 .account { flex-wrap: nowrap; justify-content: space-between }
 .account a { display: flex; align-items: center; gap: .6rem; min-width: 0; color: inherit; text-decoration: none }

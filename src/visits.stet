@@ -22,23 +22,27 @@ pub data Delivery {
   errand: Errand,
 }
 
-// Both lists have the longest wait first.
+// The lists have the longest wait first. Withdrawing a question ends its wait, so those are shown
+// too.
 pub data Visit {
   village: ListedVillage,
   today: Date,
   may_tell: Bool,
   deliveries: List<Delivery>,
   unanswered: List<ShownQuestion>,
+  withdrawn: List<ShownQuestion>,
 }
 
 export query plan(user: User, db: State, now: Now, village_id: Text) -> Visit {
   (member, today) = (access.viewer(user), time.date(now))
+  withdrawn = access.questions_from(db, member, village_id).filter(((_, it)) => it.is_withdrawn)
   Visit {
     village: villages.listed(db, village_id, access.village(db, member, village_id)),
     today,
     may_tell: access.is_assigned(db, member, village_id),
     deliveries: deliveries(db, member, today, village_id),
     unanswered: unanswered(db, member, today, village_id),
+    withdrawn: questions.oldest_first(db, member, today, withdrawn),
   }
 }
 

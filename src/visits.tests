@@ -121,6 +121,19 @@ test "an agent is stopped once if the answer is corrected under them" with scena
   })
 }
 
+test "a question that's withdrawn stops waiting, but stays on record" with scenarios, test_tabs {
+  play(() => {
+    team = new_team()
+    for text in ["Salt?", "Wells?"] { _ = ask(team.awa, team.tera, text, 40) }
+    tab = team.awa.open_tab("/visits/{team.tera}")
+    tab.click("Withdraw Salt?")
+    tab.click("Withdraw it")
+    tab.click("1 withdrawn question")
+    expect tab.texts(css(".unanswered q")) == ["Wells?"]
+    expect tab.texts(css(".withdrawn q")) == ["Salt?"]
+  })
+}
+
 test "a village with nothing to hear says so" with scenarios, test_tabs {
   play(() => {
     team = new_team()

@@ -50,6 +50,16 @@ view VisitScreen(id: Text) at "/visits/{id}" in Shell {
     <h2>"Already told"</h2>
     <HistoryTable tellings={@told}/>
   </section>
+  if not @visit.withdrawn.is_empty() {
+    <details class="no-print withdrawn">
+      <summary>
+        {@visit.withdrawn.size.with_noun("withdrawn question", "withdrawn questions")}
+      </summary>
+      <div class="stack tight">
+        for question in @visit.withdrawn { <QuestionSummary question={question}/> }
+      </div>
+    </details>
+  }
 }
 
 view VisitHeader(visit: Visit) {
