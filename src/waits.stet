@@ -71,7 +71,7 @@ fn worst_first(
 fn measure(db: State, member: Member, today: Date, id: Str, village: Village) -> VillageWaits {
   open = ledger.debts_to(db, member, id)
     .map(debt => OpenWait { days: days_between(debt.since, today), is_ready: debt.is_ready })
-  questions = access.questions_from(db, member, id).map(row => copy row.1)
+  questions = ledger.asked_by(db, member, id)
   last_asked_on = questions.filter(it => not it.is_withdrawn).map(it => it.asked_on).max()
   last_told_on = access.tellings_at(db, member, id).map(row => row.1.told_on).max()
   last_contact = [last_asked_on, last_told_on].filter_map(day => day).max() else village.added_on
