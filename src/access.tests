@@ -59,6 +59,7 @@ const for_agents = """
   /_calls/tellings/* /_calls/waits/in_own_villages
   """
 const for_agronomists = "{for_readers} /_calls/grouping/* /_calls/answers/* /_calls/inbox/*"
+const for_coordinators = "{for_readers} /_calls/people/* /_calls/villages/*"
 
 // This is called for each of two teams, on one server.
 fn set_up_users(name: Str) -> Customer {
@@ -72,7 +73,7 @@ fn set_up_users(name: Str) -> Customer {
   set_up_board(name, agent, agronomist, village)
   Customer {
     people: [copy agent, copy agronomist],
-    staff: [admin],
+    staff: [copy admin],
     staff_only: ["/_calls/people/*", "/_calls/villages/* except /_calls/villages/list"],
     refused: [
       (signed_out, "/_calls/account/me"),
@@ -80,6 +81,7 @@ fn set_up_users(name: Str) -> Customer {
       (newcomer, "/_calls/* except {for_anyone}"),
       (agent, "/_calls/* except {for_agents}"),
       (agronomist, "/_calls/* except {for_agronomists}"),
+      (admin, "/_calls/* except {for_coordinators}"),
     ],
   }
 }

@@ -18,7 +18,6 @@ pub data TopicLink { id: Text, title: Text }
 pub data ShownQuestion {
   key id: Text,
   text: Text,
-  village_id: Text,
   village: Text,
   farmer: Text?,
   typed_by: Text,
@@ -33,7 +32,6 @@ fn shown(db: State, member: Member, today: Date, id: Str, question: Question) ->
   ShownQuestion {
     id,
     text: question.text,
-    village_id: question.village_id,
     village: access.village(db, member, question.village_id).name,
     farmer: access.farmer(db, member, id),
     typed_by: account.name_of(db, question.typed_by),

@@ -11,7 +11,7 @@ import ./wording { in_days }
 pub view QuestionSummary(question: ShownQuestion, shows_topic: Bool = false) {
   <div class="question">
     <q dir="auto">{question.text}</q>
-    <small>
+    <small title="Typed in by {question.typed_by}">
       "{question.farmer else question.village} asked on {locale.date(question.asked_on)}"
       if question.follows is some(earlier) {
         ", after hearing "
