@@ -36,7 +36,7 @@ These are proved of the functions that work out the waits. Getting from their re
 
 - The list of what a village is owed covers each of its unheard questions, from no later than the day it was asked, and has the longest wait first.
 - A village that heard an old version is owed its correction. Finding the village's tellings is only tested.
-- A topic counts as heard by all just when none of its villages is owed anything. Finding those villages is only tested.
+- A topic counts as heard by all just when it has villages and none of them is owed anything. Finding those villages is only tested.
 - A village counts as neglected just when one of the waits that were found for it has reached the limit in share/limits.stet.
 - One function alone can read a farmer's saved name, and it gives that only to an agent assigned to the name's village.
 

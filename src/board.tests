@@ -28,6 +28,9 @@ test "the board has each topic's stage, and who is still owed it" with scenarios
     expect tab.texts(css(".stage")) == ["Needs an answer", "Being carried back", "Heard by all"]
     expect tab.texts(css("tbody small")) == ["Owed to Tera", "Owed to Tera, Kaya"]
     expect tab.texts(css(".heard-count")) == ["0 of 1", "1 of 3", "1 of 1"]
+    expect ["value", "max"].map(
+      name => tab.attribute(css("tr:nth-child(2) progress"), name) else ""
+    ) == ["1", "3"]
     expect tab.texts(css(".wait")) == ["Waiting 20 days", "Waiting 12 days"]
   })
 }

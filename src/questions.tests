@@ -4,6 +4,7 @@ import ./helpers { answered_topic, ask, days_ago, new_team, tell, to_tell }
 import ./main { play }
 import ./people { invited }
 import ./villages
+import ./visits
 
 test "an agent asks for their own villages, and nobody else does" with scenarios {
   play(() => {
@@ -42,6 +43,15 @@ test "only a village's own agents see who asked, while they're assigned there" w
 
     team.coordinator.send(Server.villages.unassign(team.tera, team.awa_id))
     expect team.awa.send(listing)[0].farmer is none
+  })
+}
+
+test "withdrawing a question erases the farmer's name" with scenarios {
+  play(() => {
+    team = new_team()
+    asking = Asking { village_id: team.tera, text: "Why?", asked_on: days_ago(0), farmer: "Hadiza" }
+    team.awa.send(Server.questions.withdraw(team.awa.send(Server.questions.ask(asking))))
+    expect team.awa.send(Server.visits.plan(team.tera)).withdrawn[0].farmer is none
   })
 }
 

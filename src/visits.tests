@@ -3,6 +3,7 @@ import server/scenarios { becomes_true, wait }
 import ./grouping
 import ./helpers { answer, answered_topic, ask, new_team, new_topic, tell, to_tell }
 import ./main { play }
+import ./topics
 
 test "a visit lists the longest wait first, by each village's own date" with scenarios {
   play(() => {
@@ -54,6 +55,35 @@ test "a correction is owed to those who heard the old advice, and a rewording is
     expect to_tell(team, team.dori) == ["Sowing 10"]
     _ = tell(team.awa, team.tera, topic)
     expect to_tell(team, team.tera) == []
+  })
+}
+
+test "a rewording can be saved again as a correction" with scenarios {
+  play(() => {
+    team = new_team()
+    topic = answered_topic(team, "Sowing", [ask(team.awa, team.tera, "When?", 9)])
+    _ = tell(team.awa, team.tera, topic)
+    answer(team, topic, "Sow in July.", :rewording)
+    answer(team, topic, "Sow in July.", :correction)
+    expect to_tell(team, team.tera) == ["Sowing 0 correction"]
+  })
+}
+
+test "a village that was told an answer is owed its correction, even with no question left there"
+    with scenarios {
+  play(() => {
+    team = new_team()
+    question = ask(team.awa, team.tera, "When?", 9)
+    topic = answered_topic(team, "Sowing", [question])
+    first = tell(team.awa, team.tera, topic)
+    answer(team, topic, "Sow in July.", :correction)
+    _ = tell(team.awa, team.tera, topic)
+    team.awa.send(Server.tellings.undo(first))
+    team.fanta.send(Server.grouping.take_out(question, topic))
+
+    answer(team, topic, "Sow in August.", :correction)
+    expect to_tell(team, team.tera) == ["Sowing 0 correction"]
+    expect team.awa.send(Server.topics.get(topic)).stage is :being_carried
   })
 }
 

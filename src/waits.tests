@@ -49,6 +49,8 @@ test "each open wait is a dot, placed by its length" with scenarios, test_tabs {
       (`.dot.ready[title="75 days"]`, "100%"),
       (`.dot:not(.ready)[title="15 days"]`, "25%"),
       (`.dot:not(.ready)[title="6 days"]`, "10%"),
+      ("tr:first-child .zone.behind", "23%"),
+      ("tr:first-child .zone.neglected", "50%"),
     ] {
       expect (tab.attribute(css(dot), "style") else "").contains(" {place}")
     }
@@ -74,6 +76,21 @@ test "a wait counts in the month that it ended, and for 90 days" with scenarios,
     expect (tab.attribute(css(".bar", text: "7 days"), "style") else "").contains(" 5%")
     expect tab.texts(css("tbody a")) == ["Dori", "Tera", "Kaya"]
     expect tab.texts(column(2)) == ["Neglected", "Out of touch", "On track"]
+    expect tab.texts(column(5)) == ["–", "–", "129 days"]
+  })
+}
+
+test "a village is in touch for 60 days after a question, unless that was withdrawn"
+    with scenarios {
+  play(() => {
+    team = new_team()
+    wait(24h * 60)
+    awa = signed_in("awa")
+    _ = ask(awa, team.tera, "When?", 1)
+    awa.send(Server.questions.withdraw(ask(awa, team.dori, "A mistake", 1)))
+    rows = awa.send(Server.waits.in_own_villages())
+    expect rows.map(it => "{it.village.details.name} {it.attention.name}")
+      == ["Dori out_of_touch", "Tera on_track"]
   })
 }
 
