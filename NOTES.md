@@ -7,7 +7,7 @@ The brief is silent on these. Each says what the app does until the owner decide
 - **What if an answer turns out to be wrong?** The agronomist marks the new version as a correction, and every village that heard an earlier one is owed another telling.
 - **May an agent add a village to a topic, or only an agronomist?** An agent may, as they type in a new question, so that a known answer can be told on the same visit. Only an agronomist moves a question afterwards.
 - **Should the page be in French too?** It's only in English, as the brief is. Questions and answers can be typed in any language.
-- **What happens when a village leaves the project?** Nothing yet. Once it has asked a question it stays on the board, with whatever it's owed.
+- **What happens when a village leaves the project?** Nothing yet. A village can be renamed but not removed, so it stays on the board with whatever it's owed.
 
 ## Rules that always hold
 A *topic* is a group of similar questions with one answer. A *telling* records that an agent told that answer in one village.

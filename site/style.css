@@ -49,7 +49,7 @@ textarea { min-height: 6rem }
 .card-title a { color: inherit; text-decoration: none }
 .card-title a:hover { text-decoration: underline }
 .village-cards { display: grid; grid-template-columns: repeat(auto-fill, minmax(min(18rem, 100%), 1fr)); gap: 1rem; padding: 0; list-style: none }
-.village-card { position: relative; --gap: .9rem }
+.village-card { position: relative; isolation: isolate; --gap: .9rem }
 .village-card:hover { border-color: var(--primary) }
 .village-card h2 { font-size: 1.4rem }
 .village-card a::after { content: ""; position: absolute; inset: 0; z-index: 1 }
