@@ -1,5 +1,6 @@
 // How an agronomist gathers similar questions into topics.
 import calls
+import time { Date }
 import server/backend { Tx }
 import ./access { Member }
 import ./records { Question, Title, Topic }
@@ -15,7 +16,7 @@ export mutation start_topic(
   agronomist = access.actor(tx, :advise)
   topic_id = tx.new_id()
   db.topics.insert(topic_id, Topic { title })
-  group(edit db, agronomist, question_ids, topic_id)
+  group(edit db, agronomist, question_ids, topic_id, time.date(tx.now))
   topic_id
 }
 
@@ -27,15 +28,15 @@ export mutation add_to_topic(
 ) {
   agronomist = access.actor(tx, :advise)
   _ = access.topic(db, agronomist, topic_id)
-  group(edit db, agronomist, question_ids, topic_id)
+  group(edit db, agronomist, question_ids, topic_id, time.date(tx.now))
 }
 
 // If someone else has dealt with one of the questions meanwhile, none of them is moved.
-fn group(edit db: State, agronomist: Member, question_ids: [Text], topic_id: Str) {
+fn group(edit db: State, agronomist: Member, question_ids: [Text], topic_id: Str, today: Date) {
   if question_ids.is_empty() { fail calls.invalid("Choose at least one question.") }
   for id in question_ids {
     invariant every other: Text {
-      is_only_grouped((old db).questions.row(other), db.questions.row(other))
+      is_only_grouped((old db).questions.row(other), db.questions.row(other), today)
     }
 
     question = access.question(db, agronomist, id)
@@ -46,13 +47,15 @@ fn group(edit db: State, agronomist: Member, question_ids: [Text], topic_id: Str
       fail calls.invalid("“{question.text}” has already been grouped under “{title}”.")
     }
 
-    db.questions.put(id, Question { ..question, topic_id: Text(topic_id) })
+    db.questions.put(id, Question { ..question, topic_id: Text(topic_id), grouped_on: today })
   }
 }
 
-spec fn is_only_grouped(was: Question?, now: Question?) -> Bool {
+spec fn is_only_grouped(was: Question?, now: Question?, today: Date) -> Bool {
   earlier = was else return now is none
-  now == was or (earlier.is_unsorted() and now == Question { ..earlier, topic_id: now?.topic_id })
+  topic_id = now?.topic_id else return now == was
+  now == was
+    or (earlier.is_unsorted() and now == Question { ..earlier, topic_id, grouped_on: today })
 }
 
 // Sends a question back to the inbox. It names the topic, since the screen may be out of date.
@@ -63,5 +66,5 @@ export mutation take_out(edit db: State, edit tx: Tx, question_id: Text, topic_i
     fail calls.invalid("The village has heard this answer, so its question stays here.")
   }
 
-  db.questions.put(question_id, Question { ..question, topic_id: none })
+  db.questions.put(question_id, Question { ..question, topic_id: none, grouped_on: none })
 }

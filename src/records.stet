@@ -41,7 +41,8 @@ pub AssignmentIndexes is store.Indexes<(Text, Text), Assignment> {
 pub data Hearing { telling_id: Text, on: Date }
 
 // What one village asked. `typed_by` is an agent's id, and a follow-up has the id of the topic
-// whose answer prompted it.
+// whose answer prompted it. `grouped_on` is the day that an agronomist put it in its topic. One
+// that's in a topic without that day counts as having been there since it was asked.
 pub data Question {
   village_id: Text,
   text: QuestionText,
@@ -51,6 +52,7 @@ pub data Question {
   topic_id: Text? = none,
   hearing: Hearing? = none,
   is_withdrawn: Bool = false,
+  grouped_on: Date? = none,
 }
   where not is_withdrawn or topic_id is none,
     hearing is none or topic_id is not none,

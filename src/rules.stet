@@ -89,6 +89,17 @@ pub fn only_agronomists_group(before: State, after: State, tx: Tx) -> Bool {
   })
 }
 
+// A question that's typed straight into a topic has no such day, so it joins on the day asked.
+pub fn grouping_is_dated(before: State, after: State, tx: Tx) -> Bool {
+  after.questions.all_changes(before.questions, (_, was, now) => match (was, now) {
+    (some(earlier), some(later)) if earlier.topic_id != later.topic_id => {
+      if later.topic_id is none { later.grouped_on is none } else { later.grouped_on == time.date(tx.now) }
+    }
+    (_, some(later)) => later.grouped_on == was?.grouped_on
+    (_, none) => true
+  })
+}
+
 pub fn only_agronomists_answer(before: State, after: State, tx: Tx) -> Bool {
   after.topics.all_changes(before.topics, (_, was, now) => {
     tx.role == Role.agronomist.rank()

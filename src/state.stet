@@ -96,6 +96,12 @@ pub State is saved_state.Stored {
     )
     proved require kept_groups
 
+    kept_grouping_dates = tx.keeps_rule(
+      "a question that's moved joins its topic that day, and nothing else changes the day",
+      rules.grouping_is_dated(before, after, tx),
+    )
+    proved require kept_grouping_dates
+
     kept_answers = tx.keeps_rule(
       "only an agronomist answers, and earlier versions are kept",
       rules.only_agronomists_answer(before, after, tx),

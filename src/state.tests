@@ -18,7 +18,7 @@ fn sample() -> State {
   db.assignments.put(("tera", "fanta"), Assignment {})
   db.assignments.put(("kaya", "bouba"), Assignment {})
   db.questions.put("unsorted", from_tera())
-  db.questions.put("grouped", Question { ..from_tera(), topic_id: "sowing" })
+  db.questions.put("grouped", Question { ..from_tera(), topic_id: "sowing", grouped_on: march(5) })
   db.topics.put("sowing", Topic { title: "Sowing", answers: [an_answer("Sow in June.")] })
   db.topics.put("goats", Topic { title: "Goats" })
   tell(edit db, "old", at_tera, "heard")
@@ -37,7 +37,8 @@ const at_tera = Telling {
 fn tell(edit db: State, telling_id: Str, telling: Telling, question_id: Str) {
   db.tellings.put(telling_id, telling)
   hearing = Hearing { telling_id, on: march(6) }
-  db.questions.put(question_id, Question { ..from_tera(), topic_id: "sowing", hearing })
+  question = db.questions.get(question_id) else from_tera()
+  db.questions.put(question_id, Question { ..question, topic_id: "sowing", hearing })
 }
 
 fn an_answer(text: AnswerText) -> Answer {
@@ -72,6 +73,12 @@ fn who_may(make_edit: fn(edit State)) -> List<Str> {
 
 fn who_may_change(question_id: Str, change: fn(edit Question)) -> List<Str> {
   who_may(db => _ = db.questions.update(question_id, change))
+}
+
+// Moves a question on March 10, as the mutations would.
+fn move(edit question: Question, topic_id: Text?) {
+  question.grouped_on = topic_id.map(_ => march(10))
+  question.topic_id = topic_id
 }
 
 test "only a coordinator sets someone else's name" {
@@ -111,10 +118,27 @@ test "a farmer's name belongs to the village that asked" {
 }
 
 test "only an agronomist moves a question, and it keeps its date" {
-  expect who_may_change("unsorted", it => it.topic_id = "sowing") == ["fanta"]
-  expect who_may_change("grouped", it => it.topic_id = each(none, some("goats"))) == ["fanta"]
-  redated = Question { ..from_tera(march(9)), topic_id: "sowing" }
+  expect who_may_change("unsorted", it => move(edit it, "sowing")) == ["fanta"]
+  expect who_may_change("grouped", it => move(edit it, each(none, some("goats")))) == ["fanta"]
+  redated = Question { ..from_tera(march(9)), topic_id: "sowing", grouped_on: march(10) }
   expect who_may(db => db.questions.put("unsorted", redated)) == []
+}
+
+test "a question that's moved joins its topic that day, and nothing else changes the day" {
+  misdated = Question {
+    ..from_tera(),
+    topic_id: "goats",
+    grouped_on: each(none, some(march(5)), some(march(11))),
+  }
+
+  expect who_may(db => db.questions.put(each("unsorted", "grouped"), misdated)) == []
+  expect who_may_change("grouped", it => it.topic_id = none) == []
+  expect who_may_change("grouped", it => it.grouped_on = each(none, some(march(10)))) == []
+
+  typed_in = Question { ..from_tera(), topic_id: "sowing" }
+  expect who_may(db => db.questions.put("new", typed_in)) == ["awa"]
+  expect who_may(db => db.questions.put("new", Question { ..typed_in, grouped_on: march(10) }))
+    == []
 }
 
 test "only an agronomist answers, and earlier versions are kept" {
@@ -126,7 +150,7 @@ test "only an agronomist answers, and earlier versions are kept" {
 }
 
 test "nobody moves a question that has been heard" {
-  expect who_may_change("heard", it => it.topic_id = "goats") == []
+  expect who_may_change("heard", it => move(edit it, "goats")) == []
 }
 
 test "only a village's agent marks an answer as told there, in their own name" {
@@ -169,6 +193,6 @@ test "a telling is undone by its own agent, along with what it settled" {
 }
 
 test "a question's village and topic exist" {
-  expect who_may_change("unsorted", it => it.topic_id = "nothing") == []
+  expect who_may_change("unsorted", it => move(edit it, "nothing")) == []
   expect who_may(db => db.villages.remove("tera")) == []
 }
