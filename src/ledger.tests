@@ -1,9 +1,10 @@
 // Plays generated histories on the real server, and compares each village's list with a plain model
-// that keeps its own books. The model knows nothing of versions, dates or indexes.
+// that keeps its own books. The model counts days, and knows nothing of versions or indexes.
 import server/scenarios { wait }
 import ./grouping
-import ./helpers { Team, answer, answered_topic, ask, new_team, tell }
+import ./helpers { Team, answer, answered_topic, ask, days_ago, new_team, tell }
 import ./main { play }
+import ./questions { Asking }
 import ./tellings
 import ./visits
 import ./waits
@@ -12,17 +13,30 @@ import ./waits
 type Which = Int where 0 <= it <= 1
 type Age = Int where 0 <= it <= 40
 
+// How many days after the visit a telling is typed in.
+type Delay = Int where 0 <= it <= 3
+
 type Step =
   | ask(village: Which, age: Age, topic: Which?)
+  | ask_in_topic(village: Which, age: Delay, topic: Which)
   | move(question: u8, topic: Which?)
   | tell(village: Which, topic: Which)
+  | tell_late(village: Which, topic: Which, delay: Delay)
   | undo_last_telling
   | correct(topic: Which)
   | reword(topic: Which)
   | next_day
 
-data Asked { id: Text, village: Int, day: Int, topic: Int? = none, heard_in: Text? = none }
-data Told { id: Text, village: Int, topic: Int, outdated_on: Int? = none }
+data Asked {
+  id: Text,
+  village: Int,
+  day: Int,
+  topic: Int? = none,
+  joined_on: Int = 0,
+  heard_in: Text? = none,
+}
+
+data Told { id: Text, village: Int, topic: Int, day: Int, outdated_on: Int? = none }
 
 data Model {
   team: Team,
@@ -30,6 +44,7 @@ data Model {
   topics: List<Text> = [],
   asked: List<Asked> = [],
   told: List<Told> = [],
+  written_on: List<Int> = [0, 0],  // for each topic's latest version
   today: Int = 0,
 }
 
@@ -42,14 +57,27 @@ fn new_model() -> Model {
     model.asked.push(Asked { id, village: topic, day: -5, topic })
   }
 
+  // A telling can only be late if the answer has been there for some days.
+  model.pass_days(3)
   model
 }
 
+fn Model.pass_days(edit self, count: Int) {
+  wait(24h * count)
+  @today += count
+}
+
+fn Asked.is_owed(self, village: Int, topic: Int) -> Bool {
+  @village == village and @topic == topic and @heard_in is none
+}
+
+fn Model.last_told(self, village: Int, topic: Int) -> Told? {
+  @told.last_where(it => it.village == village and it.topic == topic)
+}
+
 fn Model.days_owed(self, village: Int, topic: Int) -> Int? {
-  unheard = @asked.filter(it => it.village == village and it.topic == topic and it.heard_in is none)
-  var days = unheard.map(it => it.day)
-  last_told = @told.last_where(it => it.village == village and it.topic == topic)
-  if last_told?.outdated_on is some(day) { days.push(day) }
+  var days = @asked.filter(it => it.is_owed(village, topic)).map(it => it.day)
+  if @last_told(village, topic)?.outdated_on is some(day) { days.push(day) }
   days.min().map(day => @today - day)
 }
 
@@ -61,8 +89,20 @@ fn Model.apply(edit self, step: Step) {
       @asked.push(Asked { id, village, day: @today - age })
       @move(@asked.size - 1, topic)
     }
+    :ask_in_topic(village, age, topic) => {
+      asking = Asking {
+        village_id: @villages[village],
+        text: "Why?",
+        asked_on: days_ago(age),
+        topic_id: @topics[topic],
+      }
+
+      id = @team.awa.send(Server.questions.ask(asking))
+      @asked.push(Asked { id, village, day: @today - age, topic, joined_on: @today - age })
+    }
     :move(question, topic) => @move(Int(question) % @asked.size, topic)
-    :tell(village, topic) => if @days_owed(village, topic) is not none { @tell(village, topic) }
+    :tell(village, topic) => @tell(village, topic, 0)
+    :tell_late(village, topic, delay) => @tell(village, topic, delay)
     :undo_last_telling => {
       undone = @told.pop() else return
       @team.awa.send(Server.tellings.undo(undone.id))
@@ -72,15 +112,16 @@ fn Model.apply(edit self, step: Step) {
     }
     :correct(topic) => {
       answer(@team, @topics[topic], "Do otherwise.", :correction)
+      @written_on[topic] = @today
       for edit it in @told {
         if it.topic == topic { it.outdated_on = it.outdated_on else @today }
       }
     }
-    :reword(topic) => answer(@team, @topics[topic], "Put it so, on day {@today}.", :rewording)
-    :next_day => {
-      wait(24h)
-      @today += 1
+    :reword(topic) => {
+      answer(@team, @topics[topic], "Put it so, on day {@today}.", :rewording)
+      @written_on[topic] = @today
     }
+    :next_day => @pass_days(1)
   }
 }
 
@@ -96,20 +137,36 @@ fn Model.move(edit self, index: Int, topic: Which?) {
   }
 
   @asked[index].topic = topic
+  @asked[index].joined_on = @today
 }
 
-fn Model.tell(edit self, village: Int, topic: Int) {
-  id = tell(@team.awa, @villages[village], @topics[topic])
-  @told.push(Told { id, village, topic })
+// The visit is no earlier than the answer, or the last telling there.
+fn Model.tell(edit self, village: Int, topic: Int, delay: Int) {
+  if @days_owed(village, topic) is none { return }
+  last_told = @last_told(village, topic)
+  day = max(@today - delay, max(@written_on[topic], last_told?.day else 0))
+  first_joined = @asked.filter(it => it.is_owed(village, topic)).map(it => it.joined_on).min()
+  if last_told?.outdated_on is none and first_joined is some(joined_on) and joined_on > day {
+    expect tell(@team.awa, @villages[village], @topics[topic], @today - day) fails e
+      and e.field == "told_on"
+      and e.message.contains("{days_ago(@today - joined_on)}")
+    return
+  }
+
+  id = tell(@team.awa, @villages[village], @topics[topic], @today - day)
+  @told.push(Told { id, village, topic, day })
   for edit it in @asked {
-    if it.village == village and it.topic == topic { it.heard_in = it.heard_in else id }
+    if it.is_owed(village, topic) and it.day <= day and it.joined_on <= day { it.heard_in = id }
   }
 }
 
 fn Model.check_village(self, village: Int) {
   listed = @team.awa.send(Server.visits.plan(@villages[village])).deliveries
   for topic, id in @topics {
-    expect listed.first_where(it => it.topic_id == id)?.days_waited == @days_owed(village, topic)
+    delivery = listed.first_where(it => it.topic_id == id)
+    expect delivery?.days_waited == @days_owed(village, topic)
+    owed = @asked.filter(it => it.is_owed(village, topic)).sorted_by(it => it.day)
+    expect (delivery?.questions else []).map(it => copy it.id) == owed.map(it => copy it.id)
   }
 
   to_tell = [0, 1].filter_map(topic => @days_owed(village, topic))
@@ -126,7 +183,11 @@ test "every village is owed just what a plain model says" (steps: [Step; 24]) wi
   set_time_limit(5m)
   play(() => {
     var model = new_model()
-    for step in steps {
+
+    // Few histories would have a late telling just after a move, so each ends with some.
+    last_trip =
+      [(0, 0), (0, 1), (1, 0), (1, 1)].map(((village, topic)) => Step.tell_late(village, topic, 3))
+    for step in steps.list() + last_trip {
       model.apply(step)
       for village in 0..2 { model.check_village(village) }
     }

@@ -93,7 +93,11 @@ pub fn only_agronomists_group(before: State, after: State, tx: Tx) -> Bool {
 pub fn grouping_is_dated(before: State, after: State, tx: Tx) -> Bool {
   after.questions.all_changes(before.questions, (_, was, now) => match (was, now) {
     (some(earlier), some(later)) if earlier.topic_id != later.topic_id => {
-      if later.topic_id is none { later.grouped_on is none } else { later.grouped_on == time.date(tx.now) }
+      if later.topic_id is none {
+        later.grouped_on is none
+      } else {
+        later.grouped_on == time.date(tx.now)
+      }
     }
     (_, some(later)) => later.grouped_on == was?.grouped_on
     (_, none) => true
@@ -153,6 +157,14 @@ fn is_by_new_telling(before: State, after: State, question: Question, hearing: H
     and telling.village_id == question.village_id
     and question.topic_id == telling.topic_id
     and telling.told_on == hearing.on
+}
+
+pub fn questions_join_before_they_are_heard(before: State, after: State) -> Bool {
+  after.questions.all_new_values(
+    before.questions,
+    question => (question.grouped_on else question.asked_on, question.hearing?.on),
+    ((joined_on, heard_on)) => { joined_on <= (heard_on else return true) },
+  )
 }
 
 pub fn undone_tellings_leave_nothing_heard(before: State, after: State) -> Bool {

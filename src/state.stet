@@ -140,5 +140,11 @@ pub State is saved_state.Stored {
       rules.questions_refer_to_real_rows(before, after),
     )
     proved require kept_references
+
+    kept_joinings = checks.keeps_rule(
+      "no question is heard on a day before it joined its topic",
+      rules.questions_join_before_they_are_heard(before, after),
+    )
+    proved require kept_joinings
   }
 }

@@ -34,9 +34,15 @@ const at_tera = Telling {
 }
 
 // Records a telling, and has a question heard by it, with none of the mutation's checks.
-fn tell(edit db: State, telling_id: Str, telling: Telling, question_id: Str) {
+fn tell(
+  edit db: State,
+  telling_id: Str,
+  telling: Telling,
+  question_id: Str,
+  heard_on: Date = march(6),
+) {
   db.tellings.put(telling_id, telling)
-  hearing = Hearing { telling_id, on: march(6) }
+  hearing = Hearing { telling_id, on: heard_on }
   question = db.questions.get(question_id) else from_tera()
   db.questions.put(question_id, Question { ..question, topic_id: "sowing", hearing })
 }
@@ -179,6 +185,13 @@ test "a question is heard only by a new telling in its own village" {
   expect who_may(db => tell(edit db, "new", Telling { ..at_tera, told_on: march(9) }, "grouped"))
     == []
   expect who_may(db => tell(edit db, "new", at_tera, "heard")) == []
+}
+
+test "no question is heard on a day before it joined its topic" {
+  // It was asked on March 2, answered on the 4th and grouped on the 5th.
+  (day, tellers) = each((4, List<Str>()), (5, ["awa"]))
+  telling = Telling { ..at_tera, told_on: march(day) }
+  expect who_may(db => tell(edit db, "new", telling, "grouped", heard_on: march(day))) == tellers
 }
 
 test "a telling is undone by its own agent, along with what it settled" {
