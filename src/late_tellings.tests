@@ -1,10 +1,16 @@
 // Tellings that are typed in after the trip, when the topic may have gained questions since.
+import calls { Seen }
 import time { Date }
 import server/scenarios { wait }
 import ./grouping
-import ./helpers { Team, answered_topic, ask, days_ago, new_team, tell, to_tell }
+import ./helpers {
+  Team, answer, answered_topic, ask, days_ago, errand_on_list, new_team, tell, to_tell,
+}
+import ./history
 import ./ledger { days_between }
 import ./main { play }
+import ./questions { Asking }
+import ./tellings { Report }
 import ./topics { Stage }
 import ./visits
 
@@ -58,5 +64,101 @@ test "a question that joined after the visit is owed a telling of its own" with 
 
     _ = sowing.record(6)
     expect sowing.heard() == ["A 10", "B 9"] and sowing.stage() is :heard_by_all
+  })
+}
+
+test "a question that joined on the day told is settled" with scenarios {
+  play(() => {
+    sowing = new_sowing()
+    sowing.add(sowing.b, 5)
+    wait_until(6)
+
+    // A screen that's behind adds it again, which isn't a second joining.
+    sowing.add(sowing.b, 6)
+    _ = sowing.record(5)
+    expect sowing.heard() == ["A 13", "B 8"] and to_tell(sowing.team, sowing.team.tera) == []
+  })
+}
+
+test "a telling that would settle nothing is refused, with the day that the question joined"
+    with scenarios {
+  play(() => {
+    sowing = new_sowing()
+    team = sowing.team
+    sowing.add(ask(team.awa, team.dori, "C", 9), 5)
+    wait_until(6)
+    seen = Seen.of(errand_on_list(team.awa, team.dori, sowing.topic))
+    report = Report { told_on: march(2), version: 1, follow_up: "How?" }
+    expect team.awa.send(Server.tellings.tell(seen, report)) fails e
+      and e.field == "told_on"
+      and e.message.ends_with("Its question joined the topic on 2027-03-05.")
+
+    expect team.awa.send(Server.history.of_village(team.dori)).is_empty()
+    expect team.awa.send(Server.questions.unsorted_in(team.dori)).is_empty()
+    expect to_tell(team, team.dori) == ["Sowing 14"]
+  })
+}
+
+test "a refusal names the first day that would settle something" with scenarios {
+  play(() => {
+    sowing = new_sowing()
+    _ = sowing.record(1)
+    sowing.add(ask(sowing.team.awa, sowing.team.tera, "C", 0), 4)
+    sowing.add(sowing.b, 5)
+    expect sowing.record(3) fails e and e.message.ends_with("2027-03-04.")
+    _ = sowing.record(4)
+    expect sowing.heard() == ["A 9", "C 3"] and sowing.owed() == ["B 8"]
+  })
+}
+
+test "a question that's typed straight into a topic joins on the day asked" with scenarios {
+  play(() => {
+    sowing = new_sowing()
+    team = sowing.team
+    wait_until(6)
+    asking = Asking { village_id: team.kaya, text: "C", asked_on: march(2), topic_id: sowing.topic }
+    _ = team.bouba.send(Server.questions.ask(asking))
+    _ = tell(team.bouba, team.kaya, sowing.topic, 4)
+    expect sowing.heard() == ["C 0"]
+  })
+}
+
+test "a question that's taken out and put back joins on the latest day" with scenarios {
+  play(() => {
+    sowing = new_sowing()
+    sowing.add(sowing.b, 1)
+    wait_until(3)
+    sowing.team.fanta.send(Server.grouping.take_out(sowing.b, sowing.topic))
+    sowing.add(sowing.b, 5)
+    wait_until(6)
+    _ = sowing.record(4)
+    expect sowing.heard() == ["A 12"] and sowing.owed() == ["B 9"]
+  })
+}
+
+test "a late telling settles a correction, and leaves a question that joined since" with scenarios {
+  play(() => {
+    sowing = new_sowing()
+    _ = sowing.record(1)
+    wait_until(2)
+    answer(sowing.team, sowing.topic, "Sow in July.", :correction)
+    sowing.add(sowing.b, 5)
+    wait_until(6)
+    expect to_tell(sowing.team, sowing.team.tera) == ["Sowing 9 correction"]
+    _ = sowing.record(3)
+    expect to_tell(sowing.team, sowing.team.tera) == ["Sowing 9"] and sowing.owed() == ["B 9"]
+  })
+}
+
+test "undoing a telling doesn't change the day that a question joined" with scenarios {
+  play(() => {
+    sowing = new_sowing()
+    sowing.add(sowing.b, 5)
+    wait_until(6)
+    sowing.team.awa.send(Server.tellings.undo(sowing.record(2)))
+    expect sowing.owed() == ["A 14", "B 9"]
+      and to_tell(sowing.team, sowing.team.tera) == ["Sowing 14"]
+    _ = sowing.record(2)
+    expect sowing.heard() == ["A 10"] and sowing.owed() == ["B 9"]
   })
 }

@@ -41,8 +41,7 @@ pub AssignmentIndexes is store.Indexes<(Text, Text), Assignment> {
 pub data Hearing { telling_id: Text, on: Date }
 
 // What one village asked. `typed_by` is an agent's id, and a follow-up has the id of the topic
-// whose answer prompted it. `grouped_on` is the day that an agronomist put it in its topic. One
-// that's in a topic without that day counts as having been there since it was asked.
+// whose answer prompted it. `grouped_on` is the day that an agronomist put it in its topic.
 pub data Question {
   village_id: Text,
   text: QuestionText,
@@ -59,6 +58,10 @@ pub data Question {
     (hearing?.on else asked_on) >= asked_on
 
 pub fn Question.is_unsorted(self) -> Bool { @topic_id is none and not @is_withdrawn }
+
+// The day that it joined its topic. With no `grouped_on`, it was typed straight into the topic, or
+// saved by a release that didn't keep the day.
+pub fn Question.joined_on(self) -> Date { @grouped_on else @asked_on }
 
 // `thread` is by village id and topic id, and `telling` by the telling that it was heard in.
 pub data QuestionIndexes {
@@ -111,6 +114,7 @@ pub fn Question.is_settled_by(self, telling: Telling) -> Bool {
     and @village_id == telling.village_id
     and @topic_id == telling.topic_id
     and @asked_on <= telling.told_on
+    and @joined_on() <= telling.told_on
 }
 
 pub data TellingIndexes {

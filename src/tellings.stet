@@ -52,9 +52,10 @@ export mutation tell(edit db: State, edit tx: Tx, seen: Seen<Errand>, report: Re
   check_is_owed(db, thread)
   seen.check_unchanged(errand(db, agent, village_id, topic_id))
   check_report(thread, report, time.date(tx.now))
+  telling = Telling { village_id, topic_id, version, told_on, told_by: agent.id, note }
+  check_settles_something(thread, telling)
 
   id = tx.new_id()
-  telling = Telling { village_id, topic_id, version, told_on, told_by: agent.id, note }
   db.tellings.insert(id, telling)
   settle(edit db, seen.value.question_ids, id, telling)
   add_follow_up(edit db, edit tx, telling, report)
@@ -82,20 +83,23 @@ fn check_report(thread: Thread, report: Report, today: Date) {
   if thread.last_told_on() is some(last) and report.told_on < last {
     fail wrong_day("The village was last told this on {last}, which is after that day.")
   }
-
-  if not settles_something(thread, report) {
-    fail wrong_day("On that day, the village wasn't waiting for that version of the answer.")
-  }
 }
 
 fn wrong_day(reason: Str) -> calls.CallError { calls.invalid(reason, field: "told_on") }
 
-fn settles_something(thread: Thread, report: Report) -> Bool {
-  as_told = Thread { ..thread, answers: thread.answers[..report.version] }
-  as_told.waiting_since() is some(since) and since <= report.told_on
+fn check_settles_something(thread: Thread, telling: Telling) {
+  if thread.questions.any(question => question.is_settled_by(telling)) { return }
+  as_told = Thread { ..thread, answers: thread.answers[..telling.version] }
+  if as_told.first_missed_correction() is some(since) and since <= telling.told_on { return }
+
+  joined_on = thread.questions.filter(it => it.hearing is none).map(it => it.joined_on()).min()
+    else fail wrong_day("On that day, the village wasn't waiting for that version of the answer.")
+  fail wrong_day(
+    "On that day, the village wasn't waiting for this answer. Its question joined the topic on {joined_on}."
+  )
 }
 
-// A question that was asked after the telling stays unheard.
+// A question that was asked, or joined the topic, after the day told stays unheard.
 fn settle(edit db: State, question_ids: [Text], telling_id: Str, telling: Telling) {
   hearing = Hearing { telling_id, on: telling.told_on }
   for id in question_ids {

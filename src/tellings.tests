@@ -5,6 +5,7 @@ import ./helpers {
   Team, answer, answered_topic, ask, days_ago, errand_on_list, new_team, new_topic, tell, to_tell,
 }
 import ./main { play }
+import ./questions { Asking }
 import ./villages
 import ./visits
 
@@ -63,7 +64,8 @@ test "a topic can't be told before it's answered, or in a village that didn't as
 test "a telling that's recorded late doesn't settle what was asked since" with scenarios {
   play(() => {
     (team, topic) = dori_is_owed()
-    team.fanta.send(Server.grouping.add_to_topic([ask(team.awa, team.dori, "Again?", 1)], topic))
+    again = Asking { village_id: team.dori, text: "Again?", asked_on: days_ago(1), topic_id: topic }
+    _ = team.awa.send(Server.questions.ask(again))
     _ = tell(team.awa, team.dori, topic, 3)
     expect to_tell(team, team.dori) == ["Sowing 1"]
     expect tell(team.awa, team.dori, topic, 2) fails e and e.message.contains("wasn't waiting")

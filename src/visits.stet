@@ -9,7 +9,7 @@ import ./state { State }
 import ./tellings { Errand }
 import ./villages { ListedVillage }
 
-// An answer that's waiting to be told. `questions` are the ones that it will settle, so there are
+// An answer that's waiting to be told. `questions` are the ones that are owed it, so there are
 // none if it's only a correction.
 pub data Delivery {
   key topic_id: Text,
