@@ -1,5 +1,6 @@
 // Tellings that are typed in after the trip, when the topic may have gained questions since.
 import calls { Seen }
+import test_tabs { css }
 import time { Date }
 import server/scenarios { wait }
 import ./grouping
@@ -160,5 +161,66 @@ test "undoing a telling doesn't change the day that a question joined" with scen
       and to_tell(sowing.team, sowing.team.tera) == ["Sowing 14"]
     _ = sowing.record(2)
     expect sowing.heard() == ["A 10"] and sowing.owed() == ["B 9"]
+  })
+}
+
+// ## Through the page
+
+const still_owed = "1 question is still owed a telling, so “Sowing” stays on the list."
+
+test "the page says when a telling leaves a question owed" with scenarios, test_tabs {
+  play(() => {
+    sowing = new_sowing()
+    sowing.add(sowing.b, 5)
+    wait_until(6)
+    tab = sowing.team.awa.open_tab("/visits/{sowing.team.tera}")
+    tab.click("Mark as told: Sowing")
+    tab.type("Told on", "2027-03-02")
+    tab.click("Record the telling")
+    expect tab.is_visible(still_owed)
+    expect tab.texts(css(".delivery q")) == ["B"]
+    expect tab.texts(css(".delivery .wait")) == ["Waiting 9 days"]
+    expect tab.texts(css(".delivery > .muted"))
+      == ["This was told here on Mar 2, 2027, but a question is still owed a telling of its own."]
+
+    wait(15s)
+    tab.click("Mark as told: Sowing")
+    tab.click("Record the telling")
+    expect tab.has_text(css(".telling-form"), "Its question joined the topic on 2027-03-05.")
+    expect tab.attribute("Told on", "aria-invalid") == "true"
+
+    tab.type("Told on", "2027-03-06")
+    tab.click("Record the telling")
+    expect tab.is_visible("“Sowing” is recorded as told.") and tab.count(css(".delivery")) == 0
+    expect not tab.has_text(css("body"), "still owed")
+  })
+}
+
+test "the page says so too if the question was asked after the visit" with scenarios, test_tabs {
+  play(() => {
+    sowing = new_sowing()
+    wait_until(5)
+    sowing.add(ask(sowing.team.awa, sowing.team.tera, "C", 2), 5)
+    tab = sowing.team.awa.open_tab("/visits/{sowing.team.tera}")
+    tab.click("Mark as told: Sowing")
+    tab.type("Told on", "2027-03-02")
+    tab.click("Record the telling")
+    expect tab.is_visible(still_owed)
+    expect tab.texts(css(".delivery > .muted"))
+      == ["This was told here on Mar 2, 2027, and has been asked again."]
+  })
+}
+
+test "the page doesn't say that a question is owed if only a correction is"
+    with scenarios, test_tabs {
+  play(() => {
+    sowing = new_sowing()
+    answer(sowing.team, sowing.topic, "Sow in July.", :correction)
+    tab = sowing.team.awa.open_tab("/visits/{sowing.team.tera}")
+    tab.click("Mark as told: Sowing")
+    tab.type("Version you read out", "1")
+    tab.click("Record the telling")
+    expect tab.has_text(css(".delivery"), "is out of date.")
+    expect not tab.has_text(css("body"), "still owed")
   })
 }

@@ -59,6 +59,10 @@ view EarlierTelling(delivery: Delivery) {
       <p class="alert warning">
         "The advice has been corrected. What this village heard on {locale.date(day)} is out of date."
       </p>
+    } else if delivery.questions.any(question => question.asked_on <= day) {
+      <p class="muted">
+        "This was told here on {locale.date(day)}, but a question is still owed a telling of its own."
+      </p>
     } else {
       <p class="muted">"This was told here on {locale.date(day)}, and has been asked again."</p>
     }

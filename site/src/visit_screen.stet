@@ -2,6 +2,7 @@
 import icons { Icon }
 import locale
 import time { Date }
+import widgets/toasts
 import ../../src/history
 import ../../src/questions { ShownQuestion }
 import ../../src/visits { Visit }
@@ -18,6 +19,15 @@ view VisitScreen(id: Text) at "/visits/{id}" in Shell {
   // Tellings are often typed in after the trip, so each starts from the day of the one before.
   var visit_day: Date? = none
 
+  // By now, `@visit` is the list as the telling left it.
+  fn after_telling(topic_id: Text, day: Date) {
+    @visit_day = if day < @visit.today { day } else { none }
+    left = @visit.deliveries.first_where(it => it.topic_id == topic_id) else return
+    if left.questions.is_empty() { return }
+    owed = left.questions.size.with_noun("question is", "questions are")
+    toasts.show("{owed} still owed a telling, so “{left.title}” stays on the list.", kind: :warning, duration: 10s)
+  }
+
   <title>"{@visit.village.details.name}"</title>
   <VisitHeader visit={@visit}/>
   <section>
@@ -31,7 +41,7 @@ view VisitScreen(id: Text) at "/visits/{id}" in Shell {
           delivery={delivery}
           may_tell={@visit.may_tell}
           day={@visit_day else @visit.today}
-          on.told={@visit_day = if value < @visit.today { value } else { none }}
+          on.told={after_telling(delivery.topic_id, value)}
         />
       }
     </ol>
