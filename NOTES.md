@@ -1,13 +1,7 @@
 # Notes
 
 ## Open questions
-The brief is silent on these. Each says what the app does until the owner decides otherwise.
-
-- **When is a village neglected?** Once it has waited 30 days for anything. It's falling behind from 14 days, and out of touch if nothing was asked or told there for 60. The numbers are in share/limits.stet.
-- **What if an answer turns out to be wrong?** The agronomist marks the new version as a correction, and every village that heard an earlier one is owed another telling.
-- **May an agent add a village to a topic, or only an agronomist?** An agent may, as they type in a new question, so that a known answer can be told on the same visit. Only an agronomist moves a question afterwards.
-- **Should the page be in French too?** It's only in English, as the brief is. Questions and answers can be typed in any language.
-- **What happens when a village leaves the project?** Nothing yet. A village can be renamed but not removed, so it stays on the board with whatever it's owed.
+There are none.
 
 ## Rules that always hold
 A *topic* is a group of similar questions with one answer. A *telling* records that an agent told that answer in one village.
@@ -24,8 +18,8 @@ The board is every village, question, answer, telling and wait.
 
 ### Questions
 1. Only an agent assigned to a village can ask for it, and only in their own name.
-2. A question keeps its village, its words and the day it was asked, however it's grouped. It's never deleted.
-3. Once a question is saved, only an agronomist moves it into or out of a topic, and nobody moves one that has been heard.
+2. A question keeps its village, its words and the day it was asked, however it's grouped, so joining a topic never changes the day that a wait counts from. It's never deleted.
+3. An agent may put a question in a topic as they type it in, so that a known answer can be told on the same visit. Once it's saved, only an agronomist moves it into or out of a topic, and nobody moves one that has been heard.
 4. A question can only be withdrawn by one of its village's agents, while it's in no topic.
 5. Only a village's own agents see which farmer asked.
 
@@ -33,8 +27,8 @@ The board is every village, question, answer, telling and wait.
 6. Only an agronomist writes an answer. Its earlier versions are kept as they were.
 7. Only an agent assigned to a village can mark an answer as told there, and only the agent who recorded a telling can undo it.
 8. A question is heard only by a new telling in its own village. So a village that's added to an answered topic is owed a telling of its own, even if it has heard that answer before.
-9. Nothing is asked or told in the future, and nothing is heard before it was asked or answered.
-10. A topic stays open until every village in it has heard the answer, and any correction.
+9. Nothing is asked or told in the future, and nothing is heard before it was asked or answered. No question counts as heard on a day before it joined its topic.
+10. A topic stays open until every village in it has heard the answer, and any correction. The agronomist marks a new version as a correction, and every village that heard an earlier one is then owed another telling.
 11. A visit lists the longest wait first, counted from the day that the village asked.
 
 ### Villages
@@ -42,11 +36,17 @@ The board is every village, question, answer, telling and wait.
 
 ## Other rules
 - A day is a day in UTC, which is within three hours of the clock anywhere in the Sahel. Waits are whole days.
+- A village is neglected once it has waited 30 days for anything. It's falling behind from 14 days, and out of touch if nothing was asked or told there for 60. The numbers are in share/limits.stet.
 - A question can be dated up to a year back, since agents type them in after a trip.
-- One telling settles all of that village's questions in the topic that were asked by the day it was told.
+- A question that an agronomist puts in a topic, new or old, joins on that day. If it's taken out and put back, the latest day counts.
+- A question that an agent types straight into a topic joins on the day asked. So does one that was saved in a topic before the app kept the day of joining.
+- One telling settles all of that village's questions that were asked, and had joined the topic, by the day it was told. The others stay on the village's list, waiting from the day asked, and the page tells the agent so.
+- A telling that would settle neither a question nor a correction is refused at its date, and nothing is saved. The refusal names the day that the waiting question joined, or the earliest if there are several.
 - A follow-up is a new question from the same village, dated the day of the telling. It stays if the telling is undone.
 - An agent says which version they read out, since a printed list may be older than the answer. It can't be older than one that the village has heard, nor dated before the last telling there.
 - A correction's wait counts from the day that it was written. It counts toward neglect, but not toward the typical wait, which is the median over the questions heard in the last 90 days.
 - A withdrawn question stays listed under its village, but the farmer's name is erased.
 - An agent who is disabled or given another role loses their villages.
 - Two villages in one district can't have the same name.
+- A village can be renamed but not removed, so one that leaves the project stays on the board with whatever it's owed.
+- The page is only in English. Questions and answers can be typed in any language.

@@ -7,7 +7,9 @@ A question board for a reforestation project in the Sahel. Field agents ask on b
 - **A coordinator** adds villages, assigns agents and gives out roles.
 - **All of them** see how long each village waits from asking to hearing, and which are being neglected.
 
-[NOTES.md](NOTES.md) has the rules, and the questions that the brief left open. The page is in English, and needs a connection.
+[NOTES.md](NOTES.md) has the rules. The page is in English, and needs a connection.
+
+A telling can be typed in after the trip, and settles only the questions that had joined the topic by the day told. **Days alone decide,** since the app doesn't know what was on the paper. So a question that joined after the list was printed, but by the day told, is settled too.
 
 ## Starting it
 It's written in Stet. Its tests and `stet run --watch` need Node 22.15 or later, and one script needs Python 3.
@@ -28,6 +30,7 @@ These hold for every change that the server can make, including any that's added
 - Only an agent assigned to a village asks for it, withdraws its questions, or marks an answer as told there. Only the agent who recorded a telling undoes it, which leaves its questions unheard.
 - A question keeps its village, its words and its asking date however it's grouped, and is never deleted.
 - A question becomes heard only by a new telling of its topic in its own village. So a village that's added to an answered topic can't be covered by an earlier telling.
+- No question is heard on a day before it joined its topic. One that an agronomist moves joins on the day of the move, and nothing else changes that day. One that's typed straight into a topic joins on the day asked.
 - Nothing is asked or told in the future, or told before it was written.
 - Only an agronomist writes an answer, or moves a question once it's saved. A question that's been heard isn't moved, and an answer's earlier versions are kept.
 - Only a coordinator changes villages or assigns agents.
@@ -44,7 +47,8 @@ These are proved of the functions that work out the waits. Getting from their re
 - Every screen, with its figures, lists and drawings, the medians, and the suggestions of similar questions.
 - That each role is refused the others' calls, that a newcomer sees nothing of the board, and that no reply gives away a farmer's name or an email address.
 - Stale screens, two people acting at once, lost replies, crashes and restarts.
-- That the lists match a plain model over generated histories.
+- That a telling settles every question that had joined by its day, and is refused if it would settle neither a question nor a correction.
+- That the lists match a plain model over generated histories, including tellings that are typed in late.
 - That the main queries answer within two seconds with 100 villages and 4,300 questions. They took under 0.1 s when this was written.
 
 That nothing is heard before it was asked, and that only a coordinator sets someone else's name, are checked on every change. A farmer's name is only private in its own field, and not if it's typed into a question or a note. A coordinator could also see one, by assigning a second account of their own to the village.
