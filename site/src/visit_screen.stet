@@ -25,7 +25,11 @@ view VisitScreen(id: Text) at "/visits/{id}" in Shell {
     left = @visit.deliveries.first_where(it => it.topic_id == topic_id) else return
     if left.questions.is_empty() { return }
     owed = left.questions.size.with_noun("question is", "questions are")
-    toasts.show("{owed} still owed a telling, so “{left.title}” stays on the list.", kind: :warning, duration: 10s)
+    toasts.show(
+      "{owed} still owed a telling, so “{left.title}” stays on the list.",
+      kind: :warning,
+      duration: 10s,
+    )
   }
 
   <title>"{@visit.village.details.name}"</title>
