@@ -45,13 +45,32 @@ fn is_same_asking(earlier: Question, later: Question) -> Bool {
     and later.typed_by == earlier.typed_by
 }
 
-// Question's `where` adds that a withdrawn question is in no topic.
 pub fn only_its_agents_withdraw(before: State, after: State, tx: Tx) -> Bool {
   after.questions.all_new_values(
     before.questions,
     question => (question.is_withdrawn, question.village_id),
     ((_, village_id)) => is_agent_of(before, tx, village_id),
   )
+}
+
+// Question's `where` adds that a withdrawn question is in no topic afterward.
+pub fn withdrawing_is_from_the_inbox_and_final(before: State, after: State) -> Bool {
+  after.questions.all_changes(before.questions, (_, was, now) => match (was, now) {
+    (some(earlier), _) if earlier.is_withdrawn => now == was
+    (some(earlier), some(later)) if later.is_withdrawn => earlier.topic_id is none
+    (none, some(later)) => not later.is_withdrawn
+    else => true
+  })
+}
+
+// This can be broken by withdrawing a question, or by saving a name.
+pub fn withdrawn_questions_have_no_farmer(before: State, after: State) -> Bool {
+  after.questions.all_changes(before.questions, (id, _, now) => {
+    now?.is_withdrawn != true or not after.farmers.has(id)
+  })
+    and after.farmers.all_changes(before.farmers, (id, _, name) => {
+      name is none or after.questions.get(id)?.is_withdrawn != true
+    })
 }
 
 // A name's owner decides who can read it, so it has to be the village that asked.

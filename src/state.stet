@@ -84,6 +84,18 @@ pub State is saved_state.Stored {
     )
     proved require kept_withdrawals
 
+    kept_withdrawn = tx.keeps_rule(
+      "a question is withdrawn only while it's in no topic, and then stays as it is",
+      rules.withdrawing_is_from_the_inbox_and_final(before, after),
+    )
+    proved require kept_withdrawn
+
+    kept_erasures = tx.keeps_rule(
+      "a withdrawn question has no farmer's name",
+      rules.withdrawn_questions_have_no_farmer(before, after),
+    )
+    proved require kept_erasures
+
     kept_farmers = tx.keeps_rule(
       "a farmer's name belongs to the village that asked",
       rules.farmers_belong_to_their_village(before, after, tx),

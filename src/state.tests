@@ -19,6 +19,9 @@ fn sample() -> State {
   db.assignments.put(("kaya", "bouba"), Assignment {})
   db.questions.put("unsorted", from_tera())
   db.questions.put("grouped", Question { ..from_tera(), topic_id: "sowing", grouped_on: march(5) })
+  db.questions.put("withdrawn", Question { ..from_tera(), is_withdrawn: true })
+  db.questions.put("named", from_tera())
+  db.farmers.put("named", Private("tera", Farmer { name: "Moussa" }))
   db.topics.put("sowing", Topic { title: "Sowing", answers: [an_answer("Sow in June.")] })
   db.topics.put("goats", Topic { title: "Goats" })
   tell(edit db, "old", at_tera, "heard")
@@ -115,6 +118,34 @@ test "a question keeps its village, its words and its date" {
 test "only a village's agent withdraws its question" {
   expect who_may_change("unsorted", it => it.is_withdrawn = true) == ["awa"]
   expect who_may_change("grouped", it => it = Question { ..from_tera(), is_withdrawn: true }) == []
+}
+
+test "a question is withdrawn only while it's in no topic" {
+  withdrawn = Question { ..from_tera(), is_withdrawn: true }
+  expect who_may(db => db.questions.put("new", withdrawn)) == []
+
+  // No role may both move and withdraw, which would hide a slip in this rule. So it's asked alone.
+  var after = sample()
+  after.questions.put("grouped", withdrawn)
+  expect not rules.withdrawing_is_from_the_inbox_and_final(sample(), after)
+}
+
+test "a withdrawn question stays as it is" {
+  expect who_may_change("withdrawn", it => it.is_withdrawn = false) == []
+  regrouped = Question { ..from_tera(), topic_id: "sowing", grouped_on: march(10) }
+  expect who_may(db => db.questions.put("withdrawn", regrouped)) == []
+}
+
+test "a withdrawn question has no farmer's name" {
+  expect who_may_change("named", it => it.is_withdrawn = true) == []
+  expect who_may(db => db.farmers.put("withdrawn", Private("tera", Farmer { name: "Hadiza" })))
+    == []
+  erasers = who_may(db => {
+    _ = db.questions.update("named", it => it.is_withdrawn = true)
+    db.farmers.remove("named")
+  })
+
+  expect erasers == ["awa"]
 }
 
 test "a farmer's name belongs to the village that asked" {
