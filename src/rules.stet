@@ -136,6 +136,17 @@ fn keeps_versions(earlier: Topic, later: Topic) -> Bool {
   count <= later.answers.size and later.answers[..count] == earlier.answers[..]
 }
 
+// A correction's wait counts from this day, and no telling of the version can be earlier.
+pub fn new_versions_are_dated(before: State, after: State, tx: Tx) -> Bool {
+  after.topics.all_changes(before.topics, (_, was, now) => {
+    answers = now?.answers else return true
+    kept_count = min(was?.answers.size else 0, answers.size)
+    answers[kept_count..].all(answer => {
+      answer.written_on == time.date(tx.now) and answer.written_by == tx.user_id
+    })
+  })
+}
+
 // ## Tellings
 
 pub fn only_its_agents_tell(before: State, after: State, tx: Tx) -> Bool {

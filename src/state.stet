@@ -120,6 +120,12 @@ pub State is saved_state.Stored {
     )
     proved require kept_answers
 
+    kept_answer_dates = tx.keeps_rule(
+      "a new version of an answer has today's date and its author's name",
+      rules.new_versions_are_dated(before, after, tx),
+    )
+    proved require kept_answer_dates
+
     kept_tellers = tx.keeps_rule(
       "only a village's agent marks an answer as told there, or undoes their own telling",
       rules.only_its_agents_tell(before, after, tx),

@@ -50,8 +50,8 @@ fn tell(
   db.questions.put(question_id, Question { ..question, topic_id: "sowing", hearing })
 }
 
-fn an_answer(text: AnswerText) -> Answer {
-  Answer { text, written_by: "fanta", written_on: march(4), is_correction: false }
+fn an_answer(text: AnswerText, written_on: Date = march(4)) -> Answer {
+  Answer { text, written_by: "fanta", written_on, is_correction: false }
 }
 
 const a_village = Village {
@@ -179,11 +179,28 @@ test "a question that's moved joins its topic that day, and nothing else changes
 }
 
 test "only an agronomist answers, and earlier versions are kept" {
-  answer = an_answer("Sow in July.")
+  answer = an_answer("Sow in July.", written_on: march(10))
   expect who_may(db => _ = db.topics.update("sowing", it => it.answers.push(answer))) == ["fanta"]
   expect who_may(db => _ = db.topics.update("sowing", it => it.answers = [answer])) == []
   expect who_may(db => _ = db.topics.update("sowing", it => it.answers = [])) == []
   expect who_may(db => db.topics.remove("goats")) == []
+}
+
+test "a new version of an answer has today's date and its author's name" {
+  fair = an_answer("Sow in July.", written_on: march(10))
+  expect who_may(db => db.topics.put("new", Topic { title: "New", answers: [fair] })) == ["fanta"]
+
+  unfair = each(
+    Answer { ..fair, written_on: march(9) },
+    Answer { ..fair, written_on: march(11) },
+    Answer { ..fair, written_by: "chief" },
+  )
+  added: List<Answer> = each([unfair], [fair, unfair], [unfair, fair])
+  for id in ["sowing", "goats"] {
+    expect who_may(db => _ = db.topics.update(id, it => it.answers.extend(added))) == []
+  }
+
+  expect who_may(db => db.topics.put("new", Topic { title: "New", answers: added })) == []
 }
 
 test "nobody moves a question that has been heard" {
