@@ -23,8 +23,12 @@ pub data TopicSummary {
 pub TopicSummary is fields.Fields
 
 pub fn summary(db: State, member: Member, today: Date, id: Str, topic: Topic) -> TopicSummary {
+  claim if succeeds {
+    result.id == id and result.stage == topics.true_stage(db, id)
+  }
+
   village_ids = ledger.villages_in(db, member, id)
-  threads = village_ids.map(village_id => ledger.thread_of(db, member, village_id, id))
+  threads = ledger.threads_in(db, member, village_ids, id)
   var waiting = List<(Date, Text)>()
   for i, thread in threads {
     since = thread.waiting_since() else continue
@@ -43,10 +47,16 @@ pub fn summary(db: State, member: Member, today: Date, id: Str, topic: Topic) ->
 }
 
 export query page(user: User, db: State, now: Now, query: Query) -> ServerPage<TopicSummary> {
+  claim if succeeds {
+    every row in result.rows { row.stage == topics.true_stage(db, row.id) }
+  }
+
   member = access.viewer(user)
   (words, stages) = (query.search_words(), query.filter_values("stage"))
   var found = List<TopicSummary>()
   for (id, topic) in access.topics(db, member).reversed() {
+    invariant every it in found { it.stage == topics.true_stage(db, it.id) }
+
     if not has_words(db, member, id, topic, words) { continue }
     row = summary(db, member, time.date(now), id, topic)
 
@@ -67,6 +77,8 @@ fn has_words(db: State, member: Member, id: Str, topic: Topic, words: [Text]) ->
 }
 
 fn in_order(rows: [TopicSummary], order: data_table.Sort) -> List<TopicSummary> {
+  claim every row in result { rows.has(row) }
+
   sign = if order.is_descending { -1 } else { 1 }
   if order.field == "title" {
     by_title = rows.sorted_by(row => text_search.fold(row.title))

@@ -1,6 +1,7 @@
 // Gathers what each village is waiting for. Every screen's waits come from here.
 import time { Date }
 import ./access { Member }
+import ./owed
 import ./records { Question }
 import ./state { State }
 import ./thread { Thread }
@@ -16,6 +17,12 @@ pub fn thread_of(db: State, member: Member, village_id: Str, topic_id: Str) -> T
     }
   }
 
+  claim succeeds == (db.topics.row(topic_id) is not none)
+  claim if succeeds { is_whole(db, village_id, topic_id, result) }
+
+  // So its wait is the one that the saved rows give.
+  claim if succeeds { has_true_wait(db, village_id, topic_id, result) }
+
   Thread {
     answers: access.topic(db, member, topic_id).answers,
     questions: access.questions_of_thread(db, member, village_id, topic_id).map(row => copy row.1),
@@ -25,9 +32,31 @@ pub fn thread_of(db: State, member: Member, village_id: Str, topic_id: Str) -> T
 
 // Returns the ids of the villages that have asked about a topic, or been told its answer.
 pub fn villages_in(db: State, member: Member, topic_id: Str) -> List<Text> {
+  claim every village_id: Text {
+    result.has(village_id) == owed.is_in_topic(db, village_id, topic_id)
+  }
+
+  claim every i in 0..result.size {
+    every j in 0..i { result[i] != result[j] }
+  }
+
   askers = access.questions_in(db, member, topic_id).map(question => copy question.village_id)
   hearers = access.tellings_of(db, member, topic_id).map(telling => copy telling.village_id)
+  prove every village_id in askers { owed.is_in_topic(db, village_id, topic_id) }
+  prove every village_id in hearers { owed.is_in_topic(db, village_id, topic_id) }
   Set.of(askers + hearers).keys()
+}
+
+// Returns each of these villages' threads, in the same order.
+pub fn threads_in(db: State, member: Member, village_ids: [Text], topic_id: Str) -> List<Thread> {
+  claim if succeeds {
+    result.size == village_ids.size and every i, thread in result {
+      has_true_wait(db, village_ids[i], topic_id, thread)
+        and thread.answers[..] == owed.answers(db, topic_id)
+    }
+  }
+
+  village_ids.map(village_id => thread_of(db, member, village_id, topic_id))
 }
 
 // One thing that a village is waiting for: a topic's answer, or else a question that's in no topic
@@ -114,6 +143,28 @@ fn debts_in_topics(db: State, member: Member, village_id: Str, topic_ids: [Text]
 }
 
 // ## For the claims
+
+// Whether the thread has all of this village's rows in this topic, and no others.
+pub spec fn is_whole(db: State, village_id: Str, topic_id: Str, thread: Thread) -> Bool {
+  thread.answers[..] == owed.answers(db, topic_id)
+    and (every id: Text {
+      if owed.asked(db, village_id, topic_id, id) is some(it) { thread.questions.has(it) }
+    })
+    and (every question in thread.questions {
+      any id: Text { owed.asked(db, village_id, topic_id, id) == question }
+    })
+    and (every id: Text {
+      if owed.told(db, village_id, topic_id, id) is some(it) { thread.tellings.has(it) }
+    })
+    and (every telling in thread.tellings {
+      any id: Text { owed.told(db, village_id, topic_id, id) == telling }
+    })
+}
+
+pub spec fn has_true_wait(db: State, village_id: Str, topic_id: Str, thread: Thread) -> Bool {
+  since = thread.waiting_since() else return not owed.is_owed(db, village_id, topic_id)
+  owed.began_waiting(db, village_id, topic_id, since)
+}
 
 // The question that has this id, if this village asked it and is still waiting to hear.
 spec fn unheard(db: State, village_id: Str, id: Str) -> Question? {

@@ -1,11 +1,14 @@
 // Plays generated histories on the real server, and compares each village's list with a plain model
 // that keeps its own books. The model counts days, and knows nothing of versions or indexes.
+import extra/data_table { Query }
 import server/scenarios { wait }
+import ./board { TopicSummary }
 import ./grouping
 import ./helpers { Team, answer, answered_topic, ask, days_ago, new_team, tell }
 import ./main { play }
 import ./questions { Asking }
 import ./tellings
+import ./topics
 import ./visits
 import ./waits
 
@@ -179,6 +182,28 @@ fn Model.check_village(self, village: Int) {
     == (to_tell + unsorted.map(it => @today - it.day)).sorted().reversed()
 }
 
+// The board's row and the topic's own screen have to agree with the villages' lists.
+fn Model.check_topic(self, topic: Int, board_rows: [TopicSummary]) {
+  owed_days = [(0, "Tera"), (1, "Dori")]
+    .filter_map(((village, name)) => @days_owed(village, topic).map(days => (-days, Text(name))))
+    .sorted()
+  village_count = [0, 1].count(village => {
+    @last_told(village, topic) is not none
+      or @asked.any(it => it.village == village and it.topic == topic)
+  })
+
+  row = board_rows.first_where(it => it.id == @topics[topic]) else panic("it isn't listed")
+  expect row.waiting == owed_days.map(it => copy it.1)
+  expect row.longest_wait == owed_days.first().map(it => -it.0)
+  expect row.village_count == village_count
+  expect (row.stage is :heard_by_all) == (village_count > 0 and owed_days.is_empty())
+
+  shown = @team.awa.send(Server.topics.get(@topics[topic]))
+  expect shown.stage == row.stage and shown.standings.size == village_count
+  expect shown.standings[..owed_days.size].map(it => it.days_waiting)
+    == owed_days.map(it => some(-it.0))
+}
+
 test "every village is owed just what a plain model says" (steps: [Step; 24]) with scenarios {
   set_time_limit(5m)
   play(() => {
@@ -190,6 +215,8 @@ test "every village is owed just what a plain model says" (steps: [Step; 24]) wi
     for step in steps.list() + last_trip {
       model.apply(step)
       for village in 0..2 { model.check_village(village) }
+      board_rows = model.team.awa.send(Server.board.page(Query {})).rows
+      for topic in 0..2 { model.check_topic(topic, board_rows) }
     }
   })
 }

@@ -5,6 +5,7 @@ import ./access { Member }
 import ./answers { ShownAnswer, Wording }
 import ./history { ShownTelling }
 import ./ledger { days_between }
+import ./owed
 import ./questions { ShownQuestion }
 import ./state { State }
 import ./thread { Thread }
@@ -26,9 +27,27 @@ pub fn stage_of(threads: [Thread]) -> Stage {
   claim (result is :heard_by_all)
     == (not threads.is_empty() and every thread in threads { thread.waiting_since() is none })
 
+  claim (result is :unused) == threads.is_empty()
+  claim (result is :needs_answer)
+    == ((any thread in threads { thread.waiting_since() is not none })
+      and (any thread in threads { thread.answers.is_empty() }))
+
   if threads.is_empty() { return :unused }
   if threads.all(thread => thread.waiting_since() is none) { return :heard_by_all }
   if threads.any(thread => thread.answers.is_empty()) { :needs_answer } else { :being_carried }
+}
+
+// The stage that the saved rows give.
+pub spec fn true_stage(db: State, topic_id: Str) -> Stage {
+  if any village_id: Text { owed.is_owed(db, village_id, topic_id) } {
+    return if owed.answers(db, topic_id).is_empty() { :needs_answer } else { :being_carried }
+  }
+
+  if any village_id: Text { owed.is_in_topic(db, village_id, topic_id) } {
+    :heard_by_all
+  } else {
+    :unused
+  }
 }
 
 // One village's part in a topic. `days_waiting` is none once it's owed nothing.
@@ -50,6 +69,28 @@ pub data ShownTopic {
 }
 
 export query get(user: User, db: State, now: Now, id: Text) -> ShownTopic {
+  claim if succeeds { result.stage == true_stage(db, id) }
+
+  // A topic is never shown as closed while it has a question that hasn't been heard.
+  claim if succeeds and result.stage is :heard_by_all | :unused {
+    every question_id: Text {
+      if db.questions.row(question_id) is some(it) and it.topic_id == id { it.hearing is not none }
+    }
+  }
+
+  // Each of its villages is listed, with the wait that the saved rows give.
+  claim if succeeds {
+    every village_id: Text {
+      owed.is_in_topic(db, village_id, id)
+        == (any it in result.standings { it.village.id == village_id })
+    }
+  }
+
+  claim if succeeds {
+    every it in result.standings { is_true_standing(db, time.date(now), id, it) }
+  }
+
+  proof owed.unheard_questions_are_owed(db)
   member = access.viewer(user)
   topic = access.topic(db, member, id)
   village_ids = ledger.villages_in(db, member, id)
@@ -57,13 +98,17 @@ export query get(user: User, db: State, now: Now, id: Text) -> ShownTopic {
   ShownTopic {
     id,
     wording: Wording(topic),
-    stage: stage_of(village_ids.map(village_id => ledger.thread_of(db, member, village_id, id))),
+    stage: stage_of(ledger.threads_in(db, member, village_ids, id)),
     answers: answers.shown(db, topic),
     standings: standings.sorted_by(it => -(it.days_waiting else -1)),
   }
 }
 
 fn standing(db: State, member: Member, today: Date, village_id: Str, topic_id: Str) -> Standing {
+  claim if succeeds {
+    is_true_standing(db, today, topic_id, result) and result.village.id == village_id
+  }
+
   thread = ledger.thread_of(db, member, village_id, topic_id)
   asked = access.questions_of_thread(db, member, village_id, topic_id)
   told = access.tellings_of_thread(db, member, village_id, topic_id)
@@ -74,4 +119,9 @@ fn standing(db: State, member: Member, today: Date, village_id: Str, topic_id: S
     questions: questions.oldest_first(db, member, today, asked),
     tellings: told.map(((id, telling)) => history.shown(db, member, id, telling)),
   }
+}
+
+spec fn is_true_standing(db: State, today: Date, topic_id: Str, standing: Standing) -> Bool {
+  days = standing.days_waiting else return not owed.is_owed(db, standing.village.id, topic_id)
+  owed.has_waited(db, standing.village.id, topic_id, today, days)
 }

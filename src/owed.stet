@@ -1,0 +1,89 @@
+// What a village is owed, said of the saved rows and straight from NOTES.md. Only claims use these.
+// They call no index and none of the code that they check, so that one slip can't change both.
+import time { Date }
+import ./records { Answer, Question, Telling }
+import ./state { State }
+
+// The question that has this id, if this village asked it in this topic.
+pub spec fn asked(db: State, village_id: Str, topic_id: Str, id: Str) -> Question? {
+  question = db.questions.row(id) else return none
+  if question.village_id == village_id and question.topic_id == topic_id { question } else { none }
+}
+
+// The telling that has this id, if it told this topic's answer in this village.
+pub spec fn told(db: State, village_id: Str, topic_id: Str, id: Str) -> Telling? {
+  telling = db.tellings.row(id) else return none
+  if telling.village_id == village_id and telling.topic_id == topic_id { telling } else { none }
+}
+
+pub spec fn answers(db: State, topic_id: Str) -> [Answer] {
+  topic = db.topics.row(topic_id) else return []
+  topic.answers
+}
+
+pub spec fn is_in_topic(db: State, village_id: Str, topic_id: Str) -> Bool {
+  any id: Text {
+    asked(db, village_id, topic_id, id) is not none
+      or told(db, village_id, topic_id, id) is not none
+  }
+}
+
+// Whether the village has been told this answer, but only in versions from before `answers[i]`.
+pub spec fn has_only_heard_before(db: State, village_id: Str, topic_id: Str, i: Int) -> Bool {
+  (any id: Text { told(db, village_id, topic_id, id) is not none })
+    and (every id: Text {
+      if told(db, village_id, topic_id, id) is some(telling) { telling.version <= i }
+    })
+}
+
+// Whether the village asked a question on this day, and hasn't heard the answer.
+pub spec fn has_asked_on(db: State, village_id: Str, topic_id: Str, day: Date) -> Bool {
+  any id: Text {
+    asked(db, village_id, topic_id, id) is some(question)
+      and question.hearing is none
+      and question.asked_on == day
+  }
+}
+
+// Whether advice that the village heard was corrected on this day, and it hasn't been told so.
+pub spec fn was_corrected_on(db: State, village_id: Str, topic_id: Str, day: Date) -> Bool {
+  any i, answer in answers(db, topic_id) {
+    answer.is_correction
+      and answer.written_on == day
+      and has_only_heard_before(db, village_id, topic_id, i)
+  }
+}
+
+pub spec fn is_owed_from(db: State, village_id: Str, topic_id: Str, day: Date) -> Bool {
+  has_asked_on(db, village_id, topic_id, day) or was_corrected_on(db, village_id, topic_id, day)
+}
+
+pub spec fn is_owed(db: State, village_id: Str, topic_id: Str) -> Bool {
+  any day: Date { is_owed_from(db, village_id, topic_id, day) }
+}
+
+// Whether `since` is the first day from which the village is owed this topic's answer.
+pub spec fn began_waiting(db: State, village_id: Str, topic_id: Str, since: Date) -> Bool {
+  is_owed_from(db, village_id, topic_id, since)
+    and (every day: Date {
+      not is_owed_from(db, village_id, topic_id, day) or since <= day
+    })
+}
+
+pub spec fn has_waited(db: State, village_id: Str, topic_id: Str, today: Date, days: Int) -> Bool {
+  any since: Date {
+    began_waiting(db, village_id, topic_id, since)
+      and days == today.day_number() - since.day_number()
+  }
+}
+
+// However the rules above are worded, a question that hasn't been heard leaves its village owed.
+pub proof fn unheard_questions_are_owed(db: State) {
+  claim every id: Text {
+    if db.questions.row(id) is some(it) and it.hearing is none and it.topic_id is some(topic_id) {
+      asked(db, it.village_id, topic_id, id) == it
+        and is_owed_from(db, it.village_id, topic_id, it.asked_on)
+        and is_owed(db, it.village_id, topic_id)
+    }
+  }
+}
