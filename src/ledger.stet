@@ -59,24 +59,37 @@ pub fn threads_in(db: State, member: Member, village_ids: [Text], topic_id: Str)
   village_ids.map(village_id => thread_of(db, member, village_id, topic_id))
 }
 
-// One thing that a village is waiting for: a topic's answer, or else a question that's in no topic
-// yet. It's ready if there's an answer to tell.
-pub data Debt { topic_id: Text?, since: Date, is_ready: Bool }
+// A village waits for a topic's answer, or else for a question that's in no topic yet.
+pub type Subject = topic(id: Text) | question(id: Text)
+
+// One thing that a village is waiting for. It's ready if there's an answer to tell.
+pub data Debt { subject: Subject, since: Date, is_ready: Bool }
 
 // Returns all that a village is waiting for.
 pub fn debts_to(db: State, member: Member, village_id: Str) -> List<Debt> {
   // No unheard question drops off the list, or is made to look newer, however it's grouped.
   claim if succeeds {
     every id: Text {
-      if unheard(db, village_id, id) is some(question) { is_listed(question, result) }
+      if unheard(db, village_id, id) is some(question) { is_listed(id, question, result) }
     }
   }
+
+  // Nor does anything else that's owed, such as a correction.
+  claim if succeeds { lists_all(db, village_id, result) }
+
+  // No debt is made up or doubled, and each has its true day and readiness.
+  claim if succeeds {
+    every debt in result { is_true(db, village_id, debt) }
+  }
+
+  claim if succeeds { are_distinct(result) }
 
   // The longest wait comes first.
   claim if succeeds {
     every i in 1..result.size { result[i - 1].since <= result[i].since }
   }
 
+  proof owed.unheard_questions_are_owed(db)
   in_inbox = debts_in_inbox(db, member, village_id)
   in_topics = debts_in_topics(db, member, village_id, topics_of(db, member, village_id))
   longest_first(in_inbox, in_topics)
@@ -85,6 +98,8 @@ pub fn debts_to(db: State, member: Member, village_id: Str) -> List<Debt> {
 fn longest_first(some_debts: [Debt], others: [Debt]) -> List<Debt> {
   claim every debt in some_debts { result.has(debt) }
   claim every debt in others { result.has(debt) }
+  claim every debt in result { some_debts.has(debt) or others.has(debt) }
+  claim if are_distinct(some_debts + others) { are_distinct(result) }
   claim every i in 1..result.size { result[i - 1].since <= result[i].since }
 
   (some_debts + others).sorted_by(debt => debt.since)
@@ -92,32 +107,44 @@ fn longest_first(some_debts: [Debt], others: [Debt]) -> List<Debt> {
 
 pub fn asked_by(db: State, member: Member, village_id: Str) -> List<Question> {
   claim every id: Text {
-    if unheard(db, village_id, id) is some(question) { result.has(question) }
+    if db.questions.row(id) is some(question) and question.village_id == village_id {
+      result.has(question)
+    }
   }
 
   access.questions_from(db, member, village_id).map(row => copy row.1)
 }
 
 fn debts_in_inbox(db: State, member: Member, village_id: Str) -> List<Debt> {
-  claim lists_all(db, village_id, none, result)
-
-  asked = asked_by(db, member, village_id)
-  var debts = List<Debt>()
-  for done, question in asked {
-    invariant every i in 0..done { not asked[i].is_unsorted() or is_listed(asked[i], debts) }
-
-    if question.is_unsorted() {
-      debts.push(Debt { topic_id: none, since: question.asked_on, is_ready: false })
+  claim every id: Text {
+    if owed.unsorted(db, village_id, id) is not none {
+      any debt in result { debt.subject == :question(id) }
     }
   }
 
-  debts
+  claim every debt in result {
+    debt.subject is :question(_) and is_true(db, village_id, debt)
+  }
+
+  claim are_distinct(result)
+
+  access.questions_from(db, member, village_id)
+    .filter(((_, question)) => question.is_unsorted())
+    .map(((id, question)) => Debt {
+      subject: :question(id),
+      since: question.asked_on,
+      is_ready: false,
+    })
 }
 
 // A village is owed a correction to whatever it was told, even if its question has since moved.
 fn topics_of(db: State, member: Member, village_id: Str) -> List<Text> {
-  claim every id: Text {
-    if unheard(db, village_id, id)?.topic_id is some(topic_id) { result.has(topic_id) }
+  claim every topic_id: Text {
+    if owed.is_in_topic(db, village_id, topic_id) { result.has(topic_id) }
+  }
+
+  claim every i in 0..result.size {
+    every j in 0..i { result[i] != result[j] }
   }
 
   asked = asked_by(db, member, village_id).filter_map(question => copy question.topic_id)
@@ -126,17 +153,41 @@ fn topics_of(db: State, member: Member, village_id: Str) -> List<Text> {
 }
 
 fn debts_in_topics(db: State, member: Member, village_id: Str, topic_ids: [Text]) -> List<Debt> {
-  claim if succeeds {
-    every topic_id in topic_ids { lists_all(db, village_id, topic_id, result) }
+  proved require every i in 0..topic_ids.size {
+    every j in 0..i { topic_ids[i] != topic_ids[j] }
   }
+
+  claim if succeeds {
+    every id in topic_ids {
+      if owed.is_owed(db, village_id, id) {
+        any debt in result { debt.subject == :topic(id) }
+      }
+    }
+  }
+
+  claim if succeeds {
+    every debt in result { debt.subject is :topic(_) and is_true(db, village_id, debt) }
+  }
+
+  claim if succeeds { are_distinct(result) }
 
   var debts = List<Debt>()
   for done, topic_id in topic_ids {
-    invariant every i in 0..done { lists_all(db, village_id, topic_ids[i], debts) }
+    invariant every i in 0..done {
+      if owed.is_owed(db, village_id, topic_ids[i]) {
+        any debt in debts { debt.subject == :topic(topic_ids[i]) }
+      }
+    }
+
+    invariant every debt in debts {
+      is_true(db, village_id, debt) and any i in 0..done { debt.subject == :topic(topic_ids[i]) }
+    }
+
+    invariant are_distinct(debts)
 
     thread = thread_of(db, member, village_id, topic_id)
     since = thread.waiting_since() else continue
-    debts.push(Debt { topic_id, since, is_ready: not thread.answers.is_empty() })
+    debts.push(Debt { subject: :topic(topic_id), since, is_ready: not thread.answers.is_empty() })
   }
 
   debts
@@ -173,16 +224,39 @@ spec fn unheard(db: State, village_id: Str, id: Str) -> Question? {
   if is_open and question.village_id == village_id { question } else { none }
 }
 
-spec fn is_listed(question: Question, debts: [Debt]) -> Bool {
-  any debt in debts {
-    debt.topic_id == question.topic_id and debt.since <= question.asked_on
+spec fn is_listed(id: Text, question: Question, debts: [Debt]) -> Bool {
+  subject: Subject = if question.topic_id is some(topic_id) {
+    :topic(topic_id)
+  } else {
+    :question(id)
+  }
+
+  any debt in debts { debt.subject == subject and debt.since <= question.asked_on }
+}
+
+pub spec fn lists_all(db: State, village_id: Str, debts: [Debt]) -> Bool {
+  (every id: Text {
+    if owed.is_owed(db, village_id, id) {
+      any debt in debts { debt.subject == :topic(id) }
+    }
+  })
+    and (every id: Text {
+      if owed.unsorted(db, village_id, id) is not none {
+        any debt in debts { debt.subject == :question(id) }
+      }
+    })
+}
+
+pub spec fn is_true(db: State, village_id: Str, debt: Debt) -> Bool {
+  match debt.subject {
+    :topic(id) => owed.began_waiting(db, village_id, id, debt.since)
+      and debt.is_ready == (owed.answers(db, id).size > 0)
+    :question(id) => owed.unsorted(db, village_id, id)?.asked_on == debt.since and not debt.is_ready
   }
 }
 
-spec fn lists_all(db: State, village_id: Str, topic_id: Text?, debts: [Debt]) -> Bool {
-  every id: Text {
-    if unheard(db, village_id, id) is some(question) and question.topic_id == topic_id {
-      is_listed(question, debts)
-    }
+pub spec fn are_distinct(debts: [Debt]) -> Bool {
+  every i in 0..debts.size {
+    every j in 0..i { debts[i].subject != debts[j].subject }
   }
 }

@@ -4,6 +4,13 @@ import time { Date }
 import ./records { Answer, Question, Telling }
 import ./state { State }
 
+// The question that has this id, if this village asked it and it's waiting to be grouped.
+pub spec fn unsorted(db: State, village_id: Str, id: Str) -> Question? {
+  question = db.questions.row(id) else return none
+  is_in_inbox = question.topic_id is none and not question.is_withdrawn
+  if is_in_inbox and question.village_id == village_id { question } else { none }
+}
+
 // The question that has this id, if this village asked it in this topic.
 pub spec fn asked(db: State, village_id: Str, topic_id: Str, id: Str) -> Question? {
   question = db.questions.row(id) else return none

@@ -49,7 +49,7 @@ export query plan(user: User, db: State, now: Now, village_id: Text) -> Visit {
 fn deliveries(db: State, member: Member, today: Date, village_id: Str) -> List<Delivery> {
   ledger.debts_to(db, member, village_id).filter_map(debt => {
     if not debt.is_ready { return none }
-    topic_id = try debt.topic_id
+    :topic(topic_id) = debt.subject else return none
     topic = access.topic(db, member, topic_id)
     thread = ledger.thread_of(db, member, village_id, topic_id)
     unheard = tellings.unheard_questions(db, member, village_id, topic_id)
