@@ -79,6 +79,12 @@ pub fn question(db: State, _member: Member, id: Str) -> Question {
 pub fn questions(db: State, _member: Member) -> List<Question> { db.questions.all().values() }
 
 pub fn questions_from(db: State, _member: Member, village_id: Str) -> List<(Text, Question)> {
+  claim every (id, question) in result { db.questions.row(id) == question and question.village_id == village_id }
+  claim every id: Text {
+    if db.questions.row(id) is some(question) and question.village_id == village_id { result.has((id, question)) }
+  }
+  claim every i in 0..result.size { every j in 0..i { result[i].0 != result[j].0 } }
+
   db.questions.all_with_key(it => it.village, village_id).to_list()
 }
 

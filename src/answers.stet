@@ -17,11 +17,18 @@ pub data ShownAnswer {
 
 // Returns each version of the topic's answer, oldest first.
 pub fn shown(db: State, topic: Topic) -> List<ShownAnswer> {
+  claim are_shown(topic.answers, result)
+
   List.filled_by(topic.answers.size, i => {
     Answer { text, written_by, written_on, is_correction } = topic.answers[i]
     author = account.name_of(db, written_by)
     ShownAnswer { version: i + 1, text, author, written_on, is_correction }
   })
+}
+
+pub spec fn are_shown(saved: [Answer], shown: [ShownAnswer]) -> Bool {
+  shown.size == saved.size
+    and (every i, it in shown { it.version == i + 1 and it.text == saved[i].text })
 }
 
 // `text` is none until the topic has been answered.

@@ -22,12 +22,16 @@ pub fn thread_of(db: State, member: Member, village_id: Str, topic_id: Str) -> T
 
   // So its wait is the one that the saved rows give.
   claim if succeeds { has_true_wait(db, village_id, topic_id, result) }
+  claim if succeeds { has_true_corrections(db, village_id, topic_id, result) }
 
-  Thread {
+  thread = Thread {
     answers: access.topic(db, member, topic_id).answers,
     questions: access.questions_of_thread(db, member, village_id, topic_id).map(row => copy row.1),
     tellings: access.tellings_of_thread(db, member, village_id, topic_id).map(row => copy row.1),
   }
+
+  proof whole_threads_are_true(db, village_id, topic_id, thread)
+  thread
 }
 
 // Returns the ids of the villages that have asked about a topic, or been told its answer.
@@ -212,13 +216,35 @@ pub spec fn is_whole(db: State, village_id: Str, topic_id: Str, thread: Thread) 
     })
 }
 
+proof fn whole_threads_are_true(db: State, village_id: Str, topic_id: Str, thread: Thread) {
+  require is_whole(db, village_id, topic_id, thread)
+
+  claim has_true_wait(db, village_id, topic_id, thread)
+  claim has_true_corrections(db, village_id, topic_id, thread)
+
+  prove every i, answer in thread.answers {
+    thread.has_missed(i)
+      == (answer.is_correction and owed.has_only_heard_before(db, village_id, topic_id, i))
+  }
+}
+
+pub spec fn has_true_corrections(
+  db: State,
+  village_id: Str,
+  topic_id: Str,
+  thread: Thread,
+) -> Bool {
+  (thread.first_missed_correction() is not none)
+    == owed.is_owed_a_correction(db, village_id, topic_id)
+}
+
 pub spec fn has_true_wait(db: State, village_id: Str, topic_id: Str, thread: Thread) -> Bool {
   since = thread.waiting_since() else return not owed.is_owed(db, village_id, topic_id)
   owed.began_waiting(db, village_id, topic_id, since)
 }
 
 // The question that has this id, if this village asked it and is still waiting to hear.
-spec fn unheard(db: State, village_id: Str, id: Str) -> Question? {
+pub spec fn unheard(db: State, village_id: Str, id: Str) -> Question? {
   question = db.questions.row(id) else return none
   is_open = question.hearing is none and not question.is_withdrawn
   if is_open and question.village_id == village_id { question } else { none }

@@ -17,6 +17,10 @@ pub spec fn asked(db: State, village_id: Str, topic_id: Str, id: Str) -> Questio
   if question.village_id == village_id and question.topic_id == topic_id { question } else { none }
 }
 
+pub spec fn is_unheard(db: State, village_id: Str, topic_id: Str, id: Str) -> Bool {
+  asked(db, village_id, topic_id, id) is some(question) and question.hearing is none
+}
+
 // The telling that has this id, if it told this topic's answer in this village.
 pub spec fn told(db: State, village_id: Str, topic_id: Str, id: Str) -> Telling? {
   telling = db.tellings.row(id) else return none
@@ -61,6 +65,12 @@ pub spec fn was_corrected_on(db: State, village_id: Str, topic_id: Str, day: Dat
   }
 }
 
+pub spec fn is_owed_a_correction(db: State, village_id: Str, topic_id: Str) -> Bool {
+  any i, answer in answers(db, topic_id) {
+    answer.is_correction and has_only_heard_before(db, village_id, topic_id, i)
+  }
+}
+
 pub spec fn is_owed_from(db: State, village_id: Str, topic_id: Str, day: Date) -> Bool {
   has_asked_on(db, village_id, topic_id, day) or was_corrected_on(db, village_id, topic_id, day)
 }
@@ -93,4 +103,12 @@ pub proof fn unheard_questions_are_owed(db: State) {
         and is_owed(db, it.village_id, topic_id)
     }
   }
+}
+
+pub proof fn day_numbers_keep_order(a: Date, b: Date) {
+  claim (a <= b) == (a.day_number() <= b.day_number())
+
+  time.day_number_matches_epoch_day(a)
+  time.day_number_matches_epoch_day(b)
+  time.epoch_day_is_monotonic(b, a)
 }

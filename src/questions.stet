@@ -53,6 +53,11 @@ pub fn oldest_first(
   today: Date,
   rows: [(Text, Question)],
 ) -> List<ShownQuestion> {
+  claim if succeeds {
+    every id: Text { (any it in result { it.id == id }) == (any row in rows { row.0 == id }) }
+  }
+  claim if succeeds { every i in 1..result.size { result[i - 1].asked_on <= result[i].asked_on } }
+
   rows.map(((id, question)) => shown(db, member, today, id, question)).sorted_by(it => it.asked_on)
 }
 

@@ -5,6 +5,7 @@ import server/backend { Tx }
 import ./access { Member }
 import ./account
 import ./ledger
+import ./owed
 import ./questions
 import ./records { Hearing, Label, Note, Question, QuestionText, Telling, Version }
 import ./state { State }
@@ -15,6 +16,9 @@ import ./thread { Thread }
 pub data Errand { village_id: Text, topic_id: Text, latest_version: Int, question_ids: List<Text> }
 
 pub fn errand(db: State, member: Member, village_id: Str, topic_id: Str) -> Errand {
+  claim succeeds == (db.topics.row(topic_id) is not none)
+  claim if succeeds { result.village_id == village_id and result.topic_id == topic_id and is_current(db, result) }
+
   Errand {
     village_id,
     topic_id,
@@ -23,12 +27,21 @@ pub fn errand(db: State, member: Member, village_id: Str, topic_id: Str) -> Erra
   }
 }
 
+pub spec fn is_current(db: State, errand: Errand) -> Bool {
+  errand.latest_version == owed.answers(db, errand.topic_id).size
+    and (every id: Text {
+      errand.question_ids.has(id) == owed.is_unheard(db, errand.village_id, errand.topic_id, id)
+    })
+}
+
 pub fn unheard_questions(
   db: State,
   member: Member,
   village_id: Str,
   topic_id: Str,
 ) -> List<(Text, Question)> {
+  claim every id: Text { (any row in result { row.0 == id }) == owed.is_unheard(db, village_id, topic_id, id) }
+
   access.questions_of_thread(db, member, village_id, topic_id).filter(row => row.1.hearing is none)
 }
 

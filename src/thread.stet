@@ -36,7 +36,7 @@ pub fn Thread.waiting_since(self) -> Date? {
 }
 
 // Whether `answers[i]` is a correction, and the village has only been told versions from before it.
-spec fn Thread.has_missed(self, i: Int) -> Bool {
+pub spec fn Thread.has_missed(self, i: Int) -> Bool {
   0 <= i < @answers.size
     and @answers[i].is_correction
     and not @tellings.is_empty()
@@ -49,6 +49,14 @@ fn Thread.first_unheard_question(self) -> Date? {
 
 // A village that has heard nothing has nothing to be corrected.
 pub fn Thread.first_missed_correction(self) -> Date? {
+  claim every i in 0..@answers.size {
+    not @has_missed(i) or (result is some(since) and since <= @answers[i].written_on)
+  }
+
+  claim if result is some(since) {
+    any i in 0..@answers.size { @has_missed(i) and @answers[i].written_on == since }
+  }
+
   heard = try @heard_version()
   if heard >= @answers.size { return none }
   @answers[heard..].filter(it => it.is_correction).map(it => it.written_on).min()

@@ -4,6 +4,7 @@ import server/backend { Now, User }
 import ./access { Member }
 import ./answers { ShownAnswer }
 import ./ledger
+import ./owed
 import ./questions { ShownQuestion }
 import ./state { State }
 import ./tellings { Errand }
@@ -34,6 +35,29 @@ pub data Visit {
 }
 
 export query plan(user: User, db: State, now: Now, village_id: Text) -> Visit {
+  claim if succeeds {
+    is_true_list(db, time.date(now), village_id, result.deliveries)
+  }
+
+  claim if succeeds {
+    every id: Text {
+      (any it in result.unanswered { it.id == id }) == is_unanswered(db, village_id, id)
+    }
+  }
+
+  // Whatever the village has asked and not heard is somewhere on the agent's screen.
+  claim if succeeds {
+    every id: Text {
+      if ledger.unheard(db, village_id, id) is not none {
+        (any it in result.unanswered { it.id == id })
+          or (any delivery in result.deliveries {
+            any it in delivery.questions { it.id == id }
+          })
+      }
+    }
+  }
+
+  proof owed.unheard_questions_are_owed(db)
   (member, today) = (access.viewer(user), time.date(now))
   withdrawn = access.questions_from(db, member, village_id).filter(((_, it)) => it.is_withdrawn)
   Visit {
@@ -47,30 +71,133 @@ export query plan(user: User, db: State, now: Now, village_id: Text) -> Visit {
 }
 
 fn deliveries(db: State, member: Member, today: Date, village_id: Str) -> List<Delivery> {
-  ledger.debts_to(db, member, village_id).filter_map(debt => {
-    if not debt.is_ready { return none }
-    :topic(topic_id) = debt.subject else return none
-    topic = access.topic(db, member, topic_id)
-    thread = ledger.thread_of(db, member, village_id, topic_id)
-    unheard = tellings.unheard_questions(db, member, village_id, topic_id)
-    Delivery {
-      topic_id,
-      title: topic.title,
-      answers: answers.shown(db, topic),
-      questions: questions.oldest_first(db, member, today, unheard),
-      days_waited: ledger.days_between(debt.since, today),
-      is_correction: thread.first_missed_correction() is not none,
-      last_told_on: thread.last_told_on(),
-      errand: tellings.errand(db, member, village_id, topic_id),
-    }
+  claim if succeeds { is_true_list(db, today, village_id, result) }
+
+  ready = ready_debts(db, member, village_id)
+  prove every i in 1..ready.size {
+    ready[i - 1].since.day_number() <= ready[i].since.day_number()
+  } by {
+    owed.day_numbers_keep_order(ready[i - 1].since, ready[i].since)
+  }
+
+  ready.map(debt => {
+    :topic(topic_id) = debt.subject else never
+    delivery(db, member, village_id, topic_id, ledger.days_between(debt.since, today), today)
   })
 }
 
+fn ready_debts(db: State, member: Member, village_id: Str) -> List<ledger.Debt> {
+  claim if succeeds {
+    every id: Text {
+      if owed.is_owed(db, village_id, id) and owed.answers(db, id).size > 0 {
+        any it in result { it.subject == :topic(id) }
+      }
+    }
+  }
+
+  claim if succeeds {
+    every debt in result { debt.is_ready and ledger.is_true(db, village_id, debt) }
+  }
+
+  claim if succeeds { ledger.are_distinct(result) }
+  claim if succeeds {
+    every i in 1..result.size { result[i - 1].since <= result[i].since }
+  }
+
+  ledger.debts_to(db, member, village_id).filter(debt => debt.is_ready)
+}
+
+fn delivery(
+  db: State,
+  member: Member,
+  village_id: Str,
+  topic_id: Str,
+  days_waited: Int,
+  today: Date,
+) -> Delivery {
+  claim if succeeds {
+    result.topic_id == topic_id
+      and result.days_waited == days_waited
+      and has_true_contents(db, village_id, result)
+  }
+
+  topic = access.topic(db, member, topic_id)
+  thread = ledger.thread_of(db, member, village_id, topic_id)
+  unheard = tellings.unheard_questions(db, member, village_id, topic_id)
+  Delivery {
+    topic_id,
+    title: topic.title,
+    answers: answers.shown(db, topic),
+    questions: questions.oldest_first(db, member, today, unheard),
+    days_waited,
+    is_correction: thread.first_missed_correction() is not none,
+    last_told_on: thread.last_told_on(),
+    errand: tellings.errand(db, member, village_id, topic_id),
+  }
+}
+
 fn unanswered(db: State, member: Member, today: Date, village_id: Str) -> List<ShownQuestion> {
+  claim if succeeds {
+    every id: Text {
+      (any it in result { it.id == id }) == is_unanswered(db, village_id, id)
+    }
+  }
+
   waiting = access.questions_from(db, member, village_id).filter(((_, question)) => {
     topic_id = question.topic_id else return question.is_unsorted()
     access.topic(db, member, topic_id).answers.is_empty()
   })
 
+  prove every row in waiting {
+    db.questions.row(row.0) == row.1 and row.1.village_id == village_id
+  }
+
+  prove every row in waiting { is_unanswered(db, village_id, row.0) }
+  prove every id: Text {
+    if is_unanswered(db, village_id, id) and db.questions.row(id) is some(it) {
+      waiting.has((id, it))
+    }
+  }
+
   questions.oldest_first(db, member, today, waiting)
+}
+
+// ## For the claims
+
+// Whether the list has each answer that the village is owed, once, with the longest wait first.
+spec fn is_true_list(db: State, today: Date, village_id: Str, list: [Delivery]) -> Bool {
+  (every id: Text {
+    if owed.is_owed(db, village_id, id) and owed.answers(db, id).size > 0 {
+      any it in list { it.topic_id == id }
+    }
+  })
+    and (every it in list {
+      owed.has_waited(db, village_id, it.topic_id, today, it.days_waited)
+        and it.answers.size > 0
+        and has_true_contents(db, village_id, it)
+    })
+    and (every i in 0..list.size {
+      every j in 0..i { list[i].topic_id != list[j].topic_id }
+    })
+    and (every i in 1..list.size { list[i - 1].days_waited >= list[i].days_waited })
+}
+
+spec fn has_true_contents(db: State, village_id: Str, delivery: Delivery) -> Bool {
+  topic_id = delivery.topic_id
+  answers.are_shown(owed.answers(db, topic_id), delivery.answers)
+    and delivery.is_correction == owed.is_owed_a_correction(db, village_id, topic_id)
+    and (every id: Text {
+      (any it in delivery.questions { it.id == id })
+        == owed.is_unheard(db, village_id, topic_id, id)
+    })
+    and delivery.errand.village_id == village_id
+    and delivery.errand.topic_id == topic_id
+    and tellings.is_current(db, delivery.errand)
+}
+
+spec fn is_unanswered(db: State, village_id: Str, id: Str) -> Bool {
+  question = db.questions.row(id) else return false
+  if question.village_id != village_id or question.is_withdrawn { return false }
+  topic_id = question.topic_id else return true
+  owed.answers(db, topic_id).is_empty()
 }
