@@ -94,6 +94,15 @@ pub spec fn has_waited(db: State, village_id: Str, topic_id: Str, today: Date, d
   }
 }
 
+// Whether the village is still waiting for something from at least `days` ago.
+pub spec fn is_kept_waiting(db: State, village_id: Str, today: Date, days: Int) -> Bool {
+  last_day = today.day_number() - days
+  (any id: Text { unsorted(db, village_id, id) is some(it) and it.asked_on.day_number() <= last_day })
+    or (any topic_id: Text {
+      any since: Date { began_waiting(db, village_id, topic_id, since) and since.day_number() <= last_day }
+    })
+}
+
 // However the rules above are worded, a question that hasn't been heard leaves its village owed.
 pub proof fn unheard_questions_are_owed(db: State) {
   claim every id: Text {

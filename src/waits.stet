@@ -2,10 +2,11 @@
 import fields
 import time { Date }
 import server/backend { Now, User }
-import ../share/limits { recent_days }
+import ../share/limits { behind_days, neglected_days, recent_days }
 import ./access { Member }
 import ./ledger { days_between }
 import ./measures { Attention, median }
+import ./owed
 import ./records { Question, Village }
 import ./state { State }
 import ./villages { ListedVillage }
@@ -42,6 +43,17 @@ pub data Overview {
 const charted_months = 6
 
 export query overview(user: User, db: State, now: Now) -> Overview {
+  // No village is left out, and each is flagged just when the saved rows say so.
+  claim if succeeds {
+    every id: Text {
+      db.villages.row(id) is none or (any it in result.villages { it.village.id == id })
+    }
+  }
+
+  claim if succeeds {
+    every it in result.villages { is_truly_flagged(db, time.date(now), it) }
+  }
+
   (member, today) = (access.viewer(user), time.date(now))
   questions = access.questions(db, member)
   recent = recent_waits(questions, today)
@@ -54,6 +66,10 @@ export query overview(user: User, db: State, now: Now) -> Overview {
 }
 
 export query in_own_villages(user: User, db: State, now: Now) -> List<VillageWaits> {
+  claim if succeeds {
+    every it in result { is_truly_flagged(db, time.date(now), it) }
+  }
+
   agent = access.viewer(user, :carry)
   worst_first(db, agent, time.date(now), access.own_villages(db, agent))
 }
@@ -64,13 +80,26 @@ fn worst_first(
   today: Date,
   rows: [(Text, Village)],
 ) -> List<VillageWaits> {
+  claim if succeeds {
+    every row in rows {
+      any it in result { it.village.id == row.0 }
+    }
+  }
+
+  claim if succeeds {
+    every it in result { is_truly_flagged(db, today, it) }
+  }
+
   measured = rows.map(((id, village)) => measure(db, member, today, id, village))
   measured.sorted_by(it => (Int(it.attention), -(it.longest_wait else -1), -it.quiet_days))
 }
 
 fn measure(db: State, member: Member, today: Date, id: Str, village: Village) -> VillageWaits {
-  open = ledger.debts_to(db, member, id)
-    .map(debt => OpenWait { days: days_between(debt.since, today), is_ready: debt.is_ready })
+  claim if succeeds {
+    result.village.id == id and is_truly_flagged(db, today, result)
+  }
+
+  open = open_waits(db, member, today, id)
   questions = ledger.asked_by(db, member, id)
   last_asked_on = questions.filter(it => not it.is_withdrawn).map(it => it.asked_on).max()
   last_told_on = access.tellings_at(db, member, id).map(row => row.1.told_on).max()
@@ -87,6 +116,24 @@ fn measure(db: State, member: Member, today: Date, id: Str, village: Village) ->
   }
 }
 
+fn open_waits(db: State, member: Member, today: Date, village_id: Str) -> List<OpenWait> {
+  claim if succeeds {
+    every days: Int {
+      owed.is_kept_waiting(db, village_id, today, days)
+        == (any wait in result { wait.days >= days })
+    }
+  }
+
+  ledger.debts_to(db, member, village_id)
+    .map(debt => OpenWait { days: days_between(debt.since, today), is_ready: debt.is_ready })
+}
+
+spec fn is_truly_flagged(db: State, today: Date, row: VillageWaits) -> Bool {
+  (row.attention is :neglected) == owed.is_kept_waiting(db, row.village.id, today, neglected_days)
+    and (row.attention is :neglected | :behind)
+      == owed.is_kept_waiting(db, row.village.id, today, behind_days)
+}
+
 // Returns the days from asking to hearing, for each question that was heard on a day that counts.
 fn waits_ended(questions: [Question], counts: fn(Date) -> Bool) -> List<Int> {
   questions.filter_map(question => {
@@ -96,6 +143,10 @@ fn waits_ended(questions: [Question], counts: fn(Date) -> Bool) -> List<Int> {
 }
 
 fn recent_waits(questions: [Question], today: Date) -> List<Int> {
+  claim result == questions
+    .filter(it => was_heard_lately(it, today))
+    .map(it => (it.hearing?.on else today).day_number() - it.asked_on.day_number())
+
   waits_ended(questions, day => days_between(day, today) < recent_days)
 }
 
@@ -103,4 +154,8 @@ fn month(questions: [Question], today: Date, months_ago: Int) -> Month {
   start = today.with_day(1).plus_months(-months_ago) else panic("the clock is in the year 0")
   waits = waits_ended(questions, day => day.with_day(1) == start)
   Month { start, heard_count: waits.size, typical_wait: median(waits) }
+}
+
+spec fn was_heard_lately(question: Question, today: Date) -> Bool {
+  question.hearing is some(hearing) and today.day_number() - hearing.on.day_number() < recent_days
 }
