@@ -4,6 +4,7 @@ import time { Date }
 import server/backend { Tx }
 import ./access { Member }
 import ./records { Question, Title, Topic }
+import ./roles { Role }
 import ./state { State }
 
 // Returns the new topic's id.
@@ -13,6 +14,17 @@ export mutation start_topic(
   question_ids: List<Text>,
   title: Title,
 ) -> Text {
+  claim if is_agronomist(old tx)
+      and question_ids.size > 0
+      and (every id in question_ids { is_in_inbox(old db, id) }) {
+    succeeds
+  }
+
+  claim if succeeds {
+    db.topics.row(result) == Topic { title }
+      and are_grouped(old db, db, question_ids, result, time.date(old tx.now))
+  }
+
   agronomist = access.actor(tx, :advise)
   topic_id = tx.new_id()
   db.topics.insert(topic_id, Topic { title })
@@ -26,6 +38,14 @@ export mutation add_to_topic(
   question_ids: List<Text>,
   topic_id: Text,
 ) {
+  claim succeeds
+    == (is_agronomist(old tx)
+      and (old db).topics.row(topic_id) is not none
+      and can_join(old db, question_ids, topic_id))
+  claim if succeeds {
+    are_grouped(old db, db, question_ids, topic_id, time.date(old tx.now))
+  }
+
   agronomist = access.actor(tx, :advise)
   _ = access.topic(db, agronomist, topic_id)
   group(edit db, agronomist, question_ids, topic_id, time.date(tx.now))
@@ -33,8 +53,13 @@ export mutation add_to_topic(
 
 // If someone else has dealt with one of the questions meanwhile, none of them is moved.
 fn group(edit db: State, agronomist: Member, question_ids: [Text], topic_id: Str, today: Date) {
+  claim succeeds == can_join(old db, question_ids, topic_id)
+  claim if succeeds { are_grouped(old db, db, question_ids, topic_id, today) }
+
   if question_ids.is_empty() { fail calls.invalid("Choose at least one question.") }
-  for id in question_ids {
+  for done, id in question_ids {
+    invariant done == 0 or can_join(old db, question_ids[..done], topic_id)
+    invariant are_grouped(old db, db, question_ids[..done], topic_id, today)
     invariant every other: Text {
       is_only_grouped((old db).questions.row(other), db.questions.row(other), today)
     }
@@ -51,6 +76,38 @@ fn group(edit db: State, agronomist: Member, question_ids: [Text], topic_id: Str
   }
 }
 
+spec fn is_agronomist(tx: Tx) -> Bool { tx.role == Role.agronomist.rank() }
+
+spec fn is_in_inbox(db: State, id: Str) -> Bool {
+  db.questions.row(id) is some(it) and it.topic_id is none and not it.is_withdrawn
+}
+
+// A question that's there already is let through, so that sending the same choice twice is
+// harmless.
+spec fn can_join(db: State, question_ids: [Text], topic_id: Str) -> Bool {
+  question_ids.size > 0
+    and (every id in question_ids {
+      is_in_inbox(db, id) or db.questions.row(id)?.topic_id == topic_id
+    })
+}
+
+// Whether the chosen questions have joined the topic today, with no other change to any question.
+spec fn are_grouped(
+  before: State,
+  after: State,
+  question_ids: [Text],
+  topic_id: Str,
+  today: Date,
+) -> Bool {
+  every id: Text {
+    if question_ids.has(id) and before.questions.row(id) is some(it) and is_in_inbox(before, id) {
+      after.questions.row(id) == Question { ..it, topic_id: Text(topic_id), grouped_on: today }
+    } else {
+      after.questions.row(id) == before.questions.row(id)
+    }
+  }
+}
+
 spec fn is_only_grouped(was: Question?, now: Question?, today: Date) -> Bool {
   earlier = was else return now is none
   topic_id = now?.topic_id else return now == was
@@ -60,6 +117,15 @@ spec fn is_only_grouped(was: Question?, now: Question?, today: Date) -> Bool {
 
 // Sends a question back to the inbox. It names the topic, since the screen may be out of date.
 export mutation take_out(edit db: State, edit tx: Tx, question_id: Text, topic_id: Text) {
+  claim succeeds
+    == (is_agronomist(old tx)
+      and (old db).questions.row(question_id) is some(it)
+      and it.topic_id == topic_id
+      and it.hearing is none)
+  claim if succeeds {
+    is_in_inbox(db, question_id) and db.questions.differs_only_at(old db.questions, question_id)
+  }
+
   question = access.question(db, access.actor(tx, :advise), question_id)
   if question.topic_id != topic_id { fail calls.invalid("That question has already been moved.") }
   if question.hearing is not none {

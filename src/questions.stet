@@ -7,7 +7,9 @@ import ../share/limits { oldest_question_days }
 import ./access { Member }
 import ./account
 import ./ledger { days_between }
+import ./owed
 import ./records { Farmer, Label, Question, QuestionText }
+import ./rules
 import ./state { State }
 import ./suggestions { Suggestion }
 
@@ -54,9 +56,14 @@ pub fn oldest_first(
   rows: [(Text, Question)],
 ) -> List<ShownQuestion> {
   claim if succeeds {
-    every id: Text { (any it in result { it.id == id }) == (any row in rows { row.0 == id }) }
+    every id: Text {
+      (any it in result { it.id == id }) == (any row in rows { row.0 == id })
+    }
   }
-  claim if succeeds { every i in 1..result.size { result[i - 1].asked_on <= result[i].asked_on } }
+
+  claim if succeeds {
+    every i in 1..result.size { result[i - 1].asked_on <= result[i].asked_on }
+  }
 
   rows.map(((id, question)) => shown(db, member, today, id, question)).sorted_by(it => it.asked_on)
 }
@@ -96,6 +103,25 @@ pub data Asking {
 }
 
 export mutation ask(edit db: State, edit tx: Tx, asking: Asking) -> Text {
+  claim succeeds == may_ask(old db, old tx, asking)
+
+  // It's saved as it was typed, and no other question changes.
+  claim if succeeds {
+    db.questions.row(result) == Question {
+      village_id: asking.village_id,
+      text: asking.text,
+      asked_on: asking.asked_on,
+      typed_by: old tx.user_id,
+      topic_id: asking.topic_id,
+    }
+      and db.questions.differs_only_at(old db.questions, result)
+      and (old db).questions.row(result) is none
+  }
+
+  claim if succeeds and asking.farmer is some(name) {
+    db.farmers.row(result) == Private(asking.village_id, Farmer { name })
+  }
+
   agent = access.actor(tx, :carry)
   Asking { village_id, text, asked_on, farmer, topic_id } = asking
   access.check_assigned(db, agent, village_id)
@@ -104,6 +130,14 @@ export mutation ask(edit db: State, edit tx: Tx, asking: Asking) -> Text {
 
   question = Question { village_id, text, asked_on, typed_by: agent.id, topic_id }
   add(edit db, edit tx, question, farmer)
+}
+
+spec fn may_ask(db: State, tx: Tx, asking: Asking) -> Bool {
+  age = time.date(tx.now).day_number() - asking.asked_on.day_number()
+  rules.is_agent_of(db, tx, asking.village_id)
+    and db.villages.row(asking.village_id) is not none
+    and 0 <= age <= oldest_question_days
+    and (if asking.topic_id is some(id) { db.topics.row(id) is not none } else { true })
 }
 
 pub fn add(edit db: State, edit tx: Tx, question: Question, farmer: Label?) -> Text {
@@ -117,6 +151,9 @@ pub fn add(edit db: State, edit tx: Tx, question: Question, farmer: Label?) -> T
 }
 
 fn check_asking_date(asked_on: Date, today: Date) {
+  claim succeeds == (0 <= today.day_number() - asked_on.day_number() <= oldest_question_days)
+
+  proof owed.day_numbers_keep_order(asked_on, today)
   if asked_on > today {
     fail calls.invalid("That day hasn't come yet.", field: "asked_on")
   }
@@ -128,6 +165,16 @@ fn check_asking_date(asked_on: Date, today: Date) {
 
 // Takes back a question that was typed in by mistake, and forgets who asked it.
 export mutation withdraw(edit db: State, edit tx: Tx, id: Text) {
+  claim succeeds
+    == ((old db).questions.row(id) is some(it)
+      and it.topic_id is none
+      and rules.is_agent_of(old db, old tx, it.village_id)
+      and (old db).villages.row(it.village_id) is not none)
+  claim if succeeds {
+    db.questions.row(id)?.is_withdrawn == true
+      and db.questions.differs_only_at(old db.questions, id)
+  }
+
   agent = access.actor(tx, :carry)
   question = access.question(db, agent, id)
   access.check_assigned(db, agent, question.village_id)

@@ -6,7 +6,7 @@ import ./records { Hearing, Question, Topic }
 import ./roles { Role }
 import ./state { State }
 
-fn is_agent_of(before: State, tx: Tx, village_id: Str) -> Bool {
+pub fn is_agent_of(before: State, tx: Tx, village_id: Str) -> Bool {
   tx.role == Role.agent.rank() and before.assignments.has((village_id, tx.user_id))
 }
 
