@@ -8,6 +8,7 @@ import ./ledger
 import ./owed
 import ./questions
 import ./records { Hearing, Label, Note, Question, QuestionText, Telling, Version }
+import ./rules
 import ./state { State }
 import ./thread { Thread }
 
@@ -17,7 +18,9 @@ pub data Errand { village_id: Text, topic_id: Text, latest_version: Int, questio
 
 pub fn errand(db: State, member: Member, village_id: Str, topic_id: Str) -> Errand {
   claim succeeds == (db.topics.row(topic_id) is not none)
-  claim if succeeds { result.village_id == village_id and result.topic_id == topic_id and is_current(db, result) }
+  claim if succeeds {
+    result.village_id == village_id and result.topic_id == topic_id and is_current(db, result)
+  }
 
   Errand {
     village_id,
@@ -29,6 +32,9 @@ pub fn errand(db: State, member: Member, village_id: Str, topic_id: Str) -> Erra
 
 pub spec fn is_current(db: State, errand: Errand) -> Bool {
   errand.latest_version == owed.answers(db, errand.topic_id).size
+    and (every i in 1..errand.question_ids.size {
+      errand.question_ids[i - 1] < errand.question_ids[i]
+    })
     and (every id: Text {
       errand.question_ids.has(id) == owed.is_unheard(db, errand.village_id, errand.topic_id, id)
     })
@@ -40,7 +46,11 @@ pub fn unheard_questions(
   village_id: Str,
   topic_id: Str,
 ) -> List<(Text, Question)> {
-  claim every id: Text { (any row in result { row.0 == id }) == owed.is_unheard(db, village_id, topic_id, id) }
+  claim every id: Text {
+    (any row in result { row.0 == id }) == owed.is_unheard(db, village_id, topic_id, id)
+  }
+
+  claim every i in 1..result.size { result[i - 1].0 < result[i].0 }
 
   access.questions_of_thread(db, member, village_id, topic_id).filter(row => row.1.hearing is none)
 }
@@ -56,17 +66,46 @@ pub data Report {
 }
 
 export mutation tell(edit db: State, edit tx: Tx, seen: Seen<Errand>, report: Report) -> Text {
+  spec reported = Telling {
+    village_id: seen.value.village_id,
+    topic_id: seen.value.topic_id,
+    version: report.version,
+    told_on: report.told_on,
+    told_by: old tx.user_id,
+    note: report.note,
+  }
+
+  claim succeeds
+    == (rules.is_agent_of(old db, old tx, reported.village_id)
+      and (old db).villages.row(reported.village_id) is not none
+      and is_current(old db, seen.value)
+      and could_have_happened(old db, reported, time.date(old tx.now))
+      and brings_news(old db, reported))
+
+  claim if succeeds {
+    db.tellings.row(result) == reported and db.tellings.differs_only_at(old db.tellings, result)
+  }
+
+  claim if succeeds { settles_just_what_it_should(old db, db, result, reported) }
+  claim if succeeds and report.follow_up is some(text) {
+    any id: Text {
+      (old db).questions.row(id) is none
+        and db.questions.row(id) == Question {
+          village_id: reported.village_id,
+          text,
+          asked_on: reported.told_on,
+          typed_by: reported.told_by,
+          follows_topic_id: reported.topic_id,
+        }
+    }
+  }
+
   agent = access.actor(tx, :carry)
   Errand { village_id, topic_id, .. } = seen.value
   Report { told_on, version, note, .. } = report
   access.check_assigned(db, agent, village_id)
-
-  thread = ledger.thread_of(db, agent, village_id, topic_id)
-  check_is_owed(db, thread)
-  seen.check_unchanged(errand(db, agent, village_id, topic_id))
-  check_report(thread, report, time.date(tx.now))
   telling = Telling { village_id, topic_id, version, told_on, told_by: agent.id, note }
-  check_settles_something(thread, telling)
+  check_telling(db, agent, seen, telling, time.date(tx.now))
 
   id = tx.new_id()
   db.tellings.insert(id, telling)
@@ -75,25 +114,129 @@ export mutation tell(edit db: State, edit tx: Tx, seen: Seen<Errand>, report: Re
   id
 }
 
+spec fn could_have_happened(db: State, telling: Telling, today: Date) -> Bool {
+  answer = owed.answers(db, telling.topic_id).get(telling.version - 1) else return false
+  answer.written_on <= telling.told_on <= today
+    and (every id: Text {
+      if owed.told(db, telling.village_id, telling.topic_id, id) is some(earlier) {
+        earlier.version <= telling.version and earlier.told_on <= telling.told_on
+      }
+    })
+}
+
+spec fn brings_news(db: State, telling: Telling) -> Bool {
+  (any id: Text { should_settle(db, telling, id) })
+    or (any i, answer in owed.answers(db, telling.topic_id) {
+      i < telling.version
+        and answer.is_correction
+        and answer.written_on <= telling.told_on
+        and owed.has_only_heard_before(db, telling.village_id, telling.topic_id, i)
+    })
+}
+
+spec fn should_settle(db: State, telling: Telling, id: Str) -> Bool {
+  question = owed.asked(db, telling.village_id, telling.topic_id, id) else return false
+  question.hearing is none
+    and question.asked_on <= telling.told_on
+    and (question.grouped_on else question.asked_on) <= telling.told_on
+}
+
+spec fn settles_just_what_it_should(
+  before: State,
+  after: State,
+  telling_id: Str,
+  telling: Telling,
+) -> Bool {
+  hearing = Hearing { telling_id, on: telling.told_on }
+  every id: Text {
+    if before.questions.row(id) is some(it) {
+      after.questions.row(id)
+        == (if should_settle(before, telling, id) { Question { ..it, hearing } } else { it })
+    }
+  }
+}
+
+fn check_telling(db: State, agent: Member, seen: Seen<Errand>, telling: Telling, today: Date) {
+  proved require seen.value.village_id == telling.village_id
+    and seen.value.topic_id == telling.topic_id
+
+  claim succeeds
+    == (is_current(db, seen.value)
+      and could_have_happened(db, telling, today)
+      and brings_news(db, telling))
+
+  Telling { village_id, topic_id, .. } = telling
+  thread = ledger.thread_of(db, agent, village_id, topic_id)
+  proof threads_judge_as_rows_do(db, thread, telling, today)
+  check_is_owed(db, thread)
+  check_is_current(db, agent, seen)
+  check_report(thread, telling, today)
+  check_settles_something(thread, telling)
+}
+
+fn check_is_current(db: State, agent: Member, seen: Seen<Errand>) {
+  claim succeeds == (db.topics.row(seen.value.topic_id) is not none and is_current(db, seen.value))
+
+  current = errand(db, agent, seen.value.village_id, seen.value.topic_id)
+  prove if is_current(db, seen.value) { seen.value.question_ids == current.question_ids } by {
+    same_members_sorted(seen.value.question_ids, current.question_ids, (a, b) => a < b)
+  }
+
+  seen.check_unchanged(current)
+}
+
+spec fn fits(thread: Thread, telling: Telling, today: Date) -> Bool {
+  answer = thread.answers.get(telling.version - 1) else return false
+  answer.written_on <= telling.told_on <= today
+    and (every it in thread.tellings {
+      it.version <= telling.version and it.told_on <= telling.told_on
+    })
+}
+
+spec fn settles_something(thread: Thread, telling: Telling) -> Bool {
+  (any question in thread.questions { question.is_settled_by(telling) })
+    or (any i in 0..telling.version {
+      thread.has_missed(i) and thread.answers[i].written_on <= telling.told_on
+    })
+}
+
+proof fn threads_judge_as_rows_do(db: State, thread: Thread, telling: Telling, today: Date) {
+  require ledger.is_whole(db, telling.village_id, telling.topic_id, thread)
+
+  claim fits(thread, telling, today) == could_have_happened(db, telling, today)
+  claim settles_something(thread, telling) == brings_news(db, telling)
+  claim if settles_something(thread, telling) { thread.waiting_since() is not none }
+
+  prove every i, answer in thread.answers {
+    thread.has_missed(i)
+      == (answer.is_correction
+        and owed.has_only_heard_before(db, telling.village_id, telling.topic_id, i))
+  }
+}
+
 fn check_is_owed(db: State, thread: Thread) {
+  claim succeeds == (thread.waiting_since() is not none)
+
   if thread.waiting_since() is not none { return }
   last = thread.tellings.last() else fail calls.invalid("This village is no longer in that topic.")
   fail calls.invalid("{account.name_of(db, last.told_by)} has already recorded this as told.")
 }
 
-fn check_report(thread: Thread, report: Report, today: Date) {
-  answer = thread.answers.get(report.version - 1)
+fn check_report(thread: Thread, telling: Telling, today: Date) {
+  claim succeeds == fits(thread, telling, today)
+
+  answer = thread.answers.get(telling.version - 1)
     else fail calls.invalid("That answer hasn't been written yet.")
-  if report.version < (thread.heard_version() else 0) {
+  if telling.version < (thread.heard_version() else 0) {
     fail calls.invalid("The village has already heard a newer version.", field: "version")
   }
 
-  if report.told_on > today { fail wrong_day("That day hasn't come yet.") }
-  if report.told_on < answer.written_on {
+  if telling.told_on > today { fail wrong_day("That day hasn't come yet.") }
+  if telling.told_on < answer.written_on {
     fail wrong_day("That version of the answer wasn't written until {answer.written_on}.")
   }
 
-  if thread.last_told_on() is some(last) and report.told_on < last {
+  if thread.last_told_on() is some(last) and telling.told_on < last {
     fail wrong_day("The village was last told this on {last}, which is after that day.")
   }
 }
@@ -101,6 +244,10 @@ fn check_report(thread: Thread, report: Report, today: Date) {
 fn wrong_day(reason: Str) -> calls.CallError { calls.invalid(reason, field: "told_on") }
 
 fn check_settles_something(thread: Thread, telling: Telling) {
+  proved require telling.version <= thread.answers.size
+
+  claim succeeds == settles_something(thread, telling)
+
   if thread.questions.any(question => question.is_settled_by(telling)) { return }
   as_told = Thread { ..thread, answers: thread.answers[..telling.version] }
   if as_told.first_missed_correction() is some(since) and since <= telling.told_on { return }
@@ -114,8 +261,21 @@ fn check_settles_something(thread: Thread, telling: Telling) {
 
 // A question that was asked, or joined the topic, after the day told stays unheard.
 fn settle(edit db: State, question_ids: [Text], telling_id: Str, telling: Telling) {
+  proved require every id: Text {
+    if should_settle(db, telling, id) { question_ids.has(id) }
+  }
+
+  claim settles_just_what_it_should(old db, db, telling_id, telling)
+  claim every id: Text {
+    ((old db).questions.row(id) is none) == (db.questions.row(id) is none)
+  }
+
   hearing = Hearing { telling_id, on: telling.told_on }
-  for id in question_ids {
+  for done, id in question_ids {
+    invariant every i in 0..done {
+      not (db.questions.row(question_ids[i]) is some(it) and it.is_settled_by(telling))
+    }
+
     invariant every other: Text {
       is_only_settled((old db).questions.row(other), db.questions.row(other), telling_id, telling)
     }
@@ -146,6 +306,24 @@ fn add_follow_up(edit db: State, edit tx: Tx, telling: Telling, report: Report) 
 
 // For a telling that was recorded by mistake. The village's wait goes on from where it began.
 export mutation undo(edit db: State, edit tx: Tx, id: Text) {
+  claim succeeds
+    == ((old db).tellings.row(id) is some(it)
+      and it.told_by == old tx.user_id
+      and rules.is_agent_of(old db, old tx, it.village_id)
+      and (old db).villages.row(it.village_id) is not none)
+  claim if succeeds {
+    db.tellings.row(id) is none and db.tellings.differs_only_at(old db.tellings, id)
+  }
+
+  claim if succeeds {
+    every question_id: Text {
+      if (old db).questions.row(question_id) is some(it) {
+        db.questions.row(question_id)
+          == (if it.hearing?.telling_id == id { Question { ..it, hearing: none } } else { it })
+      }
+    }
+  }
+
   agent = access.actor(tx, :carry)
   telling = db.tellings.get(id) else fail calls.not_found("That telling has already been undone.")
   access.check_assigned(db, agent, telling.village_id)
