@@ -1,8 +1,9 @@
 // The tests that `State.rules` puts to every change. Each compares the saved data before and after
 // it. They don't call access.stet, so that one slip can't loosen both.
-import time
+import time { Date }
 import server/saved_state { Tx }
-import ./records { Hearing, Question, Topic }
+import ./owed
+import ./records { Hearing, Question, Telling, Topic }
 import ./roles { Role }
 import ./state { State }
 
@@ -168,6 +169,42 @@ pub fn tellings_follow_answers(before: State, after: State, tx: Tx) -> Bool {
         and answer.written_on <= told_on <= time.date(tx.now)
     },
   )
+}
+
+pub fn tellings_never_go_back(before: State, after: State) -> Bool {
+  after.tellings.all_changes(before.tellings, (_, _, now) => {
+    is_latest(before, now else return true)
+  })
+}
+
+fn is_latest(before: State, telling: Telling) -> Bool {
+  claim result == every id: Text {
+    if owed.told(before, telling.village_id, telling.topic_id, id) is some(it) {
+      it.version <= telling.version and it.told_on <= telling.told_on
+    }
+  }
+
+  thread = before.tellings.all_with_key(it => it.thread, (telling.village_id, telling.topic_id))
+  thread.values().all(it => it.version <= telling.version and it.told_on <= telling.told_on)
+}
+
+pub fn tellings_settle_all_that_waited(before: State, after: State) -> Bool {
+  after.tellings.all_changes(before.tellings, (_, _, now) => {
+    leaves_only_later_questions(after, now else return true)
+  })
+}
+
+fn leaves_only_later_questions(after: State, telling: Telling) -> Bool {
+  claim result == every id: Text {
+    if owed.asked(after, telling.village_id, telling.topic_id, id) is some(it) { is_heard_or_later(it, telling.told_on) }
+  }
+
+  thread = after.questions.all_with_key(it => it.thread, (telling.village_id, telling.topic_id))
+  thread.values().all(it => is_heard_or_later(it, telling.told_on))
+}
+
+fn is_heard_or_later(question: Question, told_on: Date) -> Bool {
+  question.hearing is not none or question.asked_on > told_on or (question.grouped_on else question.asked_on) > told_on
 }
 
 pub fn questions_need_their_own_telling(before: State, after: State) -> Bool {

@@ -138,6 +138,18 @@ pub State is saved_state.Stored {
     )
     proved require kept_telling_dates
 
+    kept_telling_order = tx.keeps_rule(
+      "a telling's version and day are no older than the village's last",
+      rules.tellings_never_go_back(before, after),
+    )
+    proved require kept_telling_order
+
+    kept_settlings = tx.keeps_rule(
+      "a telling settles each of its village's questions that had joined the topic by then",
+      rules.tellings_settle_all_that_waited(before, after),
+    )
+    proved require kept_settlings
+
     kept_hearings = tx.keeps_rule(
       "a question is heard only by a new telling in its own village",
       rules.questions_need_their_own_telling(before, after),

@@ -24,7 +24,7 @@ fn sample() -> State {
   db.farmers.put("named", Private("tera", Farmer { name: "Moussa" }))
   db.topics.put("sowing", Topic { title: "Sowing", answers: [an_answer("Sow in June.")] })
   db.topics.put("goats", Topic { title: "Goats" })
-  tell(edit db, "old", at_tera, "heard")
+  tell(edit db, "old", first_telling, "heard", heard_on: march(4))
   db
 }
 
@@ -35,6 +35,11 @@ const at_tera = Telling {
   told_on: march(6),
   told_by: "awa",
 }
+
+const first_telling = Telling { ..at_tera, told_on: march(4) }
+
+// Kaya has no questions or tellings, so only the rules about a telling itself apply there.
+const at_kaya = Telling { ..at_tera, village_id: "kaya", told_by: "bouba" }
 
 // Records a telling, and has a question heard by it, with none of the mutation's checks.
 fn tell(
@@ -68,10 +73,11 @@ table role_of(user_id: Str) -> Role {
   else             => :newcomer
 }
 
-// Returns the people whom the rules let make this edit to the sample, on March 10.
-fn who_may(make_edit: fn(edit State)) -> List<Str> {
+// Returns the people whom the rules let make this edit, on March 10.
+fn who_may_edit(before: State, make_edit: fn(edit State)) -> List<Str> {
+  from constants
+
   ["awa", "bouba", "fanta", "chief", "stranger"].filter(user_id => {
-    before = sample()
     var after = copy before
     var tx = saved_state.fake_tx(user_id, march(10).start_of_day(), role_of(user_id).rank())
     make_edit(edit after)
@@ -79,6 +85,8 @@ fn who_may(make_edit: fn(edit State)) -> List<Str> {
     tx.broken_rule is none
   })
 }
+
+fn who_may(make_edit: fn(edit State)) -> List<Str> { who_may_edit(sample(), make_edit) }
 
 fn who_may_change(question_id: Str, change: fn(edit Question)) -> List<Str> {
   who_may(db => _ = db.questions.update(question_id, change))
@@ -210,29 +218,55 @@ test "nobody moves a question that has been heard" {
 test "only a village's agent marks an answer as told there, in their own name" {
   expect who_may(db => tell(edit db, "new", at_tera, "grouped")) == ["awa"]
   by_another = Telling { ..at_tera, told_by: each("bouba", "fanta", "chief") }
-  expect who_may(db => db.tellings.put("new", by_another)) == []
-  expect who_may(db => db.tellings.put("old", Telling { ..at_tera, note: "Edited" })) == []
+  expect who_may(db => tell(edit db, "new", by_another, "grouped")) == []
+  expect who_may(db => db.tellings.put("old", Telling { ..first_telling, note: "Edited" })) == []
 }
 
 test "an answer is told after it was written, and not in the future" {
-  on_time = Telling { ..at_tera, told_on: march(each(4, 10)) }
-  expect who_may(db => db.tellings.put("new", on_time)) == ["awa"]
+  on_time = Telling { ..at_kaya, told_on: march(each(4, 10)) }
+  expect who_may(db => db.tellings.put("new", on_time)) == ["bouba"]
   impossible = each(
-    Telling { ..at_tera, told_on: march(3) },
-    Telling { ..at_tera, told_on: march(11) },
-    Telling { ..at_tera, version: 2 },
-    Telling { ..at_tera, topic_id: "goats" },
+    Telling { ..at_kaya, told_on: march(3) },
+    Telling { ..at_kaya, told_on: march(11) },
+    Telling { ..at_kaya, version: 2 },
+    Telling { ..at_kaya, topic_id: "goats" },
   )
   expect who_may(db => db.tellings.put("new", impossible)) == []
 }
 
+test "a telling's version and day are no older than the village's last" {
+  var before = sample()
+  _ = before.topics.update("sowing", it => it.answers.push(an_answer("Sow in July.")))
+  last = Telling { ..at_kaya, version: 2 }
+  before.tellings.put("last", last)
+  expect who_may_edit(before, db => db.tellings.put("new", last)) == ["bouba"]
+  older = each(Telling { ..last, version: 1 }, Telling { ..last, told_on: march(5) })
+  expect who_may_edit(before, db => db.tellings.put("new", older)) == []
+
+  // What Kaya has heard doesn't hold Tera back.
+  expect who_may_edit(before, db => db.tellings.put("new", first_telling)) == ["awa"]
+}
+
+test "a telling settles each of its village's questions that had joined the topic by then" {
+  // The grouped question joined on March 5.
+  expect who_may(db => db.tellings.put("new", Telling { ..at_tera, told_on: march(4) })) == ["awa"]
+  expect who_may(db => db.tellings.put("new", Telling { ..at_tera, told_on: march(5) })) == []
+
+  // This telling, on March 6, settles that question but not a second.
+  (day, tellers) = each((6, List<Str>()), (7, ["awa"]))
+  var before = sample()
+  before.questions.put("second", Question { ..from_tera(march(day)), topic_id: "sowing" })
+  expect who_may_edit(before, db => tell(edit db, "new", at_tera, "grouped")) == tellers
+}
+
 test "a question is heard only by a new telling in its own village" {
-  expect who_may(db => tell(edit db, "old", at_tera, each("grouped", "new"))) == []
-  elsewhere = Telling { ..at_tera, village_id: "kaya", told_by: "bouba" }
-  expect who_may(db => tell(edit db, "new", elsewhere, "grouped")) == []
+  expect who_may(
+    db => tell(edit db, "old", first_telling, each("grouped", "new"), heard_on: march(4))
+  ) == []
+  expect who_may(db => tell(edit db, "new", at_kaya, "grouped")) == []
   expect who_may(db => tell(edit db, "new", Telling { ..at_tera, told_on: march(9) }, "grouped"))
     == []
-  expect who_may(db => tell(edit db, "new", at_tera, "heard")) == []
+  expect who_may(db => for id in ["grouped", "heard"] { tell(edit db, "new", at_tera, id) }) == []
 }
 
 test "no question is heard on a day before it joined its topic" {
