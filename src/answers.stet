@@ -5,6 +5,7 @@ import server/backend { Tx }
 import ./access
 import ./account
 import ./records { Answer, AnswerText, Title, Topic }
+import ./roles { Role }
 import ./state { State }
 
 pub data ShownAnswer {
@@ -48,6 +49,21 @@ export mutation write(
   change: Edit<Wording>,
   revision: Revision?,
 ) -> Wording {
+  // A new answer or a correction is accepted, unless someone else has changed the topic meanwhile.
+  claim succeeds
+    == (old tx.role == Role.agronomist.rank()
+      and (old db).topics.row(topic_id) is some(topic)
+      and change.over(Wording(topic)) returns wanted
+      and is_explained(topic, wanted, revision))
+
+  // It's saved as it was written, and counts as a correction just when the agronomist says so.
+  claim if succeeds and (old db).topics.row(topic_id) is some(was) {
+    change.over(Wording(was)) returns wanted
+      and wanted == result
+      and db.topics.row(topic_id) is some(now)
+      and is_written(was, now, wanted, revision)
+  }
+
   agronomist = access.actor(tx, :advise)
   var topic = access.topic(db, agronomist, topic_id)
   saved = Wording(topic)
@@ -68,4 +84,18 @@ export mutation write(
 
   db.topics.put(topic_id, topic)
   wanted
+}
+
+spec fn is_explained(topic: Topic, wanted: Wording, revision: Revision?) -> Bool {
+  latest = topic.answers.last() else return true
+  wanted.text is some(text) and (text == latest.text or revision is not none)
+}
+
+spec fn is_written(was: Topic, now: Topic, wanted: Wording, revision: Revision?) -> Bool {
+  is_correction = was.answers.size > 0 and revision == :correction
+  is_new = is_correction or wanted.text != was.answers.last()?.text
+  now.title == wanted.title
+    and now.answers.size == was.answers.size + Int(is_new)
+    and now.answers.last()?.text == wanted.text
+    and (not is_new or now.answers.last()?.is_correction == is_correction)
 }
