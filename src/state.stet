@@ -48,17 +48,18 @@ pub State is saved_state.Stored {
   staff_role = Role.coordinator.rank()  // The lowest rank for an export that takes `Staff`.
 
   // This runs after every change, whichever mutation made it. If a rule is broken, nothing is
-  // saved. Where there's a `proved require`, `stet prove` also shows that no mutation can break it.
+  // saved. Each `proved require` has `stet prove` also show that no mutation can break it.
   fn rules(before: State, after: State, edit tx: saved_state.Tx) {
     // A new table won't compile until it's listed here.
     State { names, villages: _, assignments: _, questions: _, topics: _, tellings: _, farmers: _ } =
       after
 
-    tx.guard_rule(
+    kept_names = tx.keeps_rule(
       "only a coordinator sets someone else's name",
       tx.role >= Role.coordinator.rank()
         or names.all_changes(before.names, (id, _, _) => id == tx.user_id),
     )
+    proved require kept_names
 
     kept_villages = tx.keeps_rule(
       "only a coordinator changes villages or assigns agents",
