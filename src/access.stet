@@ -2,8 +2,9 @@
 // test the user themselves.
 import calls
 import server/backend { Tx, User }
-import server/private_rows
-import ./records { Question, Telling, Topic, Village }
+import server/private_rows { Private }
+import server/store
+import ./records { Farmer, Question, Telling, Topic, Village }
 import ./roles { Role }
 import ./state { State }
 
@@ -79,13 +80,25 @@ pub fn question(db: State, _member: Member, id: Str) -> Question {
 pub fn questions(db: State, _member: Member) -> List<Question> { db.questions.all().values() }
 
 pub fn questions_from(db: State, _member: Member, village_id: Str) -> List<(Text, Question)> {
-  claim every (id, question) in result { db.questions.row(id) == question and question.village_id == village_id }
-  claim every id: Text {
-    if db.questions.row(id) is some(question) and question.village_id == village_id { result.has((id, question)) }
+  claim every (id, question) in result {
+    db.questions.row(id) == question and question.village_id == village_id
   }
-  claim every i in 0..result.size { every j in 0..i { result[i].0 != result[j].0 } }
+
+  claim every id: Text {
+    if db.questions.row(id) is some(question) and question.village_id == village_id {
+      result.has((id, question))
+    }
+  }
+
+  claim every i in 0..result.size {
+    every j in 0..i { result[i].0 != result[j].0 }
+  }
 
   db.questions.all_with_key(it => it.village, village_id).to_list()
+}
+
+pub fn question_ids_from(db: State, _member: Member, village_id: Str) -> List<Text> {
+  db.questions.all_with_key(it => it.village, village_id).keys()
 }
 
 pub fn unsorted_questions(db: State, _member: Member) -> List<(Text, Question)> {
@@ -94,6 +107,10 @@ pub fn unsorted_questions(db: State, _member: Member) -> List<(Text, Question)> 
 
 pub fn questions_in(db: State, _member: Member, topic_id: Str) -> List<Question> {
   db.questions.all_with_key(it => it.topic, topic_id).values()
+}
+
+pub fn question_ids_in(db: State, _member: Member, topic_id: Str) -> List<Text> {
+  db.questions.all_with_key(it => it.topic, topic_id).keys()
 }
 
 pub fn questions_of_thread(
@@ -109,6 +126,8 @@ pub fn questions_settled_by(db: State, _member: Member, telling_id: Str) -> List
   db.questions.all_with_key(it => it.telling, telling_id).values()
 }
 
+// ## Farmers
+
 // Returns the name of the farmer who asked, if it was noted and the member works in their village.
 pub fn farmer(db: State, member: Member, question_id: Str) -> Text? {
   claim if result is not none {
@@ -117,9 +136,33 @@ pub fn farmer(db: State, member: Member, question_id: Str) -> Text? {
       and db.assignments.row((row.owner, member.id)) is not none
   }
 
-  stored = try db.farmers.get(question_id)
-  if not is_assigned(db, member, stored.owner) { return none }
+  stored = try visible_farmer(db, member, question_id)
   Text((try stored.read(private_rows.read_as(stored.owner))).name)
+}
+
+// Returns the saved data with no farmers' names but those that the member may see on these
+// questions. A reply that's made from this can't give away any other, whatever code makes it. The
+// copy is cheap, since it shares its tables with the original.
+pub fn redacted(db: State, member: Member, question_ids: [Text]) -> State {
+  claim identical(result, State { ..db, farmers: result.farmers })
+
+  var visible = copy db
+  visible.farmers = table_of(question_ids.map(id => (copy id, visible_farmer(db, member, id))))
+  visible
+}
+
+fn visible_farmer(db: State, member: Member, question_id: Str) -> Private<Farmer>? {
+  stored = try db.farmers.get(question_id)
+  if is_assigned(db, member, stored.owner) { stored } else { none }
+}
+
+fn table_of(rows: [(Text, Private<Farmer>?)]) -> store.Table<Text, Private<Farmer>> {
+  var farmers = store.Table<Text, Private<Farmer>>()
+  for (id, row) in rows {
+    if row is some(stored) { farmers.put(id, stored) }
+  }
+
+  farmers
 }
 
 // ## Topics

@@ -15,7 +15,11 @@ pub data Inbox { to_group: List<Unsorted>, to_answer: List<TopicSummary> }
 
 export query get(user: User, db: State, now: Now) -> Inbox {
   (agronomist, today) = (access.viewer(user, :advise), time.date(now))
-  Inbox { to_group: to_group(db, agronomist, today), to_answer: to_answer(db, agronomist, today) }
+  visible = access.redacted(db, agronomist, [])  // An agronomist sees no farmer's name.
+  Inbox {
+    to_group: to_group(visible, agronomist, today),
+    to_answer: to_answer(visible, agronomist, today),
+  }
 }
 
 fn to_group(db: State, member: Member, today: Date) -> List<Unsorted> {

@@ -13,12 +13,21 @@ import server/http
 import server/private_rows
 import server/saved_state
 import ./access
+import ./inbox
 import ./people
+import ./privacy
+import ./questions
 import ./routes
 import ./state { database }
+import ./topics
+import ./visits
 
 // Only access.farmer can look at a farmer's saved name.
 claim never uses private_rows.read_as except [access.farmer]
+
+// Only these queries can get one from it, so no mutation can copy a name or put it in a reply.
+// Before you add another, add it to privacy.stet, which proves that they show outsiders nothing.
+claim never uses access.farmer except [questions.unsorted_in, visits.plan, topics.get, inbox.get]
 
 fn main() {
   system.private_file_modes()  // so that this machine's other users can't read what it saves

@@ -97,9 +97,13 @@ pub spec fn has_waited(db: State, village_id: Str, topic_id: Str, today: Date, d
 // Whether the village is still waiting for something from at least `days` ago.
 pub spec fn is_kept_waiting(db: State, village_id: Str, today: Date, days: Int) -> Bool {
   last_day = today.day_number() - days
-  (any id: Text { unsorted(db, village_id, id) is some(it) and it.asked_on.day_number() <= last_day })
+  (any id: Text {
+    unsorted(db, village_id, id) is some(it) and it.asked_on.day_number() <= last_day
+  })
     or (any topic_id: Text {
-      any since: Date { began_waiting(db, village_id, topic_id, since) and since.day_number() <= last_day }
+      any since: Date {
+        began_waiting(db, village_id, topic_id, since) and since.day_number() <= last_day
+      }
     })
 }
 
@@ -120,4 +124,19 @@ pub proof fn day_numbers_keep_order(a: Date, b: Date) {
   time.day_number_matches_epoch_day(a)
   time.day_number_matches_epoch_day(b)
   time.epoch_day_is_monotonic(b, a)
+}
+
+pub proof fn names_do_not_matter(
+  a: State,
+  b: State,
+  village_id: Str,
+  topic_id: Str,
+  today: Date,
+  days: Int,
+) {
+  require identical(b, State { ..a, farmers: b.farmers })
+
+  claim is_owed(a, village_id, topic_id) == is_owed(b, village_id, topic_id)
+  claim has_waited(a, village_id, topic_id, today, days)
+    == has_waited(b, village_id, topic_id, today, days)
 }

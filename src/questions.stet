@@ -71,10 +71,9 @@ pub fn oldest_first(
 // A village's questions that are in no topic yet, newest first.
 export query unsorted_in(user: User, db: State, now: Now, village_id: Text) -> List<ShownQuestion> {
   member = access.viewer(user)
-  access.questions_from(db, member, village_id)
-    .filter(((_, question)) => question.is_unsorted())
-    .map(((id, question)) => shown(db, member, time.date(now), id, question))
-    .reversed()
+  rows = access.questions_from(db, member, village_id).filter(((_, it)) => it.is_unsorted())
+  visible = access.redacted(db, member, rows.map(row => copy row.0))
+  rows.map(((id, question)) => shown(visible, member, time.date(now), id, question)).reversed()
 }
 
 pub data VillageChoice { key id: Text, name: Text, district: Text }

@@ -3,6 +3,7 @@ import server/scenarios
 import ./helpers { answered_topic, ask, days_ago, new_team, tell, to_tell }
 import ./main { play }
 import ./people { invited }
+import ./topics
 import ./villages
 import ./visits
 
@@ -43,6 +44,40 @@ test "only a village's own agents see who asked, while they're assigned there" w
 
     team.coordinator.send(Server.villages.unassign(team.tera, team.awa_id))
     expect team.awa.send(listing)[0].farmer is none
+  })
+}
+
+test "a village's list and a topic's screen name only the reader's own villages' farmers"
+    with scenarios {
+  play(() => {
+    team = new_team()
+    at_tera = Asking {
+      village_id: team.tera,
+      text: "Why?",
+      asked_on: days_ago(2),
+      farmer: "Hadiza",
+    }
+
+    at_kaya = Asking { ..at_tera, village_id: team.kaya, asked_on: days_ago(1), farmer: "Moussa" }
+    asked = [
+      team.awa.send(Server.questions.ask(at_tera)),
+      team.bouba.send(Server.questions.ask(at_kaya)),
+    ]
+    topic = answered_topic(team, "Sowing", asked)
+    _ = team.awa.send(Server.questions.ask(Asking { ..at_tera, farmer: "Aïcha" }))
+
+    visit = team.awa.send(Server.visits.plan(team.tera))
+    expect visit.deliveries[0].questions[0].farmer == "Hadiza"
+      and visit.unanswered[0].farmer == "Aïcha"
+    elsewhere = team.awa.send(Server.visits.plan(team.kaya))
+    expect elsewhere.deliveries[0].questions[0].farmer is none
+
+    seen_by_each = [team.awa, team.bouba, team.fanta, team.coordinator].map(reader => {
+      standings = reader.send(Server.topics.get(topic)).standings
+      standings.map(it => copy (it.questions[0].farmer else "-")).join(" ")
+    })
+
+    expect seen_by_each == ["Hadiza -", "- Moussa", "- -", "- -"]
   })
 }
 

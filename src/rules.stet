@@ -196,7 +196,9 @@ pub fn tellings_settle_all_that_waited(before: State, after: State) -> Bool {
 
 fn leaves_only_later_questions(after: State, telling: Telling) -> Bool {
   claim result == every id: Text {
-    if owed.asked(after, telling.village_id, telling.topic_id, id) is some(it) { is_heard_or_later(it, telling.told_on) }
+    if owed.asked(after, telling.village_id, telling.topic_id, id) is some(it) {
+      is_heard_or_later(it, telling.told_on)
+    }
   }
 
   thread = after.questions.all_with_key(it => it.thread, (telling.village_id, telling.topic_id))
@@ -204,7 +206,9 @@ fn leaves_only_later_questions(after: State, telling: Telling) -> Bool {
 }
 
 fn is_heard_or_later(question: Question, told_on: Date) -> Bool {
-  question.hearing is not none or question.asked_on > told_on or (question.grouped_on else question.asked_on) > told_on
+  question.hearing is not none
+    or question.asked_on > told_on
+    or (question.grouped_on else question.asked_on) > told_on
 }
 
 pub fn questions_need_their_own_telling(before: State, after: State) -> Bool {

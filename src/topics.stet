@@ -69,7 +69,7 @@ pub data ShownTopic {
 }
 
 export query get(user: User, db: State, now: Now, id: Text) -> ShownTopic {
-  claim if succeeds { result.stage == true_stage(db, id) }
+  claim if succeeds { is_true_topic(db, time.date(now), id, result) }
 
   // A topic is never shown as closed while it has a question that hasn't been heard.
   claim if succeeds and result.stage is :heard_by_all | :unused {
@@ -78,23 +78,20 @@ export query get(user: User, db: State, now: Now, id: Text) -> ShownTopic {
     }
   }
 
-  // Each of its villages is listed, with the wait that the saved rows give.
-  claim if succeeds {
-    every village_id: Text {
-      owed.is_in_topic(db, village_id, id)
-        == (any it in result.standings { it.village.id == village_id })
-    }
-  }
-
-  claim if succeeds {
-    every it in result.standings { is_true_standing(db, time.date(now), id, it) }
-  }
-
+  (member, today) = (access.viewer(user), time.date(now))
+  visible = access.redacted(db, member, access.question_ids_in(db, member, id))
+  topic = shown(visible, member, today, id)
+  proof names_do_not_matter(db, visible, today, id, topic)
   proof owed.unheard_questions_are_owed(db)
-  member = access.viewer(user)
+  topic
+}
+
+fn shown(db: State, member: Member, today: Date, id: Str) -> ShownTopic {
+  claim if succeeds { is_true_topic(db, today, id, result) }
+
   topic = access.topic(db, member, id)
   village_ids = ledger.villages_in(db, member, id)
-  standings = village_ids.map(village_id => standing(db, member, time.date(now), village_id, id))
+  standings = village_ids.map(village_id => standing(db, member, today, village_id, id))
   ShownTopic {
     id,
     wording: Wording(topic),
@@ -121,7 +118,36 @@ fn standing(db: State, member: Member, today: Date, village_id: Str, topic_id: S
   }
 }
 
+// ## For the claims
+
+// Whether it has the stage that the saved rows give, and each of its villages with their true wait.
+spec fn is_true_topic(db: State, today: Date, id: Str, topic: ShownTopic) -> Bool {
+  topic.stage == true_stage(db, id)
+    and (every village_id: Text {
+      owed.is_in_topic(db, village_id, id)
+        == (any it in topic.standings { it.village.id == village_id })
+    })
+    and (every it in topic.standings { is_true_standing(db, today, id, it) })
+}
+
 spec fn is_true_standing(db: State, today: Date, topic_id: Str, standing: Standing) -> Bool {
   days = standing.days_waiting else return not owed.is_owed(db, standing.village.id, topic_id)
   owed.has_waited(db, standing.village.id, topic_id, today, days)
+}
+
+proof fn names_do_not_matter(a: State, b: State, today: Date, id: Str, topic: ShownTopic) {
+  require identical(b, State { ..a, farmers: b.farmers })
+
+  claim is_true_topic(a, today, id, topic) == is_true_topic(b, today, id, topic)
+
+  prove true_stage(a, id) == true_stage(b, id)
+  prove every village_id: Text {
+    owed.is_in_topic(a, village_id, id) == owed.is_in_topic(b, village_id, id)
+  }
+
+  prove every it in topic.standings {
+    is_true_standing(a, today, id, it) == is_true_standing(b, today, id, it)
+  } by {
+    owed.names_do_not_matter(a, b, it.village.id, id, today, it.days_waiting else 0)
+  }
 }

@@ -35,30 +35,23 @@ pub data Visit {
 }
 
 export query plan(user: User, db: State, now: Now, village_id: Text) -> Visit {
-  claim if succeeds {
-    is_true_list(db, time.date(now), village_id, result.deliveries)
-  }
-
-  claim if succeeds {
-    every id: Text {
-      (any it in result.unanswered { it.id == id }) == is_unanswered(db, village_id, id)
-    }
-  }
+  claim if succeeds { is_true_visit(db, time.date(now), village_id, result) }
 
   // Whatever the village has asked and not heard is somewhere on the agent's screen.
-  claim if succeeds {
-    every id: Text {
-      if ledger.unheard(db, village_id, id) is not none {
-        (any it in result.unanswered { it.id == id })
-          or (any delivery in result.deliveries {
-            any it in delivery.questions { it.id == id }
-          })
-      }
-    }
-  }
+  claim if succeeds { shows_all_unheard(db, village_id, result) }
+
+  (member, today) = (access.viewer(user), time.date(now))
+  visible = access.redacted(db, member, access.question_ids_from(db, member, village_id))
+  planned = visit(visible, member, today, village_id)
+  proof names_do_not_matter(db, visible, today, village_id, planned)
+  planned
+}
+
+fn visit(db: State, member: Member, today: Date, village_id: Str) -> Visit {
+  claim if succeeds { is_true_visit(db, today, village_id, result) }
+  claim if succeeds { shows_all_unheard(db, village_id, result) }
 
   proof owed.unheard_questions_are_owed(db)
-  (member, today) = (access.viewer(user), time.date(now))
   withdrawn = access.questions_from(db, member, village_id).filter(((_, it)) => it.is_withdrawn)
   Visit {
     village: villages.listed(db, village_id, access.village(db, member, village_id)),
@@ -164,6 +157,24 @@ fn unanswered(db: State, member: Member, today: Date, village_id: Str) -> List<S
 
 // ## For the claims
 
+spec fn is_true_visit(db: State, today: Date, village_id: Str, visit: Visit) -> Bool {
+  is_true_list(db, today, village_id, visit.deliveries)
+    and (every id: Text {
+      (any it in visit.unanswered { it.id == id }) == is_unanswered(db, village_id, id)
+    })
+}
+
+spec fn shows_all_unheard(db: State, village_id: Str, visit: Visit) -> Bool {
+  every id: Text {
+    if ledger.unheard(db, village_id, id) is not none {
+      (any it in visit.unanswered { it.id == id })
+        or (any delivery in visit.deliveries {
+          any it in delivery.questions { it.id == id }
+        })
+    }
+  }
+}
+
 // Whether the list has each answer that the village is owed, once, with the longest wait first.
 spec fn is_true_list(db: State, today: Date, village_id: Str, list: [Delivery]) -> Bool {
   (every id: Text {
@@ -200,4 +211,11 @@ spec fn is_unanswered(db: State, village_id: Str, id: Str) -> Bool {
   if question.village_id != village_id or question.is_withdrawn { return false }
   topic_id = question.topic_id else return true
   owed.answers(db, topic_id).is_empty()
+}
+
+proof fn names_do_not_matter(a: State, b: State, today: Date, village_id: Str, visit: Visit) {
+  require identical(b, State { ..a, farmers: b.farmers })
+
+  claim is_true_visit(a, today, village_id, visit) == is_true_visit(b, today, village_id, visit)
+  claim shows_all_unheard(a, village_id, visit) == shows_all_unheard(b, village_id, visit)
 }
