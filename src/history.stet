@@ -23,7 +23,7 @@ pub data ShownTelling {
 
 pub ShownTelling is fields.Fields
 
-pub fn shown(db: State, member: Member, id: Str, telling: Telling) -> ShownTelling {
+fn shown(db: State, member: Member, id: Str, telling: Telling) -> ShownTelling {
   asked_on = access.questions_settled_by(db, member, id).map(it => it.asked_on).min()
   ShownTelling {
     id,
@@ -36,6 +36,13 @@ pub fn shown(db: State, member: Member, id: Str, telling: Telling) -> ShownTelli
     days_waited: asked_on.map(day => days_between(day, telling.told_on)),
     may_undo: access.may_undo(db, member, telling),
   }
+}
+
+pub fn of_thread(db: State, member: Member, village_id: Str, topic_id: Str) -> List<ShownTelling> {
+  claim if db.topics.row(topic_id) is not none { succeeds }
+
+  rows = access.tellings_of_thread(db, member, village_id, topic_id)
+  rows.map(((id, telling)) => shown(db, member, id, telling))
 }
 
 // The latest to be recorded comes first.

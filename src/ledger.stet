@@ -53,6 +53,7 @@ pub fn villages_in(db: State, member: Member, topic_id: Str) -> List<Text> {
 
 // Returns each of these villages' threads, in the same order.
 pub fn threads_in(db: State, member: Member, village_ids: [Text], topic_id: Str) -> List<Thread> {
+  claim if db.topics.row(topic_id) is not none { succeeds }
   claim if succeeds {
     result.size == village_ids.size and every i, thread in result {
       has_true_wait(db, village_ids[i], topic_id, thread)
@@ -71,6 +72,8 @@ pub data Debt { subject: Subject, since: Date, is_ready: Bool }
 
 // Returns all that a village is waiting for.
 pub fn debts_to(db: State, member: Member, village_id: Str) -> List<Debt> {
+  claim if db.is_valid() { succeeds }
+
   // No unheard question drops off the list, or is made to look newer, however it's grouped.
   claim if succeeds {
     every id: Text {
@@ -151,8 +154,26 @@ fn topics_of(db: State, member: Member, village_id: Str) -> List<Text> {
     every j in 0..i { result[i] != result[j] }
   }
 
+  claim if db.is_valid() {
+    every id in result { db.topics.row(id) is not none }
+  }
+
   asked = asked_by(db, member, village_id).filter_map(question => copy question.topic_id)
   told = access.tellings_at(db, member, village_id).map(row => copy row.1.topic_id)
+  prove every question_id: Text {
+    if db.questions.row(question_id) is some(it)
+        and it.village_id == village_id
+        and it.topic_id is some(id) {
+      asked.has(id)
+    }
+  }
+
+  prove every telling_id: Text {
+    if db.tellings.row(telling_id) is some(it) and it.village_id == village_id {
+      told.has(it.topic_id)
+    }
+  }
+
   Set.of(asked + told).keys()
 }
 
@@ -174,6 +195,7 @@ fn debts_in_topics(db: State, member: Member, village_id: Str, topic_ids: [Text]
   }
 
   claim if succeeds { are_distinct(result) }
+  claim if every id in topic_ids { db.topics.row(id) is not none } { succeeds }
 
   var debts = List<Debt>()
   for done, topic_id in topic_ids {

@@ -55,6 +55,7 @@ pub fn oldest_first(
   today: Date,
   rows: [(Text, Question)],
 ) -> List<ShownQuestion> {
+  claim if every row in rows { db.has_rows_of(row.1) } { succeeds }
   claim if succeeds {
     every id: Text {
       (any it in result { it.id == id }) == (any row in rows { row.0 == id })

@@ -19,4 +19,8 @@ pub table with_rank(rank: Int) -> Role {
   else => :newcomer
 }
 
+pub spec fn is_member(rank: Int) -> Bool {
+  any role: Role { role is not :newcomer and role.rank() == rank }
+}
+
 claim every role: Role { with_rank(role.rank()) == role }

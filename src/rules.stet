@@ -44,6 +44,7 @@ fn is_same_asking(earlier: Question, later: Question) -> Bool {
     and later.asked_on == earlier.asked_on
     and later.text == earlier.text
     and later.typed_by == earlier.typed_by
+    and later.follows_topic_id == earlier.follows_topic_id
 }
 
 pub fn only_its_agents_withdraw(before: State, after: State, tx: Tx) -> Bool {
@@ -97,6 +98,22 @@ pub fn questions_refer_to_real_rows(before: State, after: State) -> Bool {
     and after.villages.all_changes(before.villages, (_, _, now) => now is not none)
     and after.topics.all_changes(before.topics, (_, _, now) => now is not none)
 }
+
+// This reads every row, so it's for the data that a release starts with.
+pub fn all_references_hold(db: State) -> Bool {
+  claim result == db.is_valid()
+
+  db.questions.all().values().all(it => {
+    db.villages.has(it.village_id)
+      and is_topic_or_none(db, it.topic_id)
+      and is_topic_or_none(db, it.follows_topic_id)
+  })
+    and db.tellings.all()
+      .values()
+      .all(it => db.villages.has(it.village_id) and db.topics.has(it.topic_id))
+}
+
+fn is_topic_or_none(db: State, topic_id: Text?) -> Bool { db.topics.has(topic_id else return true) }
 
 // ## Topics
 

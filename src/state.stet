@@ -177,5 +177,34 @@ pub State is saved_state.Stored {
       rules.questions_join_before_they_are_heard(before, after),
     )
     proved require kept_joinings
+
+    // At a start, `before` is empty, so all the rows are tested. A change is proved to keep them
+    // valid. The prover doesn't get `starts_valid` from `have_passed`, so the last line names both.
+    starts_valid = before.villages.size() > 0 or rules.all_references_hold(after)
+    checks.guard_rule("each village and topic that a saved row names exists", starts_valid)
+    proved require if before.is_valid() and starts_valid and checks.have_passed() {
+      after.is_valid()
+    }
   }
 }
+
+// Whether each village and topic that a question or a telling names exists. The invariants keep
+// this true, and the claims that a screen isn't refused rest on it.
+pub spec fn State.is_valid(self) -> Bool {
+  (every id: Text {
+    if @questions.row(id) is some(it) { @has_rows_of(it) }
+  })
+    and (every id: Text {
+      if @tellings.row(id) is some(it) {
+        @villages.row(it.village_id) is not none and @topics.row(it.topic_id) is not none
+      }
+    })
+}
+
+pub spec fn State.has_rows_of(self, question: Question) -> Bool {
+  @villages.row(question.village_id) is not none
+    and (if question.topic_id is some(id) { @topics.row(id) is not none })
+    and (if question.follows_topic_id is some(id) { @topics.row(id) is not none })
+}
+
+pub proof fn new_state_is_valid() { claim State {}.is_valid() }

@@ -120,6 +120,7 @@ test "a question keeps its village, its words and its date" {
   expect who_may_change("unsorted", it => it.village_id = "kaya") == []
   expect who_may_change("unsorted", it => it.text = "Something else") == []
   expect who_may_change("unsorted", it => it.typed_by = "bouba") == []
+  expect who_may_change("unsorted", it => it.follows_topic_id = "goats") == []
   expect who_may(db => db.questions.remove("unsorted")) == []
 }
 
@@ -290,4 +291,18 @@ test "a telling is undone by its own agent, along with what it settled" {
 test "a question's village and topic exist" {
   expect who_may_change("unsorted", it => move(edit it, "nothing")) == []
   expect who_may(db => db.villages.remove("tera")) == []
+}
+
+test "a release doesn't start on a row that names a missing village or topic" {
+  var db = sample()
+  expect rules.all_references_hold(db)
+  match each(0..5) {
+    0 => db.questions.put("new", Question { ..from_tera(), village_id: "nowhere" })
+    1 => db.questions.put("new", Question { ..from_tera(), topic_id: "nothing" })
+    2 => db.questions.put("new", Question { ..from_tera(), follows_topic_id: "nothing" })
+    3 => db.tellings.put("new", Telling { ..at_tera, village_id: "nowhere" })
+    else => db.tellings.put("new", Telling { ..at_tera, topic_id: "nothing" })
+  }
+
+  expect not rules.all_references_hold(db)
 }

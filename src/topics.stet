@@ -7,6 +7,7 @@ import ./history { ShownTelling }
 import ./ledger { days_between }
 import ./owed
 import ./questions { ShownQuestion }
+import ./roles
 import ./state { State }
 import ./thread { Thread }
 import ./villages { ListedVillage }
@@ -69,6 +70,10 @@ pub data ShownTopic {
 }
 
 export query get(user: User, db: State, now: Now, id: Text) -> ShownTopic {
+  claim if db.is_valid() {
+    succeeds == (roles.is_member(user.role) and db.topics.row(id) is not none)
+  }
+
   claim if succeeds { is_true_topic(db, time.date(now), id, result) }
 
   // A topic is never shown as closed while it has a question that hasn't been heard.
@@ -87,6 +92,7 @@ export query get(user: User, db: State, now: Now, id: Text) -> ShownTopic {
 }
 
 fn shown(db: State, member: Member, today: Date, id: Str) -> ShownTopic {
+  claim if db.is_valid() { succeeds == (db.topics.row(id) is not none) }
   claim if succeeds { is_true_topic(db, today, id, result) }
 
   topic = access.topic(db, member, id)
@@ -102,19 +108,19 @@ fn shown(db: State, member: Member, today: Date, id: Str) -> ShownTopic {
 }
 
 fn standing(db: State, member: Member, today: Date, village_id: Str, topic_id: Str) -> Standing {
+  claim if db.is_valid() and owed.is_in_topic(db, village_id, topic_id) { succeeds }
   claim if succeeds {
     is_true_standing(db, today, topic_id, result) and result.village.id == village_id
   }
 
   thread = ledger.thread_of(db, member, village_id, topic_id)
   asked = access.questions_of_thread(db, member, village_id, topic_id)
-  told = access.tellings_of_thread(db, member, village_id, topic_id)
   Standing {
     village: villages.listed(db, village_id, access.village(db, member, village_id)),
     days_waiting: thread.waiting_since().map(since => days_between(since, today)),
     needs_correction: thread.first_missed_correction() is not none,
     questions: questions.oldest_first(db, member, today, asked),
-    tellings: told.map(((id, telling)) => history.shown(db, member, id, telling)),
+    tellings: history.of_thread(db, member, village_id, topic_id),
   }
 }
 

@@ -6,6 +6,7 @@ import ./answers { ShownAnswer }
 import ./ledger
 import ./owed
 import ./questions { ShownQuestion }
+import ./roles
 import ./state { State }
 import ./tellings { Errand }
 import ./villages { ListedVillage }
@@ -35,6 +36,10 @@ pub data Visit {
 }
 
 export query plan(user: User, db: State, now: Now, village_id: Text) -> Visit {
+  claim if db.is_valid() {
+    succeeds == (roles.is_member(user.role) and db.villages.row(village_id) is not none)
+  }
+
   claim if succeeds { is_true_visit(db, time.date(now), village_id, result) }
 
   // Whatever the village has asked and not heard is somewhere on the agent's screen.
@@ -48,6 +53,7 @@ export query plan(user: User, db: State, now: Now, village_id: Text) -> Visit {
 }
 
 fn visit(db: State, member: Member, today: Date, village_id: Str) -> Visit {
+  claim if db.is_valid() { succeeds == (db.villages.row(village_id) is not none) }
   claim if succeeds { is_true_visit(db, today, village_id, result) }
   claim if succeeds { shows_all_unheard(db, village_id, result) }
 
@@ -64,6 +70,7 @@ fn visit(db: State, member: Member, today: Date, village_id: Str) -> Visit {
 }
 
 fn deliveries(db: State, member: Member, today: Date, village_id: Str) -> List<Delivery> {
+  claim if db.is_valid() { succeeds }
   claim if succeeds { is_true_list(db, today, village_id, result) }
 
   ready = ready_debts(db, member, village_id)
@@ -80,6 +87,7 @@ fn deliveries(db: State, member: Member, today: Date, village_id: Str) -> List<D
 }
 
 fn ready_debts(db: State, member: Member, village_id: Str) -> List<ledger.Debt> {
+  claim if db.is_valid() { succeeds }
   claim if succeeds {
     every id: Text {
       if owed.is_owed(db, village_id, id) and owed.answers(db, id).size > 0 {
@@ -108,6 +116,7 @@ fn delivery(
   days_waited: Int,
   today: Date,
 ) -> Delivery {
+  claim if db.is_valid() { succeeds == (db.topics.row(topic_id) is not none) }
   claim if succeeds {
     result.topic_id == topic_id
       and result.days_waited == days_waited
@@ -130,6 +139,7 @@ fn delivery(
 }
 
 fn unanswered(db: State, member: Member, today: Date, village_id: Str) -> List<ShownQuestion> {
+  claim if db.is_valid() { succeeds }
   claim if succeeds {
     every id: Text {
       (any it in result { it.id == id }) == is_unanswered(db, village_id, id)

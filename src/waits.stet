@@ -8,6 +8,7 @@ import ./ledger { days_between }
 import ./measures { Attention, median }
 import ./owed
 import ./records { Question, Village }
+import ./roles
 import ./state { State }
 import ./villages { ListedVillage }
 
@@ -43,6 +44,8 @@ pub data Overview {
 const charted_months = 6
 
 export query overview(user: User, db: State, now: Now) -> Overview {
+  claim if db.is_valid() { succeeds == roles.is_member(user.role) }
+
   // No village is left out, and each is flagged just when the saved rows say so.
   claim if succeeds {
     every id: Text {
@@ -80,6 +83,7 @@ fn worst_first(
   today: Date,
   rows: [(Text, Village)],
 ) -> List<VillageWaits> {
+  claim if db.is_valid() { succeeds }
   claim if succeeds {
     every row in rows {
       any it in result { it.village.id == row.0 }
@@ -95,6 +99,7 @@ fn worst_first(
 }
 
 fn measure(db: State, member: Member, today: Date, id: Str, village: Village) -> VillageWaits {
+  claim if db.is_valid() { succeeds }
   claim if succeeds {
     result.village.id == id and is_truly_flagged(db, today, result)
   }
@@ -117,6 +122,7 @@ fn measure(db: State, member: Member, today: Date, id: Str, village: Village) ->
 }
 
 fn open_waits(db: State, member: Member, today: Date, village_id: Str) -> List<OpenWait> {
+  claim if db.is_valid() { succeeds }
   claim if succeeds {
     every days: Int {
       owed.is_kept_waiting(db, village_id, today, days)
