@@ -124,6 +124,17 @@ test "a question keeps its village, its words and its date" {
   expect who_may(db => db.questions.remove("unsorted")) == []
 }
 
+test "not even an agent of both villages moves a question between them, or takes it over" {
+  var before = sample()
+  before.assignments.put(("kaya", "awa"), Assignment {})
+  before.assignments.put(("tera", "bouba"), Assignment {})
+  changed = each(
+    Question { ..from_tera(), village_id: "kaya" },
+    Question { ..from_tera(), typed_by: "bouba" },
+  )
+  expect who_may_edit(before, db => db.questions.put("unsorted", changed)) == []
+}
+
 test "only a village's agent withdraws its question" {
   expect who_may_change("unsorted", it => it.is_withdrawn = true) == ["awa"]
   expect who_may_change("grouped", it => it = Question { ..from_tera(), is_withdrawn: true }) == []
@@ -214,6 +225,20 @@ test "a new version of an answer has today's date and its author's name" {
 
 test "nobody moves a question that has been heard" {
   expect who_may_change("heard", it => move(edit it, "goats")) == []
+
+  // Heard on the day of the move, it wouldn't break the rule about joining first.
+  var before = sample()
+  tell(
+    edit before,
+    "today",
+    Telling { ..at_tera, told_on: march(10) },
+    "grouped",
+    heard_on: march(10),
+  )
+  expect who_may_edit(
+    before,
+    db => _ = db.questions.update("grouped", it => move(edit it, "goats")),
+  ) == []
 }
 
 test "only a village's agent marks an answer as told there, in their own name" {
@@ -270,6 +295,14 @@ test "a question is heard only by a new telling in its own village" {
   expect who_may(db => for id in ["grouped", "heard"] { tell(edit db, "new", at_tera, id) }) == []
 }
 
+test "a question isn't heard by a telling of another topic" {
+  var before = sample()
+  before.topics.put("goats", Topic { title: "Goats", answers: [an_answer("Use thorns.")] })
+  of_goats = Telling { ..at_tera, topic_id: "goats" }
+  expect who_may_edit(before, db => db.tellings.put("new", of_goats)) == ["awa"]
+  expect who_may_edit(before, db => tell(edit db, "new", of_goats, "grouped")) == []
+}
+
 test "no question is heard on a day before it joined its topic" {
   // It was asked on March 2, answered on the 4th and grouped on the 5th.
   (day, tellers) = each((4, List<Str>()), (5, ["awa"]))
@@ -291,6 +324,11 @@ test "a telling is undone by its own agent, along with what it settled" {
 test "a question's village and topic exist" {
   expect who_may_change("unsorted", it => move(edit it, "nothing")) == []
   expect who_may(db => db.villages.remove("tera")) == []
+
+  var before = sample()
+  before.assignments.put(("nowhere", "awa"), Assignment {})
+  stray = Question { ..from_tera(), village_id: "nowhere" }
+  expect who_may_edit(before, db => db.questions.put("new", stray)) == []
 }
 
 test "a release doesn't start on a row that names a missing village or topic" {
