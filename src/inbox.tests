@@ -2,6 +2,7 @@ import test_tabs { css }
 import server/scenarios { wait }
 import ./helpers { answered_topic, ask, new_team, new_topic, to_tell }
 import ./main { play }
+import ./grouping
 
 test "an agronomist gathers similar questions into a topic, and answers it"
     with scenarios, test_tabs {
@@ -77,5 +78,16 @@ test "an agronomist is told if a colleague has grouped one of their questions fi
     expect tab.is_visible("“When?” has already been grouped under “Theirs”.")
     tab.click("Cancel")
     expect tab.is_visible("1 selected") and tab.texts(css(".to-answer a")) == ["Theirs"]
+  })
+}
+
+test "a topic whose questions have all been taken out isn't waiting for an answer" with scenarios {
+  play(() => {
+    team = new_team()
+    question = ask(team.awa, team.tera, "When?", 4)
+    topic = new_topic(team, "Sowing", [question])
+    expect team.fanta.send(Server.inbox.get()).to_answer.map(it => copy it.id) == [topic]
+    team.fanta.send(Server.grouping.take_out(question, topic))
+    expect team.fanta.send(Server.inbox.get()).to_answer.is_empty()
   })
 }

@@ -136,6 +136,8 @@ pub proof fn names_do_not_matter(
 ) {
   require identical(b, State { ..a, farmers: b.farmers })
 
+  claim is_owed_a_correction(a, village_id, topic_id)
+    == is_owed_a_correction(b, village_id, topic_id)
   claim is_owed(a, village_id, topic_id) == is_owed(b, village_id, topic_id)
   claim has_waited(a, village_id, topic_id, today, days)
     == has_waited(b, village_id, topic_id, today, days)

@@ -31,6 +31,14 @@ pub data ShownQuestion {
 }
 
 fn shown(db: State, member: Member, today: Date, id: Str, question: Question) -> ShownQuestion {
+  claim if succeeds {
+    result.text == question.text
+      and result.asked_on == question.asked_on
+      and result.heard_on == question.hearing?.on
+      and result.days_waited
+        == (result.heard_on else today).day_number() - question.asked_on.day_number()
+  }
+
   ShownQuestion {
     id,
     text: question.text,

@@ -137,6 +137,10 @@ spec fn is_true_topic(db: State, today: Date, id: Str, topic: ShownTopic) -> Boo
 }
 
 spec fn is_true_standing(db: State, today: Date, topic_id: Str, standing: Standing) -> Bool {
+  if standing.needs_correction != owed.is_owed_a_correction(db, standing.village.id, topic_id) {
+    return false
+  }
+
   days = standing.days_waiting else return not owed.is_owed(db, standing.village.id, topic_id)
   owed.has_waited(db, standing.village.id, topic_id, today, days)
 }

@@ -76,3 +76,23 @@ test "an agent who leaves or changes role loses their villages" with scenarios {
     }
   })
 }
+
+test "an invited agent loses their villages if the invitation is withdrawn, or sent with another role"
+    with scenarios {
+  play(() => {
+    team = new_team()
+    team.coordinator.send(Server.people.invite("cy", "cy@example.com", :agent))
+    listed = team.coordinator.send(Server.people.list())
+    cy = listed.first_where(it => it.name == "cy") else panic("they aren't listed")
+    team.coordinator.send(Server.villages.assign(team.tera, cy.id))
+    expect assigned(team) == ["awa cy", "awa bouba", "bouba"]
+
+    if each(true, false) {
+      team.coordinator.send(Server.people.withdraw(cy.id))
+    } else {
+      team.coordinator.send(Server.people.invite("cy", "cy@example.com", :agronomist))
+    }
+
+    expect assigned(team) == ["awa", "awa bouba", "bouba"]
+  })
+}

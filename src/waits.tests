@@ -1,9 +1,12 @@
+import calls { Edit }
 import test_tabs { css }
 import server/scenarios { wait }
 import ./account { signed_in }
-import ./helpers { Team, add_village, answered_topic, ask, new_team, new_topic, tell }
+import ./helpers { Team, add_village, answered_topic, ask, days_ago, new_team, new_topic, tell }
 import ./main { play }
 import ./questions
+import ./records { Title }
+import ./villages { Details }
 import ./visits
 
 // On March 1, Tera hears three questions after 2, 4 and 40 days, and Dori hears one after 9.
@@ -91,6 +94,47 @@ test "a village is in touch for 60 days after a question, unless that was withdr
     rows = awa.send(Server.waits.in_own_villages())
     expect rows.map(it => "{it.village.details.name} {it.attention.name}")
       == ["Dori out_of_touch", "Tera on_track"]
+  })
+}
+
+test "a village has been quiet since its latest question or telling" with scenarios {
+  play(() => {
+    team = new_team()
+    for age in [20, 2, 9] { _ = ask(team.awa, team.tera, "When?", age) }
+    topics = ["Sowing", "Wells"].map(title => answered_topic(team, Title(title), [
+      ask(team.awa, team.dori, "How?", 1),
+    ]))
+    wait(24h * 5)
+    for (topic, age) in [(topics[0], 1), (topics[1], 4)] {
+      _ = tell(team.awa, team.dori, topic, age)
+    }
+
+    rows = team.awa.send(Server.waits.in_own_villages())
+    expect rows.map(it => "{it.village.details.name} {it.quiet_days}") == ["Tera 7", "Dori 1"]
+    expect rows[1].last_told_on == days_ago(1)
+  })
+}
+
+test "renaming a village that's out of touch doesn't make it look new" with scenarios {
+  play(() => {
+    id = add_village(signed_in("admin"), "Tera", [])
+    wait(24h * 60)
+    coordinator = signed_in("admin")
+    was = coordinator.send(Server.villages.list())[0].details
+    _ = coordinator.send(Server.villages.update(id, Edit.of(was, Details { ..was, name: "Téra" })))
+    expect coordinator.send(Server.waits.overview()).villages[0].attention is :out_of_touch
+  })
+}
+
+test "villages that are flagged alike go by their longest wait, and then their silence"
+    with scenarios {
+  play(() => {
+    team = new_team()
+    for age in [31, 1] { _ = ask(team.awa, team.tera, "When?", age) }
+    for age in [31, 5] { _ = ask(team.awa, team.dori, "When?", age) }
+    for age in [32, 0] { _ = ask(team.bouba, team.kaya, "When?", age) }
+    rows = team.fanta.send(Server.waits.overview()).villages
+    expect rows.map(it => Text(it.village.details.name)) == ["Kaya", "Dori", "Tera"]
   })
 }
 
