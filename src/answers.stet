@@ -27,11 +27,6 @@ pub fn shown(db: State, topic: Topic) -> List<ShownAnswer> {
   })
 }
 
-pub spec fn are_shown(saved: [Answer], shown: [ShownAnswer]) -> Bool {
-  shown.size == saved.size
-    and (every i, it in shown { it.version == i + 1 and it.text == saved[i].text })
-}
-
 // `text` is none until the topic has been answered.
 pub data Wording { title: Title, text: AnswerText? }
 
@@ -84,6 +79,13 @@ export mutation write(
 
   db.topics.put(topic_id, topic)
   wanted
+}
+
+// ## For the claims
+
+pub spec fn are_shown(saved: [Answer], shown: [ShownAnswer]) -> Bool {
+  shown.size == saved.size
+    and (every i, it in shown { it.version == i + 1 and it.text == saved[i].text })
 }
 
 spec fn is_explained(topic: Topic, wanted: Wording, revision: Revision?) -> Bool {

@@ -76,6 +76,28 @@ fn group(edit db: State, agronomist: Member, question_ids: [Text], topic_id: Str
   }
 }
 
+// Sends a question back to the inbox. It names the topic, since the screen may be out of date.
+export mutation take_out(edit db: State, edit tx: Tx, question_id: Text, topic_id: Text) {
+  claim succeeds
+    == (is_agronomist(old tx)
+      and (old db).questions.row(question_id) is some(it)
+      and it.topic_id == topic_id
+      and it.hearing is none)
+  claim if succeeds {
+    is_in_inbox(db, question_id) and db.questions.differs_only_at(old db.questions, question_id)
+  }
+
+  question = access.question(db, access.actor(tx, :advise), question_id)
+  if question.topic_id != topic_id { fail calls.invalid("That question has already been moved.") }
+  if question.hearing is not none {
+    fail calls.invalid("The village has heard this answer, so its question stays here.")
+  }
+
+  db.questions.put(question_id, Question { ..question, topic_id: none, grouped_on: none })
+}
+
+// ## For the claims
+
 spec fn is_agronomist(tx: Tx) -> Bool { tx.role == Role.agronomist.rank() }
 
 spec fn is_in_inbox(db: State, id: Str) -> Bool {
@@ -113,24 +135,4 @@ spec fn is_only_grouped(was: Question?, now: Question?, today: Date) -> Bool {
   topic_id = now?.topic_id else return now == was
   now == was
     or (earlier.is_unsorted() and now == Question { ..earlier, topic_id, grouped_on: today })
-}
-
-// Sends a question back to the inbox. It names the topic, since the screen may be out of date.
-export mutation take_out(edit db: State, edit tx: Tx, question_id: Text, topic_id: Text) {
-  claim succeeds
-    == (is_agronomist(old tx)
-      and (old db).questions.row(question_id) is some(it)
-      and it.topic_id == topic_id
-      and it.hearing is none)
-  claim if succeeds {
-    is_in_inbox(db, question_id) and db.questions.differs_only_at(old db.questions, question_id)
-  }
-
-  question = access.question(db, access.actor(tx, :advise), question_id)
-  if question.topic_id != topic_id { fail calls.invalid("That question has already been moved.") }
-  if question.hearing is not none {
-    fail calls.invalid("The village has heard this answer, so its question stays here.")
-  }
-
-  db.questions.put(question_id, Question { ..question, topic_id: none, grouped_on: none })
 }

@@ -107,6 +107,8 @@ pub spec fn is_kept_waiting(db: State, village_id: Str, today: Date, days: Int) 
     })
 }
 
+// ## Lemmas
+
 // However the rules above are worded, a question that hasn't been heard leaves its village owed.
 pub proof fn unheard_questions_are_owed(db: State) {
   claim every id: Text {
@@ -126,6 +128,7 @@ pub proof fn day_numbers_keep_order(a: Date, b: Date) {
   time.epoch_day_is_monotonic(b, a)
 }
 
+// So what's proved of `access.redacted`'s copy is true of the saved data too.
 pub proof fn names_do_not_matter(
   a: State,
   b: State,

@@ -140,14 +140,6 @@ export mutation ask(edit db: State, edit tx: Tx, asking: Asking) -> Text {
   add(edit db, edit tx, question, farmer)
 }
 
-spec fn may_ask(db: State, tx: Tx, asking: Asking) -> Bool {
-  age = time.date(tx.now).day_number() - asking.asked_on.day_number()
-  rules.is_agent_of(db, tx, asking.village_id)
-    and db.villages.row(asking.village_id) is not none
-    and 0 <= age <= oldest_question_days
-    and (if asking.topic_id is some(id) { db.topics.row(id) is not none } else { true })
-}
-
 pub fn add(edit db: State, edit tx: Tx, question: Question, farmer: Label?) -> Text {
   id = tx.new_id()
   db.questions.insert(id, question)
@@ -192,4 +184,14 @@ export mutation withdraw(edit db: State, edit tx: Tx, id: Text) {
 
   db.questions.put(id, Question { ..question, is_withdrawn: true })
   db.farmers.remove(id)
+}
+
+// ## For the claims
+
+spec fn may_ask(db: State, tx: Tx, asking: Asking) -> Bool {
+  age = time.date(tx.now).day_number() - asking.asked_on.day_number()
+  rules.is_agent_of(db, tx, asking.village_id)
+    and db.villages.row(asking.village_id) is not none
+    and 0 <= age <= oldest_question_days
+    and (if asking.topic_id is some(id) { db.topics.row(id) is not none } else { true })
 }

@@ -30,16 +30,6 @@ pub fn errand(db: State, member: Member, village_id: Str, topic_id: Str) -> Erra
   }
 }
 
-pub spec fn is_current(db: State, errand: Errand) -> Bool {
-  errand.latest_version == owed.answers(db, errand.topic_id).size
-    and (every i in 1..errand.question_ids.size {
-      errand.question_ids[i - 1] < errand.question_ids[i]
-    })
-    and (every id: Text {
-      errand.question_ids.has(id) == owed.is_unheard(db, errand.village_id, errand.topic_id, id)
-    })
-}
-
 pub fn unheard_questions(
   db: State,
   member: Member,
@@ -75,6 +65,7 @@ export mutation tell(edit db: State, edit tx: Tx, seen: Seen<Errand>, report: Re
     note: report.note,
   }
 
+  // A valid telling is accepted, and no other.
   claim succeeds
     == (rules.is_agent_of(old db, old tx, reported.village_id)
       and (old db).villages.row(reported.village_id) is not none
@@ -87,6 +78,8 @@ export mutation tell(edit db: State, edit tx: Tx, seen: Seen<Errand>, report: Re
   }
 
   claim if succeeds { settles_just_what_it_should(old db, db, result, reported) }
+
+  // A follow-up is a new question from the same village, dated the day of the telling.
   claim if succeeds and report.follow_up is some(text) {
     any id: Text {
       (old db).questions.row(id) is none
@@ -112,48 +105,6 @@ export mutation tell(edit db: State, edit tx: Tx, seen: Seen<Errand>, report: Re
   settle(edit db, seen.value.question_ids, id, telling)
   add_follow_up(edit db, edit tx, telling, report)
   id
-}
-
-spec fn could_have_happened(db: State, telling: Telling, today: Date) -> Bool {
-  answer = owed.answers(db, telling.topic_id).get(telling.version - 1) else return false
-  answer.written_on <= telling.told_on <= today
-    and (every id: Text {
-      if owed.told(db, telling.village_id, telling.topic_id, id) is some(earlier) {
-        earlier.version <= telling.version and earlier.told_on <= telling.told_on
-      }
-    })
-}
-
-spec fn brings_news(db: State, telling: Telling) -> Bool {
-  (any id: Text { should_settle(db, telling, id) })
-    or (any i, answer in owed.answers(db, telling.topic_id) {
-      i < telling.version
-        and answer.is_correction
-        and answer.written_on <= telling.told_on
-        and owed.has_only_heard_before(db, telling.village_id, telling.topic_id, i)
-    })
-}
-
-spec fn should_settle(db: State, telling: Telling, id: Str) -> Bool {
-  question = owed.asked(db, telling.village_id, telling.topic_id, id) else return false
-  question.hearing is none
-    and question.asked_on <= telling.told_on
-    and (question.grouped_on else question.asked_on) <= telling.told_on
-}
-
-spec fn settles_just_what_it_should(
-  before: State,
-  after: State,
-  telling_id: Str,
-  telling: Telling,
-) -> Bool {
-  hearing = Hearing { telling_id, on: telling.told_on }
-  every id: Text {
-    if before.questions.row(id) is some(it) {
-      after.questions.row(id)
-        == (if should_settle(before, telling, id) { Question { ..it, hearing } } else { it })
-    }
-  }
 }
 
 fn check_telling(db: State, agent: Member, seen: Seen<Errand>, telling: Telling, today: Date) {
@@ -183,35 +134,6 @@ fn check_is_current(db: State, agent: Member, seen: Seen<Errand>) {
   }
 
   seen.check_unchanged(current)
-}
-
-spec fn fits(thread: Thread, telling: Telling, today: Date) -> Bool {
-  answer = thread.answers.get(telling.version - 1) else return false
-  answer.written_on <= telling.told_on <= today
-    and (every it in thread.tellings {
-      it.version <= telling.version and it.told_on <= telling.told_on
-    })
-}
-
-spec fn settles_something(thread: Thread, telling: Telling) -> Bool {
-  (any question in thread.questions { question.is_settled_by(telling) })
-    or (any i in 0..telling.version {
-      thread.has_missed(i) and thread.answers[i].written_on <= telling.told_on
-    })
-}
-
-proof fn threads_judge_as_rows_do(db: State, thread: Thread, telling: Telling, today: Date) {
-  require ledger.is_whole(db, telling.village_id, telling.topic_id, thread)
-
-  claim fits(thread, telling, today) == could_have_happened(db, telling, today)
-  claim settles_something(thread, telling) == brings_news(db, telling)
-  claim if settles_something(thread, telling) { thread.waiting_since() is not none }
-
-  prove every i, answer in thread.answers {
-    thread.has_missed(i)
-      == (answer.is_correction
-        and owed.has_only_heard_before(db, telling.village_id, telling.topic_id, i))
-  }
 }
 
 fn check_is_owed(db: State, thread: Thread) {
@@ -285,12 +207,6 @@ fn settle(edit db: State, question_ids: [Text], telling_id: Str, telling: Tellin
   }
 }
 
-spec fn is_only_settled(was: Question?, now: Question?, telling_id: Str, telling: Telling) -> Bool {
-  earlier = was else return now is none
-  hearing = Hearing { telling_id, on: telling.told_on }
-  now == was or (earlier.is_settled_by(telling) and now == Question { ..earlier, hearing })
-}
-
 fn add_follow_up(edit db: State, edit tx: Tx, telling: Telling, report: Report) {
   text = report.follow_up else return
   follow_up = Question {
@@ -346,6 +262,98 @@ fn unsettle(edit db: State, telling_id: Str) {
 
     _ = db.questions.update(id, question => { question.hearing = none })
   }
+}
+
+// ## For the claims
+
+// Whether the errand has the latest version, and the unheard questions in the order of their ids.
+pub spec fn is_current(db: State, errand: Errand) -> Bool {
+  errand.latest_version == owed.answers(db, errand.topic_id).size
+    and (every i in 1..errand.question_ids.size {
+      errand.question_ids[i - 1] < errand.question_ids[i]
+    })
+    and (every id: Text {
+      errand.question_ids.has(id) == owed.is_unheard(db, errand.village_id, errand.topic_id, id)
+    })
+}
+
+spec fn could_have_happened(db: State, telling: Telling, today: Date) -> Bool {
+  answer = owed.answers(db, telling.topic_id).get(telling.version - 1) else return false
+  answer.written_on <= telling.told_on <= today
+    and (every id: Text {
+      if owed.told(db, telling.village_id, telling.topic_id, id) is some(earlier) {
+        earlier.version <= telling.version and earlier.told_on <= telling.told_on
+      }
+    })
+}
+
+// Whether it settles a question, or carries a correction that the village was owed by then.
+spec fn brings_news(db: State, telling: Telling) -> Bool {
+  (any id: Text { should_settle(db, telling, id) })
+    or (any i, answer in owed.answers(db, telling.topic_id) {
+      i < telling.version
+        and answer.is_correction
+        and answer.written_on <= telling.told_on
+        and owed.has_only_heard_before(db, telling.village_id, telling.topic_id, i)
+    })
+}
+
+spec fn should_settle(db: State, telling: Telling, id: Str) -> Bool {
+  question = owed.asked(db, telling.village_id, telling.topic_id, id) else return false
+  question.hearing is none
+    and question.asked_on <= telling.told_on
+    and (question.grouped_on else question.asked_on) <= telling.told_on
+}
+
+spec fn settles_just_what_it_should(
+  before: State,
+  after: State,
+  telling_id: Str,
+  telling: Telling,
+) -> Bool {
+  hearing = Hearing { telling_id, on: telling.told_on }
+  every id: Text {
+    if before.questions.row(id) is some(it) {
+      after.questions.row(id)
+        == (if should_settle(before, telling, id) { Question { ..it, hearing } } else { it })
+    }
+  }
+}
+
+// `fits` and `settles_something` say the same of a thread as those do of the saved rows.
+spec fn fits(thread: Thread, telling: Telling, today: Date) -> Bool {
+  answer = thread.answers.get(telling.version - 1) else return false
+  answer.written_on <= telling.told_on <= today
+    and (every it in thread.tellings {
+      it.version <= telling.version and it.told_on <= telling.told_on
+    })
+}
+
+spec fn settles_something(thread: Thread, telling: Telling) -> Bool {
+  (any question in thread.questions { question.is_settled_by(telling) })
+    or (any i in 0..telling.version {
+      thread.has_missed(i) and thread.answers[i].written_on <= telling.told_on
+    })
+}
+
+proof fn threads_judge_as_rows_do(db: State, thread: Thread, telling: Telling, today: Date) {
+  require ledger.is_whole(db, telling.village_id, telling.topic_id, thread)
+
+  claim fits(thread, telling, today) == could_have_happened(db, telling, today)
+  claim settles_something(thread, telling) == brings_news(db, telling)
+  claim if settles_something(thread, telling) { thread.waiting_since() is not none }
+
+  prove every i, answer in thread.answers {
+    thread.has_missed(i)
+      == (answer.is_correction
+        and owed.has_only_heard_before(db, telling.village_id, telling.topic_id, i))
+  }
+}
+
+spec fn is_only_settled(was: Question?, now: Question?, telling_id: Str, telling: Telling) -> Bool {
+  earlier = was else return now is none
+  hearing = Hearing { telling_id, on: telling.told_on }
+  now == was or (earlier.is_settled_by(telling) and now == Question { ..earlier, hearing })
 }
 
 spec fn is_only_unsettled(was: Question?, now: Question?, telling_id: Str) -> Bool {

@@ -38,19 +38,6 @@ pub fn stage_of(threads: [Thread]) -> Stage {
   if threads.any(thread => thread.answers.is_empty()) { :needs_answer } else { :being_carried }
 }
 
-// The stage that the saved rows give.
-pub spec fn true_stage(db: State, topic_id: Str) -> Stage {
-  if any village_id: Text { owed.is_owed(db, village_id, topic_id) } {
-    return if owed.answers(db, topic_id).is_empty() { :needs_answer } else { :being_carried }
-  }
-
-  if any village_id: Text { owed.is_in_topic(db, village_id, topic_id) } {
-    :heard_by_all
-  } else {
-    :unused
-  }
-}
-
 // One village's part in a topic. `days_waiting` is none once it's owed nothing.
 pub data Standing {
   village: ListedVillage,
@@ -126,6 +113,19 @@ fn standing(db: State, member: Member, today: Date, village_id: Str, topic_id: S
 
 // ## For the claims
 
+// The stage that the saved rows give.
+pub spec fn true_stage(db: State, topic_id: Str) -> Stage {
+  if any village_id: Text { owed.is_owed(db, village_id, topic_id) } {
+    return if owed.answers(db, topic_id).is_empty() { :needs_answer } else { :being_carried }
+  }
+
+  if any village_id: Text { owed.is_in_topic(db, village_id, topic_id) } {
+    :heard_by_all
+  } else {
+    :unused
+  }
+}
+
 // Whether it has the stage that the saved rows give, and each of its villages with their true wait.
 spec fn is_true_topic(db: State, today: Date, id: Str, topic: ShownTopic) -> Bool {
   topic.stage == true_stage(db, id)
@@ -145,6 +145,7 @@ spec fn is_true_standing(db: State, today: Date, topic_id: Str, standing: Standi
   owed.has_waited(db, standing.village.id, topic_id, today, days)
 }
 
+// What's true of the redacted data is true of the saved data.
 proof fn names_do_not_matter(a: State, b: State, today: Date, id: Str, topic: ShownTopic) {
   require identical(b, State { ..a, farmers: b.farmers })
 

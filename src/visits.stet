@@ -81,7 +81,7 @@ fn deliveries(db: State, member: Member, today: Date, village_id: Str) -> List<D
   }
 
   ready.map(debt => {
-    :topic(topic_id) = debt.subject else never
+    :topic(topic_id) = debt.subject else panic("only a topic has an answer to tell")
     delivery(db, member, village_id, topic_id, ledger.days_between(debt.since, today), today)
   })
 }
@@ -223,6 +223,7 @@ spec fn is_unanswered(db: State, village_id: Str, id: Str) -> Bool {
   owed.answers(db, topic_id).is_empty()
 }
 
+// What's true of the redacted data is true of the saved data.
 proof fn names_do_not_matter(a: State, b: State, today: Date, village_id: Str, visit: Visit) {
   require identical(b, State { ..a, farmers: b.farmers })
 

@@ -134,12 +134,6 @@ fn open_waits(db: State, member: Member, today: Date, village_id: Str) -> List<O
     .map(debt => OpenWait { days: days_between(debt.since, today), is_ready: debt.is_ready })
 }
 
-spec fn is_truly_flagged(db: State, today: Date, row: VillageWaits) -> Bool {
-  (row.attention is :neglected) == owed.is_kept_waiting(db, row.village.id, today, neglected_days)
-    and (row.attention is :neglected | :behind)
-      == owed.is_kept_waiting(db, row.village.id, today, behind_days)
-}
-
 // Returns the days from asking to hearing, for each question that was heard on a day that counts.
 fn waits_ended(questions: [Question], counts: fn(Date) -> Bool) -> List<Int> {
   questions.filter_map(question => {
@@ -160,6 +154,14 @@ fn month(questions: [Question], today: Date, months_ago: Int) -> Month {
   start = today.with_day(1).plus_months(-months_ago) else panic("the clock is in the year 0")
   waits = waits_ended(questions, day => day.with_day(1) == start)
   Month { start, heard_count: waits.size, typical_wait: median(waits) }
+}
+
+// ## For the claims
+
+spec fn is_truly_flagged(db: State, today: Date, row: VillageWaits) -> Bool {
+  (row.attention is :neglected) == owed.is_kept_waiting(db, row.village.id, today, neglected_days)
+    and (row.attention is :neglected | :behind)
+      == owed.is_kept_waiting(db, row.village.id, today, behind_days)
 }
 
 spec fn was_heard_lately(question: Question, today: Date) -> Bool {
