@@ -20,11 +20,11 @@ The board is every village, question, answer, telling and wait.
 1. Only an agent assigned to a village can ask for it, and only in their own name.
 2. A question keeps its village, its words and the day it was asked, however it's grouped, so joining a topic never changes the day that a wait counts from. It's never deleted.
 3. An agent may put a question in a topic as they type it in, so that a known answer can be told on the same visit. Once it's saved, only an agronomist moves it into or out of a topic, and nobody moves one that has been heard.
-4. A question can only be withdrawn by one of its village's agents, while it's in no topic.
+4. A question can only be withdrawn by one of its village's agents, while it's in no topic. It then stays withdrawn.
 5. Only a village's own agents see which farmer asked.
 
 ### Answers and tellings
-6. Only an agronomist writes an answer. Its earlier versions are kept as they were.
+6. Only an agronomist writes an answer. Each version is dated the day that it's saved, and earlier ones are kept as they were.
 7. Only an agent assigned to a village can mark an answer as told there, and only the agent who recorded a telling can undo it.
 8. A question is heard only by a new telling in its own village. So a village that's added to an answered topic is owed a telling of its own, even if it has heard that answer before.
 9. Nothing is asked or told in the future, and nothing is heard before it was asked or answered. No question counts as heard on a day before it joined its topic.

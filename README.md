@@ -22,36 +22,59 @@ Open http://127.0.0.1:8081 and sign in as that coordinator. Invite an agent and 
     stet test --scripts   # runs the tests, and then the built server
     stet accept           # records the saved types, after they change
 
-To read the code, start with src/records.stet, which has the data, src/rules.stet, which says how it may change, and src/thread.stet, which works out what a village is owed. src/access.stet says who may do what. The screens are in site/src/.
+To read the code, start with src/records.stet, which has the data, src/rules.stet, which says how it may change, and src/thread.stet, which works out what a village is owed. src/owed.stet says that again, for the claims. src/access.stet says who may do what. The screens are in site/src/.
 
 ## What's proved
-These hold for every change that the server can make, including any that's added later. They say what's refused. That the right changes are accepted is only tested.
+The proofs are about the server, and stop at what its queries and mutations return. They take the word of Stet's store and sign-in, and say nothing of a call that panics.
+
+### How saved data may change
+These hold for every change that the server can make, including any that's added later. No change may skip them.
 
 - Only an agent assigned to a village asks for it, withdraws its questions, or marks an answer as told there. Only the agent who recorded a telling undoes it, which leaves its questions unheard.
 - A question keeps its village, its words and its asking date however it's grouped, and is never deleted.
+- A question is withdrawn only while it's in no topic. It then loses its farmer's name, and never changes again.
 - A question becomes heard only by a new telling of its topic in its own village. So a village that's added to an answered topic can't be covered by an earlier telling.
+- A telling settles each of that village's questions that was asked, and had joined the topic, by the day told. Its version and its day are no older than the village's last.
 - No question is heard on a day before it joined its topic. One that an agronomist moves joins on the day of the move, and nothing else changes that day. One that's typed straight into a topic joins on the day asked.
-- Nothing is asked or told in the future, or told before it was written.
+- Nothing is asked or told in the future, or told before it was written. A new version of an answer has the day that it was saved, and its author's name.
 - Only an agronomist writes an answer, or moves a question once it's saved. A question that's been heard isn't moved, and an answer's earlier versions are kept.
-- Only a coordinator changes villages or assigns agents.
+- Only a coordinator changes villages, assigns agents or sets someone else's name.
+- Each village and topic that a question or a telling names exists.
 
-These are proved of the functions that work out the waits. Getting from their results to a screen is only tested.
+### What's accepted
+- A valid question, withdrawal, grouping, taking out, answer, telling or undoing is accepted. Each mutation's claims say what's valid, in the terms of NOTES.md.
+- A question is saved as it was typed. Grouping moves just the questions that were chosen. An answer is saved as it was written, and is a correction just when the agronomist marks a later version so.
+- A telling is saved as it was reported, with its follow-up. It's refused if it would settle neither a question nor a correction. Undoing it reopens just the questions that it settled.
 
-- The list of what a village is owed covers each of its unheard questions, from no later than the day it was asked, and has the longest wait first.
-- A village that heard an old version is owed its correction. Finding the village's tellings is only tested.
-- A topic counts as heard by all just when it has villages and none of them is owed anything. Finding those villages is only tested.
-- A village counts as neglected just when one of the waits that were found for it has reached the limit in share/limits.stet.
-- One function alone can read a farmer's saved name, and it gives that only to an agent assigned to the name's village.
+### What's shown
+These are proved against src/owed.stet, which says what a village is owed from the saved rows alone. So they cover finding the rows too.
+
+- **A topic is shown as heard by all just when it has villages and none is owed anything,** corrections included. That goes for its own screen and its row on the board. Its screen has each of its villages, with how long that has waited.
+- **A visit lists each answer that the village is owed, once, with the longest wait first,** and no other. Each has its true wait, its saved text and the questions that are owed it, and is marked if it corrects what the village heard. Every unheard question that wasn't withdrawn is on that list, or among those that have no answer yet.
+- **The overview has every village, and flags one as neglected just when something that it's owed has waited as long as the limit** in share/limits.stet. Otherwise it's flagged as falling behind just when a wait has reached that lower limit. The limits' values are only tested.
+- Nobody who has a role is refused one of those three screens, if its topic or village exists.
+- The typical wait is the median of the waits that it's given, rounded up. Finding the questions for it is only tested.
+
+### Farmers' names
+- No query that takes the saved data replies or refuses differently if the farmers' names change in villages that aren't the caller's, or are added or erased there. src/privacy.stet lists those queries, so add any new one. This says nothing of timing.
+- No other query, and no mutation, can read a saved name. That they don't show whether one was noted isn't proved.
+
+A farmer's name is only private in its own field, and not if it's typed into a question or a note. A coordinator could also see one, by assigning a second account of their own to the village.
+
+## What's checked as it runs
+- Each change is also tested against `State.rules`, and is refused if it breaks one.
+- Nothing is heard before it was asked. That's tested whenever a question is made or read.
+- Rows that another release saved weren't covered by this one's proofs. So it starts only if their villages and topics exist, and none was heard before it joined its topic.
 
 ## What's only tested
-- Every screen, with its figures, lists and drawings, the medians, and the suggestions of similar questions.
-- That each role is refused the others' calls, that a newcomer sees nothing of the board, and that no reply gives away a farmer's name or an email address.
+- The page: every screen as it's drawn, and what its forms send.
+- The rest of what the queries return. That includes which topics the board lists and their waits there, the inbox, a village's history, the monthly figures, being out of touch, the order of villages, and the suggestions of similar questions.
+- That each role is refused the others' calls, that a newcomer sees nothing of the board, and that no reply gives away an email address.
+- That a village's own agents do see its farmers' names.
+- Changes to villages and accounts: that valid ones are accepted, that a district's names differ, and that an agent who leaves loses their villages.
 - Stale screens, two people acting at once, lost replies, crashes and restarts.
-- That a telling settles every question that had joined by its day, and is refused if it would settle neither a question nor a correction.
-- That the lists match a plain model over generated histories, including tellings that are typed in late.
+- That the visits, the topics and the board match a plain model over generated histories, including tellings that are typed in late.
 - That the main queries answer within two seconds with 100 villages and 4,300 questions. They took under 0.1 s when this was written.
-
-That nothing is heard before it was asked, and that only a coordinator sets someone else's name, are checked on every change. A farmer's name is only private in its own field, and not if it's typed into a question or a note. A coordinator could also see one, by assigning a second account of their own to the village.
 
 ## Stet's parts
 The page uses the starter's look, data_table, dialog, toasts, menus, combobox, drafts, avatar and icons. The inbox is a list and not a data_table, since its questions run to several lines and are always in one order. A village is chosen with a plain select and not a combobox, since an agent has only a few. Stet has no part for charts, so those are drawn with CSS.
