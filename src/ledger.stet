@@ -119,6 +119,10 @@ pub fn asked_by(db: State, member: Member, village_id: Str) -> List<Question> {
     }
   }
 
+  claim every question in result {
+    question.village_id == village_id and any id: Text { db.questions.row(id) == question }
+  }
+
   access.questions_from(db, member, village_id).map(row => copy row.1)
 }
 
@@ -172,6 +176,14 @@ fn topics_of(db: State, member: Member, village_id: Str) -> List<Text> {
     if db.tellings.row(telling_id) is some(it) and it.village_id == village_id {
       told.has(it.topic_id)
     }
+  }
+
+  prove if db.is_valid() {
+    every id in asked { db.topics.row(id) is not none }
+  }
+
+  prove if db.is_valid() {
+    every id in told { db.topics.row(id) is not none }
   }
 
   Set.of(asked + told).keys()

@@ -40,6 +40,7 @@ pub fn unheard_questions(
     (any row in result { row.0 == id }) == owed.is_unheard(db, village_id, topic_id, id)
   }
 
+  claim every (id, question) in result { db.questions.row(id) == question }
   claim every i in 1..result.size { result[i - 1].0 < result[i].0 }
 
   access.questions_of_thread(db, member, village_id, topic_id).filter(row => row.1.hearing is none)

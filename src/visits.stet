@@ -126,6 +126,10 @@ fn delivery(
   topic = access.topic(db, member, topic_id)
   thread = ledger.thread_of(db, member, village_id, topic_id)
   unheard = tellings.unheard_questions(db, member, village_id, topic_id)
+  prove if db.is_valid() {
+    every row in unheard { db.has_rows_of(row.1) }
+  }
+
   Delivery {
     topic_id,
     title: topic.title,
