@@ -151,6 +151,29 @@ test "an agent is stopped once if the answer is corrected under them" with scena
   })
 }
 
+test "a telling from an older printed list doesn't pass for the correction"
+    with scenarios, test_tabs {
+  play(() => {
+    team = new_team()
+    topic = answered_topic(team, "Sowing", [ask(team.awa, team.tera, "When?", 3)])
+
+    // Awa leaves on March 1 with version 1 on paper, tells it on the 3rd and is back on the 5th.
+    wait(24h)
+    answer(team, topic, "Sow in July.", :correction)
+    wait(72h)
+    tab = team.awa.open_tab("/visits/{team.tera}")
+    tab.click("Mark as told: Sowing")
+    tab.type("Told on", "2027-03-03")
+    tab.click("Record the telling")
+    expect to_tell(team, team.tera) == ["Sowing 7"]
+    expect tab.attribute("Version you read out", "aria-invalid") == "true"
+
+    tab.type("Version you read out", "1")
+    tab.click("Record the telling")
+    expect to_tell(team, team.tera) == ["Sowing 3 correction"]
+  })
+}
+
 test "a question that's withdrawn stops waiting, but stays on record" with scenarios, test_tabs {
   play(() => {
     team = new_team()
