@@ -43,7 +43,8 @@ The board is every village, question, answer, telling and wait.
 - One telling settles all of that village's questions that were asked, and had joined the topic, by the day it was told. The others stay on the village's list, waiting from the day asked, and the page tells the agent so.
 - A telling that would settle neither a question nor a correction is refused at its date, and nothing is saved. The refusal names the day that the waiting question joined, or the earliest if there are several.
 - A follow-up is a new question from the same village, dated the day of the telling. It stays if the telling is undone.
-- An agent says which version they read out, since a printed list may be older than the answer. It can't be older than one that the village has heard, nor dated before the last telling there.
+- An agent says which version they read out, since a printed list may be older than the answer. If there are several, none is chosen for them. It can't be older than one that the village has heard, nor dated before the last telling there.
+- An agronomist says whether an edit is a correction, and is asked again if a colleague saves another version first.
 - A correction's wait counts from the day that it was written. It counts toward neglect, but not toward the typical wait, which is the median over the questions heard in the last 90 days.
 - A withdrawn question stays listed under its village, but the farmer's name is erased.
 - An agent who is disabled or given another role loses their villages.

@@ -141,11 +141,12 @@ test "an agent is stopped once if the answer is corrected under them" with scena
     answer(team, topic, "Sow in July.", :correction)
     expect becomes_true(5s, () => tab.is_visible("Sow in July."))
     wait(1s)
+    tab.type("Version you read out", "1")
     tab.click("Record the telling")
     expect tab.has_text(css("body"), "has changed since")
     expect to_tell(team, team.tera) == ["Sowing 3"]
 
-    tab.type("Version you read out", "1")
+    wait(1s)
     tab.click("Record the telling")
     expect tab.has_text(css(".delivery"), "What this village heard on Mar 1, 2027 is out of date.")
   })

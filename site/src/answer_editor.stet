@@ -26,7 +26,11 @@ pub view AnswerEditor(topic: ShownTopic, on.close) {
       "An agent will translate this aloud, so keep the sentences short, and use measures that people have to hand."
     </small>
     if not topic.answers.is_empty() {
-      <RevisionChoice told_count={topic.standings.count(it => not it.tellings.is_empty())}/>
+      // The choice is about one version, so it's asked again if a colleague saves another.
+      <RevisionChoice
+        key={topic.answers.size}
+        told_count={topic.standings.count(it => not it.tellings.is_empty())}
+      />
     }
     <drafts.Autosave name="answer {topic.id}"/>
     <footer>

@@ -34,7 +34,7 @@ pub view DeliveryCard(delivery: Delivery, may_tell: Bool, day: Date, on.told: Da
     <p class="print-only write-in">"Told on"</p>
     <p class="print-only write-in">"Follow-up"</p>
     if may_tell and @is_recording {
-      // allow(unchecked-edit): This only adds a telling, and suggests its day and version.
+      // allow(unchecked-edit): This only adds a telling, and suggests its day.
       <form class="telling-form no-print" key={delivery.topic_id} on.submit={await record(form)}>
         <TellingFields answers={delivery.answers} day={day}/>
         <footer>
@@ -69,6 +69,8 @@ view EarlierTelling(delivery: Delivery) {
   }
 }
 
+// No version is chosen at first, since a printed list may be older than the answer, and taking it
+// for the newest would leave the village following bad advice.
 view TellingFields(answers: List<ShownAnswer>, day: Date) {
   <div class="field-pair">
     <Field label="Told on" name="told_on" type="date" value={day} required/>
@@ -78,7 +80,8 @@ view TellingFields(answers: List<ShownAnswer>, day: Date) {
       <div>
         <label>
           "Version you read out"
-          <select name="version" value="{answers.size}">
+          <select name="version" required>
+            <option value="">"Choose a version"</option>
             for answer in answers.reversed() {
               <option value="{answer.version}">
                 "Version {answer.version}, of {locale.date(answer.written_on)}"
