@@ -1,11 +1,15 @@
-import calls { Edit }
+import calls { Edit, Seen }
 import test_tabs { css }
 import server/scenarios { wait }
 import ./account { signed_in }
-import ./helpers { Team, add_village, answered_topic, ask, days_ago, new_team, new_topic, tell }
+import ./helpers {
+  Team, add_village, answer, answered_topic, ask, days_ago, errand_on_list, new_team, new_topic,
+  tell,
+}
 import ./main { play }
-import ./questions
+import ./questions { Asking }
 import ./records { Title }
+import ./tellings { Report }
 import ./villages { Details }
 import ./visits
 
@@ -112,6 +116,26 @@ test "a village has been quiet since its latest question or telling" with scenar
     rows = team.awa.send(Server.waits.in_own_villages())
     expect rows.map(it => "{it.village.details.name} {it.quiet_days}") == ["Tera 7", "Dori 1"]
     expect rows[1].last_told_on == days_ago(1)
+  })
+}
+
+test "a village that has only just asked isn't neglected over an old correction" with scenarios {
+  play(() => {
+    team = new_team()
+    topic_id = answered_topic(team, "Sowing", [ask(team.awa, team.dori, "When?", 0)])
+    answer(team, topic_id, "Sow in July.", :correction)
+    wait(24h * 40)
+
+    // Tera asked two days ago, and is told today from an old list that has version 1.
+    awa = signed_in("awa")
+    asking = Asking { village_id: team.tera, text: "When?", asked_on: days_ago(2), topic_id }
+    _ = awa.send(Server.questions.ask(asking))
+    seen = Seen.of(errand_on_list(awa, team.tera, topic_id))
+    _ = awa.send(Server.tellings.tell(seen, Report { told_on: days_ago(0), version: 1 }))
+
+    rows = awa.send(Server.waits.in_own_villages())
+    expect rows.map(it => "{it.village.details.name} {it.attention.name} {it.longest_wait else 0}")
+      == ["Dori neglected 40", "Tera on_track 2"]
   })
 }
 
