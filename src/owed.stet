@@ -120,6 +120,16 @@ pub proof fn unheard_questions_are_owed(db: State) {
   }
 }
 
+// Nor does a wait ever begin before the village had asked about the topic, or been told of it.
+pub proof fn no_wait_begins_before_asking(db: State, village_id: Str, topic_id: Str, since: Date) {
+  require began_waiting(db, village_id, topic_id, since)
+
+  claim any id: Text {
+    (asked(db, village_id, topic_id, id) is some(question) and question.asked_on <= since)
+      or (told(db, village_id, topic_id, id) is some(telling) and telling.told_on <= since)
+  }
+}
+
 pub proof fn day_numbers_keep_order(a: Date, b: Date) {
   claim (a <= b) == (a.day_number() <= b.day_number())
 
