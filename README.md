@@ -52,6 +52,7 @@ These are proved against src/owed.stet, which says what a village is owed from t
 - **A topic is shown as heard by all just when it has villages and none is owed anything,** corrections included. That goes for its own screen and its row on the board. Its screen has each of its villages, with how long that has waited.
 - **A visit lists each answer that the village is owed, once, with the longest wait first,** and no other. Each has its true wait, its saved text and the questions that are owed it, and is marked if it corrects what the village heard. Every unheard question that wasn't withdrawn is on that list, or among those that have no answer yet.
 - **The overview has every village, and flags one as neglected just when something that it's owed has waited as long as the limit** in share/limits.stet. Otherwise it's flagged as falling behind just when a wait has reached that lower limit. The limits' values are only tested.
+- No wait begins before the village asked about the topic, or was told of it.
 - Nobody who has a role is refused one of those three screens, if its topic or village exists.
 - The typical wait is the median of the waits that it's given, rounded up. Finding the questions for it is only tested.
 

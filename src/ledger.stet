@@ -260,6 +260,20 @@ proof fn whole_threads_are_true(db: State, village_id: Str, topic_id: Str, threa
     thread.has_missed(i)
       == (answer.is_correction and owed.has_only_heard_before(db, village_id, topic_id, i))
   }
+
+  prove every day: Date {
+    thread.had_come_in_by(day) == owed.had_come_in_by(db, village_id, topic_id, day)
+  }
+
+  prove if thread.waiting_since() is some(since) {
+    owed.is_owed_from(db, village_id, topic_id, since)
+  }
+
+  prove every day: Date {
+    if owed.is_owed_from(db, village_id, topic_id, day) {
+      thread.waiting_since() is some(since) and since <= day
+    }
+  }
 }
 
 pub spec fn has_true_corrections(

@@ -56,11 +56,21 @@ pub spec fn has_asked_on(db: State, village_id: Str, topic_id: Str, day: Date) -
   }
 }
 
-// Whether advice that the village heard was corrected on this day, and it hasn't been told so.
-pub spec fn was_corrected_on(db: State, village_id: Str, topic_id: Str, day: Date) -> Bool {
+// Whether the village had asked about the topic by this day, or been told its answer.
+pub spec fn had_come_in_by(db: State, village_id: Str, topic_id: Str, day: Date) -> Bool {
+  (any id: Text {
+    asked(db, village_id, topic_id, id) is some(it) and it.asked_on <= day
+  })
+    or (any id: Text {
+      told(db, village_id, topic_id, id) is some(it) and it.told_on <= day
+    })
+}
+
+// Whether advice that the village heard had been corrected by this day, and it hasn't been told so.
+pub spec fn was_corrected_by(db: State, village_id: Str, topic_id: Str, day: Date) -> Bool {
   any i, answer in answers(db, topic_id) {
     answer.is_correction
-      and answer.written_on == day
+      and answer.written_on <= day
       and has_only_heard_before(db, village_id, topic_id, i)
   }
 }
@@ -72,7 +82,9 @@ pub spec fn is_owed_a_correction(db: State, village_id: Str, topic_id: Str) -> B
 }
 
 pub spec fn is_owed_from(db: State, village_id: Str, topic_id: Str, day: Date) -> Bool {
-  has_asked_on(db, village_id, topic_id, day) or was_corrected_on(db, village_id, topic_id, day)
+  has_asked_on(db, village_id, topic_id, day)
+    or (was_corrected_by(db, village_id, topic_id, day)
+      and had_come_in_by(db, village_id, topic_id, day))
 }
 
 pub spec fn is_owed(db: State, village_id: Str, topic_id: Str) -> Bool {
@@ -120,7 +132,23 @@ pub proof fn unheard_questions_are_owed(db: State) {
   }
 }
 
-// Nor does a wait ever begin before the village had asked about the topic, or been told of it.
+// So does a correction that it has missed.
+pub proof fn missed_corrections_are_owed(db: State, village_id: Str, topic_id: Str) {
+  claim if is_owed_a_correction(db, village_id, topic_id) { is_owed(db, village_id, topic_id) }
+
+  prove every id: Text {
+    every i, answer in answers(db, topic_id) {
+      if told(db, village_id, topic_id, id) is some(it)
+          and answer.is_correction
+          and has_only_heard_before(db, village_id, topic_id, i) {
+        is_owed_from(db, village_id, topic_id, it.told_on)
+          or is_owed_from(db, village_id, topic_id, answer.written_on)
+      }
+    }
+  }
+}
+
+// And no wait begins before the village had asked about the topic, or been told of it.
 pub proof fn no_wait_begins_before_asking(db: State, village_id: Str, topic_id: Str, since: Date) {
   require began_waiting(db, village_id, topic_id, since)
 
@@ -154,4 +182,12 @@ pub proof fn names_do_not_matter(
   claim is_owed(a, village_id, topic_id) == is_owed(b, village_id, topic_id)
   claim has_waited(a, village_id, topic_id, today, days)
     == has_waited(b, village_id, topic_id, today, days)
+
+  prove every day: Date {
+    is_owed_from(a, village_id, topic_id, day) == is_owed_from(b, village_id, topic_id, day)
+  }
+
+  prove every since: Date {
+    began_waiting(a, village_id, topic_id, since) == began_waiting(b, village_id, topic_id, since)
+  }
 }

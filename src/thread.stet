@@ -13,25 +13,26 @@ pub fn Thread.waiting_since(self) -> Date? {
     question.hearing is not none or (result is some(since) and since <= question.asked_on)
   }
 
-  // Nor is a correction.
+  // Nor is a correction, which counts from when it was written or the village first came in.
   claim every i in 0..@answers.size {
-    not @has_missed(i) or (result is some(since) and since <= @answers[i].written_on)
+    not @has_missed(i)
+      or (result is some(since) and (since <= @answers[i].written_on or @has_nothing_before(since)))
   }
 
   // And no wait is made up.
   claim if result is some(since) {
     (any question in @questions { question.hearing is none and question.asked_on == since })
-      or (any i in 0..@answers.size { @has_missed(i) and @answers[i].written_on == since })
+      or (@had_come_in_by(since)
+        and any i in 0..@answers.size { @has_missed(i) and @answers[i].written_on <= since })
   }
 
-  match (@first_unheard_question(), @first_missed_correction()) {
-    (some(asked_on), some(corrected_on)) => if asked_on < corrected_on {
-      asked_on
-    } else {
-      corrected_on
-    }
-    (asked_on, none) => asked_on
-    (none, corrected_on) => corrected_on
+  earlier(@first_unheard_question(), @owed_a_correction_since())
+}
+
+fn earlier(first: Date?, second: Date?) -> Date? {
+  match (first, second) {
+    (some(a), some(b)) => if a < b { a } else { b }
+    (day, none) | (none, day) => day
   }
 }
 
@@ -43,8 +44,25 @@ pub spec fn Thread.has_missed(self, i: Int) -> Bool {
     and (every telling in @tellings { telling.version <= i })
 }
 
+pub spec fn Thread.had_come_in_by(self, day: Date) -> Bool {
+  (any it in @questions { it.asked_on <= day }) or (any it in @tellings { it.told_on <= day })
+}
+
+pub spec fn Thread.has_nothing_before(self, day: Date) -> Bool {
+  (every it in @questions { day <= it.asked_on }) and (every it in @tellings { day <= it.told_on })
+}
+
 fn Thread.first_unheard_question(self) -> Date? {
   @questions.filter(it => it.hearing is none).map(it => it.asked_on).min()
+}
+
+// A village may be told an old version long after it was corrected. It wasn't waiting for the
+// correction before it had asked.
+fn Thread.owed_a_correction_since(self) -> Date? {
+  written_on = try @first_missed_correction()
+  first_asked_on = @questions.map(it => it.asked_on).min()
+  came_in_on = try earlier(first_asked_on, @tellings.map(it => it.told_on).min())
+  if written_on < came_in_on { came_in_on } else { written_on }
 }
 
 // A village that has heard nothing has nothing to be corrected.

@@ -37,6 +37,13 @@ test "a village is owed the first correction after the newest version that it he
 test "a village that has heard nothing waits from its own question, and not from a correction" {
   answers = [written(2), written(6, true)]
   expect Thread { answers, questions: [asked(9)], tellings: [] }.waiting_since() == march(9)
-  expect Thread { answers, questions: [asked(9)], tellings: [told(1)] }.waiting_since() == march(6)
+  expect Thread { answers, questions: [asked(9)], tellings: [told(1)] }.waiting_since() == march(9)
   expect Thread { answers, questions: [asked(3)], tellings: [told(1)] }.waiting_since() == march(3)
+}
+
+test "a correction is owed from the day that it was written, unless the village came in later" {
+  thread = Thread { answers: [written(2), written(6, true)], questions: [], tellings: [told(1)] }
+  expect Thread { ..thread, questions: [asked(9), heard(3)] }.waiting_since() == march(6)
+  expect Thread { ..thread, questions: [heard(12), heard(9)] }.waiting_since() == march(9)
+  expect thread.waiting_since() == march(20)
 }

@@ -83,15 +83,37 @@ fn shown(db: State, member: Member, today: Date, id: Str) -> ShownTopic {
   claim if succeeds { is_true_topic(db, today, id, result) }
 
   topic = access.topic(db, member, id)
-  village_ids = ledger.villages_in(db, member, id)
-  standings = village_ids.map(village_id => standing(db, member, today, village_id, id))
   ShownTopic {
     id,
     wording: Wording(topic),
-    stage: stage_of(ledger.threads_in(db, member, village_ids, id)),
+    stage: stage(db, member, id),
     answers: answers.shown(db, topic),
-    standings: standings.sorted_by(it => -(it.days_waiting else -1)),
+    standings: standings(db, member, today, id),
   }
+}
+
+fn stage(db: State, member: Member, id: Str) -> Stage {
+  claim if db.topics.row(id) is not none { succeeds }
+  claim if succeeds { result == true_stage(db, id) }
+
+  stage_of(ledger.threads_in(db, member, ledger.villages_in(db, member, id), id))
+}
+
+fn standings(db: State, member: Member, today: Date, id: Str) -> List<Standing> {
+  claim if db.is_valid() { succeeds }
+  claim if succeeds {
+    every village_id: Text {
+      owed.is_in_topic(db, village_id, id) == (any it in result { it.village.id == village_id })
+    }
+  }
+
+  claim if succeeds {
+    every it in result { is_true_standing(db, today, id, it) }
+  }
+
+  ledger.villages_in(db, member, id)
+    .map(village_id => standing(db, member, today, village_id, id))
+    .sorted_by(it => -(it.days_waiting else -1))
 }
 
 fn standing(db: State, member: Member, today: Date, village_id: Str, topic_id: Str) -> Standing {
