@@ -11,6 +11,7 @@ import time
 import uuid
 
 VILLAGES, TOPICS, QUESTIONS_PER_TOPIC, UNSORTED = 100, 400, 10, 300
+BACKLOG = 3000
 SLOWEST_SECONDS = 2
 WORDS = """goats termites acacia moringa baobab millet nursery seedlings water manure pits thorns
     pruning leaves yellow roots wind rain seeds shade firewood grafting soil stones""".split()
@@ -125,6 +126,11 @@ def run():
     assert timed(agent, "board/page", query={})["total"] == TOPICS
     assert len(timed(agent, "visits/plan", village_id=villages[0])["deliveries"]) == 3
     assert timed(agent, "suggestions/for_text", text=sentence(8))
+
+    # The inbox is the only place to group questions, so it has to open however far behind it is.
+    for _ in range(BACKLOG - UNSORTED):
+        ask(agent, random.choice(villages))
+    assert len(timed(agronomist, "inbox/get")["to_group"]) == BACKLOG
 
 
 random.seed(1)
