@@ -75,7 +75,7 @@ A farmer's name is only private in its own field, and not if it's typed into a q
 - Changes to villages and accounts: that valid ones are accepted, that a district's names differ, and that an agent who leaves loses their villages.
 - Stale screens, two people acting at once, lost replies, crashes and restarts.
 - That the visits, the topics and the board match a plain model over generated histories, including tellings that are typed in late.
-- That the main queries answer within two seconds with 100 villages and 4,300 questions. They took under 0.1 s when this was written.
+- That the main queries answer within two seconds with 100 villages and 4,300 questions, and the inbox with 3,000 to group. They took about 0.1 s at most when this was written. Their replies grow no faster than the data.
 
 ## Stet's parts
 The page uses the starter's look, data_table, dialog, toasts, menus, combobox, drafts, avatar and icons. The inbox is a list and not a data_table, since its questions run to several lines and are always in one order. A village is chosen with a plain select and not a combobox, since an agent has only a few. Stet has no part for charts, so those are drawn with CSS.

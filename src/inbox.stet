@@ -1,14 +1,15 @@
 // An agronomist's work: questions to group, and topics to answer.
 import time { Date }
 import server/backend { Now, User }
+import ../share/likeness
 import ./access { Member }
 import ./board { TopicSummary }
-import ./likeness
 import ./questions { ShownQuestion }
 import ./state { State }
 
-// `alike_ids` are the other questions in the inbox that seem to ask the same thing.
-pub data Unsorted { question: ShownQuestion, alike_ids: List<Text> }
+// `alike_count` is how many others in the inbox seem to ask the same thing. The page works out
+// which they are, since a list for each question would grow with the square of the inbox.
+pub data Unsorted { question: ShownQuestion, alike_count: Int }
 
 // Both lists have the longest wait first.
 pub data Inbox { to_group: List<Unsorted>, to_answer: List<TopicSummary> }
@@ -24,15 +25,8 @@ export query get(user: User, db: State, now: Now) -> Inbox {
 
 fn to_group(db: State, member: Member, today: Date) -> List<Unsorted> {
   waiting = questions.oldest_first(db, member, today, access.unsorted_questions(db, member))
-  keywords = waiting.map(question => likeness.keywords(question.text))
-  List.filled_by(waiting.size, i => {
-    var alike_ids = List<Text>()
-    for j, other in waiting {
-      if j != i and likeness.score(keywords[i], keywords[j]) > 0 { alike_ids.push(other.id) }
-    }
-
-    Unsorted { question: waiting[i], alike_ids }
-  })
+  counts = likeness.alike_counts(waiting.map(question => likeness.keywords(question.text)))
+  List.filled_by(waiting.size, i => Unsorted { question: waiting[i], alike_count: counts[i] })
 }
 
 fn to_answer(db: State, member: Member, today: Date) -> List<TopicSummary> {

@@ -1,8 +1,8 @@
 // Finds the topics that a question might belong to.
 import text_search
 import server/backend { User }
+import ../share/likeness
 import ./access { Member }
-import ./likeness
 import ./records { Topic }
 import ./state { State }
 

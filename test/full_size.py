@@ -126,6 +126,7 @@ def run():
     assert timed(agent, "board/page", query={})["total"] == TOPICS
     assert len(timed(agent, "visits/plan", village_id=villages[0])["deliveries"]) == 3
     assert timed(agent, "suggestions/for_text", text=sentence(8))
+    assert not timed(agent, "suggestions/for_text", text=" ".join(f"w{n}" for n in range(100_000)))
 
     # The inbox is the only place to group questions, so it has to open however far behind it is.
     for _ in range(BACKLOG - UNSORTED):

@@ -1,5 +1,6 @@
 // An agronomist's first screen, where they group questions and find the topics to answer.
 import icons { Icon }
+import ../../share/likeness
 import ../../src/board { TopicSummary }
 import ../../src/inbox { Unsorted }
 import ../../src/questions { ShownQuestion }
@@ -33,9 +34,17 @@ view ToGroup(rows: List<Unsorted>) {
   // The dialog keeps the questions that it opened with, so that none drops out of it unnoticed.
   var being_grouped: List<ShownQuestion>? = none
 
-  fn tick(ids: List<Text>, is_ticked: Bool) {
-    for id in ids {
-      if is_ticked { @ticked_ids.add(id) } else { _ = @ticked_ids.swap_remove(id) }
+  fn tick(id: Text, is_ticked: Bool) {
+    if is_ticked { @ticked_ids.add(id) } else { _ = @ticked_ids.swap_remove(id) }
+  }
+
+  // That includes the question itself.
+  fn tick_all_like(question: ShownQuestion) {
+    wanted = likeness.keywords(question.text)
+    for row in rows {
+      if likeness.score(wanted, likeness.keywords(row.question.text)) > 0 {
+        @ticked_ids.add(row.question.id)
+      }
     }
   }
 
@@ -50,9 +59,9 @@ view ToGroup(rows: List<Unsorted>) {
           type="checkbox"
           aria-label="Select {row.question.text}"
           checked={@ticked_ids.has(row.question.id)}
-          on.change={tick([row.question.id], checked)}
+          on.change={tick(row.question.id, checked)}
         />
-        <UnsortedQuestion row={row} on.gather={tick(row.alike_ids + [row.question.id], true)}/>
+        <UnsortedQuestion row={row} on.gather={tick_all_like(row.question)}/>
         <WaitBadge days={row.question.days_waited}/>
       </li>
     }
@@ -72,9 +81,9 @@ view ToGroup(rows: List<Unsorted>) {
 view UnsortedQuestion(row: Unsorted, on.gather) {
   <div>
     <QuestionSummary question={row.question}/>
-    if not row.alike_ids.is_empty() {
+    if row.alike_count > 0 {
       <button class="link gather" on.click={on.gather()}>
-        "Select with {row.alike_ids.size} similar"
+        "Select with {row.alike_count} similar"
       </button>
     }
   </div>

@@ -42,9 +42,39 @@ fn stem(word: Str) -> Text {
   rest
 }
 
-// Returns how many keywords two texts share, or 0 if that could well be chance. One is only enough
-// when it's all that one of them says.
+// Returns how many keywords two texts share, or 0 if that could well be chance.
 pub fn score(first: Set<Text>, second: Set<Text>) -> Int {
-  shared = first.keys().count(word => second.has(word))
-  if shared >= min(2, min(first.size, second.size)) { shared } else { 0 }
+  // A search can be of any length, so this goes through the shorter one.
+  shared = if first.size < second.size { count_in(first, second) } else { count_in(second, first) }
+  if is_beyond_chance(shared, first, second) { shared } else { 0 }
+}
+
+fn count_in(words: Set<Text>, text: Set<Text>) -> Int { words.keys().count(word => text.has(word)) }
+
+// One keyword is only enough when it's all that one of them says.
+fn is_beyond_chance(shared: Int, first: Set<Text>, second: Set<Text>) -> Bool {
+  shared >= 2 or (shared == 1 and min(first.size, second.size) == 1)
+}
+
+// Returns how many of the others each text has a score with. Scoring each pair would take seconds
+// for a few thousand, so this looks up which texts have each keyword.
+pub fn alike_counts(texts: [Set<Text>]) -> List<Int> {
+  var places = Map<Text, List<Int>>()
+  for i, text in texts {
+    for word in text { places.get_or_insert(word, []).push(i) }
+  }
+
+  List.filled_by(texts.size, i => {
+    var shared = List.filled(texts.size, 0)
+    for word in texts[i] {
+      for j in places[word] { shared[j] += 1 }
+    }
+
+    var count = 0
+    for j, other in texts {
+      if j != i and is_beyond_chance(shared[j], texts[i], other) { count += 1 }
+    }
+
+    count
+  })
 }

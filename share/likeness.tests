@@ -14,3 +14,13 @@ test "questions are alike if they share two keywords" {
   expect score_of("Termites", "Termites are in the nursery") == 1
   expect score_of("Why?", "Why?") == 0
 }
+
+type Word = goat | eat | seedling | water | why
+
+test "the count of similar questions is what scoring each pair gives" (worded: List<List<Word>>) {
+  texts = worded.map(words => keywords(words.map(word => word.name).join(" ")))
+  for i, count in alike_counts(texts) {
+    others = texts[..i] + texts[i + 1..]
+    expect count == others.count(other => score(texts[i], other) > 0)
+  }
+}
