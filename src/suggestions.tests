@@ -1,6 +1,7 @@
 import server/scenarios
 import ./helpers { answered_topic, ask, new_team, new_topic }
 import ./main { play }
+import ./records { Title }
 
 test "topics are suggested by their questions or their titles, best first" with scenarios {
   play(() => {
@@ -15,5 +16,16 @@ test "topics are suggested by their questions or their titles, best first" with 
     expect team.awa.send(Server.suggestions.for_text("wat")).map(it => copy it.title)
       == ["Watering"]
     expect team.awa.send(Server.suggestions.for_text(" ")).is_empty()
+  })
+}
+
+test "a topic is found by its title, however many newer ones have that in theirs" with scenarios {
+  play(() => {
+    team = new_team()
+    for title in ["Goats", "Goats and fences", "Sick goats", "Young goats", "Manure from goats"] {
+      _ = new_topic(team, Title(title), [ask(team.awa, team.tera, "Why?", 1)])
+    }
+
+    expect team.fanta.send(Server.suggestions.for_text("goats")).first()?.title == "Goats"
   })
 }
