@@ -29,3 +29,30 @@ test "a topic is found by its title, however many newer ones have that in theirs
     expect team.fanta.send(Server.suggestions.for_text("goats")).first()?.title == "Goats"
   })
 }
+
+// These overlap as text and as keywords, and one is filler.
+type Word = goat | goats | sick | the
+type Phrase = List<Word> where 1 <= it.size <= 3
+
+fn written(words: [Word], gap: Str = " ") -> Text { words.map(word => word.name).join(gap) }
+
+test "every topic comes first for its own title, as that's drawn" (
+  drawn: [(Phrase, Phrase); 8],
+  has_wide_gaps: Bool,
+) with scenarios {
+  set_time_limit(2m)
+  play(() => {
+    team = new_team()
+    var ids = Map<Text, Text>()
+    for (title, question) in drawn {
+      if ids.has(written(title)) { continue }
+      asked = ask(team.awa, team.tera, written(question), 1)
+      typed = written(title, gap: if has_wide_gaps { "  " } else { " " })
+      ids[written(title)] = new_topic(team, Title(typed), [asked])
+    }
+
+    for title, id in ids {
+      expect team.fanta.send(Server.suggestions.for_text(title.upper_ascii())).first()?.id == id
+    }
+  })
+}
