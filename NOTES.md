@@ -46,6 +46,7 @@ The board is every village, question, answer, telling and wait.
 - An agent says which version they read out, since a printed list may be older than the answer. If there are several, none is chosen for them. It can't be older than one that the village has heard, nor dated before the last telling there.
 - An agronomist says whether an edit is a correction, and is asked again if a colleague saves another version first.
 - A correction's wait counts from the day that it was written, or from the day that the village first asked about the topic or was told of it, if that's later. It counts toward neglect, but not toward the typical wait, which is the median over the questions heard in the last 90 days.
+- At most four topics are suggested for a question or a search. One whose whole title was typed comes first.
 - A withdrawn question stays listed under its village, but the farmer's name is erased.
 - An agent who is disabled or given another role loses their villages.
 - Two villages in one district can't have the same name.

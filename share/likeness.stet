@@ -1,6 +1,10 @@
-// A rough guess at whether two questions are about the same thing, in English or French. It only
-// makes suggestions, and a person always decides.
+// Whether two names are the same, and a rough guess at whether two questions are about the same
+// thing, in English or French. The guess only makes suggestions, and a person always decides.
 import text_search
+
+// Two names are the same if this is. People type them with and without their accents, and a page
+// draws any run of spaces as one.
+pub fn spelling(name: Str) -> Text { text_search.fold(name).words().list().join(" ") }
 
 const filler_text = """
   about after all and any are been before best but can could did does for from get had has have how

@@ -1,5 +1,4 @@
 // Finds the topics that a question might belong to.
-import text_search
 import server/backend { User }
 import ../share/likeness
 import ./access { Member }
@@ -20,17 +19,22 @@ export query for_text(user: User, db: State, text: Text) -> List<Suggestion> {
   member = access.viewer(user)
   if text.is_blank() { return [] }
 
-  wanted = likeness.keywords(text)
+  (wanted, spelled) = (likeness.keywords(text), likeness.spelling(text))
   var scored = List<(Int, Suggestion)>()
   for (id, topic) in access.topics(db, member).reversed() {
-    is_named = text_search.contains(topic.title, text.trim())
-    score = best_score(db, member, id, topic, wanted) + Int(is_named)
+    score = best_score(db, member, id, topic, wanted) + title_score(topic, spelled)
     if score > 0 { scored.push((score, Suggestion(id, topic))) }
   }
 
   scored.sort_by(((score, _)) => -score)
   scored.truncate(most_suggestions)
   scored.map(((_, suggestion)) => copy suggestion)
+}
+
+// Only a few topics are offered, so a whole title has to beat any number that contain it.
+fn title_score(topic: Topic, spelled: Str) -> Int {
+  title = likeness.spelling(topic.title)
+  if title == spelled { 2 } else { Int(title.contains(spelled)) }
 }
 
 // Each question is compared by itself, or a topic that had many would be like everything.
