@@ -51,6 +51,23 @@ test "a district can't have two villages of one name, however it's spelled" with
   })
 }
 
+test "a village isn't listed twice for a space that can't be seen" with scenarios {
+  gap = each("  ", " \t", "\u{a0} ", " \u{2003}", " \u{200b}", "\u{feff} ")
+  play(() => {
+    coordinator = signed_in("admin")
+    listed = Details { name: "Tin Akoff", district: "Gorom Gorom", language: "Tamasheq" }
+    _ = coordinator.send(Server.villages.add(listed))
+    for twin in [
+      Details { ..listed, name: Label("Tin{gap}Akoff") },
+      Details { ..listed, name: Label("{gap}Tin Akoff{gap}") },
+      Details { ..listed, district: Label("Gorom{gap}Gorom") },
+    ] {
+      expect coordinator.send(Server.villages.add(twin)) fails e
+        and e.message == "Tin Akoff in Gorom Gorom is already listed."
+    }
+  })
+}
+
 test "an agent can't assign themselves" with scenarios {
   play(() => {
     team = new_team()
