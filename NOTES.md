@@ -49,6 +49,6 @@ The board is every village, question, answer, telling and wait.
 - At most four topics are suggested for a question or a search. One whose whole title was typed comes first.
 - A withdrawn question stays listed under its village, but the farmer's name is erased.
 - An agent who is disabled or given another role loses their villages.
-- Two villages in one district can't have the same name.
+- Two villages in one district can't have the same name, whatever its capitals, accents or spacing.
 - A village can be renamed but not removed, so one that leaves the project stays on the board with whatever it's owed.
 - The page is only in English. Questions and answers can be typed in any language.

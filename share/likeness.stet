@@ -1,10 +1,19 @@
 // Whether two names are the same, and a rough guess at whether two questions are about the same
 // thing, in English or French. The guess only makes suggestions, and a person always decides.
 import text_search
+import unicode
 
 // Two names are the same if this is. People type them with and without their accents, and a page
 // draws any run of spaces as one.
-pub fn spelling(name: Str) -> Text { text_search.fold(name).words().list().join(" ") }
+pub fn spelling(name: Str) -> Text {
+  var drawn = ""
+  for letter in name.chars {
+    if unicode.is_default_ignorable(letter) { continue }
+    drawn.push_char(if unicode.trim("{letter}").is_empty() { ' ' } else { letter })
+  }
+
+  text_search.fold(drawn).words().list().join(" ")
+}
 
 const filler_text = """
   about after all and any are been before best but can could did does for from get had has have how

@@ -1,10 +1,9 @@
 // The project's villages, and the agents who are assigned to them.
 import calls { Edit }
 import fields
-import text_search
 import time { Date }
-import unicode
 import server/backend { Tx, User }
+import ../share/likeness
 import ./access { Member }
 import ./account
 import ./records { Assignment, Label, Village }
@@ -78,9 +77,8 @@ fn save(edit db: State, coordinator: Member, id: Str, details: Details, added_on
   db.villages.put(id, village)
 }
 
-// Names are spelled with and without their accents, so "Tera" and "Téra" count as the same.
 fn spelling(village: Village) -> (Text, Text) {
-  (text_search.fold(unicode.trim(village.name)), text_search.fold(unicode.trim(village.district)))
+  (likeness.spelling(village.name), likeness.spelling(village.district))
 }
 
 export mutation assign(edit db: State, edit tx: Tx, village_id: Text, agent_id: Text) {
