@@ -233,4 +233,17 @@ proof fn names_do_not_matter(a: State, b: State, today: Date, village_id: Str, v
 
   claim is_true_visit(a, today, village_id, visit) == is_true_visit(b, today, village_id, visit)
   claim shows_all_unheard(a, village_id, visit) == shows_all_unheard(b, village_id, visit)
+
+  prove every id: Text {
+    owed.is_owed(a, village_id, id) == owed.is_owed(b, village_id, id)
+  } by {
+    owed.names_do_not_matter(a, b, village_id, id, today, 0)
+  }
+
+  prove every it in visit.deliveries {
+    owed.has_waited(a, village_id, it.topic_id, today, it.days_waited)
+      == owed.has_waited(b, village_id, it.topic_id, today, it.days_waited)
+  } by {
+    owed.names_do_not_matter(a, b, village_id, it.topic_id, today, it.days_waited)
+  }
 }
