@@ -1,7 +1,14 @@
 # Notes
 
 ## Open questions
-There are none.
+Each says what the app does until the owner decides otherwise.
+
+- **Should a telling settle a question that was never on the agent's paper?** It does, as the owner ruled: days alone decide. Say that Awa tells Dori on 2 March. On the 6th Bouba types a question of 28 February straight into the topic, and then Awa records her telling. Bouba's question is heard, and the topic closes, though nobody looked for that farmer. The agent could instead tick the questions that they answered.
+- **Should "Told on" and "Asked on" start blank?** They start at today, or at the day last entered. An agent who leaves that after a trip records the wrong day, and so may settle a question that joined after the visit. Blank would cost an entry for each batch.
+- **Who can undo a mistaken telling once its agent has left the village?** Nobody, so the village counts as having heard unless its question is typed in again. The village's other agents, or a coordinator, could be allowed to.
+- **Should a later telling cover a question when an earlier one is undone?** It doesn't. If the first telling is undone after the correction was told, the question is owed again with its whole wait. It could instead count as heard by the later one.
+- **May a coordinator learn farmers' names?** They can, by inviting a second account of their own as an agent and assigning it to the village. Preventing that would take a second coordinator's consent.
+- **How does a coordinator tell two agents of one name apart?** The list for assigning shows only names, and nobody can change theirs. It could show email addresses too.
 
 ## Rules that always hold
 A *topic* is a group of similar questions with one answer. A *telling* records that an agent told that answer in one village.

@@ -25,7 +25,7 @@ Open http://127.0.0.1:8081 and sign in as that coordinator. Invite an agent and 
 To read the code, start with src/records.stet, which has the data, src/rules.stet, which says how it may change, and src/thread.stet, which works out what a village is owed. src/owed.stet says that again, for the claims. src/access.stet says who may do what. The screens are in site/src/.
 
 ## What's proved
-The proofs are about the server, and stop at what its queries and mutations return. They take the word of Stet's store and sign-in, and say nothing of a call that panics.
+The proofs are about the server, and stop at what its queries and mutations return. They take the word of Stet's store and sign-in, and say nothing of a call that panics or runs out of time or memory. They also take an agent's word for the days and the version that they enter.
 
 ### How saved data may change
 These hold for every change that the server can make, including any that's added later. No change may skip them.
@@ -44,7 +44,7 @@ These hold for every change that the server can make, including any that's added
 ### What's accepted
 - A valid question, withdrawal, grouping, taking out, answer, telling or undoing is accepted. Each mutation's claims say what's valid, in the terms of NOTES.md.
 - A question is saved as it was typed. Grouping moves just the questions that were chosen. An answer is saved as it was written, and is a correction just when the agronomist marks a later version so.
-- A telling is saved as it was reported, with its follow-up. It's refused if it would settle neither a question nor a correction. Undoing it reopens just the questions that it settled.
+- A telling is saved as it was reported, with its follow-up. Saving the name of who asked that is only tested. A telling is refused if it would settle neither a question nor a correction. Undoing it reopens just the questions that it settled.
 
 ### What's shown
 These are proved against src/owed.stet, which says what a village is owed from the saved rows alone. So they cover finding the rows too.
@@ -52,15 +52,15 @@ These are proved against src/owed.stet, which says what a village is owed from t
 - **A topic is shown as heard by all just when it has villages and none is owed anything,** corrections included. That goes for its own screen and its row on the board. Its screen has each of its villages, with how long that has waited.
 - **A visit lists each answer that the village is owed, once, with the longest wait first,** and no other. Each has its true wait, its saved text and the questions that are owed it, and is marked if it corrects what the village heard. Every unheard question that wasn't withdrawn is on that list, or among those that have no answer yet.
 - **The overview has every village, and flags one as neglected just when something that it's owed has waited as long as the limit** in share/limits.stet. Otherwise it's flagged as falling behind just when a wait has reached that lower limit. The limits' values are only tested.
-- No wait begins before the village asked about the topic, or was told of it.
 - Nobody who has a role is refused one of those three screens, if its topic or village exists.
+- No wait begins before the village first asked about the topic, or was told of it.
 - The typical wait is the median of the waits that it's given, rounded up. Finding the questions for it is only tested.
 
 ### Farmers' names
 - No query that takes the saved data replies or refuses differently if the farmers' names change in villages that aren't the caller's, or are added or erased there. src/privacy.stet lists those queries, so add any new one. This says nothing of timing.
 - No other query, and no mutation, can read a saved name. That they don't show whether one was noted isn't proved.
 
-A farmer's name is only private in its own field, and not if it's typed into a question or a note. A coordinator could also see one, by assigning a second account of their own to the village.
+A farmer's name is only private in its own field, and not if it's typed into a question or a note. A coordinator could also see one, by assigning a second account of their own to the village. A withdrawn question's name can stay in the server's files for a day, and stays in any earlier backup.
 
 ## What's checked as it runs
 - Each change is also tested against `State.rules`, and is refused if it breaks one.
@@ -68,7 +68,7 @@ A farmer's name is only private in its own field, and not if it's typed into a q
 - Rows that another release saved weren't covered by this one's proofs. So it starts only if their villages and topics exist, and none was heard before it joined its topic.
 
 ## What's only tested
-- The page: every screen as it's drawn, and what its forms send.
+- The page: every screen as it's drawn, and what its forms send. That includes never choosing for someone which version they read out, or whether their edit is a correction.
 - The rest of what the queries return. That includes which topics the board lists and their waits there, the inbox, a village's history, the monthly figures, being out of touch, the order of villages, and the suggestions of similar questions.
 - That each role is refused the others' calls, that a newcomer sees nothing of the board, and that no reply gives away an email address.
 - That a village's own agents do see its farmers' names.
