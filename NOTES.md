@@ -3,12 +3,7 @@
 ## Open questions
 Each says what the app does until the owner decides otherwise.
 
-- **Should a telling settle a question that was never on the agent's paper?** It does, as the owner ruled: days alone decide. Say that Awa tells Dori on 2 March. On the 6th Bouba types a question of 28 February straight into the topic, and then Awa records her telling. Bouba's question is heard, and the topic closes, though nobody looked for that farmer. The agent could instead tick the questions that they answered.
-- **Should "Told on" and "Asked on" start blank?** They start at today, or at the day last entered. An agent who leaves that after a trip records the wrong day, and so may settle a question that joined after the visit. Blank would cost an entry for each batch.
-- **Who can undo a mistaken telling once its agent has left the village?** Nobody, so the village counts as having heard unless its question is typed in again. The village's other agents, or a coordinator, could be allowed to.
-- **Should a later telling cover a question when an earlier one is undone?** It doesn't. If the first telling is undone after the correction was told, the question is owed again with its whole wait. It could instead count as heard by the later one.
-- **May a coordinator learn farmers' names?** They can, by inviting a second account of their own as an agent and assigning it to the village. Preventing that would take a second coordinator's consent.
-- **How does a coordinator tell two agents of one name apart?** The list for assigning shows only names, and nobody can change theirs. It could show email addresses too.
+- **Does a disabled field agent count as a namesake?** They do, though they can't be assigned. Otherwise a coordinator who was looking for them would find the other one, with nothing to show that it's someone else.
 
 ## Rules that always hold
 A *topic* is a group of similar questions with one answer. A *telling* records that an agent told that answer in one village.
@@ -21,7 +16,9 @@ A *topic* is a group of similar questions with one answer. A *telling* records t
 | Agronomist | The board | Groups questions, and writes and corrects answers |
 | Coordinator | The board, and everyone's email address | Adds villages, assigns agents, and gives roles |
 
-The board is every village, question, answer, telling and wait.
+The board is every village, question, answer, telling and wait. Only a coordinator sees other people's email addresses.
+
+Coordinators are trusted. One could see farmers' names by assigning a second account of their own to a village.
 
 ### Questions
 1. Only an agent assigned to a village can ask for it, and only in their own name.
@@ -32,9 +29,9 @@ The board is every village, question, answer, telling and wait.
 
 ### Answers and tellings
 6. Only an agronomist writes an answer. Each version is dated the day that it's saved, and earlier ones are kept as they were.
-7. Only an agent assigned to a village can mark an answer as told there, and only the agent who recorded a telling can undo it.
+7. Only an agent assigned to a village can mark an answer as told there, or undo a telling there. While the agent who recorded a telling is assigned to its village, only they can undo it. While they aren't, any agent who is can. What counts is who is assigned at the moment of undoing.
 8. A question is heard only by a new telling in its own village. So a village that's added to an answered topic is owed a telling of its own, even if it has heard that answer before.
-9. Nothing is asked or told in the future, and nothing is heard before it was asked or answered. No question counts as heard on a day before it joined its topic.
+9. Nothing is asked or told in the future, and nothing is heard before it was asked or answered. No question counts as heard on a day before it joined its topic. No question or telling is saved with a day that the agent didn't choose.
 10. A topic stays open until every village in it has heard the answer, and any correction. The agronomist marks a new version as a correction, and every village that heard an earlier one is then owed another telling.
 11. A visit lists the longest wait first, counted from the day that the village asked.
 
@@ -45,17 +42,24 @@ The board is every village, question, answer, telling and wait.
 - A day is a day in UTC, which is within three hours of the clock anywhere in the Sahel. Waits are whole days.
 - A village is neglected once it has waited 30 days for anything. It's falling behind from 14 days, and out of touch if nothing was asked or told there for 60. The numbers are in share/limits.stet.
 - A question can be dated up to a year back, since agents type them in after a trip.
+- "Asked on" and "Told on" start blank, and each has a "Today" button that fills it in and saves nothing. With no day, nothing is saved, the page says so at that field, and what was typed stays.
+- After a save, its day stays for the next entry on that screen, even if it's today. Coming to the screen afresh, or to another village's list, starts blank again.
+- "Add a village" chooses its topic for one question. Going to "Ask" drops that topic, and keeps what has been typed.
+- A question that has left the inbox comes back unticked, and the other ticks stay.
 - A question that an agronomist puts in a topic, new or old, joins on that day. If it's taken out and put back, the latest day counts.
 - A question that an agent types straight into a topic joins on the day asked. So does one that was saved in a topic before the app kept the day of joining.
-- One telling settles all of that village's questions that were asked, and had joined the topic, by the day it was told. The others stay on the village's list, waiting from the day asked, and the page tells the agent so.
+- One telling settles all of that village's questions that were asked, and had joined the topic, by the day it was told. Days alone decide, so that includes one that a colleague typed in after the visit. The others stay on the village's list, waiting from the day asked, and the page tells the agent so.
 - A telling that would settle neither a question nor a correction is refused at its date, and nothing is saved. The refusal names the day that the waiting question joined, or the earliest if there are several.
 - A follow-up is a new question from the same village, dated the day of the telling. It stays if the telling is undone.
+- Undoing a telling deletes its note, and reopens its questions with their whole wait, even if there was a later telling.
+- "Undo" is offered to just those who may. For someone else's telling, the confirmation names who recorded it, and says that their note is deleted.
 - An agent says which version they read out, since a printed list may be older than the answer. If there are several, none is chosen for them. It can't be older than one that the village has heard, nor dated before the last telling there.
 - An agronomist says whether an edit is a correction, and is asked again if a colleague saves another version first.
 - A correction's wait counts from the day that it was written, or from the day that the village first asked about the topic or was told of it, if that's later. It counts toward neglect, but not toward the typical wait, which is the median over the questions heard in the last 90 days.
 - At most four topics are suggested for a question or a search. One whose whole title was typed comes first.
 - A withdrawn question stays listed under its village, but the farmer's name is erased.
 - An agent who is disabled or given another role loses their villages.
+- Where two field agents have the same name, whatever its capitals, accents or spacing, the coordinator's Villages screen shows each one's email address beside it, both in the list for assigning and once they're assigned. Other agents are shown by name alone. Typing part of an address finds any agent in that list.
 - Two villages in one district can't have the same name, whatever its capitals, accents or spacing.
 - A village can be renamed but not removed, so one that leaves the project stays on the board with whatever it's owed.
 - The page is only in English. Questions and answers can be typed in any language.
