@@ -5,6 +5,7 @@ import server/scenarios { TestClient }
 import ./account { signed_in }
 import ./answers { Revision, Wording }
 import ./grouping
+import ./inbox
 import ./people { invited }
 import ./questions
 import ./records { AnswerText, Label, QuestionText, Title }
@@ -69,6 +70,19 @@ pub fn answered_topic(team: Team, title: Title, question_ids: List<Text>) -> Tex
   change = Edit.of(Wording { title, text: none }, Wording { title, text: "Sow in June." })
   _ = team.fanta.send(Server.answers.write(id, change, none))
   id
+}
+
+// "Fencing" is answered today, and holds Dori's one question, which was asked 40 days ago.
+pub fn team_with_fencing() -> (Team, Text) {
+  team = new_team()
+  fencing = answered_topic(team, "Fencing", [ask(team.awa, team.dori, "Goats?", 40)])
+  (team, fencing)
+}
+
+// Gives each question in the inbox, as its words and its wait in days.
+pub fn in_inbox(team: Team) -> List<Text> {
+  rows = team.fanta.send(Server.inbox.get()).to_group
+  rows.map(row => "{row.question.text} {row.question.days_waited}")
 }
 
 // Writes a topic's next version.

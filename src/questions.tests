@@ -1,6 +1,8 @@
 import test_tabs { css }
 import server/scenarios
-import ./helpers { answered_topic, ask, days_ago, new_team, tell, to_tell }
+import ./helpers {
+  answered_topic, ask, days_ago, in_inbox, new_team, team_with_fencing, tell, to_tell,
+}
 import ./main { play }
 import ./people { invited }
 import ./topics
@@ -163,6 +165,28 @@ test "an agent adds a village from a topic's screen" with scenarios, test_tabs {
     stray = Asking { village_id: team.dori, text: "Why?", asked_on: days_ago(0), topic_id: "none" }
     expect team.bouba.send(Server.questions.ask(stray)) fails e
       and e.message == "There's no such topic."
+  })
+}
+
+test "going to Ask drops the topic that Add a village chose, and keeps what was typed"
+    with scenarios, test_tabs {
+  goes_to_ask = each(true, false)
+  play(() => {
+    (team, fencing) = team_with_fencing()
+    tab = team.bouba.open_tab("/topics/{fencing}")
+    tab.click("Add a village")
+    tab.type("Village", "Kaya, Liptako")
+    tab.type("Question", "When do we sow?")
+    if goes_to_ask { tab.click("Ask") }
+    expect tab.is_visible("This question will join") == not goes_to_ask
+    expect tab.value("Village") == team.kaya and tab.value("Question") == "When do we sow?"
+
+    tab.click("Save the question")
+    if goes_to_ask {
+      expect in_inbox(team) == ["When do we sow? 0"] and to_tell(team, team.kaya) == []
+    } else {
+      expect in_inbox(team) == [] and to_tell(team, team.kaya) == ["Fencing 0"]
+    }
   })
 }
 
