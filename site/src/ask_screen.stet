@@ -33,12 +33,26 @@ view AskForm(choices: AskingChoices, suggested_village: Str) {
   var village_id = first_choice(choices, suggested_village)
   var typed = ""
   var farmer_name = ""
-  var joined_topic = choices.topic
+
+  // "Add a village" links to a topic, or else the agent may pick one that's suggested.
+  var linked_topic = choices.topic
+  var picked_topic: Suggestion? = none
+  live joined_topic = @picked_topic else @linked_topic
+
+  // The form stays when only the address's query changes, as it does on going to "Ask".
+  task follow_the_link {
+    restart on choices.topic?.id
+
+    @linked_topic = choices.topic
+  }
+
+  fn pick(topic: Suggestion?) { (@linked_topic, @picked_topic) = (none, topic) }
 
   fn send(asking: Asking) {
     topic = copy @joined_topic
     _ = await Server.questions.ask(Asking { ..asking, topic_id: topic?.id })
-    (@typed, @farmer_name, @joined_topic) = ("", "", none)
+    (@typed, @farmer_name) = ("", "")
+    pick(none)
     toasts.show(what_happens_next(topic), kind: :success)
     Window.focus("question")
   }
@@ -66,7 +80,7 @@ view AskForm(choices: AskingChoices, suggested_village: Str) {
           <textarea id="question" name="text" value={edit @typed} required></textarea>
         </label>
       </div>
-      <TopicChoice question={@typed} chosen={edit @joined_topic}/>
+      <TopicChoice question={@typed} chosen={@joined_topic} on.pick={pick(value)}/>
       <Field
         label="Farmer's name (optional)"
         name="farmer"
@@ -93,7 +107,7 @@ fn what_happens_next(topic: Suggestion?) -> Str {
 }
 
 // Offers the topics that look like what's being typed, so that a known answer needn't wait.
-view TopicChoice(question: Text, edit chosen: Suggestion?) {
+view TopicChoice(question: Text, chosen: Suggestion?, on.pick: Suggestion?) {
   var searched = ""
   live found = Server.suggestions.for_text(@searched)
 
@@ -104,12 +118,12 @@ view TopicChoice(question: Text, edit chosen: Suggestion?) {
     @searched = question
   }
 
-  if @chosen is some(topic) {
+  if chosen is some(topic) {
     <div class="topic-choice">
       <small>"This question will join"</small>
       <div class="card-title">
         <SuggestedTopic topic={topic}/>
-        <button type="button" class="small" on.click={@chosen = none}>"Not this one"</button>
+        <button type="button" class="small" on.click={on.pick(none)}>"Not this one"</button>
       </div>
     </div>
   } else if @found is some(found) and not found.is_empty() {
@@ -122,7 +136,7 @@ view TopicChoice(question: Text, edit chosen: Suggestion?) {
             type="button"
             class="small"
             aria-label="Same as {topic.title}"
-            on.click={@chosen = topic}
+            on.click={on.pick(topic)}
           >
             "Same as this"
           </button>
