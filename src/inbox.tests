@@ -1,7 +1,8 @@
 import test_tabs { css }
 import server/scenarios { wait }
-import ./helpers { answered_topic, ask, new_team, new_topic, to_tell }
+import ./helpers { answered_topic, ask, new_team, new_topic, team_with_fencing, to_tell }
 import ./main { play }
+import ./people { invited }
 import ./grouping
 
 test "an agronomist gathers similar questions into a topic, and answers it"
@@ -78,6 +79,29 @@ test "an agronomist is told if a colleague has grouped one of their questions fi
     expect tab.is_visible("“When?” has already been grouped under “Theirs”.")
     tab.click("Cancel")
     expect tab.is_visible("1 selected") and tab.texts(css(".to-answer a")) == ["Theirs"]
+  })
+}
+
+test "a question that's taken out of its topic comes back unticked" with scenarios, test_tabs {
+  play(() => {
+    (team, fencing) = team_with_fencing()
+    ids = [ask(team.awa, team.tera, "A", 3), ask(team.awa, team.tera, "B", 2)]
+    _ = ask(team.awa, team.tera, "C", 1)
+    colleague = invited("issa", :agronomist).0
+    tab = team.fanta.open_tab("/inbox")
+    tab.click("Select A")
+    tab.click("Put in a topic")
+    tab.type("Or find a topic on the board", "Fencing")
+    tab.click("Add to Fencing")
+    tab.click("Select B")
+    colleague.send(Server.grouping.take_out(ids[0], fencing))
+    wait(5s)
+    expect not tab.is_checked("Select A") and tab.is_visible("1 selected")
+
+    tab.click("Put in a topic")
+    tab.type("Title for a new topic", "Mine")
+    tab.click("Start the topic")
+    expect tab.texts(css(".standing q")) == ["B"]
   })
 }
 
