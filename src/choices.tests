@@ -3,9 +3,11 @@
 // are shown and saved.
 import test_tabs { BrowserTab, css }
 import server/scenarios { wait }
+import ./grouping
 import ./helpers { Team, answer, answered_topic, ask, team_with_fencing }
 import ./main { play }
-import ./records { AnswerText }
+import ./records { AnswerText, QuestionText }
+import ./topics
 import ./visits
 
 // ## The topic that a question joins
@@ -72,6 +74,88 @@ test "a question joins only a topic that the agent still means" (steps: [AskStep
       shown = tab.texts(css(".suggestion strong")).first()
       expect (if is_joining { shown } else { none }) == model.topic()
       expect tab.value("Question") == about_sowing and tab.value("Asked on") == "2027-02-27"
+    }
+  })
+}
+
+// ## Ticks in the inbox
+
+const wordings: List<QuestionText> = ["A", "B", "C"]
+
+type Which = Int where 0 <= it <= 2
+
+// A colleague moves a question into Fencing, or out of it. In `add_unseen`, they take the ticked
+// ones out again before the page has heard that they went in.
+type InboxStep = toggle(Which) | colleague_moves(Which) | add_ticked | add_unseen
+type Place = unticked | ticked | grouped
+
+data InboxModel { team: Team, fencing: Text, ids: List<Text>, places: List<Place> }
+
+fn InboxModel.those(self, place: Place) -> List<Int> { [0, 1, 2].filter(i => @places[i] == place) }
+
+fn InboxModel.take_out(edit self, i: Int) {
+  @team.fanta.send(Server.grouping.take_out(@ids[i], @fencing))
+  @places[i] = :unticked
+}
+
+fn InboxModel.apply(edit self, step: InboxStep, tab: BrowserTab) {
+  match step {
+    :toggle(i) => {
+      if @places[i] is :grouped { return }
+      tab.click("Select {wordings[i]}")
+      @places[i] = if @places[i] is :ticked { :unticked } else { :ticked }
+    }
+    :colleague_moves(i) if @places[i] is :grouped => @take_out(i)
+    :colleague_moves(i) => {
+      @team.fanta.send(Server.grouping.add_to_topic([@ids[i]], @fencing))
+      @places[i] = :grouped
+    }
+    :add_ticked | :add_unseen => @add_ticked(tab, is_unseen: step is :add_unseen)
+  }
+}
+
+fn InboxModel.add_ticked(edit self, tab: BrowserTab, is_unseen: Bool) {
+  ticked = @those(:ticked)
+  if ticked.is_empty() { return }
+  tab.click("Put in a topic")
+  tab.type("Or find a topic on the board", "Fencing")
+  if is_unseen { tab.set_network(:late_reply(10s)) }
+  tab.click("Add to Fencing")
+  for i in ticked { @places[i] = :grouped }
+  held = @team.fanta.send(Server.topics.get(@fencing)).standings.flat_map(it => copy it.questions)
+  expect [0, 1, 2].filter(i => held.any(it => it.id == @ids[i])) == @those(:grouped)
+
+  if is_unseen {
+    for i in ticked { @take_out(i) }
+    tab.set_network(:ok)
+    wait(1m)
+  }
+}
+
+test "a question is ticked only if it has been since it last came into the inbox" (
+  steps: [InboxStep; 10],
+) with scenarios, test_tabs {
+  set_time_limit(5m)
+  play(() => {
+    (team, fencing) = team_with_fencing()
+    ids = wordings.map(text => ask(team.awa, team.tera, text, 1))
+    tab = team.fanta.open_tab("/inbox")
+    for text in wordings { tab.click("Select {text}") }
+
+    var model = InboxModel { team, fencing, ids, places: List.filled(3, Place.ticked) }
+    for step in steps {
+      model.apply(step, tab)
+      wait(5s)
+      for i, text in wordings {
+        expect tab.count("Select {text}") == Int(model.places[i] is not :grouped)
+        if model.places[i] is not :grouped {
+          expect tab.is_checked("Select {text}") == (model.places[i] is :ticked)
+        }
+      }
+
+      count = model.those(:ticked).size
+      expect tab.texts(css(".selection strong")).first()
+        == (if count > 0 { some("{count} selected") } else { none })
     }
   })
 }
