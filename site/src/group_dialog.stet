@@ -8,7 +8,7 @@ import ../../src/suggestions { Suggestion }
 import ./layout { Field }
 import ./question_parts { QuestionSummary, SuggestedTopic }
 
-pub view GroupDialog(chosen: List<ShownQuestion>, on.close) {
+pub view GroupDialog(chosen: List<ShownQuestion>, on.added, on.close) {
   live ids = chosen.map(question => copy question.id)
 
   <dialog.Dialog class="group-dialog" aria-label="Choose a topic" on.close={on.close()}>
@@ -30,7 +30,7 @@ pub view GroupDialog(chosen: List<ShownQuestion>, on.close) {
         <Field label="Title for a new topic" name="title" required autocomplete="off" autofocus/>
         <div class="row"><button class="primary end">"Start the topic"</button></div>
       </form>
-      <ExistingTopics chosen={chosen} on.added={on.close()}/>
+      <ExistingTopics chosen={chosen} on.added={on.added()}/>
     </div>
   </dialog.Dialog>
 }

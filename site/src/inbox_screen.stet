@@ -34,8 +34,21 @@ view ToGroup(rows: List<Unsorted>) {
   // The dialog keeps the questions that it opened with, so that none drops out of it unnoticed.
   var being_grouped: List<ShownQuestion>? = none
 
+  // A question that has left the inbox may be sent back, and mustn't bring its tick with it.
+  task untick_those_that_left {
+    restart on rows
+
+    @ticked_ids = Set.of(@ticked.map(question => copy question.id))
+  }
+
   fn tick(id: Text, is_ticked: Bool) {
     if is_ticked { @ticked_ids.add(id) } else { _ = @ticked_ids.swap_remove(id) }
+  }
+
+  // The rows may never show that these left, if a colleague sends one straight back.
+  fn after_adding(added: List<ShownQuestion>) {
+    for question in added { tick(question.id, false) }
+    @being_grouped = none
   }
 
   // That includes the question itself.
@@ -74,7 +87,7 @@ view ToGroup(rows: List<Unsorted>) {
     </div>
   }
   if @being_grouped is some(chosen) {
-    <GroupDialog chosen={chosen} on.close={@being_grouped = none}/>
+    <GroupDialog chosen={chosen} on.added={after_adding(chosen)} on.close={@being_grouped = none}/>
   }
 }
 
