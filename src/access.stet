@@ -192,6 +192,9 @@ pub fn tellings_of_thread(
   db.tellings.all_with_key(it => it.thread, (village_id, topic_id)).to_list()
 }
 
+// An agent who is disabled or given another role has lost their assignments too.
 pub fn may_undo(db: State, member: Member, telling: Telling) -> Bool {
-  telling.told_by == member.id and is_assigned(db, member, telling.village_id)
+  is_assigned(db, member, telling.village_id)
+    and (telling.told_by == member.id
+      or not db.assignments.has((telling.village_id, telling.told_by)))
 }

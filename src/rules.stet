@@ -169,10 +169,22 @@ pub fn new_versions_are_dated(before: State, after: State, tx: Tx) -> Bool {
 
 pub fn only_its_agents_tell(before: State, after: State, tx: Tx) -> Bool {
   after.tellings.all_changes(before.tellings, (_, was, now) => match (was, now) {
-    (none, some(telling)) | (some(telling), none) => {
+    (none, some(telling)) => {
       is_agent_of(before, tx, telling.village_id) and telling.told_by == tx.user_id
     }
+    (_, none) => true
     else => false  // A telling is never edited.
+  })
+}
+
+pub fn only_its_agents_undo(before: State, after: State, tx: Tx) -> Bool {
+  after.tellings.all_changes(before.tellings, (_, was, now) => match (was, now) {
+    (some(telling), none) => {
+      recorder_is_there = before.assignments.has((telling.village_id, telling.told_by))
+      is_agent_of(before, tx, telling.village_id)
+        and (telling.told_by == tx.user_id or not recorder_is_there)
+    }
+    else => true
   })
 }
 

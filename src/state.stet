@@ -128,10 +128,16 @@ pub State is saved_state.Stored {
     proved require kept_answer_dates
 
     kept_tellers = tx.keeps_rule(
-      "only a village's agent marks an answer as told there, or undoes their own telling",
+      "only a village's agent marks an answer as told there, in their own name",
       rules.only_its_agents_tell(before, after, tx),
     )
     proved require kept_tellers
+
+    kept_undoers = tx.keeps_rule(
+      "only a village's agent undoes a telling, and not another's while they're assigned there",
+      rules.only_its_agents_undo(before, after, tx),
+    )
+    proved require kept_undoers
 
     kept_telling_dates = tx.keeps_rule(
       "an answer is told after it was written, and not in the future",

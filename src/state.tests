@@ -310,15 +310,43 @@ test "no question is heard on a day before it joined its topic" {
   expect who_may(db => tell(edit db, "new", telling, "grouped", heard_on: march(day))) == tellers
 }
 
+fn undo_first_telling(edit db: State) {
+  db.tellings.remove("old")
+  _ = db.questions.update("heard", it => it.hearing = none)
+}
+
 test "a telling is undone by its own agent, along with what it settled" {
   expect who_may(db => db.tellings.remove("old")) == []
   expect who_may_change("heard", it => it.hearing = none) == []
-  undoers = who_may(db => {
-    db.tellings.remove("old")
-    _ = db.questions.update("heard", it => it.hearing = none)
+  expect who_may(undo_first_telling) == ["awa"]
+}
+
+test "a village's other agent undoes a telling only while its recorder isn't assigned there" {
+  // Awa recorded it. Whether she works elsewhere makes no difference.
+  (teras_agents, expected): (List<Text>, List<Str>) = each(
+    (["awa", "bouba"], ["awa"]),
+    (["bouba"], ["bouba"]),
+    (["bouba", "chief", "stranger"], ["bouba"]),
+    ([], []),
+  )
+  var before = sample()
+  before.assignments.remove(("tera", "awa"))
+  before.assignments.put(("kaya", "awa"), Assignment {})
+  for id in teras_agents { before.assignments.put(("tera", id), Assignment {}) }
+  expect who_may_edit(before, undo_first_telling) == expected
+}
+
+test "nobody gets to undo a telling by unassigning its recorder, or by taking it over" {
+  var before = sample()
+  before.assignments.put(("tera", "bouba"), Assignment {})
+  with_unassigning = who_may_edit(before, db => {
+    db.assignments.remove(("tera", "awa"))
+    undo_first_telling(edit db)
   })
 
-  expect undoers == ["awa"]
+  expect with_unassigning == []
+  taken_over = Telling { ..first_telling, told_by: "bouba" }
+  expect who_may_edit(before, db => db.tellings.put("old", taken_over)) == []
 }
 
 test "a question's village and topic exist" {

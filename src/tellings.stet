@@ -225,8 +225,9 @@ fn add_follow_up(edit db: State, edit tx: Tx, telling: Telling, report: Report) 
 export mutation undo(edit db: State, edit tx: Tx, id: Text) {
   claim succeeds
     == ((old db).tellings.row(id) is some(it)
-      and it.told_by == old tx.user_id
       and rules.is_agent_of(old db, old tx, it.village_id)
+      and (it.told_by == old tx.user_id
+        or (old db).assignments.row((it.village_id, it.told_by)) is none)
       and (old db).villages.row(it.village_id) is not none)
   claim if succeeds {
     db.tellings.row(id) is none and db.tellings.differs_only_at(old db.tellings, id)
@@ -245,7 +246,9 @@ export mutation undo(edit db: State, edit tx: Tx, id: Text) {
   telling = db.tellings.get(id) else fail calls.not_found("That telling has already been undone.")
   access.check_assigned(db, agent, telling.village_id)
   if not access.may_undo(db, agent, telling) {
-    fail calls.forbidden("Only the agent who recorded a telling can undo it.")
+    fail calls.forbidden(
+      "Only the agent who recorded a telling can undo it, while they're assigned to its village."
+    )
   }
 
   unsettle(edit db, id)

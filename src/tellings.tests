@@ -4,8 +4,11 @@ import ./grouping
 import ./helpers {
   Team, answer, answered_topic, ask, days_ago, errand_on_list, new_team, new_topic, tell, to_tell,
 }
+import ./history
 import ./main { play }
+import ./people { invited }
 import ./questions { Asking }
+import ./roles { Role }
 import ./villages
 import ./visits
 
@@ -115,7 +118,8 @@ test "an agent undoes their own telling, and the wait goes on from the first day
     expect team.fanta.send(Server.grouping.take_out(question, topic)) fails e
       and e.message == "The village has heard this answer, so its question stays here."
     expect team.bouba.send(undoing) fails e
-      and e.message == "Only the agent who recorded a telling can undo it."
+      and e.message
+        == "Only the agent who recorded a telling can undo it, while they're assigned to its village."
 
     team.awa.send(undoing)
     expect to_tell(team, team.dori) == ["Sowing 15"]
@@ -130,6 +134,56 @@ test "an agent who has left a village can't undo what they told there" with scen
     team.coordinator.send(Server.villages.unassign(team.dori, team.awa_id))
     expect team.awa.send(Server.tellings.undo(id)) fails e
       and e.message == "You aren't assigned to Dori."
+  })
+}
+
+test "once its recorder has left a village, just its agents are offered and allowed the undoing"
+    with scenarios {
+  play(() => {
+    (team, topic) = dori_is_owed()
+    (elsewhere, elsewhere_id) = invited("cy", :agent)
+    team.coordinator.send(Server.villages.assign(team.tera, elsewhere_id))
+    undoing = Server.tellings.undo(tell(team.awa, team.dori, topic))
+    listing = Server.history.of_village(team.dori)
+    expect not team.bouba.send(listing)[0].may_undo
+
+    match each("unassigned", "disabled", "enabled again", "given another role") {
+      "unassigned" => team.coordinator.send(Server.villages.unassign(team.dori, team.awa_id))
+      "disabled" => team.coordinator.send(Server.people.set_disabled(team.awa_id, true))
+      "enabled again" => for is_disabled in [true, false] {
+        team.coordinator.send(Server.people.set_disabled(team.awa_id, is_disabled))
+      }
+      else => {
+        role: Role = each(:newcomer, :agronomist, :coordinator)
+        team.coordinator.send(Server.people.set_role(team.awa_id, role))
+      }
+    }
+
+    expect team.awa.send(undoing) fails e and e.kind is :forbidden | :signed_out
+    for other in [team.coordinator, team.fanta, elsewhere] {
+      expect not other.send(listing)[0].may_undo
+      expect other.send(undoing) fails e and e.kind is :forbidden
+    }
+
+    expect to_tell(team, team.dori) == [] and team.bouba.send(listing)[0].may_undo
+    team.bouba.send(undoing)
+    expect to_tell(team, team.dori) == ["Sowing 15"]
+  })
+}
+
+test "of two agents who undo a leaver's telling at once, one is told that it's done"
+    with scenarios {
+  play(() => {
+    (team, topic) = dori_is_owed()
+    call = Server.tellings.undo(tell(team.awa, team.dori, topic))
+    (cy, cy_id) = invited("cy", :agent)
+    team.coordinator.send(Server.villages.assign(team.dori, cy_id))
+    team.coordinator.send(Server.villages.unassign(team.dori, team.awa_id))
+    agents: List<TestClient> = [team.bouba, cy]
+    replies = tasks.map_index(2, i => agents[i].post_call(call))
+    expect replies.count(reply => reply.status() == 200) == 1
+    expect replies.count(reply => reply.contains("has already been undone.")) == 1
+    expect to_tell(team, team.dori) == ["Sowing 15"]
   })
 }
 
