@@ -6,9 +6,11 @@ import ./access { Member }
 import ./account
 import ./ledger { days_between }
 import ./records { Telling }
+import ./roles { Role }
 import ./state { State }
 
 // `days_waited` is for the oldest question that it settled, and is none for a correction alone.
+// `is_own` is whether the reader recorded it, which `told_by` can't say, since names may be shared.
 pub data ShownTelling {
   key id: Text,
   topic_id: Text,
@@ -18,6 +20,7 @@ pub data ShownTelling {
   told_by: Text,
   note: Text?,
   days_waited: Int?,
+  is_own: Bool,
   may_undo: Bool,
 }
 
@@ -34,6 +37,7 @@ fn shown(db: State, member: Member, id: Str, telling: Telling) -> ShownTelling {
     told_by: account.name_of(db, telling.told_by),
     note: telling.note.map(note => Text(note)),
     days_waited: asked_on.map(day => days_between(day, telling.told_on)),
+    is_own: telling.told_by == member.id,
     may_undo: access.may_undo(db, member, telling),
   }
 }
@@ -47,6 +51,18 @@ pub fn of_thread(db: State, member: Member, village_id: Str, topic_id: Str) -> L
 
 // The latest to be recorded comes first.
 export query of_village(user: User, db: State, village_id: Text) -> List<ShownTelling> {
+  // "Undo" is offered to just those who may.
+  claim if succeeds {
+    every it in result {
+      db.tellings.row(it.id) is some(telling)
+        and it.may_undo
+          == (user.role == Role.agent.rank()
+            and db.assignments.row((village_id, user.id)) is not none
+            and (telling.told_by == user.id
+              or db.assignments.row((village_id, telling.told_by)) is none))
+    }
+  }
+
   member = access.viewer(user)
   rows = access.tellings_at(db, member, village_id)
   rows.map(((id, telling)) => shown(db, member, id, telling)).reversed()

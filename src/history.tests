@@ -1,7 +1,15 @@
+import calls { Seen }
 import test_tabs { css }
 import server/scenarios { wait }
-import ./helpers { answer, answered_topic, ask, new_team, tell }
+import ./helpers {
+  Team, answer, answered_topic, ask, days_ago, errand_on_list, in_inbox, new_team,
+  team_with_fencing, tell, to_tell,
+}
 import ./main { play }
+import ./people
+import ./tellings { Report }
+import ./villages
+import ./waits
 
 test "a village's history has each wait from asking to hearing" with scenarios, test_tabs {
   play(() => {
@@ -38,7 +46,66 @@ test "an agent notes how a telling went, and then undoes it" with scenarios, tes
 
     wait(1s)
     tab.click("Undo Sowing")
+    expect tab.has_text(css("dialog"), "Your note is deleted")
     tab.click("Undo it")
     expect tab.texts(css(".delivery .wait")) == ["Waiting 9 days"]
+  })
+}
+
+// Awa records Fencing as told in Dori, with a note and a follow-up. This returns the telling's id.
+fn awa_tells(team: Team, fencing: Str) -> Text {
+  seen = Seen.of(errand_on_list(team.awa, team.dori, fencing))
+  report = Report { told_on: days_ago(0), version: 1, note: "All came.", follow_up: "And sheep?" }
+  team.awa.send(Server.tellings.tell(seen, report))
+}
+
+test "an agent undoes the telling of a colleague who has left" with scenarios, test_tabs {
+  play(() => {
+    (team, fencing) = team_with_fencing()
+    undoing = Server.tellings.undo(awa_tells(team, fencing))
+    tab = team.bouba.open_tab("/visits/{team.dori}")
+    expect tab.is_visible("All came.") and not tab.is_visible("Undo Fencing")
+    expect team.bouba.send(undoing) fails e and e.kind is :forbidden
+
+    team.coordinator.send(Server.people.set_disabled(team.awa_id, true))
+    for other in [team.coordinator, team.fanta] {
+      expect not other.open_tab("/visits/{team.dori}").is_visible("Undo Fencing")
+      expect other.send(undoing) fails e and e.kind is :forbidden
+    }
+
+    wait(5s)
+    tab.click("Undo Fencing")
+    expect tab.has_text(css("dialog"), "awa recorded this telling.")
+    expect tab.has_text(css("dialog"), "Their note is deleted")
+    tab.click("Undo it")
+    expect tab.texts(css(".delivery h3")) == ["Fencing"] and not tab.is_visible("All came.")
+    expect tab.texts(css(".delivery .wait")) == ["Waiting 40 days"]
+    neediest = team.fanta.send(Server.waits.overview()).villages[0]
+    expect neediest.village.id == team.dori and neediest.attention is :neglected
+    expect in_inbox(team) == ["And sheep? 0"]
+  })
+}
+
+test "an undoing is refused if the recorder is assigned again before it's confirmed"
+    with scenarios, test_tabs {
+  hesitation = each(0s, 5s)  // In five seconds the page hears of it, and the button goes.
+  play(() => {
+    (team, fencing) = team_with_fencing()
+    undoing = Server.tellings.undo(awa_tells(team, fencing))
+    team.coordinator.send(Server.villages.unassign(team.dori, team.awa_id))
+    expect team.awa.send(undoing) fails e and e.message == "You aren't assigned to Dori."
+
+    tab = team.bouba.open_tab("/visits/{team.dori}")
+    tab.click("Undo Fencing")
+    team.coordinator.send(Server.villages.assign(team.dori, team.awa_id))
+    wait(hesitation)
+    tab.click("Undo it")
+    expect tab.has_text(css("dialog"), "Only the agent who recorded a telling can undo it")
+    tab.click("Cancel")
+    expect tab.count(css("dialog")) == 0 and not tab.is_visible("Undo Fencing")
+    expect to_tell(team, team.dori) == []
+
+    team.awa.send(undoing)
+    expect to_tell(team, team.dori) == ["Fencing 40"]
   })
 }

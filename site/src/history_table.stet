@@ -15,6 +15,7 @@ pub view HistoryTable(tellings: List<ShownTelling>) {
     data_table.actions_column("Undo", width: 80),
   ]
   live table = data_table.table(tellings, it => it.id, @columns, default_sort: "-told_on")
+  var being_undone: ShownTelling? = none
 
   <data_table.Table table={@table} label="Already told" empty="Nothing has been told here yet.">
     view cell(telling, field) {
@@ -26,12 +27,19 @@ pub view HistoryTable(tellings: List<ShownTelling>) {
         } else {
           "Correction"
         }
-        "actions" => if telling.may_undo { <UndoButton telling={telling}/> }
+        "actions" => if telling.may_undo {
+          <button class="ghost small" aria-label="Undo {telling.title}" on.click={@being_undone = telling}>
+            "Undo"
+          </button>
+        }
         else => "{@table.cell_text(telling, field)}"
       }
     }
   </data_table.Table>
   if @table.page_count > 1 { <data_table.Footer table={@table}/> }
+  if @being_undone is some(telling) {
+    <UndoDialog telling={telling} on.close={@being_undone = none}/>
+  }
 }
 
 view TitleAndNote(telling: ShownTelling) {
@@ -41,20 +49,26 @@ view TitleAndNote(telling: ShownTelling) {
   </div>
 }
 
-view UndoButton(telling: ShownTelling) {
-  <button
-    class="ghost small"
-    aria-label="Undo {telling.title}"
-    on.click={
-      is_sure = await dialog.confirm(
-        "Undo this telling?",
-        detail: "“{telling.title}” goes back on the list, with its whole wait. Your note is deleted, and any follow-up stays.",
-        accept: "Undo it",
-        is_destructive: true,
-      )
-      if is_sure { await Server.tellings.undo(telling.id) }
-    }
-  >
-    "Undo"
-  </button>
+// This isn't `dialog.confirm`, which takes its question back when the button goes. That happens if
+// the recorder is assigned again, and the agent should then be told why they can't undo it.
+view UndoDialog(telling: ShownTelling, on.close) {
+  <dialog.AlertDialog class="confirm" aria-label="Undo this telling?" on.close={on.close()}>
+    <form
+      on.submit={
+        await Server.tellings.undo(telling.id)
+        on.close()
+      }
+    >
+      <h2>"Undo this telling?"</h2>
+      <p>
+        if not telling.is_own { "{telling.told_by} recorded this telling. " }
+        "“{telling.title}” goes back on the list, with its whole wait. "
+        "{if telling.is_own { "Your" } else { "Their" }} note is deleted, and any follow-up stays."
+      </p>
+      <footer>
+        <button type="button" autofocus on.click={on.close()}>"Cancel"</button>
+        <button class="danger">"Undo it"</button>
+      </footer>
+    </form>
+  </dialog.AlertDialog>
 }
