@@ -31,7 +31,10 @@ main section { border-top-color: var(--laterite) }
 
 /* Questions */
 textarea { min-height: 6rem }
-.field-pair { display: grid; grid-template-columns: repeat(auto-fit, minmax(11rem, 1fr)); gap: 1rem }
+.field-pair { display: grid; grid-template-columns: repeat(auto-fit, minmax(min(15rem, 100%), 1fr)); gap: 1rem }
+.day-field { display: grid; grid-template-columns: minmax(0, 1fr) auto; align-content: start; align-items: end; column-gap: .5rem }
+.day-field > button { grid-area: 1 / 2 }
+.day-field > .field-error { grid-column: 1 / -1 }
 .question q { display: block; quotes: none; white-space: pre-line }
 .question small { display: block; color: var(--muted-foreground) }
 

@@ -40,6 +40,7 @@ test "an agent notes how a telling went, and then undoes it" with scenarios, tes
     tab = team.awa.open_tab("/visits/{team.tera}")
     expect tab.is_visible("Nothing has been told here yet.")
     tab.click("Mark as told: Sowing")
+    tab.click("Today")
     tab.type("How did it go? (optional)", "Twenty came.")
     tab.click("Record the telling")
     expect tab.texts(css("tbody small")) == ["Twenty came."]

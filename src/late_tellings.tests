@@ -218,6 +218,7 @@ test "the page doesn't say that a question is owed if only a correction is"
     answer(sowing.team, sowing.topic, "Sow in July.", :correction)
     tab = sowing.team.awa.open_tab("/visits/{sowing.team.tera}")
     tab.click("Mark as told: Sowing")
+    tab.click("Today")
     tab.type("Version you read out", "1")
     tab.click("Record the telling")
     expect tab.has_text(css(".delivery"), "is out of date.")

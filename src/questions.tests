@@ -109,7 +109,7 @@ test "an agent types in a batch of questions, and withdraws one" with scenarios,
   play(() => {
     tab = new_team().awa.open_tab("/ask")
     expect tab.texts(css("option")) == ["Choose a village", "Dori, Liptako", "Tera, Liptako"]
-    expect tab.value("Asked on") == "2027-03-01"
+    expect tab.value("Asked on") == ""
     tab.type("Village", "Tera, Liptako")
     tab.type("Asked on", "2027-02-20")
     tab.type("Question", "When do we sow?")
@@ -159,6 +159,7 @@ test "an agent adds a village from a topic's screen" with scenarios, test_tabs {
     tab.click("Add a village")
     tab.type("Village", "Dori, Liptako")
     tab.type("Question", "And sheep?")
+    tab.click("Today")
     tab.click("Save the question")
     expect to_tell(team, team.dori) == ["Fencing 0"]
 
@@ -181,6 +182,7 @@ test "going to Ask drops the topic that Add a village chose, and keeps what was 
     expect tab.is_visible("This question will join") == not goes_to_ask
     expect tab.value("Village") == team.kaya and tab.value("Question") == "When do we sow?"
 
+    tab.click("Today")
     tab.click("Save the question")
     if goes_to_ask {
       expect in_inbox(team) == ["When do we sow? 0"] and to_tell(team, team.kaya) == []
@@ -194,6 +196,7 @@ test "a mistake is explained, and what was typed stays" with scenarios, test_tab
   play(() => {
     team = new_team()
     tab = team.awa.open_tab("/ask?village={team.tera}")
+    tab.click("Today")
     tab.type("Question", " ")
     tab.click("Save the question")
     expect tab.is_visible("Enter the question, in up to 1,000 characters.")
@@ -210,6 +213,7 @@ test "a question is saved once, whatever the network does" with scenarios, test_
     team = new_team()
     tab = team.awa.open_tab("/ask?village={team.tera}")
     tab.type("Question", "When do we sow?")
+    tab.click("Today")
     tab.set_network(each(:lost_request(1), :lost_reply(1), :repeat(5s)))
     tab.click("Save the question")
     scenarios.wait(45s)

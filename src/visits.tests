@@ -138,6 +138,7 @@ test "an agent is stopped once if the answer is corrected under them" with scena
     topic = answered_topic(team, "Sowing", [ask(team.awa, team.tera, "When?", 3)])
     tab = team.awa.open_tab("/visits/{team.tera}")
     tab.click("Mark as told: Sowing")
+    tab.click("Today")
     answer(team, topic, "Sow in July.", :correction)
     expect becomes_true(5s, () => tab.is_visible("Sow in July."))
     wait(1s)

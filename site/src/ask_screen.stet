@@ -2,6 +2,7 @@
 import widgets/toasts
 import ../../src/questions { AskingChoices, Asking }
 import ../../src/suggestions { Suggestion }
+import ./day_field { DayField }
 import ./layout { Field, Shell }
 import ./question_parts { NoVillages, QuestionSummary, SuggestedTopic, WithdrawButton }
 
@@ -58,8 +59,8 @@ view AskForm(choices: AskingChoices, suggested_village: Str) {
   }
 
   <div class="two-columns">
-    // allow(unchecked-edit): This only adds a question, and suggests its village and day.
-    <form class="card" key={1} on.submit={await send(form)}>
+    // allow(unchecked-edit): This only adds a question, and suggests its village.
+    <form id="asking" class="card" key={1} on.submit={await send(form)}>
       <div class="field-pair">
         <div>
           <label>
@@ -72,7 +73,7 @@ view AskForm(choices: AskingChoices, suggested_village: Str) {
             </select>
           </label>
         </div>
-        <Field label="Asked on" name="asked_on" type="date" value={choices.today} required/>
+        <DayField label="Asked on" form_id="asking" name="asked_on" today={choices.today}/>
       </div>
       <div>
         <label>

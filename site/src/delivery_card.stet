@@ -7,11 +7,12 @@ import widgets/toasts
 import ../../src/answers { ShownAnswer }
 import ../../src/tellings { Report }
 import ../../src/visits { Delivery }
+import ./day_field { DayField }
 import ./layout { Field }
 import ./question_parts { AnswerText, QuestionSummary, WaitBadge }
 
-// `day` is what the form suggests, and `on.told` is given the day that was recorded.
-pub view DeliveryCard(delivery: Delivery, may_tell: Bool, day: Date, on.told: Date) {
+// `last_day` is the day that the form starts at, and `on.told` is given the day that was recorded.
+pub view DeliveryCard(delivery: Delivery, may_tell: Bool, today: Date, last_day: Date?, on.told: Date) {
   live decision = calls.deciding_on(delivery.errand)
   var is_recording = false
 
@@ -35,8 +36,8 @@ pub view DeliveryCard(delivery: Delivery, may_tell: Bool, day: Date, on.told: Da
     <p class="print-only write-in">"Follow-up"</p>
     if may_tell and @is_recording {
       // allow(unchecked-edit): This only adds a telling, and suggests its day.
-      <form class="telling-form no-print" key={delivery.topic_id} on.submit={await record(form)}>
-        <TellingFields answers={delivery.answers} day={day}/>
+      <form id="telling-{delivery.topic_id}" class="telling-form no-print" key={delivery.topic_id} on.submit={await record(form)}>
+        <TellingFields answers={delivery.answers} form_id="telling-{delivery.topic_id}" today={today} last_day={last_day}/>
         <footer>
           <button type="button" on.click={@is_recording = false}>"Cancel"</button>
           <button class="primary">"Record the telling"</button>
@@ -71,9 +72,9 @@ view EarlierTelling(delivery: Delivery) {
 
 // No version is chosen at first, since a printed list may be older than the answer, and taking it
 // for the newest would leave the village following bad advice.
-view TellingFields(answers: List<ShownAnswer>, day: Date) {
+view TellingFields(answers: List<ShownAnswer>, form_id: Str, today: Date, last_day: Date?) {
   <div class="field-pair">
-    <Field label="Told on" name="told_on" type="date" value={day} required/>
+    <DayField label="Told on" form_id={form_id} name="told_on" today={today} last_day={last_day}/>
     if answers.size == 1 {
       <input type="hidden" name="version" value="1"/>
     } else {

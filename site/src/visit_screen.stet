@@ -21,7 +21,7 @@ view VisitScreen(id: Text) at "/visits/{id}" in Shell {
 
   // By now, `@visit` is the list as the telling left it.
   fn after_telling(topic_id: Text, day: Date) {
-    @visit_day = if day < @visit.today { day } else { none }
+    @visit_day = day
     left = @visit.deliveries.first_where(it => it.topic_id == topic_id) else return
     if left.questions.is_empty() { return }
     owed = left.questions.size.with_noun("question is", "questions are")
@@ -44,7 +44,8 @@ view VisitScreen(id: Text) at "/visits/{id}" in Shell {
         <DeliveryCard
           delivery={delivery}
           may_tell={@visit.may_tell}
-          day={@visit_day else @visit.today}
+          today={@visit.today}
+          last_day={@visit_day}
           on.told={after_telling(delivery.topic_id, value)}
         />
       }

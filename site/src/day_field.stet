@@ -1,0 +1,21 @@
+// The day that something was asked or told. Most entries are typed after a trip, so the agent has
+// to choose it, even if it's today.
+import form_state
+import time { Date }
+
+// Until something is entered, it shows `last_day`.
+pub view DayField(label: Str, form_id: Str, name: HtmlName, today: Date, last_day: Date? = none) {
+  // The page puts unsaved entries back when their screen is next opened, unless their key has gone.
+  var fresh_key = Random.below(1 << 40)
+
+  // Entering what the field already shows does nothing, and it would go on following `last_day`.
+  fn enter_today() {
+    await form_state.enter(form_id, "{name}", "")
+    await form_state.enter(form_id, "{name}", "{today}")
+  }
+
+  <div class="day-field" key={@fresh_key}>
+    <label>{label} <input name={name} type="date" value={last_day} required/></label>
+    <button type="button" on.click={await enter_today()}>"Today"</button>
+  </div>
+}

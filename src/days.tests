@@ -1,0 +1,148 @@
+// Waits are only as true as the days that agents enter. These check that no form chooses one.
+import test_tabs { BrowserTab, css, in_row }
+import server/scenarios { wait }
+import ./helpers { Team, answered_topic, ask, in_inbox, team_with_fencing }
+import ./history
+import ./main { play }
+
+fn is_asked_for(tab: BrowserTab, label: Str) -> Bool {
+  tab.value(label) == ""
+    and tab.attribute(label, "aria-invalid") == "true"
+    and tab.count(css(".day-field .field-error")) == 1
+}
+
+// ## Asked on
+
+test "a question needs a day, which stays until the agent leaves" with scenarios, test_tabs {
+  play(() => {
+    (team, _) = team_with_fencing()
+    wait(120h)
+    tab = team.awa.open_tab("/ask")
+    tab.type("Village", "Tera, Liptako")
+    tab.type("Question", "How deep?")
+    tab.click("Save the question")
+    expect is_asked_for(tab, "Asked on") and tab.value("Question") == "How deep?"
+    expect in_inbox(team) == []
+
+    tab.type("Asked on", "2027-03-02")
+    tab.click("Save the question")
+    expect tab.value("Village") == team.tera and tab.value("Asked on") == "2027-03-02"
+    tab.type("Question", "How wide?")
+    tab.click("Save the question")
+    expect in_inbox(team) == ["How deep? 4", "How wide? 4"]
+
+    tab.click("Board")
+    tab.click("Ask")
+    expect tab.value("Asked on") == ""
+  })
+}
+
+test "Today saves nothing, and the day that it enters doesn't move at midnight"
+    with scenarios, test_tabs {
+  play(() => {
+    (team, _) = team_with_fencing()
+    tab = team.awa.open_tab("/ask?village={team.tera}")
+    tab.type("Question", "How deep?")
+    tab.click("Today")
+    expect tab.value("Asked on") == "2027-03-01" and in_inbox(team) == []
+    expect tab.count(css(".field-error")) == 0
+    tab.click("Save the question")
+
+    wait(16h)
+    expect tab.value("Asked on") == "2027-03-01"
+    tab.click("Today")
+    expect tab.value("Asked on") == "2027-03-02"
+  })
+}
+
+test "a day that was left unsaved isn't put back, though the words are" with scenarios, test_tabs {
+  words = each("", "How deep?")
+  play(() => {
+    tab = team_with_fencing().0.awa.open_tab("/ask")
+    tab.click("Today")
+    tab.type("Question", words)
+    tab.click("Board")
+    tab.click("Ask")
+    expect tab.value("Asked on") == "" and tab.value("Question") == words
+  })
+}
+
+// ## Told on
+
+// It's March 6. Dori is owed Fencing, Sowing and Wells, and Tera is owed Sowing.
+fn after_a_trip() -> Team {
+  (team, _) = team_with_fencing()
+  _ = answered_topic(
+    team,
+    "Sowing",
+    [team.dori, team.tera].map(id => ask(team.awa, id, "When?", 2)),
+  )
+  _ = answered_topic(team, "Wells", [ask(team.awa, team.dori, "Wells?", 1)])
+  wait(120h)
+  team
+}
+
+fn told_in_dori(team: Team) -> List<Text> {
+  team.awa.send(Server.history.of_village(team.dori)).map(it => "{it.title} {it.told_on}")
+}
+
+test "a telling needs a day, which stays for that village's list" with scenarios, test_tabs {
+  play(() => {
+    team = after_a_trip()
+    tab = team.awa.open_tab("/visits/{team.dori}")
+    tab.click("Mark as told: Fencing")
+    tab.type("How did it go? (optional)", "All came.")
+    tab.click("Record the telling")
+    expect is_asked_for(tab, "Told on") and tab.value("How did it go? (optional)") == "All came."
+    tab.click("Today")
+    expect told_in_dori(team) == []
+
+    tab.click("Record the telling")
+    expect told_in_dori(team) == ["Fencing 2027-03-06"]
+    expect tab.texts(css("tbody td:nth-child(4)")) == ["45 days"]
+    wait(1s)
+    tab.click("Mark as told: Sowing")
+    expect tab.value("Told on") == "2027-03-06"
+
+    for village in ["Tera", "Dori"] {
+      tab.click("Visits")
+      tab.click(village)
+      tab.click("Mark as told: Sowing")
+      expect tab.value("Told on") == ""
+    }
+  })
+}
+
+test "a slow save's day doesn't reach the next village's list" with scenarios, test_tabs {
+  play(() => {
+    team = after_a_trip()
+    tab = team.awa.open_tab("/visits/{team.dori}")
+    tab.click("Mark as told: Fencing")
+    tab.click("Today")
+    tab.set_network(:late_reply(5s))
+    tab.click("Record the telling")
+    tab.click("Visits")
+    wait(10s)
+    tab.click("Tera")
+    tab.click("Mark as told: Sowing")
+    expect told_in_dori(team) == ["Fencing 2027-03-06"] and tab.value("Told on") == ""
+  })
+}
+
+test "a day that was chosen in one form isn't changed by saving another" with scenarios, test_tabs {
+  play(() => {
+    team = after_a_trip()
+    tab = team.awa.open_tab("/visits/{team.dori}")
+    tab.click("Mark as told: Fencing")
+    tab.click("Today")
+    tab.click("Record the telling")
+    wait(1s)
+    for title in ["Sowing", "Wells"] { tab.click("Mark as told: {title}") }
+    tab.click(in_row("Wells", "Today"))
+    tab.type(in_row("Sowing", "Told on"), "2027-03-02")
+    tab.click(in_row("Sowing", "Record the telling"))
+    wait(1s)
+    tab.click("Record the telling")
+    expect told_in_dori(team) == ["Wells 2027-03-06", "Sowing 2027-03-02", "Fencing 2027-03-06"]
+  })
+}
