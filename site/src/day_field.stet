@@ -6,7 +6,7 @@ import time { Date }
 // Until something is entered, it shows `last_day`.
 pub view DayField(label: Str, form_id: Str, name: HtmlName, today: Date, last_day: Date? = none) {
   // The page puts unsaved entries back when their screen is next opened, unless their key has gone.
-  var fresh_key = Random.below(1 << 40)
+  var opened_at = Clock.now().ms()
 
   // Entering what the field already shows does nothing, and it would go on following `last_day`.
   fn enter_today() {
@@ -14,7 +14,7 @@ pub view DayField(label: Str, form_id: Str, name: HtmlName, today: Date, last_da
     await form_state.enter(form_id, "{name}", "{today}")
   }
 
-  <div class="day-field" key={@fresh_key}>
+  <div class="day-field" key={@opened_at}>
     <label>{label} <input name={name} type="date" value={last_day} required/></label>
     <button type="button" on.click={await enter_today()}>"Today"</button>
   </div>
