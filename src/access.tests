@@ -10,6 +10,7 @@ import ./main { play }
 import ./people { invited }
 import ./questions { Asking }
 import ./tellings
+import ./villages
 
 // This finds each export by itself, and fails if a role can use one that isn't listed for it. The
 // board is shared by everyone who has a role.
@@ -30,6 +31,23 @@ test "only a coordinator can tell what a member's email address is" with scenari
       () => admin.post_call(Server.people.invite("Ann", "ann@example.com", :agent)),
       () => admin.post_call(Server.people.invite("Ann", "amy@example.com", :agent)),
     )
+  })
+}
+
+test "only a coordinator can tell the address of an assigned agent who has a namesake"
+    with scenarios {
+  set_time_limit(5m)
+  two_worlds.run(play, worlds => {
+    team = new_team()
+    _ = worlds.secretly_either(
+      owner: team.coordinator,
+      outsiders: [team.bouba, team.fanta],
+      () => team.coordinator.post_call(Server.people.invite("Bouba", "ann@example.com", :agent)),
+      () => team.coordinator.post_call(Server.people.invite("Bouba", "amy@example.com", :agent)),
+    )
+    namesake = team.coordinator.send(Server.villages.agents())[2]
+    expect namesake.has_namesake and namesake.id != team.bouba_id
+    team.coordinator.send(Server.villages.assign(team.kaya, namesake.id))
   })
 }
 

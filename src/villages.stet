@@ -39,11 +39,24 @@ export query list(user: User, db: State) -> List<ListedVillage> {
   access.villages(db, access.viewer(user)).map(((id, village)) => listed(db, id, village))
 }
 
-// The people who can be assigned to a village.
-export query agents(user: User) -> List<Agent> {
+// Someone who can be assigned to a village. Unlike an Agent, this is only sent to a coordinator.
+pub data Candidate { key id: Text, name: Text, email: Text, has_namesake: Bool }
+
+export query agents(user: User) -> List<Candidate> {
   _ = access.viewer(user, :manage)
-  working = database.members().list().items.filter(it => is_working_agent(it.role, it.disabled))
-  working.map(it => Agent { id: it.id, name: account.name_of(database.state(), it.id) })
+  field_agents = database.members()
+    .list().items
+    .filter(it => roles.with_rank(it.role) is :agent)
+    .map(it => (copy it, account.name_of(database.state(), it.id)))
+
+  // One who is disabled counts too, since they may be the one that the coordinator is looking for.
+  var name_counts = Map<Text, Int>()
+  for (_, name) in field_agents { name_counts.get_or_insert(likeness.spelling(name), 0) += 1 }
+
+  field_agents.filter(((it, _)) => is_working_agent(it.role, it.disabled)).map(((it, name)) => {
+    has_namesake = name_counts[likeness.spelling(name)] > 1
+    Candidate { id: it.id, name, email: it.name, has_namesake }
+  })
 }
 
 fn is_working_agent(rank: Int, is_disabled: Bool) -> Bool {

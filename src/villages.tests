@@ -1,9 +1,10 @@
-import test_tabs { css }
+import test_tabs { BrowserTab, css }
 import server/scenarios
-import ./account { signed_in }
-import ./helpers { Team, new_team }
+import ./account { UserName, signed_in }
+import ./helpers { Team, answered_topic, ask, new_team }
 import ./main { play }
 import ./people { invited }
+import ./roles { Role }
 
 // Gives the agents' names for Tera, Dori and Kaya.
 fn assigned(team: Team) -> List<Text> {
@@ -111,5 +112,86 @@ test "an invited agent loses their villages if the invitation is withdrawn, or s
     }
 
     expect assigned(team) == ["awa", "awa bouba", "bouba"]
+  })
+}
+
+// ## Namesakes
+
+// Invites someone who doesn't accept, and returns their id.
+fn invite(team: Team, name: UserName, email: Str, role: Role = :agent) -> Text {
+  team.coordinator.send(Server.people.invite(name, email, role))
+  everyone = team.coordinator.send(Server.people.list())
+  copy (everyone.first_where(it => it.email == email) else panic("they aren't listed")).id
+}
+
+fn assigned_to_kaya(tab: BrowserTab) -> List<Text> {
+  tab.texts(css("tbody tr:nth-child(2) .chip")).map(chip => Text(chip.replace("×", "").trim()))
+}
+
+fn offered_for_kaya(tab: BrowserTab, typed: Str) -> List<Text> {
+  tab.type("Agents for Kaya", typed)
+  tab.texts(css("[role=option]"))
+}
+
+test "a coordinator tells two agents of one name apart by their addresses, which nobody else is sent"
+    with scenarios, test_tabs {
+  play(() => {
+    team = new_team()
+    topic = answered_topic(team, "Sowing", [ask(team.bouba, team.kaya, "When?", 3)])
+    _ = invite(team, "Amadou Diallo", "amadou.d@example.com")
+    _ = invite(team, "amadou diallo", "a.diallo@example.com")
+    (first, second) =
+      ("Amadou Diallo (amadou.d@example.com)", "amadou diallo (a.diallo@example.com)")
+    tab = team.coordinator.open_tab("/villages")
+    expect offered_for_kaya(tab, "Amadou") == [first, second]
+    expect offered_for_kaya(tab, "AWA@ex") == ["awa"]
+    expect offered_for_kaya(tab, "a.diallo") == [second]
+    tab.click(css("[role=option]"))
+    tab.reload()
+    expect assigned_to_kaya(tab) == [second, "bouba"]
+
+    for other in [team.bouba, team.fanta] {
+      elsewhere = other.open_tab("/")
+      for path in ["/villages", "/people", "/waits", "/topics/{topic}", "/visits/{team.kaya}"] {
+        elsewhere.visit(path)
+      }
+
+      sent = elsewhere.received_text()
+      expect sent.contains("amadou diallo")
+      expect not sent.contains("a.diallo") and not sent.contains("amadou.d")
+    }
+  })
+}
+
+test "a name is the same whatever its capitals, accents or spacing" with scenarios, test_tabs {
+  twin: UserName = each("Aïcha Bâ", "AICHA BA", " Aïcha  Bâ ", "Aïcha\u{a0}Bâ", "Ai\u{308}cha Bâ")
+  play(() => {
+    team = new_team()
+    _ = invite(team, "Aïcha Bâ", "one@example.com")
+    _ = invite(team, twin, "two@example.com")
+    _ = invite(team, "Aïcha Barry", "three@example.com")
+    offered = offered_for_kaya(team.coordinator.open_tab("/villages"), "aicha ba")
+    expect offered.size == 3 and offered[2] == "Aïcha Barry"
+    expect offered[0].ends_with("(one@example.com)") and offered[1].ends_with("(two@example.com)")
+  })
+}
+
+test "any other field agent is a namesake, even if assigned or disabled, and nobody else is"
+    with scenarios, test_tabs {
+  play(() => {
+    team = new_team()
+    twin = invite(team, "Bouba", "twin@example.com", :agronomist)
+    tab = team.coordinator.open_tab("/villages")
+    expect assigned_to_kaya(tab) == ["bouba"]
+
+    team.coordinator.send(Server.people.set_role(twin, :agent))
+    tab.reload()
+    expect assigned_to_kaya(tab) == ["bouba (bouba@example.com)"]
+    expect offered_for_kaya(tab, "bou") == ["Bouba (twin@example.com)"]
+
+    team.coordinator.send(Server.people.set_disabled(twin, true))
+    tab.reload()
+    expect assigned_to_kaya(tab) == ["bouba (bouba@example.com)"]
+    expect offered_for_kaya(tab, "@example.com") == ["awa"]
   })
 }

@@ -12,6 +12,7 @@ import uuid
 
 VILLAGES, TOPICS, QUESTIONS_PER_TOPIC, UNSORTED = 100, 400, 10, 300
 BACKLOG = 3000
+NAMESAKES = 500
 SLOWEST_SECONDS = 2
 WORDS = """goats termites acacia moringa baobab millet nursery seedlings water manure pits thorns
     pruning leaves yellow roots wind rain seeds shade firewood grafting soil stones""".split()
@@ -132,6 +133,12 @@ def run():
     for _ in range(BACKLOG - UNSORTED):
         ask(agent, random.choice(villages))
     assert len(timed(agronomist, "inbox/get")["to_group"]) == BACKLOG
+
+    told = timed(agent, "history/of_village", village_id=villages[0])
+    timed(agent, "tellings/undo", id=told[0]["id"])
+    for number in range(NAMESAKES):
+        coordinator.call("people/invite", name="Amadou Diallo", email=f"a{number}@example.com", role="agent")
+    assert sum(it["has_namesake"] for it in timed(coordinator, "villages/agents")) == NAMESAKES
 
 
 random.seed(1)

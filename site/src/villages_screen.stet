@@ -5,7 +5,8 @@ import text_search
 import extra/data_table
 import widgets/combobox
 import widgets/dialog
-import ../../src/villages { Agent, Details, ListedVillage }
+import ../../share/likeness
+import ../../src/villages { Agent, Candidate, Details, ListedVillage }
 import ./layout { Field, Shell }
 
 view VillagesScreen() at "/villages" in Shell {
@@ -51,12 +52,26 @@ view EditButton(name: Str, on.click) {
   </button>
 }
 
-fn as_option(agent: Agent) -> combobox.Option {
-  combobox.Option { value: agent.id, label: agent.name }
+fn as_option(agent: Candidate) -> combobox.Option {
+  label = if agent.has_namesake { "{agent.name} ({agent.email})" } else { agent.name }
+  combobox.Option { value: agent.id, label }
+}
+
+fn as_chip(assigned: Agent, agents: [Candidate]) -> combobox.Option {
+  agents.first_where(it => it.id == assigned.id).map(as_option)
+    else combobox.Option { value: assigned.id, label: assigned.name }
+}
+
+// This goes by spelling, so that a name finds all of those who have it.
+fn matching(agents: [Candidate], typed: Str) -> List<Candidate> {
+  wanted = likeness.spelling(typed)
+  agents.filter(it => {
+    text_search.contains(it.email, wanted) or likeness.spelling(it.name).contains(wanted)
+  })
 }
 
 // Each agent is added or removed by a call of its own, so two coordinators can't undo each other.
-view AgentPicker(village: ListedVillage, agents: List<Agent>) {
+view AgentPicker(village: ListedVillage, agents: List<Candidate>) {
   var typed = ""
 
   fn save(chosen: List<combobox.Option>) {
@@ -76,9 +91,9 @@ view AgentPicker(village: ListedVillage, agents: List<Agent>) {
   <combobox.MultiSelect
     aria-label="Agents for {village.details.name}"
     placeholder={if village.agents.is_empty() { "Assign an agent" }}
-    chosen={village.agents.map(as_option)}
-    options={agents.filter(agent => text_search.contains(agent.name, @typed)).map(as_option)}
-    no_options="No field agent has that name."
+    chosen={village.agents.map(agent => as_chip(agent, agents))}
+    options={matching(agents, @typed).map(as_option)}
+    no_options="No field agent has that name or address."
     on.search={@typed = value}
     on.change={save(value)}
   />
