@@ -76,6 +76,8 @@ export mutation withdraw(staff: Staff, edit db: State, edit tx: Tx, id: Text) {
 }
 
 export mutation set_role(staff: Staff, edit db: State, edit tx: Tx, id: Text, role: Role) {
+  claim if succeeds and role is not :agent { villages.has_no_villages(db, id) }
+
   members.set_role(edit tx, id, role.rank(), members.as_staff(staff), database)
   if role is not :agent { villages.unassign_everywhere(edit db, id) }
 }
@@ -88,6 +90,8 @@ export mutation set_disabled(
   id: Text,
   is_disabled: Bool,
 ) {
+  claim if succeeds and is_disabled { villages.has_no_villages(db, id) }
+
   if is_disabled {
     members.disable(edit tx, id, members.as_staff(staff), database)
     villages.unassign_everywhere(edit db, id)

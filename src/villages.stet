@@ -108,9 +108,16 @@ export mutation unassign(edit db: State, edit tx: Tx, village_id: Text, agent_id
   db.assignments.remove((village_id, agent_id))
 }
 
-// Without this, a village would seem to be looked after by someone who can no longer visit it.
+// Without this, a village would seem to be looked after by someone who can no longer visit it, and
+// nobody could undo their tellings.
 pub fn unassign_everywhere(edit db: State, agent_id: Str) {
+  claim has_no_villages(db, agent_id)
+
   for key in db.assignments.all_with_key(it => it.agent, agent_id).keys() {
     db.assignments.remove(key)
   }
+}
+
+pub spec fn has_no_villages(db: State, agent_id: Str) -> Bool {
+  every village_id: Text { db.assignments.row((village_id, agent_id)) is none }
 }

@@ -12,7 +12,13 @@ import ./layout { Field }
 import ./question_parts { AnswerText, QuestionSummary, WaitBadge }
 
 // `last_day` is the day that the form starts at, and `on.told` is given the day that was recorded.
-pub view DeliveryCard(delivery: Delivery, may_tell: Bool, today: Date, last_day: Date?, on.told: Date) {
+pub view DeliveryCard(
+  delivery: Delivery,
+  may_tell: Bool,
+  today: Date,
+  last_day: Date?,
+  on.told: Date,
+) {
   live decision = calls.deciding_on(delivery.errand)
   var is_recording = false
 
@@ -36,8 +42,18 @@ pub view DeliveryCard(delivery: Delivery, may_tell: Bool, today: Date, last_day:
     <p class="print-only write-in">"Follow-up"</p>
     if may_tell and @is_recording {
       // allow(unchecked-edit): This only adds a telling, and suggests its day.
-      <form id="telling-{delivery.topic_id}" class="telling-form no-print" key={delivery.topic_id} on.submit={await record(form)}>
-        <TellingFields answers={delivery.answers} form_id="telling-{delivery.topic_id}" today={today} last_day={last_day}/>
+      <form
+        id="telling-{delivery.topic_id}"
+        class="telling-form no-print"
+        key={delivery.topic_id}
+        on.submit={await record(form)}
+      >
+        <TellingFields
+          answers={delivery.answers}
+          form_id="telling-{delivery.topic_id}"
+          today={today}
+          last_day={last_day}
+        />
         <footer>
           <button type="button" on.click={@is_recording = false}>"Cancel"</button>
           <button class="primary">"Record the telling"</button>

@@ -28,7 +28,11 @@ pub view HistoryTable(tellings: List<ShownTelling>) {
           "Correction"
         }
         "actions" => if telling.may_undo {
-          <button class="ghost small" aria-label="Undo {telling.title}" on.click={@being_undone = telling}>
+          <button
+            class="ghost small"
+            aria-label="Undo {telling.title}"
+            on.click={@being_undone = telling}
+          >
             "Undo"
           </button>
         }
