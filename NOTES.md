@@ -43,9 +43,9 @@ Coordinators are trusted. One could see farmers' names by assigning a second acc
 - A village is neglected once it has waited 30 days for anything. It's falling behind from 14 days, and out of touch if nothing was asked or told there for 60. The numbers are in share/limits.stet.
 - A question can be dated up to a year back, since agents type them in after a trip.
 - "Asked on" and "Told on" start blank, and each has a "Today" button that fills it in and saves nothing. With no day, nothing is saved, the page says so at that field, and what was typed stays.
-- After a save, its day stays for the next entry on that screen, even if it's today. Coming to the screen afresh, or to another village's list, starts blank again.
-- "Add a village" chooses its topic for one question. Going to "Ask" drops that topic, and keeps what has been typed.
-- A question that has left the inbox comes back unticked, and the other ticks stay.
+- After a save, its day stays for the next entry on that screen, even if it's today. Coming to the screen afresh, or to another village's list, starts blank again. A day that was left unsaved isn't put back either, even after a reload, but is quoted in a notice.
+- "Add a village" chooses its topic for one question. Going to "Ask" drops that topic, and keeps what has been typed, and any topic that the agent picked from the suggestions.
+- A question that has left the inbox comes back unticked, and the other ticks stay. The page has to have seen it go, so a tick stays if someone moves its question in and out while the page is hidden or offline.
 - A question that an agronomist puts in a topic, new or old, joins on that day. If it's taken out and put back, the latest day counts.
 - A question that an agent types straight into a topic joins on the day asked. So does one that was saved in a topic before the app kept the day of joining.
 - One telling settles all of that village's questions that were asked, and had joined the topic, by the day it was told. Days alone decide, so that includes one that a colleague typed in after the visit. The others stay on the village's list, waiting from the day asked, and the page tells the agent so.

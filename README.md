@@ -2,9 +2,9 @@
 
 A question board for a reforestation project in the Sahel. Field agents ask on behalf of villages that aren't online, and each answer stays open until every village has heard it.
 
-- **A field agent** types in farmers' questions, picks a village for its list of answers, longest wait first, and records each as told, with any follow-up. The list prints, for villages that have no signal.
+- **A field agent** types in farmers' questions, picks a village for its list of answers, longest wait first, and records each as told, with any follow-up. The list prints, for villages that have no signal. They can undo their own tellings there, and those of an agent who has left the village.
 - **An agronomist** groups similar questions into a topic and writes one answer. A correction is carried back to every village that heard the old advice.
-- **A coordinator** adds villages, assigns agents and gives out roles.
+- **A coordinator** adds villages, assigns agents and gives out roles. Agents who share a name are shown to them with their email addresses.
 - **All of them** see how long each village waits from asking to hearing, and which are being neglected.
 
 [NOTES.md](NOTES.md) has the rules. The page is in English, and needs a connection.
@@ -30,7 +30,8 @@ The proofs are about the server, and stop at what its queries and mutations retu
 ### How saved data may change
 These hold for every change that the server can make, including any that's added later. No change may skip them.
 
-- Only an agent assigned to a village asks for it, withdraws its questions, or marks an answer as told there. Only the agent who recorded a telling undoes it, which leaves its questions unheard.
+- Only an agent assigned to a village asks for it, withdraws its questions, or marks an answer as told there.
+- Only an agent assigned to a village undoes a telling there, and never another's while its recorder is assigned there. Undoing it leaves its questions unheard.
 - A question keeps its village, its words and its asking date however it's grouped, and is never deleted.
 - A question is withdrawn only while it's in no topic. It then loses its farmer's name, and never changes again.
 - A question becomes heard only by a new telling of its topic in its own village. So a village that's added to an answered topic can't be covered by an earlier telling.
@@ -45,6 +46,7 @@ These hold for every change that the server can make, including any that's added
 - A valid question, withdrawal, grouping, taking out, answer, telling or undoing is accepted. Each mutation's claims say what's valid, in the terms of NOTES.md.
 - A question is saved as it was typed. Grouping moves just the questions that were chosen. An answer is saved as it was written, and is a correction just when the agronomist marks a later version so.
 - A telling is saved as it was reported, with its follow-up. Saving the name of who asked that is only tested. A telling is refused if it would settle neither a question nor a correction. Undoing it reopens just the questions that it settled.
+- An agent who is disabled, or whose role a coordinator changes, is left with no village. So their colleagues can undo their tellings.
 
 ### What's shown
 These are proved against src/owed.stet, which says what a village is owed from the saved rows alone. So they cover finding the rows too.
@@ -56,11 +58,13 @@ These are proved against src/owed.stet, which says what a village is owed from t
 - No wait begins before the village first asked about the topic, or was told of it.
 - The typical wait is the median of the waits that it's given, rounded up. Finding the questions for it is only tested.
 
+A village's history also marks a telling as one that the reader may undo just when they may. That's proved of each telling that it lists, and listing them all is only tested.
+
 ### Farmers' names
 - No query that takes the saved data replies or refuses differently if the farmers' names change in villages that aren't the caller's, or are added or erased there. src/privacy.stet lists those queries, so add any new one. This says nothing of timing.
 - No other query, and no mutation, can read a saved name. That they don't show whether one was noted isn't proved.
 
-A farmer's name is only private in its own field, and not if it's typed into a question or a note. A coordinator could also see one, by assigning a second account of their own to the village. A withdrawn question's name can stay in the server's files for a day, and stays in any earlier backup.
+A farmer's name is only private in its own field, and not if it's typed into a question or a note. Coordinators are trusted, and one could also see a name, by assigning a second account of their own to the village. A withdrawn question's name can stay in the server's files for a day, and stays in any earlier backup.
 
 ## What's checked as it runs
 - Each change is also tested against `State.rules`, and is refused if it breaks one.
@@ -68,17 +72,17 @@ A farmer's name is only private in its own field, and not if it's typed into a q
 - Rows that another release saved weren't covered by this one's proofs. So it starts only if their villages and topics exist, and none was heard before it joined its topic.
 
 ## What's only tested
-- The page: every screen as it's drawn, and what its forms send. That includes never choosing for someone which version they read out, or whether their edit is a correction.
-- The rest of what the queries return. That includes which topics the board lists and their waits there, the inbox, a village's history, the monthly figures, being out of touch, the order of villages, and the suggestions of similar questions.
-- That each role is refused the others' calls, that a newcomer sees nothing of the board, and that no reply gives away an email address.
+- The page: every screen as it's drawn, and what its forms send. That includes never choosing for someone the day asked or told, which version they read out, or whether their edit is a correction. It also includes dropping a topic or a tick that no longer applies.
+- The rest of what the queries return. That includes which topics the board lists and their waits there, the inbox, a village's history, the monthly figures, being out of touch, the order of villages, which agents share a name, and the suggestions of similar questions.
+- That each role is refused the others' calls, that a newcomer sees nothing of the board, and that nobody but a coordinator is sent someone else's email address.
 - That a village's own agents do see its farmers' names.
-- Changes to villages and accounts: that valid ones are accepted, that a district's names differ, and that an agent who leaves loses their villages.
+- Changes to villages and accounts: that valid ones are accepted, that a district's names differ, and that an invited agent loses their villages if the invitation is withdrawn, or sent again with another role.
 - Stale screens, two people acting at once, lost replies, crashes and restarts.
 - That the visits, the topics and the board match a plain model over generated histories, including tellings that are typed in late.
 - That the main queries answer within two seconds with 100 villages and 4,300 questions, and the inbox with 3,000 to group. They took about 0.1 s at most when this was written. Their replies grow no faster than the data.
 
 ## Stet's parts
-The page uses the starter's look, data_table, dialog, toasts, menus, combobox, drafts, avatar and icons. The inbox is a list and not a data_table, since its questions run to several lines and are always in one order. A village is chosen with a plain select and not a combobox, since an agent has only a few. Stet has no part for charts, so those are drawn with CSS.
+The page uses the starter's look, data_table, dialog, toasts, menus, combobox, drafts, avatar and icons. The inbox is a list and not a data_table, since its questions run to several lines and are always in one order. A village is chosen with a plain select and not a combobox, since an agent has only a few. Undoing asks in a dialog of its own and not with `dialog.confirm`, which would close before an agent who is too late could be told why. Stet has no part for charts, so those are drawn with CSS.
 
 ## Putting it online
 Stet's pages are experimental.
