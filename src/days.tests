@@ -1,7 +1,7 @@
 // Waits are only as true as the days that agents enter. These check that no form chooses one.
 import test_tabs { BrowserTab, css, in_row }
 import server/scenarios { wait }
-import ./helpers { Team, answered_topic, ask, in_inbox, team_with_fencing }
+import ./helpers { Team, answer, answered_topic, ask, in_inbox, team_with_fencing, tell }
 import ./history
 import ./main { play }
 
@@ -144,5 +144,27 @@ test "a day that was chosen in one form isn't changed by saving another" with sc
     wait(1s)
     tab.click("Record the telling")
     expect told_in_dori(team) == ["Wells 2027-03-06", "Sowing 2027-03-02", "Fencing 2027-03-06"]
+  })
+}
+
+// ## Refusals
+
+test "a refusal writes its day as the rest of the page does" with scenarios, test_tabs {
+  play(() => {
+    (team, fencing) = team_with_fencing()
+    answer(team, fencing, "Use thorns.", :rewording)
+    wait(120h)
+    _ = tell(team.awa, team.dori, fencing, 2)
+    answer(team, fencing, "Use wire.", :correction)
+    tab = team.awa.open_tab("/visits/{team.dori}")
+    tab.click("Mark as told: Fencing")
+    (version, refusal) = each(
+      ("3", "That version of the answer wasn't written until Mar 6, 2027."),
+      ("2", "The village was last told this on Mar 4, 2027, which is after that day."),
+    )
+    tab.type("Told on", "2027-03-03")
+    tab.type("Version you read out", version)
+    tab.click("Record the telling")
+    expect tab.texts(css(".day-field .field-error")) == [refusal]
   })
 }

@@ -186,7 +186,7 @@ test "the page says when a telling leaves a question owed" with scenarios, test_
     wait(15s)
     tab.click("Mark as told: Sowing")
     tab.click("Record the telling")
-    expect tab.has_text(css(".telling-form"), "Its question joined the topic on 2027-03-05.")
+    expect tab.has_text(css(".telling-form"), "Its question joined the topic on Mar 5, 2027.")
     expect tab.attribute("Told on", "aria-invalid") == "true"
 
     tab.type("Told on", "2027-03-06")

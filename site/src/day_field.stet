@@ -1,6 +1,8 @@
 // The day that something was asked or told. Most entries are typed after a trip, so the agent has
 // to choose it, even if it's today.
+import calls { CallError }
 import form_state
+import locale
 import time { Date }
 
 // Until something is entered, it shows `last_day`.
@@ -18,4 +20,15 @@ pub view DayField(label: Str, form_id: Str, name: HtmlName, today: Date, last_da
     <label>{label} <input name={name} type="date" value={last_day} required/></label>
     <button type="button" on.click={await enter_today()}>"Today"</button>
   </div>
+}
+
+// The server writes a day as 2027-03-05, since only the page knows how its reader writes them.
+pub fn with_local_days(refusal: CallError) -> CallError {
+  var message = copy refusal.message
+  for word in refusal.message.words() {
+    day = Date.parse(word.first_bytes(10)) else continue
+    message = message.replace("{day}", locale.date(day))
+  }
+
+  CallError { ..refusal, message }
 }

@@ -7,7 +7,7 @@ import widgets/toasts
 import ../../src/answers { ShownAnswer }
 import ../../src/tellings { Report }
 import ../../src/visits { Delivery }
-import ./day_field { DayField }
+import ./day_field { DayField, with_local_days }
 import ./layout { Field }
 import ./question_parts { AnswerText, QuestionSummary, WaitBadge }
 
@@ -24,7 +24,7 @@ pub view DeliveryCard(
 
   fn record(report: Report) {
     title = copy delivery.title
-    _ = await Server.tellings.tell(@decision.seen, report)
+    _ = await Server.tellings.tell(@decision.seen, report) catch e { fail with_local_days(e) }
     toasts.show("“{title}” is recorded as told.", kind: :success)
     @is_recording = false
     await on.told(report.told_on)
