@@ -63,6 +63,7 @@ textarea { min-height: 6rem }
 .delivery h3 { font-size: 1.2rem }
 .delivery h3::before { counter-increment: delivery; content: counter(delivery) ". "; color: var(--muted-foreground) }
 .telling-form { padding-top: 1rem; border-top: 1px solid var(--border) }
+.outcome legend { overflow-wrap: anywhere; white-space: pre-line }
 
 /* The inbox */
 .unsorted > li { align-items: start }

@@ -91,6 +91,7 @@ test "a telling needs a day, which stays for that village's list" with scenarios
     team = after_a_trip()
     tab = team.awa.open_tab("/visits/{team.dori}")
     tab.click("Mark as told: Fencing")
+    tab.click("All heard")
     tab.type("How did it go? (optional)", "All came.")
     tab.click("Record the telling")
     expect is_asked_for(tab, "Told on") and tab.value("How did it go? (optional)") == "All came."
@@ -118,6 +119,7 @@ test "a slow save's day doesn't reach the next village's list" with scenarios, t
     team = after_a_trip()
     tab = team.awa.open_tab("/visits/{team.dori}")
     tab.click("Mark as told: Fencing")
+    tab.click("All heard")
     tab.click("Today")
     tab.set_network(:late_reply(5s))
     tab.click("Record the telling")
@@ -134,10 +136,15 @@ test "a day that was chosen in one form isn't changed by saving another" with sc
     team = after_a_trip()
     tab = team.awa.open_tab("/visits/{team.dori}")
     tab.click("Mark as told: Fencing")
+    tab.click("All heard")
     tab.click("Today")
     tab.click("Record the telling")
     wait(1s)
-    for title in ["Sowing", "Wells"] { tab.click("Mark as told: {title}") }
+    for title in ["Sowing", "Wells"] {
+      tab.click("Mark as told: {title}")
+      tab.click(in_row(title, "All heard"))
+    }
+
     tab.click(in_row("Wells", "Today"))
     tab.type(in_row("Sowing", "Told on"), "2027-03-02")
     tab.click(in_row("Sowing", "Record the telling"))

@@ -1,16 +1,18 @@
 // The project that most scenes start from.
 import calls { Edit, Seen }
+import test_tabs { BrowserTab }
 import time { Date }
-import server/scenarios { TestClient }
+import server/scenarios { TestClient, wait }
 import ./account { signed_in }
 import ./answers { Revision, Wording }
 import ./grouping
 import ./inbox
+import ./ledger { days_between }
 import ./people { invited }
 import ./questions
-import ./records { AnswerText, Label, QuestionText, Title }
+import ./records { AnswerText, Label, Outcome, QuestionText, Title }
 import ./tellings { Errand, Report }
-import ./topics
+import ./topics { Stage }
 import ./villages
 import ./visits
 
@@ -54,6 +56,10 @@ pub fn add_village(coordinator: TestClient, name: Label, agent_ids: [Text]) -> T
 pub fn days_ago(days: Int) -> Date {
   time.date(Clock.now()).plus_days(-days) else panic("too far")
 }
+
+pub fn march(day: Int) -> Date { Date.of(2027, 3, day) else panic("no such day") }
+
+pub fn wait_until(day: Int) { wait(24h * days_between(days_ago(0), march(day))) }
 
 // Types in a question that was asked `age` days ago, and returns its id.
 pub fn ask(agent: TestClient, village_id: Str, text: QuestionText, age: Int) -> Text {
@@ -105,9 +111,66 @@ pub fn errand_on_list(reader: TestClient, village_id: Str, topic_id: Str) -> Err
   copy (listed.first_where(it => it.topic_id == topic_id) else panic("it isn't on the list")).errand
 }
 
-// Records that the latest version was told `age` days ago, and returns the telling's id.
-pub fn tell(agent: TestClient, village_id: Str, topic_id: Str, age: Int = 0) -> Text {
+pub fn all_heard(errand: Errand) -> Map<Text, Outcome> {
+  Map.of(errand.question_ids, id => (copy id, Outcome.heard))
+}
+
+// Records that the latest version was told `age` days ago, and returns the telling's id. Every
+// question is heard, apart from those that `except` names by id.
+pub fn tell(
+  agent: TestClient,
+  village_id: Str,
+  topic_id: Str,
+  age: Int = 0,
+  except: [(Text, Outcome)] = [],
+) -> Text {
   errand = errand_on_list(agent, village_id, topic_id)
   report = Report { told_on: days_ago(age), version: errand.latest_version }
-  agent.send(Server.tellings.tell(Seen.of(errand), report))
+  var outcomes = all_heard(errand)
+  for (id, outcome) in except { outcomes[id] = outcome }
+  agent.send(Server.tellings.tell(Seen.of(errand), report, outcomes))
 }
+
+// ## A topic with three questions
+
+// "Fencing" was answered on March 1, with Dori's questions Goats, of January 20, Termites, of
+// February 9, and Wind, of February 19.
+pub data Fencing { team: Team, id: Text, goats: Text, termites: Text, wind: Text }
+
+// The scene goes on from that day of March.
+pub fn new_fencing(on: Int = 6) -> Fencing {
+  team = new_team()
+  goats = ask(team.awa, team.dori, "Goats", 40)
+  termites = ask(team.awa, team.dori, "Termites", 20)
+  wind = ask(team.awa, team.dori, "Wind", 10)
+  id = answered_topic(team, "Fencing", [goats, termites, wind])
+  wait_until(on)
+  Fencing { team, id, goats, termites, wind }
+}
+
+// Awa records that Dori was told on that day of March. This returns the telling's id.
+pub fn Fencing.record(self, told_on: Int, except: [(Text, Outcome)] = []) -> Text {
+  tell(@team.awa, @team.dori, @id, days_between(march(told_on), days_ago(0)), except: except)
+}
+
+// Awa opens the form, and enters March 4.
+pub fn Fencing.open_form(self) -> BrowserTab {
+  tab = @team.awa.open_tab("/visits/{@team.dori}")
+  tab.click("Mark as told: Fencing")
+  tab.type("Told on", "2027-03-04")
+  tab
+}
+
+// Gives each question that has been heard, with the days that it waited.
+pub fn Fencing.heard(self) -> List<Text> {
+  asked = @team.fanta.send(Server.topics.get(@id)).standings.flat_map(it => copy it.questions)
+  asked.filter(it => it.heard_on is not none).map(it => "{it.text} {it.days_waited}")
+}
+
+// Gives each question on its card, with the days that it has waited.
+pub fn Fencing.listed(self) -> List<Text> {
+  cards = @team.awa.send(Server.visits.plan(@team.dori)).deliveries.filter(it => it.topic_id == @id)
+  cards.flat_map(it => copy it.questions).map(it => "{it.text} {it.days_waited}")
+}
+
+pub fn Fencing.stage(self) -> Stage { @team.fanta.send(Server.topics.get(@id)).stage }

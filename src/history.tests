@@ -41,6 +41,7 @@ test "an agent notes how a telling went, and then undoes it" with scenarios, tes
     expect tab.is_visible("Nothing has been told here yet.")
     tab.click("Mark as told: Sowing")
     tab.click("Today")
+    tab.click("All heard")
     tab.type("How did it go? (optional)", "Twenty came.")
     tab.click("Record the telling")
     expect tab.texts(css("tbody small")) == ["Twenty came."]
@@ -55,9 +56,9 @@ test "an agent notes how a telling went, and then undoes it" with scenarios, tes
 
 // Awa records Fencing as told in Dori, with a note and a follow-up. This returns the telling's id.
 fn awa_tells(team: Team, fencing: Str) -> Text {
-  seen = Seen.of(errand_on_list(team.awa, team.dori, fencing))
+  errand = errand_on_list(team.awa, team.dori, fencing)
   report = Report { told_on: days_ago(0), version: 1, note: "All came.", follow_up: "And sheep?" }
-  team.awa.send(Server.tellings.tell(seen, report))
+  team.awa.send(Server.tellings.tell(Seen.of(errand), report, helpers.all_heard(errand)))
 }
 
 test "an agent undoes the telling of a colleague who has left" with scenarios, test_tabs {

@@ -1,23 +1,20 @@
 // Tellings that are typed in after the trip, when the topic may have gained questions since.
 import calls { Seen }
 import test_tabs { css }
-import time { Date }
 import server/scenarios { wait }
 import ./grouping
 import ./helpers {
-  Team, answer, answered_topic, ask, days_ago, errand_on_list, new_team, tell, to_tell,
+  Team, answer, answered_topic, ask, days_ago, errand_on_list, march, new_team, tell, to_tell,
+  wait_until,
 }
 import ./history
 import ./ledger { days_between }
 import ./main { play }
 import ./questions { Asking }
+import ./records { Outcome }
 import ./tellings { Report }
 import ./topics { Stage }
 import ./visits
-
-fn march(day: Int) -> Date { Date.of(2027, 3, day) else panic("no such day") }
-
-fn wait_until(day: Int) { wait(24h * days_between(days_ago(0), march(day))) }
 
 // On March 1, Sowing is answered and holds Tera's question A, of February 20. Tera's question B, of
 // February 25, is in the inbox.
@@ -34,9 +31,11 @@ fn Sowing.add(self, question_id: Str, on: Int) {
   @team.fanta.send(Server.grouping.add_to_topic([question_id], @topic))
 }
 
-// Records that Tera was told on that day of March, and returns the telling's id.
-fn Sowing.record(self, told_on: Int) -> Text {
-  tell(@team.awa, @team.tera, @topic, days_between(march(told_on), days_ago(0)))
+// Records that Tera was told on that day of March, and returns the telling's id. Every question is
+// heard, apart from those that were `missed`.
+fn Sowing.record(self, told_on: Int, missed: [Text] = []) -> Text {
+  except = missed.map(id => (copy id, Outcome.not_reached))
+  tell(@team.awa, @team.tera, @topic, days_between(march(told_on), days_ago(0)), except: except)
 }
 
 // Gives each question that has been heard, with the days that it waited.
@@ -58,7 +57,7 @@ test "a question that joined after the visit is owed a telling of its own" with 
     sowing = new_sowing()
     sowing.add(sowing.b, 5)
     wait_until(6)
-    _ = sowing.record(2)
+    _ = sowing.record(2, missed: [sowing.b])
     expect sowing.heard() == ["A 10"]
     expect sowing.owed() == ["B 9"] and to_tell(sowing.team, sowing.team.tera) == ["Sowing 9"]
     expect sowing.stage() is :being_carried
@@ -86,11 +85,13 @@ test "a telling that would settle nothing is refused, with the day that the ques
   play(() => {
     sowing = new_sowing()
     team = sowing.team
-    sowing.add(ask(team.awa, team.dori, "C", 9), 5)
+    c = ask(team.awa, team.dori, "C", 9)
+    sowing.add(c, 5)
     wait_until(6)
     seen = Seen.of(errand_on_list(team.awa, team.dori, sowing.topic))
     report = Report { told_on: march(2), version: 1, follow_up: "How?" }
-    expect team.awa.send(Server.tellings.tell(seen, report)) fails e
+    marked = Map.of([c], id => (copy id, Outcome.not_reached))
+    expect team.awa.send(Server.tellings.tell(seen, report, marked)) fails e
       and e.field == "told_on"
       and e.message.ends_with("Its question joined the topic on 2027-03-05.")
 
@@ -104,10 +105,11 @@ test "a refusal names the first day that would settle something" with scenarios 
   play(() => {
     sowing = new_sowing()
     _ = sowing.record(1)
-    sowing.add(ask(sowing.team.awa, sowing.team.tera, "C", 0), 4)
+    c = ask(sowing.team.awa, sowing.team.tera, "C", 0)
+    sowing.add(c, 4)
     sowing.add(sowing.b, 5)
-    expect sowing.record(3) fails e and e.message.ends_with("2027-03-04.")
-    _ = sowing.record(4)
+    expect sowing.record(3, missed: [sowing.b, c]) fails e and e.message.ends_with("2027-03-04.")
+    _ = sowing.record(4, missed: [sowing.b])
     expect sowing.heard() == ["A 9", "C 3"] and sowing.owed() == ["B 8"]
   })
 }
@@ -132,7 +134,8 @@ test "a question that's taken out and put back joins on the latest day" with sce
     sowing.team.fanta.send(Server.grouping.take_out(sowing.b, sowing.topic))
     sowing.add(sowing.b, 5)
     wait_until(6)
-    _ = sowing.record(4)
+    expect sowing.record(4) fails e and e.message.contains("joined the topic on 2027-03-05")
+    _ = sowing.record(4, missed: [sowing.b])
     expect sowing.heard() == ["A 12"] and sowing.owed() == ["B 9"]
   })
 }
@@ -146,7 +149,7 @@ test "a late telling settles a correction, and leaves a question that joined sin
     sowing.add(sowing.b, 5)
     wait_until(6)
     expect to_tell(sowing.team, sowing.team.tera) == ["Sowing 9 correction"]
-    _ = sowing.record(3)
+    _ = sowing.record(3, missed: [sowing.b])
     expect to_tell(sowing.team, sowing.team.tera) == ["Sowing 9"] and sowing.owed() == ["B 9"]
   })
 }
@@ -156,10 +159,11 @@ test "undoing a telling doesn't change the day that a question joined" with scen
     sowing = new_sowing()
     sowing.add(sowing.b, 5)
     wait_until(6)
-    sowing.team.awa.send(Server.tellings.undo(sowing.record(2)))
+    sowing.team.awa.send(Server.tellings.undo(sowing.record(2, missed: [sowing.b])))
     expect sowing.owed() == ["A 14", "B 9"]
       and to_tell(sowing.team, sowing.team.tera) == ["Sowing 14"]
-    _ = sowing.record(2)
+    expect sowing.record(2) fails e and e.message.contains("joined the topic on 2027-03-05")
+    _ = sowing.record(2, missed: [sowing.b])
     expect sowing.heard() == ["A 10"] and sowing.owed() == ["B 9"]
   })
 }
@@ -176,6 +180,7 @@ test "the page says when a telling leaves a question owed" with scenarios, test_
     tab = sowing.team.awa.open_tab("/visits/{sowing.team.tera}")
     tab.click("Mark as told: Sowing")
     tab.type("Told on", "2027-03-02")
+    for label in ["Heard: A", "Not reached: B"] { tab.click(label) }
     tab.click("Record the telling")
     expect tab.is_visible(still_owed)
     expect tab.texts(css(".delivery q")) == ["B"]
@@ -185,11 +190,13 @@ test "the page says when a telling leaves a question owed" with scenarios, test_
 
     wait(15s)
     tab.click("Mark as told: Sowing")
+    tab.click("Not reached: B")
     tab.click("Record the telling")
     expect tab.has_text(css(".telling-form"), "Its question joined the topic on Mar 5, 2027.")
     expect tab.attribute("Told on", "aria-invalid") == "true"
 
     tab.type("Told on", "2027-03-06")
+    tab.click("Heard: B")
     tab.click("Record the telling")
     expect tab.is_visible("“Sowing” is recorded as told.") and tab.count(css(".delivery")) == 0
     expect not tab.has_text(css("body"), "still owed")
@@ -204,6 +211,7 @@ test "the page says so too if the question was asked after the visit" with scena
     tab = sowing.team.awa.open_tab("/visits/{sowing.team.tera}")
     tab.click("Mark as told: Sowing")
     tab.type("Told on", "2027-03-02")
+    for label in ["Heard: A", "Not reached: C"] { tab.click(label) }
     tab.click("Record the telling")
     expect tab.is_visible(still_owed)
     expect tab.texts(css(".delivery > .muted"))
@@ -219,6 +227,7 @@ test "the page doesn't say that a question is owed if only a correction is"
     tab = sowing.team.awa.open_tab("/visits/{sowing.team.tera}")
     tab.click("Mark as told: Sowing")
     tab.click("Today")
+    tab.click("All heard")
     tab.type("Version you read out", "1")
     tab.click("Record the telling")
     expect tab.has_text(css(".delivery"), "is out of date.")

@@ -7,6 +7,7 @@ import ./grouping
 import ./helpers { Team, answer, answered_topic, ask, days_ago, new_team, tell }
 import ./main { play }
 import ./questions { Asking }
+import ./records { Outcome }
 import ./tellings
 import ./topics
 import ./visits
@@ -148,15 +149,18 @@ fn Model.tell(edit self, village: Int, topic: Int, delay: Int) {
   if @days_owed(village, topic) is none { return }
   last_told = @last_told(village, topic)
   day = max(@today - delay, max(@written_on[topic], last_told?.day else 0))
+  missed = @asked
+    .filter(it => it.is_owed(village, topic) and it.joined_on > day)
+    .map(it => (copy it.id, Outcome.not_reached))
   first_joined = @asked.filter(it => it.is_owed(village, topic)).map(it => it.joined_on).min()
   if last_told?.outdated_on is none and first_joined is some(joined_on) and joined_on > day {
-    expect tell(@team.awa, @villages[village], @topics[topic], @today - day) fails e
+    expect tell(@team.awa, @villages[village], @topics[topic], @today - day, except: missed) fails e
       and e.field == "told_on"
       and e.message.contains("{days_ago(@today - joined_on)}")
     return
   }
 
-  id = tell(@team.awa, @villages[village], @topics[topic], @today - day)
+  id = tell(@team.awa, @villages[village], @topics[topic], @today - day, except: missed)
   @told.push(Told { id, village, topic, day })
   for edit it in @asked {
     if it.is_owed(village, topic) and it.day <= day and it.joined_on <= day { it.heard_in = id }

@@ -63,6 +63,8 @@ pub fn Question.is_unsorted(self) -> Bool { @topic_id is none and not @is_withdr
 // saved by a release that didn't keep the day.
 pub fn Question.joined_on(self) -> Date { @grouped_on else @asked_on }
 
+pub fn Question.had_joined_by(self, day: Date) -> Bool { @asked_on <= day and @joined_on() <= day }
+
 // `thread` is by village id and topic id, and `telling` by the telling that it was heard in.
 pub data QuestionIndexes {
   village: store.Index<Text>,
@@ -99,7 +101,11 @@ pub data Topic { title: Title, answers: List<Answer> = [] }
 // An answer's versions are numbered from 1.
 pub type Version = Int where it >= 1
 
-// An agent's record of having told one version of a topic's answer in one village.
+// What became of one question when its answer was told.
+pub type Outcome = heard | not_reached
+
+// An agent's record of having told one version of a topic's answer in one village. `outcomes` is by
+// question id, and is empty if it was saved by a release that didn't ask for them.
 pub data Telling {
   village_id: Text,
   topic_id: Text,
@@ -107,14 +113,7 @@ pub data Telling {
   told_on: Date,
   told_by: Text,
   note: Note? = none,
-}
-
-pub fn Question.is_settled_by(self, telling: Telling) -> Bool {
-  @hearing is none
-    and @village_id == telling.village_id
-    and @topic_id == telling.topic_id
-    and @asked_on <= telling.told_on
-    and @joined_on() <= telling.told_on
+  outcomes: Map<Text, Outcome> = Map(),
 }
 
 pub data TellingIndexes {

@@ -3,7 +3,7 @@
 import time { Date }
 import server/saved_state { Tx }
 import ./owed
-import ./records { Hearing, Question, Telling, Topic }
+import ./records { Hearing, Outcome, Question, Telling, Topic }
 import ./roles { Role }
 import ./state { State }
 
@@ -217,46 +217,69 @@ fn is_latest(before: State, telling: Telling) -> Bool {
   thread.values().all(it => it.version <= telling.version and it.told_on <= telling.told_on)
 }
 
-pub fn tellings_settle_all_that_waited(before: State, after: State) -> Bool {
-  after.tellings.all_changes(before.tellings, (_, _, now) => {
-    leaves_only_later_questions(after, now else return true)
+pub fn tellings_account_for_each_question(before: State, after: State) -> Bool {
+  after.tellings.all_changes(before.tellings, (id, _, now) => {
+    telling = now else return true
+    leaves_none_out(before, telling) and carries_out_its_outcomes(before, after, id, telling)
   })
 }
 
-fn leaves_only_later_questions(after: State, telling: Telling) -> Bool {
+fn leaves_none_out(before: State, telling: Telling) -> Bool {
   claim result == every id: Text {
-    if owed.asked(after, telling.village_id, telling.topic_id, id) is some(it) {
-      is_heard_or_later(it, telling.told_on)
+    if owed.is_unheard(before, telling.village_id, telling.topic_id, id) {
+      telling.outcomes.has(id)
     }
   }
 
-  thread = after.questions.all_with_key(it => it.thread, (telling.village_id, telling.topic_id))
-  thread.values().all(it => is_heard_or_later(it, telling.told_on))
+  thread = before.questions.all_with_key(it => it.thread, (telling.village_id, telling.topic_id))
+  thread.to_list().all(((id, it)) => it.hearing is not none or telling.outcomes.has(id))
 }
 
-fn is_heard_or_later(question: Question, told_on: Date) -> Bool {
-  question.hearing is not none
-    or question.asked_on > told_on
-    or (question.grouped_on else question.asked_on) > told_on
+fn carries_out_its_outcomes(
+  before: State,
+  after: State,
+  telling_id: Str,
+  telling: Telling,
+) -> Bool {
+  telling.outcomes.all((id, outcome) => {
+    before.questions.get(id) is some(earlier)
+      and earlier.village_id == telling.village_id
+      and earlier.topic_id == telling.topic_id
+      and earlier.hearing is none
+      and after.questions.get(id) is some(later)
+      and match outcome {
+        :heard => later.hearing?.telling_id == telling_id
+        :not_reached => later == earlier
+      }
+  })
 }
 
 pub fn questions_need_their_own_telling(before: State, after: State) -> Bool {
-  after.questions.all_changes(before.questions, (_, was, now) => {
+  after.questions.all_changes(before.questions, (id, was, now) => {
     question = now else return true
     match (was?.hearing, question.hearing) {
-      (none, some(hearing)) => is_by_new_telling(before, after, question, hearing)
+      (none, some(hearing)) => is_by_new_telling(before, after, id, question, hearing)
       (some(hearing), none) => not after.tellings.has(hearing.telling_id)
       (earlier, later) => earlier == later
     }
   })
 }
 
-fn is_by_new_telling(before: State, after: State, question: Question, hearing: Hearing) -> Bool {
-  not before.tellings.has(hearing.telling_id)
-    and after.tellings.get(hearing.telling_id) is some(telling)
-    and telling.village_id == question.village_id
-    and question.topic_id == telling.topic_id
-    and telling.told_on == hearing.on
+fn is_by_new_telling(
+  before: State,
+  after: State,
+  id: Str,
+  question: Question,
+  hearing: Hearing,
+) -> Bool {
+  is_marked_heard = after.tellings.read(hearing.telling_id, telling => {
+    telling.village_id == question.village_id
+      and question.topic_id == telling.topic_id
+      and telling.told_on == hearing.on
+      and telling.outcomes.get(id) is some(:heard)
+  })
+
+  not before.tellings.has(hearing.telling_id) and is_marked_heard == true
 }
 
 pub fn questions_join_before_they_are_heard(before: State, after: State) -> Bool {

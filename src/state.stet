@@ -151,14 +151,14 @@ pub State is saved_state.Stored {
     )
     proved require kept_telling_order
 
-    kept_settlings = tx.keeps_rule(
-      "a telling settles each of its village's questions that had joined the topic by then",
-      rules.tellings_settle_all_that_waited(before, after),
+    kept_outcomes = tx.keeps_rule(
+      "a telling has an outcome for just the questions on its card, and each is carried out",
+      rules.tellings_account_for_each_question(before, after),
     )
-    proved require kept_settlings
+    proved require kept_outcomes
 
     kept_hearings = tx.keeps_rule(
-      "a question is heard only by a new telling in its own village",
+      "a question is heard only by a new telling in its own village that marks it Heard",
       rules.questions_need_their_own_telling(before, after),
     )
     proved require kept_hearings

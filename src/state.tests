@@ -1,7 +1,7 @@
 // These tests break each rule in `State.rules` on purpose. The mutations never do, so nothing else
 // would notice if a rule were weakened or removed.
 import time { Date }
-import ./records { Answer, AnswerText, Hearing }
+import ./records { Answer, AnswerText, Hearing, Outcome }
 
 fn march(day: Int) -> Date { Date.of(2027, 3, day) else panic("no such day") }
 
@@ -41,6 +41,12 @@ const first_telling = Telling { ..at_tera, told_on: march(4) }
 // Kaya has no questions or tellings, so only the rules about a telling itself apply there.
 const at_kaya = Telling { ..at_tera, village_id: "kaya", told_by: "bouba" }
 
+fn with_outcome(telling: Telling, question_id: Str, outcome: Outcome) -> Telling {
+  var outcomes = copy telling.outcomes
+  outcomes[question_id] = outcome
+  Telling { ..telling, outcomes }
+}
+
 // Records a telling, and has a question heard by it, with none of the mutation's checks.
 fn tell(
   edit db: State,
@@ -49,7 +55,10 @@ fn tell(
   question_id: Str,
   heard_on: Date = march(6),
 ) {
-  db.tellings.put(telling_id, telling)
+  db.tellings.put(
+    telling_id,
+    with_outcome(db.tellings.get(telling_id) else telling, question_id, :heard),
+  )
   hearing = Hearing { telling_id, on: heard_on }
   question = db.questions.get(question_id) else from_tera()
   db.questions.put(question_id, Question { ..question, topic_id: "sowing", hearing })
@@ -270,19 +279,35 @@ test "a telling's version and day are no older than the village's last" {
   expect who_may_edit(before, db => db.tellings.put("new", older)) == []
 
   // What Kaya has heard doesn't hold Tera back.
-  expect who_may_edit(before, db => db.tellings.put("new", first_telling)) == ["awa"]
+  in_tera = with_outcome(first_telling, "grouped", :not_reached)
+  expect who_may_edit(before, db => db.tellings.put("new", in_tera)) == ["awa"]
 }
 
-test "a telling settles each of its village's questions that had joined the topic by then" {
-  // The grouped question joined on March 5.
-  expect who_may(db => db.tellings.put("new", Telling { ..at_tera, told_on: march(4) })) == ["awa"]
-  expect who_may(db => db.tellings.put("new", Telling { ..at_tera, told_on: march(5) })) == []
+test "a telling has an outcome for just the questions on its card" {
+  // The grouped question needs one even on March 4, before it joined.
+  bare = Telling { ..at_tera, told_on: march(each(4, 5)) }
+  expect who_may(db => db.tellings.put("new", bare)) == []
+  whole = with_outcome(bare, "grouped", :not_reached)
+  expect who_may(db => db.tellings.put("new", whole)) == ["awa"]
+  stray = with_outcome(whole, each("heard", "unsorted", "nothing"), :not_reached)
+  expect who_may(db => db.tellings.put("new", stray)) == []
+  expect who_may(db => db.tellings.put("new", with_outcome(at_kaya, "grouped", :not_reached))) == []
 
-  // This telling, on March 6, settles that question but not a second.
-  (day, tellers) = each((6, List<Str>()), (7, ["awa"]))
+  // This telling, on March 6, settles that question but leaves out a second.
   var before = sample()
-  before.questions.put("second", Question { ..from_tera(march(day)), topic_id: "sowing" })
-  expect who_may_edit(before, db => tell(edit db, "new", at_tera, "grouped")) == tellers
+  before.questions.put("second", Question { ..from_tera(march(each(6, 7))), topic_id: "sowing" })
+  expect who_may_edit(before, db => tell(edit db, "new", at_tera, "grouped")) == []
+}
+
+test "a question is heard just when its telling marks it Heard" {
+  expect who_may(db => db.tellings.put("new", with_outcome(at_tera, "grouped", :heard))) == []
+
+  // Another rule would hide a slip in either of these, so each is asked alone.
+  var after = sample()
+  tell(edit after, "new", at_tera, "grouped")
+  after.tellings.put("new", with_outcome(at_tera, "grouped", :not_reached))
+  expect not rules.questions_need_their_own_telling(sample(), after)
+  expect not rules.tellings_account_for_each_question(sample(), after)
 }
 
 test "a question is heard only by a new telling in its own village" {

@@ -5,9 +5,10 @@ import server/backend { Tx }
 import ./access { Member }
 import ./account
 import ./ledger
+import ./outcomes
 import ./owed
 import ./questions
-import ./records { Hearing, Label, Note, Question, QuestionText, Telling, Version }
+import ./records { Label, Note, Outcome, Question, QuestionText, Telling, Version }
 import ./rules
 import ./state { State }
 import ./thread { Thread }
@@ -56,7 +57,14 @@ pub data Report {
   farmer: Label? = none,
 }
 
-export mutation tell(edit db: State, edit tx: Tx, seen: Seen<Errand>, report: Report) -> Text {
+// `marked` has an outcome for each of the errand's questions, by id.
+export mutation tell(
+  edit db: State,
+  edit tx: Tx,
+  seen: Seen<Errand>,
+  report: Report,
+  marked: Map<Text, Outcome>,
+) -> Text {
   spec reported = Telling {
     village_id: seen.value.village_id,
     topic_id: seen.value.topic_id,
@@ -64,6 +72,7 @@ export mutation tell(edit db: State, edit tx: Tx, seen: Seen<Errand>, report: Re
     told_on: report.told_on,
     told_by: old tx.user_id,
     note: report.note,
+    outcomes: marked,
   }
 
   // A valid telling is accepted, and no other.
@@ -72,13 +81,21 @@ export mutation tell(edit db: State, edit tx: Tx, seen: Seen<Errand>, report: Re
       and (old db).villages.row(reported.village_id) is not none
       and is_current(old db, seen.value)
       and could_have_happened(old db, reported, time.date(old tx.now))
+      and outcomes.are_possible(old db, reported)
       and brings_news(old db, reported))
 
   claim if succeeds {
     db.tellings.row(result) == reported and db.tellings.differs_only_at(old db.tellings, result)
   }
 
-  claim if succeeds { settles_just_what_it_should(old db, db, result, reported) }
+  // Each outcome is carried out, and no other question changes.
+  claim if succeeds {
+    every id: Text {
+      if (old db).questions.row(id) is some(it) {
+        db.questions.row(id) == outcomes.as_left(it, id, result, reported)
+      }
+    }
+  }
 
   // A follow-up is a new question from the same village, dated the day of the telling.
   claim if succeeds and report.follow_up is some(text) {
@@ -98,12 +115,21 @@ export mutation tell(edit db: State, edit tx: Tx, seen: Seen<Errand>, report: Re
   Errand { village_id, topic_id, .. } = seen.value
   Report { told_on, version, note, .. } = report
   access.check_assigned(db, agent, village_id)
-  telling = Telling { village_id, topic_id, version, told_on, told_by: agent.id, note }
+  telling = Telling {
+    village_id,
+    topic_id,
+    version,
+    told_on,
+    told_by: agent.id,
+    note,
+    outcomes: marked,
+  }
+
   check_telling(db, agent, seen, telling, time.date(tx.now))
 
   id = tx.new_id()
   db.tellings.insert(id, telling)
-  settle(edit db, seen.value.question_ids, id, telling)
+  outcomes.carry_out(edit db, id, telling)
   add_follow_up(edit db, edit tx, telling, report)
   id
 }
@@ -115,6 +141,7 @@ fn check_telling(db: State, agent: Member, seen: Seen<Errand>, telling: Telling,
   claim succeeds
     == (is_current(db, seen.value)
       and could_have_happened(db, telling, today)
+      and outcomes.are_possible(db, telling)
       and brings_news(db, telling))
 
   Telling { village_id, topic_id, .. } = telling
@@ -123,7 +150,8 @@ fn check_telling(db: State, agent: Member, seen: Seen<Errand>, telling: Telling,
   check_is_owed(db, thread)
   check_is_current(db, agent, seen)
   check_report(thread, telling, today)
-  check_settles_something(thread, telling)
+  outcomes.check(db, agent, telling)
+  check_has_news(thread, telling)
 }
 
 fn check_is_current(db: State, agent: Member, seen: Seen<Errand>) {
@@ -166,46 +194,25 @@ fn check_report(thread: Thread, telling: Telling, today: Date) {
 
 fn wrong_day(reason: Str) -> calls.CallError { calls.invalid(reason, field: "told_on") }
 
-fn check_settles_something(thread: Thread, telling: Telling) {
+fn check_has_news(thread: Thread, telling: Telling) {
   proved require telling.version <= thread.answers.size
 
-  claim succeeds == settles_something(thread, telling)
+  claim succeeds == has_news(thread, telling)
 
-  if thread.questions.any(question => question.is_settled_by(telling)) { return }
+  if telling.outcomes.any((_, outcome) => outcome is not :not_reached) { return }
   as_told = Thread { ..thread, answers: thread.answers[..telling.version] }
   if as_told.first_missed_correction() is some(since) and since <= telling.told_on { return }
 
-  joined_on = thread.questions.filter(it => it.hearing is none).map(it => it.joined_on()).min()
+  unheard = thread.questions.filter(it => it.hearing is none)
+  if unheard.any(it => it.had_joined_by(telling.told_on)) {
+    fail calls.invalid("Nobody was reached, so this isn't a telling.")
+  }
+
+  joined_on = unheard.map(it => it.joined_on()).min()
     else fail wrong_day("On that day, the village wasn't waiting for that version of the answer.")
   fail wrong_day(
     "On that day, the village wasn't waiting for this answer. Its question joined the topic on {joined_on}."
   )
-}
-
-// A question that was asked, or joined the topic, after the day told stays unheard.
-fn settle(edit db: State, question_ids: [Text], telling_id: Str, telling: Telling) {
-  proved require every id: Text {
-    if should_settle(db, telling, id) { question_ids.has(id) }
-  }
-
-  claim settles_just_what_it_should(old db, db, telling_id, telling)
-  claim every id: Text {
-    ((old db).questions.row(id) is none) == (db.questions.row(id) is none)
-  }
-
-  hearing = Hearing { telling_id, on: telling.told_on }
-  for done, id in question_ids {
-    invariant every i in 0..done {
-      not (db.questions.row(question_ids[i]) is some(it) and it.is_settled_by(telling))
-    }
-
-    invariant every other: Text {
-      is_only_settled((old db).questions.row(other), db.questions.row(other), telling_id, telling)
-    }
-
-    question = db.questions.get(id) else continue
-    if question.is_settled_by(telling) { db.questions.put(id, Question { ..question, hearing }) }
-  }
 }
 
 fn add_follow_up(edit db: State, edit tx: Tx, telling: Telling, report: Report) {
@@ -291,9 +298,9 @@ spec fn could_have_happened(db: State, telling: Telling, today: Date) -> Bool {
     })
 }
 
-// Whether it settles a question, or carries a correction that the village was owed by then.
+// Whether it reached anyone, or carries a correction that the village was owed by then.
 spec fn brings_news(db: State, telling: Telling) -> Bool {
-  (any id: Text { should_settle(db, telling, id) })
+  (any _, outcome in telling.outcomes { outcome is not :not_reached })
     or (any i, answer in owed.answers(db, telling.topic_id) {
       i < telling.version
         and answer.is_correction
@@ -302,29 +309,7 @@ spec fn brings_news(db: State, telling: Telling) -> Bool {
     })
 }
 
-spec fn should_settle(db: State, telling: Telling, id: Str) -> Bool {
-  question = owed.asked(db, telling.village_id, telling.topic_id, id) else return false
-  question.hearing is none
-    and question.asked_on <= telling.told_on
-    and (question.grouped_on else question.asked_on) <= telling.told_on
-}
-
-spec fn settles_just_what_it_should(
-  before: State,
-  after: State,
-  telling_id: Str,
-  telling: Telling,
-) -> Bool {
-  hearing = Hearing { telling_id, on: telling.told_on }
-  every id: Text {
-    if before.questions.row(id) is some(it) {
-      after.questions.row(id)
-        == (if should_settle(before, telling, id) { Question { ..it, hearing } } else { it })
-    }
-  }
-}
-
-// `fits` and `settles_something` say the same of a thread as those do of the saved rows.
+// `fits` and `has_news` say the same of a thread as those do of the saved rows.
 spec fn fits(thread: Thread, telling: Telling, today: Date) -> Bool {
   answer = thread.answers.get(telling.version - 1) else return false
   answer.written_on <= telling.told_on <= today
@@ -333,8 +318,8 @@ spec fn fits(thread: Thread, telling: Telling, today: Date) -> Bool {
     })
 }
 
-spec fn settles_something(thread: Thread, telling: Telling) -> Bool {
-  (any question in thread.questions { question.is_settled_by(telling) })
+spec fn has_news(thread: Thread, telling: Telling) -> Bool {
+  (any _, outcome in telling.outcomes { outcome is not :not_reached })
     or (any i in 0..telling.version {
       thread.has_missed(i) and thread.answers[i].written_on <= telling.told_on
     })
@@ -344,20 +329,16 @@ proof fn threads_judge_as_rows_do(db: State, thread: Thread, telling: Telling, t
   require ledger.is_whole(db, telling.village_id, telling.topic_id, thread)
 
   claim fits(thread, telling, today) == could_have_happened(db, telling, today)
-  claim settles_something(thread, telling) == brings_news(db, telling)
-  claim if settles_something(thread, telling) { thread.waiting_since() is not none }
+  claim has_news(thread, telling) == brings_news(db, telling)
+  claim if outcomes.are_possible(db, telling) and has_news(thread, telling) {
+    thread.waiting_since() is not none
+  }
 
   prove every i, answer in thread.answers {
     thread.has_missed(i)
       == (answer.is_correction
         and owed.has_only_heard_before(db, telling.village_id, telling.topic_id, i))
   }
-}
-
-spec fn is_only_settled(was: Question?, now: Question?, telling_id: Str, telling: Telling) -> Bool {
-  earlier = was else return now is none
-  hearing = Hearing { telling_id, on: telling.told_on }
-  now == was or (earlier.is_settled_by(telling) and now == Question { ..earlier, hearing })
 }
 
 spec fn is_only_unsettled(was: Question?, now: Question?, telling_id: Str) -> Bool {

@@ -2,7 +2,8 @@ import tasks
 import server/scenarios { TestClient, anonymous, kill, start }
 import ./grouping
 import ./helpers {
-  Team, answer, answered_topic, ask, days_ago, errand_on_list, new_team, new_topic, tell, to_tell,
+  Team, all_heard, answer, answered_topic, ask, days_ago, errand_on_list, new_team, new_topic, tell,
+  to_tell,
 }
 import ./history
 import ./main { play }
@@ -21,7 +22,11 @@ fn dori_is_owed() -> (Team, Text) {
 }
 
 fn telling(errand: Errand, age: Int = 0, version: Version = 1) -> calls.ExportCall<Text> {
-  Server.tellings.tell(Seen.of(errand), Report { told_on: days_ago(age), version })
+  Server.tellings.tell(
+    Seen.of(errand),
+    Report { told_on: days_ago(age), version },
+    all_heard(errand),
+  )
 }
 
 test "only an agent who is assigned to a village can mark an answer as told there" with scenarios {
@@ -68,10 +73,13 @@ test "a telling that's recorded late doesn't settle what was asked since" with s
   play(() => {
     (team, topic) = dori_is_owed()
     again = Asking { village_id: team.dori, text: "Again?", asked_on: days_ago(1), topic_id: topic }
-    _ = team.awa.send(Server.questions.ask(again))
-    _ = tell(team.awa, team.dori, topic, 3)
+    id = team.awa.send(Server.questions.ask(again))
+    expect tell(team.awa, team.dori, topic, 3) fails e and e.field == "outcome-{id}"
+    missed = [(id, Outcome.not_reached)]
+    _ = tell(team.awa, team.dori, topic, 3, except: missed)
     expect to_tell(team, team.dori) == ["Sowing 1"]
-    expect tell(team.awa, team.dori, topic, 2) fails e and e.message.contains("wasn't waiting")
+    expect tell(team.awa, team.dori, topic, 2, except: missed) fails e
+      and e.message.contains("wasn't waiting")
     expect tell(team.awa, team.dori, topic, 4) fails e and e.message.contains("last told this on")
     _ = tell(team.awa, team.dori, topic, 1)
     expect to_tell(team, team.dori) == []
@@ -203,9 +211,9 @@ test "a telling and its follow-up are saved once, even if the server crashes" wi
   play(() => {
     team = new_team()
     topic = answered_topic(team, "Sowing", [ask(team.awa, team.dori, "When?", 10)])
-    seen = Seen.of(errand_on_list(team.awa, team.dori, topic))
-    call =
-      Server.tellings.tell(seen, Report { told_on: days_ago(0), version: 1, follow_up: "How?" })
+    errand = errand_on_list(team.awa, team.dori, topic)
+    report = Report { told_on: days_ago(0), version: 1, follow_up: "How?" }
+    call = Server.tellings.tell(Seen.of(errand), report, all_heard(errand))
     same_call = team.awa.with_header("idempotency-key", "one-telling")
     _ = simulate(() => same_call.post_call(call))
     _ = same_call.send(call)

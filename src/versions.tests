@@ -35,6 +35,7 @@ test "a telling is only ever recorded with the version that was read out"
     tab = team.awa.open_tab("/visits/{team.tera}")
     tab.click("Mark as told: Sowing")
     tab.click("Today")
+    tab.click("All heard")
     latest = revise(team, topic, while_typing)
 
     // The agent keeps pressing, and only fills in what the form asks for.

@@ -104,6 +104,7 @@ test "an agent works down a village's list, and brings back a follow-up" with sc
     expect tab.texts(css(".wait.warning")) == ["Waiting 14 days"]
 
     tab.click("Mark as told: Sowing")
+    tab.click("All heard")
     tab.type("Told on", "2027-03-02")
     tab.type("Follow-up question (optional)", "And if the rain is late?")
     tab.type("Who asked it? (optional)", "Hadiza")
@@ -138,6 +139,7 @@ test "an agent is stopped once if the answer is corrected under them" with scena
     topic = answered_topic(team, "Sowing", [ask(team.awa, team.tera, "When?", 3)])
     tab = team.awa.open_tab("/visits/{team.tera}")
     tab.click("Mark as told: Sowing")
+    tab.click("All heard")
     tab.click("Today")
     answer(team, topic, "Sow in July.", :correction)
     expect becomes_true(5s, () => tab.is_visible("Sow in July."))
@@ -165,6 +167,7 @@ test "a telling from an older printed list doesn't pass for the correction"
     wait(72h)
     tab = team.awa.open_tab("/visits/{team.tera}")
     tab.click("Mark as told: Sowing")
+    tab.click("All heard")
     tab.type("Told on", "2027-03-03")
     tab.click("Record the telling")
     expect to_tell(team, team.tera) == ["Sowing 7"]

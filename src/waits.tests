@@ -130,8 +130,9 @@ test "a village that has only just asked isn't neglected over an old correction"
     awa = signed_in("awa")
     asking = Asking { village_id: team.tera, text: "When?", asked_on: days_ago(2), topic_id }
     _ = awa.send(Server.questions.ask(asking))
-    seen = Seen.of(errand_on_list(awa, team.tera, topic_id))
-    _ = awa.send(Server.tellings.tell(seen, Report { told_on: days_ago(0), version: 1 }))
+    errand = errand_on_list(awa, team.tera, topic_id)
+    report = Report { told_on: days_ago(0), version: 1 }
+    _ = awa.send(Server.tellings.tell(Seen.of(errand), report, helpers.all_heard(errand)))
 
     rows = awa.send(Server.waits.in_own_villages())
     expect rows.map(it => "{it.village.details.name} {it.attention.name} {it.longest_wait else 0}")

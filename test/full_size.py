@@ -96,7 +96,8 @@ def tell_all_but_three(agent, village_id):
     visit = agent.call("visits/plan", village_id=village_id)
     for delivery in visit["deliveries"][3:]:
         report = {"told_on": visit["today"], "version": 1}
-        agent.call("tellings/tell", seen=delivery["errand"], report=report)
+        marked = {id: "heard" for id in delivery["errand"]["question_ids"]}
+        agent.call("tellings/tell", seen=delivery["errand"], report=report, marked=marked)
 
 
 def timed(client, export, **arguments):

@@ -1,6 +1,6 @@
 // The day that something was asked or told. Most entries are typed after a trip, so the agent has
 // to choose it, even if it's today.
-import calls { CallError }
+import calls { CallError, Problem }
 import form_state
 import locale
 import time { Date }
@@ -24,11 +24,17 @@ pub view DayField(label: Str, form_id: Str, name: HtmlName, today: Date, last_da
 
 // The server writes a day as 2027-03-05, since only the page knows how its reader writes them.
 pub fn with_local_days(refusal: CallError) -> CallError {
-  var message = copy refusal.message
-  for word in refusal.message.words() {
+  others =
+    refusal.others.map(all => all.map(it => Problem { ..it, message: localized(it.message) }))
+  CallError { ..refusal, message: localized(refusal.message), others }
+}
+
+fn localized(sent: Str) -> Text {
+  var message = Text(sent)
+  for word in sent.words() {
     day = Date.parse(word.first_bytes(10)) else continue
     message = message.replace("{day}", locale.date(day))
   }
 
-  CallError { ..refusal, message }
+  message
 }

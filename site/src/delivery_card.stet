@@ -9,6 +9,7 @@ import ../../src/tellings { Report }
 import ../../src/visits { Delivery }
 import ./day_field { DayField, with_local_days }
 import ./layout { Field }
+import ./outcome_fields { Entries, OutcomeFields }
 import ./question_parts { AnswerText, QuestionSummary, WaitBadge }
 
 // `last_day` is the day that the form starts at, and `on.told` is given the day that was recorded.
@@ -21,10 +22,17 @@ pub view DeliveryCard(
 ) {
   live decision = calls.deciding_on(delivery.errand)
   var is_recording = false
+  var entries = Entries {}
+
+  fn start_recording() { (@is_recording, @entries) = (true, Entries {}) }
 
   fn record(report: Report) {
     title = copy delivery.title
-    _ = await Server.tellings.tell(@decision.seen, report) catch e { fail with_local_days(e) }
+    outcomes = @entries.outcomes(delivery.questions)
+    _ = await Server.tellings.tell(@decision.seen, report, outcomes) catch e {
+      fail with_local_days(e)
+    }
+
     toasts.show("“{title}” is recorded as told.", kind: :success)
     @is_recording = false
     await on.told(report.told_on)
@@ -48,12 +56,16 @@ pub view DeliveryCard(
         key={delivery.topic_id}
         on.submit={await record(form)}
       >
-        <TellingFields
+        <DayAndVersion
           answers={delivery.answers}
           form_id="telling-{delivery.topic_id}"
           today={today}
           last_day={last_day}
         />
+        if not delivery.questions.is_empty() {
+          <OutcomeFields questions={delivery.questions} entries={edit @entries}/>
+        }
+        <NoteAndFollowUp/>
         <footer>
           <button type="button" on.click={@is_recording = false}>"Cancel"</button>
           <button class="primary">"Record the telling"</button>
@@ -61,7 +73,7 @@ pub view DeliveryCard(
       </form>
     } else if may_tell {
       <div class="row no-print">
-        <button aria-label="Mark as told: {delivery.title}" on.click={@is_recording = true}>
+        <button aria-label="Mark as told: {delivery.title}" on.click={start_recording()}>
           <Icon name={icons.check}/>
           "Mark as told"
         </button>
@@ -88,7 +100,7 @@ view EarlierTelling(delivery: Delivery) {
 
 // No version is chosen at first, since a printed list may be older than the answer, and taking it
 // for the newest would leave the village following bad advice.
-view TellingFields(answers: List<ShownAnswer>, form_id: Str, today: Date, last_day: Date?) {
+view DayAndVersion(answers: List<ShownAnswer>, form_id: Str, today: Date, last_day: Date?) {
   <div class="field-pair">
     <DayField label="Told on" form_id={form_id} name="told_on" today={today} last_day={last_day}/>
     if answers.size == 1 {
@@ -109,6 +121,9 @@ view TellingFields(answers: List<ShownAnswer>, form_id: Str, today: Date, last_d
       </div>
     }
   </div>
+}
+
+view NoteAndFollowUp() {
   <Field label="How did it go? (optional)" name="note" autocomplete="off"/>
   <div>
     <label>"Follow-up question (optional)" <textarea name="follow_up"></textarea></label>

@@ -1,0 +1,58 @@
+// Where an agent says what became of each question on a card.
+import ../../src/questions { ShownQuestion }
+import ../../src/records { Outcome }
+
+pub table Choice | label: Str {
+  heard          | "Heard"
+  not_reached    | "Not reached"
+}
+
+// What has been entered, by question id.
+pub data Entries { choices: Map<Text, Choice> = Map() }
+
+// A question with no choice is left out, and the server asks for it.
+pub fn Entries.outcomes(self, questions: [ShownQuestion]) -> Map<Text, Outcome> {
+  var outcomes = Map<Text, Outcome>()
+  for question in questions {
+    choice = @choices.get(question.id) else continue
+    outcomes[question.id] = match choice {
+      :heard => :heard
+      :not_reached => :not_reached
+    }
+  }
+
+  outcomes
+}
+
+pub view OutcomeFields(questions: List<ShownQuestion>, edit entries: Entries) {
+  <div class="card-title">
+    <h4>"What became of each question?"</h4>
+    <button
+      type="button"
+      class="small"
+      on.click={for question in questions { @entries.choices[question.id] = :heard }}
+    >
+      "All heard"
+    </button>
+  </div>
+  for question in questions {
+    <fieldset name="outcome-{question.id}" class="outcome">
+      <legend dir="auto">{question.text}</legend>
+      <div class="row">
+        for choice in Choice.all {
+          <label>
+            <input
+              type="radio"
+              name="outcome-{question.id}"
+              value={choice.name}
+              aria-label="{choice.label}: {question.text}"
+              checked={@entries.choices.get(question.id) == choice}
+              on.change={@entries.choices[question.id] = choice}
+            />
+            {choice.label}
+          </label>
+        }
+      </div>
+    </fieldset>
+  }
+}

@@ -1,0 +1,82 @@
+// What became of each question when an answer was told.
+import calls { CallError }
+import ./access { Member }
+import ./owed
+import ./records { Hearing, Outcome, Question, Telling }
+import ./state { State }
+
+// Refuses a telling unless it has a possible outcome for each question on the card, and no other.
+pub fn check(db: State, agent: Member, telling: Telling) {
+  claim succeeds == are_possible(db, telling)
+
+  rows = access.questions_of_thread(db, agent, telling.village_id, telling.topic_id)
+  unheard = rows.filter(row => row.1.hearing is none)
+  problems = unheard.filter_map(((id, question)) => problem(telling, id, question))
+  if not problems.is_empty() { fail calls.invalid_fields(problems) }
+
+  listed = Set.of(unheard.map(row => copy row.0))
+  if telling.outcomes.any((id, _) => not listed.has(id)) {
+    fail calls.invalid("One of those questions isn't waiting for this answer.")
+  }
+}
+
+fn problem(telling: Telling, id: Str, question: Question) -> CallError? {
+  outcome = telling.outcomes.get(id) else return at(id, "Say what became of this question.")
+  if outcome is :not_reached { return none }
+  if not question.had_joined_by(telling.told_on) {
+    return at(
+      id,
+      "This question joined the topic on {question.joined_on()}, after the day told. It can only be Not reached.",
+    )
+  }
+
+  none
+}
+
+fn at(question_id: Str, message: Str) -> CallError {
+  calls.invalid(message, field: "outcome-{question_id}")
+}
+
+pub fn carry_out(edit db: State, telling_id: Str, telling: Telling) {
+  claim every id: Text {
+    db.questions.row(id) == as_left((old db).questions.row(id), id, telling_id, telling)
+  }
+
+  for id, outcome in telling.outcomes {
+    invariant every other: Text {
+      db.questions.row(other)
+        == (if _rest.has(other) {
+          (old db).questions.row(other)
+        } else {
+          as_left((old db).questions.row(other), other, telling_id, telling)
+        })
+    }
+
+    _ = db.questions.update(id, question => match outcome {
+      :heard => question.hearing = Hearing { telling_id, on: telling.told_on }
+      :not_reached => {}
+    })
+  }
+}
+
+// ## For the claims
+
+pub spec fn are_possible(db: State, telling: Telling) -> Bool {
+  every id: Text {
+    telling.outcomes.has(id) == owed.is_unheard(db, telling.village_id, telling.topic_id, id)
+      and (if telling.outcomes.get(id) is some(outcome) and db.questions.row(id) is some(it) {
+        outcome is :not_reached
+          or (it.asked_on <= telling.told_on
+            and (it.grouped_on else it.asked_on) <= telling.told_on)
+      })
+  }
+}
+
+// A question as the telling leaves it.
+pub spec fn as_left(was: Question?, id: Str, telling_id: Str, telling: Telling) -> Question? {
+  question = was else return none
+  match telling.outcomes.get(id) {
+    some(:heard) => Question { ..question, hearing: Hearing { telling_id, on: telling.told_on } }
+    some(:not_reached) | none => question
+  }
+}

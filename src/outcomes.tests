@@ -1,0 +1,176 @@
+import calls { Seen }
+import test_tabs { BrowserTab, css }
+import server/scenarios { wait }
+import ./grouping
+import ./helpers { answer, ask, errand_on_list, in_inbox, march, new_fencing, to_tell, wait_until }
+import ./history
+import ./main { play }
+import ./questions { Asking }
+import ./tellings { Report }
+
+test "a question that wasn't reached stays on the list, with its whole wait" with scenarios {
+  play(() => {
+    fencing = new_fencing()
+    _ = fencing.record(4, except: [(fencing.wind, :not_reached)])
+    expect fencing.heard() == ["Goats 43", "Termites 23"] and fencing.listed() == ["Wind 15"]
+    expect fencing.stage() is :being_carried
+    _ = fencing.record(5)
+    expect fencing.heard() == ["Goats 43", "Termites 23", "Wind 14"]
+  })
+}
+
+test "a telling has an outcome for each question on the card, and for no other" with scenarios {
+  play(() => {
+    fencing = new_fencing()
+    team = fencing.team
+    errand = errand_on_list(team.awa, team.dori, fencing.id)
+    report = Report { told_on: march(4), version: 1 }
+    var marked = helpers.all_heard(errand)
+    _ = marked.swap_remove(fencing.wind)
+    expect team.awa.send(Server.tellings.tell(Seen.of(errand), report, marked)) fails e
+      and e.field == "outcome-{fencing.wind}"
+
+    stray =
+      each("nothing", ask(team.awa, team.dori, "Salt", 9), ask(team.awa, team.tera, "Salt", 9))
+    expect fencing.record(4, except: [(stray, :heard)]) fails e
+      and e.message == "One of those questions isn't waiting for this answer."
+    expect fencing.heard() == []
+  })
+}
+
+test "a correction can be told though no question was reached" with scenarios {
+  play(() => {
+    fencing = new_fencing()
+    missed = [(copy fencing.wind, Outcome.not_reached)]
+    _ = fencing.record(4, except: missed)
+    expect fencing.record(5, except: missed) fails e and e.message.starts_with("Nobody was reached")
+
+    answer(fencing.team, fencing.id, "Use wire.", :correction)
+    expect to_tell(fencing.team, fencing.team.dori) == ["Fencing 15 correction"]
+    _ = fencing.record(6, except: missed)
+    expect to_tell(fencing.team, fencing.team.dori) == ["Fencing 15"]
+  })
+}
+
+// ## Through the page
+
+fn problems(tab: BrowserTab) -> List<Text> { tab.texts(css(".field-error, .form-error")) }
+
+// Gives each outcome that's chosen, as its label.
+fn chosen(tab: BrowserTab) -> List<Text> {
+  labels = ["Goats", "Termites", "Wind"].flat_map(question => {
+    ["Heard", "Not reached"].map(outcome => "{outcome}: {question}")
+  })
+
+  labels.filter(label => tab.count(label) == 1 and tab.is_checked(label))
+}
+
+test "a refused telling saves nothing, and the form keeps its entries" with scenarios, test_tabs {
+  play(() => {
+    fencing = new_fencing()
+    team = fencing.team
+    tab = fencing.open_form()
+    expect chosen(tab) == []
+    tab.type("Follow-up question (optional)", "And sheep?")
+    for label in ["Not reached: Goats", "Heard: Termites"] { tab.click(label) }
+    tab.click("Record the telling")
+    expect problems(tab) == ["Say what became of this question."]
+    expect tab.texts(css(".outcome:has(.field-error) legend")) == ["Wind"]
+    expect chosen(tab) == ["Not reached: Goats", "Heard: Termites"]
+
+    for label in ["Not reached: Termites", "Not reached: Wind"] { tab.click(label) }
+    tab.click("Record the telling")
+    expect problems(tab) == ["Nobody was reached, so this isn't a telling."]
+    expect chosen(tab) == ["Not reached: Goats", "Not reached: Termites", "Not reached: Wind"]
+
+    tab.click("All heard")
+    expect chosen(tab) == ["Heard: Goats", "Heard: Termites", "Heard: Wind"]
+    expect team.awa.send(Server.history.of_village(team.dori)) == [] and in_inbox(team) == []
+
+    tab.click("Record the telling")
+    expect fencing.heard() == ["Goats 43", "Termites 23", "Wind 13"]
+    expect fencing.stage() is :heard_by_all and in_inbox(team) == ["And sheep? 2"]
+  })
+}
+
+test "a question that joined after the day told can only be Not reached" with scenarios, test_tabs {
+  play(() => {
+    fencing = new_fencing(on: 5)
+    team = fencing.team
+    posts = Asking {
+      village_id: team.dori,
+      text: "Posts",
+      asked_on: march(2),
+      topic_id: fencing.id,
+    }
+
+    _ = team.bouba.send(Server.questions.ask(posts))
+    team.fanta.send(
+      Server.grouping.add_to_topic([ask(team.awa, team.dori, "Thorns", 8)], fencing.id)
+    )
+    wait_until(6)
+
+    tab = fencing.open_form()
+    tab.click("All heard")
+    tab.click("Record the telling")
+    expect tab.texts(css(".outcome:has(.field-error) legend")) == ["Thorns"]
+    expect problems(tab) == [
+      "This question joined the topic on Mar 5, 2027, after the day told. It can only be Not reached.",
+    ]
+
+    for label in ["Not reached: Posts", "Not reached: Thorns"] { tab.click(label) }
+    tab.click("Record the telling")
+    expect tab.texts(css(".delivery q")) == ["Thorns", "Posts"]
+    expect tab.texts(css(".delivery .wait")) == ["Waiting 9 days"]
+  })
+}
+
+test "each question that joined too late is refused at once" with scenarios, test_tabs {
+  play(() => {
+    fencing = new_fencing(on: 5)
+    team = fencing.team
+    for (text, day) in [(records.QuestionText("Posts"), 5), ("Thorns", 6)] {
+      wait_until(day)
+      team.fanta.send(Server.grouping.add_to_topic([ask(team.awa, team.dori, text, 8)], fencing.id))
+    }
+
+    tab = fencing.open_form()
+    tab.click("All heard")
+    tab.click("Record the telling")
+    expect problems(tab) is [first, second]
+      and first.contains("Mar 5, 2027")
+      and second.contains("Mar 6, 2027")
+  })
+}
+
+test "no outcome is chosen when the form is opened again" with scenarios, test_tabs {
+  ending = each("Cancel", "Record the telling", "reload")
+  play(() => {
+    tab = new_fencing().open_form()
+    tab.click("All heard")
+    tab.click("Not reached: Wind")
+    if ending == "reload" { tab.reload() } else { tab.click(ending) }
+    wait(1s)
+    tab.click("Mark as told: Fencing")
+    expect tab.is_visible("Heard: Wind") and chosen(tab) == []
+  })
+}
+
+test "each outcome stays with its question when the card changes" with scenarios, test_tabs {
+  play(() => {
+    fencing = new_fencing()
+    team = fencing.team
+    tab = fencing.open_form()
+    tab.click("All heard")
+    tab.click("Not reached: Termites")
+    team.fanta.send(Server.grouping.take_out(fencing.goats, fencing.id))
+    wait(5s)
+    expect chosen(tab) == ["Not reached: Termites", "Heard: Wind"]
+
+    tab.click("Record the telling")
+    expect tab.has_text(css("body"), "has changed since") and fencing.heard() == []
+    wait(1s)
+    tab.click("Record the telling")
+    expect fencing.heard() == ["Wind 13"] and fencing.listed() == ["Termites 25"]
+  })
+}
