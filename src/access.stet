@@ -123,7 +123,10 @@ pub fn questions_of_thread(
 }
 
 pub fn questions_settled_by(db: State, _member: Member, telling_id: Str) -> List<Question> {
-  db.questions.all_with_key(it => it.telling, telling_id).values()
+  db.questions
+    .all_with_key(it => it.telling, telling_id)
+    .values()
+    .filter(it => it.hearing is not none)
 }
 
 // ## Farmers

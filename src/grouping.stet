@@ -72,7 +72,12 @@ fn group(edit db: State, agronomist: Member, question_ids: [Text], topic_id: Str
       fail calls.invalid("“{question.text}” has already been grouped under “{title}”.")
     }
 
-    db.questions.put(id, Question { ..question, topic_id: Text(topic_id), grouped_on: today })
+    db.questions.put(id, Question {
+      ..question,
+      topic_id: Text(topic_id),
+      grouped_on: today,
+      sent_back: none,
+    })
   }
 }
 
@@ -123,7 +128,8 @@ spec fn are_grouped(
 ) -> Bool {
   every id: Text {
     if question_ids.has(id) and before.questions.row(id) is some(it) and is_in_inbox(before, id) {
-      after.questions.row(id) == Question { ..it, topic_id: Text(topic_id), grouped_on: today }
+      after.questions.row(id)
+        == Question { ..it, topic_id: Text(topic_id), grouped_on: today, sent_back: none }
     } else {
       after.questions.row(id) == before.questions.row(id)
     }
@@ -134,5 +140,6 @@ spec fn is_only_grouped(was: Question?, now: Question?, today: Date) -> Bool {
   earlier = was else return now is none
   topic_id = now?.topic_id else return now == was
   now == was
-    or (earlier.is_unsorted() and now == Question { ..earlier, topic_id, grouped_on: today })
+    or (earlier.is_unsorted()
+      and now == Question { ..earlier, topic_id, grouped_on: today, sent_back: none })
 }

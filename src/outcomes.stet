@@ -2,7 +2,7 @@
 import calls { CallError }
 import ./access { Member }
 import ./owed
-import ./records { Hearing, Outcome, Question, Telling }
+import ./records { Hearing, Outcome, Question, SentBack, Telling }
 import ./state { State }
 
 // Refuses a telling unless it has a possible outcome for each question on the card, and no other.
@@ -55,6 +55,37 @@ pub fn carry_out(edit db: State, telling_id: Str, telling: Telling) {
     _ = db.questions.update(id, question => match outcome {
       :heard => question.hearing = Hearing { telling_id, on: telling.told_on }
       :not_reached => {}
+      :did_not_fit(_) => {
+        sent_back = SentBack { telling_id, grouped_on: question.grouped_on }
+        question = Question { ..question, topic_id: none, grouped_on: none, sent_back }
+      }
+    })
+  }
+}
+
+// Reopens the questions that the telling settled, and returns those that it has left in the inbox.
+pub fn take_back(edit db: State, telling_id: Str, topic_id: Str) {
+  claim every id: Text {
+    db.questions.row(id) == as_restored((old db).questions.row(id), telling_id, topic_id)
+  }
+
+  ids = db.questions.all_with_key(it => it.telling, telling_id).keys()
+  for done, id in ids {
+    invariant every other: Text {
+      db.questions.row(other)
+        == (if ids[..done].has(other) {
+          as_restored((old db).questions.row(other), telling_id, topic_id)
+        } else {
+          (old db).questions.row(other)
+        })
+    }
+
+    _ = db.questions.update(id, question => {
+      if question.sent_back is some(SentBack { grouped_on, .. }) {
+        question = Question { ..question, topic_id: Text(topic_id), grouped_on, sent_back: none }
+      } else {
+        question.hearing = none
+      }
     })
   }
 }
@@ -77,6 +108,23 @@ pub spec fn as_left(was: Question?, id: Str, telling_id: Str, telling: Telling) 
   question = was else return none
   match telling.outcomes.get(id) {
     some(:heard) => Question { ..question, hearing: Hearing { telling_id, on: telling.told_on } }
+    some(:did_not_fit(_)) => Question {
+      ..question,
+      topic_id: none,
+      grouped_on: none,
+      sent_back: SentBack { telling_id, grouped_on: question.grouped_on },
+    }
     some(:not_reached) | none => question
+  }
+}
+
+// A question as the undoing of a telling of this topic leaves it.
+pub spec fn as_restored(was: Question?, telling_id: Str, topic_id: Str) -> Question? {
+  question = was else return none
+  if question.hearing?.telling_id == telling_id { return Question { ..question, hearing: none } }
+  if question.sent_back is some(it) and it.telling_id == telling_id {
+    Question { ..question, topic_id: Text(topic_id), grouped_on: it.grouped_on, sent_back: none }
+  } else {
+    question
   }
 }

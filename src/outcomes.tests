@@ -59,7 +59,7 @@ fn problems(tab: BrowserTab) -> List<Text> { tab.texts(css(".field-error, .form-
 // Gives each outcome that's chosen, as its label.
 fn chosen(tab: BrowserTab) -> List<Text> {
   labels = ["Goats", "Termites", "Wind"].flat_map(question => {
-    ["Heard", "Not reached"].map(outcome => "{outcome}: {question}")
+    ["Heard", "Not reached", "Didn't fit"].map(outcome => "{outcome}: {question}")
   })
 
   labels.filter(label => tab.count(label) == 1 and tab.is_checked(label))
@@ -78,7 +78,17 @@ test "a refused telling saves nothing, and the form keeps its entries" with scen
     expect tab.texts(css(".outcome:has(.field-error) legend")) == ["Wind"]
     expect chosen(tab) == ["Not reached: Goats", "Heard: Termites"]
 
-    for label in ["Not reached: Termites", "Not reached: Wind"] { tab.click(label) }
+    for label in ["Didn't fit: Goats", "Heard: Wind"] { tab.click(label) }
+    for reason in [Text(" "), "é".repeat(1_001)] {
+      tab.type("Why didn't it fit?", reason)
+      tab.click("Record the telling")
+      expect problems(tab) == ["Give a reason, in up to 1,000 characters."]
+      expect tab.attribute("Why didn't it fit?", "aria-invalid") == "true"
+      expect tab.value("Why didn't it fit?") == reason
+      expect chosen(tab) == ["Didn't fit: Goats", "Heard: Termites", "Heard: Wind"]
+    }
+
+    for question in ["Goats", "Termites", "Wind"] { tab.click("Not reached: {question}") }
     tab.click("Record the telling")
     expect problems(tab) == ["Nobody was reached, so this isn't a telling."]
     expect chosen(tab) == ["Not reached: Goats", "Not reached: Termites", "Not reached: Wind"]

@@ -182,7 +182,7 @@ export mutation withdraw(edit db: State, edit tx: Tx, id: Text) {
     fail calls.invalid("That question is in a topic now. Ask an agronomist to take it out first.")
   }
 
-  db.questions.put(id, Question { ..question, is_withdrawn: true })
+  db.questions.put(id, Question { ..question, is_withdrawn: true, sent_back: none })
   db.farmers.remove(id)
 }
 

@@ -21,6 +21,9 @@ pub type AnswerText = Text
 
 pub type Note = Text where it.char_count() <= 1_000, "Keep the note to 1,000 characters."
 
+pub type Reason = Text
+  where not it.is_blank() and it.char_count() <= 1_000, "Give a reason, in up to 1,000 characters."
+
 // ## Villages
 
 // `language` is the one that answers are told in there.
@@ -40,8 +43,12 @@ pub AssignmentIndexes is store.Indexes<(Text, Text), Assignment> {
 // When a question's answer reached its village, and by which telling.
 pub data Hearing { telling_id: Text, on: Date }
 
+// The telling that sent a question back to the inbox, and the question's `grouped_on` until then.
+pub data SentBack { telling_id: Text, grouped_on: Date? }
+
 // What one village asked. `typed_by` is an agent's id, and a follow-up has the id of the topic
 // whose answer prompted it. `grouped_on` is the day that an agronomist put it in its topic.
+// `sent_back` lasts until it's next grouped or withdrawn, and lets an undoing return it.
 pub data Question {
   village_id: Text,
   text: QuestionText,
@@ -52,10 +59,12 @@ pub data Question {
   hearing: Hearing? = none,
   is_withdrawn: Bool = false,
   grouped_on: Date? = none,
+  sent_back: SentBack? = none,
 }
   where not is_withdrawn or topic_id is none,
     hearing is none or topic_id is not none,
-    (hearing?.on else asked_on) >= asked_on
+    (hearing?.on else asked_on) >= asked_on,
+    sent_back is none or (topic_id is none and not is_withdrawn)
 
 pub fn Question.is_unsorted(self) -> Bool { @topic_id is none and not @is_withdrawn }
 
@@ -65,7 +74,8 @@ pub fn Question.joined_on(self) -> Date { @grouped_on else @asked_on }
 
 pub fn Question.had_joined_by(self, day: Date) -> Bool { @asked_on <= day and @joined_on() <= day }
 
-// `thread` is by village id and topic id, and `telling` by the telling that it was heard in.
+// `thread` is by village id and topic id, and `telling` by the telling that it was heard in, or
+// that has left it in the inbox.
 pub data QuestionIndexes {
   village: store.Index<Text>,
   topic: store.Index<Text>,
@@ -79,6 +89,7 @@ pub QuestionIndexes is store.Indexes<Text, Question> {
     @village.add(question.village_id)
     if question.is_unsorted() { @inbox.add(question.asked_on) }
     if question.hearing is some(hearing) { @telling.add(hearing.telling_id) }
+    if question.sent_back is some(sent_back) { @telling.add(sent_back.telling_id) }
     if question.topic_id is some(topic_id) {
       @topic.add(topic_id)
       @thread.add((question.village_id, topic_id))
@@ -102,7 +113,7 @@ pub data Topic { title: Title, answers: List<Answer> = [] }
 pub type Version = Int where it >= 1
 
 // What became of one question when its answer was told.
-pub type Outcome = heard | not_reached
+pub type Outcome = heard | not_reached | did_not_fit(reason: Reason)
 
 // An agent's record of having told one version of a topic's answer in one village. `outcomes` is by
 // question id, and is empty if it was saved by a release that didn't ask for them.

@@ -118,10 +118,44 @@ fn is_topic_or_none(db: State, topic_id: Text?) -> Bool { db.topics.has(topic_id
 // ## Topics
 
 pub fn only_agronomists_group(before: State, after: State, tx: Tx) -> Bool {
-  after.questions.all_changes(before.questions, (_, was, now) => match (was, now) {
+  after.questions.all_changes(before.questions, (id, was, now) => match (was, now) {
     (some(earlier), some(later)) if earlier.topic_id != later.topic_id => {
-      tx.role == Role.agronomist.rank() and earlier.hearing is none
+      earlier.hearing is none
+        and (tx.role == Role.agronomist.rank()
+          or is_sent_back(before, after, id, earlier, later)
+          or is_brought_back(before, after, earlier, later))
     }
+    else => true
+  })
+}
+
+// Whether a new telling of its topic didn't fit the question, and it remembers when it had joined.
+fn is_sent_back(before: State, after: State, id: Str, earlier: Question, later: Question) -> Bool {
+  sent_back = later.sent_back else return false
+  did_not_fit = after.tellings.read(sent_back.telling_id, telling => {
+    earlier.topic_id == telling.topic_id and telling.outcomes.get(id) is some(:did_not_fit(_))
+  })
+
+  did_not_fit == true
+    and not before.tellings.has(sent_back.telling_id)
+    and sent_back.grouped_on == earlier.grouped_on
+}
+
+// Whether the telling that left the question in the inbox is undone, and it's back in that topic.
+fn is_brought_back(before: State, after: State, earlier: Question, later: Question) -> Bool {
+  sent_back = earlier.sent_back else return false
+  before.tellings.read(sent_back.telling_id, it => later.topic_id == it.topic_id) == true
+    and not after.tellings.has(sent_back.telling_id)
+}
+
+// Otherwise an undoing could move a question that the telling never sent back, or leave one behind.
+// Question's `where` drops the mark from one that's grouped or withdrawn.
+pub fn only_tellings_send_back(before: State, after: State) -> Bool {
+  after.questions.all_changes(before.questions, (id, was, now) => match (was, now) {
+    (some(earlier), some(later)) if earlier.sent_back != later.sent_back => {
+      not later.is_unsorted() or is_sent_back(before, after, id, earlier, later)
+    }
+    (none, some(later)) => later.sent_back is none
     else => true
   })
 }
@@ -132,6 +166,8 @@ pub fn grouping_is_dated(before: State, after: State, tx: Tx) -> Bool {
     (some(earlier), some(later)) if earlier.topic_id != later.topic_id => {
       if later.topic_id is none {
         later.grouped_on is none
+      } else if is_brought_back(before, after, earlier, later) {
+        later.grouped_on == earlier.sent_back?.grouped_on
       } else {
         later.grouped_on == time.date(tx.now)
       }
@@ -250,6 +286,8 @@ fn carries_out_its_outcomes(
       and match outcome {
         :heard => later.hearing?.telling_id == telling_id
         :not_reached => later == earlier
+        :did_not_fit(_) =>
+          later.sent_back?.telling_id == telling_id and earlier.had_joined_by(telling.told_on)
       }
   })
 }

@@ -104,13 +104,19 @@ pub State is saved_state.Stored {
     proved require kept_farmers
 
     kept_groups = tx.keeps_rule(
-      "only an agronomist moves a question, and only until it's heard",
+      "only an agronomist, Didn't fit or its undoing moves a question, and only until it's heard",
       rules.only_agronomists_group(before, after, tx),
     )
     proved require kept_groups
 
+    kept_sendings = tx.keeps_rule(
+      "a question counts as sent back from a telling that didn't fit it until it leaves the inbox",
+      rules.only_tellings_send_back(before, after),
+    )
+    proved require kept_sendings
+
     kept_grouping_dates = tx.keeps_rule(
-      "a question that's moved joins its topic that day, and nothing else changes the day",
+      "a question joins a topic on the day it's moved, unless an undoing gives back its earlier day",
       rules.grouping_is_dated(before, after, tx),
     )
     proved require kept_grouping_dates
@@ -164,7 +170,7 @@ pub State is saved_state.Stored {
     proved require kept_hearings
 
     kept_undoings = tx.keeps_rule(
-      "undoing a telling leaves its questions unheard",
+      "undoing a telling leaves its questions unheard, and brings back those that it left in the inbox",
       rules.undone_tellings_leave_nothing_heard(before, after),
     )
     proved require kept_undoings

@@ -1,7 +1,7 @@
 // These tests break each rule in `State.rules` on purpose. The mutations never do, so nothing else
 // would notice if a rule were weakened or removed.
 import time { Date }
-import ./records { Answer, AnswerText, Hearing, Outcome }
+import ./records { Answer, AnswerText, Hearing, Outcome, SentBack }
 
 fn march(day: Int) -> Date { Date.of(2027, 3, day) else panic("no such day") }
 
@@ -333,6 +333,63 @@ test "no question is heard on a day before it joined its topic" {
   (day, tellers) = each((4, List<Str>()), (5, ["awa"]))
   telling = Telling { ..at_tera, told_on: march(day) }
   expect who_may(db => tell(edit db, "new", telling, "grouped", heard_on: march(day))) == tellers
+}
+
+const mark = SentBack { telling_id: "misfit", grouped_on: march(5) }
+const sent_back = Question { ..from_tera(), sent_back: mark }
+
+// The answer didn't fit the grouped question, which is left as `question`.
+fn send_back(edit db: State, question: Question = sent_back, told_on: Date = march(6)) {
+  db.tellings.put(
+    "misfit",
+    with_outcome(Telling { ..at_tera, told_on }, "grouped", :did_not_fit("No")),
+  )
+  db.questions.put("grouped", question)
+}
+
+fn after_sending_back() -> State {
+  var db = sample()
+  send_back(edit db)
+  db
+}
+
+test "an agent sends a question back only by a telling that didn't fit it" {
+  expect who_may(db => send_back(edit db)) == ["awa"]
+  expect who_may(db => send_back(edit db, told_on: march(4))) == []
+  wrong = each(
+    from_tera(),
+    Question { ..from_tera(), topic_id: "sowing", grouped_on: march(5) },
+    Question { ..from_tera(), topic_id: "goats", grouped_on: march(10) },
+    Question { ..sent_back, sent_back: SentBack { ..mark, grouped_on: none } },
+  )
+  expect who_may(db => send_back(edit db, question: wrong)) == []
+}
+
+test "a question counts as sent back from then until it leaves the inbox" {
+  before = after_sending_back()
+  expect who_may_edit(before, db => db.questions.put(each("unsorted", "new"), sent_back)) == []
+  expect who_may_edit(before, db => db.questions.put("grouped", from_tera())) == []
+  withdrawn = Question { ..from_tera(), is_withdrawn: true }
+  expect who_may_edit(before, db => db.questions.put("grouped", withdrawn)) == ["awa"]
+}
+
+test "undoing a telling brings back what it left in the inbox, just as it was" {
+  before = after_sending_back()
+  as_it_was = Question { ..from_tera(), topic_id: "sowing", grouped_on: march(5) }
+  expect who_may_edit(before, db => db.questions.put("grouped", as_it_was)) == []
+  (question, undoers): (Question, List<Str>) = each(
+    (as_it_was, ["awa"]),
+    (sent_back, []),
+    (from_tera(), []),
+    (Question { ..as_it_was, grouped_on: march(10) }, []),
+    (Question { ..as_it_was, topic_id: "goats" }, []),
+  )
+  allowed = who_may_edit(before, db => {
+    db.tellings.remove("misfit")
+    db.questions.put("grouped", question)
+  })
+
+  expect allowed == undoers
 }
 
 fn undo_first_telling(edit db: State) {

@@ -240,12 +240,10 @@ export mutation undo(edit db: State, edit tx: Tx, id: Text) {
     db.tellings.row(id) is none and db.tellings.differs_only_at(old db.tellings, id)
   }
 
-  claim if succeeds {
+  claim if succeeds and (old db).tellings.row(id) is some(undone) {
     every question_id: Text {
-      if (old db).questions.row(question_id) is some(it) {
-        db.questions.row(question_id)
-          == (if it.hearing?.telling_id == id { Question { ..it, hearing: none } } else { it })
-      }
+      db.questions.row(question_id)
+        == outcomes.as_restored((old db).questions.row(question_id), id, undone.topic_id)
     }
   }
 
@@ -258,21 +256,9 @@ export mutation undo(edit db: State, edit tx: Tx, id: Text) {
     )
   }
 
-  unsettle(edit db, id)
+  if not db.topics.has(telling.topic_id) { panic("a telling's topic is never removed") }
+  outcomes.take_back(edit db, id, telling.topic_id)
   db.tellings.remove(id)
-}
-
-fn unsettle(edit db: State, telling_id: Str) {
-  ids = db.questions.all_with_key(it => it.telling, telling_id).keys()
-  for done, id in ids {
-    invariant every other: Text {
-      is_only_unsettled((old db).questions.row(other), db.questions.row(other), telling_id)
-    }
-
-    invariant every i in 0..done { db.questions.row(ids[i])?.hearing is none }
-
-    _ = db.questions.update(id, question => { question.hearing = none })
-  }
 }
 
 // ## For the claims
@@ -339,10 +325,4 @@ proof fn threads_judge_as_rows_do(db: State, thread: Thread, telling: Telling, t
       == (answer.is_correction
         and owed.has_only_heard_before(db, telling.village_id, telling.topic_id, i))
   }
-}
-
-spec fn is_only_unsettled(was: Question?, now: Question?, telling_id: Str) -> Bool {
-  earlier = was else return now is none
-  now == was
-    or (earlier.hearing?.telling_id == telling_id and now == Question { ..earlier, hearing: none })
 }

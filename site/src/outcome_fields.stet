@@ -1,14 +1,16 @@
 // Where an agent says what became of each question on a card.
+import calls
 import ../../src/questions { ShownQuestion }
-import ../../src/records { Outcome }
+import ../../src/records { Outcome, Reason }
 
 pub table Choice | label: Str {
   heard          | "Heard"
   not_reached    | "Not reached"
+  did_not_fit    | "Didn't fit"
 }
 
 // What has been entered, by question id.
-pub data Entries { choices: Map<Text, Choice> = Map() }
+pub data Entries { choices: Map<Text, Choice> = Map(), reasons: Map<Text, Text> = Map() }
 
 // A question with no choice is left out, and the server asks for it.
 pub fn Entries.outcomes(self, questions: [ShownQuestion]) -> Map<Text, Outcome> {
@@ -18,10 +20,16 @@ pub fn Entries.outcomes(self, questions: [ShownQuestion]) -> Map<Text, Outcome> 
     outcomes[question.id] = match choice {
       :heard => :heard
       :not_reached => :not_reached
+      :did_not_fit => :did_not_fit(@reason_for(question.id))
     }
   }
 
   outcomes
+}
+
+fn Entries.reason_for(self, id: Str) -> Reason {
+  Reason.of(@reasons.get(id) else "")
+    else fail calls.invalid("Give a reason, in up to 1,000 characters.", field: "reason-{id}")
 }
 
 pub view OutcomeFields(questions: List<ShownQuestion>, edit entries: Entries) {
@@ -53,6 +61,21 @@ pub view OutcomeFields(questions: List<ShownQuestion>, edit entries: Entries) {
           </label>
         }
       </div>
+      if @entries.choices.get(question.id) == :did_not_fit {
+        <div>
+          <label>
+            "Why didn't it fit?"
+            <textarea
+              name="reason-{question.id}"
+              value={@entries.reasons.get(question.id) else ""}
+              on.input={@entries.reasons[question.id] = value}
+            ></textarea>
+          </label>
+          <small class="muted">
+            "The question goes back to the inbox. Everyone with a role can read this."
+          </small>
+        </div>
+      }
     </fieldset>
   }
 }

@@ -1,0 +1,156 @@
+// Questions that an answer didn't fit.
+import test_tabs { css }
+import server/scenarios
+import ./grouping
+import ./helpers { Fencing, answer, in_inbox, new_fencing, new_topic, to_tell, wait_until }
+import ./main { play }
+import ./questions
+import ./records { Outcome }
+import ./tellings
+import ./visits
+import ./waits
+
+// On March 4, Goats didn't fit, Termites was heard and Wind wasn't reached.
+fn one_of_each(fencing: Fencing) -> Text {
+  fencing.record(4, except: [
+    (fencing.goats, :did_not_fit("They jump it")),
+    (fencing.wind, :not_reached),
+  ])
+}
+
+fn is_dori_neglected(fencing: Fencing) -> Bool {
+  neediest = fencing.team.fanta.send(Server.waits.overview()).villages[0]
+  neediest.village.id == fencing.team.dori and neediest.attention is :neglected
+}
+
+fn typical_wait(fencing: Fencing) -> Int? {
+  fencing.team.fanta.send(Server.waits.overview()).typical_wait
+}
+
+test "a question that didn't fit goes back to the inbox, with its whole wait"
+    with scenarios, test_tabs {
+  play(() => {
+    fencing = new_fencing()
+    team = fencing.team
+    tab = fencing.open_form()
+    for label in ["Didn't fit: Goats", "Heard: Termites", "Not reached: Wind"] { tab.click(label) }
+    expect tab.has_text(css(".outcome:has(textarea)"), "Everyone with a role can read this.")
+    tab.type("Why didn't it fit?", "They jump it")
+    tab.click("Record the telling")
+
+    expect fencing.heard() == ["Termites 23"] and typical_wait(fencing) == 23
+    expect to_tell(team, team.dori) == ["Fencing 15"] and fencing.listed() == ["Wind 15"]
+    expect in_inbox(team) == ["Goats 45"]
+    expect is_dori_neglected(fencing) and fencing.stage() is :being_carried
+  })
+}
+
+test "a village that no answer fitted is still neglected, and is owed a correction"
+    with scenarios, test_tabs {
+  play(() => {
+    fencing = new_fencing()
+    team = fencing.team
+    _ = fencing.record(4, except: [
+      (fencing.goats, :did_not_fit("They jump it")),
+      (fencing.termites, :did_not_fit("They eat it")),
+      (fencing.wind, :did_not_fit("It blows down")),
+    ])
+    expect to_tell(team, team.dori) == []
+    expect is_dori_neglected(fencing) and typical_wait(fencing) is none
+
+    answer(team, fencing.id, "Use wire.", :correction)
+    expect to_tell(team, team.dori) == ["Fencing 0 correction"]
+    tab = team.awa.open_tab("/visits/{team.dori}")
+    tab.click("Mark as told: Fencing")
+    expect tab.count(css(".outcome")) == 0 and not tab.is_visible("All heard")
+    tab.click("Today")
+    tab.type("Version you read out", "2")
+    tab.click("Record the telling")
+    expect to_tell(team, team.dori) == []
+    expect in_inbox(team) == ["Goats 45", "Termites 25", "Wind 15"]
+  })
+}
+
+test "a question that joined after the day told can't be sent back" with scenarios {
+  play(() => {
+    fencing = new_fencing()
+    thorns = helpers.ask(fencing.team.awa, fencing.team.dori, "Thorns", 9)
+    fencing.team.fanta.send(Server.grouping.add_to_topic([thorns], fencing.id))
+    expect fencing.record(5, except: [(thorns, :did_not_fit("No"))]) fails e
+      and e.field == "outcome-{thorns}"
+      and e.message.contains("2027-03-06")
+  })
+}
+
+// ## Undoing
+
+test "undoing a telling brings back what it sent back, with its day of joining" with scenarios {
+  play(() => {
+    fencing = new_fencing()
+    team = fencing.team
+    team.awa.send(Server.tellings.undo(one_of_each(fencing)))
+    expect fencing.listed() == ["Goats 45", "Termites 25", "Wind 15"]
+    expect to_tell(team, team.dori) == ["Fencing 45"] and in_inbox(team) == []
+
+    _ = fencing.record(4)
+    expect fencing.heard() == ["Goats 43", "Termites 23", "Wind 13"]
+  })
+}
+
+test "a question that's brought back doesn't join any earlier than it had" with scenarios {
+  play(() => {
+    fencing = new_fencing(on: 3)
+    team = fencing.team
+    team.fanta.send(Server.grouping.take_out(fencing.goats, fencing.id))
+    team.fanta.send(Server.grouping.add_to_topic([fencing.goats], fencing.id))
+    wait_until(6)
+    team.awa.send(Server.tellings.undo(one_of_each(fencing)))
+    expect fencing.record(2) fails e and e.message.contains("joined the topic on 2027-03-03")
+  })
+}
+
+test "a question that has been grouped or withdrawn since stays where it is" with scenarios {
+  since = each("grouped", "grouped and taken out", "withdrawn")
+  play(() => {
+    fencing = new_fencing()
+    team = fencing.team
+    telling = one_of_each(fencing)
+    if since == "withdrawn" {
+      team.awa.send(Server.questions.withdraw(fencing.goats))
+    } else {
+      other = new_topic(team, "Herding", [fencing.goats])
+      if since != "grouped" {
+        team.fanta.send(Server.grouping.take_out(fencing.goats, other))
+      }
+    }
+
+    team.awa.send(Server.tellings.undo(telling))
+    expect to_tell(team, team.dori) == ["Fencing 25"]
+    expect fencing.listed() == ["Termites 25", "Wind 15"]
+    visit = team.awa.send(Server.visits.plan(team.dori))
+    places = visit.unanswered.map(it => it.topic?.title else "Inbox")
+    expect places.join("") == match since {
+      "grouped" => "Herding"
+      "withdrawn" => ""
+      else => "Inbox"
+    }
+
+    expect visit.withdrawn.size == Int(since == "withdrawn")
+  })
+}
+
+test "a question that was sent back twice is brought back only by undoing the second"
+    with scenarios {
+  play(() => {
+    fencing = new_fencing()
+    team = fencing.team
+    first = one_of_each(fencing)
+    herding = helpers.answered_topic(team, "Herding", [fencing.goats])
+    misfit = [(copy fencing.goats, Outcome.did_not_fit("No herder"))]
+    second = helpers.tell(team.awa, team.dori, herding, except: misfit)
+    team.awa.send(Server.tellings.undo(first))
+    expect in_inbox(team) == ["Goats 45"]
+    team.awa.send(Server.tellings.undo(second))
+    expect to_tell(team, team.dori) == ["Herding 45", "Fencing 25"]
+  })
+}
