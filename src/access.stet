@@ -195,6 +195,16 @@ pub fn tellings_of_thread(
   db.tellings.all_with_key(it => it.thread, (village_id, topic_id)).to_list()
 }
 
+// What one telling says of a question that it didn't fit.
+pub data Misfit { topic_id: Text, version: Int }
+
+// In the order that they were recorded. This copies no telling, since one may have many reasons.
+pub fn misfits_of(db: State, _member: Member, question_id: Str) -> List<Misfit> {
+  db.tellings.all_with_key(it => it.misfit, question_id).keys().filter_map(id => {
+    db.tellings.read(id, it => Misfit { topic_id: it.topic_id, version: it.version })
+  })
+}
+
 // An agent who is disabled or given another role has lost their assignments too.
 pub fn may_undo(db: State, member: Member, telling: Telling) -> Bool {
   is_assigned(db, member, telling.village_id)

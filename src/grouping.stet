@@ -3,6 +3,8 @@ import calls
 import time { Date }
 import server/backend { Tx }
 import ./access { Member }
+import ./misfits
+import ./owed
 import ./records { Question, Title, Topic }
 import ./roles { Role }
 import ./state { State }
@@ -41,14 +43,28 @@ export mutation add_to_topic(
   claim succeeds
     == (is_agronomist(old tx)
       and (old db).topics.row(topic_id) is not none
-      and can_join(old db, question_ids, topic_id))
+      and can_join(old db, question_ids, topic_id)
+      and might_fit(old db, question_ids, topic_id))
   claim if succeeds {
     are_grouped(old db, db, question_ids, topic_id, time.date(old tx.now))
   }
 
   agronomist = access.actor(tx, :advise)
-  _ = access.topic(db, agronomist, topic_id)
+  check_might_fit(db, agronomist, question_ids, topic_id)
   group(edit db, agronomist, question_ids, topic_id, time.date(tx.now))
+}
+
+fn check_might_fit(db: State, agronomist: Member, question_ids: [Text], topic_id: Str) {
+  claim succeeds == (db.topics.row(topic_id) is not none and might_fit(db, question_ids, topic_id))
+
+  topic = access.topic(db, agronomist, topic_id)
+  latest = topic.answers.size
+  id = question_ids.first_where(it => misfits.rule_out(db, agronomist, it, topic_id, latest))
+    else return
+  text = access.question(db, agronomist, id).text
+  fail calls.invalid(
+    "Version {latest} of “{topic.title}” didn't fit “{text}”. Write a newer version first."
+  )
 }
 
 // If someone else has dealt with one of the questions meanwhile, none of them is moved.
@@ -116,6 +132,12 @@ spec fn can_join(db: State, question_ids: [Text], topic_id: Str) -> Bool {
     and (every id in question_ids {
       is_in_inbox(db, id) or db.questions.row(id)?.topic_id == topic_id
     })
+}
+
+spec fn might_fit(db: State, question_ids: [Text], topic_id: Str) -> Bool {
+  every id in question_ids {
+    not owed.is_ruled_out(db, id, topic_id, owed.answers(db, topic_id).size)
+  }
 }
 
 // Whether the chosen questions have joined the topic today, with no other change to any question.

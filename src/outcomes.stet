@@ -1,6 +1,7 @@
 // What became of each question when an answer was told.
 import calls { CallError }
 import ./access { Member }
+import ./misfits
 import ./owed
 import ./records { Hearing, Outcome, Question, SentBack, Telling }
 import ./state { State }
@@ -11,7 +12,7 @@ pub fn check(db: State, agent: Member, telling: Telling) {
 
   rows = access.questions_of_thread(db, agent, telling.village_id, telling.topic_id)
   unheard = rows.filter(row => row.1.hearing is none)
-  problems = unheard.filter_map(((id, question)) => problem(telling, id, question))
+  problems = unheard.filter_map(((id, question)) => problem(db, agent, telling, id, question))
   if not problems.is_empty() { fail calls.invalid_fields(problems) }
 
   listed = Set.of(unheard.map(row => copy row.0))
@@ -20,13 +21,20 @@ pub fn check(db: State, agent: Member, telling: Telling) {
   }
 }
 
-fn problem(telling: Telling, id: Str, question: Question) -> CallError? {
+fn problem(db: State, agent: Member, telling: Telling, id: Str, question: Question) -> CallError? {
   outcome = telling.outcomes.get(id) else return at(id, "Say what became of this question.")
   if outcome is :not_reached { return none }
   if not question.had_joined_by(telling.told_on) {
     return at(
       id,
       "This question joined the topic on {question.joined_on()}, after the day told. It can only be Not reached.",
+    )
+  }
+
+  if outcome is :heard and misfits.rule_out(db, agent, id, telling.topic_id, telling.version) {
+    return at(
+      id,
+      "This question can only be Heard with a newer version than the one that didn't fit it.",
     )
   }
 
@@ -100,6 +108,8 @@ pub spec fn are_possible(db: State, telling: Telling) -> Bool {
           or (it.asked_on <= telling.told_on
             and (it.grouped_on else it.asked_on) <= telling.told_on)
       })
+      and not (telling.outcomes.get(id) is some(:heard)
+        and owed.is_ruled_out(db, id, telling.topic_id, telling.version))
   }
 }
 

@@ -27,6 +27,16 @@ pub spec fn told(db: State, village_id: Str, topic_id: Str, id: Str) -> Telling?
   if telling.village_id == village_id and telling.topic_id == topic_id { telling } else { none }
 }
 
+// Whether this version of the topic's answer, or a newer one, didn't fit the question.
+pub spec fn is_ruled_out(db: State, question_id: Str, topic_id: Str, version: Int) -> Bool {
+  any id: Text {
+    db.tellings.row(id) is some(it)
+      and it.topic_id == topic_id
+      and it.version >= version
+      and it.outcomes.get(question_id) is some(:did_not_fit(_))
+  }
+}
+
 pub spec fn answers(db: State, topic_id: Str) -> [Answer] {
   topic = db.topics.row(topic_id) else return []
   topic.answers

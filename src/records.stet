@@ -127,10 +127,16 @@ pub data Telling {
   outcomes: Map<Text, Outcome> = Map(),
 }
 
+pub spec fn Telling.did_not_fit(self, question_id: Str) -> Bool {
+  @outcomes.get(question_id) is some(:did_not_fit(_))
+}
+
+// `misfit` is by each question that it didn't fit.
 pub data TellingIndexes {
   village: store.Index<Text>,
   topic: store.Index<Text>,
   thread: store.Index<(Text, Text)>,
+  misfit: store.Index<Text>,
 }
 
 pub TellingIndexes is store.Indexes<Text, Telling> {
@@ -138,5 +144,16 @@ pub TellingIndexes is store.Indexes<Text, Telling> {
     @village.add(telling.village_id)
     @topic.add(telling.topic_id)
     @thread.add((telling.village_id, telling.topic_id))
+    add_misfits(edit @misfit, telling)
+  }
+}
+
+fn add_misfits(edit index: store.Index<Text>, telling: Telling) {
+  claim every id: Text {
+    index.has(id) == ((old index).has(id) or telling.did_not_fit(id))
+  }
+
+  for id, outcome in telling.outcomes {
+    if outcome is :did_not_fit(_) { index.add(id) }
   }
 }

@@ -177,6 +177,26 @@ pub fn grouping_is_dated(before: State, after: State, tx: Tx) -> Bool {
   })
 }
 
+pub fn misfits_rejoin_only_newer_answers(before: State, after: State) -> Bool {
+  after.questions.all_changes(before.questions, (id, was, now) => match (was, now) {
+    (some(earlier), some(later)) if earlier.topic_id != later.topic_id => {
+      topic_id = later.topic_id else return true
+      latest = before.topics.read(topic_id, topic => topic.answers.size) else return true
+      is_brought_back(before, after, earlier, later)
+        or not is_ruled_out(before, id, topic_id, latest)
+    }
+    else => true
+  })
+}
+
+fn is_ruled_out(db: State, question_id: Str, topic_id: Str, version: Int) -> Bool {
+  claim result == owed.is_ruled_out(db, question_id, topic_id, version)
+
+  db.tellings.all_with_key(it => it.misfit, question_id).keys().any(id => {
+    db.tellings.read(id, it => it.topic_id == topic_id and it.version >= version) == true
+  })
+}
+
 pub fn only_agronomists_answer(before: State, after: State, tx: Tx) -> Bool {
   after.topics.all_changes(before.topics, (_, was, now) => {
     tx.role == Role.agronomist.rank()
@@ -318,6 +338,15 @@ fn is_by_new_telling(
   })
 
   not before.tellings.has(hearing.telling_id) and is_marked_heard == true
+}
+
+pub fn misfits_are_heard_only_by_newer_versions(before: State, after: State) -> Bool {
+  after.tellings.all_changes(before.tellings, (_, _, now) => {
+    telling = now else return true
+    telling.outcomes.all((id, outcome) => {
+      outcome is not :heard or not is_ruled_out(before, id, telling.topic_id, telling.version)
+    })
+  })
 }
 
 pub fn questions_join_before_they_are_heard(before: State, after: State) -> Bool {

@@ -82,6 +82,59 @@ test "a question that joined after the day told can't be sent back" with scenari
   })
 }
 
+// ## Rejoining
+
+test "a question rejoins, and is heard, only with a newer version than the one that didn't fit"
+    with scenarios, test_tabs {
+  play(() => {
+    fencing = new_fencing()
+    team = fencing.team
+    _ = one_of_each(fencing)
+    adding = Server.grouping.add_to_topic([fencing.goats], fencing.id)
+    refusal = "Version 1 of “Fencing” didn't fit “Goats”. Write a newer version first."
+    expect team.fanta.send(adding) fails e and e.message == refusal
+    herding = new_topic(team, "Herding", [fencing.goats])
+    team.fanta.send(Server.grouping.take_out(fencing.goats, herding))
+    expect team.fanta.send(adding) fails e and e.message == refusal
+
+    answer(team, fencing.id, "Build it higher.", :rewording)
+    team.fanta.send(adding)
+    expect to_tell(team, team.dori) == ["Fencing 45"]
+
+    wait_until(8)
+    tab = fencing.open_form()
+    for label in ["Today", "All heard"] { tab.click(label) }
+    tab.type("Version you read out", "1")
+    tab.click("Record the telling")
+    expect tab.texts(css(".outcome:has(.field-error) legend")) == ["Goats"]
+    expect fencing.heard() == ["Termites 23"]
+
+    tab.type("Version you read out", "2")
+    tab.click("Record the telling")
+    expect fencing.heard() == ["Goats 47", "Termites 23", "Wind 17"]
+  })
+}
+
+test "each version that didn't fit counts, until its own telling is undone" with scenarios {
+  play(() => {
+    fencing = new_fencing()
+    team = fencing.team
+    first = one_of_each(fencing)
+    adding = Server.grouping.add_to_topic([fencing.goats], fencing.id)
+    answer(team, fencing.id, "Build it higher.", :rewording)
+    team.fanta.send(adding)
+    second = fencing.record(6, except: [(fencing.goats, :did_not_fit("They dig"))])
+    expect team.fanta.send(adding) fails e and e.message.starts_with("Version 2")
+
+    team.awa.send(Server.tellings.undo(first))
+    expect team.fanta.send(adding) fails e and e.message.starts_with("Version 2")
+    herding = new_topic(team, "Herding", [fencing.goats])
+    team.fanta.send(Server.grouping.take_out(fencing.goats, herding))
+    team.awa.send(Server.tellings.undo(second))
+    team.fanta.send(adding)
+  })
+}
+
 // ## Undoing
 
 test "undoing a telling brings back what it sent back, with its day of joining" with scenarios {

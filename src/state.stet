@@ -121,6 +121,12 @@ pub State is saved_state.Stored {
     )
     proved require kept_grouping_dates
 
+    kept_rejoinings = tx.keeps_rule(
+      "a question rejoins a topic that didn't fit it only once that has a newer version",
+      rules.misfits_rejoin_only_newer_answers(before, after),
+    )
+    proved require kept_rejoinings
+
     kept_answers = tx.keeps_rule(
       "only an agronomist answers, and earlier versions are kept",
       rules.only_agronomists_answer(before, after, tx),
@@ -168,6 +174,12 @@ pub State is saved_state.Stored {
       rules.questions_need_their_own_telling(before, after),
     )
     proved require kept_hearings
+
+    kept_misfits = tx.keeps_rule(
+      "a question is never heard by a version that didn't fit it, or an older one",
+      rules.misfits_are_heard_only_by_newer_versions(before, after),
+    )
+    proved require kept_misfits
 
     kept_undoings = tx.keeps_rule(
       "undoing a telling leaves its questions unheard, and brings back those that it left in the inbox",

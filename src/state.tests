@@ -392,6 +392,35 @@ test "undoing a telling brings back what it left in the inbox, just as it was" {
   expect allowed == undoers
 }
 
+// Sowing has three versions, and the one that's given didn't fit the unsorted and grouped
+// questions.
+fn after_a_misfit(version: Int) -> State {
+  var db = sample()
+  _ = db.topics.update("sowing", it => it.answers.extend([an_answer("July."), an_answer("May.")]))
+
+  // It's Kaya's, so that only the rules about fitting hold Tera back.
+  var telling = Telling { ..at_kaya, version }
+  for id in ["unsorted", "grouped"] { telling.outcomes[id] = :did_not_fit("No") }
+  db.tellings.put("misfit", telling)
+  db
+}
+
+test "a question rejoins a topic that didn't fit it only once that has a newer version" {
+  (version, topic_id, movers): (Int, Text, List<Str>) =
+    each((3, "sowing", []), (2, "sowing", ["fanta"]), (3, "goats", ["fanta"]))
+  allowed = who_may_edit(after_a_misfit(version), db => {
+    _ = db.questions.update("unsorted", it => move(edit it, topic_id))
+  })
+
+  expect allowed == movers
+}
+
+test "a question is never heard by a version that didn't fit it, or an older one" {
+  (version, tellers): (Int, List<Str>) = each((1, []), (2, []), (3, ["awa"]))
+  telling = Telling { ..at_tera, version }
+  expect who_may_edit(after_a_misfit(2), db => tell(edit db, "new", telling, "grouped")) == tellers
+}
+
 fn undo_first_telling(edit db: State) {
   db.tellings.remove("old")
   _ = db.questions.update("heard", it => it.hearing = none)
