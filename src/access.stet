@@ -1,10 +1,11 @@
 // Who may see and do what. Queries and mutations get their rows from these functions, and don't
 // test the user themselves.
 import calls
+import time { Date }
 import server/backend { Tx, User }
 import server/private_rows { Private }
 import server/store
-import ./records { Farmer, Question, Telling, Topic, Village }
+import ./records { Farmer, Question, Reason, Telling, Topic, Village }
 import ./roles { Role }
 import ./state { State }
 
@@ -129,6 +130,16 @@ pub fn questions_settled_by(db: State, _member: Member, telling_id: Str) -> List
     .filter(it => it.hearing is not none)
 }
 
+// The questions that these tellings didn't fit, wherever they are now.
+pub fn questions_sent_back_by(
+  db: State,
+  _member: Member,
+  tellings: [Telling],
+) -> List<(Text, Question)> {
+  ids = tellings.flat_map(telling => telling.outcomes.keys().filter(id => telling.did_not_fit(id)))
+  db.questions.get_all(Set.of(ids).keys())
+}
+
 // ## Farmers
 
 // Returns the name of the farmer who asked, if it was noted and the member works in their village.
@@ -196,13 +207,19 @@ pub fn tellings_of_thread(
 }
 
 // What one telling says of a question that it didn't fit.
-pub data Misfit { topic_id: Text, version: Int }
+pub data Misfit { topic_id: Text, version: Int, told_on: Date, told_by: Text, reason: Reason }
 
 // In the order that they were recorded. This copies no telling, since one may have many reasons.
 pub fn misfits_of(db: State, _member: Member, question_id: Str) -> List<Misfit> {
   db.tellings.all_with_key(it => it.misfit, question_id).keys().filter_map(id => {
-    db.tellings.read(id, it => Misfit { topic_id: it.topic_id, version: it.version })
+    try db.tellings.read(id, telling => misfit_in(telling, question_id))
   })
+}
+
+fn misfit_in(telling: Telling, question_id: Str) -> Misfit? {
+  :did_not_fit(reason) = try telling.outcomes.get(question_id) else return none
+  Telling { topic_id, version, told_on, told_by, .. } = telling
+  Misfit { topic_id, version, told_on, told_by, reason }
 }
 
 // An agent who is disabled or given another role has lost their assignments too.

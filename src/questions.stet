@@ -15,6 +15,9 @@ import ./suggestions { Suggestion }
 
 pub data TopicLink { id: Text, title: Text }
 
+// One time that a topic's answer didn't fit a question.
+pub data ShownMisfit { topic: TopicLink, version: Int, told_by: Text, told_on: Date, reason: Text }
+
 // `farmer` is none if no name was noted, or if this reader may not see it. The wait runs until the
 // question is heard.
 pub data ShownQuestion {
@@ -28,6 +31,7 @@ pub data ShownQuestion {
   days_waited: Int,
   topic: TopicLink?,
   follows: TopicLink?,
+  misfits: List<ShownMisfit>,
 }
 
 fn shown(db: State, member: Member, today: Date, id: Str, question: Question) -> ShownQuestion {
@@ -50,7 +54,20 @@ fn shown(db: State, member: Member, today: Date, id: Str, question: Question) ->
     days_waited: days_between(question.asked_on, question.hearing?.on else today),
     topic: question.topic_id.map(topic_id => link(db, member, topic_id)),
     follows: question.follows_topic_id.map(topic_id => link(db, member, topic_id)),
+    misfits: shown_misfits(db, member, id),
   }
+}
+
+fn shown_misfits(db: State, member: Member, question_id: Str) -> List<ShownMisfit> {
+  claim if db.is_valid() { succeeds }
+
+  access.misfits_of(db, member, question_id).map(it => ShownMisfit {
+    topic: link(db, member, it.topic_id),
+    version: it.version,
+    told_by: account.name_of(db, it.told_by),
+    told_on: it.told_on,
+    reason: it.reason,
+  })
 }
 
 pub fn link(db: State, member: Member, topic_id: Str) -> TopicLink {
@@ -63,7 +80,7 @@ pub fn oldest_first(
   today: Date,
   rows: [(Text, Question)],
 ) -> List<ShownQuestion> {
-  claim if every row in rows { db.has_rows_of(row.1) } { succeeds }
+  claim if db.is_valid() and (every row in rows { db.has_rows_of(row.1) }) { succeeds }
   claim if succeeds {
     every id: Text {
       (any it in result { it.id == id }) == (any row in rows { row.0 == id })

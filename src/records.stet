@@ -127,7 +127,7 @@ pub data Telling {
   outcomes: Map<Text, Outcome> = Map(),
 }
 
-pub spec fn Telling.did_not_fit(self, question_id: Str) -> Bool {
+pub fn Telling.did_not_fit(self, question_id: Str) -> Bool {
   @outcomes.get(question_id) is some(:did_not_fit(_))
 }
 

@@ -7,6 +7,7 @@ import ./main { play }
 import ./questions
 import ./records { Outcome }
 import ./tellings
+import ./topics
 import ./visits
 import ./waits
 
@@ -79,6 +80,76 @@ test "a question that joined after the day told can't be sent back" with scenari
     expect fencing.record(5, except: [(thorns, :did_not_fit("No"))]) fails e
       and e.field == "outcome-{thorns}"
       and e.message.contains("2027-03-06")
+  })
+}
+
+// ## What's shown
+
+const misfit_line = "Version 1 of Fencing didn't fit when awa told it on Mar 4, 2027"
+
+test "the inbox and the topic say why a question was sent back, until that's undone"
+    with scenarios, test_tabs {
+  play(() => {
+    fencing = new_fencing()
+    team = fencing.team
+    telling = one_of_each(fencing)
+    tab = team.fanta.open_tab("/inbox")
+    expect tab.texts(css(".unsorted q")) == ["Goats"]
+    expect tab.texts(css(".unsorted .wait")) == ["Waiting 45 days"]
+    expect tab.texts(css(".unsorted .misfit > *")) == [misfit_line, "They jump it"]
+    tab.click(css(".misfit a"))
+    expect tab.texts(css(".sent-back q")) == ["Goats"]
+    expect tab.texts(css(".sent-back .misfit > *")) == [misfit_line, "They jump it"]
+
+    team.awa.send(Server.tellings.undo(telling))
+    for path in ["inbox", "topics/{fencing.id}", "visits/{team.dori}"] {
+      tab.visit("/{path}")
+      expect not tab.screen().contains("They jump it") and tab.count(css(".misfit")) == 0
+    }
+  })
+}
+
+test "the topic shows a question that it sent back once, wherever that has gone"
+    with scenarios, test_tabs {
+  play(() => {
+    fencing = new_fencing()
+    team = fencing.team
+    _ = one_of_each(fencing)
+    herding = new_topic(team, "Herding", [fencing.goats])
+    tab = team.coordinator.open_tab("/topics/{fencing.id}")
+    expect tab.has_text(css(".sent-back"), "Grouped under Herding")
+
+    team.fanta.send(Server.grouping.take_out(fencing.goats, herding))
+    expect team.fanta.open_tab("/inbox").texts(css(".misfit p")) == ["They jump it"]
+    answer(team, fencing.id, "Build it higher.", :rewording)
+    team.fanta.send(Server.grouping.add_to_topic([fencing.goats], fencing.id))
+    tab.reload()
+    expect tab.texts(css(".standing q")) == ["Goats", "Termites", "Wind"]
+    expect tab.texts(css(".misfit p")) == ["They jump it"] and tab.count(css(".sent-back")) == 0
+  })
+}
+
+test "a question that's sent back keeps its farmer, for its own village's agents" with scenarios {
+  play(() => {
+    fencing = new_fencing()
+    team = fencing.team
+    asking = questions.Asking {
+      village_id: team.tera,
+      text: "Sheep",
+      asked_on: helpers.march(2),
+      farmer: "Hadiza",
+      topic_id: fencing.id,
+    }
+
+    sheep = team.awa.send(Server.questions.ask(asking))
+    _ = helpers.tell(team.awa, team.tera, fencing.id, except: [(sheep, :did_not_fit("No"))])
+    expect team.awa.send(Server.questions.unsorted_in(team.tera))[0].farmer == "Hadiza"
+    farmers = [team.awa, team.bouba, team.fanta].map(reader => {
+      standings = reader.send(Server.topics.get(fencing.id)).standings
+      copy standings.flat_map(it => copy it.sent_back)[0].farmer
+    })
+
+    expect farmers == [some("Hadiza"), none, none]
   })
 }
 

@@ -38,12 +38,14 @@ pub fn stage_of(threads: [Thread]) -> Stage {
   if threads.any(thread => thread.answers.is_empty()) { :needs_answer } else { :being_carried }
 }
 
-// One village's part in a topic. `days_waiting` is none once it's owed nothing.
+// One village's part in a topic. `days_waiting` is none once it's owed nothing. `sent_back` has
+// its questions that the answer didn't fit, and that haven't rejoined.
 pub data Standing {
   village: ListedVillage,
   days_waiting: Int?,
   needs_correction: Bool,
   questions: List<ShownQuestion>,
+  sent_back: List<ShownQuestion>,
   tellings: List<ShownTelling>,
 }
 
@@ -71,7 +73,9 @@ export query get(user: User, db: State, now: Now, id: Text) -> ShownTopic {
   }
 
   (member, today) = (access.viewer(user), time.date(now))
-  visible = access.redacted(db, member, access.question_ids_in(db, member, id))
+  sent_back = access.questions_sent_back_by(db, member, access.tellings_of(db, member, id))
+  question_ids = access.question_ids_in(db, member, id) + sent_back.map(row => copy row.0)
+  visible = access.redacted(db, member, question_ids)
   topic = shown(visible, member, today, id)
   proof names_do_not_matter(db, visible, today, id, topic)
   proof owed.unheard_questions_are_owed(db)
@@ -124,11 +128,14 @@ fn standing(db: State, member: Member, today: Date, village_id: Str, topic_id: S
 
   thread = ledger.thread_of(db, member, village_id, topic_id)
   asked = access.questions_of_thread(db, member, village_id, topic_id)
+  sent_back = access.questions_sent_back_by(db, member, thread.tellings)
+    .filter(((_, it)) => it.topic_id != topic_id)
   Standing {
     village: villages.listed(db, village_id, access.village(db, member, village_id)),
     days_waiting: thread.waiting_since().map(since => days_between(since, today)),
     needs_correction: thread.first_missed_correction() is not none,
     questions: questions.oldest_first(db, member, today, asked),
+    sent_back: questions.oldest_first(db, member, today, sent_back),
     tellings: history.of_thread(db, member, village_id, topic_id),
   }
 }

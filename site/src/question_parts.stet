@@ -4,7 +4,7 @@ import locale
 import widgets/dialog
 import ../../share/limits { behind_days, neglected_days }
 import ../../src/answers { ShownAnswer }
-import ../../src/questions { ShownQuestion }
+import ../../src/questions { ShownMisfit, ShownQuestion }
 import ../../src/suggestions { Suggestion }
 import ./wording { in_days }
 
@@ -22,6 +22,18 @@ pub view QuestionSummary(question: ShownQuestion, shows_topic: Bool = false) {
         <a href="/topics/{topic.id}">{topic.title}</a>
       }
     </small>
+    for i, misfit in question.misfits key i { <MisfitLine misfit={misfit}/> }
+  </div>
+}
+
+view MisfitLine(misfit: ShownMisfit) {
+  <div class="misfit">
+    <small>
+      "Version {misfit.version} of "
+      <a href="/topics/{misfit.topic.id}">{misfit.topic.title}</a>
+      " didn't fit when {misfit.told_by} told it on {locale.date(misfit.told_on)}"
+    </small>
+    <p dir="auto">{misfit.reason}</p>
   </div>
 }
 

@@ -119,6 +119,12 @@ view StandingRow(standing: Standing, topic_id: Text, may_advise: Bool) {
         }
       </div>
     }
+    for question in standing.sent_back {
+      <div class="card-title sent-back">
+        <QuestionSummary question={question} shows_topic={true}/>
+        <span class="badge warning">"Sent back"</span>
+      </div>
+    }
     for telling in standing.tellings { <TellingLine telling={telling}/> }
     if standing.needs_correction { <p class="warning">"Hasn't heard the correction yet."</p> }
   </li>
