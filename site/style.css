@@ -107,6 +107,7 @@ textarea { min-height: 6rem }
 
 /* A list is printed for villages that have no signal, with lines to write on. */
 .write-in { max-width: none; padding-top: .5rem; border-bottom: 1px dotted; color: var(--muted-foreground) }
+.tick-box::before { content: ""; display: inline-block; width: .9em; height: .9em; margin-inline-end: .4em; border: 1px solid; vertical-align: -.1em }
 @media screen { .print-only { display: none } }
 @media print { .no-print, .shell > header { display: none } }
 

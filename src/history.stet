@@ -9,7 +9,11 @@ import ./records { Telling }
 import ./roles { Role }
 import ./state { State }
 
-// `days_waited` is for the oldest question that it settled, and is none for a correction alone.
+pub data OutcomeCounts { heard: Int, not_reached: Int, did_not_fit: Int }
+
+pub OutcomeCounts is fields.Fields
+
+// `days_waited` is for the oldest question that it settled, and is none if it settled none.
 // `is_own` is whether the reader recorded it, which `told_by` can't say, since names may be shared.
 pub data ShownTelling {
   key id: Text,
@@ -20,6 +24,7 @@ pub data ShownTelling {
   told_by: Text,
   note: Text?,
   days_waited: Int?,
+  outcomes: OutcomeCounts,
   is_own: Bool,
   may_undo: Bool,
 }
@@ -27,7 +32,8 @@ pub data ShownTelling {
 pub ShownTelling is fields.Fields
 
 fn shown(db: State, member: Member, id: Str, telling: Telling) -> ShownTelling {
-  asked_on = access.questions_settled_by(db, member, id).map(it => it.asked_on).min()
+  settled = access.questions_settled_by(db, member, id)
+  asked_on = settled.map(it => it.asked_on).min()
   ShownTelling {
     id,
     topic_id: telling.topic_id,
@@ -37,6 +43,11 @@ fn shown(db: State, member: Member, id: Str, telling: Telling) -> ShownTelling {
     told_by: account.name_of(db, telling.told_by),
     note: telling.note.map(note => Text(note)),
     days_waited: asked_on.map(day => days_between(day, telling.told_on)),
+    outcomes: OutcomeCounts {
+      heard: settled.size,  // This also counts for a telling that was saved with no outcomes.
+      not_reached: telling.outcomes.count((_, outcome) => outcome is :not_reached),
+      did_not_fit: telling.outcomes.count((_, outcome) => outcome is :did_not_fit(_)),
+    },
     is_own: telling.told_by == member.id,
     may_undo: access.may_undo(db, member, telling),
   }

@@ -1,12 +1,16 @@
 import calls { Seen }
 import test_tabs { css }
+import server/saved_state
 import server/scenarios { wait }
+import ./grouping
 import ./helpers {
-  Team, answer, answered_topic, ask, days_ago, errand_on_list, in_inbox, new_team,
-  team_with_fencing, tell, to_tell,
+  Team, answer, answered_topic, ask, days_ago, errand_on_list, in_inbox, march, new_fencing,
+  new_team, team_with_fencing, tell, to_tell,
 }
 import ./main { play }
 import ./people
+import ./questions
+import ./records { Answer, Assignment, Hearing, Outcome, Question, QuestionText, Topic, Village }
 import ./tellings { Report }
 import ./villages
 import ./waits
@@ -31,6 +35,107 @@ test "a village's history has each wait from asking to hearing" with scenarios, 
     expect tab.texts(css("{column}(4)")) == ["Correction", "11 days", "1 day"]
     expect tab.count("Undo Goats") == 2 and tab.count("Undo Sowing") == 0
   })
+}
+
+test "a village's history counts each telling's outcomes" with scenarios, test_tabs {
+  play(() => {
+    fencing = new_fencing()
+    team = fencing.team
+    _ = fencing.record(4, except: [
+      (fencing.goats, :did_not_fit("No")),
+      (fencing.wind, :not_reached),
+    ])
+    later = ["Posts", "Thorns"].map(text => ask(team.awa, team.dori, QuestionText(text), 3))
+    team.fanta.send(Server.grouping.add_to_topic(later, fencing.id))
+    _ = fencing.record(
+      6,
+      except: later.map(id => (copy id, Outcome.not_reached))
+        + [(fencing.wind, :did_not_fit("No"))],
+    )
+
+    tab = team.fanta.open_tab("/visits/{team.dori}")
+    expect tab.texts(css("tbody td:nth-child(4)")) == ["None heard", "23 days"]
+    expect tab.texts(css("tbody td:nth-child(5)"))
+      == ["0 heard, 2 not reached, 1 didn't fit", "1 heard, 1 not reached, 1 didn't fit"]
+  })
+}
+
+test "the confirmation says what undoing does to a question that was sent back"
+    with scenarios, test_tabs {
+  play(() => {
+    fencing = new_fencing()
+    _ = fencing.record(4, except: [(fencing.goats, :did_not_fit("They jump it"))])
+    tab = fencing.team.awa.open_tab("/visits/{fencing.team.dori}")
+    tab.click("Undo Fencing")
+    expect tab.has_text(css("dialog"), "along with the outcomes and reasons")
+    expect tab.has_text(
+      css("dialog"),
+      "has been grouped or withdrawn since, which stays where it is",
+    )
+    tab.click("Undo it")
+    expect tab.texts(css(".delivery q")) == ["Goats", "Termites", "Wind"]
+  })
+}
+
+// The rows that the last release saved for a telling on March 4, which settled three questions.
+fn saved_with_no_outcomes() -> State {
+  var db = State {}
+  db.villages.put("dori", Village {
+    name: "Dori",
+    district: "Liptako",
+    language: "Fulfulde",
+    added_on: march(1),
+  })
+
+  db.assignments.put(("dori", "awa"), Assignment {})
+  written = Answer {
+    text: "Use thorns.",
+    written_by: "fanta",
+    written_on: march(1),
+    is_correction: false,
+  }
+
+  db.topics.put("fencing", Topic { title: "Fencing", answers: [written] })
+  db.tellings.put("old", Telling {
+    village_id: "dori",
+    topic_id: "fencing",
+    version: 1,
+    told_on: march(4),
+    told_by: "awa",
+  })
+
+  for day in ["2027-01-20", "2027-02-09", "2027-02-19"] {
+    db.questions.put(day, Question {
+      village_id: "dori",
+      text: "Why?",
+      asked_on: Date.parse(day) else panic("no such day"),
+      typed_by: "awa",
+      topic_id: "fencing",
+      grouped_on: march(1),
+      hearing: Hearing { telling_id: "old", on: march(4) },
+    })
+  }
+
+  db
+}
+
+test "a telling that was saved with no outcomes keeps what it settled, and can be undone" {
+  before = saved_with_no_outcomes()
+  var tx = saved_state.fake_tx("awa", march(6).start_of_day(), Role.agent.rank())
+  awa = access.actor(tx, :carry)
+  asked = questions.oldest_first(before, awa, march(6), access.questions_from(before, awa, "dori"))
+  expect asked.all(it => it.heard_on == march(4))
+    and asked.map(it => it.days_waited) == [43, 23, 13]
+  expect of_thread(before, awa, "dori", "fencing").map(it => it.outcomes)
+    == [OutcomeCounts { heard: 3, not_reached: 0, did_not_fit: 0 }]
+
+  var after = copy before
+  tellings.undo(edit after, edit tx, "old")
+  saved_state.run_rules(before, after, edit tx)
+  expect tx.broken_rule is none
+  expect ledger.debts_to(after, awa, "dori") is [debt]
+    and debt.is_ready
+    and days_between(debt.since, march(6)) == 45
 }
 
 test "an agent notes how a telling went, and then undoes it" with scenarios, test_tabs {

@@ -184,3 +184,16 @@ test "each outcome stays with its question when the card changes" with scenarios
     expect fencing.heard() == ["Wind 13"] and fencing.listed() == ["Termites 25"]
   })
 }
+
+test "the printed list has boxes for each question's outcome, and room for a reason"
+    with scenarios, test_tabs {
+  play(() => {
+    team = new_fencing().team
+    tab = team.awa.open_tab("/visits/{team.dori}")
+    expect not tab.is_visible("Reason")
+    tab.set_printing(true)
+    boxes: List<Text> = ["Heard", "Not reached", "Didn't fit"]
+    expect tab.texts(css(".question + .print-only .tick-box")) == boxes + boxes + boxes
+    expect tab.texts(css(".question + .print-only .write-in")) == ["Reason", "Reason", "Reason"]
+  })
+}

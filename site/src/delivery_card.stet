@@ -9,7 +9,7 @@ import ../../src/tellings { Report }
 import ../../src/visits { Delivery }
 import ./day_field { DayField, with_local_days }
 import ./layout { Field }
-import ./outcome_fields { Entries, OutcomeFields }
+import ./outcome_fields { Entries, OutcomeFields, PrintedOutcomes }
 import ./question_parts { AnswerText, QuestionSummary, WaitBadge }
 
 // `last_day` is the day that the form starts at, and `on.told` is given the day that was recorded.
@@ -44,7 +44,10 @@ pub view DeliveryCard(
       <WaitBadge days={delivery.days_waited}/>
     </div>
     <EarlierTelling delivery={delivery}/>
-    for question in delivery.questions { <QuestionSummary question={question}/> }
+    for question in delivery.questions {
+      <QuestionSummary question={question}/>
+      <PrintedOutcomes/>
+    }
     if delivery.answers.last() is some(answer) { <AnswerText answer={answer}/> }
     <p class="print-only write-in">"Told on"</p>
     <p class="print-only write-in">"Follow-up"</p>

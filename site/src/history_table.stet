@@ -2,7 +2,7 @@
 import locale
 import extra/data_table
 import widgets/dialog
-import ../../src/history { ShownTelling }
+import ../../src/history { OutcomeCounts, ShownTelling }
 import ./wording { in_days }
 import ../../src/tellings
 
@@ -12,6 +12,7 @@ pub view HistoryTable(tellings: List<ShownTelling>) {
     data_table.column("told_on", "Told"),
     data_table.column("told_by", "By"),
     data_table.column("days_waited", "Waited"),
+    data_table.column("counts", "Outcomes", cell_class: "wrap", has_data: false),
     data_table.actions_column("Undo", width: 80),
   ]
   live table = data_table.table(tellings, it => it.id, @columns, default_sort: "-told_on")
@@ -24,8 +25,14 @@ pub view HistoryTable(tellings: List<ShownTelling>) {
         "told_on" => "{locale.date(telling.told_on)}"
         "days_waited" => if telling.days_waited is some(days) {
           {in_days(days)}
+        } else if telling.outcomes.did_not_fit > 0 {
+          "None heard"
         } else {
           "Correction"
+        }
+        "counts" => {
+          OutcomeCounts { heard, not_reached, did_not_fit } = telling.outcomes
+          "{heard} heard, {not_reached} not reached, {did_not_fit} didn't fit"
         }
         "actions" => if telling.may_undo {
           <button
@@ -66,8 +73,13 @@ view UndoDialog(telling: ShownTelling, on.close) {
       <h2>"Undo this telling?"</h2>
       <p>
         if not telling.is_own { "{telling.told_by} recorded this telling. " }
-        "“{telling.title}” goes back on the list, with its whole wait. "
-        "{if telling.is_own { "Your" } else { "Their" }} note is deleted, and any follow-up stays."
+        if telling.outcomes.did_not_fit == 0 {
+          "“{telling.title}” goes back on the list, with its whole wait. "
+        } else {
+          "Its questions go back on the list under “{telling.title}”, with their whole wait. "
+          "That includes any that it sent back, unless one has been grouped or withdrawn since, which stays where it is. "
+        }
+        "{if telling.is_own { "Your" } else { "Their" }} note is deleted, along with the outcomes and reasons, and any follow-up stays."
       </p>
       <footer>
         <button type="button" autofocus on.click={on.close()}>"Cancel"</button>

@@ -79,3 +79,13 @@ pub view OutcomeFields(questions: List<ShownQuestion>, edit entries: Entries) {
     </fieldset>
   }
 }
+
+// The same choices, to tick on paper.
+pub view PrintedOutcomes() {
+  <div class="print-only printed-outcomes">
+    <p class="row">
+      for choice in Choice.all { <span class="tick-box">{choice.label}</span> }
+    </p>
+    <p class="write-in">"Reason"</p>
+  </div>
+}
