@@ -37,8 +37,9 @@ textarea { min-height: 6rem }
 .day-field > .field-error { grid-column: 1 / -1 }
 .question q { display: block; quotes: none; white-space: pre-line }
 .question small { display: block; color: var(--muted-foreground) }
-.misfit { margin-top: .35rem; padding-inline-start: .6rem; border-inline-start: 3px solid var(--laterite) }
-.misfit p { white-space: pre-line }
+.misfit, .attempts { margin-top: .35rem; padding-inline-start: .6rem; border-inline-start: 3px solid var(--laterite) }
+.misfit p, .attempts p { white-space: pre-line }
+.attempts small { color: var(--muted-foreground) }
 .sent-back .badge { flex: none }
 
 .topic-choice { display: grid; gap: .6rem; padding: .75rem 1rem; border-radius: var(--radius); background: var(--sand) }

@@ -5,7 +5,7 @@ import time { Date }
 import server/backend { Tx, User }
 import server/private_rows { Private }
 import server/store
-import ./records { Farmer, Question, Reason, Telling, Topic, Village }
+import ./records { Attempt, Farmer, Question, Reason, Telling, Topic, Village }
 import ./roles { Role }
 import ./state { State }
 
@@ -227,4 +227,15 @@ pub fn may_undo(db: State, member: Member, telling: Telling) -> Bool {
   is_assigned(db, member, telling.village_id)
     and (telling.told_by == member.id
       or not db.assignments.has((telling.village_id, telling.told_by)))
+}
+
+// ## Attempts
+
+pub fn attempts_of_thread(
+  db: State,
+  _member: Member,
+  village_id: Str,
+  topic_id: Str,
+) -> List<(Text, Attempt)> {
+  db.attempts.all_with_key(it => it.thread, (village_id, topic_id)).to_list()
 }

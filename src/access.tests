@@ -4,6 +4,7 @@ import server/scenarios { TestClient, anonymous }
 import server/two_worlds
 import ./account { joined, signed_in }
 import ./answers { Wording }
+import ./attempts
 import ./grouping
 import ./helpers { add_village, ask, days_ago, new_team, tell }
 import ./main { play }
@@ -74,7 +75,7 @@ const for_readers = """
   """
 const for_agents = """
   {for_readers} /_calls/questions/asking_choices /_calls/questions/ask /_calls/questions/withdraw
-  /_calls/tellings/* /_calls/waits/in_own_villages
+  /_calls/tellings/* /_calls/attempts/* /_calls/waits/in_own_villages
   """
 const for_agronomists = "{for_readers} /_calls/grouping/* /_calls/answers/* /_calls/inbox/*"
 const for_coordinators = "{for_readers} /_calls/people/* /_calls/villages/*"
@@ -113,6 +114,7 @@ fn set_up_board(name: Str, agent: TestClient, agronomist: TestClient, village: S
   blank = Wording { title: "Sowing", text: none }
   change = Edit.of(blank, Wording { ..blank, text: "In June, {name}." })
   _ = agronomist.send(Server.answers.write(topic, change, none))
+  _ = agent.send(Server.attempts.record(village, topic, days_ago(0), "Rain in {name}"))
   agent.send(Server.tellings.undo(tell(agent, village, topic)))
   _ = tell(agent, village, topic)
   agronomist.send(Server.grouping.add_to_topic([ids[2]], topic))

@@ -90,7 +90,8 @@ test "a refused telling saves nothing, and the form keeps its entries" with scen
 
     for question in ["Goats", "Termites", "Wind"] { tab.click("Not reached: {question}") }
     tab.click("Record the telling")
-    expect problems(tab) == ["Nobody was reached, so this isn't a telling."]
+    expect problems(tab)
+      == ["Nobody was reached, so this isn't a telling. Use “Couldn't tell it” instead."]
     expect chosen(tab) == ["Not reached: Goats", "Not reached: Termites", "Not reached: Wind"]
 
     tab.click("All heard")

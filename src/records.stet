@@ -157,3 +157,24 @@ fn add_misfits(edit index: store.Index<Text>, telling: Telling) {
     if outcome is :did_not_fit(_) { index.add(id) }
   }
 }
+
+// ## Attempts
+
+// An agent's record of having been unable to tell a topic's answer in one village.
+pub data Attempt {
+  village_id: Text,
+  topic_id: Text,
+  tried_on: Date,
+  tried_by: Text,
+  reason: Reason,
+}
+
+// `thread` is by village id and topic id.
+pub data AttemptIndexes { village: store.Index<Text>, thread: store.Index<(Text, Text)> }
+
+pub AttemptIndexes is store.Indexes<Text, Attempt> {
+  fn add_keys(edit self, _id: Text, attempt: Attempt) {
+    @village.add(attempt.village_id)
+    @thread.add((attempt.village_id, attempt.topic_id))
+  }
+}

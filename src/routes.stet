@@ -4,6 +4,7 @@ import server/http
 import ./account
 import ./account_mail
 import ./answers
+import ./attempts
 import ./board
 import ./grouping
 import ./history
@@ -30,6 +31,7 @@ pub fn config() -> http.Config {
 pub fn add(edit router: backend.Router) {
   account.add_routes(edit router)
   answers.add_routes(edit router)
+  attempts.add_routes(edit router)
   board.add_routes(edit router)
   grouping.add_routes(edit router)
   history.add_routes(edit router)

@@ -235,13 +235,14 @@ pub fn only_its_agents_tell(before: State, after: State, tx: Tx) -> Bool {
 
 pub fn only_its_agents_undo(before: State, after: State, tx: Tx) -> Bool {
   after.tellings.all_changes(before.tellings, (_, was, now) => match (was, now) {
-    (some(telling), none) => {
-      recorder_is_there = before.assignments.has((telling.village_id, telling.told_by))
-      is_agent_of(before, tx, telling.village_id)
-        and (telling.told_by == tx.user_id or not recorder_is_there)
-    }
+    (some(telling), none) => may_undo(before, tx, telling.village_id, telling.told_by)
     else => true
   })
+}
+
+fn may_undo(before: State, tx: Tx, village_id: Str, recorder_id: Str) -> Bool {
+  recorder_is_there = before.assignments.has((village_id, recorder_id))
+  is_agent_of(before, tx, village_id) and (recorder_id == tx.user_id or not recorder_is_there)
 }
 
 pub fn tellings_follow_answers(before: State, after: State, tx: Tx) -> Bool {
@@ -361,4 +362,26 @@ pub fn undone_tellings_leave_nothing_heard(before: State, after: State) -> Bool 
   after.tellings.all_changes(before.tellings, (id, _, now) => {
     now is not none or after.questions.count_by(it => it.telling, id) == 0
   })
+}
+
+// ## Attempts
+
+pub fn only_its_agents_attempt(before: State, after: State, tx: Tx) -> Bool {
+  after.attempts.all_changes(before.attempts, (_, was, now) => match (was, now) {
+    (none, some(it)) => is_agent_of(before, tx, it.village_id) and it.tried_by == tx.user_id
+    (some(it), none) => may_undo(before, tx, it.village_id, it.tried_by)
+    else => false  // An attempt is never edited.
+  })
+}
+
+pub fn attempts_follow_answers(before: State, after: State, tx: Tx) -> Bool {
+  after.attempts.all_new_values(
+    before.attempts,
+    attempt => (attempt.topic_id, attempt.tried_on),
+    ((topic_id, tried_on)) => {
+      before.topics.get(topic_id) is some(topic)
+        and topic.answers.first() is some(first)
+        and first.written_on <= tried_on <= time.date(tx.now)
+    },
+  )
 }

@@ -5,8 +5,8 @@ import server/private_rows { Private }
 import server/saved_state
 import server/store
 import ./records {
-  Assignment, AssignmentIndexes, Farmer, Question, QuestionIndexes, Telling, TellingIndexes, Topic,
-  UserName, Village,
+  Assignment, AssignmentIndexes, Attempt, AttemptIndexes, Farmer, Question, QuestionIndexes,
+  Telling, TellingIndexes, Topic, UserName, Village,
 }
 import ./roles { Role }
 import ./rules
@@ -23,6 +23,7 @@ pub type State {
   pub questions: store.Table<Text, Question, store.InMemory, QuestionIndexes> = store.Table(),
   pub topics: store.Table<Text, Topic> = store.Table(),
   pub tellings: store.Table<Text, Telling, store.InMemory, TellingIndexes> = store.Table(),
+  pub attempts: store.Table<Text, Attempt, store.InMemory, AttemptIndexes> = store.Table(),
 
   // Who asked, by question id. Each row's owner is the village.
   pub farmers: store.Table<Text, Private<Farmer>> = store.Table(),
@@ -51,8 +52,16 @@ pub State is saved_state.Stored {
   // saved. Each `proved require` has `stet prove` also show that no mutation can break it.
   fn rules(before: State, after: State, edit tx: saved_state.Tx) {
     // A new table won't compile until it's listed here.
-    State { names, villages: _, assignments: _, questions: _, topics: _, tellings: _, farmers: _ } =
-      after
+    State {
+      names,
+      villages: _,
+      assignments: _,
+      questions: _,
+      topics: _,
+      tellings: _,
+      attempts: _,
+      farmers: _,
+    } = after
 
     kept_names = tx.keeps_rule(
       "only a coordinator sets someone else's name",
@@ -186,6 +195,18 @@ pub State is saved_state.Stored {
       rules.undone_tellings_leave_nothing_heard(before, after),
     )
     proved require kept_undoings
+
+    kept_attempters = tx.keeps_rule(
+      "an attempt is recorded and undone by just those who could do so for a telling",
+      rules.only_its_agents_attempt(before, after, tx),
+    )
+    proved require kept_attempters
+
+    kept_attempt_dates = tx.keeps_rule(
+      "an attempt is made after its topic was first answered, and not in the future",
+      rules.attempts_follow_answers(before, after, tx),
+    )
+    proved require kept_attempt_dates
   }
 
   // A release also tests this on the rows that it starts with.

@@ -460,6 +460,39 @@ test "nobody gets to undo a telling by unassigning its recorder, or by taking it
   expect who_may_edit(before, db => db.tellings.put("old", taken_over)) == []
 }
 
+const an_attempt = Attempt {
+  village_id: "tera",
+  topic_id: "sowing",
+  tried_on: march(6),
+  tried_by: "awa",
+  reason: "Rain",
+}
+
+test "an attempt is recorded and undone by just those who could do so for a telling" {
+  expect who_may(db => db.attempts.put("new", an_attempt)) == ["awa"]
+  by_another = Attempt { ..an_attempt, tried_by: each("bouba", "fanta", "chief") }
+  expect who_may(db => db.attempts.put("new", by_another)) == []
+
+  var before = sample()
+  before.attempts.put("old", an_attempt)
+  before.assignments.put(("tera", "bouba"), Assignment {})
+  expect who_may_edit(before, db => db.attempts.put("old", by_another)) == []
+  expect who_may_edit(before, db => db.attempts.remove("old")) == ["awa"]
+  before.assignments.remove(("tera", "awa"))
+  expect who_may_edit(before, db => db.attempts.remove("old")) == ["bouba"]
+}
+
+test "an attempt is made after its topic was first answered, and not in the future" {
+  on_time = Attempt { ..an_attempt, tried_on: march(each(4, 10)) }
+  expect who_may(db => db.attempts.put("new", on_time)) == ["awa"]
+  impossible = each(
+    Attempt { ..an_attempt, tried_on: march(3) },
+    Attempt { ..an_attempt, tried_on: march(11) },
+    Attempt { ..an_attempt, topic_id: "goats" },
+  )
+  expect who_may(db => db.attempts.put("new", impossible)) == []
+}
+
 test "a question's village and topic exist" {
   expect who_may_change("unsorted", it => move(edit it, "nothing")) == []
   expect who_may(db => db.villages.remove("tera")) == []

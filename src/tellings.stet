@@ -165,7 +165,7 @@ fn check_is_current(db: State, agent: Member, seen: Seen<Errand>) {
   seen.check_unchanged(current)
 }
 
-fn check_is_owed(db: State, thread: Thread) {
+pub fn check_is_owed(db: State, thread: Thread) {
   claim succeeds == (thread.waiting_since() is not none)
 
   if thread.waiting_since() is not none { return }
@@ -205,7 +205,9 @@ fn check_has_news(thread: Thread, telling: Telling) {
 
   unheard = thread.questions.filter(it => it.hearing is none)
   if unheard.any(it => it.had_joined_by(telling.told_on)) {
-    fail calls.invalid("Nobody was reached, so this isn't a telling.")
+    fail calls.invalid(
+      "Nobody was reached, so this isn't a telling. Use “Couldn't tell it” instead."
+    )
   }
 
   joined_on = unheard.map(it => it.joined_on()).min()

@@ -3,6 +3,7 @@ import time { Date }
 import server/backend { Now, User }
 import ./access { Member }
 import ./answers { ShownAnswer }
+import ./attempts { RecentAttempts }
 import ./ledger
 import ./owed
 import ./questions { ShownQuestion }
@@ -21,6 +22,7 @@ pub data Delivery {
   days_waited: Int,
   is_correction: Bool,
   last_told_on: Date?,
+  attempts: RecentAttempts?,
   errand: Errand,
 }
 
@@ -138,6 +140,7 @@ fn delivery(
     days_waited,
     is_correction: thread.first_missed_correction() is not none,
     last_told_on: thread.last_told_on(),
+    attempts: attempts.recent(db, member, village_id, topic_id, thread.last_told_on()),
     errand: tellings.errand(db, member, village_id, topic_id),
   }
 }

@@ -1,4 +1,4 @@
-// One answer on a visit's list, and the form that records it as told.
+// One answer on a visit's list, and the forms that record whether it was told.
 import calls
 import icons { Icon }
 import locale
@@ -7,24 +7,28 @@ import widgets/toasts
 import ../../src/answers { ShownAnswer }
 import ../../src/tellings { Report }
 import ../../src/visits { Delivery }
+import ./attempt_parts { AttemptForm, AttemptsLine }
 import ./day_field { DayField, with_local_days }
 import ./layout { Field }
 import ./outcome_fields { Entries, OutcomeFields, PrintedOutcomes }
 import ./question_parts { AnswerText, QuestionSummary, WaitBadge }
 
-// `last_day` is the day that the form starts at, and `on.told` is given the day that was recorded.
+type Recording = telling | attempt
+
+// `last_day` is the day that a form starts at. Each handler is given the day that was recorded.
 pub view DeliveryCard(
   delivery: Delivery,
   may_tell: Bool,
   today: Date,
   last_day: Date?,
   on.told: Date,
+  on.tried: Date,
 ) {
   live decision = calls.deciding_on(delivery.errand)
-  var is_recording = false
+  var recording: Recording? = none
   var entries = Entries {}
 
-  fn start_recording() { (@is_recording, @entries) = (true, Entries {}) }
+  fn start_telling() { (@recording, @entries) = (:telling, Entries {}) }
 
   fn record(report: Report) {
     title = copy delivery.title
@@ -34,7 +38,7 @@ pub view DeliveryCard(
     }
 
     toasts.show("“{title}” is recorded as told.", kind: :success)
-    @is_recording = false
+    @recording = none
     await on.told(report.told_on)
   }
 
@@ -44,6 +48,7 @@ pub view DeliveryCard(
       <WaitBadge days={delivery.days_waited}/>
     </div>
     <EarlierTelling delivery={delivery}/>
+    if delivery.attempts is some(attempts) { <AttemptsLine attempts={attempts}/> }
     for question in delivery.questions {
       <QuestionSummary question={question}/>
       <PrintedOutcomes/>
@@ -51,7 +56,7 @@ pub view DeliveryCard(
     if delivery.answers.last() is some(answer) { <AnswerText answer={answer}/> }
     <p class="print-only write-in">"Told on"</p>
     <p class="print-only write-in">"Follow-up"</p>
-    if may_tell and @is_recording {
+    if may_tell and @recording == :telling {
       // allow(unchecked-edit): This only adds a telling, and suggests its day.
       <form
         id="telling-{delivery.topic_id}"
@@ -70,15 +75,33 @@ pub view DeliveryCard(
         }
         <NoteAndFollowUp/>
         <footer>
-          <button type="button" on.click={@is_recording = false}>"Cancel"</button>
+          <button type="button" on.click={@recording = none}>"Cancel"</button>
           <button class="primary">"Record the telling"</button>
         </footer>
       </form>
+    } else if may_tell and @recording == :attempt {
+      <AttemptForm
+        delivery={delivery}
+        today={today}
+        last_day={last_day}
+        on.tried={
+          @recording = none
+          on.tried(value)
+        }
+        on.cancel={@recording = none}
+      />
     } else if may_tell {
       <div class="row no-print">
-        <button aria-label="Mark as told: {delivery.title}" on.click={start_recording()}>
+        <button aria-label="Mark as told: {delivery.title}" on.click={start_telling()}>
           <Icon name={icons.check}/>
           "Mark as told"
+        </button>
+        <button
+          class="ghost"
+          aria-label="Couldn't tell it: {delivery.title}"
+          on.click={@recording = :attempt}
+        >
+          "Couldn't tell it"
         </button>
       </div>
     }

@@ -16,7 +16,7 @@ view VisitScreen(id: Text) at "/visits/{id}" in Shell {
   live visit = await Server.visits.plan(id)
   live told = await Server.history.of_village(id)
 
-  // Tellings are often typed in after the trip, so each starts from the day of the one before.
+  // Entries are often typed in after the trip, so each starts from the day of the one before.
   var visit_day: Date? = none
 
   // By now, `@visit` is the list as the telling left it.
@@ -47,6 +47,7 @@ view VisitScreen(id: Text) at "/visits/{id}" in Shell {
           today={@visit.today}
           last_day={@visit_day}
           on.told={after_telling(delivery.topic_id, value)}
+          on.tried={@visit_day = value}
         />
       }
     </ol>

@@ -1,0 +1,141 @@
+import test_tabs { css }
+import server/scenarios { TestClient, wait }
+import ./grouping
+import ./helpers { Fencing, answer, ask, march, new_fencing, new_topic, to_tell }
+import ./main { play }
+import ./villages
+import ./visits
+import ./waits
+
+fn attempt(fencing: Fencing, agent: TestClient, day: Int, reason: Reason = "Rain") -> Text {
+  agent.send(Server.attempts.record(fencing.team.dori, fencing.id, march(day), reason))
+}
+
+fn on_card(fencing: Fencing) -> Text? {
+  card = fencing.team.fanta.send(Server.visits.plan(fencing.team.dori)).deliveries[0]
+  card.attempts.map(it => "{it.count}: {it.tried_by} {it.tried_on.day} {it.reason}")
+}
+
+test "an attempt is shown on its card, and changes no wait, flag or correction" with scenarios {
+  play(() => {
+    fencing = new_fencing()
+    team = fencing.team
+    before = team.fanta.send(Server.waits.overview())
+    expect on_card(fencing) is none
+    _ = attempt(fencing, team.bouba, 5, "Market day")
+    _ = attempt(fencing, team.awa, 3, "Road flooded")
+    expect on_card(fencing) == "2: bouba 5 Market day"
+    expect team.fanta.send(Server.waits.overview()) == before
+    dori = before.villages[0]
+    expect dori.attention is :neglected and dori.last_told_on is none
+
+    answer(team, fencing.id, "Use wire.", :correction)
+    expect to_tell(team, team.dori) == ["Fencing 45"]
+  })
+}
+
+test "a card counts the attempts dated after its last telling, and a tie goes to the last recorded"
+    with scenarios {
+  play(() => {
+    fencing = new_fencing()
+    team = fencing.team
+    for day in [3, 4] { _ = attempt(fencing, team.awa, day) }
+    telling = fencing.record(4, except: [(fencing.wind, :not_reached)])
+    expect on_card(fencing) is none
+
+    _ = attempt(fencing, team.bouba, 5, "Wedding")
+    _ = attempt(fencing, team.awa, 5, "Funeral")
+    _ = attempt(fencing, team.bouba, 2)
+    expect on_card(fencing) == "2: awa 5 Funeral"
+    team.awa.send(Server.tellings.undo(telling))
+    expect on_card(fencing) == "5: awa 5 Funeral"
+  })
+}
+
+test "a card leaves out the attempts of other villages and topics" with scenarios {
+  play(() => {
+    fencing = new_fencing()
+    team = fencing.team
+    team.fanta.send(
+      Server.grouping.add_to_topic([ask(team.awa, team.tera, "Sheep", 1)], fencing.id)
+    )
+    wells = helpers.answered_topic(team, "Wells", [ask(team.awa, team.dori, "Wells", 1)])
+    for (village_id, topic_id) in [(team.tera, fencing.id), (team.dori, wells)] {
+      _ = team.awa.send(Server.attempts.record(village_id, topic_id, march(6), "Rain"))
+    }
+
+    expect on_card(fencing) is none
+  })
+}
+
+test "an attempt isn't dated in the future, or before the topic was first answered" with scenarios {
+  play(() => {
+    fencing = new_fencing()
+    team = fencing.team
+    answer(team, fencing.id, "Use wire.", :correction)
+    for day in [march(7), helpers.days_ago(6)] {
+      expect team.awa.send(Server.attempts.record(team.dori, fencing.id, day, "Rain")) fails e
+        and e.field == "tried_on"
+    }
+
+    for day in [1, 6] { _ = attempt(fencing, team.awa, day) }
+    expect on_card(fencing) == "2: awa 6 Rain"
+  })
+}
+
+test "only a village's agent records an attempt, and only of an answer on its list" with scenarios {
+  play(() => {
+    fencing = new_fencing()
+    team = fencing.team
+    team.coordinator.send(Server.villages.unassign(team.dori, team.bouba_id))
+    for other in [team.fanta, team.coordinator, team.bouba] {
+      expect attempt(fencing, other, 5) fails e and e.kind is :forbidden
+    }
+
+    wells = new_topic(team, "Wells", [ask(team.awa, team.dori, "Wells", 1)])
+    expect team.awa.send(Server.attempts.record(team.dori, wells, march(6), "Rain")) fails e
+      and e.message == "That answer hasn't been written yet."
+    _ = fencing.record(4)
+    expect attempt(fencing, team.awa, 5) fails e
+      and e.message == "awa has already recorded this as told."
+  })
+}
+
+// ## Through the page
+
+test "an agent records an attempt, with a day that they choose and a reason"
+    with scenarios, test_tabs {
+  play(() => {
+    fencing = new_fencing()
+    team = fencing.team
+    _ = attempt(fencing, team.bouba, 5, "Market day")
+    tab = team.awa.open_tab("/visits/{team.dori}")
+    tab.click("Couldn't tell it: Fencing")
+    expect tab.has_text(css("form"), "Everyone with a role can read this.")
+    tab.type("Why couldn't it be told?", " ")
+    tab.click("Record the attempt")
+    expect tab.value("Tried on") == "" and tab.attribute("Tried on", "aria-invalid") == "true"
+    tab.click("Today")
+    tab.click("Record the attempt")
+    expect tab.texts(css(".field-error")) == ["Give a reason, in up to 1,000 characters."]
+
+    tab.type("Why couldn't it be told?", "Road flooded")
+    tab.type("Tried on", "2027-02-28")
+    tab.click("Record the attempt")
+    expect tab.texts(css(".field-error")) == ["This topic wasn't answered until Mar 1, 2027."]
+    tab.type("Tried on", "2027-03-03")
+    tab.click("Record the attempt")
+    expect tab.texts(css(".attempts > *"))
+      == ["2 attempts to tell this. The latest was by bouba on Mar 5, 2027", "Market day"]
+    expect tab.texts(css(".delivery .wait")) == ["Waiting 45 days"]
+
+    // Its day stays for the next entry on this screen, and its reason doesn't.
+    wait(1s)
+    tab.click("Couldn't tell it: Fencing")
+    expect tab.value("Tried on") == "2027-03-03" and tab.value("Why couldn't it be told?") == ""
+    tab.click("Cancel")
+    tab.click("Mark as told: Fencing")
+    expect tab.value("Told on") == "2027-03-03"
+    expect not team.fanta.open_tab("/visits/{team.dori}").is_visible("Couldn't tell it: Fencing")
+  })
+}
