@@ -222,14 +222,18 @@ fn misfit_in(telling: Telling, question_id: Str) -> Misfit? {
   Misfit { topic_id, version, told_on, told_by, reason }
 }
 
-// An agent who is disabled or given another role has lost their assignments too.
-pub fn may_undo(db: State, member: Member, telling: Telling) -> Bool {
-  is_assigned(db, member, telling.village_id)
-    and (telling.told_by == member.id
-      or not db.assignments.has((telling.village_id, telling.told_by)))
+// This is for a telling or an attempt. An agent who is disabled or given another role has lost
+// their assignments too.
+pub fn may_undo(db: State, member: Member, village_id: Str, recorder_id: Str) -> Bool {
+  is_assigned(db, member, village_id)
+    and (recorder_id == member.id or not db.assignments.has((village_id, recorder_id)))
 }
 
 // ## Attempts
+
+pub fn attempts_at(db: State, _member: Member, village_id: Str) -> List<(Text, Attempt)> {
+  db.attempts.all_with_key(it => it.village, village_id).to_list()
+}
 
 pub fn attempts_of_thread(
   db: State,

@@ -114,7 +114,9 @@ fn set_up_board(name: Str, agent: TestClient, agronomist: TestClient, village: S
   blank = Wording { title: "Sowing", text: none }
   change = Edit.of(blank, Wording { ..blank, text: "In June, {name}." })
   _ = agronomist.send(Server.answers.write(topic, change, none))
-  _ = agent.send(Server.attempts.record(village, topic, days_ago(0), "Rain in {name}"))
+  trying = Server.attempts.record(village, topic, days_ago(0), "Rain in {name}")
+  agent.send(Server.attempts.undo(agent.send(trying)))
+  _ = agent.send(trying)
   agent.send(Server.tellings.undo(tell(agent, village, topic)))
   _ = tell(agent, village, topic)
   agronomist.send(Server.grouping.add_to_topic([ids[2]], topic))

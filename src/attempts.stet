@@ -52,6 +52,30 @@ export mutation record(
 
 fn wrong_day(reason: Str) -> calls.CallError { calls.invalid(reason, field: "tried_on") }
 
+export mutation undo(edit db: State, edit tx: Tx, id: Text) {
+  claim succeeds
+    == ((old db).attempts.row(id) is some(it)
+      and rules.is_agent_of(old db, old tx, it.village_id)
+      and (it.tried_by == old tx.user_id
+        or (old db).assignments.row((it.village_id, it.tried_by)) is none)
+      and (old db).villages.row(it.village_id) is not none)
+  claim identical(db, State { ..old db, attempts: db.attempts })
+  claim if succeeds {
+    db.attempts.row(id) is none and db.attempts.differs_only_at(old db.attempts, id)
+  }
+
+  agent = access.actor(tx, :carry)
+  attempt = db.attempts.get(id) else fail calls.not_found("That attempt has already been undone.")
+  access.check_assigned(db, agent, attempt.village_id)
+  if not access.may_undo(db, agent, attempt.village_id, attempt.tried_by) {
+    fail calls.forbidden(
+      "Only the agent who recorded an attempt can undo it, while they're assigned to its village."
+    )
+  }
+
+  db.attempts.remove(id)
+}
+
 // How many attempts a card counts, and the day, agent and reason of the latest.
 pub data RecentAttempts { count: Int, tried_on: Date, tried_by: Text, reason: Text }
 

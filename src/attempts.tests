@@ -1,3 +1,4 @@
+import tasks
 import test_tabs { css }
 import server/scenarios { TestClient, wait }
 import ./grouping
@@ -101,6 +102,22 @@ test "only a village's agent records an attempt, and only of an answer on its li
   })
 }
 
+test "two agents who record attempts at once are both counted" with scenarios {
+  play(() => {
+    fencing = new_fencing()
+    agents: List<TestClient> = [fencing.team.awa, fencing.team.bouba]
+    ids = tasks.map_index(2, i => attempt(fencing, agents[i], 5))
+    last = if ids[0] > ids[1] { "awa" } else { "bouba" }
+    expect on_card(fencing) == "2: {last} 5 Rain"
+
+    undoing = Server.attempts.undo(ids[0])
+    replies = tasks.map_index(2, _ => agents[0].post_call(undoing))
+    expect replies.count(reply => reply.status() == 200) == 1
+    expect replies.count(reply => reply.contains("has already been undone.")) == 1
+    expect on_card(fencing) == "1: bouba 5 Rain"
+  })
+}
+
 // ## Through the page
 
 test "an agent records an attempt, with a day that they choose and a reason"
@@ -137,5 +154,38 @@ test "an agent records an attempt, with a day that they choose and a reason"
     tab.click("Mark as told: Fencing")
     expect tab.value("Told on") == "2027-03-03"
     expect not team.fanta.open_tab("/visits/{team.dori}").is_visible("Couldn't tell it: Fencing")
+  })
+}
+
+test "a village's history lists its attempts, which are undone as tellings are"
+    with scenarios, test_tabs {
+  play(() => {
+    fencing = new_fencing()
+    team = fencing.team
+    _ = attempt(fencing, team.bouba, 5, "Market day")
+    undoing = Server.attempts.undo(attempt(fencing, team.awa, 3, "Road flooded"))
+    _ = fencing.record(6)
+    tab = team.bouba.open_tab("/visits/{team.dori}")
+    cells = ".attempt-history tbody td"
+    expect tab.texts(css("{cells} small")) == ["Market day", "Road flooded"]
+    expect tab.texts(css("{cells}:nth-child(2)")) == ["Mar 5, 2027", "Mar 3, 2027"]
+    expect tab.texts(css("{cells}:nth-child(3)")) == ["bouba", "awa"]
+    for other in [team.bouba, team.fanta, team.coordinator] {
+      expect other.send(undoing) fails e and e.kind is :forbidden
+    }
+
+    tab.click("Undo the attempt at Fencing")
+    expect tab.has_text(css("dialog"), "Your reason is deleted")
+    tab.click("Undo it")
+    expect tab.texts(css("{cells} small")) == ["Road flooded"]
+    expect not tab.is_visible("Undo the attempt at Fencing")
+
+    team.coordinator.send(Server.villages.unassign(team.dori, team.awa_id))
+    expect team.awa.send(undoing) fails e and e.message == "You aren't assigned to Dori."
+    wait(5s)
+    tab.click("Undo the attempt at Fencing")
+    expect tab.has_text(css("dialog"), "awa recorded this attempt. Their reason is deleted")
+    tab.click("Undo it")
+    expect not tab.is_visible("Couldn't be told") and tab.count(css("dialog")) == 0
   })
 }

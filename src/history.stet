@@ -1,4 +1,4 @@
-// What has already been told, for a village's screen and a topic's.
+// What has already been told or tried, for a village's screen and a topic's.
 import fields
 import time { Date }
 import server/backend { User }
@@ -49,7 +49,7 @@ fn shown(db: State, member: Member, id: Str, telling: Telling) -> ShownTelling {
       did_not_fit: telling.outcomes.count((_, outcome) => outcome is :did_not_fit(_)),
     },
     is_own: telling.told_by == member.id,
-    may_undo: access.may_undo(db, member, telling),
+    may_undo: access.may_undo(db, member, telling.village_id, telling.told_by),
   }
 }
 
@@ -66,15 +66,56 @@ export query of_village(user: User, db: State, village_id: Text) -> List<ShownTe
   claim if succeeds {
     every it in result {
       db.tellings.row(it.id) is some(telling)
-        and it.may_undo
-          == (user.role == Role.agent.rank()
-            and db.assignments.row((village_id, user.id)) is not none
-            and (telling.told_by == user.id
-              or db.assignments.row((village_id, telling.told_by)) is none))
+        and it.may_undo == is_free_to_undo(db, user, village_id, telling.told_by)
     }
   }
 
   member = access.viewer(user)
   rows = access.tellings_at(db, member, village_id)
   rows.map(((id, telling)) => shown(db, member, id, telling)).reversed()
+}
+
+pub data ShownAttempt {
+  key id: Text,
+  topic_id: Text,
+  title: Text,
+  tried_on: Date,
+  tried_by: Text,
+  reason: Text,
+  is_own: Bool,
+  may_undo: Bool,
+}
+
+pub ShownAttempt is fields.Fields
+
+// The latest to be recorded comes first.
+export query attempts_at(user: User, db: State, village_id: Text) -> List<ShownAttempt> {
+  claim if succeeds {
+    every it in result {
+      db.attempts.row(it.id) is some(attempt)
+        and it.may_undo == is_free_to_undo(db, user, village_id, attempt.tried_by)
+    }
+  }
+
+  member = access.viewer(user)
+  access.attempts_at(db, member, village_id)
+    .map(((id, attempt)) => ShownAttempt {
+      id,
+      topic_id: attempt.topic_id,
+      title: access.topic(db, member, attempt.topic_id).title,
+      tried_on: attempt.tried_on,
+      tried_by: account.name_of(db, attempt.tried_by),
+      reason: attempt.reason,
+      is_own: attempt.tried_by == member.id,
+      may_undo: access.may_undo(db, member, attempt.village_id, attempt.tried_by),
+    })
+    .reversed()
+}
+
+// ## For the claims
+
+spec fn is_free_to_undo(db: State, user: User, village_id: Str, recorder_id: Str) -> Bool {
+  user.role == Role.agent.rank()
+    and db.assignments.row((village_id, user.id)) is not none
+    and (recorder_id == user.id or db.assignments.row((village_id, recorder_id)) is none)
 }

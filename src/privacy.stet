@@ -84,6 +84,12 @@ pub fn tellings(a: State, b: State, user: User, id: Text) -> Verdict {
   hides_names(a, b, user, db => history.of_village(user, db, id))
 }
 
+pub fn attempts(a: State, b: State, user: User, id: Text) -> Verdict {
+  claim result
+
+  hides_names(a, b, user, db => history.attempts_at(user, db, id))
+}
+
 pub fn overview(a: State, b: State, user: User, now: Now) -> Verdict {
   claim result
 

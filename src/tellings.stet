@@ -252,7 +252,7 @@ export mutation undo(edit db: State, edit tx: Tx, id: Text) {
   agent = access.actor(tx, :carry)
   telling = db.tellings.get(id) else fail calls.not_found("That telling has already been undone.")
   access.check_assigned(db, agent, telling.village_id)
-  if not access.may_undo(db, agent, telling) {
+  if not access.may_undo(db, agent, telling.village_id, telling.told_by) {
     fail calls.forbidden(
       "Only the agent who recorded a telling can undo it, while they're assigned to its village."
     )

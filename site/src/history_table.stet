@@ -21,7 +21,11 @@ pub view HistoryTable(tellings: List<ShownTelling>) {
   <data_table.Table table={@table} label="Already told" empty="Nothing has been told here yet.">
     view cell(telling, field) {
       match field {
-        "title" => <TitleAndNote telling={telling}/>
+        "title" => <TitleAndNote
+          topic_id={telling.topic_id}
+          title={telling.title}
+          note={telling.note}
+        />
         "told_on" => "{locale.date(telling.told_on)}"
         "days_waited" => if telling.days_waited is some(days) {
           {in_days(days)}
@@ -49,38 +53,46 @@ pub view HistoryTable(tellings: List<ShownTelling>) {
   </data_table.Table>
   if @table.page_count > 1 { <data_table.Footer table={@table}/> }
   if @being_undone is some(telling) {
-    <UndoDialog telling={telling} on.close={@being_undone = none}/>
+    <UndoDialog
+      title="Undo this telling?"
+      on.undo={await Server.tellings.undo(telling.id)}
+      on.close={@being_undone = none}
+    >
+      <WhatIsUndone telling={telling}/>
+    </UndoDialog>
   }
 }
 
-view TitleAndNote(telling: ShownTelling) {
+view WhatIsUndone(telling: ShownTelling) {
+  if not telling.is_own { "{telling.told_by} recorded this telling. " }
+  if telling.outcomes.did_not_fit == 0 {
+    "“{telling.title}” goes back on the list, with its whole wait. "
+  } else {
+    "Its questions go back on the list under “{telling.title}”, with their whole wait. "
+    "That includes any that it sent back, unless one has been grouped or withdrawn since, which stays where it is. "
+  }
+  "{if telling.is_own { "Your" } else { "Their" }} note is deleted, along with the outcomes and reasons, and any follow-up stays."
+}
+
+pub view TitleAndNote(topic_id: Str, title: Str, note: Text?) {
   <div class="two-lines">
-    <a href="/topics/{telling.topic_id}">{telling.title}</a>
-    if telling.note is some(note) { <small>{note}</small> }
+    <a href="/topics/{topic_id}">{title}</a>
+    if note is some(words) { <small>{words}</small> }
   </div>
 }
 
 // This isn't `dialog.confirm`, which takes its question back when the button goes. That happens if
 // the recorder is assigned again, and the agent should then be told why they can't undo it.
-view UndoDialog(telling: ShownTelling, on.close) {
-  <dialog.AlertDialog class="confirm" aria-label="Undo this telling?" on.close={on.close()}>
+pub view UndoDialog(title: Str, children: view(), on.undo, on.close) {
+  <dialog.AlertDialog class="confirm" aria-label={title} on.close={on.close()}>
     <form
       on.submit={
-        await Server.tellings.undo(telling.id)
+        await on.undo()
         on.close()
       }
     >
-      <h2>"Undo this telling?"</h2>
-      <p>
-        if not telling.is_own { "{telling.told_by} recorded this telling. " }
-        if telling.outcomes.did_not_fit == 0 {
-          "“{telling.title}” goes back on the list, with its whole wait. "
-        } else {
-          "Its questions go back on the list under “{telling.title}”, with their whole wait. "
-          "That includes any that it sent back, unless one has been grouped or withdrawn since, which stays where it is. "
-        }
-        "{if telling.is_own { "Your" } else { "Their" }} note is deleted, along with the outcomes and reasons, and any follow-up stays."
-      </p>
+      <h2>{title}</h2>
+      <p>children()</p>
       <footer>
         <button type="button" autofocus on.click={on.close()}>"Cancel"</button>
         <button class="danger">"Undo it"</button>

@@ -6,6 +6,7 @@ import widgets/toasts
 import ../../src/history
 import ../../src/questions { ShownQuestion }
 import ../../src/visits { Visit }
+import ./attempts_table { AttemptsTable }
 import ./delivery_card { DeliveryCard }
 import ./history_table { HistoryTable }
 import ./layout { Shell }
@@ -15,6 +16,7 @@ import ./wording { agent_names }
 view VisitScreen(id: Text) at "/visits/{id}" in Shell {
   live visit = await Server.visits.plan(id)
   live told = await Server.history.of_village(id)
+  live tried = await Server.history.attempts_at(id)
 
   // Entries are often typed in after the trip, so each starts from the day of the one before.
   var visit_day: Date? = none
@@ -66,6 +68,7 @@ view VisitScreen(id: Text) at "/visits/{id}" in Shell {
     <h2>"Already told"</h2>
     <HistoryTable tellings={@told}/>
   </section>
+  <AttemptsTable rows={@tried}/>
   if not @visit.withdrawn.is_empty() {
     <details class="no-print withdrawn">
       <summary>
