@@ -1,9 +1,10 @@
 // A reply that grows faster than the data is refused in the end, and takes its screen with it.
 import extra/data_table { Query }
 import server/scenarios
+import ./attempts
 import ./board
 import ./grouping
-import ./helpers { Team, answered_topic, ask, new_team, tell }
+import ./helpers { Team, answered_topic, ask, days_ago, new_team, tell }
 import ./history
 import ./inbox
 import ./main { play }
@@ -17,11 +18,14 @@ import ./waits
 const wording = "Goats eat our seedlings"
 
 // Adds `count` questions to the inbox, as many to the shared topic, and as many told topics.
+// Each of those has an attempt, and a question that it didn't fit.
 fn grow(team: Team, shared_topic: Str, count: Int) {
   for _ in 0..count {
-    ids = [0, 1, 2].map(age => ask(team.awa, team.tera, wording, age))
+    ids = [0, 1, 2, 3].map(age => ask(team.awa, team.tera, wording, age))
     team.fanta.send(Server.grouping.add_to_topic([ids[1]], shared_topic))
-    _ = tell(team.awa, team.tera, answered_topic(team, wording, [ids[2]]))
+    topic = answered_topic(team, wording, [ids[2], ids[3]])
+    _ = team.awa.send(Server.attempts.record(team.tera, topic, days_ago(0), wording))
+    _ = tell(team.awa, team.tera, topic, except: [(ids[3], :did_not_fit(wording))])
   }
 }
 
@@ -32,6 +36,7 @@ fn reply_sizes(team: Team, topic: Str) -> List<(Str, Int)> {
     ("topic", team.awa.post_call(Server.topics.get(topic))),
     ("visit", team.awa.post_call(Server.visits.plan(team.tera))),
     ("history", team.awa.post_call(Server.history.of_village(team.tera))),
+    ("attempts", team.awa.post_call(Server.history.attempts_at(team.tera))),
     ("unsorted", team.awa.post_call(Server.questions.unsorted_in(team.tera))),
     ("overview", team.awa.post_call(Server.waits.overview())),
     ("suggestions", team.awa.post_call(Server.suggestions.for_text(wording))),

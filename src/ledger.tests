@@ -1,13 +1,15 @@
 // Plays generated histories on the real server, and compares each village's list with a plain model
-// that keeps its own books. The model counts days, and knows nothing of versions or indexes.
+// that keeps its own books. The model counts days, and knows nothing of indexes.
 import extra/data_table { Query }
 import server/scenarios { wait }
+import ./attempts
 import ./board { TopicSummary }
 import ./grouping
 import ./helpers { Team, answer, answered_topic, ask, days_ago, new_team, tell }
+import ./history { OutcomeCounts }
 import ./main { play }
 import ./questions { Asking }
-import ./records { Outcome }
+import ./records { Outcome, Reason }
 import ./tellings
 import ./topics
 import ./visits
@@ -20,13 +22,22 @@ type Age = Int where 0 <= it <= 40
 // How many days after the visit a telling is typed in.
 type Delay = Int where 0 <= it <= 3
 
+// The outcomes that a card's questions are given, in turn.
+type Mark = heard | not_reached | did_not_fit
+type Marks = [Mark; 3]
+
 type Step =
   | ask(village: Which, age: Age, topic: Which?)
   | ask_in_topic(village: Which, age: Delay, topic: Which)
   | move(question: u8, topic: Which?)
   | tell(village: Which, topic: Which)
   | tell_late(village: Which, topic: Which, delay: Delay)
+  | tell_with(village: Which, topic: Which, delay: Delay, marks: Marks)
   | undo_last_telling
+  | undo_any_telling(telling: u8)
+  | withdraw(question: u8)
+  | attempt(village: Which, topic: Which, delay: Delay)
+  | undo_attempt(attempt: u8)
   | correct(topic: Which)
   | reword(topic: Which)
   | next_day
@@ -38,9 +49,21 @@ data Asked {
   topic: Int? = none,
   joined_on: Int = 0,
   heard_in: Text? = none,
+  left_in_inbox_by: Text? = none,
+  is_withdrawn: Bool = false,
 }
 
-data Told { id: Text, village: Int, topic: Int, day: Int, outdated_on: Int? = none }
+data Told {
+  id: Text,
+  village: Int,
+  topic: Int,
+  day: Int,
+  version: Int,
+  marks: List<(Text, Mark)>,
+  outdated_on: Int? = none,
+}
+
+data Tried { id: Text, village: Int, topic: Int, day: Int, reason: Text }
 
 data Model {
   team: Team,
@@ -48,6 +71,8 @@ data Model {
   topics: List<Text> = [],
   asked: List<Asked> = [],
   told: List<Told> = [],
+  tried: List<Tried> = [],
+  versions: List<Int> = [1, 1],
   written_on: List<Int> = [0, 0],  // for each topic's latest version
   today: Int = 0,
 }
@@ -107,23 +132,38 @@ fn Model.apply(edit self, step: Step) {
     :move(question, topic) => @move(Int(question) % @asked.size, topic)
     :tell(village, topic) => @tell(village, topic, 0)
     :tell_late(village, topic, delay) => @tell(village, topic, delay)
-    :undo_last_telling => {
-      undone = @told.pop() else return
-      @team.awa.send(Server.tellings.undo(undone.id))
-      for edit it in @asked {
-        if it.heard_in == undone.id { it.heard_in = none }
-      }
+    :tell_with(village, topic, delay, marks) => @tell(village, topic, delay, marks: marks)
+    :undo_last_telling => if not @told.is_empty() { @undo(@told.size - 1) }
+    :undo_any_telling(telling) => if not @told.is_empty() { @undo(Int(telling) % @told.size) }
+    :withdraw(question) => {
+      edit it = @asked[Int(question) % @asked.size]
+      if it.topic is not none { return }
+      @team.awa.send(Server.questions.withdraw(it.id))
+      (it.is_withdrawn, it.left_in_inbox_by) = (true, none)
+    }
+    :attempt(village, topic, delay) => {
+      if @days_owed(village, topic) is none { return }
+      reason = Reason("Reason {Clock.now()}")
+      id = @team.awa.send(
+        Server.attempts.record(@villages[village], @topics[topic], days_ago(delay), reason)
+      )
+      @tried.push(Tried { id, village, topic, day: @today - delay, reason })
+    }
+    :undo_attempt(attempt) => if not @tried.is_empty() {
+      @team.awa.send(Server.attempts.undo(@tried.remove(Int(attempt) % @tried.size).id))
     }
     :correct(topic) => {
       answer(@team, @topics[topic], "Do otherwise.", :correction)
       @written_on[topic] = @today
+      @versions[topic] += 1
       for edit it in @told {
         if it.topic == topic { it.outdated_on = it.outdated_on else @today }
       }
     }
     :reword(topic) => {
-      answer(@team, @topics[topic], "Put it so, on day {@today}.", :rewording)
+      answer(@team, @topics[topic], "Put it so, after version {@versions[topic]}.", :rewording)
       @written_on[topic] = @today
+      @versions[topic] += 1
     }
     :next_day => @pass_days(1)
   }
@@ -131,55 +171,120 @@ fn Model.apply(edit self, step: Step) {
 
 fn Model.move(edit self, index: Int, topic: Which?) {
   question = copy @asked[index]
-  if question.heard_in is not none { return }
+  if question.heard_in is not none or question.is_withdrawn { return }
   if question.topic is some(from) {
     @team.fanta.send(Server.grouping.take_out(question.id, @topics[from]))
   }
 
-  if topic is some(to) {
-    @team.fanta.send(Server.grouping.add_to_topic([question.id], @topics[to]))
-  }
-
-  @asked[index].topic = topic
-  @asked[index].joined_on = @today
-}
-
-// The visit is no earlier than the answer, or the last telling there.
-fn Model.tell(edit self, village: Int, topic: Int, delay: Int) {
-  if @days_owed(village, topic) is none { return }
-  last_told = @last_told(village, topic)
-  day = max(@today - delay, max(@written_on[topic], last_told?.day else 0))
-  missed = @asked
-    .filter(it => it.is_owed(village, topic) and it.joined_on > day)
-    .map(it => (copy it.id, Outcome.not_reached))
-  first_joined = @asked.filter(it => it.is_owed(village, topic)).map(it => it.joined_on).min()
-  if last_told?.outdated_on is none and first_joined is some(joined_on) and joined_on > day {
-    expect tell(@team.awa, @villages[village], @topics[topic], @today - day, except: missed) fails e
-      and e.field == "told_on"
-      and e.message.contains("{days_ago(@today - joined_on)}")
+  @asked[index].topic = none
+  to = topic else return
+  adding = Server.grouping.add_to_topic([question.id], @topics[to])
+  if @misfits(question.id).has((to, @versions[to])) {
+    expect @team.fanta.send(adding) fails e and e.message.contains("didn't fit")
     return
   }
 
-  id = tell(@team.awa, @villages[village], @topics[topic], @today - day, except: missed)
-  @told.push(Told { id, village, topic, day })
+  @team.fanta.send(adding)
+  @asked[index] = Asked { ..question, topic, joined_on: @today, left_in_inbox_by: none }
+}
+
+// Gives each topic and version that didn't fit the question.
+fn Model.misfits(self, id: Text) -> List<(Int, Int)> {
+  @told.filter(it => it.marks.has((id, :did_not_fit))).map(it => (it.topic, it.version))
+}
+
+table outcome_of(mark: Mark) -> Outcome {
+  :heard       => :heard
+  :not_reached => :not_reached
+  :did_not_fit => :did_not_fit("No")
+}
+
+// The visit is no earlier than the answer, or the last telling there.
+fn Model.tell(edit self, village: Int, topic: Int, delay: Int, marks: Marks = [:heard; 3]) {
+  if @days_owed(village, topic) is none { return }
+  last_told = @last_told(village, topic)
+  day = max(@today - delay, max(@written_on[topic], last_told?.day else 0))
+  card = @asked.filter(it => it.is_owed(village, topic))
+  given = List.filled_by(card.size, i => {
+    (copy card[i].id, if card[i].joined_on > day { Mark.not_reached } else { marks[i % 3] })
+  })
+
+  outcomes = given.map(((id, mark)) => (copy id, outcome_of(mark)))
+  if last_told?.outdated_on is none and given.all(it => it.1 is :not_reached) {
+    joined_on = card.map(it => it.joined_on).min() else panic("nothing is owed")
+    expect tell(
+      @team.awa,
+      @villages[village],
+      @topics[topic],
+      @today - day,
+      except: outcomes,
+    ) fails e
+      and (if joined_on > day {
+        e.field == "told_on" and e.message.contains("{days_ago(@today - joined_on)}")
+      } else {
+        e.message.starts_with("Nobody was reached")
+      })
+
+    return
+  }
+
+  id = tell(@team.awa, @villages[village], @topics[topic], @today - day, except: outcomes)
+  @told.push(Told { id, village, topic, day, version: @versions[topic], marks: given })
   for edit it in @asked {
-    if it.is_owed(village, topic) and it.day <= day and it.joined_on <= day { it.heard_in = id }
+    if given.has((it.id, :heard)) { it.heard_in = id }
+    if given.has((it.id, :did_not_fit)) { (it.topic, it.left_in_inbox_by) = (none, id) }
   }
 }
 
+fn Model.undo(edit self, index: Int) {
+  undone = @told.remove(index)
+  @team.awa.send(Server.tellings.undo(undone.id))
+  for edit it in @asked {
+    if it.heard_in == undone.id { it.heard_in = none }
+    if it.left_in_inbox_by == undone.id { (it.topic, it.left_in_inbox_by) = (undone.topic, none) }
+  }
+}
+
+// Gives how many attempts the card counts, and the latest one's reason.
+fn Model.attempts(self, village: Int, topic: Int) -> (Int, Text)? {
+  last_told = @last_told(village, topic)?.day else -1
+  counted = @tried.filter(it => it.village == village and it.topic == topic and it.day > last_told)
+  (counted.size, (try counted.sorted_by(it => it.day).last()).reason)
+}
+
+fn Model.check_history(self, village: Int) {
+  counts = @told.filter(it => it.village == village).map(told => OutcomeCounts {
+    heard: told.marks.count(it => it.1 is :heard),
+    not_reached: told.marks.count(it => it.1 is :not_reached),
+    did_not_fit: told.marks.count(it => it.1 is :did_not_fit),
+  })
+
+  told = @team.awa.send(Server.history.of_village(@villages[village]))
+  expect told.map(it => it.outcomes) == counts.reversed()
+}
+
 fn Model.check_village(self, village: Int) {
-  listed = @team.awa.send(Server.visits.plan(@villages[village])).deliveries
+  visit = @team.awa.send(Server.visits.plan(@villages[village]))
+  listed = visit.deliveries
   for topic, id in @topics {
     delivery = listed.first_where(it => it.topic_id == id)
     expect delivery?.days_waited == @days_owed(village, topic)
     owed = @asked.filter(it => it.is_owed(village, topic)).sorted_by(it => it.day)
     expect (delivery?.questions else []).map(it => copy it.id) == owed.map(it => copy it.id)
+    if delivery is some(card) {
+      expect card.attempts.map(it => (it.count, copy it.reason)) == @attempts(village, topic)
+    }
+  }
+
+  for question in visit.unanswered + listed.flat_map(it => copy it.questions) {
+    expect question.misfits.map(it => (copy it.topic.id, it.version))
+      == @misfits(question.id).map(((topic, version)) => (copy @topics[topic], version))
   }
 
   to_tell = [0, 1].filter_map(topic => @days_owed(village, topic))
   expect listed.map(it => it.days_waited) == to_tell.sorted().reversed()
 
-  unsorted = @asked.filter(it => it.village == village and it.topic is none)
+  unsorted = @asked.filter(it => it.village == village and it.topic is none and not it.is_withdrawn)
   rows = @team.awa.send(Server.waits.overview()).villages
   row = rows.first_where(it => it.village.id == @villages[village]) else panic("it isn't listed")
   expect row.open.map(it => it.days)
@@ -208,6 +313,17 @@ fn Model.check_topic(self, topic: Int, board_rows: [TopicSummary]) {
     == owed_days.map(it => some(-it.0))
 }
 
+fn Model.apply_and_check(edit self, step: Step) {
+  @apply(step)
+  for village in 0..2 {
+    @check_village(village)
+    @check_history(village)
+  }
+
+  board_rows = @team.awa.send(Server.board.page(Query {})).rows
+  for topic in 0..2 { @check_topic(topic, board_rows) }
+}
+
 test "every village is owed just what a plain model says" (steps: [Step; 24]) with scenarios {
   set_time_limit(5m)
   play(() => {
@@ -216,11 +332,26 @@ test "every village is owed just what a plain model says" (steps: [Step; 24]) wi
     // Few histories would have a late telling just after a move, so each ends with some.
     last_trip =
       [(0, 0), (0, 1), (1, 0), (1, 1)].map(((village, topic)) => Step.tell_late(village, topic, 3))
-    for step in steps.list() + last_trip {
-      model.apply(step)
-      for village in 0..2 { model.check_village(village) }
-      board_rows = model.team.awa.send(Server.board.page(Query {})).rows
-      for topic in 0..2 { model.check_topic(topic, board_rows) }
+    for step in steps.list() + last_trip { model.apply_and_check(step) }
+  })
+}
+
+// Few of those histories would send one question back again and again, so these are all about one.
+type Turn = mark(Mark) | move(topic: Which?) | undo(telling: u8) | reword(topic: Which) | next_day
+
+test "a question that's sent back goes just where the model says" (turns: [Turn; 16])
+    with scenarios {
+  set_time_limit(5m)
+  play(() => {
+    var model = new_model()
+    for turn in [Turn.mark(:did_not_fit)] + turns.list() {
+      model.apply_and_check(match turn {
+        :mark(mark) => :tell_with(0, Which(model.asked[0].topic else 0), 1, [mark; 3])
+        :move(topic) => :move(0, topic)
+        :undo(telling) => :undo_any_telling(telling)
+        :reword(topic) => :reword(topic)
+        :next_day => :next_day
+      })
     }
   })
 }
