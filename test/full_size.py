@@ -13,6 +13,8 @@ import uuid
 VILLAGES, TOPICS, QUESTIONS_PER_TOPIC, UNSORTED = 100, 400, 10, 300
 BACKLOG = 3000
 NAMESAKES = 500
+LONG_CARD, ATTEMPTS = 1500, 2000
+LONGEST_REASON = "r" * 1000
 SLOWEST_SECONDS = 2
 WORDS = """goats termites acacia moringa baobab millet nursery seedlings water manure pits thorns
     pruning leaves yellow roots wind rain seeds shade firewood grafting soil stones""".split()
@@ -109,6 +111,36 @@ def timed(client, export, **arguments):
     return result
 
 
+def send_back_a_long_card(agent, agronomist, village_id):
+    """The card is about as long as one request can give the longest reasons for."""
+    ids = [ask(agent, village_id) for _ in range(LONG_CARD)]
+    topic_id = agronomist.call("grouping/start_topic", question_ids=ids, title="Long")
+    change = {"was": {"title": "Long"}, "now": {"title": "Long", "text": "Use thorns."}}
+    agronomist.call("answers/write", topic_id=topic_id, change=change)
+    attempt = {"village_id": village_id, "topic_id": topic_id, "tried_on": str(TODAY), "reason": LONGEST_REASON}
+    for _ in range(ATTEMPTS):
+        agent.call("attempts/record", **attempt)
+    timed(agent, "attempts/undo", id=timed(agent, "attempts/record", **attempt))
+    assert len(timed(agent, "history/attempts_at", village_id=village_id)) == ATTEMPTS
+    visit = timed(agent, "visits/plan", village_id=village_id)
+    card = next(it for it in visit["deliveries"] if it["topic_id"] == topic_id)
+    assert card["attempts"]["count"] == ATTEMPTS
+
+    telling = {"seen": card["errand"], "report": {"told_on": visit["today"], "version": 1}}
+    misfits = {id: {"did_not_fit": LONGEST_REASON} for id in ids}
+    for marked in [{id: "heard" for id in ids}, misfits]:
+        timed(agent, "tellings/undo", id=timed(agent, "tellings/tell", **telling, marked=marked))
+    timed(agent, "tellings/tell", **telling, marked=misfits)
+    assert len(timed(agent, "topics/get", id=topic_id)["standings"][0]["sent_back"]) == LONG_CARD
+    assert len(timed(agronomist, "inbox/get")["to_group"]) == BACKLOG + LONG_CARD
+    timed(agent, "visits/plan", village_id=village_id)
+    timed(agent, "history/of_village", village_id=village_id)
+    timed(agent, "waits/overview")
+    change = {"was": change["now"], "now": {"title": "Long", "text": "Use wire."}}
+    agronomist.call("answers/write", topic_id=topic_id, change=change, revision="rewording")
+    timed(agronomist, "grouping/add_to_topic", question_ids=ids, topic_id=topic_id)
+
+
 def run():
     wait_for_log("listening")
     coordinator = signed_in("admin")
@@ -137,6 +169,7 @@ def run():
 
     told = timed(agent, "history/of_village", village_id=villages[0])
     timed(agent, "tellings/undo", id=told[0]["id"])
+    send_back_a_long_card(agent, agronomist, villages[1])
     for number in range(NAMESAKES):
         coordinator.call("people/invite", name="Amadou Diallo", email=f"a{number}@example.com", role="agent")
     assert sum(it["has_namesake"] for it in timed(coordinator, "villages/agents")) == NAMESAKES
