@@ -67,7 +67,9 @@ textarea { min-height: 6rem }
 .delivery h3 { font-size: 1.2rem }
 .delivery h3::before { counter-increment: delivery; content: counter(delivery) ". "; color: var(--muted-foreground) }
 .telling-form { padding-top: 1rem; border-top: 1px solid var(--border) }
-.outcome legend { overflow-wrap: anywhere; white-space: pre-line }
+.outcome legend { margin-bottom: 0; padding-bottom: 0; overflow-wrap: anywhere; white-space: pre-line }
+.outcome .row, .printed-outcomes .row { gap: .5rem 1.5rem }
+.outcome .row label { gap: .4rem }
 
 /* The inbox */
 .unsorted > li { align-items: start }

@@ -71,6 +71,7 @@ test "a refused telling saves nothing, and the form keeps its entries" with scen
     team = fencing.team
     tab = fencing.open_form()
     expect chosen(tab) == []
+    expect tab.texts(css(".outcome legend + small"))[2] == "Dori asked on Feb 19, 2027"
     tab.type("Follow-up question (optional)", "And sheep?")
     for label in ["Not reached: Goats", "Heard: Termites"] { tab.click(label) }
     tab.click("Record the telling")
@@ -164,6 +165,31 @@ test "no outcome is chosen when the form is opened again" with scenarios, test_t
     wait(1s)
     tab.click("Mark as told: Fencing")
     expect tab.is_visible("Heard: Wind") and chosen(tab) == []
+  })
+}
+
+test "All heard clears the refusals that it answers" with scenarios, test_tabs {
+  play(() => {
+    tab = new_fencing().open_form()
+    tab.click("Record the telling")
+    expect problems(tab).size == 3
+    tab.click("All heard")
+    expect problems(tab) == []
+  })
+}
+
+test "a reason outlasts a change of outcome, and is only saved with Didn't fit"
+    with scenarios, test_tabs {
+  (last_choice, saved): (Str, List<Text>) = each(("Didn't fit", ["They jump it"]), ("Heard", []))
+  play(() => {
+    tab = new_fencing().open_form()
+    tab.click("Didn't fit: Goats")
+    tab.type("Why didn't it fit?", "They jump it")
+    for label in ["All heard", "Didn't fit: Goats"] { tab.click(label) }
+    expect tab.value("Why didn't it fit?") == "They jump it"
+    tab.click("{last_choice}: Goats")
+    tab.click("Record the telling")
+    expect tab.count(css(".delivery")) == 0 and tab.texts(css(".misfit p")) == saved
   })
 }
 

@@ -2,6 +2,7 @@
 import calls
 import ../../src/questions { ShownQuestion }
 import ../../src/records { Outcome, Reason }
+import ./question_parts { who_asked }
 
 pub table Choice | label: Str {
   heard          | "Heard"
@@ -46,6 +47,7 @@ pub view OutcomeFields(questions: List<ShownQuestion>, edit entries: Entries) {
   for question in questions {
     <fieldset name="outcome-{question.id}" class="outcome">
       <legend dir="auto">{question.text}</legend>
+      <small class="muted">{who_asked(question)}</small>
       <div class="row">
         for choice in Choice.all {
           <label>

@@ -8,11 +8,15 @@ import ../../src/questions { ShownMisfit, ShownQuestion }
 import ../../src/suggestions { Suggestion }
 import ./wording { in_days }
 
+pub fn who_asked(question: ShownQuestion) -> Text {
+  "{question.farmer else question.village} asked on {locale.date(question.asked_on)}"
+}
+
 pub view QuestionSummary(question: ShownQuestion, shows_topic: Bool = false) {
   <div class="question">
     <q dir="auto">{question.text}</q>
     <small title="Typed in by {question.typed_by}">
-      "{question.farmer else question.village} asked on {locale.date(question.asked_on)}"
+      {who_asked(question)}
       if question.follows is some(earlier) {
         ", after hearing "
         <a href="/topics/{earlier.id}">{earlier.title}</a>
