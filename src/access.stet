@@ -211,6 +211,18 @@ pub data Misfit { topic_id: Text, version: Int, told_on: Date, told_by: Text, re
 
 // In the order that they were recorded. This copies no telling, since one may have many reasons.
 pub fn misfits_of(db: State, _member: Member, question_id: Str) -> List<Misfit> {
+  claim every id: Text {
+    if db.tellings.row(id) is some(telling) and misfit_in(telling, question_id) is some(it) {
+      result.has(it)
+    }
+  }
+
+  claim every it in result {
+    any id: Text {
+      db.tellings.row(id) is some(telling) and misfit_in(telling, question_id) == it
+    }
+  }
+
   db.tellings.all_with_key(it => it.misfit, question_id).keys().filter_map(id => {
     try db.tellings.read(id, telling => misfit_in(telling, question_id))
   })

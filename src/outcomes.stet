@@ -5,23 +5,39 @@ import ./misfits
 import ./owed
 import ./records { Hearing, Outcome, Question, SentBack, Telling }
 import ./state { State }
+import ./tellings
 
 // Refuses a telling unless it has a possible outcome for each question on the card, and no other.
 pub fn check(db: State, agent: Member, telling: Telling) {
   claim succeeds == are_possible(db, telling)
 
-  rows = access.questions_of_thread(db, agent, telling.village_id, telling.topic_id)
-  unheard = rows.filter(row => row.1.hearing is none)
-  problems = unheard.filter_map(((id, question)) => problem(db, agent, telling, id, question))
-  if not problems.is_empty() { fail calls.invalid_fields(problems) }
-
-  listed = Set.of(unheard.map(row => copy row.0))
-  if telling.outcomes.any((id, _) => not listed.has(id)) {
+  unheard = tellings.unheard_questions(db, agent, telling.village_id, telling.topic_id)
+  check_each(db, agent, telling, unheard)
+  if telling.outcomes.any((id, _) => not is_on_card(db, telling, id)) {
     fail calls.invalid("One of those questions isn't waiting for this answer.")
   }
 }
 
+fn is_on_card(db: State, telling: Telling, id: Str) -> Bool {
+  claim result == owed.is_unheard(db, telling.village_id, telling.topic_id, id)
+
+  question = db.questions.get(id) else return false
+  question.village_id == telling.village_id
+    and question.topic_id == telling.topic_id
+    and question.hearing is none
+}
+
+// Every question that's at fault is refused at once.
+fn check_each(db: State, agent: Member, telling: Telling, rows: [(Text, Question)]) {
+  claim succeeds == every (id, question) in rows { is_possible(db, telling, id, question) }
+
+  problems = rows.filter_map(((id, question)) => problem(db, agent, telling, id, question))
+  if not problems.is_empty() { fail calls.invalid_fields(problems) }
+}
+
 fn problem(db: State, agent: Member, telling: Telling, id: Str, question: Question) -> CallError? {
+  claim (result is none) == is_possible(db, telling, id, question)
+
   outcome = telling.outcomes.get(id) else return at(id, "Say what became of this question.")
   if outcome is :not_reached { return none }
   if not question.had_joined_by(telling.told_on) {
@@ -101,15 +117,25 @@ pub fn take_back(edit db: State, telling_id: Str, topic_id: Str) {
 // ## For the claims
 
 pub spec fn are_possible(db: State, telling: Telling) -> Bool {
-  every id: Text {
-    telling.outcomes.has(id) == owed.is_unheard(db, telling.village_id, telling.topic_id, id)
-      and (if telling.outcomes.get(id) is some(outcome) and db.questions.row(id) is some(it) {
-        outcome is :not_reached
-          or (it.asked_on <= telling.told_on
-            and (it.grouped_on else it.asked_on) <= telling.told_on)
-      })
-      and not (telling.outcomes.get(id) is some(:heard)
-        and owed.is_ruled_out(db, id, telling.topic_id, telling.version))
+  (every id, _ in telling.outcomes {
+    owed.is_unheard(db, telling.village_id, telling.topic_id, id)
+  })
+    and (every id: Text {
+      if owed.asked(db, telling.village_id, telling.topic_id, id) is some(it)
+          and it.hearing is none {
+        is_possible(db, telling, id, it)
+      }
+    })
+}
+
+spec fn is_possible(db: State, telling: Telling, id: Str, question: Question) -> Bool {
+  had_joined = question.asked_on <= telling.told_on
+    and (question.grouped_on else question.asked_on) <= telling.told_on
+  match telling.outcomes.get(id) {
+    none => false
+    some(:not_reached) => true
+    some(:did_not_fit(_)) => had_joined
+    some(:heard) => had_joined and not owed.is_ruled_out(db, id, telling.topic_id, telling.version)
   }
 }
 

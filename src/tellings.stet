@@ -97,6 +97,16 @@ export mutation tell(
     }
   }
 
+  // Whatever else becomes of it, a question that isn't marked Heard still waits from the day asked.
+  claim if succeeds {
+    every id: Text {
+      if ledger.unheard(old db, reported.village_id, id) is some(it)
+          and marked.get(id) is not some(:heard) {
+        ledger.unheard(db, reported.village_id, id)?.asked_on == it.asked_on
+      }
+    }
+  }
+
   // A follow-up is a new question from the same village, dated the day of the telling.
   claim if succeeds and report.follow_up is some(text) {
     any id: Text {
