@@ -1,4 +1,5 @@
 // Questions that an answer didn't fit.
+import tasks
 import test_tabs { css }
 import server/scenarios
 import ./grouping
@@ -276,5 +277,26 @@ test "a question that was sent back twice is brought back only by undoing the se
     expect in_inbox(team) == ["Goats 45"]
     team.awa.send(Server.tellings.undo(second))
     expect to_tell(team, team.dori) == ["Herding 45", "Fencing 25"]
+  })
+}
+
+test "a question that's grouped just as its telling is undone ends up in one topic" with scenarios {
+  undoer = each(0, 1)
+  play(() => {
+    fencing = new_fencing()
+    team = fencing.team
+    undoing = Server.tellings.undo(one_of_each(fencing))
+    starting = Server.grouping.start_topic([fencing.goats], "Herding")
+    replies = tasks.map_index(2, i => {
+      if i == undoer { team.awa.post_call(undoing) } else { team.fanta.post_call(starting) }
+    })
+
+    expect replies[undoer].status() == 200 and in_inbox(team) == []
+    if replies[1 - undoer].status() == 200 {
+      expect fencing.listed() == ["Termites 25", "Wind 15"]
+    } else {
+      expect replies[1 - undoer].contains("has already been grouped under")
+      expect fencing.listed() == ["Goats 45", "Termites 25", "Wind 15"]
+    }
   })
 }
