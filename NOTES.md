@@ -49,7 +49,7 @@ Coordinators are trusted. One could see farmers' names by assigning a second acc
 - A question that has left the inbox comes back unticked, and the other ticks stay. The page has to have seen it go, so a tick stays if someone moves its question in and out while the page is hidden or offline.
 - A question that an agronomist puts in a topic, new or old, joins on that day. If it's taken out and put back, the latest day counts.
 - A question that an agent types straight into a topic joins on the day asked. So does one that was saved in a topic before the app kept the day of joining.
-- A telling needs an outcome for each question on its card. None is chosen at first, and "All heard" fills them in and saves nothing. The printed list has boxes for them, and room for a reason.
+- A telling needs an outcome for each question on its card. None is chosen at first, and "All heard" fills them in and saves nothing. The printed list has boxes for them, and room for a reason. Outcomes that were left unsaved aren't put back, even after a reload.
 - Heard settles a question, and Not reached leaves it on the village's list. Didn't fit needs a reason, and sends it back to the inbox, where it counts toward neglect and not toward the typical wait.
 - A question that joined the topic after the day told can only be Not reached. Anything else is refused at that question, naming the day that it joined.
 - A telling needs one Heard or Didn't fit, or has to carry a correction. If every question joined after the day told, it's refused at its date, naming the earliest day of joining. Once it's saved, the village counts as told that version, and is owed later corrections.

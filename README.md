@@ -2,17 +2,17 @@
 
 A question board for a reforestation project in the Sahel. Field agents ask on behalf of villages that aren't online, and each answer stays open until every village has heard it.
 
-- **A field agent** types in farmers' questions, picks a village for its list of answers, longest wait first, and records each as told, with any follow-up. The list prints, for villages that have no signal. They can undo their own tellings there, and those of an agent who has left the village.
+- **A field agent** types in farmers' questions, picks a village for its list of answers, longest wait first, and records each as told, with what became of each question and any follow-up, or else why it couldn't be told. The list prints, for villages that have no signal. They can undo their own tellings and attempts there, and those of an agent who has left the village.
 - **An agronomist** groups similar questions into a topic and writes one answer. A correction is carried back to every village that heard the old advice.
 - **A coordinator** adds villages, assigns agents and gives out roles. Agents who share a name are shown to them with their email addresses.
 - **All of them** see how long each village waits from asking to hearing, and which are being neglected.
 
 [NOTES.md](NOTES.md) has the rules. The page is in English, and needs a connection.
 
-A telling can be typed in after the trip, and settles only the questions that had joined the topic by the day told. **Days alone decide,** since the app doesn't know what was on the paper. So a question that joined after the list was printed, but by the day told, is settled too.
+A telling gives each question an outcome. **Heard** settles it, **Not reached** leaves it on the list, and **Didn't fit** sends it back to the agronomist with a reason. Until it's heard, it waits from the day asked. A telling can be typed in after the trip, and a question that joined the topic after the day told can only be Not reached.
 
 ## Starting it
-It's written in Stet. Its tests and `stet run --watch` need Node 22.15 or later, and one script needs Python 3.
+It's written in Stet. Its tests and `stet run --watch` need Node 22.15 or later, one script needs Python 3, and the test of the printed list needs Chromium.
 
     ADMIN_EMAIL=you@example.com ADMIN_PASSWORD=choose-one stet run --watch
 
@@ -25,27 +25,30 @@ Open http://127.0.0.1:8081 and sign in as that coordinator. Invite an agent and 
 To read the code, start with src/records.stet, which has the data, src/rules.stet, which says how it may change, and src/thread.stet, which works out what a village is owed. src/owed.stet says that again, for the claims. src/access.stet says who may do what. The screens are in site/src/.
 
 ## What's proved
-The proofs are about the server, and stop at what its queries and mutations return. They take the word of Stet's store and sign-in, and say nothing of a call that panics or runs out of time or memory. They also take an agent's word for the days and the version that they enter.
+The proofs are about the server, and stop at what its queries and mutations return. They take the word of Stet's store and sign-in, and say nothing of a call that panics or runs out of time or memory. They also take an agent's word for the days, the version and the outcomes that they enter.
 
 ### How saved data may change
 These hold for every change that the server can make, including any that's added later. No change may skip them.
 
-- Only an agent assigned to a village asks for it, withdraws its questions, or marks an answer as told there.
-- Only an agent assigned to a village undoes a telling there, and never another's while its recorder is assigned there. Undoing it leaves its questions unheard.
+- Only an agent assigned to a village asks for it, withdraws its questions, marks an answer as told there, or records an attempt there.
+- Only an agent assigned to a village undoes a telling or an attempt there, and never another's while its recorder is assigned there. Undoing a telling leaves its questions unheard, and none still sent back by it.
 - A question keeps its village, its words and its asking date however it's grouped, and is never deleted.
 - A question is withdrawn only while it's in no topic. It then loses its farmer's name, and never changes again.
-- A question becomes heard only by a new telling of its topic in its own village. So a village that's added to an answered topic can't be covered by an earlier telling.
-- A telling settles each of that village's questions that was asked, and had joined the topic, by the day told. Its version and its day are no older than the village's last.
-- No question is heard on a day before it joined its topic. One that an agronomist moves joins on the day of the move, and nothing else changes that day. One that's typed straight into a topic joins on the day asked.
-- Nothing is asked or told in the future, or told before it was written. A new version of an answer has the day that it was saved, and its author's name.
-- Only an agronomist writes an answer, or moves a question once it's saved. A question that's been heard isn't moved, and an answer's earlier versions are kept.
+- A question becomes heard only by a new telling of its topic in its own village that marks it Heard, and never by a version that didn't fit it, or an older one. So a village that's added to an answered topic can't be covered by an earlier telling.
+- A new telling has an outcome for each of that village's unheard questions in the topic, and no other, and each is carried out. Its version and its day are no older than the village's last.
+- No question is heard, or sent back, by a telling dated before it joined its topic. One that an agronomist moves joins on the day of the move, and one that an undoing brings back has its earlier day. One that's typed straight into a topic joins on the day asked.
+- An agronomist can put a question back in a topic that didn't fit it only once that has a newer version.
+- Nothing is asked or told in the future, or told before it was written. No attempt is dated in the future, or before its topic was first answered. A new version of an answer has the day that it was saved, and its author's name.
+- Only an agronomist writes an answer, or moves a question once it's saved, apart from Didn't fit and the undoing of that. A question that's been heard isn't moved, and an answer's earlier versions are kept.
 - Only a coordinator changes villages, assigns agents or sets someone else's name.
 - Each village and topic that a question or a telling names exists.
 
 ### What's accepted
-- A valid question, withdrawal, grouping, taking out, answer, telling or undoing is accepted. Each mutation's claims say what's valid, in the terms of NOTES.md.
+- A valid question, withdrawal, grouping, taking out, answer, telling, attempt or undoing is accepted. Each mutation's claims say what's valid, in the terms of NOTES.md.
 - A question is saved as it was typed. Grouping moves just the questions that were chosen. An answer is saved as it was written, and is a correction just when the agronomist marks a later version so.
-- A telling is saved as it was reported, with its follow-up. Saving the name of who asked that is only tested. A telling is refused if it would settle neither a question nor a correction. Undoing it reopens just the questions that it settled.
+- A telling is saved as it was reported, with its outcomes and its follow-up. Saving the name of who asked that is only tested. A telling is refused unless it has a Heard or a Didn't fit, or carries a correction. A question that it doesn't mark Heard still waits from the day asked.
+- Undoing a telling deletes it with its outcomes and reasons, reopens just the questions that it settled, and returns just those that it sent back and that haven't been grouped or withdrawn since.
+- An attempt is saved as it was reported. Recording or undoing one changes nothing else that's saved, and the waits and corrections below don't depend on attempts.
 - An agent who is disabled, or whose role a coordinator changes, is left with no village. So their colleagues can undo their tellings.
 
 ### What's shown
@@ -58,34 +61,35 @@ These are proved against src/owed.stet, which says what a village is owed from t
 - No wait begins before the village first asked about the topic, or was told of it.
 - The typical wait is the median of the waits that it's given, rounded up. Finding the questions for it is only tested.
 
-A village's history also marks a telling as one that the reader may undo just when they may. That's proved of each telling that it lists, and listing them all is only tested.
+A village's history also marks a telling or an attempt as one that the reader may undo just when they may. That's proved of each one that it lists, and listing them all is only tested.
 
 ### Farmers' names
 - No query that takes the saved data replies or refuses differently if the farmers' names change in villages that aren't the caller's, or are added or erased there. src/privacy.stet lists those queries, so add any new one. This says nothing of timing.
 - No other query, and no mutation, can read a saved name. That they don't show whether one was noted isn't proved.
 
-A farmer's name is only private in its own field, and not if it's typed into a question or a note. Coordinators are trusted, and one could also see a name, by assigning a second account of their own to the village. A withdrawn question's name can stay in the server's files for a day, and stays in any earlier backup.
+A farmer's name is only private in its own field, and not if it's typed into a question, a note or a reason. Coordinators are trusted, and one could also see a name, by assigning a second account of their own to the village. A withdrawn question's name can stay in the server's files for a day, and stays in any earlier backup.
 
 ## What's checked as it runs
 - Each change is also tested against `State.rules`, and is refused if it breaks one.
-- Nothing is heard before it was asked. That's tested whenever a question is made or read.
+- Nothing is heard before it was asked, and only a question in the inbox counts as sent back. That's tested whenever a question is made or read.
 - Rows that another release saved weren't covered by this one's proofs. So it starts only if their villages and topics exist, and none was heard before it joined its topic.
 
 ## What's only tested
-- The page: every screen as it's drawn, and what its forms send. That includes never choosing for someone the day asked or told, which version they read out, or whether their edit is a correction. It also includes dropping a topic or a tick that no longer applies.
-- The rest of what the queries return. That includes which topics the board lists and their waits there, the inbox, a village's history, the monthly figures, being out of touch, the order of villages, which agents share a name, and the suggestions of similar questions.
+- The page: every screen as it's drawn, and what its forms send. That includes never choosing for someone the day asked or told, which version they read out, a question's outcome, or whether their edit is a correction. It also includes dropping a topic or a tick that no longer applies, and which field a refusal is shown at, with its days written as the page writes them.
+- The rest of what the queries return. That includes which topics the board lists and their waits there, the inbox, a village's history and its counts of outcomes, why a question was sent back, a card's count of attempts and its latest, "Last told", the monthly figures, being out of touch, the order of villages, which agents share a name, and the suggestions of similar questions.
 - That each role is refused the others' calls, that a newcomer sees nothing of the board, and that nobody but a coordinator is sent someone else's email address.
 - That a village's own agents do see its farmers' names.
 - Changes to villages and accounts: that valid ones are accepted, that a district's names differ, and that an invited agent loses their villages if the invitation is withdrawn, or sent again with another role.
 - Stale screens, two people acting at once, lost replies, crashes and restarts.
-- That the visits, the topics and the board match a plain model over generated histories, including tellings that are typed in late.
-- That the main queries answer within two seconds with 100 villages and 4,300 questions, and the inbox with 3,000 to group. They took about 0.1 s at most when this was written. Their replies grow no faster than the data.
+- That the visits, the topics and the board match a plain model over generated histories, including outcomes, attempts, undoings and tellings that are typed in late.
+- That a telling which was saved with no outcomes keeps what it settled.
+- That the main queries answer within two seconds with 100 villages and 4,300 questions, and the inbox with 3,000 to group. So do telling and undoing a card of 1,500 questions with the longest reasons, and listing 2,000 attempts. They took about 0.2 s at most when this was written. Their replies grow no faster than the data.
 
 ## Stet's parts
 The page uses the starter's look, data_table, dialog, toasts, menus, combobox, drafts, avatar and icons. The inbox is a list and not a data_table, since its questions run to several lines and are always in one order. A village is chosen with a plain select and not a combobox, since an agent has only a few. Undoing asks in a dialog of its own and not with `dialog.confirm`, which would close before an agent who is too late could be told why. Stet has no part for charts, so those are drawn with CSS.
 
 ## Putting it online
-Stet's pages are experimental.
+Stet's pages are experimental. A release from before outcomes and attempts can't open data that has them, so back up before you upgrade from one.
 
 For a hosting service, run `stet release --verify --target x86_64-linux-gnu` and then `stet deploy docker`, which adds a Dockerfile and out/backup. Ship everything in out/, and give it these settings. `stet doc DEPLOY BACKUPS` has the rest.
 - HOST=0.0.0.0 serves other machines, and PORT is 8080 by default. HOSTS lists the names that people call it by, separated by commas, such as notes.example.com or a router's nas.lan or nas.fritz.box. The server refuses any other, apart from an address or a local name such as localhost.
