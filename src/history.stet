@@ -32,6 +32,12 @@ pub data ShownTelling {
 pub ShownTelling is fields.Fields
 
 fn shown(db: State, member: Member, id: Str, telling: Telling) -> ShownTelling {
+  claim succeeds == (db.topics.row(telling.topic_id) is not none)
+  claim if succeeds {
+    result.id == id
+      and result.may_undo == access.may_undo(db, member, telling.village_id, telling.told_by)
+  }
+
   settled = access.questions_settled_by(db, member, id)
   asked_on = settled.map(it => it.asked_on).min()
   ShownTelling {
@@ -72,6 +78,10 @@ export query of_village(user: User, db: State, village_id: Text) -> List<ShownTe
 
   member = access.viewer(user)
   rows = access.tellings_at(db, member, village_id)
+  prove every (id, telling) in rows {
+    db.tellings.row(id) == telling and telling.village_id == village_id
+  }
+
   rows.map(((id, telling)) => shown(db, member, id, telling)).reversed()
 }
 

@@ -73,13 +73,18 @@ export query get(user: User, db: State, now: Now, id: Text) -> ShownTopic {
   }
 
   (member, today) = (access.viewer(user), time.date(now))
-  sent_back = access.questions_sent_back_by(db, member, access.tellings_of(db, member, id))
-  question_ids = access.question_ids_in(db, member, id) + sent_back.map(row => copy row.0)
-  visible = access.redacted(db, member, question_ids)
+  nameless = access.redacted(db, member, [])  // Then no name can affect which are found.
+  visible = access.redacted(db, member, questions_to_show(nameless, member, id))
   topic = shown(visible, member, today, id)
   proof names_do_not_matter(db, visible, today, id, topic)
   proof owed.unheard_questions_are_owed(db)
   topic
+}
+
+// Returns the ids of the topic's questions, and of those that it has sent back.
+fn questions_to_show(db: State, member: Member, id: Str) -> List<Text> {
+  sent_back = access.questions_sent_back_by(db, member, access.tellings_of(db, member, id))
+  access.question_ids_in(db, member, id) + sent_back.map(row => copy row.0)
 }
 
 fn shown(db: State, member: Member, today: Date, id: Str) -> ShownTopic {
