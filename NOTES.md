@@ -3,8 +3,8 @@
 ## Open questions
 Each says what the app does until the owner decides otherwise.
 
-- **Is a topic "Heard by all" if its answer fitted nobody?** It is, once each village has been told and no question is left in it. The questions that it sent back wait in the inbox, keep their village neglected, and are shown on the topic with their reasons.
-- **Can an attempt be recorded once the answer has left the village's list,** as when a colleague has just recorded it as told? It can't, and the agent is told why.
+- **Should "Move all" take questions that have been heard?** The ticket says that every question moves, but rule 3 says that nobody moves one that has been heard, and by rules 8 and 9 it couldn't count as heard in the other topic. So those stay, the rest move, and the confirmation gives both numbers. If all have been heard, the move is refused with that reason.
+- **What if the other topic's latest answer didn't fit one of the questions that would move?** It can't rejoin that topic yet, so the whole move is refused, naming the question, as a grouping is. The agronomist can write a newer version or take that question out, and then move the rest.
 
 ## Rules that always hold
 A *topic* is a group of similar questions with one answer. A *telling* records that an agent told that answer in one village, with an *outcome* for each question: Heard, Not reached or Didn't fit. An *attempt* records that they couldn't tell it.
@@ -48,6 +48,10 @@ Coordinators are trusted. One could see farmers' names by assigning a second acc
 - "Add a village" chooses its topic for one question. Going to "Ask" drops that topic, and keeps what has been typed, and any topic that the agent picked from the suggestions.
 - A question that has left the inbox comes back unticked, and the other ticks stay. The page has to have seen it go, so a tick stays if someone moves its question in and out while the page is hidden or offline.
 - A question that an agronomist puts in a topic, new or old, joins on that day. If it's taken out and put back, the latest day counts.
+- "Move all to another topic" is offered to an agronomist on a topic that has a question. She finds the other topic as when grouping. It needn't have an answer, and can't be the topic itself. The confirmation names both, counts the questions that will move, and says if the other has no answer yet.
+- A move takes each unheard question that's in the topic when she confirms, and is refused if there's none. They join the other topic that day, and keep their farmers. She then sees its screen, and is told how many moved. A move that's refused or cancelled changes nothing.
+- Titles, answers, tellings and attempts don't move, so a village that was told the first topic is still owed its corrections. Nor does a question that it sent back, which an undoing still returns to it.
+- A topic's screen shows "Heard on" with the day, or else "Not heard yet", beside each question that's in it. One that it sent back shows "Sent back" instead.
 - A question that an agent types straight into a topic joins on the day asked. So does one that was saved in a topic before the app kept the day of joining.
 - A telling needs an outcome for each question on its card. None is chosen at first, and "All heard" fills them in and saves nothing. The printed list has boxes for them, and room for a reason. Outcomes that were left unsaved aren't put back, even after a reload.
 - Heard settles a question, and Not reached leaves it on the village's list. Didn't fit needs a reason, and sends it back to the inbox, where it counts toward neglect and not toward the typical wait.
@@ -56,11 +60,12 @@ Coordinators are trusted. One could see farmers' names by assigning a second acc
 - A refusal saves nothing, keeps what was entered, and writes its days as the rest of the page does.
 - A question that was sent back is shown with the topic, version, agent, day told and reason, for each time that it didn't fit. The topic that it left goes on showing it, wherever it is now.
 - It's grouped or withdrawn like any other, but rejoins a topic that didn't fit only once that has a newer version than the one that didn't, wherever it has been meanwhile.
+- A topic whose answer fitted nobody is "Heard by all", once each village has been told and no question is left in it.
 - A telling that was saved before there were outcomes keeps what it settled, and counts those questions as Heard.
 - A follow-up is a new question from the same village, dated the day of the telling. It stays if the telling is undone.
 - Undoing a telling deletes its note, outcomes and reasons, and reopens its questions with their whole wait, even if there was a later telling. A question that it sent back returns to the topic with its earlier day of joining. One that has been grouped or withdrawn since stays where it is, even if that's the inbox again. The confirmation says so.
 - "Undo" is offered to just those who may. For someone else's telling, the confirmation names who recorded it, and says that their note is deleted.
-- An attempt has a day and a reason. The day can't be in the future, or before the topic was first answered. It changes no wait, flag, "Last told" or owed correction.
+- An attempt has a day and a reason. The day can't be in the future, or before the topic was first answered. None is recorded once the answer has left the village's list, and the agent is told why. An attempt changes no wait, flag, "Last told" or owed correction.
 - A card shows how many attempts are dated after the topic's last telling there, or all of them if there's been none, so one on the day of that telling isn't counted. It gives the day, agent and reason of the latest, which on a tie is the one recorded last.
 - A village's history lists its attempts, and gives each telling's count of each outcome.
 - A reason isn't blank, and has up to 1,000 characters. Everyone with a role can read it, and the form says so.
