@@ -88,6 +88,7 @@ textarea { min-height: 6rem }
 .standings { display: grid; gap: 1.5rem; margin-top: 1rem; padding: 0; list-style: none }
 .standing { padding-inline-start: 1rem; border-inline-start: 3px solid var(--border) }
 .standing.heard { border-color: var(--primary) }
+.standing .row-end { flex: none }
 .told { font-size: .9rem; color: var(--primary-text) }
 
 /* Waits */

@@ -1,8 +1,9 @@
 import test_tabs { css }
 import server/scenarios { becomes_true, wait }
 import ./grouping
-import ./helpers { answer, answered_topic, ask, new_team, new_topic, tell }
+import ./helpers { answer, answered_topic, ask, new_fencing, new_team, new_topic, tell }
 import ./main { play }
+import ./tellings
 
 test "a topic stays open until every village has heard it, and opens again for another"
     with scenarios, test_tabs {
@@ -82,5 +83,28 @@ test "only an agronomist is offered the editor, or can take a question out"
 
     team.fanta.open_tab("/topics/{topic}").click("Take out When?")
     expect becomes_true(5s, () => agent.is_visible("No village is in this topic now."))
+  })
+}
+
+test "every role sees whether each question in a topic was heard, and when"
+    with scenarios, test_tabs {
+  play(() => {
+    fencing = new_fencing()
+    team = fencing.team
+    telling =
+      fencing.record(4, except: [(fencing.goats, :did_not_fit("No")), (fencing.wind, :not_reached)])
+    for reader in [team.awa, team.fanta, team.coordinator] {
+      shown =
+        reader.open_tab("/topics/{fencing.id}").texts(css(".standing :is(q, .badge:not(.wait))"))
+      expect shown
+        == ["Termites", "Heard on Mar 4, 2027", "Wind", "Not heard yet", "Goats", "Sent back"]
+    }
+
+    _ = fencing.record(5)
+    tab = team.fanta.open_tab("/topics/{fencing.id}")
+    expect tab.texts(css(".hearing")) == ["Heard on Mar 4, 2027", "Heard on Mar 5, 2027"]
+    team.awa.send(Server.tellings.undo(telling))
+    wait(5s)
+    expect tab.texts(css(".hearing")) == ["Not heard yet", "Not heard yet", "Heard on Mar 5, 2027"]
   })
 }

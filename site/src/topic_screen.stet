@@ -5,6 +5,7 @@ import ../../src/account
 import ../../src/answers { ShownAnswer }
 import ../../src/grouping
 import ../../src/history { ShownTelling }
+import ../../src/questions { ShownQuestion }
 import ../../src/topics { ShownTopic, Stage, Standing }
 import ./answer_editor { AnswerEditor }
 import ./layout { Shell }
@@ -105,19 +106,7 @@ view StandingRow(standing: Standing, topic_id: Text, may_advise: Bool) {
       }
     </div>
     for question in standing.questions {
-      <div class="card-title">
-        <QuestionSummary question={question}/>
-        if may_advise and question.heard_on is none {
-          <button
-            class="ghost small"
-            aria-label="Take out {question.text}"
-            title="Send this question back to the inbox"
-            on.click={await Server.grouping.take_out(question.id, topic_id)}
-          >
-            "Take out"
-          </button>
-        }
-      </div>
+      <QuestionRow question={question} topic_id={topic_id} may_advise={may_advise}/>
     }
     for question in standing.sent_back {
       <div class="card-title sent-back">
@@ -128,6 +117,29 @@ view StandingRow(standing: Standing, topic_id: Text, may_advise: Bool) {
     for telling in standing.tellings { <TellingLine telling={telling}/> }
     if standing.needs_correction { <p class="warning">"Hasn't heard the correction yet."</p> }
   </li>
+}
+
+view QuestionRow(question: ShownQuestion, topic_id: Text, may_advise: Bool) {
+  <div class="card-title">
+    <QuestionSummary question={question}/>
+    <span class="row-end">
+      if question.heard_on is some(day) {
+        <span class="badge success hearing">"Heard on {locale.date(day)}"</span>
+      } else {
+        <span class="badge hearing">"Not heard yet"</span>
+        if may_advise {
+          <button
+            class="ghost small"
+            aria-label="Take out {question.text}"
+            title="Send this question back to the inbox"
+            on.click={await Server.grouping.take_out(question.id, topic_id)}
+          >
+            "Take out"
+          </button>
+        }
+      }
+    </span>
+  </div>
 }
 
 view TellingLine(telling: ShownTelling) {
