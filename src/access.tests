@@ -119,5 +119,9 @@ fn set_up_board(name: Str, agent: TestClient, agronomist: TestClient, village: S
   _ = agent.send(trying)
   agent.send(Server.tellings.undo(tell(agent, village, topic)))
   _ = tell(agent, village, topic)
+  twin = agronomist.send(
+    Server.grouping.start_topic([ask(agent, village, "Which month?", 5)], "Planting")
+  )
+  _ = agronomist.send(Server.grouping.move_all(twin, topic))
   agronomist.send(Server.grouping.add_to_topic([ids[2]], topic))
 }

@@ -117,6 +117,32 @@ export mutation take_out(edit db: State, edit tx: Tx, question_id: Text, topic_i
   db.questions.put(question_id, Question { ..question, topic_id: none, grouped_on: none })
 }
 
+// Moves a topic's questions to another, and returns how many moved. One that has been heard stays
+// with the answer that it heard.
+export mutation move_all(edit db: State, edit tx: Tx, from_id: Text, to_id: Text) -> Int {
+  agronomist = access.actor(tx, :advise)
+  title = access.topic(db, agronomist, from_id).title
+  if to_id == from_id { fail calls.invalid("Choose a topic other than “{title}” itself.") }
+
+  asked = access.question_ids_in(db, agronomist, from_id)
+  if asked.is_empty() { fail calls.invalid("“{title}” has no question to move.") }
+  unheard = asked.filter(id => access.question(db, agronomist, id).hearing is none)
+  if unheard.is_empty() {
+    fail calls.invalid("Every question in “{title}” has been heard, so there's none to move.")
+  }
+
+  check_might_fit(db, agronomist, unheard, to_id)
+  regroup(edit db, agronomist, unheard, to_id, time.date(tx.now))
+  unheard.size
+}
+
+fn regroup(edit db: State, agronomist: Member, question_ids: [Text], topic_id: Str, today: Date) {
+  for id in question_ids {
+    question = access.question(db, agronomist, id)
+    db.questions.put(id, Question { ..question, topic_id: Text(topic_id), grouped_on: today })
+  }
+}
+
 // ## For the claims
 
 spec fn is_agronomist(tx: Tx) -> Bool { tx.role == Role.agronomist.rank() }
