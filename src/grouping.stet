@@ -122,7 +122,9 @@ export mutation take_out(edit db: State, edit tx: Tx, question_id: Text, topic_i
 export mutation move_all(edit db: State, edit tx: Tx, from_id: Text, to_id: Text) -> Int {
   agronomist = access.actor(tx, :advise)
   title = access.topic(db, agronomist, from_id).title
-  if to_id == from_id { fail calls.invalid("Choose a topic other than “{title}” itself.") }
+  if to_id == from_id {
+    fail calls.invalid("Choose a topic other than “{title}” itself.")
+  }
 
   asked = access.question_ids_in(db, agronomist, from_id)
   if asked.is_empty() { fail calls.invalid("“{title}” has no question to move.") }

@@ -114,10 +114,10 @@ pub fn choices(a: State, b: State, user: User, now: Now, id: Text?) -> Verdict {
   hides_names(a, b, user, db => questions.asking_choices(user, db, now, id))
 }
 
-pub fn suggested(a: State, b: State, user: User, text: Text) -> Verdict {
+pub fn suggested(a: State, b: State, user: User, text: Text, except_id: Text?) -> Verdict {
   claim result
 
-  hides_names(a, b, user, db => suggestions.for_text(user, db, text))
+  hides_names(a, b, user, db => suggestions.for_text(user, db, text, except_id))
 }
 
 pub fn me(a: State, b: State, user: User) -> Verdict {

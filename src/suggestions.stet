@@ -14,14 +14,21 @@ pub fn Suggestion.new(id: Str, topic: Topic) -> Suggestion {
 
 const most_suggestions = 4
 
-// Gives the best match first. `text` is a question, or part of a title.
-export query for_text(user: User, db: State, text: Text) -> List<Suggestion> {
+// Gives the best match first. `text` is a question, or part of a title. The topic `except_id` is
+// left out, and doesn't use up a place.
+export query for_text(
+  user: User,
+  db: State,
+  text: Text,
+  except_id: Text? = none,
+) -> List<Suggestion> {
   member = access.viewer(user)
   if text.is_blank() { return [] }
 
   (wanted, spelled) = (likeness.keywords(text), likeness.spelling(text))
   var scored = List<(Int, Suggestion)>()
   for (id, topic) in access.topics(db, member).reversed() {
+    if except_id == id { continue }
     score = best_score(db, member, id, topic, wanted) + title_score(topic, spelled)
     if score > 0 { scored.push((score, Suggestion(id, topic))) }
   }

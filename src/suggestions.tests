@@ -30,6 +30,17 @@ test "a topic is found by its title, however many newer ones have that in theirs
   })
 }
 
+test "a topic that's left out doesn't use up one of the four places" with scenarios {
+  play(() => {
+    team = new_team()
+    ids = [1, 2, 3, 4, 5].map(age => new_topic(team, "Goats", [
+      ask(team.awa, team.tera, "Why?", age),
+    ]))
+    found = team.fanta.send(Server.suggestions.for_text("goats", except_id: ids[4]))
+    expect found.map(it => copy it.id) == ids[..4].reversed()
+  })
+}
+
 // These overlap as text and as keywords, and one is filler.
 type Word = goat | goats | sick | the
 type Phrase = List<Word> where 1 <= it.size <= 3

@@ -6,10 +6,17 @@ import ../../src/grouping
 import ../../src/questions { ShownQuestion }
 import ../../src/suggestions { Suggestion }
 import ./layout { Field }
-import ./question_parts { QuestionSummary, SuggestedTopic }
+import ./question_parts { QuestionSummary }
+import ./topic_finder { TopicFinder }
 
 pub view GroupDialog(chosen: List<ShownQuestion>, on.added, on.close) {
   live ids = chosen.map(question => copy question.id)
+
+  fn add_to(topic: Suggestion) {
+    await Server.grouping.add_to_topic(@ids, topic.id)
+    toasts.show("Added to “{topic.title}”.", kind: :success)
+    await on.added()
+  }
 
   <dialog.Dialog class="group-dialog" aria-label="Choose a topic" on.close={on.close()}>
     <div class="stack">
@@ -30,34 +37,12 @@ pub view GroupDialog(chosen: List<ShownQuestion>, on.added, on.close) {
         <Field label="Title for a new topic" name="title" required autocomplete="off" autofocus/>
         <div class="row"><button class="primary end">"Start the topic"</button></div>
       </form>
-      <ExistingTopics chosen={chosen} on.added={on.added()}/>
+      <TopicFinder
+        label="Or find a topic on the board"
+        verb="Add"
+        questions={chosen}
+        on.choose={await add_to(value)}
+      />
     </div>
   </dialog.Dialog>
-}
-
-view ExistingTopics(chosen: List<ShownQuestion>, on.added) {
-  var search = ""
-  live asked = chosen.map(question => copy question.text).join(" ")
-  live found = Server.suggestions.for_text(if @search.is_blank() { @asked } else { @search })
-
-  fn add_to(topic: Suggestion) {
-    await Server.grouping.add_to_topic(chosen.map(question => copy question.id), topic.id)
-    toasts.show("Added to “{topic.title}”.", kind: :success)
-    await on.added()
-  }
-
-  <label class="existing">
-    "Or find a topic on the board" <input type="search" value={edit @search}/>
-  </label>
-  if @found is some(found) {
-    if found.is_empty() { <p class="muted">"Nothing on the board looks like this."</p> }
-    <ul class="list">
-      for topic in found {
-        <li>
-          <SuggestedTopic topic={topic}/>
-          <button aria-label="Add to {topic.title}" on.click={await add_to(topic)}>"Add"</button>
-        </li>
-      }
-    </ul>
-  }
 }
