@@ -1,6 +1,7 @@
 // Moving all of a topic's questions to another topic.
+import test_tabs { BrowserTab, css }
 import extra/data_table { Query }
-import server/scenarios
+import server/scenarios { TestClient, wait }
 import ./attempts
 import ./board
 import ./grouping
@@ -11,6 +12,7 @@ import ./helpers {
 import ./history
 import ./inbox
 import ./main { play }
+import ./people { invited }
 import ./questions { Asking }
 import ./tellings
 import ./topics { ShownTopic }
@@ -164,5 +166,144 @@ test "undoing a telling returns what it sent back, and leaves what has moved sin
     expect move_all(team, hedges, fencing) == 1 and in_inbox(team) == ["Goats 45"]
     team.awa.send(Server.tellings.undo(telling))
     expect asked_in(team, hedges) == ["Goats"] and asked_in(team, fencing) == ["Thorns", "Wind"]
+  })
+}
+
+// ## The page
+
+const offer = "Move all to another topic"
+
+fn open_confirmation(agronomist: TestClient, from_id: Str, to_title: Str) -> BrowserTab {
+  tab = agronomist.open_tab("/topics/{from_id}")
+  tab.click(offer)
+  tab.type("Find the other topic", to_title)
+  tab.click("Move to {to_title}")
+  tab
+}
+
+test "an agronomist confirms a move, and ends on the other topic, which is open again"
+    with scenarios, test_tabs {
+  play(() => {
+    Twins { team, fencing, hedges, .. } = new_twins()
+    _ = tell(team.awa, team.dori, fencing, age: 2)
+    expect topic(team, fencing).stage is :heard_by_all
+    tab = open_confirmation(team.fanta, hedges, "Fencing")
+    expect tab.texts(css("dialog p")) == ["2 questions will move from “Hedges” to “Fencing”."]
+    tab.click("Move")
+    expect tab.address() == "/topics/{fencing}" and tab.count(css("dialog")) == 0
+    expect not tab.screen().contains("You had typed")
+    expect tab.is_visible("2 questions moved to “Fencing”.")
+      and tab.is_visible("Being carried back")
+
+    expect to_tell(team, team.dori) == ["Fencing 45"]
+    card = team.awa.send(Server.visits.plan(team.dori)).deliveries[0]
+    expect card.questions.map(it => copy it.text) == ["Goats"]
+    expect team.fanta.send(Server.waits.overview()).typical_wait == 13
+    for reader in [team.awa, team.fanta, team.coordinator] {
+      expect reader.open_tab("/topics/{fencing}").texts(css(".standing q, .hearing"))
+        == ["Goats", "Not heard yet", "Wind", "Heard on Mar 4, 2027", "Thorns", "Not heard yet"]
+    }
+  })
+}
+
+test "the confirmation says if the other topic has no answer, and an emptied one offers no move"
+    with scenarios, test_tabs {
+  play(() => {
+    Twins { team, fencing, .. } = new_twins()
+    tab = open_confirmation(team.fanta, fencing, "Hedges")
+    expect tab.texts(css("dialog p"))
+      == ["1 question will move from “Fencing” to “Hedges”.", "“Hedges” has no answer yet."]
+    tab.click("Move")
+    expect tab.texts(css("h1")) == ["Hedges"] and tab.value("Title") == "Hedges"
+    tab.back()
+    expect tab.texts(css(".answer p")) == ["Sow in June."]
+    expect not tab.is_visible(offer) and tab.count(css("dialog")) == 0
+  })
+}
+
+test "a topic that has sent back its only question offers no move" with scenarios, test_tabs {
+  play(() => {
+    Twins { team, fencing, wind, .. } = new_twins()
+    _ = tell(team.awa, team.dori, fencing, except: [(wind, :did_not_fit("It blows down"))])
+    tab = team.fanta.open_tab("/topics/{fencing}")
+    expect tab.is_visible("Sent back") and not tab.is_visible(offer)
+  })
+}
+
+test "the confirmation counts the heard questions apart, since they stay"
+    with scenarios, test_tabs {
+  play(() => {
+    Twins { team, hedges, .. } = new_twins()
+    answer(team, hedges, "Plant jujube.", :rewording)
+    _ = tell(team.bouba, team.kaya, hedges)
+    tab = open_confirmation(team.fanta, hedges, "Fencing")
+    expect tab.texts(css("dialog p")) == [
+      "1 question will move from “Hedges” to “Fencing”.",
+      "1 question has been heard, and will stay in “Hedges”.",
+    ]
+
+    _ = tell(team.bouba, team.dori, hedges)
+    wait(5s)
+    expect tab.is_visible("2 questions have been heard, and will stay in “Hedges”.")
+    tab.click("Move")
+    expect tab.is_visible("Every question in “Hedges” has been heard, so there's none to move.")
+  })
+}
+
+test "other topics are suggested by the questions' words, and the topic itself never is"
+    with scenarios, test_tabs {
+  play(() => {
+    Twins { team, hedges, .. } = new_twins()
+    _ = new_topic(team, "Herding", [ask(team.awa, team.tera, "Goats?", 1)])
+    tab = team.fanta.open_tab("/topics/{hedges}")
+    tab.click(offer)
+    expect tab.texts(css(".suggestion strong")) == ["Herding"]
+    tab.type("Find the other topic", "Hedges")
+    expect tab.is_visible("Nothing on the board looks like this.")
+  })
+}
+
+test "nobody else is offered the move, and cancelling it changes nothing"
+    with scenarios, test_tabs {
+  play(() => {
+    Twins { team, hedges, .. } = new_twins()
+    for other in [team.awa, team.coordinator] {
+      screen = other.open_tab("/topics/{hedges}")
+      expect screen.is_visible("Thorns") and not screen.is_visible(offer)
+    }
+
+    tab = open_confirmation(team.fanta, hedges, "Fencing")
+    tab.click(css("dialog button", text: "Cancel"))
+    expect tab.count(css("dialog")) == 0 and tab.is_focused(offer)
+    expect asked_in(team, hedges) == ["Goats", "Thorns"]
+  })
+}
+
+test "a move takes the questions that are there when it's confirmed, if there are any"
+    with scenarios, test_tabs {
+  play(() => {
+    Twins { team, hedges, .. } = new_twins()
+    tab = open_confirmation(team.fanta, hedges, "Fencing")
+    second = open_confirmation(invited("issa", :agronomist).0, hedges, "Fencing")
+    posts = Asking { village_id: team.tera, text: "Posts", asked_on: march(2), topic_id: hedges }
+    _ = team.awa.send(Server.questions.ask(posts))
+    tab.click("Move")
+    expect tab.is_visible("3 questions moved to “Fencing”.")
+    expect to_tell(team, team.tera) == ["Fencing 4"]
+
+    wait(5s)
+    second.click("Move")
+    expect second.is_visible("“Hedges” has no question to move.")
+  })
+}
+
+test "a move whose reply is lost still says how many moved" with scenarios, test_tabs {
+  play(() => {
+    Twins { team, fencing, hedges, .. } = new_twins()
+    tab = open_confirmation(team.fanta, hedges, "Fencing")
+    tab.set_network(:lost_reply(1))
+    tab.click("Move")
+    expect scenarios.becomes_true(30s, () => tab.is_visible("2 questions moved to “Fencing”."))
+    expect asked_in(team, fencing) == ["Goats", "Thorns", "Wind"]
   })
 }

@@ -9,6 +9,7 @@ import ../../src/questions { ShownQuestion }
 import ../../src/topics { ShownTopic, Stage, Standing }
 import ./answer_editor { AnswerEditor }
 import ./layout { Shell }
+import ./move_dialog { MoveDialog }
 import ./question_parts { AnswerText, QuestionSummary, WaitBadge }
 import ./wording { agent_names, in_days, stage_title }
 
@@ -17,6 +18,7 @@ view TopicScreen(id: Text) at "/topics/{id}" in Shell {
   live me = await Server.account.me()
   live may_advise = @me.allowed.has(:advise)
   live heard_count = @topic.standings.count(it => it.days_waiting is none)
+  var is_moving = false
 
   <title>{@topic.wording.title}</title>
   <header>
@@ -32,6 +34,11 @@ view TopicScreen(id: Text) at "/topics/{id}" in Shell {
     if @me.allowed.has(:carry) {
       <a class="button" href="/ask?topic={id}"><Icon name={icons.plus}/>"Add a village"</a>
     }
+    if @may_advise and @topic.standings.any(it => not it.questions.is_empty()) {
+      <button on.click={@is_moving = true}>
+        <Icon name={icons.merge}/>"Move all to another topic"
+      </button>
+    }
   </header>
   <div class="two-columns">
     <section class="stack"><AnswerPanel topic={@topic} may_advise={@may_advise}/></section>
@@ -45,6 +52,9 @@ view TopicScreen(id: Text) at "/topics/{id}" in Shell {
       </ul>
     </section>
   </div>
+  if @is_moving {
+    <MoveDialog topic={@topic} on.close={@is_moving = false}/>
+  }
 }
 
 pub view StageBadge(stage: Stage) {
