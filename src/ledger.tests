@@ -30,6 +30,7 @@ type Step =
   | ask(village: Which, age: Age, topic: Which?)
   | ask_in_topic(village: Which, age: Delay, topic: Which)
   | move(question: u8, topic: Which?)
+  | move_all(from: Which)
   | tell(village: Which, topic: Which)
   | tell_late(village: Which, topic: Which, delay: Delay)
   | tell_with(village: Which, topic: Which, delay: Delay, marks: Marks)
@@ -130,6 +131,7 @@ fn Model.apply(edit self, step: Step) {
       @asked.push(Asked { id, village, day: @today - age, topic, joined_on: @today - age })
     }
     :move(question, topic) => @move(Int(question) % @asked.size, topic)
+    :move_all(from) => @move_all(from, 1 - from)
     :tell(village, topic) => @tell(village, topic, 0)
     :tell_late(village, topic, delay) => @tell(village, topic, delay)
     :tell_with(village, topic, delay, marks) => @tell(village, topic, delay, marks: marks)
@@ -186,6 +188,21 @@ fn Model.move(edit self, index: Int, topic: Which?) {
 
   @team.fanta.send(adding)
   @asked[index] = Asked { ..question, topic, joined_on: @today, left_in_inbox_by: none }
+}
+
+fn Model.move_all(edit self, from: Int, to: Int) {
+  moving = @asked.filter(it => it.topic == from and it.heard_in is none).map(it => copy it.id)
+  call = Server.grouping.move_all(@topics[from], @topics[to])
+  if moving.is_empty() {
+    expect @team.fanta.send(call) fails e and e.message.ends_with("to move.")
+  } else if moving.any(id => @misfits(id).has((to, @versions[to]))) {
+    expect @team.fanta.send(call) fails e and e.message.contains("didn't fit")
+  } else {
+    expect @team.fanta.send(call) == moving.size
+    for edit it in @asked {
+      if moving.has(it.id) { (it.topic, it.joined_on) = (to, @today) }
+    }
+  }
 }
 
 // Gives each topic and version that didn't fit the question.
@@ -311,6 +328,14 @@ fn Model.check_topic(self, topic: Int, board_rows: [TopicSummary]) {
   expect shown.stage == row.stage and shown.standings.size == village_count
   expect shown.standings[..owed_days.size].map(it => it.days_waiting)
     == owed_days.map(it => some(-it.0))
+
+  hearings = @asked.filter(it => it.topic == topic).map(question => {
+    told = @told.first_where(it => question.heard_in == it.id)
+    (copy question.id, told.map(it => days_ago(@today - it.day)))
+  })
+
+  listed = shown.standings.flat_map(it => copy it.questions).sorted_by(it => copy it.id)
+  expect listed.map(it => (copy it.id, it.heard_on)) == hearings
 }
 
 fn Model.apply_and_check(edit self, step: Step) {
@@ -337,7 +362,13 @@ test "every village is owed just what a plain model says" (steps: [Step; 24]) wi
 }
 
 // Few of those histories would send one question back again and again, so these are all about one.
-type Turn = mark(Mark) | move(topic: Which?) | undo(telling: u8) | reword(topic: Which) | next_day
+type Turn =
+  | mark(Mark)
+  | move(topic: Which?)
+  | move_all
+  | undo(telling: u8)
+  | reword(topic: Which)
+  | next_day
 
 test "a question that's sent back goes just where the model says" (turns: [Turn; 16])
     with scenarios {
@@ -348,6 +379,7 @@ test "a question that's sent back goes just where the model says" (turns: [Turn;
       model.apply_and_check(match turn {
         :mark(mark) => :tell_with(0, Which(model.asked[0].topic else 0), 1, [mark; 3])
         :move(topic) => :move(0, topic)
+        :move_all => :move_all(Which(model.asked[0].topic else 0))
         :undo(telling) => :undo_any_telling(telling)
         :reword(topic) => :reword(topic)
         :next_day => :next_day

@@ -1,4 +1,6 @@
 // Moving all of a topic's questions to another topic.
+import calls { Seen }
+import tasks
 import test_tabs { BrowserTab, css }
 import extra/data_table { Query }
 import server/scenarios { TestClient, wait }
@@ -166,6 +168,41 @@ test "undoing a telling returns what it sent back, and leaves what has moved sin
     expect move_all(team, hedges, fencing) == 1 and in_inbox(team) == ["Goats 45"]
     team.awa.send(Server.tellings.undo(telling))
     expect asked_in(team, hedges) == ["Goats"] and asked_in(team, fencing) == ["Thorns", "Wind"]
+  })
+}
+
+test "two topics that are moved to each other at once end as one" with scenarios {
+  first = each(0, 1)
+  play(() => {
+    Twins { team, fencing, hedges, .. } = new_twins()
+    agronomists: List<TestClient> = [team.fanta, invited("issa", :agronomist).0]
+    ids = if first == 0 { [fencing, hedges] } else { [hedges, fencing] }
+    counts =
+      tasks.map_index(2, i => agronomists[i].send(Server.grouping.move_all(ids[i], ids[1 - i])))
+    last = counts.find(3) else panic("the later move takes all three")
+    expect asked_in(team, ids[last]) == []
+    expect asked_in(team, ids[1 - last]) == ["Goats", "Thorns", "Wind"]
+  })
+}
+
+test "a question that's told just as it's moved is either heard or moved" with scenarios {
+  teller = each(0, 1)
+  play(() => {
+    Twins { team, fencing, hedges, .. } = new_twins()
+    errand = helpers.errand_on_list(team.awa, team.dori, fencing)
+    report = tellings.Report { told_on: march(6), version: 1 }
+    telling = Server.tellings.tell(Seen.of(errand), report, helpers.all_heard(errand))
+    moving = Server.grouping.move_all(fencing, hedges)
+    replies = tasks.map_index(2, i => {
+      if i == teller { team.awa.post_call(telling) } else { team.fanta.post_call(moving) }
+    })
+
+    if replies[teller].status() == 200 {
+      expect replies[1 - teller].contains("has been heard") and asked_in(team, fencing) == ["Wind"]
+    } else {
+      expect replies[teller].contains("This village is no longer in that topic.")
+      expect asked_in(team, hedges) == ["Goats", "Thorns", "Wind"]
+    }
   })
 }
 
