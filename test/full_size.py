@@ -141,6 +141,16 @@ def send_back_a_long_card(agent, agronomist, village_id):
     timed(agronomist, "grouping/add_to_topic", question_ids=ids, topic_id=topic_id)
 
 
+def move_the_backlog(agronomist):
+    waiting = [row["question"] for row in agronomist.call("inbox/get")["to_group"]]
+    ids = [question["id"] for question in waiting]
+    from_id = agronomist.call("grouping/start_topic", question_ids=ids, title="Everything")
+    asked = " ".join(question["text"] for question in waiting)
+    to_id = timed(agronomist, "suggestions/for_text", text=asked, except_id=from_id)[0]["id"]
+    assert timed(agronomist, "grouping/move_all", from_id=from_id, to_id=to_id) == BACKLOG
+    timed(agronomist, "topics/get", id=to_id)
+
+
 def run():
     wait_for_log("listening")
     coordinator = signed_in("admin")
@@ -170,6 +180,7 @@ def run():
     told = timed(agent, "history/of_village", village_id=villages[0])
     timed(agent, "tellings/undo", id=told[0]["id"])
     send_back_a_long_card(agent, agronomist, villages[1])
+    move_the_backlog(agronomist)
     for number in range(NAMESAKES):
         coordinator.call("people/invite", name="Amadou Diallo", email=f"a{number}@example.com", role="agent")
     assert sum(it["has_namesake"] for it in timed(coordinator, "villages/agents")) == NAMESAKES
