@@ -120,15 +120,32 @@ export mutation take_out(edit db: State, edit tx: Tx, question_id: Text, topic_i
 // Moves a topic's questions to another, and returns how many moved. One that has been heard stays
 // with the answer that it heard.
 export mutation move_all(edit db: State, edit tx: Tx, from_id: Text, to_id: Text) -> Int {
+  claim succeeds == (is_agronomist(old tx) and can_move(old db, from_id, to_id))
+  claim if succeeds { are_moved(old db, db, from_id, to_id, time.date(old tx.now)) }
+
+  // Farmers' names, titles, answers, tellings and attempts stay as they were.
+  claim identical(db, State { ..old db, questions: db.questions })
+  claim if fails { identical(db, old db) }
+
+  // No village stops waiting because of a move, or has its wait start again.
+  claim every id: Text {
+    if (old db).questions.row(id) is some(it) and it.topic_id is not none and it.hearing is none {
+      db.questions.row(id)?.topic_id is some(topic_id)
+        and owed.is_owed_from(db, it.village_id, topic_id, it.asked_on)
+    }
+  }
+
   agronomist = access.actor(tx, :advise)
   title = access.topic(db, agronomist, from_id).title
   if to_id == from_id {
     fail calls.invalid("Choose a topic other than “{title}” itself.")
   }
 
-  asked = access.question_ids_in(db, agronomist, from_id)
-  if asked.is_empty() { fail calls.invalid("“{title}” has no question to move.") }
-  unheard = asked.filter(id => access.question(db, agronomist, id).hearing is none)
+  if access.question_ids_in(db, agronomist, from_id).is_empty() {
+    fail calls.invalid("“{title}” has no question to move.")
+  }
+
+  unheard = unheard_ids(db, agronomist, from_id)
   if unheard.is_empty() {
     fail calls.invalid("Every question in “{title}” has been heard, so there's none to move.")
   }
@@ -138,8 +155,24 @@ export mutation move_all(edit db: State, edit tx: Tx, from_id: Text, to_id: Text
   unheard.size
 }
 
+fn unheard_ids(db: State, agronomist: Member, topic_id: Str) -> List<Text> {
+  claim succeeds and every id in result { is_unheard_in(db, id, topic_id) }
+  claim succeeds and every id: Text {
+    if is_unheard_in(db, id, topic_id) { result.has(id) }
+  }
+
+  access.question_ids_in(db, agronomist, topic_id)
+    .filter(id => access.question(db, agronomist, id).hearing is none)
+}
+
 fn regroup(edit db: State, agronomist: Member, question_ids: [Text], topic_id: Str, today: Date) {
-  for id in question_ids {
+  proved require every id in question_ids { db.questions.row(id)?.topic_id is not none }
+
+  claim succeeds and are_regrouped(old db, db, question_ids, topic_id, today)
+
+  for done, id in question_ids {
+    invariant are_regrouped(old db, db, question_ids[..done], topic_id, today)
+
     question = access.question(db, agronomist, id)
     db.questions.put(id, Question { ..question, topic_id: Text(topic_id), grouped_on: today })
   }
@@ -192,4 +225,47 @@ spec fn is_only_grouped(was: Question?, now: Question?, today: Date) -> Bool {
   now == was
     or (earlier.is_unsorted()
       and now == Question { ..earlier, topic_id, grouped_on: today, sent_back: none })
+}
+
+spec fn is_unheard_in(db: State, id: Str, topic_id: Str) -> Bool {
+  db.questions.row(id) is some(it) and it.topic_id == topic_id and it.hearing is none
+}
+
+spec fn can_move(db: State, from_id: Str, to_id: Str) -> Bool {
+  from_id != to_id
+    and db.topics.row(from_id) is not none
+    and db.topics.row(to_id) is not none
+    and (any id: Text { is_unheard_in(db, id, from_id) })
+    and (every id: Text {
+      if is_unheard_in(db, id, from_id) {
+        not owed.is_ruled_out(db, id, to_id, owed.answers(db, to_id).size)
+      }
+    })
+}
+
+// Whether one topic's unheard questions have joined the other today, with no other change to any.
+spec fn are_moved(before: State, after: State, from_id: Str, to_id: Str, today: Date) -> Bool {
+  every id: Text {
+    if is_unheard_in(before, id, from_id) and before.questions.row(id) is some(it) {
+      after.questions.row(id) == Question { ..it, topic_id: Text(to_id), grouped_on: today }
+    } else {
+      after.questions.row(id) == before.questions.row(id)
+    }
+  }
+}
+
+spec fn are_regrouped(
+  before: State,
+  after: State,
+  question_ids: [Text],
+  topic_id: Str,
+  today: Date,
+) -> Bool {
+  every id: Text {
+    if question_ids.has(id) and before.questions.row(id) is some(it) and it.topic_id is not none {
+      after.questions.row(id) == Question { ..it, topic_id: Text(topic_id), grouped_on: today }
+    } else {
+      after.questions.row(id) == before.questions.row(id)
+    }
+  }
 }
