@@ -48,7 +48,7 @@ Coordinators are trusted. One could see farmers' names by assigning a second acc
 - "Add a village" chooses its topic for one question. Going to "Ask" drops that topic, and keeps what has been typed, and any topic that the agent picked from the suggestions.
 - A question that has left the inbox comes back unticked, and the other ticks stay. The page has to have seen it go, so a tick stays if someone moves its question in and out while the page is hidden or offline.
 - A question that an agronomist puts in a topic, new or old, joins on that day. If it's taken out and put back, the latest day counts.
-- "Move all to another topic" is offered to an agronomist on a topic that has a question. She finds the other topic as when grouping. It needn't have an answer, and can't be the topic itself. The confirmation names both, counts the questions that will move, and says if the other has no answer yet.
+- "Move all to another topic" is offered to an agronomist on a topic that has a question. She finds the other topic as when grouping. It needn't have an answer, and can't be the topic itself. The confirmation names both, counts the questions that will move, and says if the other had no answer when she chose it. Its count follows changes to the topic.
 - A move takes each unheard question that's in the topic when she confirms, and is refused if there's none. They join the other topic that day, and keep their farmers. She then sees its screen, and is told how many moved. A move that's refused or cancelled changes nothing.
 - Titles, answers, tellings and attempts don't move, so a village that was told the first topic is still owed its corrections. Nor does a question that it sent back, which an undoing still returns to it.
 - A topic's screen shows "Heard on" with the day, or else "Not heard yet", beside each question that's in it. One that it sent back shows "Sent back" instead.

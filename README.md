@@ -3,7 +3,7 @@
 A question board for a reforestation project in the Sahel. Field agents ask on behalf of villages that aren't online, and each answer stays open until every village has heard it.
 
 - **A field agent** types in farmers' questions, picks a village for its list of answers, longest wait first, and records each as told, with what became of each question and any follow-up, or else why it couldn't be told. The list prints, for villages that have no signal. They can undo their own tellings and attempts there, and those of an agent who has left the village.
-- **An agronomist** groups similar questions into a topic and writes one answer. A correction is carried back to every village that heard the old advice.
+- **An agronomist** groups similar questions into a topic and writes one answer. A correction is carried back to every village that heard the old advice. If two topics are about one matter, they move one's questions to the other in one step, apart from any that have been heard.
 - **A coordinator** adds villages, assigns agents and gives out roles. Agents who share a name are shown to them with their email addresses.
 - **All of them** see how long each village waits from asking to hearing, and which are being neglected.
 
@@ -44,8 +44,9 @@ These hold for every change that the server can make, including any that's added
 - Each village and topic that a question or a telling names exists.
 
 ### What's accepted
-- A valid question, withdrawal, grouping, taking out, answer, telling, attempt or undoing is accepted. Each mutation's claims say what's valid, in the terms of NOTES.md.
+- A valid question, withdrawal, grouping, taking out, move, answer, telling, attempt or undoing is accepted. Each mutation's claims say what's valid, in the terms of NOTES.md.
 - A question is saved as it was typed. Grouping moves just the questions that were chosen. An answer is saved as it was written, and is a correction just when the agronomist marks a later version so.
+- "Move all" is accepted just when an agronomist names two different topics, the first has an unheard question, and none of its unheard questions was sent back by the other's latest version. Just those questions move, and they join that day. Each keeps its village, its words and its farmer, and waits from the day asked. Nothing else that's saved changes, and a refused move changes nothing. The number that it reports is only tested.
 - A telling is saved as it was reported, with its outcomes and its follow-up. Saving the name of who asked that is only tested. A telling is refused unless it has a Heard or a Didn't fit, or carries a correction. A question that it doesn't mark Heard still waits from the day asked.
 - Undoing a telling deletes it with its outcomes and reasons, reopens just the questions that it settled, and returns just those that it sent back and that haven't been grouped or withdrawn since.
 - An attempt is saved as it was reported. Recording or undoing one changes nothing else that's saved, and the waits and corrections below don't depend on attempts.
@@ -75,18 +76,18 @@ A farmer's name is only private in its own field, and not if it's typed into a q
 - Rows that another release saved weren't covered by this one's proofs. So it starts only if their villages and topics exist, and none was heard before it joined its topic.
 
 ## What's only tested
-- The page: every screen as it's drawn, and what its forms send. That includes never choosing for someone the day asked or told, which version they read out, a question's outcome, or whether their edit is a correction. It also includes dropping a topic or a tick that no longer applies, and which field a refusal is shown at, with its days written as the page writes them.
+- The page: every screen as it's drawn, and what its forms send. That includes never choosing for someone the day asked or told, which version they read out, a question's outcome, or whether their edit is a correction. It also includes dropping a topic or a tick that no longer applies, and which field a refusal is shown at, with its days written as the page writes them. The same goes for a move's confirmation, that cancelling it changes nothing, and "Heard on" or "Not heard yet" beside a topic's questions.
 - The rest of what the queries return. That includes which topics the board lists and their waits there, the inbox, a village's history and its counts of outcomes, why a question was sent back, a card's count of attempts and its latest, "Last told", the monthly figures, being out of touch, the order of villages, which agents share a name, and the suggestions of similar questions.
 - That each role is refused the others' calls, that a newcomer sees nothing of the board, and that nobody but a coordinator is sent someone else's email address.
 - That a village's own agents do see its farmers' names.
 - Changes to villages and accounts: that valid ones are accepted, that a district's names differ, and that an invited agent loses their villages if the invitation is withdrawn, or sent again with another role.
 - Stale screens, two people acting at once, lost replies, crashes and restarts.
-- That the visits, the topics and the board match a plain model over generated histories, including outcomes, attempts, undoings and tellings that are typed in late.
+- That the visits, the topics and the board match a plain model over generated histories, including outcomes, attempts, undoings, moves of a whole topic and tellings that are typed in late.
 - That a telling which was saved with no outcomes keeps what it settled.
-- That the main queries answer within two seconds with 100 villages and 4,300 questions, and the inbox with 3,000 to group. So do telling and undoing a card of 1,500 questions with the longest reasons, and listing 2,000 attempts. They took about 0.2 s at most when this was written. Their replies grow no faster than the data.
+- That the main queries answer within two seconds with 100 villages and 4,300 questions, and the inbox with 3,000 to group. So do telling and undoing a card of 1,500 questions with the longest reasons, listing 2,000 attempts, and moving a topic of 3,000 questions. They took about 0.2 s at most when this was written. Their replies grow no faster than the data.
 
 ## Stet's parts
-The page uses the starter's look, data_table, dialog, toasts, menus, combobox, drafts, avatar and icons. The inbox is a list and not a data_table, since its questions run to several lines and are always in one order. A village is chosen with a plain select and not a combobox, since an agent has only a few. Undoing asks in a dialog of its own and not with `dialog.confirm`, which would close before an agent who is too late could be told why. Stet has no part for charts, so those are drawn with CSS.
+The page uses the starter's look, data_table, dialog, toasts, menus, combobox, drafts, avatar and icons. The inbox is a list and not a data_table, since its questions run to several lines and are always in one order. A village is chosen with a plain select and not a combobox, since an agent has only a few. Undoing asks in a dialog of its own and not with `dialog.confirm`, which would close before an agent who is too late could be told why. So does a move, whose count also follows the topic while it's open. Stet has no part for charts, so those are drawn with CSS.
 
 ## Putting it online
 Stet's pages are experimental. A release from before outcomes and attempts can't open data that has them, so back up before you upgrade from one.
