@@ -27,17 +27,20 @@ To read the code, start with src/records.stet, which has the data, src/rules.ste
 ## What's proved
 The proofs are about the server, and stop at what its queries and mutations return. They take the word of Stet's store and sign-in, and say nothing of a call that panics or runs out of time or memory. They also take an agent's word for the days, the version and the outcomes that they enter.
 
+A *telling* records that an answer was told in a village, and an *attempt* that it couldn't be. A village is *owed* a topic's answer while it has an unheard question in that topic, or hasn't been told a correction to what it heard.
+
 ### How saved data may change
 These hold for every change that the server can make, including any that's added later. No change may skip them.
 
 - Only an agent assigned to a village asks for it, withdraws its questions, marks an answer as told there, or records an attempt there.
-- Only an agent assigned to a village undoes a telling or an attempt there, and never another's while its recorder is assigned there. Undoing a telling leaves its questions unheard, and none still sent back by it.
+- Only an agent assigned to a village undoes a telling or an attempt there. They can undo a colleague's only while that colleague isn't assigned there.
+- Once a telling is undone, no question counts as heard or sent back by it.
 - A question keeps its village, its words and its asking date however it's grouped, and is never deleted.
 - A question is withdrawn only while it's in no topic. It then loses its farmer's name, and never changes again.
-- A question becomes heard only by a new telling of its topic in its own village that marks it Heard, and never by a version that didn't fit it, or an older one. So a village that's added to an answered topic can't be covered by an earlier telling.
-- A new telling has an outcome for each of that village's unheard questions in the topic, and no other, and each is carried out. Its version and its day are no older than the village's last.
-- No question is heard, or sent back, by a telling dated before it joined its topic. One that an agronomist moves joins on the day of the move, and one that an undoing brings back has its earlier day. One that's typed straight into a topic joins on the day asked.
-- An agronomist can put a question back in a topic that didn't fit it only once that has a newer version.
+- A question becomes heard only when a new telling of its topic, in its own village, marks it Heard. So a village that's added to an answered topic can't be covered by an earlier telling.
+- A new telling has an outcome for each of that village's unheard questions in the topic, and no other, and each is carried out. Its version and its day are no older than those of the village's last telling of that topic.
+- No question is heard, or sent back, by a telling dated before it joined its topic. It joins on the day that an agronomist puts it there, or on the day asked if it was typed straight in. An undoing that brings it back restores that day.
+- If an answer didn't fit a question, an agronomist can put the question back in that topic only once there's a newer version. Only a newer version can settle it.
 - Nothing is asked or told in the future, or told before it was written. No attempt is dated in the future, or before its topic was first answered. A new version of an answer has the day that it was saved, and its author's name.
 - Only an agronomist writes an answer, or moves a question once it's saved, apart from Didn't fit and the undoing of that. A question that's been heard isn't moved, and an answer's earlier versions are kept.
 - Only a coordinator changes villages, assigns agents or sets someone else's name.
@@ -46,27 +49,28 @@ These hold for every change that the server can make, including any that's added
 ### What's accepted
 - A valid question, withdrawal, grouping, taking out, move, answer, telling, attempt or undoing is accepted. Each mutation's claims say what's valid, in the terms of NOTES.md.
 - A question is saved as it was typed. Grouping moves just the questions that were chosen. An answer is saved as it was written, and is a correction just when the agronomist marks a later version so.
-- "Move all" is accepted just when an agronomist names two different topics, the first has an unheard question, and none of its unheard questions was sent back by the other's latest version. Just those questions move, and they join that day. Each keeps its village, its words and its farmer, and waits from the day asked. Nothing else that's saved changes, and a refused move changes nothing. The number that it reports is only tested.
-- A telling is saved as it was reported, with its outcomes and its follow-up. Saving the name of who asked that is only tested. A telling is refused unless it has a Heard or a Didn't fit, or carries a correction. A question that it doesn't mark Heard still waits from the day asked.
+- "Move all" is accepted just when an agronomist names two different topics, the first has an unheard question, and the other's latest version hasn't sent back any of those that would move.
+- A move takes all of the topic's unheard questions, and they join the other that day. Each keeps its village, its words and its farmer, and waits from the day asked. Nothing else that's saved changes, and a refused move changes nothing. The number that it reports is only tested.
+- A telling is saved as it was reported, with its outcomes and its follow-up. Saving the name of the farmer who asked the follow-up is only tested. A telling is refused unless it has a Heard or a Didn't fit, or carries a correction. A question that it doesn't mark Heard still waits from the day asked.
 - Undoing a telling deletes it with its outcomes and reasons, reopens just the questions that it settled, and returns just those that it sent back and that haven't been grouped or withdrawn since.
 - An attempt is saved as it was reported. Recording or undoing one changes nothing else that's saved, and the waits and corrections below don't depend on attempts.
-- An agent who is disabled, or whose role a coordinator changes, is left with no village. So their colleagues can undo their tellings.
+- Disabling an agent, or giving them another role, takes away their villages, so their colleagues can undo their tellings. That isn't proved of a role that's changed by a new invitation, nor that such a person can't be assigned again.
 
 ### What's shown
-These are proved against src/owed.stet, which says what a village is owed from the saved rows alone. So they cover finding the rows too.
+These are proved against src/owed.stet, which says what a village is owed from the saved rows alone. So they cover finding the rows too. They say which questions are on a village's list, but the words, day and wait shown beside each question are only tested.
 
-- **A topic is shown as heard by all just when it has villages and none is owed anything,** corrections included. That goes for its own screen and its row on the board. Its screen has each of its villages, with how long that has waited.
+- **A topic is shown as heard by all just when it has villages and none is owed its answer,** corrections included. A question that was sent back has left the topic, and doesn't keep it open. That goes for its own screen and its row on the board. Its screen lists each of its villages, with that village's wait.
 - **A visit lists each answer that the village is owed, once, with the longest wait first,** and no other. Each has its true wait, its saved text and the questions that are owed it, and is marked if it corrects what the village heard. Every unheard question that wasn't withdrawn is on that list, or among those that have no answer yet.
-- **The overview has every village, and flags one as neglected just when something that it's owed has waited as long as the limit** in share/limits.stet. Otherwise it's flagged as falling behind just when a wait has reached that lower limit. The limits' values are only tested.
-- Nobody who has a role is refused one of those three screens, if its topic or village exists.
+- **The Waits screen has every village, and flags one as neglected just when it has waited 30 days** for an answer or a correction, even if its question is still in the inbox. Short of that, it's falling behind just when it has waited 14. Those two numbers, which are in share/limits.stet, and the waits shown beside the flag are only tested.
+- Nobody who has a role is refused an existing topic, an existing village's list, or the waits. A village's screen also needs its history, and that this loads is only tested.
 - No wait begins before the village first asked about the topic, or was told of it.
-- The typical wait is the median of the waits that it's given, rounded up. Finding the questions for it is only tested.
+- The median of a list of waits is worked out correctly, and rounded up. That the "typical wait" on the screen is the median of the right waits is only tested.
 
-A village's history also marks a telling or an attempt as one that the reader may undo just when they may. That's proved of each one that it lists, and listing them all is only tested.
+In a village's history, a telling or an attempt is offered for undoing to just those who may undo it. That the history lists them all is only tested.
 
 ### Farmers' names
-- No query that takes the saved data replies or refuses differently if the farmers' names change in villages that aren't the caller's, or are added or erased there. src/privacy.stet lists those queries, so add any new one. This says nothing of timing.
-- No other query, and no mutation, can read a saved name. That they don't show whether one was noted isn't proved.
+- The board's queries reveal nothing about a farmer's name to anyone but that village's agents, not even whether one was noted. That's proved of their replies and refusals, and not of their timing. src/privacy.stet lists those queries, so add any new one.
+- No other query, and no mutation, can read a saved name. It isn't proved that they hide whether one was noted.
 
 A farmer's name is only private in its own field, and not if it's typed into a question, a note or a reason. Coordinators are trusted, and one could also see a name, by assigning a second account of their own to the village. A withdrawn question's name can stay in the server's files for a day, and stays in any earlier backup.
 
