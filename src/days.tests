@@ -1,7 +1,9 @@
 // Waits are only as true as the days that agents enter. These check that no form chooses one.
 import test_tabs { BrowserTab, css, in_row }
 import server/scenarios { wait }
-import ./helpers { Team, answer, answered_topic, ask, in_inbox, team_with_fencing, tell }
+import ./helpers {
+  Team, answer, answered_topic, ask, in_inbox, team_with_fencing, tell, wait_until,
+}
 import ./history
 import ./main { play }
 
@@ -151,6 +153,81 @@ test "a day that was chosen in one form isn't changed by saving another" with sc
     wait(1s)
     tab.click("Record the telling")
     expect told_in_dori(team) == ["Wells 2027-03-06", "Sowing 2027-03-02", "Fencing 2027-03-06"]
+  })
+}
+
+// ## Several forms at once
+
+// It's March 6. Dori is owed Fencing, Sowing, asked on February 24, and Wells, of February 28.
+fn with_three_cards() -> (Team, BrowserTab) {
+  (team, _) = team_with_fencing()
+  _ = answered_topic(team, "Sowing", [ask(team.awa, team.dori, "When?", 5)])
+  _ = answered_topic(team, "Wells", [ask(team.awa, team.dori, "Wells?", 1)])
+  wait_until(6)
+  tab = team.awa.open_tab("/visits/{team.dori}")
+  (team, tab)
+}
+
+fn tried_in_dori(team: Team) -> List<Text> {
+  team.awa.send(Server.history.attempts_at(team.dori)).map(it => "{it.title} {it.tried_on}")
+}
+
+// These two fill in the rest of an open form, and save it.
+fn save_telling(tab: BrowserTab, title: Str) {
+  tab.click(in_row(title, "All heard"))
+  tab.click(in_row(title, "Record the telling"))
+  wait(1s)
+}
+
+fn save_attempt(tab: BrowserTab, title: Str) {
+  tab.type(in_row(title, "Why couldn't it be told?"), "Rain")
+  tab.click(in_row(title, "Record the attempt"))
+  wait(1s)
+}
+
+fn record_fencing(tab: BrowserTab, day: Str) {
+  tab.click("Mark as told: Fencing")
+  tab.type(in_row("Fencing", "Told on"), day)
+  save_telling(tab, "Fencing")
+}
+
+test "a day that was carried into a form isn't changed by saving another"
+    with scenarios, test_tabs {
+  play(() => {
+    (team, tab) = with_three_cards()
+    record_fencing(tab, "2027-03-02")
+    tab.click("Mark as told: Sowing")
+    expect tab.value("Told on") == "2027-03-02"
+    tab.click("All heard")
+
+    tab.click("Couldn't tell it: Wells")
+    tab.type("Tried on", "2027-03-05")
+    save_attempt(tab, "Wells")
+    expect tab.value("Told on") == "2027-03-02"
+    tab.click("Record the telling")
+    expect told_in_dori(team) == ["Sowing 2027-03-02", "Fencing 2027-03-02"]
+    expect team.awa.send(Server.history.of_village(team.dori))[0].days_waited == 6
+  })
+}
+
+test "a blank day stays blank until its form is opened again" with scenarios, test_tabs {
+  play(() => {
+    (team, tab) = with_three_cards()
+    tab.click("Mark as told: Sowing")
+    tab.click("Couldn't tell it: Wells")
+    expect tab.value("Told on") == "" and tab.value("Tried on") == ""
+    record_fencing(tab, "2027-03-02")
+    expect tab.value("Told on") == "" and tab.value("Tried on") == ""
+
+    tab.click(in_row("Wells", "Cancel"))
+    wait(1s)
+    tab.click("Couldn't tell it: Wells")
+    expect tab.value("Tried on") == "2027-03-02"
+    tab.type("Told on", "2027-03-04")
+    save_telling(tab, "Sowing")
+    expect tab.value("Tried on") == "2027-03-02"
+    save_attempt(tab, "Wells")
+    expect tried_in_dori(team) == ["Wells 2027-03-02"]
   })
 }
 
