@@ -2,10 +2,12 @@
 import test_tabs { BrowserTab, css, in_row }
 import server/scenarios { wait }
 import ./helpers {
-  Team, answer, answered_topic, ask, in_inbox, team_with_fencing, tell, wait_until,
+  Team, answer, answered_topic, ask, in_inbox, march, team_with_fencing, tell, wait_until,
 }
 import ./history
 import ./main { play }
+import ./tellings
+import ./attempts
 
 fn is_asked_for(tab: BrowserTab, label: Str) -> Bool {
   tab.value(label) == ""
@@ -228,6 +230,93 @@ test "a blank day stays blank until its form is opened again" with scenarios, te
     expect tab.value("Tried on") == "2027-03-02"
     save_attempt(tab, "Wells")
     expect tried_in_dori(team) == ["Wells 2027-03-02"]
+  })
+}
+
+type Card = Int where 0 <= it <= 2
+type MarchDay = Int where 1 <= it <= 6
+type Kind = telling | attempt
+
+// Each step first opens the card's form, if it's closed.
+type FormStep = look | enter(MarchDay) | press_today | cancel | save | save_on(MarchDay)
+
+const titles: List<Text> = ["Fencing", "Sowing", "Wells"]
+
+data OpenForm { kind: Kind, day: Text }
+
+table day_label(kind: Kind) -> Str {
+  :telling => "Told on"
+  :attempt => "Tried on"
+}
+
+data ListModel { team: Team, forms: Map<Text, OpenForm> = Map(), last_saved: Text = "" }
+
+fn ListModel.open(edit self, tab: BrowserTab, title: Str, kind: Kind) {
+  if @forms.has(title) { return }
+  tab.click(if kind is :telling { "Mark as told: {title}" } else { "Couldn't tell it: {title}" })
+  @forms[title] = OpenForm { kind, day: @last_saved }
+}
+
+fn ListModel.apply(edit self, tab: BrowserTab, title: Str, step: FormStep) {
+  OpenForm { kind, day } = copy (@forms.get(title) else panic("it isn't open"))
+  match step {
+    :look => {}
+    :enter(entered) => {
+      tab.type(in_row(title, day_label(kind)), "{march(entered)}")
+      @forms[title] = OpenForm { kind, day: "{march(entered)}" }
+    }
+    :press_today => {
+      tab.click(in_row(title, "Today"))
+      @forms[title] = OpenForm { kind, day: "2027-03-06" }
+    }
+    :cancel => {
+      tab.click(in_row(title, "Cancel"))
+      _ = @forms.swap_remove(title)
+    }
+    :save => {
+      save_and_undo(@team, tab, title, kind, if day == "" { [] } else { ["{title} {day}"] })
+      if day == "" { return }
+      _ = @forms.swap_remove(title)
+      @last_saved = day
+    }
+    :save_on(entered) => for it in [FormStep.enter(entered), :save] { @apply(tab, title, it) }
+  }
+}
+
+// The undoing keeps the card on the list, and redraws it around the other forms.
+fn save_and_undo(team: Team, tab: BrowserTab, title: Str, kind: Kind, saved: List<Text>) {
+  if kind is :telling { save_telling(tab, title) } else { save_attempt(tab, title) }
+  expect told_in_dori(team) + tried_in_dori(team) == saved
+  for it in team.awa.send(Server.history.of_village(team.dori)) {
+    team.awa.send(Server.tellings.undo(it.id))
+  }
+
+  for it in team.awa.send(Server.history.attempts_at(team.dori)) {
+    team.awa.send(Server.attempts.undo(it.id))
+  }
+}
+
+test "a form shows and saves the day that it opened with, until the agent changes that one" (
+  steps: [(Card, Kind, FormStep); 10],
+) with scenarios, test_tabs {
+  set_time_limit(5m)
+  play(() => {
+    (team, tab) = with_three_cards()
+    var model = ListModel { team }
+
+    // Few histories would save one form beside another that's untouched, so each ends with that.
+    ending: List<(Card, Kind, FormStep)> = [
+      (0, :telling, :cancel), (0, :telling, :look), (1, :attempt, :save_on(3)),
+    ]
+    for (card, kind, step) in steps.list() + ending {
+      model.open(tab, titles[card], kind)
+      wait(1s)
+      model.apply(tab, titles[card], step)
+      wait(4s)
+      for title, form in model.forms {
+        expect tab.value(in_row(title, day_label(form.kind))) == form.day
+      }
+    }
   })
 }
 
