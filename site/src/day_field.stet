@@ -5,19 +5,18 @@ import form_state
 import locale
 import time { Date }
 
-// Until something is entered, it shows `last_day`.
+// It starts with `last_day`, and from then on only the agent changes it.
 pub view DayField(label: Str, form_id: Str, name: HtmlName, today: Date, last_day: Date? = none) {
   // The page puts unsaved entries back when their screen is next opened, unless their key has gone.
   var opened_at = Clock.now().ms()
 
-  // Entering what the field already shows does nothing, and it would go on following `last_day`.
-  fn enter_today() {
-    await form_state.enter(form_id, "{name}", "")
-    await form_state.enter(form_id, "{name}", "{today}")
-  }
+  // A field follows its `value` until something is entered, so that mustn't be `last_day` itself.
+  var first_day = last_day
+
+  fn enter_today() { await form_state.enter(form_id, "{name}", "{today}") }
 
   <div class="day-field" key={@opened_at}>
-    <label>{label} <input name={name} type="date" value={last_day} required/></label>
+    <label>{label} <input name={name} type="date" value={@first_day} required/></label>
     <button type="button" on.click={await enter_today()}>"Today"</button>
   </div>
 }
