@@ -1,5 +1,6 @@
 // Waits are only as true as the days that agents enter. These check that no form chooses one.
 import test_tabs { BrowserTab, css, in_row }
+import time { Date }
 import server/scenarios { wait }
 import ./helpers {
   Team, answer, answered_topic, ask, in_inbox, march, team_with_fencing, tell, wait_until,
@@ -8,6 +9,7 @@ import ./history
 import ./main { play }
 import ./tellings
 import ./attempts
+import ./questions
 
 fn is_asked_for(tab: BrowserTab, label: Str) -> Bool {
   tab.value(label) == ""
@@ -316,6 +318,71 @@ test "a form shows and saves the day that it opened with, until the agent change
       for title, form in model.forms {
         expect tab.value(in_row(title, day_label(form.kind))) == form.day
       }
+    }
+  })
+}
+
+// ## Today
+
+table Entry | label: Str | save_button: Str {
+  question  | "Asked on" | "Save the question"
+  telling   | "Told on"  | "Record the telling"
+  attempt   | "Tried on" | "Record the attempt"
+}
+
+fn Entry.address(self, team: Team) -> Text {
+  if self is :question { "/ask?village={team.dori}" } else { "/visits/{team.dori}" }
+}
+
+// Fills in everything but the day.
+fn Entry.fill_in(self, tab: BrowserTab) {
+  match self {
+    :question => tab.type("Question", "How deep?")
+    :telling => {
+      tab.click("Mark as told: Fencing")
+      tab.click("All heard")
+    }
+    :attempt => {
+      tab.click("Couldn't tell it: Fencing")
+      tab.type("Why couldn't it be told?", "Rain")
+    }
+  }
+}
+
+fn Entry.saved_days(self, team: Team) -> List<Date> {
+  match self {
+    :question => team.awa.send(Server.questions.unsorted_in(team.dori)).map(it => it.asked_on)
+    :telling => team.awa.send(Server.history.of_village(team.dori)).map(it => it.told_on)
+    :attempt => team.awa.send(Server.history.attempts_at(team.dori)).map(it => it.tried_on)
+  }
+}
+
+// Waits until this long after the midnight that begins that day.
+fn wait_for_time(day: Int, after_midnight: Duration) {
+  midnight = time.parse("{march(day)}T00:00:00Z") else panic("no such time")
+  wait(midnight + after_midnight - Clock.now())
+}
+
+test "Today doesn't enter yesterday after a night with no connection" with scenarios, test_tabs {
+  entry = each(Entry.question, :telling, :attempt)
+  play(() => {
+    (team, _) = team_with_fencing()
+    tab = team.awa.open_tab(entry.address(team))
+    wait_for_time(2, -15m)
+    tab.set_network(:offline)
+    wait(8h)
+    entry.fill_in(tab)
+    tab.click("Today")
+    expect is_asked_for(tab, entry.label)
+
+    tab.type(entry.label, "2027-03-02")
+    expect tab.count(css(".field-error")) == 0
+    tab.set_network(:ok)
+    wait(1m)
+    tab.click(entry.save_button)
+    expect entry.saved_days(team) == [march(2)]
+    if entry is :telling {
+      expect tab.texts(css("tbody td:nth-child(4)")) == ["41 days"]
     }
   })
 }
