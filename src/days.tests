@@ -1,5 +1,6 @@
 // Waits are only as true as the days that agents enter. These check that no form chooses one.
-import test_tabs { BrowserTab, css, in_row }
+import test_server { NetworkMode }
+import test_tabs { BrowserTab, css, in_row, open_blank_tab }
 import time { Date }
 import server/scenarios { wait }
 import ./helpers {
@@ -10,6 +11,7 @@ import ./main { play }
 import ./tellings
 import ./attempts
 import ./questions
+import ./visits
 
 fn is_asked_for(tab: BrowserTab, label: Str) -> Bool {
   tab.value(label) == ""
@@ -383,6 +385,56 @@ test "Today doesn't enter yesterday after a night with no connection" with scena
     expect entry.saved_days(team) == [march(2)]
     if entry is :telling {
       expect tab.texts(css("tbody td:nth-child(4)")) == ["41 days"]
+    }
+  })
+}
+
+type Minutes = Int where 0 <= it <= 2
+type Hours = Int where 0 <= it <= 30
+
+// A stalled connection answers calls, but brings no news by itself.
+table Signal | mode: NetworkMode {
+  good       | :ok
+  stalled    | :hold_streams
+  lost       | :offline
+}
+
+// Unseen time passes for the server alone, as if the phone slept or its clock was put back.
+type Gap = passes(Minutes) | passes_unseen(Hours)
+
+table Zone | id: Str {
+  sahel    | "Africa/Niamey"
+  east     | "Pacific/Kiritimati"
+  west     | "Pacific/Pago_Pago"
+}
+
+test "Today enters the server's day as it's pressed, or else asks for the day" (
+  entry: Entry,
+  zone: Zone,
+  presses: [(Signal, Gap); 3],
+) with scenarios, test_tabs {
+  set_time_limit(5m)
+  play(() => {
+    (team, _) = team_with_fencing()
+    wait_for_time(2, -90s)
+    open_blank_tab(browser: "phone").set_time_zone(zone.id)
+    tab = team.awa.open_tab(entry.address(team), browser: "phone")
+    entry.fill_in(tab)
+    for (signal, gap) in presses {
+      tab.set_network(signal.mode, optional: true)
+      match gap {
+        :passes(minutes) => wait(1m * minutes)
+        :passes_unseen(hours) => scenarios.move_clock(1h * hours)
+      }
+
+      tab.click("Today")
+      today = team.awa.send(Server.visits.plan(team.dori)).today
+      wait(5s)
+      if signal is :lost {
+        expect tab.value(entry.label) == "{today}" or is_asked_for(tab, entry.label)
+      } else {
+        expect tab.value(entry.label) == "{today}" and tab.count(css(".field-error")) == 0
+      }
     }
   })
 }
