@@ -44,6 +44,7 @@ Coordinators are trusted. One could see farmers' names by assigning a second acc
 - A village is neglected once it has waited 30 days for anything. It's falling behind from 14 days, and out of touch if nothing was asked or told there for 60. The numbers are in share/limits.stet.
 - A question can be dated up to a year back, since agents type them in after a trip.
 - "Asked on", "Told on" and an attempt's "Tried on" start blank, and each has a "Today" button that fills it in and saves nothing. With no day, nothing is saved, the page says so at that field, and what was typed stays.
+- "Today" enters the UTC day on which it's pressed, by the server's clock. It clears the field while it asks the server, and a day that's typed meanwhile stays. If there's no answer, or midnight may have come between the press and the answer, the field stays blank and asks for the day to be typed. A day that's been entered doesn't move at midnight.
 - After a save, its day stays for the next entry on that screen, even if it's today. So a telling's or an attempt's form opens with the day of the last save there, or blank if there's been none. Once it's open, only the agent changes its day, and a blank one stays blank. Coming to the screen afresh, or to another village's list, starts blank again. A day that was left unsaved isn't put back either, even after a reload, but is quoted in a notice.
 - "Add a village" chooses its topic for one question. Going to "Ask" drops that topic, and keeps what has been typed, and any topic that the agent picked from the suggestions.
 - A question that has left the inbox comes back unticked, and the other ticks stay. The page has to have seen it go, so a tick stays if someone moves its question in and out while the page is hidden or offline.

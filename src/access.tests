@@ -75,7 +75,7 @@ const for_readers = """
   """
 const for_agents = """
   {for_readers} /_calls/questions/asking_choices /_calls/questions/ask /_calls/questions/withdraw
-  /_calls/tellings/* /_calls/attempts/* /_calls/waits/in_own_villages
+  /_calls/tellings/* /_calls/attempts/* /_calls/waits/in_own_villages /_calls/server_time/*
   """
 const for_agronomists = "{for_readers} /_calls/grouping/* /_calls/answers/* /_calls/inbox/*"
 const for_coordinators = "{for_readers} /_calls/people/* /_calls/villages/*"

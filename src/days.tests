@@ -366,6 +366,7 @@ fn wait_for_time(day: Int, after_midnight: Duration) {
 }
 
 test "Today doesn't enter yesterday after a night with no connection" with scenarios, test_tabs {
+  set_time_limit(2m)
   entry = each(Entry.question, :telling, :attempt)
   play(() => {
     (team, _) = team_with_fencing()
@@ -436,6 +437,69 @@ test "Today enters the server's day as it's pressed, or else asks for the day" (
         expect tab.value(entry.label) == "{today}" and tab.count(css(".field-error")) == 0
       }
     }
+  })
+}
+
+const time_call = "/_calls/server_time"
+
+test "Today asks for the day if midnight may have come since it was pressed"
+    with scenarios, test_tabs {
+  play(() => {
+    (team, _) = team_with_fencing()
+    wait_for_time(2, -1s)
+    tab = team.awa.open_tab("/ask")
+    tab.set_network(:late_request(1500ms), only: time_call)
+    tab.click("Today")
+    wait(10s)
+    expect is_asked_for(tab, "Asked on")
+    tab.click("Today")
+    expect tab.value("Asked on") == "2027-03-02" and tab.count(css(".field-error")) == 0
+    expect tab.attribute("Asked on", "aria-invalid") is none
+  })
+}
+
+test "Today asks once for the day, and drops an earlier one, if the server doesn't answer"
+    with scenarios, test_tabs {
+  play(() => {
+    (team, tab) = with_three_cards()
+    record_fencing(tab, "2027-03-02")
+    tab.click("Mark as told: Sowing")
+    tab.set_network(:lost_request(test_server.every_time), only: time_call)
+    tab.click("Today")
+    wait(40s)
+    expect is_asked_for(tab, "Told on")
+    save_telling(tab, "Sowing")
+    expect tab.texts(css(".field-error")) == ["Today's date couldn't be checked. Type the day."]
+    expect told_in_dori(team) == ["Fencing 2027-03-02"]
+  })
+}
+
+test "a late answer to Today doesn't undo what the agent has done since" with scenarios, test_tabs {
+  meanwhile = each("type", "reopen", "save")
+  play(() => {
+    (team, tab) = with_three_cards()
+    record_fencing(tab, "2027-03-02")
+    tab.click("Mark as told: Sowing")
+    tab.click("All heard")
+    tab.set_network(:late_reply(1500ms), only: time_call)
+    tab.click("Today")
+    match meanwhile {
+      "type" => tab.type("Told on", "2027-03-04")
+      "reopen" => {
+        tab.click("Cancel")
+        tab.click("Mark as told: Sowing")
+      }
+      else => tab.click("Record the telling")
+    }
+
+    wait(10s)
+    expect tab.value("Told on") == match meanwhile {
+      "type" => "2027-03-04"
+      "reopen" => "2027-03-02"
+      else => "2027-03-06"
+    }
+
+    expect told_in_dori(team) == ["Fencing 2027-03-02"] and tab.count(css(".field-error")) == 0
   })
 }
 

@@ -108,10 +108,10 @@ pub fn all_villages(a: State, b: State, user: User) -> Verdict {
   hides_names(a, b, user, db => villages.list(user, db))
 }
 
-pub fn choices(a: State, b: State, user: User, now: Now, id: Text?) -> Verdict {
+pub fn choices(a: State, b: State, user: User, id: Text?) -> Verdict {
   claim result
 
-  hides_names(a, b, user, db => questions.asking_choices(user, db, now, id))
+  hides_names(a, b, user, db => questions.asking_choices(user, db, id))
 }
 
 pub fn suggested(a: State, b: State, user: User, text: Text, except_id: Text?) -> Verdict {

@@ -105,14 +105,13 @@ export query unsorted_in(user: User, db: State, now: Now, village_id: Text) -> L
 pub data VillageChoice { key id: Text, name: Text, district: Text }
 
 // `topic` is the one that the agent came from, to add a village to it.
-pub data AskingChoices { today: Date, villages: List<VillageChoice>, topic: Suggestion? }
+pub data AskingChoices { villages: List<VillageChoice>, topic: Suggestion? }
 
-export query asking_choices(user: User, db: State, now: Now, topic_id: Text?) -> AskingChoices {
+export query asking_choices(user: User, db: State, topic_id: Text?) -> AskingChoices {
   agent = access.viewer(user, :carry)
   villages = access.own_villages(db, agent)
     .map(((id, it)) => VillageChoice { id, name: it.name, district: it.district })
   AskingChoices {
-    today: time.date(now),
     villages: villages.sorted_by(village => copy village.name),
     topic: topic_id.map(id => Suggestion(id, access.topic(db, agent, id))),
   }

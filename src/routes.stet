@@ -12,6 +12,7 @@ import ./inbox
 import ./people
 import ./questions
 import ./reset
+import ./server_time
 import ./state { database }
 import ./suggestions
 import ./tellings
@@ -39,6 +40,7 @@ pub fn add(edit router: backend.Router) {
   people.add_routes(edit router)
   questions.add_routes(edit router)
   reset.add_routes(edit router)
+  server_time.add_routes(edit router)
   suggestions.add_routes(edit router)
   tellings.add_routes(edit router)
   topics.add_routes(edit router)

@@ -73,7 +73,7 @@ view AskForm(choices: AskingChoices, suggested_village: Str) {
             </select>
           </label>
         </div>
-        <DayField label="Asked on" form_id="asking" name="asked_on" today={choices.today}/>
+        <DayField label="Asked on" form_id="asking" name="asked_on"/>
       </div>
       <div>
         <label>

@@ -18,7 +18,7 @@ pub view AttemptsLine(attempts: RecentAttempts) {
 }
 
 // `on.tried` is given the day that was recorded.
-pub view AttemptForm(delivery: Delivery, today: Date, last_day: Date?, on.tried: Date, on.cancel) {
+pub view AttemptForm(delivery: Delivery, last_day: Date?, on.tried: Date, on.cancel) {
   live form_id = "attempt-{delivery.topic_id}"
 
   fn record(tried_on: Date, reason: Reason) {
@@ -40,13 +40,7 @@ pub view AttemptForm(delivery: Delivery, today: Date, last_day: Date?, on.tried:
     on.submit={await record(form)}
   >
     <div class="field-pair">
-      <DayField
-        label="Tried on"
-        form_id={@form_id}
-        name="tried_on"
-        today={today}
-        last_day={last_day}
-      />
+      <DayField label="Tried on" form_id={@form_id} name="tried_on" last_day={last_day}/>
     </div>
     <div><label>"Why couldn't it be told?" <textarea name="reason"></textarea></label></div>
     <small class="muted">"The village's wait goes on. Everyone with a role can read this."</small>

@@ -19,7 +19,6 @@ type Recording = telling | attempt
 pub view DeliveryCard(
   delivery: Delivery,
   may_tell: Bool,
-  today: Date,
   last_day: Date?,
   on.told: Date,
   on.tried: Date,
@@ -67,7 +66,6 @@ pub view DeliveryCard(
         <DayAndVersion
           answers={delivery.answers}
           form_id="telling-{delivery.topic_id}"
-          today={today}
           last_day={last_day}
         />
         if not delivery.questions.is_empty() {
@@ -82,7 +80,6 @@ pub view DeliveryCard(
     } else if may_tell and @recording == :attempt {
       <AttemptForm
         delivery={delivery}
-        today={today}
         last_day={last_day}
         on.tried={
           @recording = none
@@ -126,9 +123,9 @@ view EarlierTelling(delivery: Delivery) {
 
 // No version is chosen at first, since a printed list may be older than the answer, and taking it
 // for the newest would leave the village following bad advice.
-view DayAndVersion(answers: List<ShownAnswer>, form_id: Str, today: Date, last_day: Date?) {
+view DayAndVersion(answers: List<ShownAnswer>, form_id: Str, last_day: Date?) {
   <div class="field-pair">
-    <DayField label="Told on" form_id={form_id} name="told_on" today={today} last_day={last_day}/>
+    <DayField label="Told on" form_id={form_id} name="told_on" last_day={last_day}/>
     if answers.size == 1 {
       <input type="hidden" name="version" value="1"/>
     } else {

@@ -46,7 +46,6 @@ view VisitScreen(id: Text) at "/visits/{id}" in Shell {
         <DeliveryCard
           delivery={delivery}
           may_tell={@visit.may_tell}
-          today={@visit.today}
           last_day={@visit_day}
           on.told={after_telling(delivery.topic_id, value)}
           on.tried={@visit_day = value}
