@@ -4,13 +4,52 @@
 import test_tabs { BrowserTab, css }
 import server/scenarios { wait }
 import ./grouping
-import ./helpers { Team, answer, answered_topic, ask, team_with_fencing }
+import ./helpers { Team, answer, answered_topic, ask, in_inbox, team_with_fencing, to_tell }
 import ./main { play }
 import ./records { AnswerText, QuestionText }
 import ./topics
 import ./visits
 
 // ## The topic that a question joins
+
+fn joining(tab: BrowserTab) -> Text? {
+  if not tab.is_visible("This question will join") { return none }
+  tab.texts(css(".suggestion strong")).first()
+}
+
+fn save_for_kaya(tab: BrowserTab, question: Str) {
+  tab.type("Village", "Kaya, Liptako")
+  tab.type("Asked on", "2027-02-27")
+  tab.type("Question", question)
+  tab.click("Save the question")
+}
+
+test "the topic that Add a village chose lasts through a reload, until that choice ends"
+    with scenarios, test_tabs {
+  is_saved = each(true, false)
+  play(() => {
+    (team, fencing) = team_with_fencing()
+    tab = team.bouba.open_tab("/topics/{fencing}")
+    tab.click("Add a village")
+    tab.reload()
+    expect joining(tab) == "Fencing"
+    if is_saved { save_for_kaya(tab, "Thorns") } else { tab.click("Not this one") }
+    expect to_tell(team, team.kaya) == (if is_saved { ["Fencing 2"] } else { [] })
+
+    tab.reload()
+    expect joining(tab) is none
+    tab.click("Board")
+    tab.back()
+    expect joining(tab) is none
+    save_for_kaya(tab, "How deep is a well?")
+    expect in_inbox(team) == ["How deep is a well? 2"]
+
+    tab.click("Board")
+    tab.click("Fencing")
+    tab.click("Add a village")
+    expect joining(tab) == "Fencing"
+  })
+}
 
 type AskStep = go_to_ask | go_back | pick_sowing | refuse_topic | reword_fencing | save
 
