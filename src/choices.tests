@@ -6,6 +6,7 @@ import server/scenarios { wait }
 import ./grouping
 import ./helpers { Team, answer, answered_topic, ask, in_inbox, team_with_fencing, to_tell }
 import ./main { play }
+import ./questions { ShownQuestion }
 import ./records { AnswerText, QuestionText }
 import ./topics
 import ./visits
@@ -22,6 +23,12 @@ fn save_for_kaya(tab: BrowserTab, question: Str) {
   tab.type("Asked on", "2027-02-27")
   tab.type("Question", question)
   tab.click("Save the question")
+}
+
+fn newest_in_kaya(team: Team) -> ShownQuestion {
+  saved = team.fanta.send(Server.visits.plan(team.kaya))
+  asked = saved.unanswered + saved.deliveries.flat_map(it => copy it.questions)
+  asked.max_by(it => copy it.id) else panic("Kaya has asked nothing")
 }
 
 test "the topic that Add a village chose lasts through a reload, until that choice ends"
@@ -54,7 +61,12 @@ test "the topic that Add a village chose lasts through a reload, until that choi
 type AskStep = go_to_ask | go_back | pick_sowing | refuse_topic | reword_fencing | save
 
 // `linked` is the topic that "Add a village" chose, and `picked` is the agent's own choice.
-data AskModel { is_at_ask: Bool = false, linked: Text? = none, picked: Text? = none }
+data AskModel {
+  is_at_ask: Bool = false,
+  has_link_ended: Bool = false,
+  linked: Text? = none,
+  picked: Text? = none,
+}
 
 fn AskModel.topic(self) -> Text? { @picked else @linked }
 
@@ -69,24 +81,24 @@ fn AskModel.apply(edit self, step: AskStep, team: Team, fencing: Str, tab: Brows
     :go_back => {
       if not @is_at_ask { return }
       tab.back()
-      (@is_at_ask, @linked) = (false, "Fencing")
+      @is_at_ask = false
+      if not @has_link_ended { @linked = "Fencing" }
     }
     :pick_sowing => {
       if @topic() is not none { tab.click("Not this one") }
       tab.click("Same as Sowing")
-      (@linked, @picked) = (none, "Sowing")
+      (@has_link_ended, @linked, @picked) = (true, none, "Sowing")
     }
     :refuse_topic => {
-      if @topic() is not none { tab.click("Not this one") }
-      (@linked, @picked) = (none, none)
+      if @topic() is none { return }
+      tab.click("Not this one")
+      (@has_link_ended, @linked, @picked) = (true, none, none)
     }
     :reword_fencing => answer(team, fencing, AnswerText("Fence them, {Clock.now()}."), :rewording)
     :save => {
       tab.click("Save the question")
-      saved = team.fanta.send(Server.visits.plan(team.kaya))
-      asked = saved.unanswered + saved.deliveries.flat_map(it => copy it.questions)
-      expect asked.max_by(it => copy it.id) is some(newest) and newest.topic?.title == @topic()
-      (@linked, @picked) = (none, none)
+      expect newest_in_kaya(team).topic?.title == @topic()
+      (@has_link_ended, @linked, @picked) = (true, none, none)
       tab.type("Question", about_sowing)
     }
   }
@@ -109,11 +121,83 @@ test "a question joins only a topic that the agent still means" (steps: [AskStep
       wait(2s)
       model.apply(step, team, fencing, tab)
       wait(2s)
-      is_joining = tab.is_visible("This question will join")
-      shown = tab.texts(css(".suggestion strong")).first()
-      expect (if is_joining { shown } else { none }) == model.topic()
+      expect joining(tab) == model.topic()
       expect tab.value("Question") == about_sowing and tab.value("Asked on") == "2027-02-27"
     }
+  })
+}
+
+type Move = add_a_village(is_fencing: Bool) | ask | board | back | forward | reload | refuse | save
+
+// A place in the tab's history. `topic` is what "Add a village" chose there, until that has ended.
+data Stop { is_form: Bool, topic: Text? = none }
+
+data TabModel { stops: List<Stop> = [Stop { is_form: false }], at: Int = 0 }
+
+fn TabModel.follow(edit self, tab: BrowserTab, link: Str, stop: Stop) {
+  before = tab.address()
+  tab.click(link)
+  if tab.address() == before { return }
+  @stops.truncate(@at + 1)
+  @stops.push(stop)
+  @at += 1
+}
+
+fn TabModel.apply(edit self, move: Move, team: Team, tab: BrowserTab) {
+  here = copy @stops[@at]
+  match move {
+    :add_a_village(is_fencing) => {
+      topic: Text = if is_fencing { "Fencing" } else { "Sowing" }
+      for link in [Text("Board"), topic] { @follow(tab, link, Stop { is_form: false }) }
+      @follow(tab, "Add a village", Stop { is_form: true, topic })
+    }
+    :ask => @follow(tab, "Ask", Stop { is_form: true })
+    :board => @follow(tab, "Board", Stop { is_form: false })
+    :back => if @at > 0 {
+      tab.back()
+      @at -= 1
+    }
+    :forward => if @at < @stops.size - 1 {
+      tab.forward()
+      @at += 1
+    }
+    :reload => tab.reload()
+    :refuse => if here.topic is not none {
+      tab.click("Not this one")
+      for edit it in @stops { it.topic = none }
+    }
+    :save => if here.is_form {
+      question = "Why {Clock.now().ms()}?"
+      save_for_kaya(tab, question)
+      saved = newest_in_kaya(team)
+      expect saved.text == question and saved.topic?.title == here.topic
+      for edit it in @stops { it.topic = none }
+    }
+  }
+}
+
+fn TabModel.apply_and_check(edit self, move: Move, team: Team, tab: BrowserTab) {
+  @apply(move, team, tab)
+  wait(1s)
+  expect tab.is_visible("Save the question") == @stops[@at].is_form
+  expect joining(tab) == @stops[@at].topic
+}
+
+test "no way through the tab's history brings back a choice that has ended, or loses one that hasn't" (
+  moves: [Move; 8],
+) with scenarios, test_tabs {
+  set_time_limit(5m)
+  play(() => {
+    (team, _) = team_with_fencing()
+    _ = answered_topic(team, "Sowing", [ask(team.awa, team.tera, about_sowing, 1)])
+    tab = team.bouba.open_tab("/visits")
+    var model = TabModel {}
+    for move in [Move.add_a_village(true)] + moves.list() + [Move.save] {
+      model.apply_and_check(move, team, tab)
+    }
+
+    // Then it looks in again at every place that it has been.
+    while model.at > 0 { model.apply_and_check(:back, team, tab) }
   })
 }
 
