@@ -47,6 +47,7 @@ Coordinators are trusted. One could see farmers' names by assigning a second acc
 - "Today" enters the UTC day on which it's pressed, by the server's clock. It clears the field while it asks the server, and a day that's typed meanwhile stays. If there's no answer, or midnight may have come between the press and the answer, the field stays blank and asks for the day to be typed. A day that's been entered doesn't move at midnight.
 - After a save, its day stays for the next entry on that screen, even if it's today. So a telling's or an attempt's form opens with the day of the last save there, or blank if there's been none. Once it's open, only the agent changes its day, and a blank one stays blank. Coming to the screen afresh, or to another village's list, starts blank again. A day that was left unsaved isn't put back either, even after a reload, but is quoted in a notice.
 - "Add a village" chooses its topic for one question. Going to "Ask" drops that topic, and keeps what has been typed, and any topic that the agent picked from the suggestions.
+- That choice ends once the tab saves a question, or the agent presses "Not this one" or picks a suggestion. Until then a reload keeps it, and Back returns to it. Afterwards only pressing "Add a village" again chooses it. A reload also ends it if it comes before the page has heard whether the question was saved, or if the browser can't store anything.
 - A question that has left the inbox comes back unticked, and the other ticks stay. The page has to have seen it go, so a tick stays if someone moves its question in and out while the page is hidden or offline.
 - A question that an agronomist puts in a topic, new or old, joins on that day. If it's taken out and put back, the latest day counts.
 - "Move all to another topic" is offered to an agronomist on a topic that has a question. She finds the other topic as when grouping. It needn't have an answer, and can't be the topic itself. The confirmation names both, counts the questions that will move, and says if the other had no answer when she chose it. Its count follows changes to the topic.

@@ -1,6 +1,7 @@
 // A screen stays open while its address and its rows change, and a choice that was made there can
 // outlive its reason. These play generated steps, and check that just the choices that still stand
 // are shown and saved.
+import test_server { NetworkMode }
 import test_tabs { BrowserTab, css }
 import server/scenarios { wait }
 import ./grouping
@@ -55,6 +56,81 @@ test "the topic that Add a village chose lasts through a reload, until that choi
     tab.click("Fencing")
     tab.click("Add a village")
     expect joining(tab) == "Fencing"
+  })
+}
+
+test "the choice has ended even if the page never hears that its question was saved"
+    with scenarios, test_tabs {
+  fault: NetworkMode = each(:late_reply(1500ms), :late_request(1500ms))
+  goes_back = each(true, false)
+  play(() => {
+    (team, fencing) = team_with_fencing()
+    tab = team.bouba.open_tab("/topics/{fencing}")
+    tab.click("Add a village")
+    tab.set_network(fault)
+    save_for_kaya(tab, "Thorns")
+    if goes_back { tab.back() } else { tab.reload() }
+    wait(5s)
+    if goes_back { tab.forward() }
+    expect to_tell(team, team.kaya) == ["Fencing 2"]
+    expect tab.is_visible("Save the question") and joining(tab) is none
+  })
+}
+
+test "a question that's refused keeps its topic, and its words, through a reload"
+    with scenarios, test_tabs {
+  play(() => {
+    (team, fencing) = team_with_fencing()
+    tab = team.bouba.open_tab("/topics/{fencing}")
+    tab.click("Add a village")
+    tab.type("Village", "Kaya, Liptako")
+    tab.type("Asked on", "2027-03-02")
+    tab.type("Question", "Thorns")
+    tab.click("Save the question")
+    expect tab.texts(css(".day-field .field-error")) == ["That day hasn't come yet."]
+    expect joining(tab) == "Fencing"
+    tab.reload()
+    expect joining(tab) == "Fencing" and tab.value("Question") == "Thorns"
+  })
+}
+
+test "going to Ask on a bad connection doesn't choose the topic afresh" with scenarios, test_tabs {
+  play(() => {
+    (team, fencing) = team_with_fencing()
+    tab = team.bouba.open_tab("/topics/{fencing}")
+    tab.click("Add a village")
+    tab.click("Not this one")
+    tab.set_network(:late_reply(1500ms), only: "asking_choices")
+    tab.click("Ask")
+    expect joining(tab) is none
+    wait(5s)
+    expect joining(tab) is none and tab.address() == "/ask"
+  })
+}
+
+test "words that were left unsaved are back when Add a village is pressed again"
+    with scenarios, test_tabs {
+  play(() => {
+    (team, fencing) = team_with_fencing()
+    tab = team.bouba.open_tab("/topics/{fencing}")
+    tab.click("Add a village")
+    tab.type("Question", "Thorns")
+    for link in ["Board", "Fencing", "Add a village"] { tab.click(link) }
+    expect joining(tab) == "Fencing" and tab.value("Question") == "Thorns"
+  })
+}
+
+test "Add a village works for one question even if the browser can store nothing"
+    with scenarios, test_tabs {
+  play(() => {
+    (team, fencing) = team_with_fencing()
+    tab = team.bouba.open_tab("/topics/{fencing}")
+    tab.set_storage_full(true)
+    tab.click("Add a village")
+    save_for_kaya(tab, "Thorns")
+    expect to_tell(team, team.kaya) == ["Fencing 2"]
+    tab.reload()
+    expect joining(tab) is none
   })
 }
 

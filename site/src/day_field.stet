@@ -42,9 +42,13 @@ pub view DayField(label: Str, form_id: Str, name: HtmlName, last_day: Date? = no
         on.input={if value is not none { @press = none }}
       />
     </label>
-    <button type="button" aria-busy={@press == :waiting} on.click={@press = :waiting}>"Today"</button>
+    <button type="button" aria-busy={@press == :waiting} on.click={@press = :waiting}>
+      "Today"
+    </button>
     if @press == :unsure {
-      <small class="field-error" role="alert">"Today's date couldn't be checked. Type the day."</small>
+      <small class="field-error" role="alert">
+        "Today's date couldn't be checked. Type the day."
+      </small>
     }
   </div>
 }
