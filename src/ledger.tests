@@ -1,16 +1,19 @@
 // Plays generated histories on the real server, and compares each village's list with a plain model
 // that keeps its own books. The model counts days, and knows nothing of indexes.
+import calls { Seen }
 import extra/data_table { Query }
-import server/scenarios { wait }
+import server/scenarios { TestClient, wait }
 import ./attempts
 import ./board { TopicSummary }
 import ./grouping
-import ./helpers { Team, answer, answered_topic, ask, days_ago, new_team, tell }
+import ./helpers {
+  Team, all_heard, answer, answered_topic, ask, days_ago, errand_on_list, new_team, tell,
+}
 import ./history { OutcomeCounts }
 import ./main { play }
 import ./questions { Asking }
 import ./records { Outcome, Reason }
-import ./tellings
+import ./tellings { Errand, Report }
 import ./topics
 import ./visits
 import ./waits
@@ -61,6 +64,8 @@ data Told {
   day: Int,
   version: Int,
   marks: List<(Text, Mark)>,
+  by: Text,
+  took_card_off: Bool = false,
   outdated_on: Int? = none,
 }
 
@@ -245,17 +250,25 @@ fn Model.tell(edit self, village: Int, topic: Int, delay: Int, marks: Marks = [:
     return
   }
 
-  id = tell(@team.awa, @villages[village], @topics[topic], @today - day, except: outcomes)
-  @told.push(Told { id, village, topic, day, version: @versions[topic], marks: given })
+  // Dori's two agents take turns.
+  by: Text = if village == 1 and @told.size % 2 == 1 { "bouba" } else { "awa" }
+  id = tell(@agent(by), @villages[village], @topics[topic], @today - day, except: outcomes)
+  @told.push(Told { id, village, topic, day, version: @versions[topic], marks: given, by })
   for edit it in @asked {
     if given.has((it.id, :heard)) { it.heard_in = id }
     if given.has((it.id, :did_not_fit)) { (it.topic, it.left_in_inbox_by) = (none, id) }
   }
+
+  @told[@told.size - 1].took_card_off = @days_owed(village, topic) is none
+}
+
+fn Model.agent(self, name: Str) -> TestClient {
+  if name == "awa" { @team.awa } else { @team.bouba }
 }
 
 fn Model.undo(edit self, index: Int) {
   undone = @told.remove(index)
-  @team.awa.send(Server.tellings.undo(undone.id))
+  @agent(undone.by).send(Server.tellings.undo(undone.id))
   for edit it in @asked {
     if it.heard_in == undone.id { it.heard_in = none }
     if it.left_in_inbox_by == undone.id { (it.topic, it.left_in_inbox_by) = (undone.topic, none) }
@@ -384,6 +397,76 @@ test "a question that's sent back goes just where the model says" (turns: [Turn;
         :reword(topic) => :reword(topic)
         :next_day => :next_day
       })
+    }
+  })
+}
+
+// These are all about Dori's card for the second topic, which an agent may have opened at any time.
+type CardStep =
+  | ask
+  | tell(Marks)
+  | move(question: u8, topic: Which?)
+  | move_all
+  | tell_other_topic(Mark)
+  | undo(telling: u8)
+  | correct
+
+// `earlier` has the ids of the tellings that had been recorded by then.
+data OpenCard { errand: Errand, earlier: List<Text> }
+
+fn Model.check_refusal(self, card: OpenCard, message: Str) {
+  tellings_here = @told.filter(it => it.village == 1 and it.topic == 1)
+  untold = @asked.filter(it => {
+    card.errand.question_ids.has(it.id)
+      and not tellings_here.any(told => it.heard_in == told.id or it.left_in_inbox_by == told.id)
+  })
+
+  last = tellings_here.last_where(it => not card.earlier.has(it.id))
+  if untold.any(it => it.heard_in is none) {
+    expect message.contains("left the topic") and message.ends_with("n't been heard.")
+  } else if not untold.is_empty() {
+    expect message.contains("left the topic") and message.ends_with("been heard in another.")
+  } else if last is some(told) and told.took_card_off {
+    expect message == "{told.by} has already recorded this as told."
+  } else if last is not none {
+    expect message.contains("left the topic")
+  } else {
+    expect message == "This village is no longer in that topic."
+  }
+}
+
+test "a card that has left the list is refused for the reason that the model gives" (
+  steps: [CardStep; 12],
+) with scenarios {
+  set_time_limit(5m)
+  play(() => {
+    var model = new_model(), cards = List<OpenCard>()
+    (bouba, dori, topic_id) = (copy model.team.bouba, copy model.villages[1], copy model.topics[1])
+    for step in [CardStep.ask] + steps.list() + [CardStep.ask, :move_all] {
+      model.apply(match step {
+        :ask => :ask_in_topic(1, 0, 1)
+        :tell(marks) => :tell_with(1, 1, 0, marks)
+        :move(question, topic) => :move(question, topic)
+        :move_all => :move_all(1)
+        :tell_other_topic(mark) => :tell_with(1, 0, 0, [mark; 3])
+        :undo(telling) => :undo_any_telling(telling)
+        :correct => :correct(1)
+      })
+
+      if model.days_owed(1, 1) is not none {
+        errand = errand_on_list(bouba, dori, topic_id)
+        cards.push(OpenCard { errand, earlier: model.told.map(it => copy it.id) })
+        continue
+      }
+
+      for card in cards {
+        report = Report { told_on: days_ago(0), version: card.errand.latest_version }
+        telling = Server.tellings.tell(Seen.of(card.errand), report, all_heard(card.errand))
+        attempt = Server.attempts.record(dori, topic_id, days_ago(0), "Rain")
+        for call in [telling, attempt] {
+          model.check_refusal(card, bouba.post_call(call).text_at("message"))
+        }
+      }
     }
   })
 }
