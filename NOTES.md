@@ -68,6 +68,7 @@ Coordinators are trusted. One could see farmers' names by assigning a second acc
 - Undoing a telling deletes its note, outcomes and reasons, and reopens its questions with their whole wait, even if there was a later telling. A question that it sent back returns to the topic with its earlier day of joining. One that has been grouped or withdrawn since stays where it is, even if that's the inbox again. The confirmation says so.
 - "Undo" is offered to just those who may. For someone else's telling, the confirmation names who recorded it, and says that their note is deleted.
 - An attempt has a day and a reason. The day can't be in the future, or before the topic was first answered. None is recorded once the answer has left the village's list, and the agent is told why. An attempt changes no wait, flag, "Last told" or owed correction.
+- If a card has left the list when its telling or attempt arrives, nothing is saved. If any of its questions was moved or taken out, the refusal names no colleague. It quotes or counts those that haven't been heard, or else says that they've been heard in another topic. It names a colleague only if their telling took the card off the list. Nobody is told that a question was told when it wasn't.
 - A card shows how many attempts are dated after the topic's last telling there, or all of them if there's been none, so one on the day of that telling isn't counted. It gives the day, agent and reason of the latest, which on a tie is the one recorded last.
 - A village's history lists its attempts, and gives each telling's count of each outcome.
 - A reason isn't blank, and has up to 1,000 characters. Everyone with a role can read it, and the form says so.

@@ -9,8 +9,9 @@ import ./owed
 import ./records { Attempt, Reason }
 import ./rules
 import ./state { State }
-import ./tellings
+import ./too_late
 
+// `card_ids` are the questions that the agent's card had, which only serve to explain a refusal.
 export mutation record(
   edit db: State,
   edit tx: Tx,
@@ -18,6 +19,7 @@ export mutation record(
   topic_id: Text,
   tried_on: Date,
   reason: Reason,
+  card_ids: List<Text> = [],
 ) -> Text {
   claim succeeds
     == (rules.is_agent_of(old db, old tx, village_id)
@@ -38,7 +40,10 @@ export mutation record(
   agent = access.actor(tx, :carry)
   access.check_assigned(db, agent, village_id)
   thread = ledger.thread_of(db, agent, village_id, topic_id)
-  tellings.check_is_owed(db, thread)
+  if thread.waiting_since() is none {
+    fail too_late.refusal(db, agent, village_id, topic_id, card_ids)
+  }
+
   first = thread.answers.first() else fail calls.invalid("That answer hasn't been written yet.")
   if tried_on > time.date(tx.now) { fail wrong_day("That day hasn't come yet.") }
   if tried_on < first.written_on {

@@ -7,6 +7,7 @@ import ./main { play }
 import ./villages
 import ./visits
 import ./waits
+import ./tellings
 
 fn attempt(fencing: Fencing, agent: TestClient, day: Int, reason: Reason = "Rain") -> Text {
   agent.send(Server.attempts.record(fencing.team.dori, fencing.id, march(day), reason))

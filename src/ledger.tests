@@ -462,7 +462,13 @@ test "a card that has left the list is refused for the reason that the model giv
       for card in cards {
         report = Report { told_on: days_ago(0), version: card.errand.latest_version }
         telling = Server.tellings.tell(Seen.of(card.errand), report, all_heard(card.errand))
-        attempt = Server.attempts.record(dori, topic_id, days_ago(0), "Rain")
+        attempt = Server.attempts.record(
+          dori,
+          topic_id,
+          days_ago(0),
+          "Rain",
+          card_ids: card.errand.question_ids,
+        )
         for call in [telling, attempt] {
           model.check_refusal(card, bouba.post_call(call).text_at("message"))
         }

@@ -200,7 +200,9 @@ test "a question that's told just as it's moved is either heard or moved" with s
     if replies[teller].status() == 200 {
       expect replies[1 - teller].contains("has been heard") and asked_in(team, fencing) == ["Wind"]
     } else {
-      expect replies[teller].contains("This village is no longer in that topic.")
+      expect replies[teller].contains(
+        "The question “Wind” has left the topic, and hasn't been heard."
+      )
       expect asked_in(team, hedges) == ["Goats", "Thorns", "Wind"]
     }
   })

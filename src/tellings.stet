@@ -3,7 +3,6 @@ import calls { Seen }
 import time { Date }
 import server/backend { Tx }
 import ./access { Member }
-import ./account
 import ./ledger
 import ./outcomes
 import ./owed
@@ -12,6 +11,7 @@ import ./records { Label, Note, Outcome, Question, QuestionText, Telling, Versio
 import ./rules
 import ./state { State }
 import ./thread { Thread }
+import ./too_late
 
 // What an agent's list said was to be told. If the answer is changed or another question joins it,
 // they have to look again before they record it.
@@ -157,7 +157,10 @@ fn check_telling(db: State, agent: Member, seen: Seen<Errand>, telling: Telling,
   Telling { village_id, topic_id, .. } = telling
   thread = ledger.thread_of(db, agent, village_id, topic_id)
   proof threads_judge_as_rows_do(db, thread, telling, today)
-  check_is_owed(db, thread)
+  if thread.waiting_since() is none {
+    fail too_late.refusal(db, agent, village_id, topic_id, seen.value.question_ids)
+  }
+
   check_is_current(db, agent, seen)
   check_report(thread, telling, today)
   outcomes.check(db, agent, telling)
@@ -173,14 +176,6 @@ fn check_is_current(db: State, agent: Member, seen: Seen<Errand>) {
   }
 
   seen.check_unchanged(current)
-}
-
-pub fn check_is_owed(db: State, thread: Thread) {
-  claim succeeds == (thread.waiting_since() is not none)
-
-  if thread.waiting_since() is not none { return }
-  last = thread.tellings.last() else fail calls.invalid("This village is no longer in that topic.")
-  fail calls.invalid("{account.name_of(db, last.told_by)} has already recorded this as told.")
 }
 
 fn check_report(thread: Thread, telling: Telling, today: Date) {

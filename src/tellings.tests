@@ -65,6 +65,8 @@ test "a topic can't be told before it's answered, or in a village that didn't as
     expect team.awa.send(telling(early)) fails e
       and e.message == "That answer hasn't been written yet."
     expect team.awa.send(telling(Errand { ..early, topic_id: answered })) fails e
+      and e.message == "The question “Wells?” has left the topic, and hasn't been heard."
+    expect team.awa.send(telling(Errand { ..early, topic_id: answered, question_ids: [] })) fails e
       and e.message == "This village is no longer in that topic."
   })
 }

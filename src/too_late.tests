@@ -3,10 +3,11 @@
 import test_tabs { BrowserTab, css }
 import server/scenarios { wait }
 import ./grouping
-import ./helpers { Team, answered_topic, ask, new_team, tell, wait_until }
+import ./helpers { Team, answered_topic, ask, march, new_team, tell, wait_until }
 import ./history
 import ./main { play }
 import ./waits
+import ./attempts
 
 // On March 2, Awa told Dori about Fencing. Wind was heard, and Goats wasn't reached.
 data HalfTold { team: Team, fencing: Text, hedges: Text, goats: Text }
@@ -46,6 +47,8 @@ fn history_of_dori(team: Team) -> List<Text> {
     + team.awa.send(Server.history.attempts_at(team.dori)).map(it => copy it.reason)
 }
 
+const goats_has_left = "The question “Goats” has left the topic, and hasn't been heard."
+
 test "an agent is told that a question has left the topic, and not that a colleague told it"
     with scenarios, test_tabs {
   (is_telling, is_moved) = (each(true, false), each(true, false))
@@ -59,10 +62,7 @@ test "an agent is told that a question has left the topic, and not that a collea
       }
     })
 
-    expect tab.has_text(
-      css("#notices"),
-      "The question “Goats” has left the topic, and hasn't been heard.",
-    )
+    expect tab.has_text(css("#notices"), goats_has_left)
     expect not tab.has_text(css("#notices"), "awa")
     expect history_of_dori(team) == ["awa 2027-03-02"]
     rows = team.awa.send(Server.waits.overview()).villages.filter(it => it.village.id == team.dori)
@@ -78,5 +78,39 @@ test "an agent is told of a colleague whose telling took the card off the list"
     tab = send_too_late(team, is_telling, () => { _ = tell(team.awa, team.dori, fencing) })
     expect tab.has_text(css("#notices"), "awa has already recorded this as told.")
     expect history_of_dori(team) == ["awa 2027-03-06", "awa 2027-03-02"]
+  })
+}
+
+test "a colleague's telling isn't taken to cover a question that had left before it"
+    with scenarios, test_tabs {
+  is_telling = each(true, false)
+  play(() => {
+    HalfTold { team, fencing, goats, .. } = half_told()
+    team.fanta.send(Server.grouping.add_to_topic([ask(team.awa, team.dori, "Sheep", 0)], fencing))
+    tab = send_too_late(team, is_telling, () => {
+      team.fanta.send(Server.grouping.take_out(goats, fencing))
+      _ = tell(team.awa, team.dori, fencing)
+    })
+
+    expect tab.has_text(css("#notices"), goats_has_left)
+      and not tab.has_text(css("#notices"), "awa")
+  })
+}
+
+test "the refusal counts the questions that have left, and knows if they've been heard since"
+    with scenarios {
+  play(() => {
+    HalfTold { team, fencing, hedges, goats } = half_told()
+    sheep = ask(team.awa, team.dori, "Sheep", 0)
+    team.fanta.send(Server.grouping.add_to_topic([sheep], fencing))
+    trying = Server.attempts.record(team.dori, fencing, march(6), "Rain", card_ids: [goats, sheep])
+    _ = team.fanta.send(Server.grouping.move_all(fencing, hedges))
+    expect team.bouba.send(trying) fails e
+      and e.message == "2 questions have left the topic, and haven't been heard."
+    _ = tell(team.awa, team.dori, hedges, except: [(goats, :not_reached)])
+    expect team.bouba.send(trying) fails e and e.message == goats_has_left
+    _ = tell(team.awa, team.dori, hedges)
+    expect team.bouba.send(trying) fails e
+      and e.message == "2 questions have left the topic, and been heard in another."
   })
 }

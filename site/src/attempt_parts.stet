@@ -4,6 +4,7 @@ import time { Date }
 import widgets/toasts
 import ../../src/attempts { RecentAttempts }
 import ../../src/records { Reason }
+import ../../src/tellings { Errand }
 import ../../src/visits { Delivery }
 import ./day_field { DayField, with_local_days }
 
@@ -22,8 +23,13 @@ pub view AttemptForm(delivery: Delivery, last_day: Date?, on.tried: Date, on.can
   live form_id = "attempt-{delivery.topic_id}"
 
   fn record(tried_on: Date, reason: Reason) {
+    Errand { village_id, topic_id, question_ids, .. } = delivery.errand
     _ = await Server.attempts.record(
-      delivery.errand.village_id, delivery.topic_id, tried_on, reason,
+      village_id,
+      topic_id,
+      tried_on,
+      reason,
+      card_ids: question_ids,
     ) catch e {
       fail with_local_days(e)
     }
