@@ -1,7 +1,10 @@
+import test_tabs { BrowserTab, css }
 import server/scenarios
-import ./helpers { answered_topic, ask, new_team, new_topic }
+import ./helpers { Team, answered_topic, ask, in_inbox, new_team, new_topic, team_with_fencing }
 import ./main { play }
 import ./records { Title }
+import ./grouping
+import ./visits
 
 test "topics are suggested by their questions or their titles, best first" with scenarios {
   play(() => {
@@ -38,6 +41,77 @@ test "a topic that's left out doesn't use up one of the four places" with scenar
     ]))
     found = team.fanta.send(Server.suggestions.for_text("goats", except_id: ids[4]))
     expect found.map(it => copy it.id) == ids[..4].reversed()
+  })
+}
+
+// Hedges had Kaya's one question, which has been moved to Fencing or else taken out.
+fn with_emptied_hedges(is_moved: Bool, is_answered: Bool) -> (Team, Text) {
+  (team, fencing) = team_with_fencing()
+  thorns = ask(team.bouba, team.kaya, "Thorns", 1)
+  hedges = if is_answered {
+    answered_topic(team, "Hedges", [thorns])
+  } else {
+    new_topic(team, "Hedges", [thorns])
+  }
+
+  if is_moved {
+    _ = team.fanta.send(Server.grouping.move_all(hedges, fencing))
+  } else {
+    team.fanta.send(Server.grouping.take_out(thorns, hedges))
+  }
+
+  (team, fencing)
+}
+
+fn ask_about_hedges(team: Team) -> BrowserTab {
+  tab = team.awa.open_tab("/ask?village={team.tera}")
+  tab.click("Today")
+  tab.type("Question", "How do we grow hedges?")
+  scenarios.wait(2s)
+  tab
+}
+
+test "a topic that has left the board isn't offered for asking, grouping or moving"
+    with scenarios, test_tabs {
+  is_moved = each(true, false)
+  play(() => {
+    (team, fencing) = with_emptied_hedges(is_moved, false)
+    asking = ask_about_hedges(team)
+    expect asking.count(css(".suggestion")) == 0
+    asking.click("Save the question")
+    expect in_inbox(team).has("How do we grow hedges? 0")
+
+    grouping_tab = team.fanta.open_tab("/inbox")
+    grouping_tab.click("Select How do we grow hedges?")
+    grouping_tab.click("Put in a topic")
+    grouping_tab.type("Or find a topic on the board", "Hedges")
+    expect grouping_tab.is_visible("Nothing on the board looks like this.")
+
+    moving = team.fanta.open_tab("/topics/{fencing}")
+    moving.click("Move all to another topic")
+    moving.type("Find the other topic", "Hedges")
+    expect moving.is_visible("Nothing on the board looks like this.")
+  })
+}
+
+test "an emptied topic is still offered if it has an answer" with scenarios, test_tabs {
+  play(() => {
+    tab = ask_about_hedges(with_emptied_hedges(true, true).0)
+    expect tab.texts(css(".suggestion > *")) == ["Hedges", "Sow in June."]
+  })
+}
+
+test "a question still joins a topic that was chosen before it was emptied"
+    with scenarios, test_tabs {
+  play(() => {
+    (team, fencing) = team_with_fencing()
+    hedges = new_topic(team, "Hedges", [ask(team.bouba, team.kaya, "Thorns", 1)])
+    tab = ask_about_hedges(team)
+    tab.click("Same as Hedges")
+    _ = team.fanta.send(Server.grouping.move_all(hedges, fencing))
+    scenarios.wait(5s)
+    tab.click("Save the question")
+    expect team.awa.send(Server.visits.plan(team.tera)).unanswered[0].topic?.id == hedges
   })
 }
 
