@@ -1,10 +1,12 @@
 import test_tabs { BrowserTab, css }
+import extra/data_table { Query }
 import server/scenarios
 import ./helpers { Team, answered_topic, ask, in_inbox, new_team, new_topic, team_with_fencing }
 import ./main { play }
 import ./records { Title }
 import ./grouping
 import ./visits
+import ./board
 
 test "topics are suggested by their questions or their titles, best first" with scenarios {
   play(() => {
@@ -112,6 +114,40 @@ test "a question still joins a topic that was chosen before it was emptied"
     scenarios.wait(5s)
     tab.click("Save the question")
     expect team.awa.send(Server.visits.plan(team.tera)).unanswered[0].topic?.id == hedges
+  })
+}
+
+// What becomes of a topic's one question.
+type Fate = stays | is_moved | is_taken_out
+
+test "the places go to the newest matches that have a question or an answer, as the board has" (
+  drawn: [(Fate, Bool); 7],
+) with scenarios {
+  set_time_limit(2m)
+  play(() => {
+    (team, fencing) = team_with_fencing()
+    var expected = List<Text>()
+    for (fate, is_answered) in drawn.list() + [(Fate.is_moved, false)] {
+      asked = ask(team.awa, team.tera, "Why?", 1)
+      id = if is_answered {
+        answered_topic(team, "Hedges", [asked])
+      } else {
+        new_topic(team, "Hedges", [asked])
+      }
+
+      match fate {
+        :stays => {}
+        :is_moved => _ = team.fanta.send(Server.grouping.move_all(id, fencing))
+        :is_taken_out => team.fanta.send(Server.grouping.take_out(asked, id))
+      }
+
+      if fate is :stays or is_answered { expected.insert(0, id) }
+      found = team.awa.send(Server.suggestions.for_text("Hedges")).map(it => copy it.id)
+      expect found == expected[..min(4, expected.size)]
+    }
+
+    on_board = team.awa.send(Server.board.page(Query {})).rows.map(it => copy it.id)
+    expect on_board.sorted() == (expected + [fencing]).sorted()
   })
 }
 
