@@ -76,6 +76,7 @@ Coordinators are trusted. One could see farmers' names by assigning a second acc
 - An agronomist says whether an edit is a correction, and is asked again if a colleague saves another version first.
 - A correction's wait counts from the day that it was written, or from the day that the village first asked about the topic or was told of it, if that's later. A question that has left the topic isn't counted for that. The wait counts toward neglect, but not toward the typical wait, which is the median over the questions heard in the last 90 days.
 - At most four topics are suggested for a question or a search. One whose whole title was typed comes first.
+- A topic with neither a question nor an answer isn't on the board, and isn't suggested or found when asking, grouping or moving, so it uses none of the four places. An emptied topic that has an answer is still offered. A question for which either was already chosen still joins it.
 - A withdrawn question stays listed under its village, but the farmer's name is erased.
 - An agent who is disabled or given another role loses their villages.
 - Where two field agents have the same name, whatever its capitals, accents or spacing, the coordinator's Villages screen shows each one's email address beside it, both in the list for assigning and once they're assigned. A disabled agent counts as a namesake. Other agents are shown by name alone. Typing part of an address finds any agent in that list.

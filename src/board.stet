@@ -57,15 +57,20 @@ export query page(user: User, db: State, now: Now, query: Query) -> ServerPage<T
   for (id, topic) in access.topics(db, member).reversed() {
     invariant every it in found { it.stage == topics.true_stage(db, it.id) }
 
-    if not has_words(db, member, id, topic, words) { continue }
-    row = summary(db, member, time.date(now), id, topic)
+    if not is_listed(db, member, id, topic) or not has_words(db, member, id, topic, words) {
+      continue
+    }
 
-    // A topic that has neither a question nor an answer has nothing left to read.
-    if row.stage is :unused and topic.answers.is_empty() { continue }
+    row = summary(db, member, time.date(now), id, topic)
     if stages.is_empty() or stages.has(row.stage.name) { found.push(row) }
   }
 
   query.page_of(in_order(found, query.order("-longest_wait")))
+}
+
+// A topic that has neither a question nor an answer has nothing left to read, or to join.
+pub fn is_listed(db: State, member: Member, id: Str, topic: Topic) -> Bool {
+  not topic.answers.is_empty() or not access.question_ids_in(db, member, id).is_empty()
 }
 
 // The search looks in the title, the current answer and the questions.

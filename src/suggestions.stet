@@ -1,7 +1,8 @@
-// Finds the topics that a question might belong to.
+// Finds the topics on the board that a question might belong to.
 import server/backend { User }
 import ../share/likeness
 import ./access { Member }
+import ./board
 import ./records { Topic }
 import ./state { State }
 
@@ -28,7 +29,7 @@ export query for_text(
   (wanted, spelled) = (likeness.keywords(text), likeness.spelling(text))
   var scored = List<(Int, Suggestion)>()
   for (id, topic) in access.topics(db, member).reversed() {
-    if except_id == id { continue }
+    if except_id == id or not board.is_listed(db, member, id, topic) { continue }
     score = best_score(db, member, id, topic, wanted) + title_score(topic, spelled)
     if score > 0 { scored.push((score, Suggestion(id, topic))) }
   }
