@@ -46,7 +46,9 @@ fn cause(db: State, agent: Member, village_id: Str, topic_id: Str, card_ids: [Te
 
   tellings = access.tellings_of_thread(db, agent, village_id, topic_id)
   telling_ids = Set.of(tellings.map(row => copy row.0))
+  prove every id in telling_ids { owed.told(db, village_id, topic_id, id) is not none }
   untold = card_ids.filter(id => not is_settled_by(access.question(db, agent, id), telling_ids))
+  prove every id in card_ids { untold.has(id) or was_told(db, village_id, topic_id, id) }
   if not untold.is_empty() { return having_left(db, agent, untold) }
 
   // The card may also have been kept on the list by a question that joined it later.
