@@ -27,7 +27,7 @@ class Client:
     def __init__(self):
         self.cookie = ""
 
-    def call(self, export, **arguments):
+    def call(self, export, is_refused=False, **arguments):
         connection = http.client.HTTPConnection("127.0.0.1", PORT, timeout=30)
         connection.request("POST", f"/_calls/{export}", json.dumps(arguments), {
             "Content-Type": "application/json",
@@ -38,7 +38,7 @@ class Client:
         reply = connection.getresponse()
         body = reply.read()
         connection.close()
-        assert reply.status < 300, (export, reply.status, body)
+        assert reply.status == 400 if is_refused else reply.status < 300, (export, reply.status, body)
         self.cookie = reply.getheader("Set-Cookie", self.cookie).split(";")[0]
         return json.loads(body or "null")
 
@@ -131,6 +131,8 @@ def send_back_a_long_card(agent, agronomist, village_id):
     for marked in [{id: "heard" for id in ids}, misfits]:
         timed(agent, "tellings/undo", id=timed(agent, "tellings/tell", **telling, marked=marked))
     timed(agent, "tellings/tell", **telling, marked=misfits)
+    too_late = timed(agent, "tellings/tell", **telling, marked=misfits, is_refused=True)
+    assert too_late["message"] == "agent has already recorded this as told."
     assert len(timed(agent, "topics/get", id=topic_id)["standings"][0]["sent_back"]) == LONG_CARD
     assert len(timed(agronomist, "inbox/get")["to_group"]) == BACKLOG + LONG_CARD
     timed(agent, "visits/plan", village_id=village_id)
@@ -139,6 +141,10 @@ def send_back_a_long_card(agent, agronomist, village_id):
     change = {"was": change["now"], "now": {"title": "Long", "text": "Use wire."}}
     agronomist.call("answers/write", topic_id=topic_id, change=change, revision="rewording")
     timed(agronomist, "grouping/add_to_topic", question_ids=ids, topic_id=topic_id)
+    other_id = next(it["topic_id"] for it in visit["deliveries"] if it["topic_id"] != topic_id)
+    agronomist.call("grouping/move_all", from_id=topic_id, to_id=other_id)
+    too_late = timed(agent, "attempts/record", **attempt, card_ids=ids, is_refused=True)
+    assert too_late["message"] == f"{LONG_CARD} questions have left the topic, and haven't been heard."
 
 
 def move_the_backlog(agronomist):
