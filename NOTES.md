@@ -1,10 +1,7 @@
 # Notes
 
 ## Open questions
-Each says what the app does until the owner decides otherwise.
-
-- **Should "Move all" take questions that have been heard?** The ticket says that every question moves, but rule 3 says that nobody moves one that has been heard, and by rules 8 and 9 it couldn't count as heard in the other topic. So those stay, the rest move, and the confirmation gives both numbers. If all have been heard, the move is refused with that reason.
-- **What if the other topic's latest answer didn't fit one of the questions that would move?** It can't rejoin that topic yet, so the whole move is refused, naming the question, as a grouping is. The agronomist can write a newer version or take that question out, and then move the rest.
+None.
 
 ## Rules that always hold
 A *topic* is a group of similar questions with one answer. A *telling* records that an agent told that answer in one village, with an *outcome* for each question: Heard, Not reached or Didn't fit. An *attempt* records that they couldn't tell it.
@@ -24,14 +21,14 @@ Coordinators are trusted. One could see farmers' names by assigning a second acc
 ### Questions
 1. Only an agent assigned to a village can ask for it, and only in their own name.
 2. A question keeps its village, its words and the day it was asked, however it's grouped, so joining a topic never changes the day that a wait counts from. Until it's heard or withdrawn, it waits from the day asked, whatever outcomes and attempts are recorded or undone. It's never deleted.
-3. An agent may put a question in a topic as they type it in, so that a known answer can be told on the same visit. Once it's saved, only an agronomist moves it into or out of a topic, apart from Didn't fit and the undoing of that. Nobody moves one that has been heard.
+3. An agent may put a question in a topic as they type it in, so that a known answer can be told on the same visit. It joins only a topic that they chose for that question. Once it's saved, only an agronomist moves it into or out of a topic, apart from Didn't fit and the undoing of that. Nobody moves one that has been heard.
 4. A question can only be withdrawn by one of its village's agents, while it's in no topic. It then stays withdrawn.
 5. Only a village's own agents see which farmer asked.
 
 ### Answers and tellings
 6. Only an agronomist writes an answer. Each version is dated the day that it's saved, and earlier ones are kept as they were.
 7. Only an agent assigned to a village can mark an answer as told there, or undo a telling there. While the agent who recorded a telling is assigned to its village, only they can undo it. While they aren't, any agent who is can. What counts is who is assigned at the moment of undoing. All of this holds for attempts too.
-8. A question is heard only when its village's agent marks it Heard in a new telling there, and never by a version that didn't fit it, or an older one. So a village that's added to an answered topic is owed a telling of its own, even if it has heard that answer before.
+8. A question is heard only when its village's agent marks it Heard in a new telling there, and never by a version that didn't fit it, or an older one. So a village that's added to an answered topic is owed a telling of its own, even if it has heard that answer before. Nobody is told that a question was told when it wasn't.
 9. Nothing is asked or told in the future, and nothing is heard before it was asked or answered. No question counts as heard on a day before it joined its topic. No question, telling or attempt is saved with a day that the agent didn't choose.
 10. A topic stays open until every village in it has heard the answer, and any correction. The agronomist marks a new version as a correction, and every village that heard an earlier one is then owed another telling.
 11. A visit lists the longest wait first, counted from the day that the village asked.
@@ -52,6 +49,7 @@ Coordinators are trusted. One could see farmers' names by assigning a second acc
 - A question that an agronomist puts in a topic, new or old, joins on that day. If it's taken out and put back, the latest day counts.
 - "Move all to another topic" is offered to an agronomist on a topic that has a question. She finds the other topic as when grouping. It needn't have an answer, and can't be the topic itself. The confirmation names both, counts the questions that will move, and says if the other had no answer when she chose it. Its count follows changes to the topic.
 - A move takes each unheard question that's in the topic when she confirms, and is refused if there's none. They join the other topic that day, and keep their farmers. She then sees its screen, and is told how many moved. A move that's refused or cancelled changes nothing.
+- Questions that have been heard stay behind, and the confirmation gives both numbers. If the other topic's latest answer didn't fit one that would move, the whole move is refused, naming that question.
 - Titles, answers, tellings and attempts don't move, so a village that was told the first topic is still owed its corrections. Nor does a question that it sent back, which an undoing still returns to it.
 - A topic's screen shows "Heard on" with the day, or else "Not heard yet", beside each question that's in it. One that it sent back shows "Sent back" instead.
 - A question that an agent types straight into a topic joins on the day asked. So does one that was saved in a topic before the app kept the day of joining.
@@ -68,7 +66,7 @@ Coordinators are trusted. One could see farmers' names by assigning a second acc
 - Undoing a telling deletes its note, outcomes and reasons, and reopens its questions with their whole wait, even if there was a later telling. A question that it sent back returns to the topic with its earlier day of joining. One that has been grouped or withdrawn since stays where it is, even if that's the inbox again. The confirmation says so.
 - "Undo" is offered to just those who may. For someone else's telling, the confirmation names who recorded it, and says that their note is deleted.
 - An attempt has a day and a reason. The day can't be in the future, or before the topic was first answered. None is recorded once the answer has left the village's list, and the agent is told why. An attempt changes no wait, flag, "Last told" or owed correction.
-- If a card has left the list when its telling or attempt arrives, nothing is saved. If any of its questions was moved or taken out, the refusal names no colleague. It quotes or counts those that haven't been heard, or else says that they've been heard in another topic. It names a colleague only if their telling took the card off the list. Nobody is told that a question was told when it wasn't.
+- If a card has left the list when its telling or attempt arrives, nothing is saved. If any of its questions was moved or taken out, the refusal names no colleague. It quotes or counts those that haven't been heard, or else says that they've been heard in another topic. It names a colleague only if their telling took the card off the list.
 - A card shows how many attempts are dated after the topic's last telling there, or all of them if there's been none, so one on the day of that telling isn't counted. It gives the day, agent and reason of the latest, which on a tie is the one recorded last.
 - A village's history lists its attempts, and gives each telling's count of each outcome.
 - A reason isn't blank, and has up to 1,000 characters. Everyone with a role can read it, and the form says so.

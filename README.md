@@ -53,6 +53,7 @@ These hold for every change that the server can make, including any that's added
 - A move takes all of the topic's unheard questions, and they join the other that day. Each keeps its village, its words and its farmer, and waits from the day asked. Nothing else that's saved changes, and a refused move changes nothing. The number that it reports is only tested.
 - A telling is saved as it was reported, with its outcomes and its follow-up. Saving the name of the farmer who asked the follow-up is only tested. A telling is refused unless it has a Heard or a Didn't fit, or carries a correction. A question that it doesn't mark Heard still waits from the day asked.
 - Undoing a telling deletes it with its outcomes and reasons, reopens just the questions that it settled, and returns just those that it sent back and that haven't been grouped or withdrawn since.
+- When a card has left the list, a colleague is picked to be named in the refusal only if they recorded a telling of that topic there with no Not reached, and each question on the card that the page sent was heard or sent back there. That it's the telling which took the card off the list, and the refusal's words and other reasons, are only tested.
 - An attempt is saved as it was reported. Recording or undoing one changes nothing else that's saved, and the waits and corrections below don't depend on attempts.
 - Disabling an agent, or giving them another role, takes away their villages, so their colleagues can undo their tellings. That isn't proved of a role that's changed by a new invitation, nor that such a person can't be assigned again.
 
@@ -80,15 +81,15 @@ A farmer's name is only private in its own field, and not if it's typed into a q
 - Rows that another release saved weren't covered by this one's proofs. So it starts only if their villages and topics exist, and none was heard before it joined its topic.
 
 ## What's only tested
-- The page: every screen as it's drawn, and what its forms send. That includes never choosing for someone the day asked or told, which version they read out, a question's outcome, or whether their edit is a correction. It also includes dropping a topic or a tick that no longer applies, and which field a refusal is shown at, with its days written as the page writes them. The same goes for a move's confirmation, that cancelling it changes nothing, and "Heard on" or "Not heard yet" beside a topic's questions.
-- The rest of what the queries return. That includes which topics the board lists and their waits there, the inbox, a village's history and its counts of outcomes, why a question was sent back, a card's count of attempts and its latest, "Last told", the monthly figures, being out of touch, the order of villages, which agents share a name, and the suggestions of similar questions.
+- The page: every screen as it's drawn, and what its forms send. That includes never choosing for someone the day asked or told, which version they read out, a question's outcome, or whether their edit is a correction. It includes that an open form keeps its day, and that "Today" enters the server's day or else asks for one. It also includes dropping a topic or a tick that no longer applies, even after a reload, Back or Forward, and which field a refusal is shown at, with its days written as the page writes them. The same goes for a move's confirmation, that cancelling it changes nothing, and "Heard on" or "Not heard yet" beside a topic's questions.
+- The rest of what the queries return. That includes which topics the board lists and their waits there, the inbox, a village's history and its counts of outcomes, why a question was sent back, a card's count of attempts and its latest, "Last told", the monthly figures, being out of touch, the order of villages, which agents share a name, and the suggestions of similar questions, which leave out a topic that isn't on the board.
 - That each role is refused the others' calls, that a newcomer sees nothing of the board, and that nobody but a coordinator is sent someone else's email address.
 - That a village's own agents do see its farmers' names.
 - Changes to villages and accounts: that valid ones are accepted, that a district's names differ, and that an invited agent loses their villages if the invitation is withdrawn, or sent again with another role.
 - Stale screens, two people acting at once, lost replies, crashes and restarts.
 - That the visits, the topics and the board match a plain model over generated histories, including outcomes, attempts, undoings, moves of a whole topic and tellings that are typed in late.
 - That a telling which was saved with no outcomes keeps what it settled.
-- That the main queries answer within two seconds with 100 villages and 4,300 questions, and the inbox with 3,000 to group. So do telling and undoing a card of 1,500 questions with the longest reasons, listing 2,000 attempts, and moving a topic of 3,000 questions. They took about 0.2 s at most when this was written. Their replies grow no faster than the data.
+- That the main queries answer within two seconds with 100 villages and 4,300 questions, and the inbox with 3,000 to group. So do telling and undoing a card of 1,500 questions with the longest reasons, refusing it once it has left the list, listing 2,000 attempts, and moving a topic of 3,000 questions. They took about 0.2 s at most when this was written. Their replies grow no faster than the data.
 
 ## Stet's parts
 The page uses the starter's look, data_table, dialog, toasts, menus, combobox, drafts, avatar and icons. The inbox is a list and not a data_table, since its questions run to several lines and are always in one order. A village is chosen with a plain select and not a combobox, since an agent has only a few. Undoing asks in a dialog of its own and not with `dialog.confirm`, which would close before an agent who is too late could be told why. So does a move, whose count also follows the topic while it's open. Stet has no part for charts, so those are drawn with CSS.
