@@ -35,7 +35,6 @@ textarea { min-height: 6rem }
 .day-field { display: grid; grid-template-columns: minmax(0, 1fr) auto; align-content: start; align-items: end; column-gap: .5rem }
 .day-field > button { grid-area: 1 / 2 }
 .day-field > .field-error { grid-column: 1 / -1 }
-.day-field > .field-error:has(~ .field-error) { display: none }
 .question q { display: block; quotes: none; white-space: pre-line }
 .question small { display: block; color: var(--muted-foreground) }
 .misfit, .attempts { margin-top: .35rem; padding-inline-start: .6rem; border-inline-start: 3px solid var(--laterite) }

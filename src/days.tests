@@ -458,7 +458,7 @@ test "Today asks for the day if midnight may have come since it was pressed"
   })
 }
 
-test "Today asks once for the day, and drops an earlier one, if the server doesn't answer"
+test "Today asks for the day, and drops an earlier one, if the server doesn't answer"
     with scenarios, test_tabs {
   play(() => {
     (team, tab) = with_three_cards()
@@ -468,8 +468,10 @@ test "Today asks once for the day, and drops an earlier one, if the server doesn
     tab.click("Today")
     wait(40s)
     expect is_asked_for(tab, "Told on")
-    save_telling(tab, "Sowing")
     expect tab.texts(css(".field-error")) == ["Today's date couldn't be checked. Type the day."]
+    save_telling(tab, "Sowing")
+    expect tab.texts(css(".day-field .field-error"))
+      == ["This is required.", "Today's date couldn't be checked. Type the day."]
     expect told_in_dori(team) == ["Fencing 2027-03-02"]
   })
 }
