@@ -1,5 +1,5 @@
 // Waits are only as true as the days that agents enter. These check that no form chooses one.
-import test_server { NetworkMode }
+import test_server
 import test_tabs { BrowserTab, css, in_row, open_blank_tab }
 import time { Date }
 import server/scenarios { wait }
@@ -394,10 +394,13 @@ type Minutes = Int where 0 <= it <= 2
 type Hours = Int where 0 <= it <= 30
 
 // A stalled connection answers calls, but brings no news by itself.
-table Signal | mode: NetworkMode {
-  good       | :ok
-  stalled    | :hold_streams
-  lost       | :offline
+type Signal = good | stalled | lost
+
+fn Signal.apply(self, tab: BrowserTab) {
+  tab.set_network(if self is :lost { :offline } else { :ok })
+  if self is :stalled {
+    tab.set_network(:lost_request(test_server.every_time), only: "/_calls/live", optional: true)
+  }
 }
 
 // Unseen time passes for the server alone, as if the phone slept or its clock was put back.
@@ -422,7 +425,7 @@ test "Today enters the server's day as it's pressed, or else asks for the day" (
     tab = team.awa.open_tab(entry.address(team), browser: "phone")
     entry.fill_in(tab)
     for (signal, gap) in presses {
-      tab.set_network(signal.mode, optional: true)
+      signal.apply(tab)
       match gap {
         :passes(minutes) => wait(1m * minutes)
         :passes_unseen(hours) => scenarios.move_clock(1h * hours)
