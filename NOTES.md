@@ -1,8 +1,5 @@
 # Notes
 
-## Open questions
-None.
-
 ## Rules that always hold
 A *topic* is a group of similar questions with one answer. A *telling* records that an agent told that answer in one village, with an *outcome* for each question: Heard, Not reached or Didn't fit. An *attempt* records that they couldn't tell it.
 
@@ -37,47 +34,41 @@ Coordinators are trusted. One could see farmers' names by assigning a second acc
 12. Only a coordinator changes villages or assigns agents.
 
 ## Other rules
-- A day is a day in UTC, which is within three hours of the clock anywhere in the Sahel. Waits are whole days.
-- A village is neglected once it has waited 30 days for anything. It's falling behind from 14 days, and out of touch if nothing was asked or told there for 60. The numbers are in share/limits.stet.
-- A question can be dated up to a year back, since agents type them in after a trip.
-- "Asked on", "Told on" and an attempt's "Tried on" start blank, and each has a "Today" button that fills it in and saves nothing. With no day, nothing is saved, the page says so at that field, and what was typed stays.
-- "Today" enters the UTC day on which it's pressed, by the server's clock. It clears the field while it asks the server, and a day that's typed meanwhile stays. If there's no answer, or midnight may have come between the press and the answer, the field stays blank and asks for the day to be typed. A day that's been entered doesn't move at midnight.
-- After a save, its day stays for the next entry on that screen, even if it's today. So a telling's or an attempt's form opens with the day of the last save there, or blank if there's been none. Once it's open, only the agent changes its day, and a blank one stays blank. Coming to the screen afresh, or to another village's list, starts blank again. A day that was left unsaved isn't put back either, even after a reload, but is quoted in a notice.
-- "Add a village" chooses its topic for one question. Going to "Ask" drops that topic, and keeps what has been typed, and any topic that the agent picked from the suggestions.
-- That choice ends once the tab saves a question, or the agent presses "Not this one" or picks a suggestion. Until then a reload keeps it, and Back returns to it. Afterwards only pressing "Add a village" again chooses it. A reload also ends it if it comes before the page has heard whether the question was saved, or if the browser can't store anything.
-- A question that has left the inbox comes back unticked, and the other ticks stay. The page has to have seen it go, so a tick stays if someone moves its question in and out while the page is hidden or offline.
-- A question that an agronomist puts in a topic, new or old, joins on that day. If it's taken out and put back, the latest day counts.
-- "Move all to another topic" is offered to an agronomist on a topic that has a question. She finds the other topic as when grouping. It needn't have an answer, and can't be the topic itself. The confirmation names both, counts the questions that will move, and says if the other had no answer when she chose it. Its count follows changes to the topic.
-- A move takes each unheard question that's in the topic when she confirms, and is refused if there's none. They join the other topic that day, and keep their farmers. She then sees its screen, and is told how many moved. A move that's refused or cancelled changes nothing.
-- Questions that have been heard stay behind, and the confirmation gives both numbers. If the other topic's latest answer didn't fit one that would move, the whole move is refused, naming that question.
-- Titles, answers, tellings and attempts don't move, so a village that was told the first topic is still owed its corrections. Nor does a question that it sent back, which an undoing still returns to it.
-- A topic's screen shows "Heard on" with the day, or else "Not heard yet", beside each question that's in it. One that it sent back shows "Sent back" instead.
-- A question that an agent types straight into a topic joins on the day asked. So does one that was saved in a topic before the app kept the day of joining.
-- A telling needs an outcome for each question on its card. None is chosen at first, and "All heard" fills them in and saves nothing. The printed list has boxes for them, and room for a reason. Outcomes that were left unsaved aren't put back, even after a reload.
-- Heard settles a question, and Not reached leaves it on the village's list. Didn't fit needs a reason, and sends it back to the inbox, where it counts toward neglect and not toward the typical wait.
-- A question that joined the topic after the day told can only be Not reached. Anything else is refused at that question, naming the day that it joined.
-- A telling needs one Heard or Didn't fit, or has to carry a correction. If every question joined after the day told, it's refused at its date, naming the earliest day of joining. Once it's saved, the village counts as told that version, and is owed later corrections.
-- A refusal saves nothing, keeps what was entered, and writes its days as the rest of the page does.
-- A question that was sent back is shown with the topic, version, agent, day told and reason, for each time that it didn't fit. The topic that it left goes on showing it, wherever it is now.
-- It's grouped or withdrawn like any other, but rejoins a topic that didn't fit only once that has a newer version than the one that didn't, wherever it has been meanwhile.
-- A topic whose answer fitted nobody is "Heard by all", once each village has been told and no question is left in it.
-- A telling that was saved before there were outcomes keeps what it settled, and counts those questions as Heard.
-- A follow-up is a new question from the same village, dated the day of the telling. It stays if the telling is undone.
-- Undoing a telling deletes its note, outcomes and reasons, and reopens its questions with their whole wait, even if there was a later telling. A question that it sent back returns to the topic with its earlier day of joining. One that has been grouped or withdrawn since stays where it is, even if that's the inbox again. The confirmation says so.
-- "Undo" is offered to just those who may. For someone else's telling, the confirmation names who recorded it, and says that their note is deleted.
-- An attempt has a day and a reason. The day can't be in the future, or before the topic was first answered. None is recorded once the answer has left the village's list, and the agent is told why. An attempt changes no wait, flag, "Last told" or owed correction.
-- If a card has left the list when its telling or attempt arrives, nothing is saved. If any of its questions was moved or taken out, the refusal names no colleague. It quotes or counts those that haven't been heard, or else says that they've been heard in another topic. It names a colleague only if their telling took the card off the list.
-- A card shows how many attempts are dated after the topic's last telling there, or all of them if there's been none, so one on the day of that telling isn't counted. It gives the day, agent and reason of the latest, which on a tie is the one recorded last.
-- A village's history lists its attempts, and gives each telling's count of each outcome.
-- A reason isn't blank, and has up to 1,000 characters. Everyone with a role can read it, and the form says so.
-- An agent says which version they read out, since a printed list may be older than the answer. If there are several, none is chosen for them. It can't be older than one that the village has heard, nor dated before the last telling there.
-- An agronomist says whether an edit is a correction, and is asked again if a colleague saves another version first.
-- A correction's wait counts from the day that it was written, or from the day that the village first asked about the topic or was told of it, if that's later. A question that has left the topic isn't counted for that. The wait counts toward neglect, but not toward the typical wait, which is the median over the questions heard in the last 90 days.
-- At most four topics are suggested for a question or a search. One whose whole title was typed comes first.
-- A topic with neither a question nor an answer isn't on the board, and isn't suggested or found when asking, grouping or moving, so it uses none of the four places. An emptied topic that has an answer is still offered. A question for which either was already chosen still joins it.
-- A withdrawn question stays listed under its village, but the farmer's name is erased.
-- An agent who is disabled or given another role loses their villages.
-- Where two field agents have the same name, whatever its capitals, accents or spacing, the coordinator's Villages screen shows each one's email address beside it, both in the list for assigning and once they're assigned. A disabled agent counts as a namesake. Other agents are shown by name alone. Typing part of an address finds any agent in that list.
-- Two villages in one district can't have the same name, whatever its capitals, accents or spacing.
-- A village can be renamed but not removed, so one that leaves the project stays on the board with whatever it's owed.
-- The page is only in English. Questions and answers can be typed in any language.
+
+### Days and waits
+- **A day** is a day in UTC, which is within three hours of the clock anywhere in the Sahel, and waits are whole days. A question can be dated up to a year back. An attempt can't be dated in the future, or before its topic was first answered.
+- **A form's day** starts blank, or with the day of the last save on that screen. Coming to the screen afresh, or to another village's list, starts blank again, and a day that was left unsaved is only quoted in a notice, even after a reload. Once a form is open, only the agent changes its day, even at midnight. With no day, it's refused at that field.
+- **"Today"** enters the day on which it's pressed, by the server's clock, and saves nothing. It clears the field while it asks the server, and a day that's typed meanwhile stays. If there's no answer, or midnight may have come in between, the field stays blank and asks for the day.
+- **A village is flagged** as falling behind once it has waited 14 days for anything, and as neglected at 30. It's out of touch if nothing was asked or told there for 60. The numbers are in share/limits.stet.
+- **The typical wait** is the median over the questions heard in the last 90 days. A correction, or a question that was sent back, counts toward neglect and not toward this.
+- **A correction's wait** counts from the day that it was written, or from the day that the village first asked about the topic or was told of it, if that's later. A question that has left the topic isn't counted for that.
+
+### Questions and topics
+- **A question joins a topic** on the day that an agronomist last put it there, by grouping or by a move. It joins on the day asked if an agent typed it straight in, or if it was saved before the app kept that day. It can rejoin a topic that didn't fit it only once that has a newer version than the one that didn't, wherever it has been meanwhile.
+- **"Add a village"** chooses its topic for one question. The choice ends once the tab saves a question, or the agent presses "Not this one" or picks a suggestion. Until then a reload keeps it, unless the browser can't store anything or the page hasn't yet heard whether a save worked. Going to "Ask" leaves the choice behind for Back to return to, and keeps what was typed and any suggestion that was picked.
+- **At most four topics are suggested** for a question or a search, and one whose whole title was typed comes first. A topic with neither a question nor an answer is neither on the board nor suggested, though a question for which it was already chosen still joins it.
+- **A tick in the inbox** goes when its question leaves, and the other ticks stay. The page has to have seen it go, so a tick stays if someone moves its question in and out while the page is hidden or offline.
+- **"Move all to another topic"** is offered on a topic that has a question, and takes those that are unheard when the agronomist confirms. She finds the other topic as when grouping, and it needn't have an answer. She then sees its screen, and is told how many moved. Only those questions move, with their farmers, so one that the first topic sent back still returns there by an undoing. The whole move is refused if there's none to move, if both topics are the same, or if one question can't rejoin the other topic, and that question is named.
+- **A move's confirmation** names both topics, and says if the other had no answer when it was chosen. It counts the questions that will move and those that will stay, and follows changes to the topic.
+- **A topic's screen** shows "Heard on" with the day, or else "Not heard yet", beside each question. It goes on showing one that it sent back, as "Sent back", though that doesn't keep the topic open.
+- **A question that was sent back** is grouped or withdrawn like any other. It's shown with the topic, version, agent, day told and reason, for each time that it didn't fit.
+- **A withdrawn question** stays listed under its village, but the farmer's name is erased.
+- **An agronomist says whether an edit is a correction,** and is asked again if a colleague saves another version first.
+
+### Tellings and attempts
+- **A telling needs an outcome for each question on its card.** None is chosen at first, or put back after a reload, and "All heard" fills them in and saves nothing. The printed list has boxes for them, and room for a reason. A question that joined after the day told can only be Not reached, and anything else is refused at that question, naming the day that it joined.
+- **A telling needs one Heard or Didn't fit, or has to carry a correction.** If every question joined after the day told, it's refused at its date, naming the earliest day of joining. Once it's saved, the village counts as told that version, and is owed later corrections.
+- **An agent says which version they read out,** since a printed list may be older than the answer. If there are several, none is chosen for them. It can't be older than one that the village has heard, nor dated before the last telling there.
+- **A follow-up** is a new question from the same village, dated the day of the telling.
+- **Didn't fit and an attempt each need a reason,** which isn't blank, and has up to 1,000 characters. The form says that everyone with a role can read it.
+- **A card counts its attempts** that are dated after the day of the topic's last telling there, or all of them if there's been none. It gives the day, agent and reason of the latest, which on a tie is the one recorded last. An attempt changes no flag, "Last told" or owed correction.
+- **A refusal** saves nothing, keeps what was entered, and writes its days as the rest of the page does.
+- **A card that has left the list** takes no telling or attempt. If any of its questions was moved or taken out, the refusal quotes or counts those that haven't been heard, or else says that they've been heard in another topic. Otherwise it names a colleague, but only if their telling took the card off the list.
+- **A village's history** lists its tellings and attempts, and offers "Undo" to just those who may. It counts each telling's outcomes, and one that was saved before there were outcomes counts what it settled as Heard.
+- **Undoing a telling** deletes its note, outcomes and reasons, and leaves its follow-up. Its questions reopen, even if there was a later telling. One that it sent back returns to the topic with its earlier day of joining, unless it has been grouped or withdrawn since, even if it's in the inbox again. The confirmation says so, and for someone else's telling names who recorded it.
+
+### Villages and people
+- **Two names are the same** whatever their capitals, accents or spacing. Two villages in one district can't share a name. Field agents can, and the coordinator's Villages screen then shows each one's email address, both in the list for assigning and once they're assigned. A disabled agent counts as a namesake. Typing part of an address finds any agent in that list.
+- **An agent who is disabled or given another role** loses their villages.
+- **A village can be renamed but not removed,** so one that leaves the project stays on the board with whatever it's owed.
+- **The page is only in English.** Questions and answers can be typed in any language.
