@@ -4,9 +4,9 @@ import test_tabs { BrowserTab, css, in_row, open_blank_tab }
 import time { Date }
 import server/scenarios { wait }
 import ./helpers {
-  Team, answer, answered_topic, ask, in_inbox, march, team_with_fencing, tell, wait_until,
+  Team, answer, answered_topic, ask, history_of, in_inbox, march, team_with_fencing, tell, told_in,
+  tried_in, wait_until,
 }
-import ./history
 import ./main { play }
 import ./tellings
 import ./attempts
@@ -90,10 +90,6 @@ fn after_a_trip() -> Team {
   team
 }
 
-fn told_in_dori(team: Team) -> List<Text> {
-  team.awa.send(Server.history.of_village(team.dori)).map(it => "{it.title} {it.told_on}")
-}
-
 test "a telling needs a day, which stays for that village's list" with scenarios, test_tabs {
   play(() => {
     team = after_a_trip()
@@ -104,10 +100,10 @@ test "a telling needs a day, which stays for that village's list" with scenarios
     tab.click("Record the telling")
     expect is_asked_for(tab, "Told on") and tab.value("How did it go? (optional)") == "All came."
     tab.click("Today")
-    expect told_in_dori(team) == []
+    expect history_of(team, team.dori) == []
 
     tab.click("Record the telling")
-    expect told_in_dori(team) == ["Fencing 2027-03-06"]
+    expect history_of(team, team.dori) == ["Fencing awa 2027-03-06"]
     expect tab.texts(css("tbody td:nth-child(4)")) == ["45 days"]
     wait(1s)
     tab.click("Mark as told: Sowing")
@@ -135,7 +131,7 @@ test "a slow save's day doesn't reach the next village's list" with scenarios, t
     wait(10s)
     tab.click("Tera")
     tab.click("Mark as told: Sowing")
-    expect told_in_dori(team) == ["Fencing 2027-03-06"] and tab.value("Told on") == ""
+    expect history_of(team, team.dori) == ["Fencing awa 2027-03-06"] and tab.value("Told on") == ""
   })
 }
 
@@ -158,7 +154,8 @@ test "a day that was chosen in one form isn't changed by saving another" with sc
     tab.click(in_row("Sowing", "Record the telling"))
     wait(1s)
     tab.click("Record the telling")
-    expect told_in_dori(team) == ["Wells 2027-03-06", "Sowing 2027-03-02", "Fencing 2027-03-06"]
+    expect history_of(team, team.dori)
+      == ["Wells awa 2027-03-06", "Sowing awa 2027-03-02", "Fencing awa 2027-03-06"]
   })
 }
 
@@ -172,10 +169,6 @@ fn with_three_cards() -> (Team, BrowserTab) {
   wait_until(6)
   tab = team.awa.open_tab("/visits/{team.dori}")
   (team, tab)
-}
-
-fn tried_in_dori(team: Team) -> List<Text> {
-  team.awa.send(Server.history.attempts_at(team.dori)).map(it => "{it.title} {it.tried_on}")
 }
 
 // These two fill in the rest of an open form, and save it.
@@ -211,8 +204,9 @@ test "a day that was carried into a form isn't changed by saving another"
     save_attempt(tab, "Wells")
     expect tab.value("Told on") == "2027-03-02"
     tab.click("Record the telling")
-    expect told_in_dori(team) == ["Sowing 2027-03-02", "Fencing 2027-03-02"]
-    expect team.awa.send(Server.history.of_village(team.dori))[0].days_waited == 6
+    expect history_of(team, team.dori)
+      == ["Sowing awa 2027-03-02", "Fencing awa 2027-03-02", "Wells awa 2027-03-05 Rain"]
+    expect told_in(team, team.dori)[0].days_waited == 6
   })
 }
 
@@ -233,7 +227,8 @@ test "a blank day stays blank until its form is opened again" with scenarios, te
     save_telling(tab, "Sowing")
     expect tab.value("Tried on") == "2027-03-02"
     save_attempt(tab, "Wells")
-    expect tried_in_dori(team) == ["Wells 2027-03-02"]
+    expect history_of(team, team.dori)
+      == ["Sowing awa 2027-03-04", "Fencing awa 2027-03-02", "Wells awa 2027-03-02 Rain"]
   })
 }
 
@@ -278,7 +273,8 @@ fn ListModel.apply(edit self, tab: BrowserTab, title: Str, step: FormStep) {
       _ = @forms.swap_remove(title)
     }
     :save => {
-      save_and_undo(@team, tab, title, kind, if day == "" { [] } else { ["{title} {day}"] })
+      line = "{title} awa {day}{if kind is :attempt { " Rain" } else { "" }}"
+      save_and_undo(@team, tab, title, kind, if day == "" { [] } else { [line] })
       if day == "" { return }
       _ = @forms.swap_remove(title)
       @last_saved = day
@@ -290,14 +286,10 @@ fn ListModel.apply(edit self, tab: BrowserTab, title: Str, step: FormStep) {
 // The undoing keeps the card on the list, and redraws it around the other forms.
 fn save_and_undo(team: Team, tab: BrowserTab, title: Str, kind: Kind, saved: List<Text>) {
   if kind is :telling { save_telling(tab, title) } else { save_attempt(tab, title) }
-  expect told_in_dori(team) + tried_in_dori(team) == saved
-  for it in team.awa.send(Server.history.of_village(team.dori)) {
-    team.awa.send(Server.tellings.undo(it.id))
-  }
+  expect history_of(team, team.dori) == saved
+  for it in told_in(team, team.dori) { team.awa.send(Server.tellings.undo(it.id)) }
 
-  for it in team.awa.send(Server.history.attempts_at(team.dori)) {
-    team.awa.send(Server.attempts.undo(it.id))
-  }
+  for it in tried_in(team, team.dori) { team.awa.send(Server.attempts.undo(it.id)) }
 }
 
 test "a form shows and saves the day that it opened with, until the agent changes that one" (
@@ -354,8 +346,8 @@ fn Entry.fill_in(self, tab: BrowserTab) {
 fn Entry.saved_days(self, team: Team) -> List<Date> {
   match self {
     :question => team.awa.send(Server.questions.unsorted_in(team.dori)).map(it => it.asked_on)
-    :telling => team.awa.send(Server.history.of_village(team.dori)).map(it => it.told_on)
-    :attempt => team.awa.send(Server.history.attempts_at(team.dori)).map(it => it.tried_on)
+    :telling => told_in(team, team.dori).map(it => it.told_on)
+    :attempt => tried_in(team, team.dori).map(it => it.tried_on)
   }
 }
 
@@ -475,7 +467,7 @@ test "Today asks for the day, and drops an earlier one, if the server doesn't an
     save_telling(tab, "Sowing")
     expect tab.texts(css(".day-field .field-error"))
       == ["This is required.", "Today's date couldn't be checked. Type the day."]
-    expect told_in_dori(team) == ["Fencing 2027-03-02"]
+    expect history_of(team, team.dori) == ["Fencing awa 2027-03-02"]
   })
 }
 
@@ -504,7 +496,8 @@ test "a late answer to Today doesn't undo what the agent has done since" with sc
       else => "2027-03-06"
     }
 
-    expect told_in_dori(team) == ["Fencing 2027-03-02"] and tab.count(css(".field-error")) == 0
+    expect history_of(team, team.dori) == ["Fencing awa 2027-03-02"]
+      and tab.count(css(".field-error")) == 0
   })
 }
 

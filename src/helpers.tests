@@ -6,6 +6,7 @@ import server/scenarios { TestClient, wait }
 import ./account { signed_in }
 import ./answers { Revision, Wording }
 import ./grouping
+import ./history { ShownAttempt, ShownTelling }
 import ./inbox
 import ./ledger { days_between }
 import ./people { invited }
@@ -104,6 +105,21 @@ pub fn to_tell(team: Team, village_id: Str) -> List<Text> {
   team.fanta.send(Server.visits.plan(village_id)).deliveries.map(it => {
     "{it.title} {it.days_waited}{if it.is_correction { " correction" } else { "" }}"
   })
+}
+
+// These two give a village's history, with the latest to be recorded first.
+pub fn told_in(team: Team, village_id: Str) -> List<ShownTelling> {
+  team.awa.send(Server.history.of_village(village_id))
+}
+
+pub fn tried_in(team: Team, village_id: Str) -> List<ShownAttempt> {
+  team.awa.send(Server.history.attempts_at(village_id))
+}
+
+// Gives each telling as its title, agent and day, and then each attempt as those and its reason.
+pub fn history_of(team: Team, village_id: Str) -> List<Text> {
+  told_in(team, village_id).map(it => "{it.title} {it.told_by} {it.told_on}")
+    + tried_in(team, village_id).map(it => "{it.title} {it.tried_by} {it.tried_on} {it.reason}")
 }
 
 pub fn errand_on_list(reader: TestClient, village_id: Str, topic_id: Str) -> Errand {

@@ -5,9 +5,8 @@ import server/scenarios { wait }
 import ./grouping
 import ./helpers {
   Team, answer, answered_topic, ask, days_ago, errand_on_list, march, new_team, tell, to_tell,
-  wait_until,
+  told_in, wait_until,
 }
-import ./history
 import ./ledger { days_between }
 import ./main { play }
 import ./questions { Asking }
@@ -95,7 +94,7 @@ test "a telling that would settle nothing is refused, with the day that the ques
       and e.field == "told_on"
       and e.message.ends_with("Its question joined the topic on 2027-03-05.")
 
-    expect team.awa.send(Server.history.of_village(team.dori)).is_empty()
+    expect told_in(team, team.dori).is_empty()
     expect team.awa.send(Server.questions.unsorted_in(team.dori)).is_empty()
     expect to_tell(team, team.dori) == ["Sowing 14"]
   })

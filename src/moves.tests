@@ -8,10 +8,9 @@ import ./attempts
 import ./board
 import ./grouping
 import ./helpers {
-  Team, answer, answered_topic, ask, days_ago, in_inbox, march, new_team, new_topic, tell, to_tell,
-  wait_until,
+  Team, answer, answered_topic, ask, days_ago, history_of, in_inbox, march, new_team, new_topic,
+  tell, to_tell, told_in, wait_until,
 }
-import ./history
 import ./inbox
 import ./main { play }
 import ./people { invited }
@@ -78,7 +77,7 @@ test "a moved question joins the other topic on the day of the move" with scenar
     _ = move_all(team, hedges, fencing)
     expect tell(team.bouba, team.kaya, fencing, age: 1) fails e and e.message.contains("2027-03-06")
     _ = tell(team.bouba, team.kaya, fencing)
-    expect team.bouba.send(Server.history.of_village(team.kaya))[0].days_waited == 25
+    expect told_in(team, team.kaya)[0].days_waited == 25
   })
 }
 
@@ -96,8 +95,7 @@ test "titles, answers and attempts stay where they are" with scenarios {
     answer(team, hedges, "Plant jujube.", :rewording)
     expect to_tell(team, team.dori) == ["Hedges 45"]
     expect team.awa.send(Server.visits.plan(team.dori)).deliveries[0].attempts is none
-    tried = team.awa.send(Server.history.attempts_at(team.dori))
-    expect tried.map(it => "{it.title} {it.tried_by}") == ["Fencing bouba"]
+    expect history_of(team, team.dori) == ["Fencing bouba 2027-03-05 Market day"]
   })
 }
 

@@ -2,8 +2,9 @@ import calls { Seen }
 import test_tabs { BrowserTab, css }
 import server/scenarios { wait }
 import ./grouping
-import ./helpers { answer, ask, errand_on_list, in_inbox, march, new_fencing, to_tell, wait_until }
-import ./history
+import ./helpers {
+  answer, ask, errand_on_list, in_inbox, march, new_fencing, to_tell, told_in, wait_until,
+}
 import ./main { play }
 import ./questions { Asking }
 import ./tellings { Report }
@@ -97,7 +98,7 @@ test "a refused telling saves nothing, and the form keeps its entries" with scen
 
     tab.click("All heard")
     expect chosen(tab) == ["Heard: Goats", "Heard: Termites", "Heard: Wind"]
-    expect team.awa.send(Server.history.of_village(team.dori)) == [] and in_inbox(team) == []
+    expect told_in(team, team.dori) == [] and in_inbox(team) == []
 
     tab.click("Record the telling")
     expect fencing.heard() == ["Goats 43", "Termites 23", "Wind 13"]

@@ -1,9 +1,8 @@
 // These tests break each rule in `State.rules` on purpose. The mutations never do, so nothing else
 // would notice if a rule were weakened or removed.
 import time { Date }
+import ./helpers { march }
 import ./records { Answer, AnswerText, Hearing, Outcome, SentBack }
-
-fn march(day: Int) -> Date { Date.of(2027, 3, day) else panic("no such day") }
 
 fn from_tera(asked_on: Date = march(2)) -> Question {
   Question { village_id: "tera", text: "When do we sow?", asked_on, typed_by: "awa" }

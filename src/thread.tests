@@ -1,6 +1,5 @@
+import ./helpers { march }
 import ./records { Hearing }
-
-fn march(day: Int) -> Date { Date.of(2027, 3, day) else panic("no such day") }
 
 fn asked(day: Int) -> Question {
   Question { village_id: "v", text: "Why?", asked_on: march(day), typed_by: "awa", topic_id: "t" }

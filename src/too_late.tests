@@ -3,8 +3,7 @@
 import test_tabs { BrowserTab, css }
 import server/scenarios { wait }
 import ./grouping
-import ./helpers { Team, answered_topic, ask, march, new_team, tell, wait_until }
-import ./history
+import ./helpers { Team, answered_topic, ask, history_of, march, new_team, tell, wait_until }
 import ./main { play }
 import ./waits
 import ./attempts
@@ -42,11 +41,6 @@ fn send_too_late(team: Team, is_telling: Bool, meanwhile: fn()) -> BrowserTab {
   tab
 }
 
-fn history_of_dori(team: Team) -> List<Text> {
-  team.awa.send(Server.history.of_village(team.dori)).map(it => "{it.told_by} {it.told_on}")
-    + team.awa.send(Server.history.attempts_at(team.dori)).map(it => copy it.reason)
-}
-
 const goats_has_left = "The question “Goats” has left the topic, and hasn't been heard."
 
 test "an agent is told that a question has left the topic, and not that a colleague told it"
@@ -64,7 +58,7 @@ test "an agent is told that a question has left the topic, and not that a collea
 
     expect tab.has_text(css("#notices"), goats_has_left)
     expect not tab.has_text(css("#notices"), "awa")
-    expect history_of_dori(team) == ["awa 2027-03-02"]
+    expect history_of(team, team.dori) == ["Fencing awa 2027-03-02"]
     rows = team.awa.send(Server.waits.overview()).villages.filter(it => it.village.id == team.dori)
     expect rows[0].open.map(it => it.days) == [45]
   })
@@ -77,7 +71,7 @@ test "an agent is told of a colleague whose telling took the card off the list"
     HalfTold { team, fencing, .. } = half_told()
     tab = send_too_late(team, is_telling, () => { _ = tell(team.awa, team.dori, fencing) })
     expect tab.has_text(css("#notices"), "awa has already recorded this as told.")
-    expect history_of_dori(team) == ["awa 2027-03-06", "awa 2027-03-02"]
+    expect history_of(team, team.dori) == ["Fencing awa 2027-03-06", "Fencing awa 2027-03-02"]
   })
 }
 

@@ -4,8 +4,7 @@
 import test_tabs { css }
 import server/scenarios { wait }
 import ./answers { Revision }
-import ./helpers { Team, answer, answered_topic, ask, new_team, tell, to_tell }
-import ./history
+import ./helpers { Team, answer, answered_topic, ask, new_team, tell, to_tell, told_in }
 import ./main { play }
 import ./topics
 
@@ -15,10 +14,6 @@ fn revise(team: Team, topic: Str, revision: Revision?) -> Int {
   answer(team, topic, "Version {count + 1}.", revision else return count)
   wait(5s)
   count + 1
-}
-
-fn recorded_versions(team: Team) -> List<Int> {
-  team.awa.send(Server.history.of_village(team.tera)).map(it => it.version)
 }
 
 test "a telling is only ever recorded with the version that was read out"
@@ -49,7 +44,7 @@ test "a telling is only ever recorded with the version that was read out"
       wait(1s)
     }
 
-    expect recorded_versions(team) == [read_out]
+    expect told_in(team, team.tera).map(it => it.version) == [read_out]
     is_outdated = during_the_trip == :correction or while_typing == :correction
     expect to_tell(team, team.tera).size == Int(is_outdated)
   })
