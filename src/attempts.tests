@@ -2,36 +2,36 @@ import tasks
 import test_tabs { css }
 import server/scenarios { TestClient, wait }
 import ./grouping
-import ./helpers { Fencing, answer, ask, march, new_fencing, new_topic, to_tell }
+import ./helpers { Scene, answer, ask, march, new_scene, new_topic, to_tell }
 import ./main { play }
 import ./villages
 import ./visits
 import ./waits
 import ./tellings
 
-fn attempt(fencing: Fencing, agent: TestClient, day: Int, reason: Reason = "Rain") -> Text {
-  agent.send(Server.attempts.record(fencing.team.dori, fencing.id, march(day), reason))
+fn attempt(scene: Scene, agent: TestClient, day: Int, reason: Reason = "Rain") -> Text {
+  agent.send(Server.attempts.record(scene.team.dori, scene.fencing, march(day), reason))
 }
 
-fn on_card(fencing: Fencing) -> Text? {
-  card = fencing.team.fanta.send(Server.visits.plan(fencing.team.dori)).deliveries[0]
+fn on_card(scene: Scene) -> Text? {
+  card = scene.team.fanta.send(Server.visits.plan(scene.team.dori)).deliveries[0]
   card.attempts.map(it => "{it.count}: {it.tried_by} {it.tried_on.day} {it.reason}")
 }
 
 test "an attempt is shown on its card, and changes no wait, flag or correction" with scenarios {
   play(() => {
-    fencing = new_fencing()
-    team = fencing.team
+    scene = new_scene([:goats, :termites, :wind])
+    team = scene.team
     before = team.fanta.send(Server.waits.overview())
-    expect on_card(fencing) is none
-    _ = attempt(fencing, team.bouba, 5, "Market day")
-    _ = attempt(fencing, team.awa, 3, "Road flooded")
-    expect on_card(fencing) == "2: bouba 5 Market day"
+    expect on_card(scene) is none
+    _ = attempt(scene, team.bouba, 5, "Market day")
+    _ = attempt(scene, team.awa, 3, "Road flooded")
+    expect on_card(scene) == "2: bouba 5 Market day"
     expect team.fanta.send(Server.waits.overview()) == before
     dori = before.villages[0]
     expect dori.attention is :neglected and dori.last_told_on is none
 
-    answer(team, fencing.id, "Use wire.", :correction)
+    answer(team, scene.fencing, "Use wire.", :correction)
     expect to_tell(team, team.dori) == ["Fencing 45"]
   })
 }
@@ -39,83 +39,83 @@ test "an attempt is shown on its card, and changes no wait, flag or correction" 
 test "a card counts the attempts dated after its last telling, and a tie goes to the last recorded"
     with scenarios {
   play(() => {
-    fencing = new_fencing()
-    team = fencing.team
-    for day in [3, 4] { _ = attempt(fencing, team.awa, day) }
-    telling = fencing.record(4, except: [(fencing.wind, :not_reached)])
-    expect on_card(fencing) is none
+    scene = new_scene([:goats, :termites, :wind])
+    team = scene.team
+    for day in [3, 4] { _ = attempt(scene, team.awa, day) }
+    telling = scene.record(4, except: [(scene.wind, :not_reached)])
+    expect on_card(scene) is none
 
-    _ = attempt(fencing, team.bouba, 5, "Wedding")
-    _ = attempt(fencing, team.awa, 5, "Funeral")
-    _ = attempt(fencing, team.bouba, 2)
-    expect on_card(fencing) == "2: awa 5 Funeral"
+    _ = attempt(scene, team.bouba, 5, "Wedding")
+    _ = attempt(scene, team.awa, 5, "Funeral")
+    _ = attempt(scene, team.bouba, 2)
+    expect on_card(scene) == "2: awa 5 Funeral"
     team.awa.send(Server.tellings.undo(telling))
-    expect on_card(fencing) == "5: awa 5 Funeral"
+    expect on_card(scene) == "5: awa 5 Funeral"
   })
 }
 
 test "a card leaves out the attempts of other villages and topics" with scenarios {
   play(() => {
-    fencing = new_fencing()
-    team = fencing.team
+    scene = new_scene([:goats, :termites, :wind])
+    team = scene.team
     team.fanta.send(
-      Server.grouping.add_to_topic([ask(team.awa, team.tera, "Sheep", 1)], fencing.id)
+      Server.grouping.add_to_topic([ask(team.awa, team.tera, "Sheep", 1)], scene.fencing)
     )
     wells = helpers.answered_topic(team, "Wells", [ask(team.awa, team.dori, "Wells", 1)])
-    for (village_id, topic_id) in [(team.tera, fencing.id), (team.dori, wells)] {
+    for (village_id, topic_id) in [(team.tera, scene.fencing), (team.dori, wells)] {
       _ = team.awa.send(Server.attempts.record(village_id, topic_id, march(6), "Rain"))
     }
 
-    expect on_card(fencing) is none
+    expect on_card(scene) is none
   })
 }
 
 test "an attempt isn't dated in the future, or before the topic was first answered" with scenarios {
   play(() => {
-    fencing = new_fencing()
-    team = fencing.team
-    answer(team, fencing.id, "Use wire.", :correction)
+    scene = new_scene([:goats, :termites, :wind])
+    team = scene.team
+    answer(team, scene.fencing, "Use wire.", :correction)
     for day in [march(7), helpers.days_ago(6)] {
-      expect team.awa.send(Server.attempts.record(team.dori, fencing.id, day, "Rain")) fails e
+      expect team.awa.send(Server.attempts.record(team.dori, scene.fencing, day, "Rain")) fails e
         and e.field == "tried_on"
     }
 
-    for day in [1, 6] { _ = attempt(fencing, team.awa, day) }
-    expect on_card(fencing) == "2: awa 6 Rain"
+    for day in [1, 6] { _ = attempt(scene, team.awa, day) }
+    expect on_card(scene) == "2: awa 6 Rain"
   })
 }
 
 test "only a village's agent records an attempt, and only of an answer on its list" with scenarios {
   play(() => {
-    fencing = new_fencing()
-    team = fencing.team
+    scene = new_scene([:goats, :termites, :wind])
+    team = scene.team
     team.coordinator.send(Server.villages.unassign(team.dori, team.bouba_id))
     for other in [team.fanta, team.coordinator, team.bouba] {
-      expect attempt(fencing, other, 5) fails e and e.kind is :forbidden
+      expect attempt(scene, other, 5) fails e and e.kind is :forbidden
     }
 
     wells = new_topic(team, "Wells", [ask(team.awa, team.dori, "Wells", 1)])
     expect team.awa.send(Server.attempts.record(team.dori, wells, march(6), "Rain")) fails e
       and e.message == "That answer hasn't been written yet."
-    _ = fencing.record(4)
-    expect attempt(fencing, team.awa, 5) fails e
+    _ = scene.record(4)
+    expect attempt(scene, team.awa, 5) fails e
       and e.message == "awa has already recorded this as told."
   })
 }
 
 test "two agents who record attempts at once are both counted" with scenarios {
   play(() => {
-    fencing = new_fencing()
-    agents: List<TestClient> = [fencing.team.awa, fencing.team.bouba]
-    ids = tasks.map_index(2, i => attempt(fencing, agents[i], 5))
+    scene = new_scene([:goats, :termites, :wind])
+    agents: List<TestClient> = [scene.team.awa, scene.team.bouba]
+    ids = tasks.map_index(2, i => attempt(scene, agents[i], 5))
     last = if ids[0] > ids[1] { "awa" } else { "bouba" }
-    expect on_card(fencing) == "2: {last} 5 Rain"
+    expect on_card(scene) == "2: {last} 5 Rain"
 
     undoing = Server.attempts.undo(ids[0])
     replies = tasks.map_index(2, _ => agents[0].post_call(undoing))
     expect replies.count(reply => reply.status() == 200) == 1
     expect replies.count(reply => reply.contains("has already been undone.")) == 1
-    expect on_card(fencing) == "1: bouba 5 Rain"
+    expect on_card(scene) == "1: bouba 5 Rain"
   })
 }
 
@@ -124,9 +124,9 @@ test "two agents who record attempts at once are both counted" with scenarios {
 test "an agent records an attempt, with a day that they choose and a reason"
     with scenarios, test_tabs {
   play(() => {
-    fencing = new_fencing()
-    team = fencing.team
-    _ = attempt(fencing, team.bouba, 5, "Market day")
+    scene = new_scene([:goats, :termites, :wind])
+    team = scene.team
+    _ = attempt(scene, team.bouba, 5, "Market day")
     tab = team.awa.open_tab("/visits/{team.dori}")
     tab.click("Couldn't tell it: Fencing")
     expect tab.has_text(css("form"), "Everyone with a role can read this.")
@@ -161,11 +161,11 @@ test "an agent records an attempt, with a day that they choose and a reason"
 test "a village's history lists its attempts, which are undone as tellings are"
     with scenarios, test_tabs {
   play(() => {
-    fencing = new_fencing()
-    team = fencing.team
-    _ = attempt(fencing, team.bouba, 5, "Market day")
-    undoing = Server.attempts.undo(attempt(fencing, team.awa, 3, "Road flooded"))
-    _ = fencing.record(6)
+    scene = new_scene([:goats, :termites, :wind])
+    team = scene.team
+    _ = attempt(scene, team.bouba, 5, "Market day")
+    undoing = Server.attempts.undo(attempt(scene, team.awa, 3, "Road flooded"))
+    _ = scene.record(6)
     tab = team.bouba.open_tab("/visits/{team.dori}")
     cells = ".attempt-history tbody td"
     expect tab.texts(css("{cells} small")) == ["Market day", "Road flooded"]

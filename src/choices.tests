@@ -5,7 +5,7 @@ import test_server { NetworkMode }
 import test_tabs { BrowserTab, css }
 import server/scenarios { wait }
 import ./grouping
-import ./helpers { Team, answer, answered_topic, ask, in_inbox, team_with_fencing, to_tell }
+import ./helpers { Scene, Team, answer, answered_topic, ask, in_inbox, new_scene, to_tell }
 import ./main { play }
 import ./questions { ShownQuestion }
 import ./records { AnswerText, QuestionText }
@@ -36,7 +36,7 @@ test "the topic that Add a village chose lasts through a reload, until that choi
     with scenarios, test_tabs {
   is_saved = each(true, false)
   play(() => {
-    (team, fencing) = team_with_fencing()
+    Scene { team, fencing, .. } = new_scene([:goats], on: 1)
     tab = team.bouba.open_tab("/topics/{fencing}")
     tab.click("Add a village")
     tab.reload()
@@ -64,7 +64,7 @@ test "the choice has ended even if the page never hears that its question was sa
   fault: NetworkMode = each(:late_reply(1500ms), :late_request(1500ms))
   goes_back = each(true, false)
   play(() => {
-    (team, fencing) = team_with_fencing()
+    Scene { team, fencing, .. } = new_scene([:goats], on: 1)
     tab = team.bouba.open_tab("/topics/{fencing}")
     tab.click("Add a village")
     tab.set_network(fault)
@@ -80,7 +80,7 @@ test "the choice has ended even if the page never hears that its question was sa
 test "a question that's refused keeps its topic, and its words, through a reload"
     with scenarios, test_tabs {
   play(() => {
-    (team, fencing) = team_with_fencing()
+    Scene { team, fencing, .. } = new_scene([:goats], on: 1)
     tab = team.bouba.open_tab("/topics/{fencing}")
     tab.click("Add a village")
     tab.type("Village", "Kaya, Liptako")
@@ -96,7 +96,7 @@ test "a question that's refused keeps its topic, and its words, through a reload
 
 test "going to Ask on a bad connection doesn't choose the topic afresh" with scenarios, test_tabs {
   play(() => {
-    (team, fencing) = team_with_fencing()
+    Scene { team, fencing, .. } = new_scene([:goats], on: 1)
     tab = team.bouba.open_tab("/topics/{fencing}")
     tab.click("Add a village")
     tab.click("Not this one")
@@ -111,7 +111,7 @@ test "going to Ask on a bad connection doesn't choose the topic afresh" with sce
 test "words that were left unsaved are back when Add a village is pressed again"
     with scenarios, test_tabs {
   play(() => {
-    (team, fencing) = team_with_fencing()
+    Scene { team, fencing, .. } = new_scene([:goats], on: 1)
     tab = team.bouba.open_tab("/topics/{fencing}")
     tab.click("Add a village")
     tab.type("Question", "Thorns")
@@ -123,7 +123,7 @@ test "words that were left unsaved are back when Add a village is pressed again"
 test "Add a village works for one question even if the browser can store nothing"
     with scenarios, test_tabs {
   play(() => {
-    (team, fencing) = team_with_fencing()
+    Scene { team, fencing, .. } = new_scene([:goats], on: 1)
     tab = team.bouba.open_tab("/topics/{fencing}")
     tab.set_storage_full(true)
     tab.click("Add a village")
@@ -184,7 +184,7 @@ test "a question joins only a topic that the agent still means" (steps: [AskStep
     with scenarios, test_tabs {
   set_time_limit(5m)
   play(() => {
-    (team, fencing) = team_with_fencing()
+    Scene { team, fencing, .. } = new_scene([:goats], on: 1)
     _ = answered_topic(team, "Sowing", [ask(team.awa, team.tera, about_sowing, 1)])
     tab = team.bouba.open_tab("/topics/{fencing}")
     tab.click("Add a village")
@@ -264,7 +264,7 @@ test "no way through the tab's history brings back a choice that has ended, or l
 ) with scenarios, test_tabs {
   set_time_limit(5m)
   play(() => {
-    (team, _) = team_with_fencing()
+    team = new_scene([:goats], on: 1).team
     _ = answered_topic(team, "Sowing", [ask(team.awa, team.tera, about_sowing, 1)])
     tab = team.bouba.open_tab("/visits")
     var model = TabModel {}
@@ -336,7 +336,7 @@ test "a question is ticked only if it has been since it last came into the inbox
 ) with scenarios, test_tabs {
   set_time_limit(5m)
   play(() => {
-    (team, fencing) = team_with_fencing()
+    Scene { team, fencing, .. } = new_scene([:goats], on: 1)
     ids = wordings.map(text => ask(team.awa, team.tera, text, 1))
     tab = team.fanta.open_tab("/inbox")
     for text in wordings { tab.click("Select {text}") }

@@ -4,7 +4,7 @@ import test_tabs { BrowserTab, css, in_row, open_blank_tab }
 import time { Date }
 import server/scenarios { wait }
 import ./helpers {
-  Team, answer, answered_topic, ask, history_of, in_inbox, march, team_with_fencing, tell, told_in,
+  Scene, Team, answer, answered_topic, ask, history_of, in_inbox, march, new_scene, tell, told_in,
   tried_in, wait_until,
 }
 import ./main { play }
@@ -23,8 +23,7 @@ fn is_asked_for(tab: BrowserTab, label: Str) -> Bool {
 
 test "a question needs a day, which stays until the agent leaves" with scenarios, test_tabs {
   play(() => {
-    (team, _) = team_with_fencing()
-    wait(120h)
+    team = new_scene([:goats]).team
     tab = team.awa.open_tab("/ask")
     tab.type("Village", "Tera, Liptako")
     tab.type("Question", "How deep?")
@@ -48,7 +47,7 @@ test "a question needs a day, which stays until the agent leaves" with scenarios
 test "Today saves nothing, and the day that it enters doesn't move at midnight"
     with scenarios, test_tabs {
   play(() => {
-    (team, _) = team_with_fencing()
+    team = new_scene([:goats], on: 1).team
     tab = team.awa.open_tab("/ask?village={team.tera}")
     tab.type("Question", "How deep?")
     tab.click("Today")
@@ -66,7 +65,7 @@ test "Today saves nothing, and the day that it enters doesn't move at midnight"
 test "a day that was left unsaved isn't put back, though the words are" with scenarios, test_tabs {
   words = each("", "How deep?")
   play(() => {
-    tab = team_with_fencing().0.awa.open_tab("/ask")
+    tab = new_scene([:goats], on: 1).team.awa.open_tab("/ask")
     tab.click("Today")
     tab.type("Question", words)
     tab.click("Board")
@@ -79,7 +78,7 @@ test "a day that was left unsaved isn't put back, though the words are" with sce
 
 // It's March 6. Dori is owed Fencing, Sowing and Wells, and Tera is owed Sowing.
 fn after_a_trip() -> Team {
-  (team, _) = team_with_fencing()
+  team = new_scene([:goats], on: 1).team
   _ = answered_topic(
     team,
     "Sowing",
@@ -163,7 +162,7 @@ test "a day that was chosen in one form isn't changed by saving another" with sc
 
 // It's March 6. Dori is owed Fencing, Sowing, asked on February 24, and Wells, of February 28.
 fn with_three_cards() -> (Team, BrowserTab) {
-  (team, _) = team_with_fencing()
+  team = new_scene([:goats], on: 1).team
   _ = answered_topic(team, "Sowing", [ask(team.awa, team.dori, "When?", 5)])
   _ = answered_topic(team, "Wells", [ask(team.awa, team.dori, "Wells?", 1)])
   wait_until(6)
@@ -361,7 +360,7 @@ test "Today doesn't enter yesterday after a night with no connection" with scena
   set_time_limit(2m)
   entry = each(Entry.question, :telling, :attempt)
   play(() => {
-    (team, _) = team_with_fencing()
+    team = new_scene([:goats], on: 1).team
     tab = team.awa.open_tab(entry.address(team))
     wait_for_time(2, -15m)
     tab.set_network(:offline)
@@ -411,7 +410,7 @@ test "Today enters the server's day as it's pressed, or else asks for the day" (
 ) with scenarios, test_tabs {
   set_time_limit(5m)
   play(() => {
-    (team, _) = team_with_fencing()
+    team = new_scene([:goats], on: 1).team
     wait_for_time(2, -90s)
     open_blank_tab(browser: "phone").set_time_zone(zone.id)
     tab = team.awa.open_tab(entry.address(team), browser: "phone")
@@ -440,7 +439,7 @@ const time_call = "/_calls/server_time"
 test "Today asks for the day if midnight may have come since it was pressed"
     with scenarios, test_tabs {
   play(() => {
-    (team, _) = team_with_fencing()
+    team = new_scene([:goats], on: 1).team
     wait_for_time(2, -1s)
     tab = team.awa.open_tab("/ask")
     tab.set_network(:late_request(1500ms), only: time_call)
@@ -505,7 +504,7 @@ test "a late answer to Today doesn't undo what the agent has done since" with sc
 
 test "a refusal writes its day as the rest of the page does" with scenarios, test_tabs {
   play(() => {
-    (team, fencing) = team_with_fencing()
+    Scene { team, fencing, .. } = new_scene([:goats], on: 1)
     answer(team, fencing, "Use thorns.", :rewording)
     wait(120h)
     _ = tell(team.awa, team.dori, fencing, 2)

@@ -1,4 +1,4 @@
-// The project that most scenes start from.
+// What the tests share: a team, the steps that it takes, and one scene that most start from.
 import calls { Edit, Seen }
 import test_tabs { BrowserTab }
 import time { Date }
@@ -10,7 +10,7 @@ import ./history { ShownAttempt, ShownTelling }
 import ./inbox
 import ./ledger { days_between }
 import ./people { invited }
-import ./questions
+import ./questions { Asking }
 import ./records { AnswerText, Label, Outcome, QuestionText, Title }
 import ./tellings { Errand, Report }
 import ./topics { Stage }
@@ -64,7 +64,7 @@ pub fn wait_until(day: Int) { wait(24h * days_between(days_ago(0), march(day))) 
 
 // Types in a question that was asked `age` days ago, and returns its id.
 pub fn ask(agent: TestClient, village_id: Str, text: QuestionText, age: Int) -> Text {
-  agent.send(Server.questions.ask(questions.Asking { village_id, text, asked_on: days_ago(age) }))
+  agent.send(Server.questions.ask(Asking { village_id, text, asked_on: days_ago(age) }))
 }
 
 pub fn new_topic(team: Team, title: Title, question_ids: List<Text>) -> Text {
@@ -77,13 +77,6 @@ pub fn answered_topic(team: Team, title: Title, question_ids: List<Text>) -> Tex
   change = Edit.of(Wording { title, text: none }, Wording { title, text: "Sow in June." })
   _ = team.fanta.send(Server.answers.write(id, change, none))
   id
-}
-
-// "Fencing" is answered today, and holds Dori's one question, which was asked 40 days ago.
-pub fn team_with_fencing() -> (Team, Text) {
-  team = new_team()
-  fencing = answered_topic(team, "Fencing", [ask(team.awa, team.dori, "Goats?", 40)])
-  (team, fencing)
 }
 
 // Gives each question in the inbox, as its words and its wait in days.
@@ -147,46 +140,69 @@ pub fn tell(
   agent.send(Server.tellings.tell(Seen.of(errand), report, outcomes))
 }
 
-// ## A topic with three questions
+// ## The scene
 
-// "Fencing" was answered on March 1, with Dori's questions Goats, of January 20, Termites, of
-// February 9, and Wind, of February 19.
-pub data Fencing { team: Team, id: Text, goats: Text, termites: Text, wind: Text }
+// The questions that a scene can start with. `age` is in days on March 1, so Goats was asked on
+// January 20, Termites on February 9, and Wind on February 19.
+pub table Sample | text: Str  | age: Int {
+  goats          | "Goats"    | 40
+  termites       | "Termites" | 20
+  wind           | "Wind"     | 10
+}
 
-// The scene goes on from that day of March.
-pub fn new_fencing(on: Int = 6) -> Fencing {
+// They're all Dori's. Only Goats has a farmer's name.
+fn Sample.ask(self, team: Team) -> Text {
+  (agent, village_id) = (team.awa, team.dori)
+  farmer: Label? = if self is :goats { "Hadiza" } else { none }
+  asking = Asking { village_id, text: QuestionText(@text), asked_on: days_ago(@age), farmer }
+  agent.send(Server.questions.ask(asking))
+}
+
+// The ids of a scene's topics and questions. One that it doesn't have is blank.
+pub data Scene { team: Team, fencing: Text, goats: Text, termites: Text, wind: Text }
+
+// On March 1, Fanta starts "Fencing" with these questions, and answers it. The scene goes on from
+// the day of March that `on` gives.
+pub fn new_scene(fencing: [Sample], on: Int = 6) -> Scene {
   team = new_team()
-  goats = ask(team.awa, team.dori, "Goats", 40)
-  termites = ask(team.awa, team.dori, "Termites", 20)
-  wind = ask(team.awa, team.dori, "Wind", 10)
-  id = answered_topic(team, "Fencing", [goats, termites, wind])
+  ids = Map.of(fencing, it => (it, it.ask(team)))
+  scene = Scene {
+    fencing: answered_topic(team, "Fencing", fencing.map(it => copy ids[it])),
+    goats: ids.get(:goats) else "",
+    termites: ids.get(:termites) else "",
+    wind: ids.get(:wind) else "",
+    team,
+  }
+
   wait_until(on)
-  Fencing { team, id, goats, termites, wind }
+  scene
 }
 
-// Awa records that Dori was told on that day of March. This returns the telling's id.
-pub fn Fencing.record(self, told_on: Int, except: [(Text, Outcome)] = []) -> Text {
-  tell(@team.awa, @team.dori, @id, days_between(march(told_on), days_ago(0)), except: except)
+// Awa records that Dori was told Fencing on that day of March. This returns the telling's id.
+pub fn Scene.record(self, told_on: Int, except: [(Text, Outcome)] = []) -> Text {
+  tell(@team.awa, @team.dori, @fencing, days_between(march(told_on), days_ago(0)), except: except)
 }
 
-// Awa opens the form, and enters March 4.
-pub fn Fencing.open_form(self) -> BrowserTab {
+// Awa opens the form for that, and enters March 4.
+pub fn Scene.open_form(self) -> BrowserTab {
   tab = @team.awa.open_tab("/visits/{@team.dori}")
   tab.click("Mark as told: Fencing")
   tab.type("Told on", "2027-03-04")
   tab
 }
 
-// Gives each question that has been heard, with the days that it waited.
-pub fn Fencing.heard(self) -> List<Text> {
-  asked = @team.fanta.send(Server.topics.get(@id)).standings.flat_map(it => copy it.questions)
+// Gives each question in Fencing that has been heard, with the days that it waited.
+pub fn Scene.heard(self) -> List<Text> {
+  standings = @team.fanta.send(Server.topics.get(@fencing)).standings
+  asked = standings.flat_map(it => copy it.questions)
   asked.filter(it => it.heard_on is not none).map(it => "{it.text} {it.days_waited}")
 }
 
-// Gives each question on its card, with the days that it has waited.
-pub fn Fencing.listed(self) -> List<Text> {
-  cards = @team.awa.send(Server.visits.plan(@team.dori)).deliveries.filter(it => it.topic_id == @id)
-  cards.flat_map(it => copy it.questions).map(it => "{it.text} {it.days_waited}")
+// Gives each question on Dori's card for Fencing, with the days that it has waited.
+pub fn Scene.listed(self) -> List<Text> {
+  cards = @team.awa.send(Server.visits.plan(@team.dori)).deliveries
+  asked = cards.filter(it => it.topic_id == @fencing).flat_map(it => copy it.questions)
+  asked.map(it => "{it.text} {it.days_waited}")
 }
 
-pub fn Fencing.stage(self) -> Stage { @team.fanta.send(Server.topics.get(@id)).stage }
+pub fn Scene.stage(self) -> Stage { @team.fanta.send(Server.topics.get(@fencing)).stage }

@@ -4,8 +4,8 @@ import server/saved_state
 import server/scenarios { wait }
 import ./grouping
 import ./helpers {
-  Team, answer, answered_topic, ask, days_ago, errand_on_list, in_inbox, march, new_fencing,
-  new_team, team_with_fencing, tell, to_tell,
+  Scene, Team, answer, answered_topic, ask, days_ago, errand_on_list, in_inbox, march, new_scene,
+  new_team, tell, to_tell,
 }
 import ./main { play }
 import ./people
@@ -39,18 +39,14 @@ test "a village's history has each wait from asking to hearing" with scenarios, 
 
 test "a village's history counts each telling's outcomes" with scenarios, test_tabs {
   play(() => {
-    fencing = new_fencing()
-    team = fencing.team
-    _ = fencing.record(4, except: [
-      (fencing.goats, :did_not_fit("No")),
-      (fencing.wind, :not_reached),
-    ])
+    scene = new_scene([:goats, :termites, :wind])
+    team = scene.team
+    _ = scene.record(4, except: [(scene.goats, :did_not_fit("No")), (scene.wind, :not_reached)])
     later = ["Posts", "Thorns"].map(text => ask(team.awa, team.dori, QuestionText(text), 3))
-    team.fanta.send(Server.grouping.add_to_topic(later, fencing.id))
-    _ = fencing.record(
+    team.fanta.send(Server.grouping.add_to_topic(later, scene.fencing))
+    _ = scene.record(
       6,
-      except: later.map(id => (copy id, Outcome.not_reached))
-        + [(fencing.wind, :did_not_fit("No"))],
+      except: later.map(id => (copy id, Outcome.not_reached)) + [(scene.wind, :did_not_fit("No"))],
     )
 
     tab = team.fanta.open_tab("/visits/{team.dori}")
@@ -63,9 +59,9 @@ test "a village's history counts each telling's outcomes" with scenarios, test_t
 test "the confirmation says what undoing does to a question that was sent back"
     with scenarios, test_tabs {
   play(() => {
-    fencing = new_fencing()
-    _ = fencing.record(4, except: [(fencing.goats, :did_not_fit("They jump it"))])
-    tab = fencing.team.awa.open_tab("/visits/{fencing.team.dori}")
+    scene = new_scene([:goats, :termites, :wind])
+    _ = scene.record(4, except: [(scene.goats, :did_not_fit("They jump it"))])
+    tab = scene.team.awa.open_tab("/visits/{scene.team.dori}")
     tab.click("Undo Fencing")
     expect tab.has_text(css("dialog"), "along with the outcomes and reasons")
     expect tab.has_text(
@@ -168,7 +164,7 @@ fn awa_tells(team: Team, fencing: Str) -> Text {
 
 test "an agent undoes the telling of a colleague who has left" with scenarios, test_tabs {
   play(() => {
-    (team, fencing) = team_with_fencing()
+    Scene { team, fencing, .. } = new_scene([:goats], on: 1)
     undoing = Server.tellings.undo(awa_tells(team, fencing))
     tab = team.bouba.open_tab("/visits/{team.dori}")
     expect tab.is_visible("All came.") and not tab.is_visible("Undo Fencing")
@@ -197,7 +193,7 @@ test "an undoing is refused if the recorder is assigned again before it's confir
     with scenarios, test_tabs {
   hesitation = each(0s, 5s)  // In five seconds the page hears of it, and the button goes.
   play(() => {
-    (team, fencing) = team_with_fencing()
+    Scene { team, fencing, .. } = new_scene([:goats], on: 1)
     undoing = Server.tellings.undo(awa_tells(team, fencing))
     team.coordinator.send(Server.villages.unassign(team.dori, team.awa_id))
     expect team.awa.send(undoing) fails e and e.message == "You aren't assigned to Dori."

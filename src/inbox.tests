@@ -1,6 +1,6 @@
 import test_tabs { css }
 import server/scenarios { wait }
-import ./helpers { answered_topic, ask, new_team, new_topic, team_with_fencing, to_tell }
+import ./helpers { Scene, answered_topic, ask, new_scene, new_team, new_topic, to_tell }
 import ./main { play }
 import ./people { invited }
 import ./grouping
@@ -84,7 +84,7 @@ test "an agronomist is told if a colleague has grouped one of their questions fi
 
 test "a question that's taken out of its topic comes back unticked" with scenarios, test_tabs {
   play(() => {
-    (team, fencing) = team_with_fencing()
+    Scene { team, fencing, .. } = new_scene([:goats], on: 1)
     ids = [ask(team.awa, team.tera, "A", 3), ask(team.awa, team.tera, "B", 2)]
     _ = ask(team.awa, team.tera, "C", 1)
     colleague = invited("issa", :agronomist).0

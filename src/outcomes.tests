@@ -3,7 +3,7 @@ import test_tabs { BrowserTab, css }
 import server/scenarios { wait }
 import ./grouping
 import ./helpers {
-  answer, ask, errand_on_list, in_inbox, march, new_fencing, to_tell, told_in, wait_until,
+  answer, ask, errand_on_list, in_inbox, march, new_scene, to_tell, told_in, wait_until,
 }
 import ./main { play }
 import ./questions { Asking }
@@ -11,45 +11,45 @@ import ./tellings { Report }
 
 test "a question that wasn't reached stays on the list, with its whole wait" with scenarios {
   play(() => {
-    fencing = new_fencing()
-    _ = fencing.record(4, except: [(fencing.wind, :not_reached)])
-    expect fencing.heard() == ["Goats 43", "Termites 23"] and fencing.listed() == ["Wind 15"]
-    expect fencing.stage() is :being_carried
-    _ = fencing.record(5)
-    expect fencing.heard() == ["Goats 43", "Termites 23", "Wind 14"]
+    scene = new_scene([:goats, :termites, :wind])
+    _ = scene.record(4, except: [(scene.wind, :not_reached)])
+    expect scene.heard() == ["Goats 43", "Termites 23"] and scene.listed() == ["Wind 15"]
+    expect scene.stage() is :being_carried
+    _ = scene.record(5)
+    expect scene.heard() == ["Goats 43", "Termites 23", "Wind 14"]
   })
 }
 
 test "a telling has an outcome for each question on the card, and for no other" with scenarios {
   play(() => {
-    fencing = new_fencing()
-    team = fencing.team
-    errand = errand_on_list(team.awa, team.dori, fencing.id)
+    scene = new_scene([:goats, :termites, :wind])
+    team = scene.team
+    errand = errand_on_list(team.awa, team.dori, scene.fencing)
     report = Report { told_on: march(4), version: 1 }
     var marked = helpers.all_heard(errand)
-    _ = marked.swap_remove(fencing.wind)
+    _ = marked.swap_remove(scene.wind)
     expect team.awa.send(Server.tellings.tell(Seen.of(errand), report, marked)) fails e
-      and e.field == "outcome-{fencing.wind}"
+      and e.field == "outcome-{scene.wind}"
 
     stray =
       each("nothing", ask(team.awa, team.dori, "Salt", 9), ask(team.awa, team.tera, "Salt", 9))
-    expect fencing.record(4, except: [(stray, :heard)]) fails e
+    expect scene.record(4, except: [(stray, :heard)]) fails e
       and e.message == "One of those questions isn't waiting for this answer."
-    expect fencing.heard() == []
+    expect scene.heard() == []
   })
 }
 
 test "a correction can be told though no question was reached" with scenarios {
   play(() => {
-    fencing = new_fencing()
-    missed = [(copy fencing.wind, Outcome.not_reached)]
-    _ = fencing.record(4, except: missed)
-    expect fencing.record(5, except: missed) fails e and e.message.starts_with("Nobody was reached")
+    scene = new_scene([:goats, :termites, :wind])
+    missed = [(copy scene.wind, Outcome.not_reached)]
+    _ = scene.record(4, except: missed)
+    expect scene.record(5, except: missed) fails e and e.message.starts_with("Nobody was reached")
 
-    answer(fencing.team, fencing.id, "Use wire.", :correction)
-    expect to_tell(fencing.team, fencing.team.dori) == ["Fencing 15 correction"]
-    _ = fencing.record(6, except: missed)
-    expect to_tell(fencing.team, fencing.team.dori) == ["Fencing 15"]
+    answer(scene.team, scene.fencing, "Use wire.", :correction)
+    expect to_tell(scene.team, scene.team.dori) == ["Fencing 15 correction"]
+    _ = scene.record(6, except: missed)
+    expect to_tell(scene.team, scene.team.dori) == ["Fencing 15"]
   })
 }
 
@@ -68,9 +68,9 @@ fn chosen(tab: BrowserTab) -> List<Text> {
 
 test "a refused telling saves nothing, and the form keeps its entries" with scenarios, test_tabs {
   play(() => {
-    fencing = new_fencing()
-    team = fencing.team
-    tab = fencing.open_form()
+    scene = new_scene([:goats, :termites, :wind])
+    team = scene.team
+    tab = scene.open_form()
     expect chosen(tab) == []
     expect tab.texts(css(".outcome legend + small"))[2] == "Dori asked on Feb 19, 2027"
     tab.type("Follow-up question (optional)", "And sheep?")
@@ -101,29 +101,29 @@ test "a refused telling saves nothing, and the form keeps its entries" with scen
     expect told_in(team, team.dori) == [] and in_inbox(team) == []
 
     tab.click("Record the telling")
-    expect fencing.heard() == ["Goats 43", "Termites 23", "Wind 13"]
-    expect fencing.stage() is :heard_by_all and in_inbox(team) == ["And sheep? 2"]
+    expect scene.heard() == ["Goats 43", "Termites 23", "Wind 13"]
+    expect scene.stage() is :heard_by_all and in_inbox(team) == ["And sheep? 2"]
   })
 }
 
 test "a question that joined after the day told can only be Not reached" with scenarios, test_tabs {
   play(() => {
-    fencing = new_fencing(on: 5)
-    team = fencing.team
+    scene = new_scene([:goats, :termites, :wind], on: 5)
+    team = scene.team
     posts = Asking {
       village_id: team.dori,
       text: "Posts",
       asked_on: march(2),
-      topic_id: fencing.id,
+      topic_id: scene.fencing,
     }
 
     _ = team.bouba.send(Server.questions.ask(posts))
     team.fanta.send(
-      Server.grouping.add_to_topic([ask(team.awa, team.dori, "Thorns", 8)], fencing.id)
+      Server.grouping.add_to_topic([ask(team.awa, team.dori, "Thorns", 8)], scene.fencing)
     )
     wait_until(6)
 
-    tab = fencing.open_form()
+    tab = scene.open_form()
     tab.click("All heard")
     tab.click("Record the telling")
     expect tab.texts(css(".outcome:has(.field-error) legend")) == ["Thorns"]
@@ -140,14 +140,16 @@ test "a question that joined after the day told can only be Not reached" with sc
 
 test "each question that joined too late is refused at once" with scenarios, test_tabs {
   play(() => {
-    fencing = new_fencing(on: 5)
-    team = fencing.team
+    scene = new_scene([:goats, :termites, :wind], on: 5)
+    team = scene.team
     for (text, day) in [(records.QuestionText("Posts"), 5), ("Thorns", 6)] {
       wait_until(day)
-      team.fanta.send(Server.grouping.add_to_topic([ask(team.awa, team.dori, text, 8)], fencing.id))
+      team.fanta.send(
+        Server.grouping.add_to_topic([ask(team.awa, team.dori, text, 8)], scene.fencing)
+      )
     }
 
-    tab = fencing.open_form()
+    tab = scene.open_form()
     tab.click("All heard")
     tab.click("Record the telling")
     expect problems(tab) is [first, second]
@@ -159,7 +161,7 @@ test "each question that joined too late is refused at once" with scenarios, tes
 test "no outcome is chosen when the form is opened again" with scenarios, test_tabs {
   ending = each("Cancel", "Record the telling", "reload")
   play(() => {
-    tab = new_fencing().open_form()
+    tab = new_scene([:goats, :termites, :wind]).open_form()
     tab.click("All heard")
     tab.click("Not reached: Wind")
     if ending == "reload" { tab.reload() } else { tab.click(ending) }
@@ -171,7 +173,7 @@ test "no outcome is chosen when the form is opened again" with scenarios, test_t
 
 test "All heard clears the refusals that it answers" with scenarios, test_tabs {
   play(() => {
-    tab = new_fencing().open_form()
+    tab = new_scene([:goats, :termites, :wind]).open_form()
     tab.click("Record the telling")
     expect problems(tab).size == 3
     tab.click("All heard")
@@ -183,7 +185,7 @@ test "a reason outlasts a change of outcome, and is only saved with Didn't fit"
     with scenarios, test_tabs {
   (last_choice, saved): (Str, List<Text>) = each(("Didn't fit", ["They jump it"]), ("Heard", []))
   play(() => {
-    tab = new_fencing().open_form()
+    tab = new_scene([:goats, :termites, :wind]).open_form()
     tab.click("Didn't fit: Goats")
     tab.type("Why didn't it fit?", "They jump it")
     for label in ["All heard", "Didn't fit: Goats"] { tab.click(label) }
@@ -196,27 +198,27 @@ test "a reason outlasts a change of outcome, and is only saved with Didn't fit"
 
 test "each outcome stays with its question when the card changes" with scenarios, test_tabs {
   play(() => {
-    fencing = new_fencing()
-    team = fencing.team
-    tab = fencing.open_form()
+    scene = new_scene([:goats, :termites, :wind])
+    team = scene.team
+    tab = scene.open_form()
     tab.click("All heard")
     tab.click("Not reached: Termites")
-    team.fanta.send(Server.grouping.take_out(fencing.goats, fencing.id))
+    team.fanta.send(Server.grouping.take_out(scene.goats, scene.fencing))
     wait(5s)
     expect chosen(tab) == ["Not reached: Termites", "Heard: Wind"]
 
     tab.click("Record the telling")
-    expect tab.has_text(css("body"), "has changed since") and fencing.heard() == []
+    expect tab.has_text(css("body"), "has changed since") and scene.heard() == []
     wait(1s)
     tab.click("Record the telling")
-    expect fencing.heard() == ["Wind 13"] and fencing.listed() == ["Termites 25"]
+    expect scene.heard() == ["Wind 13"] and scene.listed() == ["Termites 25"]
   })
 }
 
 test "the printed list has boxes for each question's outcome, and room for a reason"
     with scenarios, test_tabs {
   play(() => {
-    team = new_fencing().team
+    team = new_scene([:goats, :termites, :wind]).team
     tab = team.awa.open_tab("/visits/{team.dori}")
     expect not tab.is_visible("Reason")
     tab.set_printing(true)

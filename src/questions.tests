@@ -1,7 +1,7 @@
 import test_tabs { css }
 import server/scenarios
 import ./helpers {
-  answered_topic, ask, days_ago, in_inbox, new_team, team_with_fencing, tell, to_tell,
+  Scene, answered_topic, ask, days_ago, in_inbox, new_scene, new_team, tell, to_tell,
 }
 import ./main { play }
 import ./people { invited }
@@ -173,7 +173,7 @@ test "going to Ask drops the topic that Add a village chose, and keeps what was 
     with scenarios, test_tabs {
   goes_to_ask = each(true, false)
   play(() => {
-    (team, fencing) = team_with_fencing()
+    Scene { team, fencing, .. } = new_scene([:goats], on: 1)
     tab = team.bouba.open_tab("/topics/{fencing}")
     tab.click("Add a village")
     tab.type("Village", "Kaya, Liptako")

@@ -1,7 +1,7 @@
 import test_tabs { BrowserTab, css }
 import extra/data_table { Query }
 import server/scenarios
-import ./helpers { Team, answered_topic, ask, in_inbox, new_team, new_topic, team_with_fencing }
+import ./helpers { Scene, Team, answered_topic, ask, in_inbox, new_scene, new_team, new_topic }
 import ./main { play }
 import ./records { Title }
 import ./grouping
@@ -48,7 +48,7 @@ test "a topic that's left out doesn't use up one of the four places" with scenar
 
 // Hedges had Kaya's one question, which has been moved to Fencing or else taken out.
 fn with_emptied_hedges(is_moved: Bool, is_answered: Bool) -> (Team, Text) {
-  (team, fencing) = team_with_fencing()
+  Scene { team, fencing, .. } = new_scene([:goats], on: 1)
   thorns = ask(team.bouba, team.kaya, "Thorns", 1)
   hedges = if is_answered {
     answered_topic(team, "Hedges", [thorns])
@@ -106,7 +106,7 @@ test "an emptied topic is still offered if it has an answer" with scenarios, tes
 test "a question still joins a topic that was chosen before it was emptied"
     with scenarios, test_tabs {
   play(() => {
-    (team, fencing) = team_with_fencing()
+    Scene { team, fencing, .. } = new_scene([:goats], on: 1)
     hedges = new_topic(team, "Hedges", [ask(team.bouba, team.kaya, "Thorns", 1)])
     tab = ask_about_hedges(team)
     tab.click("Same as Hedges")
@@ -125,7 +125,7 @@ test "the places go to the newest matches that have a question or an answer, as 
 ) with scenarios {
   set_time_limit(2m)
   play(() => {
-    (team, fencing) = team_with_fencing()
+    Scene { team, fencing, .. } = new_scene([:goats], on: 1)
     var expected = List<Text>()
     for (fate, is_answered) in drawn.list() + [(Fate.is_moved, false)] {
       asked = ask(team.awa, team.tera, "Why?", 1)

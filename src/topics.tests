@@ -1,7 +1,7 @@
 import test_tabs { css }
 import server/scenarios { becomes_true, wait }
 import ./grouping
-import ./helpers { answer, answered_topic, ask, new_fencing, new_team, new_topic, tell }
+import ./helpers { answer, answered_topic, ask, new_scene, new_team, new_topic, tell }
 import ./main { play }
 import ./tellings
 
@@ -89,19 +89,19 @@ test "only an agronomist is offered the editor, or can take a question out"
 test "every role sees whether each question in a topic was heard, and when"
     with scenarios, test_tabs {
   play(() => {
-    fencing = new_fencing()
-    team = fencing.team
+    scene = new_scene([:goats, :termites, :wind])
+    team = scene.team
     telling =
-      fencing.record(4, except: [(fencing.goats, :did_not_fit("No")), (fencing.wind, :not_reached)])
+      scene.record(4, except: [(scene.goats, :did_not_fit("No")), (scene.wind, :not_reached)])
     for reader in [team.awa, team.fanta, team.coordinator] {
       shown =
-        reader.open_tab("/topics/{fencing.id}").texts(css(".standing :is(q, .badge:not(.wait))"))
+        reader.open_tab("/topics/{scene.fencing}").texts(css(".standing :is(q, .badge:not(.wait))"))
       expect shown
         == ["Termites", "Heard on Mar 4, 2027", "Wind", "Not heard yet", "Goats", "Sent back"]
     }
 
-    _ = fencing.record(5)
-    tab = team.fanta.open_tab("/topics/{fencing.id}")
+    _ = scene.record(5)
+    tab = team.fanta.open_tab("/topics/{scene.fencing}")
     expect tab.texts(css(".hearing")) == ["Heard on Mar 4, 2027", "Heard on Mar 5, 2027"]
     team.awa.send(Server.tellings.undo(telling))
     wait(5s)
