@@ -76,23 +76,21 @@ test "a day that was left unsaved isn't put back, though the words are" with sce
 
 // ## Told on
 
-// It's March 6. Dori is owed Fencing, Sowing and Wells, and Tera is owed Sowing.
-fn after_a_trip() -> Team {
+// It's March 6, and Awa has Dori's list open. That has Fencing, Sowing, asked on February 24, and
+// Wells, of February 28. Tera is owed Sowing too.
+fn with_three_cards() -> (Team, BrowserTab) {
   team = new_scene([:goats], on: 1).team
-  _ = answered_topic(
-    team,
-    "Sowing",
-    [team.dori, team.tera].map(id => ask(team.awa, id, "When?", 2)),
-  )
+  sowing = [team.dori, team.tera].map(id => ask(team.awa, id, "When?", 5))
+  _ = answered_topic(team, "Sowing", sowing)
   _ = answered_topic(team, "Wells", [ask(team.awa, team.dori, "Wells?", 1)])
-  wait(120h)
-  team
+  wait_until(6)
+  tab = team.awa.open_tab("/visits/{team.dori}")
+  (team, tab)
 }
 
 test "a telling needs a day, which stays for that village's list" with scenarios, test_tabs {
   play(() => {
-    team = after_a_trip()
-    tab = team.awa.open_tab("/visits/{team.dori}")
+    (team, tab) = with_three_cards()
     tab.click("Mark as told: Fencing")
     tab.click("All heard")
     tab.type("How did it go? (optional)", "All came.")
@@ -119,8 +117,7 @@ test "a telling needs a day, which stays for that village's list" with scenarios
 
 test "a slow save's day doesn't reach the next village's list" with scenarios, test_tabs {
   play(() => {
-    team = after_a_trip()
-    tab = team.awa.open_tab("/visits/{team.dori}")
+    (team, tab) = with_three_cards()
     tab.click("Mark as told: Fencing")
     tab.click("All heard")
     tab.click("Today")
@@ -136,8 +133,7 @@ test "a slow save's day doesn't reach the next village's list" with scenarios, t
 
 test "a day that was chosen in one form isn't changed by saving another" with scenarios, test_tabs {
   play(() => {
-    team = after_a_trip()
-    tab = team.awa.open_tab("/visits/{team.dori}")
+    (team, tab) = with_three_cards()
     tab.click("Mark as told: Fencing")
     tab.click("All heard")
     tab.click("Today")
@@ -159,16 +155,6 @@ test "a day that was chosen in one form isn't changed by saving another" with sc
 }
 
 // ## Several forms at once
-
-// It's March 6. Dori is owed Fencing, Sowing, asked on February 24, and Wells, of February 28.
-fn with_three_cards() -> (Team, BrowserTab) {
-  team = new_scene([:goats], on: 1).team
-  _ = answered_topic(team, "Sowing", [ask(team.awa, team.dori, "When?", 5)])
-  _ = answered_topic(team, "Wells", [ask(team.awa, team.dori, "Wells?", 1)])
-  wait_until(6)
-  tab = team.awa.open_tab("/visits/{team.dori}")
-  (team, tab)
-}
 
 // These two fill in the rest of an open form, and save it.
 fn save_telling(tab: BrowserTab, title: Str) {

@@ -79,6 +79,11 @@ pub fn answered_topic(team: Team, title: Title, question_ids: List<Text>) -> Tex
   id
 }
 
+// Returns how many questions moved.
+pub fn move_all(team: Team, from_id: Str, to_id: Str) -> Int {
+  team.fanta.send(Server.grouping.move_all(from_id, to_id))
+}
+
 // Gives each question in the inbox, as its words and its wait in days.
 pub fn in_inbox(team: Team) -> List<Text> {
   rows = team.fanta.send(Server.inbox.get()).to_group
@@ -143,31 +148,52 @@ pub fn tell(
 // ## The scene
 
 // The questions that a scene can start with. `age` is in days on March 1, so Goats was asked on
-// January 20, Termites on February 9, and Wind on February 19.
+// January 20, Termites and Thorns on February 9, and Wind on February 19.
 pub table Sample | text: Str  | age: Int {
   goats          | "Goats"    | 40
   termites       | "Termites" | 20
   wind           | "Wind"     | 10
+  thorns         | "Thorns"   | 20
 }
 
-// They're all Dori's. Only Goats has a farmer's name.
+// Thorns is Kaya's, and the others are Dori's. Only Goats has a farmer's name.
 fn Sample.ask(self, team: Team) -> Text {
-  (agent, village_id) = (team.awa, team.dori)
+  (agent, village_id) = if self is :thorns {
+    (team.bouba, team.kaya)
+  } else {
+    (team.awa, team.dori)
+  }
+
   farmer: Label? = if self is :goats { "Hadiza" } else { none }
   asking = Asking { village_id, text: QuestionText(@text), asked_on: days_ago(@age), farmer }
   agent.send(Server.questions.ask(asking))
 }
 
 // The ids of a scene's topics and questions. One that it doesn't have is blank.
-pub data Scene { team: Team, fencing: Text, goats: Text, termites: Text, wind: Text }
+pub data Scene { team: Team, fencing: Text, hedges: Text, goats: Text, termites: Text, wind: Text }
 
-// On March 1, Fanta starts "Fencing" with these questions, and answers it. The scene goes on from
-// the day of March that `on` gives.
-pub fn new_scene(fencing: [Sample], on: Int = 6) -> Scene {
+// On March 1, Fanta starts "Fencing" with the first of these lists, and answers it. She starts
+// "Hedges" with the second, if there is one, and leaves the third in the inbox. The scene goes on
+// from the day of March that `on` gives.
+pub fn new_scene(
+  fencing: [Sample],
+  hedges: [Sample] = [],
+  inbox: [Sample] = [],
+  is_hedges_answered: Bool = true,
+  on: Int = 6,
+) -> Scene {
   team = new_team()
-  ids = Map.of(fencing, it => (it, it.ask(team)))
+  ids = Map.of(fencing + hedges + inbox, it => (it, it.ask(team)))
+  in_hedges = hedges.map(it => copy ids[it])
   scene = Scene {
     fencing: answered_topic(team, "Fencing", fencing.map(it => copy ids[it])),
+    hedges: if hedges.is_empty() {
+      ""
+    } else if is_hedges_answered {
+      answered_topic(team, "Hedges", in_hedges)
+    } else {
+      new_topic(team, "Hedges", in_hedges)
+    },
     goats: ids.get(:goats) else "",
     termites: ids.get(:termites) else "",
     wind: ids.get(:wind) else "",
@@ -176,6 +202,12 @@ pub fn new_scene(fencing: [Sample], on: Int = 6) -> Scene {
 
   wait_until(on)
   scene
+}
+
+// Fanta puts a question in Fencing on that day of March.
+pub fn Scene.add(self, question_id: Str, on: Int) {
+  wait_until(on)
+  @team.fanta.send(Server.grouping.add_to_topic([question_id], @fencing))
 }
 
 // Awa records that Dori was told Fencing on that day of March. This returns the telling's id.

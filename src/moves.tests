@@ -8,8 +8,8 @@ import ./attempts
 import ./board
 import ./grouping
 import ./helpers {
-  Team, answer, answered_topic, ask, days_ago, history_of, in_inbox, march, new_team, new_topic,
-  tell, to_tell, told_in, wait_until,
+  Scene, Team, answer, ask, history_of, in_inbox, march, move_all, new_scene, new_topic, tell,
+  to_tell, told_in,
 }
 import ./inbox
 import ./main { play }
@@ -20,25 +20,8 @@ import ./topics { ShownTopic }
 import ./visits
 import ./waits
 
-// On March 1, "Fencing" was answered with Dori's Wind, of February 19. "Hedges" was started with no
-// answer, and has Dori's Goats, of January 20, and Kaya's Thorns, of February 9.
-data Twins { team: Team, fencing: Text, hedges: Text, wind: Text, goats: Text, thorns: Text }
-
-// The scene goes on from March 6.
-fn new_twins() -> Twins {
-  team = new_team()
-  wind = ask(team.awa, team.dori, "Wind", 10)
-  asking = Asking { village_id: team.dori, text: "Goats", asked_on: days_ago(40), farmer: "Hadiza" }
-  goats = team.awa.send(Server.questions.ask(asking))
-  thorns = ask(team.bouba, team.kaya, "Thorns", 20)
-  fencing = answered_topic(team, "Fencing", [wind])
-  hedges = new_topic(team, "Hedges", [goats, thorns])
-  wait_until(6)
-  Twins { team, fencing, hedges, wind, goats, thorns }
-}
-
-fn move_all(team: Team, from_id: Str, to_id: Str) -> Int {
-  team.fanta.send(Server.grouping.move_all(from_id, to_id))
+fn with_hedges_unanswered() -> Scene {
+  new_scene([:wind], hedges: [:goats, :thorns], is_hedges_answered: false)
 }
 
 fn topic(team: Team, id: Str) -> ShownTopic { team.awa.send(Server.topics.get(id)) }
@@ -54,7 +37,7 @@ fn on_board(team: Team) -> List<Text> {
 
 test "moved questions keep their villages, farmers and waits" with scenarios {
   play(() => {
-    Twins { team, fencing, hedges, .. } = new_twins()
+    Scene { team, fencing, hedges, .. } = with_hedges_unanswered()
     expect move_all(team, hedges, fencing) == 2
     expect to_tell(team, team.dori) == ["Fencing 45"] and to_tell(team, team.kaya) == ["Fencing 25"]
     cards =
@@ -73,7 +56,7 @@ test "moved questions keep their villages, farmers and waits" with scenarios {
 
 test "a moved question joins the other topic on the day of the move" with scenarios {
   play(() => {
-    Twins { team, fencing, hedges, .. } = new_twins()
+    Scene { team, fencing, hedges, .. } = with_hedges_unanswered()
     _ = move_all(team, hedges, fencing)
     expect tell(team.bouba, team.kaya, fencing, age: 1) fails e and e.message.contains("2027-03-06")
     _ = tell(team.bouba, team.kaya, fencing)
@@ -83,7 +66,7 @@ test "a moved question joins the other topic on the day of the move" with scenar
 
 test "titles, answers and attempts stay where they are" with scenarios {
   play(() => {
-    Twins { team, fencing, hedges, .. } = new_twins()
+    Scene { team, fencing, hedges, .. } = with_hedges_unanswered()
     _ = team.bouba.send(Server.attempts.record(team.dori, fencing, march(5), "Market day"))
     expect move_all(team, fencing, hedges) == 1
     visit = team.awa.send(Server.visits.plan(team.dori))
@@ -101,7 +84,7 @@ test "titles, answers and attempts stay where they are" with scenarios {
 
 test "only an agronomist moves questions, and only to another topic" with scenarios {
   play(() => {
-    Twins { team, fencing, hedges, .. } = new_twins()
+    Scene { team, fencing, hedges, .. } = with_hedges_unanswered()
     before = topic(team, hedges)
     for other in [team.awa, team.coordinator] {
       expect other.send(Server.grouping.move_all(hedges, fencing)) fails e and e.kind is :forbidden
@@ -118,7 +101,7 @@ test "only an agronomist moves questions, and only to another topic" with scenar
 test "a question that has been heard stays, and its village is still owed a correction"
     with scenarios {
   play(() => {
-    Twins { team, fencing, hedges, .. } = new_twins()
+    Scene { team, fencing, hedges, .. } = with_hedges_unanswered()
     answer(team, hedges, "Plant jujube.", :rewording)
     _ = tell(team.bouba, team.kaya, hedges)
     expect move_all(team, hedges, fencing) == 1
@@ -135,7 +118,7 @@ test "a question that has been heard stays, and its village is still owed a corr
 test "nothing moves while the other topic's latest answer didn't fit one of the questions"
     with scenarios {
   play(() => {
-    Twins { team, fencing, hedges, wind, .. } = new_twins()
+    Scene { team, fencing, hedges, wind, .. } = with_hedges_unanswered()
     _ = tell(team.awa, team.dori, fencing, except: [(wind, :did_not_fit("It blows down"))])
     team.fanta.send(Server.grouping.add_to_topic([wind], hedges))
     expect move_all(team, hedges, fencing) fails e
@@ -149,7 +132,7 @@ test "nothing moves while the other topic's latest answer didn't fit one of the 
 
 test "a question that the other topic didn't fit is no bar once it has been heard" with scenarios {
   play(() => {
-    Twins { team, fencing, hedges, wind, .. } = new_twins()
+    Scene { team, fencing, hedges, wind, .. } = with_hedges_unanswered()
     _ = tell(team.awa, team.dori, fencing, except: [(wind, :did_not_fit("It blows down"))])
     team.fanta.send(Server.grouping.add_to_topic([wind], hedges))
     answer(team, hedges, "Plant jujube.", :rewording)
@@ -160,7 +143,7 @@ test "a question that the other topic didn't fit is no bar once it has been hear
 
 test "undoing a telling returns what it sent back, and leaves what has moved since" with scenarios {
   play(() => {
-    Twins { team, fencing, hedges, goats, .. } = new_twins()
+    Scene { team, fencing, hedges, goats, .. } = with_hedges_unanswered()
     answer(team, hedges, "Plant jujube.", :rewording)
     telling = tell(team.awa, team.dori, hedges, except: [(goats, :did_not_fit("They eat it"))])
     expect move_all(team, hedges, fencing) == 1 and in_inbox(team) == ["Goats 45"]
@@ -172,7 +155,7 @@ test "undoing a telling returns what it sent back, and leaves what has moved sin
 test "two topics that are moved to each other at once end as one" with scenarios {
   first = each(0, 1)
   play(() => {
-    Twins { team, fencing, hedges, .. } = new_twins()
+    Scene { team, fencing, hedges, .. } = with_hedges_unanswered()
     agronomists: List<TestClient> = [team.fanta, invited("issa", :agronomist).0]
     ids = if first == 0 { [fencing, hedges] } else { [hedges, fencing] }
     counts =
@@ -186,7 +169,7 @@ test "two topics that are moved to each other at once end as one" with scenarios
 test "a question that's told just as it's moved is either heard or moved" with scenarios {
   teller = each(0, 1)
   play(() => {
-    Twins { team, fencing, hedges, .. } = new_twins()
+    Scene { team, fencing, hedges, .. } = with_hedges_unanswered()
     errand = helpers.errand_on_list(team.awa, team.dori, fencing)
     report = tellings.Report { told_on: march(6), version: 1 }
     telling = Server.tellings.tell(Seen.of(errand), report, helpers.all_heard(errand))
@@ -221,7 +204,7 @@ fn open_confirmation(agronomist: TestClient, from_id: Str, to_title: Str) -> Bro
 test "an agronomist confirms a move, and ends on the other topic, which is open again"
     with scenarios, test_tabs {
   play(() => {
-    Twins { team, fencing, hedges, .. } = new_twins()
+    Scene { team, fencing, hedges, .. } = with_hedges_unanswered()
     _ = tell(team.awa, team.dori, fencing, age: 2)
     expect topic(team, fencing).stage is :heard_by_all
     tab = open_confirmation(team.fanta, hedges, "Fencing")
@@ -246,7 +229,7 @@ test "an agronomist confirms a move, and ends on the other topic, which is open 
 test "the confirmation says if the other topic has no answer, and an emptied one offers no move"
     with scenarios, test_tabs {
   play(() => {
-    Twins { team, fencing, .. } = new_twins()
+    Scene { team, fencing, .. } = with_hedges_unanswered()
     tab = open_confirmation(team.fanta, fencing, "Hedges")
     expect tab.texts(css("dialog p"))
       == ["1 question will move from “Fencing” to “Hedges”.", "“Hedges” has no answer yet."]
@@ -260,7 +243,7 @@ test "the confirmation says if the other topic has no answer, and an emptied one
 
 test "a topic that has sent back its only question offers no move" with scenarios, test_tabs {
   play(() => {
-    Twins { team, fencing, wind, .. } = new_twins()
+    Scene { team, fencing, wind, .. } = with_hedges_unanswered()
     _ = tell(team.awa, team.dori, fencing, except: [(wind, :did_not_fit("It blows down"))])
     tab = team.fanta.open_tab("/topics/{fencing}")
     expect tab.is_visible("Sent back") and not tab.is_visible(offer)
@@ -270,7 +253,7 @@ test "a topic that has sent back its only question offers no move" with scenario
 test "the confirmation counts the heard questions apart, since they stay"
     with scenarios, test_tabs {
   play(() => {
-    Twins { team, hedges, .. } = new_twins()
+    Scene { team, hedges, .. } = with_hedges_unanswered()
     answer(team, hedges, "Plant jujube.", :rewording)
     _ = tell(team.bouba, team.kaya, hedges)
     tab = open_confirmation(team.fanta, hedges, "Fencing")
@@ -290,7 +273,7 @@ test "the confirmation counts the heard questions apart, since they stay"
 test "other topics are suggested by the questions' words, and the topic itself never is"
     with scenarios, test_tabs {
   play(() => {
-    Twins { team, hedges, .. } = new_twins()
+    Scene { team, hedges, .. } = with_hedges_unanswered()
     _ = new_topic(team, "Herding", [ask(team.awa, team.tera, "Goats?", 1)])
     tab = team.fanta.open_tab("/topics/{hedges}")
     tab.click(offer)
@@ -303,7 +286,7 @@ test "other topics are suggested by the questions' words, and the topic itself n
 test "nobody else is offered the move, and cancelling it changes nothing"
     with scenarios, test_tabs {
   play(() => {
-    Twins { team, hedges, .. } = new_twins()
+    Scene { team, hedges, .. } = with_hedges_unanswered()
     for other in [team.awa, team.coordinator] {
       screen = other.open_tab("/topics/{hedges}")
       expect screen.is_visible("Thorns") and not screen.is_visible(offer)
@@ -319,7 +302,7 @@ test "nobody else is offered the move, and cancelling it changes nothing"
 test "a move takes the questions that are there when it's confirmed, if there are any"
     with scenarios, test_tabs {
   play(() => {
-    Twins { team, hedges, .. } = new_twins()
+    Scene { team, hedges, .. } = with_hedges_unanswered()
     tab = open_confirmation(team.fanta, hedges, "Fencing")
     second = open_confirmation(invited("issa", :agronomist).0, hedges, "Fencing")
     posts = Asking { village_id: team.tera, text: "Posts", asked_on: march(2), topic_id: hedges }
@@ -336,7 +319,7 @@ test "a move takes the questions that are there when it's confirmed, if there ar
 
 test "a move whose reply is lost still says how many moved" with scenarios, test_tabs {
   play(() => {
-    Twins { team, fencing, hedges, .. } = new_twins()
+    Scene { team, fencing, hedges, .. } = with_hedges_unanswered()
     tab = open_confirmation(team.fanta, hedges, "Fencing")
     tab.set_network(:lost_reply(1))
     tab.click("Move")

@@ -1,7 +1,9 @@
 import test_tabs { BrowserTab, css }
 import extra/data_table { Query }
 import server/scenarios
-import ./helpers { Scene, Team, answered_topic, ask, in_inbox, new_scene, new_team, new_topic }
+import ./helpers {
+  Scene, Team, answered_topic, ask, in_inbox, move_all, new_scene, new_team, new_topic,
+}
 import ./main { play }
 import ./records { Title }
 import ./grouping
@@ -46,23 +48,16 @@ test "a topic that's left out doesn't use up one of the four places" with scenar
   })
 }
 
-// Hedges had Kaya's one question, which has been moved to Fencing or else taken out.
-fn with_emptied_hedges(is_moved: Bool, is_answered: Bool) -> (Team, Text) {
-  Scene { team, fencing, .. } = new_scene([:goats], on: 1)
-  thorns = ask(team.bouba, team.kaya, "Thorns", 1)
-  hedges = if is_answered {
-    answered_topic(team, "Hedges", [thorns])
-  } else {
-    new_topic(team, "Hedges", [thorns])
-  }
-
+// Hedges had one question, which has been moved to Fencing or else taken out.
+fn with_emptied_hedges(is_moved: Bool, is_answered: Bool) -> Scene {
+  scene = new_scene([:goats], hedges: [:wind], is_hedges_answered: is_answered, on: 1)
   if is_moved {
-    _ = team.fanta.send(Server.grouping.move_all(hedges, fencing))
+    _ = move_all(scene.team, scene.hedges, scene.fencing)
   } else {
-    team.fanta.send(Server.grouping.take_out(thorns, hedges))
+    scene.team.fanta.send(Server.grouping.take_out(scene.wind, scene.hedges))
   }
 
-  (team, fencing)
+  scene
 }
 
 fn ask_about_hedges(team: Team) -> BrowserTab {
@@ -77,7 +72,7 @@ test "a topic that has left the board isn't offered for asking, grouping or movi
     with scenarios, test_tabs {
   is_moved = each(true, false)
   play(() => {
-    (team, fencing) = with_emptied_hedges(is_moved, false)
+    Scene { team, fencing, .. } = with_emptied_hedges(is_moved, false)
     asking = ask_about_hedges(team)
     expect asking.count(css(".suggestion")) == 0
     asking.click("Save the question")
@@ -98,7 +93,7 @@ test "a topic that has left the board isn't offered for asking, grouping or movi
 
 test "an emptied topic is still offered if it has an answer" with scenarios, test_tabs {
   play(() => {
-    tab = ask_about_hedges(with_emptied_hedges(true, true).0)
+    tab = ask_about_hedges(with_emptied_hedges(true, true).team)
     expect tab.texts(css(".suggestion > *")) == ["Hedges", "Sow in June."]
   })
 }
@@ -106,11 +101,11 @@ test "an emptied topic is still offered if it has an answer" with scenarios, tes
 test "a question still joins a topic that was chosen before it was emptied"
     with scenarios, test_tabs {
   play(() => {
-    Scene { team, fencing, .. } = new_scene([:goats], on: 1)
-    hedges = new_topic(team, "Hedges", [ask(team.bouba, team.kaya, "Thorns", 1)])
+    Scene { team, fencing, hedges, .. } =
+      new_scene([:goats], hedges: [:thorns], is_hedges_answered: false, on: 1)
     tab = ask_about_hedges(team)
     tab.click("Same as Hedges")
-    _ = team.fanta.send(Server.grouping.move_all(hedges, fencing))
+    _ = move_all(team, hedges, fencing)
     scenarios.wait(5s)
     tab.click("Save the question")
     expect team.awa.send(Server.visits.plan(team.tera)).unanswered[0].topic?.id == hedges
@@ -137,7 +132,7 @@ test "the places go to the newest matches that have a question or an answer, as 
 
       match fate {
         :stays => {}
-        :is_moved => _ = team.fanta.send(Server.grouping.move_all(id, fencing))
+        :is_moved => _ = move_all(team, id, fencing)
         :is_taken_out => team.fanta.send(Server.grouping.take_out(asked, id))
       }
 

@@ -3,22 +3,16 @@
 import test_tabs { BrowserTab, css }
 import server/scenarios { wait }
 import ./grouping
-import ./helpers { Team, answered_topic, ask, history_of, march, new_team, tell, wait_until }
+import ./helpers { Scene, Team, ask, history_of, march, move_all, new_scene, tell }
 import ./main { play }
 import ./waits
 import ./attempts
 
 // On March 2, Awa told Dori about Fencing. Wind was heard, and Goats wasn't reached.
-data HalfTold { team: Team, fencing: Text, hedges: Text, goats: Text }
-
-fn half_told() -> HalfTold {
-  team = new_team()
-  goats = ask(team.awa, team.dori, "Goats", 40)
-  fencing = answered_topic(team, "Fencing", [goats, ask(team.awa, team.dori, "Wind", 10)])
-  hedges = answered_topic(team, "Hedges", [ask(team.bouba, team.kaya, "Thorns", 1)])
-  wait_until(6)
-  _ = tell(team.awa, team.dori, fencing, 4, except: [(goats, :not_reached)])
-  HalfTold { team, fencing, hedges, goats }
+fn with_goats_unreached() -> Scene {
+  scene = new_scene([:goats, :wind], hedges: [:thorns])
+  _ = scene.record(2, except: [(scene.goats, :not_reached)])
+  scene
 }
 
 // Bouba fills in a form for Goats, and has no connection until after he has sent it.
@@ -47,10 +41,10 @@ test "an agent is told that a question has left the topic, and not that a collea
     with scenarios, test_tabs {
   (is_telling, is_moved) = (each(true, false), each(true, false))
   play(() => {
-    HalfTold { team, fencing, hedges, goats } = half_told()
+    Scene { team, fencing, hedges, goats, .. } = with_goats_unreached()
     tab = send_too_late(team, is_telling, () => {
       if is_moved {
-        _ = team.fanta.send(Server.grouping.move_all(fencing, hedges))
+        _ = move_all(team, fencing, hedges)
       } else {
         team.fanta.send(Server.grouping.take_out(goats, fencing))
       }
@@ -68,7 +62,7 @@ test "an agent is told of a colleague whose telling took the card off the list"
     with scenarios, test_tabs {
   is_telling = each(true, false)
   play(() => {
-    HalfTold { team, fencing, .. } = half_told()
+    Scene { team, fencing, .. } = with_goats_unreached()
     tab = send_too_late(team, is_telling, () => { _ = tell(team.awa, team.dori, fencing) })
     expect tab.has_text(css("#notices"), "awa has already recorded this as told.")
     expect history_of(team, team.dori) == ["Fencing awa 2027-03-06", "Fencing awa 2027-03-02"]
@@ -79,7 +73,7 @@ test "a colleague's telling isn't taken to cover a question that had left before
     with scenarios, test_tabs {
   is_telling = each(true, false)
   play(() => {
-    HalfTold { team, fencing, goats, .. } = half_told()
+    Scene { team, fencing, goats, .. } = with_goats_unreached()
     team.fanta.send(Server.grouping.add_to_topic([ask(team.awa, team.dori, "Sheep", 0)], fencing))
     tab = send_too_late(team, is_telling, () => {
       team.fanta.send(Server.grouping.take_out(goats, fencing))
@@ -94,11 +88,11 @@ test "a colleague's telling isn't taken to cover a question that had left before
 test "the refusal counts the questions that have left, and knows if they've been heard since"
     with scenarios {
   play(() => {
-    HalfTold { team, fencing, hedges, goats } = half_told()
+    Scene { team, fencing, hedges, goats, .. } = with_goats_unreached()
     sheep = ask(team.awa, team.dori, "Sheep", 0)
     team.fanta.send(Server.grouping.add_to_topic([sheep], fencing))
     trying = Server.attempts.record(team.dori, fencing, march(6), "Rain", card_ids: [goats, sheep])
-    _ = team.fanta.send(Server.grouping.move_all(fencing, hedges))
+    _ = move_all(team, fencing, hedges)
     expect team.bouba.send(trying) fails e
       and e.message == "2 questions have left the topic, and haven't been heard."
     _ = tell(team.awa, team.dori, hedges, except: [(goats, :not_reached)])
