@@ -1,8 +1,6 @@
 import test_tabs { css }
 import server/scenarios
-import ./helpers {
-  Scene, answered_topic, ask, days_ago, in_inbox, new_scene, new_team, tell, to_tell,
-}
+import ./helpers { answered_topic, ask, days_ago, new_team }
 import ./main { play }
 import ./people { invited }
 import ./topics
@@ -124,71 +122,6 @@ test "an agent types in a batch of questions, and withdraws one" with scenarios,
     tab.click("Withdraw How deep?")
     tab.click("Withdraw it")
     expect tab.texts(css(".question q")) == ["When do we sow?"]
-  })
-}
-
-test "an agent adds their village to a topic that's suggested as they type"
-    with scenarios, test_tabs {
-  play(() => {
-    team = new_team()
-    topic =
-      answered_topic(team, "Fencing", [ask(team.awa, team.tera, "Goats eat our seedlings", 9)])
-    _ = tell(team.awa, team.tera, topic)
-    tab = team.bouba.open_tab("/ask?village={team.kaya}")
-    tab.type("Asked on", "2027-02-27")
-    tab.type("Question", "Why do goats eat the trees?")
-    scenarios.wait(2s)
-    tab.click("Same as Fencing")
-    tab.click("Save the question")
-    expect tab.is_visible("Saved. The answer is on the village's list, ready to tell.")
-    expect to_tell(team, team.kaya) == ["Fencing 2"] and to_tell(team, team.tera) == []
-
-    // The next question doesn't join that topic too.
-    tab.type("Question", "How deep?")
-    tab.click("Save the question")
-    expect tab.texts(css(".question q")) == ["How deep?"]
-  })
-}
-
-test "an agent adds a village from a topic's screen" with scenarios, test_tabs {
-  play(() => {
-    team = new_team()
-    topic = answered_topic(team, "Fencing", [ask(team.awa, team.tera, "Goats?", 9)])
-    expect not team.fanta.open_tab("/topics/{topic}").is_visible("Add a village")
-    tab = team.bouba.open_tab("/topics/{topic}")
-    tab.click("Add a village")
-    tab.type("Village", "Dori, Liptako")
-    tab.type("Question", "And sheep?")
-    tab.click("Today")
-    tab.click("Save the question")
-    expect to_tell(team, team.dori) == ["Fencing 0"]
-
-    stray = Asking { village_id: team.dori, text: "Why?", asked_on: days_ago(0), topic_id: "none" }
-    expect team.bouba.send(Server.questions.ask(stray)) fails e
-      and e.message == "There's no such topic."
-  })
-}
-
-test "going to Ask drops the topic that Add a village chose, and keeps what was typed"
-    with scenarios, test_tabs {
-  goes_to_ask = each(true, false)
-  play(() => {
-    Scene { team, fencing, .. } = new_scene([:goats], on: 1)
-    tab = team.bouba.open_tab("/topics/{fencing}")
-    tab.click("Add a village")
-    tab.type("Village", "Kaya, Liptako")
-    tab.type("Question", "When do we sow?")
-    if goes_to_ask { tab.click("Ask") }
-    expect tab.is_visible("This question will join") == not goes_to_ask
-    expect tab.value("Village") == team.kaya and tab.value("Question") == "When do we sow?"
-
-    tab.click("Today")
-    tab.click("Save the question")
-    if goes_to_ask {
-      expect in_inbox(team) == ["When do we sow? 0"] and to_tell(team, team.kaya) == []
-    } else {
-      expect in_inbox(team) == [] and to_tell(team, team.kaya) == ["Fencing 0"]
-    }
   })
 }
 

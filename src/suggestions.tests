@@ -2,7 +2,8 @@ import test_tabs { BrowserTab, css }
 import extra/data_table { Query }
 import server/scenarios
 import ./helpers {
-  Scene, Team, answered_topic, ask, in_inbox, move_all, new_scene, new_team, new_topic,
+  Scene, Team, answered_topic, ask, in_inbox, move_all, new_scene, new_team, new_topic, tell,
+  to_tell,
 }
 import ./main { play }
 import ./records { Title }
@@ -45,6 +46,29 @@ test "a topic that's left out doesn't use up one of the four places" with scenar
     ]))
     found = team.fanta.send(Server.suggestions.for_text("goats", except_id: ids[4]))
     expect found.map(it => copy it.id) == ids[..4].reversed()
+  })
+}
+
+test "an agent adds their village to a topic that's suggested as they type"
+    with scenarios, test_tabs {
+  play(() => {
+    team = new_team()
+    topic =
+      answered_topic(team, "Fencing", [ask(team.awa, team.tera, "Goats eat our seedlings", 9)])
+    _ = tell(team.awa, team.tera, topic)
+    tab = team.bouba.open_tab("/ask?village={team.kaya}")
+    tab.type("Asked on", "2027-02-27")
+    tab.type("Question", "Why do goats eat the trees?")
+    scenarios.wait(2s)
+    tab.click("Same as Fencing")
+    tab.click("Save the question")
+    expect tab.is_visible("Saved. The answer is on the village's list, ready to tell.")
+    expect to_tell(team, team.kaya) == ["Fencing 2"] and to_tell(team, team.tera) == []
+
+    // The next question doesn't join that topic too.
+    tab.type("Question", "How deep?")
+    tab.click("Save the question")
+    expect tab.texts(css(".question q")) == ["How deep?"]
   })
 }
 

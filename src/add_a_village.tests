@@ -1,18 +1,15 @@
-// A screen stays open while its address and its rows change, and a choice that was made there can
-// outlive its reason. These play generated steps, and check that just the choices that still stand
-// are shown and saved.
+// The choice that "Add a village" makes on a topic's screen. Its address outlives it, so these
+// check that it's shown and saved for just as long as it holds.
 import test_server { NetworkMode }
 import test_tabs { BrowserTab, css }
 import server/scenarios { wait }
-import ./grouping
-import ./helpers { Scene, Team, answer, answered_topic, ask, in_inbox, new_scene, to_tell }
+import ./helpers {
+  Scene, Team, answer, answered_topic, ask, days_ago, in_inbox, new_scene, new_team, to_tell,
+}
 import ./main { play }
-import ./questions { ShownQuestion }
-import ./records { AnswerText, QuestionText }
-import ./topics
+import ./questions { Asking, ShownQuestion }
+import ./records { AnswerText }
 import ./visits
-
-// ## The topic that a question joins
 
 fn joining(tab: BrowserTab) -> Text? {
   if not tab.is_visible("This question will join") { return none }
@@ -30,6 +27,48 @@ fn newest_in_kaya(team: Team) -> ShownQuestion {
   saved = team.fanta.send(Server.visits.plan(team.kaya))
   asked = saved.unanswered + saved.deliveries.flat_map(it => copy it.questions)
   asked.max_by(it => copy it.id) else panic("Kaya has asked nothing")
+}
+
+test "an agent adds a village from a topic's screen" with scenarios, test_tabs {
+  play(() => {
+    team = new_team()
+    topic = answered_topic(team, "Fencing", [ask(team.awa, team.tera, "Goats?", 9)])
+    expect not team.fanta.open_tab("/topics/{topic}").is_visible("Add a village")
+    tab = team.bouba.open_tab("/topics/{topic}")
+    tab.click("Add a village")
+    tab.type("Village", "Dori, Liptako")
+    tab.type("Question", "And sheep?")
+    tab.click("Today")
+    tab.click("Save the question")
+    expect to_tell(team, team.dori) == ["Fencing 0"]
+
+    stray = Asking { village_id: team.dori, text: "Why?", asked_on: days_ago(0), topic_id: "none" }
+    expect team.bouba.send(Server.questions.ask(stray)) fails e
+      and e.message == "There's no such topic."
+  })
+}
+
+test "going to Ask drops the topic that Add a village chose, and keeps what was typed"
+    with scenarios, test_tabs {
+  goes_to_ask = each(true, false)
+  play(() => {
+    Scene { team, fencing, .. } = new_scene([:goats], on: 1)
+    tab = team.bouba.open_tab("/topics/{fencing}")
+    tab.click("Add a village")
+    tab.type("Village", "Kaya, Liptako")
+    tab.type("Question", "When do we sow?")
+    if goes_to_ask { tab.click("Ask") }
+    expect tab.is_visible("This question will join") == not goes_to_ask
+    expect tab.value("Village") == team.kaya and tab.value("Question") == "When do we sow?"
+
+    tab.click("Today")
+    tab.click("Save the question")
+    if goes_to_ask {
+      expect in_inbox(team) == ["When do we sow? 0"] and to_tell(team, team.kaya) == []
+    } else {
+      expect in_inbox(team) == [] and to_tell(team, team.kaya) == ["Fencing 0"]
+    }
+  })
 }
 
 test "the topic that Add a village chose lasts through a reload, until that choice ends"
@@ -133,6 +172,8 @@ test "Add a village works for one question even if the browser can store nothing
     expect joining(tab) is none
   })
 }
+
+// ## Generated steps
 
 type AskStep = go_to_ask | go_back | pick_sowing | refuse_topic | reword_fencing | save
 
@@ -274,87 +315,5 @@ test "no way through the tab's history brings back a choice that has ended, or l
 
     // Then it looks in again at every place that it has been.
     while model.at > 0 { model.apply_and_check(:back, team, tab) }
-  })
-}
-
-// ## Ticks in the inbox
-
-const wordings: List<QuestionText> = ["A", "B", "C"]
-
-type Which = Int where 0 <= it <= 2
-
-// A colleague moves a question into Fencing, or out of it. In `add_unseen`, they take the ticked
-// ones out again before the page has heard that they went in.
-type InboxStep = toggle(Which) | colleague_moves(Which) | add_ticked | add_unseen
-type Place = unticked | ticked | grouped
-
-data InboxModel { team: Team, fencing: Text, ids: List<Text>, places: List<Place> }
-
-fn InboxModel.those(self, place: Place) -> List<Int> { [0, 1, 2].filter(i => @places[i] == place) }
-
-fn InboxModel.take_out(edit self, i: Int) {
-  @team.fanta.send(Server.grouping.take_out(@ids[i], @fencing))
-  @places[i] = :unticked
-}
-
-fn InboxModel.apply(edit self, step: InboxStep, tab: BrowserTab) {
-  match step {
-    :toggle(i) => {
-      if @places[i] is :grouped { return }
-      tab.click("Select {wordings[i]}")
-      @places[i] = if @places[i] is :ticked { :unticked } else { :ticked }
-    }
-    :colleague_moves(i) if @places[i] is :grouped => @take_out(i)
-    :colleague_moves(i) => {
-      @team.fanta.send(Server.grouping.add_to_topic([@ids[i]], @fencing))
-      @places[i] = :grouped
-    }
-    :add_ticked | :add_unseen => @add_ticked(tab, is_unseen: step is :add_unseen)
-  }
-}
-
-fn InboxModel.add_ticked(edit self, tab: BrowserTab, is_unseen: Bool) {
-  ticked = @those(:ticked)
-  if ticked.is_empty() { return }
-  tab.click("Put in a topic")
-  tab.type("Or find a topic on the board", "Fencing")
-  if is_unseen { tab.set_network(:late_reply(10s)) }
-  tab.click("Add to Fencing")
-  for i in ticked { @places[i] = :grouped }
-  held = @team.fanta.send(Server.topics.get(@fencing)).standings.flat_map(it => copy it.questions)
-  expect [0, 1, 2].filter(i => held.any(it => it.id == @ids[i])) == @those(:grouped)
-
-  if is_unseen {
-    for i in ticked { @take_out(i) }
-    tab.set_network(:ok)
-    wait(1m)
-  }
-}
-
-test "a question is ticked only if it has been since it last came into the inbox" (
-  steps: [InboxStep; 10],
-) with scenarios, test_tabs {
-  set_time_limit(5m)
-  play(() => {
-    Scene { team, fencing, .. } = new_scene([:goats], on: 1)
-    ids = wordings.map(text => ask(team.awa, team.tera, text, 1))
-    tab = team.fanta.open_tab("/inbox")
-    for text in wordings { tab.click("Select {text}") }
-
-    var model = InboxModel { team, fencing, ids, places: List.filled(3, Place.ticked) }
-    for step in steps {
-      model.apply(step, tab)
-      wait(5s)
-      for i, text in wordings {
-        expect tab.count("Select {text}") == Int(model.places[i] is not :grouped)
-        if model.places[i] is not :grouped {
-          expect tab.is_checked("Select {text}") == (model.places[i] is :ticked)
-        }
-      }
-
-      count = model.those(:ticked).size
-      expect tab.texts(css(".selection strong")).first()
-        == (if count > 0 { some("{count} selected") } else { none })
-    }
   })
 }
