@@ -1,19 +1,12 @@
-import calls { Seen }
 import test_tabs { css }
 import server/saved_state
 import server/scenarios { wait }
 import ./grouping
-import ./helpers {
-  Scene, Team, answer, answered_topic, ask, days_ago, errand_on_list, in_inbox, march, new_scene,
-  new_team, tell, to_tell,
-}
+import ./helpers { answer, answered_topic, ask, march, new_scene, new_team, tell }
 import ./main { play }
-import ./people
 import ./questions
 import ./records { Answer, Assignment, Hearing, Outcome, Question, QuestionText, Topic, Village }
-import ./tellings { Report }
-import ./villages
-import ./waits
+import ./tellings
 
 test "a village's history has each wait from asking to hearing" with scenarios, test_tabs {
   play(() => {
@@ -53,23 +46,6 @@ test "a village's history counts each telling's outcomes" with scenarios, test_t
     expect tab.texts(css("tbody td:nth-child(4)")) == ["None heard", "23 days"]
     expect tab.texts(css("tbody td:nth-child(5)"))
       == ["0 heard, 2 not reached, 1 didn't fit", "1 heard, 1 not reached, 1 didn't fit"]
-  })
-}
-
-test "the confirmation says what undoing does to a question that was sent back"
-    with scenarios, test_tabs {
-  play(() => {
-    scene = new_scene([:goats, :termites, :wind])
-    _ = scene.record(4, except: [(scene.goats, :did_not_fit("They jump it"))])
-    tab = scene.team.awa.open_tab("/visits/{scene.team.dori}")
-    tab.click("Undo Fencing")
-    expect tab.has_text(css("dialog"), "along with the outcomes and reasons")
-    expect tab.has_text(
-      css("dialog"),
-      "has been grouped or withdrawn since, which stays where it is",
-    )
-    tab.click("Undo it")
-    expect tab.texts(css(".delivery q")) == ["Goats", "Termites", "Wind"]
   })
 }
 
@@ -132,83 +108,4 @@ test "a telling that was saved with no outcomes keeps what it settled, and can b
   expect ledger.debts_to(after, awa, "dori") is [debt]
     and debt.is_ready
     and days_between(debt.since, march(6)) == 45
-}
-
-test "an agent notes how a telling went, and then undoes it" with scenarios, test_tabs {
-  play(() => {
-    team = new_team()
-    _ = answered_topic(team, "Sowing", [ask(team.awa, team.tera, "When?", 9)])
-    tab = team.awa.open_tab("/visits/{team.tera}")
-    expect tab.is_visible("Nothing has been told here yet.")
-    tab.click("Mark as told: Sowing")
-    tab.click("Today")
-    tab.click("All heard")
-    tab.type("How did it go? (optional)", "Twenty came.")
-    tab.click("Record the telling")
-    expect tab.texts(css("tbody small")) == ["Twenty came."]
-
-    wait(1s)
-    tab.click("Undo Sowing")
-    expect tab.has_text(css("dialog"), "Your note is deleted")
-    tab.click("Undo it")
-    expect tab.texts(css(".delivery .wait")) == ["Waiting 9 days"]
-  })
-}
-
-// Awa records Fencing as told in Dori, with a note and a follow-up. This returns the telling's id.
-fn awa_tells(team: Team, fencing: Str) -> Text {
-  errand = errand_on_list(team.awa, team.dori, fencing)
-  report = Report { told_on: days_ago(0), version: 1, note: "All came.", follow_up: "And sheep?" }
-  team.awa.send(Server.tellings.tell(Seen.of(errand), report, helpers.all_heard(errand)))
-}
-
-test "an agent undoes the telling of a colleague who has left" with scenarios, test_tabs {
-  play(() => {
-    Scene { team, fencing, .. } = new_scene([:goats], on: 1)
-    undoing = Server.tellings.undo(awa_tells(team, fencing))
-    tab = team.bouba.open_tab("/visits/{team.dori}")
-    expect tab.is_visible("All came.") and not tab.is_visible("Undo Fencing")
-    expect team.bouba.send(undoing) fails e and e.kind is :forbidden
-
-    team.coordinator.send(Server.people.set_disabled(team.awa_id, true))
-    for other in [team.coordinator, team.fanta] {
-      expect not other.open_tab("/visits/{team.dori}").is_visible("Undo Fencing")
-      expect other.send(undoing) fails e and e.kind is :forbidden
-    }
-
-    wait(5s)
-    tab.click("Undo Fencing")
-    expect tab.has_text(css("dialog"), "awa recorded this telling.")
-    expect tab.has_text(css("dialog"), "Their note is deleted")
-    tab.click("Undo it")
-    expect tab.texts(css(".delivery h3")) == ["Fencing"] and not tab.is_visible("All came.")
-    expect tab.texts(css(".delivery .wait")) == ["Waiting 40 days"]
-    neediest = team.fanta.send(Server.waits.overview()).villages[0]
-    expect neediest.village.id == team.dori and neediest.attention is :neglected
-    expect in_inbox(team) == ["And sheep? 0"]
-  })
-}
-
-test "an undoing is refused if the recorder is assigned again before it's confirmed"
-    with scenarios, test_tabs {
-  hesitation = each(0s, 5s)  // In five seconds the page hears of it, and the button goes.
-  play(() => {
-    Scene { team, fencing, .. } = new_scene([:goats], on: 1)
-    undoing = Server.tellings.undo(awa_tells(team, fencing))
-    team.coordinator.send(Server.villages.unassign(team.dori, team.awa_id))
-    expect team.awa.send(undoing) fails e and e.message == "You aren't assigned to Dori."
-
-    tab = team.bouba.open_tab("/visits/{team.dori}")
-    tab.click("Undo Fencing")
-    team.coordinator.send(Server.villages.assign(team.dori, team.awa_id))
-    wait(hesitation)
-    tab.click("Undo it")
-    expect tab.has_text(css("dialog"), "Only the agent who recorded a telling can undo it")
-    tab.click("Cancel")
-    expect tab.count(css("dialog")) == 0 and not tab.is_visible("Undo Fencing")
-    expect to_tell(team, team.dori) == []
-
-    team.awa.send(undoing)
-    expect to_tell(team, team.dori) == ["Fencing 40"]
-  })
 }

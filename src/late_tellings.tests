@@ -4,7 +4,8 @@ import test_tabs { css }
 import server/scenarios { wait }
 import ./grouping
 import ./helpers {
-  answer, ask, errand_on_list, march, new_scene, tell, to_tell, told_in, wait_until,
+  Scene, answer, ask, days_ago, errand_on_list, march, new_scene, tell, to_tell, told_in,
+  wait_until,
 }
 import ./main { play }
 import ./questions { Asking }
@@ -89,6 +90,29 @@ test "a question that's typed straight into a topic joins on the day asked" with
     _ = team.bouba.send(Server.questions.ask(asking))
     _ = tell(team.bouba, team.kaya, scene.fencing, 4)
     expect scene.heard() == ["C 0"]
+  })
+}
+
+test "a telling that's recorded late doesn't settle what was asked since" with scenarios {
+  play(() => {
+    Scene { team, fencing, .. } = new_scene([:wind])
+    again = Asking {
+      village_id: team.dori,
+      text: "Again?",
+      asked_on: days_ago(1),
+      topic_id: fencing,
+    }
+
+    id = team.awa.send(Server.questions.ask(again))
+    expect tell(team.awa, team.dori, fencing, 3) fails e and e.field == "outcome-{id}"
+    missed = [(id, Outcome.not_reached)]
+    _ = tell(team.awa, team.dori, fencing, 3, except: missed)
+    expect to_tell(team, team.dori) == ["Fencing 1"]
+    expect tell(team.awa, team.dori, fencing, 2, except: missed) fails e
+      and e.message.contains("wasn't waiting")
+    expect tell(team.awa, team.dori, fencing, 4) fails e and e.message.contains("last told this on")
+    _ = tell(team.awa, team.dori, fencing, 1)
+    expect to_tell(team, team.dori) == []
   })
 }
 
