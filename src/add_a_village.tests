@@ -11,6 +11,8 @@ import ./questions { Asking, ShownQuestion }
 import ./records { AnswerText }
 import ./visits
 
+const about_sowing = "When do we sow millet?"
+
 fn joining(tab: BrowserTab) -> Text? {
   if not tab.is_visible("This question will join") { return none }
   tab.texts(css(".suggestion strong")).first()
@@ -173,6 +175,39 @@ test "Add a village works for one question even if the browser can store nothing
   })
 }
 
+test "picking a suggestion at Ask ends the choice that Back would return to"
+    with scenarios, test_tabs {
+  play(() => {
+    Scene { team, fencing, .. } = new_scene([:goats])
+    _ = answered_topic(team, "Sowing", [ask(team.awa, team.tera, about_sowing, 1)])
+    tab = team.bouba.open_tab("/topics/{fencing}")
+    for link in ["Add a village", "Ask"] { tab.click(link) }
+    tab.type("Question", about_sowing)
+    wait(2s)
+    tab.click("Same as Sowing")
+    tab.back()
+    expect tab.address().starts_with("/ask?topic={fencing}#") and joining(tab) == "Sowing"
+    tab.reload()
+    expect tab.is_visible("Save the question") and joining(tab) is none
+  })
+}
+
+test "a question that's saved in another tab doesn't end the choice" with scenarios, test_tabs {
+  play(() => {
+    Scene { team, fencing, .. } = new_scene([:goats])
+    first = team.bouba.open_tab("/topics/{fencing}", browser: "phone")
+    first.click("Add a village")
+    save_for_kaya(team.bouba.open_tab("/ask", browser: "phone"), "How deep is a well?")
+    expect in_inbox(team) == ["How deep is a well? 7"]
+
+    first.reload()
+    expect joining(first) == "Fencing"
+    save_for_kaya(first, "Thorns")
+    expect newest_in_kaya(team).text == "Thorns" and to_tell(team, team.kaya) == ["Fencing 7"]
+    expect in_inbox(team) == ["How deep is a well? 7"]
+  })
+}
+
 // ## Generated steps
 
 type AskStep = go_to_ask | go_back | pick_sowing | refuse_topic | reword_fencing | save
@@ -186,8 +221,6 @@ data AskModel {
 }
 
 fn AskModel.topic(self) -> Text? { @picked else @linked }
-
-const about_sowing = "When do we sow millet?"
 
 fn AskModel.apply(edit self, step: AskStep, team: Team, fencing: Str, tab: BrowserTab) {
   match step {

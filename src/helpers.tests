@@ -148,20 +148,21 @@ pub fn tell(
 // ## The scene
 
 // The questions that a scene can start with. `age` is in days on March 1, so Goats was asked on
-// January 20, Termites and Thorns on February 9, and Wind on February 19.
+// January 20, Termites and Thorns on February 9, and Wind and Posts on February 19.
 pub table Sample | text: Str  | age: Int {
   goats          | "Goats"    | 40
   termites       | "Termites" | 20
   wind           | "Wind"     | 10
   thorns         | "Thorns"   | 20
+  posts          | "Posts"    | 10
 }
 
-// Thorns is Kaya's, and the others are Dori's. Only Goats has a farmer's name.
+// Thorns is Kaya's, Posts is Tera's, and the others are Dori's. Only Goats has a farmer's name.
 fn Sample.ask(self, team: Team) -> Text {
-  (agent, village_id) = if self is :thorns {
-    (team.bouba, team.kaya)
-  } else {
-    (team.awa, team.dori)
+  (agent, village_id) = match self {
+    :thorns => (team.bouba, team.kaya)
+    :posts => (team.awa, team.tera)
+    :goats | :termites | :wind => (team.awa, team.dori)
   }
 
   farmer: Label? = if self is :goats { "Hadiza" } else { none }

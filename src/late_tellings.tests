@@ -4,13 +4,14 @@ import test_tabs { css }
 import server/scenarios { wait }
 import ./grouping
 import ./helpers {
-  Scene, answer, ask, days_ago, errand_on_list, march, new_scene, tell, to_tell, told_in,
-  wait_until,
+  Scene, answer, ask, days_ago, errand_on_list, history_of, march, new_scene, tell, to_tell,
+  told_in, wait_until,
 }
 import ./main { play }
 import ./questions { Asking }
 import ./records { Outcome }
 import ./tellings { Report }
+import ./waits
 
 test "a question that joined after the visit is owed a telling of its own" with scenarios {
   play(() => {
@@ -222,5 +223,30 @@ test "the page doesn't say that a question is owed if only a correction is"
     tab.click("Record the telling")
     expect tab.has_text(css(".delivery"), "is out of date.")
     expect not tab.has_text(css("body"), "still owed")
+  })
+}
+
+test "an earlier telling is refused until a later one is undone, and then both go in by their days"
+    with scenarios, test_tabs {
+  play(() => {
+    scene = new_scene([:goats, :wind])
+    Scene { team, fencing, goats, wind, .. } = scene
+    later = tell(team.bouba, team.dori, fencing, age: 2, except: [(goats, :not_reached)])
+    tab = scene.open_form()
+    tab.type("Told on", "2027-03-02")
+    tab.click("Heard: Goats")
+    tab.click("Record the telling")
+    expect tab.texts(css(".day-field .field-error"))
+      == ["The village was last told this on Mar 4, 2027, which is after that day."]
+    expect tab.attribute("Told on", "aria-invalid") == "true"
+
+    team.bouba.send(Server.tellings.undo(later))
+    _ = scene.record(2, except: [(wind, :not_reached)])
+    _ = tell(team.bouba, team.dori, fencing, age: 2)
+    tab.reload()
+    expect history_of(team, team.dori) == ["Fencing bouba 2027-03-04", "Fencing awa 2027-03-02"]
+    expect tab.texts(css("tbody td:nth-child(4)")) == ["13 days", "41 days"]
+    expect scene.stage() is :heard_by_all
+    expect team.fanta.send(Server.waits.overview()).typical_wait == 27
   })
 }

@@ -9,7 +9,7 @@ import ./board
 import ./grouping
 import ./helpers {
   Scene, Team, answer, ask, history_of, in_inbox, march, move_all, new_scene, new_topic, tell,
-  to_tell, told_in,
+  to_tell, told_in, wait_until,
 }
 import ./inbox
 import ./main { play }
@@ -112,6 +112,23 @@ test "a question that has been heard stays, and its village is still owed a corr
 
     answer(team, hedges, "Plant acacia.", :correction)
     expect to_tell(team, team.kaya) == ["Hedges 0 correction"]
+  })
+}
+
+test "after a move, a village is owed only the corrections of the topic that it heard"
+    with scenarios {
+  play(() => {
+    Scene { team, fencing, hedges, .. } = new_scene([:goats], hedges: [:thorns, :posts])
+    _ = tell(team.bouba, team.kaya, hedges, age: 2)
+    expect move_all(team, hedges, fencing) == 1
+    answer(team, fencing, "Use wire.", :correction)
+    expect to_tell(team, team.kaya) == [] and to_tell(team, team.tera) == ["Fencing 15"]
+
+    wait_until(8)
+    answer(team, hedges, "Plant acacia.", :correction)
+    wait_until(9)
+    expect to_tell(team, team.kaya) == ["Hedges 1 correction"]
+    expect to_tell(team, team.tera) == ["Fencing 18"]
   })
 }
 

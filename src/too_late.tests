@@ -3,7 +3,10 @@
 import test_tabs { BrowserTab, css }
 import server/scenarios { wait }
 import ./grouping
-import ./helpers { Scene, Team, ask, history_of, march, move_all, new_scene, tell }
+import ./helpers {
+  Scene, Team, answer, ask, history_of, march, move_all, new_scene, tell, to_tell, told_in,
+  wait_until,
+}
 import ./main { play }
 import ./waits
 import ./attempts
@@ -15,8 +18,9 @@ fn with_goats_unreached() -> Scene {
   scene
 }
 
-// Bouba fills in a form for Goats, and has no connection until after he has sent it.
-fn send_too_late(team: Team, is_telling: Bool, meanwhile: fn()) -> BrowserTab {
+// Bouba fills in a form for Fencing, and has no connection until after he has sent it. He presses
+// "Today", unless there's a `day` to type.
+fn send_too_late(team: Team, is_telling: Bool, meanwhile: fn(), day: Str? = none) -> BrowserTab {
   tab = team.bouba.open_tab("/visits/{team.dori}")
   if is_telling {
     tab.click("Mark as told: Fencing")
@@ -26,7 +30,12 @@ fn send_too_late(team: Team, is_telling: Bool, meanwhile: fn()) -> BrowserTab {
     tab.type("Why couldn't it be told?", "Rain")
   }
 
-  tab.click("Today")
+  if day is some(typed) {
+    tab.type(if is_telling { "Told on" } else { "Tried on" }, typed)
+  } else {
+    tab.click("Today")
+  }
+
   tab.set_network(:offline)
   meanwhile()
   tab.click(if is_telling { "Record the telling" } else { "Record the attempt" })
@@ -82,6 +91,53 @@ test "a colleague's telling isn't taken to cover a question that had left before
 
     expect tab.has_text(css("#notices"), goats_has_left)
       and not tab.has_text(css("#notices"), "awa")
+  })
+}
+
+test "an attempt at a correction is refused once a colleague has told it"
+    with scenarios, test_tabs {
+  play(() => {
+    scene = new_scene([:goats], on: 3)
+    Scene { team, fencing, .. } = scene
+    _ = scene.record(2)
+    answer(team, fencing, "Use wire.", :correction)
+    wait_until(6)
+
+    first = team.bouba.open_tab("/visits/{team.dori}")
+    first.click("Couldn't tell it: Fencing")
+    first.type("Tried on", "2027-03-05")
+    first.type("Why couldn't it be told?", "Market day")
+    first.click("Record the attempt")
+    expect first.texts(css(".attempts > *"))
+      == ["1 attempt to tell this. The latest was by bouba on Mar 5, 2027", "Market day"]
+    expect first.count(css(".delivery q")) == 0
+    expect to_tell(team, team.dori) == ["Fencing 3 correction"]
+    first.close()
+
+    tab = send_too_late(team, false, () => { _ = scene.record(6) })
+    expect tab.has_text(css("#notices"), "awa has already recorded this as told.")
+    expect history_of(team, team.dori)
+      == ["Fencing awa 2027-03-06", "Fencing awa 2027-03-02", "Fencing bouba 2027-03-05 Market day"]
+  })
+}
+
+test "a telling is refused if its question has been heard in another topic, and earns no correction"
+    with scenarios, test_tabs {
+  play(() => {
+    Scene { team, fencing, hedges, .. } = new_scene([:goats], hedges: [:thorns])
+    tab = send_too_late(team, true, () => {
+      _ = move_all(team, fencing, hedges)
+      _ = tell(team.awa, team.dori, hedges)
+    }, day: "2027-03-04")
+
+    expect tab.has_text(
+      css("#notices"),
+      "1 question has left the topic, and been heard in another.",
+    )
+    expect history_of(team, team.dori) == ["Hedges awa 2027-03-06"]
+    expect told_in(team, team.dori)[0].days_waited == 45
+    answer(team, fencing, "Use wire.", :correction)
+    expect to_tell(team, team.dori) == []
   })
 }
 
