@@ -1,33 +1,15 @@
 // Where an agent types in the questions that they've brought back.
-import router
 import widgets/toasts
 import ../../src/questions { AskingChoices, Asking }
 import ../../src/suggestions { Suggestion }
+import ./add_a_village
 import ./day_field { DayField }
 import ./layout { Field, Shell }
-import ./open_links
 import ./question_parts { NoVillages, QuestionSummary, SuggestedTopic, WithdrawButton }
 
 view AskScreen(village: Text = "", topic: Text? = none) at "/ask" in Shell {
   live choices = await Server.questions.asking_choices(topic)
-
-  // The stamp is in the fragment, since the page puts unsaved words back by the path and query.
-  live stamp = router.fragment()
-  var open_stamp: Text? = none
-
-  // The screen stays when only its query changes, as on going to "Ask". Until that has loaded,
-  // `topic` is still the earlier address's.
-  task follow_the_link {
-    restart on router.url
-
-    if router.query("topic") is not none and @stamp == "" {
-      fresh = open_links.begin()
-      @open_stamp = fresh
-      router.replace(router.with_current_query("/ask#{fresh}"))
-    } else if open_links.stamp() == @stamp {
-      @open_stamp = @stamp
-    }
-  }
+  live adding_village = add_a_village.choice(@choices.topic)
 
   <title>"Type in a question"</title>
   <header>
@@ -39,12 +21,7 @@ view AskScreen(village: Text = "", topic: Text? = none) at "/ask" in Shell {
   if @choices.villages.is_empty() {
     <NoVillages/>
   } else {
-    <AskForm
-      choices={@choices}
-      suggested_village={village}
-      linked_topic={if @open_stamp == @stamp { @choices.topic } else { none }}
-      on.unlink={@open_stamp = none}
-    />
+    <AskForm choices={@choices} suggested_village={village} adding_village={@adding_village}/>
   }
 }
 
@@ -55,29 +32,27 @@ fn first_choice(choices: AskingChoices, suggested: Str) -> Text {
 }
 
 // The village and the day stay after a save, since questions come back from a trip in batches.
-view AskForm(choices: AskingChoices, suggested_village: Str, linked_topic: Suggestion?, on.unlink) {
+view AskForm(choices: AskingChoices, suggested_village: Str, adding_village: add_a_village.choice) {
   var village_id = first_choice(choices, suggested_village)
   var typed = ""
   var farmer_name = ""
 
-  // "Add a village" links to a topic, or else the agent may pick one that's suggested.
+  // The question joins a suggestion that the agent has picked, or else what "Add a village" chose.
   var picked_topic: Suggestion? = none
-  live joined_topic = @picked_topic else linked_topic
+  live joined_topic = @picked_topic else adding_village.topic
 
   fn pick(topic: Suggestion?) {
-    open_links.end_all()
-    on.unlink()
+    adding_village.end()
     @picked_topic = topic
   }
 
   fn send(asking: Asking) {
     topic = copy @joined_topic
-    await open_links.end_all_by(() => {
+    await adding_village.end_by(() => {
       _ = await Server.questions.ask(Asking { ..asking, topic_id: topic?.id })
     })
 
     (@typed, @farmer_name, @picked_topic) = ("", "", none)
-    on.unlink()
     toasts.show(what_happens_next(topic), kind: :success)
     Window.focus("question")
   }
