@@ -217,7 +217,7 @@ test "a blank day stays blank until its form is opened again" with scenarios, te
   })
 }
 
-type Card = Int where 0 <= it <= 2
+type WhichCard = Int where 0 <= it <= 2
 type MarchDay = Int where 1 <= it <= 6
 type Kind = telling | attempt
 
@@ -278,7 +278,7 @@ fn save_and_undo(team: Team, tab: BrowserTab, title: Str, kind: Kind, saved: Lis
 }
 
 test "a form shows and saves the day that it opened with, until the agent changes that one" (
-  steps: [(Card, Kind, FormStep); 10],
+  steps: [(WhichCard, Kind, FormStep); 10],
 ) with scenarios, test_tabs {
   set_time_limit(5m)
   play(() => {
@@ -286,7 +286,7 @@ test "a form shows and saves the day that it opened with, until the agent change
     var model = ListModel { team }
 
     // Few histories would save one form beside another that's untouched, so each ends with that.
-    ending: List<(Card, Kind, FormStep)> = [
+    ending: List<(WhichCard, Kind, FormStep)> = [
       (0, :telling, :cancel), (0, :telling, :look), (1, :attempt, :save_on(3)),
     ]
     for (card, kind, step) in steps.list() + ending {

@@ -5,6 +5,7 @@ import time { Date }
 import server/scenarios { TestClient, wait }
 import ./account { signed_in }
 import ./answers { Revision, Wording }
+import ./cards { Errand }
 import ./grouping
 import ./history { ShownAttempt, ShownTelling }
 import ./inbox
@@ -12,7 +13,7 @@ import ./ledger { days_between }
 import ./people { invited }
 import ./questions { Asking }
 import ./records { AnswerText, Label, Outcome, QuestionText, Title }
-import ./tellings { Errand, Report }
+import ./tellings { Report }
 import ./topics { Stage }
 import ./villages
 import ./visits

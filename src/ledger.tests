@@ -5,6 +5,7 @@ import extra/data_table { Query }
 import server/scenarios { TestClient, wait }
 import ./attempts
 import ./board { TopicSummary }
+import ./cards { Errand }
 import ./grouping
 import ./helpers {
   Team, all_heard, answer, answered_topic, ask, days_ago, errand_on_list, new_team, tell,
@@ -13,7 +14,7 @@ import ./history { OutcomeCounts }
 import ./main { play }
 import ./questions { Asking }
 import ./records { Outcome, Reason }
-import ./tellings { Errand, Report }
+import ./tellings { Report }
 import ./topics
 import ./visits
 import ./waits

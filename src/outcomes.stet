@@ -1,30 +1,22 @@
 // What became of each question when an answer was told.
 import calls { CallError }
 import ./access { Member }
+import ./cards
 import ./misfits
 import ./owed
 import ./records { Hearing, Outcome, Question, SentBack, Telling }
 import ./state { State }
-import ./tellings
 
 // Refuses a telling unless it has a possible outcome for each question on the card, and no other.
 pub fn check(db: State, agent: Member, telling: Telling) {
   claim succeeds == are_possible(db, telling)
 
-  unheard = tellings.unheard_questions(db, agent, telling.village_id, telling.topic_id)
-  check_each(db, agent, telling, unheard)
-  if telling.outcomes.any((id, _) => not is_on_card(db, telling, id)) {
+  on_card = cards.unheard_questions(db, agent, telling.village_id, telling.topic_id)
+  check_each(db, agent, telling, on_card)
+  question_ids = Set.of(on_card.map(row => copy row.0))
+  if telling.outcomes.any((id, _) => not question_ids.has(id)) {
     fail calls.invalid("One of those questions isn't waiting for this answer.")
   }
-}
-
-fn is_on_card(db: State, telling: Telling, id: Str) -> Bool {
-  claim result == owed.is_unheard(db, telling.village_id, telling.topic_id, id)
-
-  question = db.questions.get(id) else return false
-  question.village_id == telling.village_id
-    and question.topic_id == telling.topic_id
-    and question.hearing is none
 }
 
 // Every question that's at fault is refused at once.

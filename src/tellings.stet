@@ -3,6 +3,7 @@ import calls { Seen }
 import time { Date }
 import server/backend { Tx }
 import ./access { Member }
+import ./cards { Errand }
 import ./ledger
 import ./outcomes
 import ./owed
@@ -12,40 +13,6 @@ import ./rules
 import ./state { State }
 import ./thread { Thread }
 import ./too_late
-
-// What an agent's list said was to be told. If the answer is changed or another question joins it,
-// they have to look again before they record it.
-pub data Errand { village_id: Text, topic_id: Text, latest_version: Int, question_ids: List<Text> }
-
-pub fn errand(db: State, member: Member, village_id: Str, topic_id: Str) -> Errand {
-  claim succeeds == (db.topics.row(topic_id) is not none)
-  claim if succeeds {
-    result.village_id == village_id and result.topic_id == topic_id and is_current(db, result)
-  }
-
-  Errand {
-    village_id,
-    topic_id,
-    latest_version: access.topic(db, member, topic_id).answers.size,
-    question_ids: unheard_questions(db, member, village_id, topic_id).map(row => copy row.0),
-  }
-}
-
-pub fn unheard_questions(
-  db: State,
-  member: Member,
-  village_id: Str,
-  topic_id: Str,
-) -> List<(Text, Question)> {
-  claim every id: Text {
-    (any row in result { row.0 == id }) == owed.is_unheard(db, village_id, topic_id, id)
-  }
-
-  claim every (id, question) in result { db.questions.row(id) == question }
-  claim every i in 1..result.size { result[i - 1].0 < result[i].0 }
-
-  access.questions_of_thread(db, member, village_id, topic_id).filter(row => row.1.hearing is none)
-}
 
 // `version` is the one that was read out, which may be older than the latest if the list was
 // printed.
@@ -79,7 +46,7 @@ export mutation tell(
   claim succeeds
     == (rules.is_agent_of(old db, old tx, reported.village_id)
       and (old db).villages.row(reported.village_id) is not none
-      and is_current(old db, seen.value)
+      and cards.is_current(old db, seen.value)
       and could_have_happened(old db, reported, time.date(old tx.now))
       and outcomes.are_possible(old db, reported)
       and brings_news(old db, reported))
@@ -149,7 +116,7 @@ fn check_telling(db: State, agent: Member, seen: Seen<Errand>, telling: Telling,
     and seen.value.topic_id == telling.topic_id
 
   claim succeeds
-    == (is_current(db, seen.value)
+    == (cards.is_current(db, seen.value)
       and could_have_happened(db, telling, today)
       and outcomes.are_possible(db, telling)
       and brings_news(db, telling))
@@ -161,21 +128,10 @@ fn check_telling(db: State, agent: Member, seen: Seen<Errand>, telling: Telling,
     fail too_late.refusal(db, agent, village_id, topic_id, seen.value.question_ids)
   }
 
-  check_is_current(db, agent, seen)
+  cards.check_is_current(db, agent, seen)
   check_report(thread, telling, today)
   outcomes.check(db, agent, telling)
   check_has_news(thread, telling)
-}
-
-fn check_is_current(db: State, agent: Member, seen: Seen<Errand>) {
-  claim succeeds == (db.topics.row(seen.value.topic_id) is not none and is_current(db, seen.value))
-
-  current = errand(db, agent, seen.value.village_id, seen.value.topic_id)
-  prove if is_current(db, seen.value) { seen.value.question_ids == current.question_ids } by {
-    same_members_sorted(seen.value.question_ids, current.question_ids, (a, b) => a < b)
-  }
-
-  seen.check_unchanged(current)
 }
 
 fn check_report(thread: Thread, telling: Telling, today: Date) {
@@ -269,17 +225,6 @@ export mutation undo(edit db: State, edit tx: Tx, id: Text) {
 }
 
 // ## For the claims
-
-// Whether the errand has the latest version, and the unheard questions in the order of their ids.
-pub spec fn is_current(db: State, errand: Errand) -> Bool {
-  errand.latest_version == owed.answers(db, errand.topic_id).size
-    and (every i in 1..errand.question_ids.size {
-      errand.question_ids[i - 1] < errand.question_ids[i]
-    })
-    and (every id: Text {
-      errand.question_ids.has(id) == owed.is_unheard(db, errand.village_id, errand.topic_id, id)
-    })
-}
 
 spec fn could_have_happened(db: State, telling: Telling, today: Date) -> Bool {
   answer = owed.answers(db, telling.topic_id).get(telling.version - 1) else return false

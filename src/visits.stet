@@ -2,37 +2,21 @@
 import time { Date }
 import server/backend { Now, User }
 import ./access { Member }
-import ./answers { ShownAnswer }
-import ./attempts { RecentAttempts }
+import ./cards { Card }
 import ./ledger
 import ./owed
 import ./questions { ShownQuestion }
 import ./roles
 import ./state { State }
-import ./tellings { Errand }
 import ./villages { ListedVillage }
 
-// An answer that's waiting to be told. `questions` are the ones that are owed it, so there are
-// none if it's only a correction.
-pub data Delivery {
-  key topic_id: Text,
-  title: Text,
-  answers: List<ShownAnswer>,
-  questions: List<ShownQuestion>,
-  days_waited: Int,
-  is_correction: Bool,
-  last_told_on: Date?,
-  attempts: RecentAttempts?,
-  errand: Errand,
-}
-
-// The lists have the longest wait first. Withdrawing a question ends its wait, so those are shown
-// too.
+// `deliveries` is the list of cards. The lists have the longest wait first. Withdrawing a question
+// ends its wait, so those are shown too.
 pub data Visit {
   village: ListedVillage,
   today: Date,
   may_tell: Bool,
-  deliveries: List<Delivery>,
+  deliveries: List<Card>,
   unanswered: List<ShownQuestion>,
   withdrawn: List<ShownQuestion>,
 }
@@ -65,13 +49,13 @@ fn visit(db: State, member: Member, today: Date, village_id: Str) -> Visit {
     village: villages.listed(db, village_id, access.village(db, member, village_id)),
     today,
     may_tell: access.is_assigned(db, member, village_id),
-    deliveries: deliveries(db, member, today, village_id),
+    deliveries: list_of_cards(db, member, today, village_id),
     unanswered: unanswered(db, member, today, village_id),
     withdrawn: questions.oldest_first(db, member, today, withdrawn),
   }
 }
 
-fn deliveries(db: State, member: Member, today: Date, village_id: Str) -> List<Delivery> {
+fn list_of_cards(db: State, member: Member, today: Date, village_id: Str) -> List<Card> {
   claim if db.is_valid() { succeeds }
   claim if succeeds { is_true_list(db, today, village_id, result) }
 
@@ -84,7 +68,7 @@ fn deliveries(db: State, member: Member, today: Date, village_id: Str) -> List<D
 
   ready.map(debt => {
     :topic(topic_id) = debt.subject else panic("only a topic has an answer to tell")
-    delivery(db, member, village_id, topic_id, ledger.days_between(debt.since, today), today)
+    cards.card(db, member, village_id, topic_id, ledger.days_between(debt.since, today), today)
   })
 }
 
@@ -108,41 +92,6 @@ fn ready_debts(db: State, member: Member, village_id: Str) -> List<ledger.Debt> 
   }
 
   ledger.debts_to(db, member, village_id).filter(debt => debt.is_ready)
-}
-
-fn delivery(
-  db: State,
-  member: Member,
-  village_id: Str,
-  topic_id: Str,
-  days_waited: Int,
-  today: Date,
-) -> Delivery {
-  claim if db.is_valid() { succeeds == (db.topics.row(topic_id) is not none) }
-  claim if succeeds {
-    result.topic_id == topic_id
-      and result.days_waited == days_waited
-      and has_true_contents(db, village_id, result)
-  }
-
-  topic = access.topic(db, member, topic_id)
-  thread = ledger.thread_of(db, member, village_id, topic_id)
-  unheard = tellings.unheard_questions(db, member, village_id, topic_id)
-  prove if db.is_valid() {
-    every row in unheard { db.has_rows_of(row.1) }
-  }
-
-  Delivery {
-    topic_id,
-    title: topic.title,
-    answers: answers.shown(db, topic),
-    questions: questions.oldest_first(db, member, today, unheard),
-    days_waited,
-    is_correction: thread.first_missed_correction() is not none,
-    last_told_on: thread.last_told_on(),
-    attempts: attempts.recent(db, member, village_id, topic_id, thread.last_told_on()),
-    errand: tellings.errand(db, member, village_id, topic_id),
-  }
 }
 
 fn unanswered(db: State, member: Member, today: Date, village_id: Str) -> List<ShownQuestion> {
@@ -185,15 +134,15 @@ spec fn shows_all_unheard(db: State, village_id: Str, visit: Visit) -> Bool {
   every id: Text {
     if ledger.unheard(db, village_id, id) is not none {
       (any it in visit.unanswered { it.id == id })
-        or (any delivery in visit.deliveries {
-          any it in delivery.questions { it.id == id }
+        or (any card in visit.deliveries {
+          any it in card.questions { it.id == id }
         })
     }
   }
 }
 
 // Whether the list has each answer that the village is owed, once, with the longest wait first.
-spec fn is_true_list(db: State, today: Date, village_id: Str, list: [Delivery]) -> Bool {
+spec fn is_true_list(db: State, today: Date, village_id: Str, list: [Card]) -> Bool {
   (every id: Text {
     if owed.is_owed(db, village_id, id) and owed.answers(db, id).size > 0 {
       any it in list { it.topic_id == id }
@@ -202,25 +151,12 @@ spec fn is_true_list(db: State, today: Date, village_id: Str, list: [Delivery]) 
     and (every it in list {
       owed.has_waited(db, village_id, it.topic_id, today, it.days_waited)
         and it.answers.size > 0
-        and has_true_contents(db, village_id, it)
+        and cards.has_true_contents(db, village_id, it)
     })
     and (every i in 0..list.size {
       every j in 0..i { list[i].topic_id != list[j].topic_id }
     })
     and (every i in 1..list.size { list[i - 1].days_waited >= list[i].days_waited })
-}
-
-spec fn has_true_contents(db: State, village_id: Str, delivery: Delivery) -> Bool {
-  topic_id = delivery.topic_id
-  answers.are_shown(owed.answers(db, topic_id), delivery.answers)
-    and delivery.is_correction == owed.is_owed_a_correction(db, village_id, topic_id)
-    and (every id: Text {
-      (any it in delivery.questions { it.id == id })
-        == owed.is_unheard(db, village_id, topic_id, id)
-    })
-    and delivery.errand.village_id == village_id
-    and delivery.errand.topic_id == topic_id
-    and tellings.is_current(db, delivery.errand)
 }
 
 spec fn is_unanswered(db: State, village_id: Str, id: Str) -> Bool {

@@ -4,6 +4,7 @@ import ./grouping
 import ./helpers { answer, answered_topic, ask, new_team, new_topic, tell, to_tell }
 import ./main { play }
 import ./topics
+import ./tellings
 
 test "a visit lists the longest wait first, by each village's own date" with scenarios {
   play(() => {

@@ -3,9 +3,8 @@ import locale
 import time { Date }
 import widgets/toasts
 import ../../src/attempts { RecentAttempts }
+import ../../src/cards { Card, Errand }
 import ../../src/records { Reason }
-import ../../src/tellings { Errand }
-import ../../src/visits { Delivery }
 import ./day_field { DayField, with_local_days }
 
 pub view AttemptsLine(attempts: RecentAttempts) {
@@ -19,11 +18,11 @@ pub view AttemptsLine(attempts: RecentAttempts) {
 }
 
 // `on.tried` is given the day that was recorded.
-pub view AttemptForm(delivery: Delivery, last_day: Date?, on.tried: Date, on.cancel) {
-  live form_id = "attempt-{delivery.topic_id}"
+pub view AttemptForm(card: Card, last_day: Date?, on.tried: Date, on.cancel) {
+  live form_id = "attempt-{card.topic_id}"
 
   fn record(tried_on: Date, reason: Reason) {
-    Errand { village_id, topic_id, question_ids, .. } = delivery.errand
+    Errand { village_id, topic_id, question_ids, .. } = card.errand
     _ = await Server.attempts.record(
       village_id,
       topic_id,
@@ -34,15 +33,15 @@ pub view AttemptForm(delivery: Delivery, last_day: Date?, on.tried: Date, on.can
       fail with_local_days(e)
     }
 
-    toasts.show("The attempt is recorded. “{delivery.title}” stays on the list.", kind: :success)
+    toasts.show("The attempt is recorded. “{card.title}” stays on the list.", kind: :success)
     await on.tried(tried_on)
   }
 
   // allow(unchecked-edit): This only adds an attempt, and suggests its day.
   <form
-    id="attempt-{delivery.topic_id}"
+    id="attempt-{card.topic_id}"
     class="telling-form no-print"
-    key={delivery.topic_id}
+    key={card.topic_id}
     on.submit={await record(form)}
   >
     <div class="field-pair">

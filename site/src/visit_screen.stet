@@ -7,10 +7,10 @@ import ../../src/history
 import ../../src/questions { ShownQuestion }
 import ../../src/visits { Visit }
 import ./attempts_table { AttemptsTable }
-import ./delivery_card { DeliveryCard }
 import ./history_table { HistoryTable }
 import ./layout { Shell }
 import ./question_parts { QuestionSummary, WaitBadge, WithdrawButton }
+import ./visit_card { VisitCard }
 import ./wording { agent_names }
 
 view VisitScreen(id: Text) at "/visits/{id}" in Shell {
@@ -42,12 +42,12 @@ view VisitScreen(id: Text) at "/visits/{id}" in Shell {
       <p class="empty">"There's no answer waiting to be carried here."</p>
     }
     <ol class="deliveries">
-      for delivery in @visit.deliveries {
-        <DeliveryCard
-          delivery={delivery}
+      for card in @visit.deliveries {
+        <VisitCard
+          card={card}
           may_tell={@visit.may_tell}
           last_day={@visit_day}
-          on.told={after_telling(delivery.topic_id, value)}
+          on.told={after_telling(card.topic_id, value)}
           on.tried={@visit_day = value}
         />
       }

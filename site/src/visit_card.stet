@@ -5,8 +5,8 @@ import locale
 import time { Date }
 import widgets/toasts
 import ../../src/answers { ShownAnswer }
+import ../../src/cards { Card }
 import ../../src/tellings { Report }
-import ../../src/visits { Delivery }
 import ./attempt_parts { AttemptForm, AttemptsLine }
 import ./day_field { DayField, with_local_days }
 import ./layout { Field }
@@ -16,22 +16,16 @@ import ./question_parts { AnswerText, QuestionSummary, WaitBadge }
 type Recording = telling | attempt
 
 // `last_day` is the day that a form starts at. Each handler is given the day that was recorded.
-pub view DeliveryCard(
-  delivery: Delivery,
-  may_tell: Bool,
-  last_day: Date?,
-  on.told: Date,
-  on.tried: Date,
-) {
-  live decision = calls.deciding_on(delivery.errand)
+pub view VisitCard(card: Card, may_tell: Bool, last_day: Date?, on.told: Date, on.tried: Date) {
+  live decision = calls.deciding_on(card.errand)
   var recording: Recording? = none
   var entries = Entries {}
 
   fn start_telling() { (@recording, @entries) = (:telling, Entries {}) }
 
   fn record(report: Report) {
-    title = copy delivery.title
-    outcomes = @entries.outcomes(delivery.questions)
+    title = copy card.title
+    outcomes = @entries.outcomes(card.questions)
     _ = await Server.tellings.tell(@decision.seen, report, outcomes) catch e {
       fail with_local_days(e)
     }
@@ -43,33 +37,33 @@ pub view DeliveryCard(
 
   <li class="card stack delivery">
     <div class="card-title">
-      <h3><a href="/topics/{delivery.topic_id}">{delivery.title}</a></h3>
-      <WaitBadge days={delivery.days_waited}/>
+      <h3><a href="/topics/{card.topic_id}">{card.title}</a></h3>
+      <WaitBadge days={card.days_waited}/>
     </div>
-    <EarlierTelling delivery={delivery}/>
-    if delivery.attempts is some(attempts) { <AttemptsLine attempts={attempts}/> }
-    for question in delivery.questions {
+    <EarlierTelling card={card}/>
+    if card.attempts is some(attempts) { <AttemptsLine attempts={attempts}/> }
+    for question in card.questions {
       <QuestionSummary question={question}/>
       <PrintedOutcomes/>
     }
-    if delivery.answers.last() is some(answer) { <AnswerText answer={answer}/> }
+    if card.answers.last() is some(answer) { <AnswerText answer={answer}/> }
     <p class="print-only write-in">"Told on"</p>
     <p class="print-only write-in">"Follow-up"</p>
     if may_tell and @recording == :telling {
       // allow(unchecked-edit): This only adds a telling, and suggests its day.
       <form
-        id="telling-{delivery.topic_id}"
+        id="telling-{card.topic_id}"
         class="telling-form no-print"
-        key={delivery.topic_id}
+        key={card.topic_id}
         on.submit={await record(form)}
       >
         <DayAndVersion
-          answers={delivery.answers}
-          form_id="telling-{delivery.topic_id}"
+          answers={card.answers}
+          form_id="telling-{card.topic_id}"
           last_day={last_day}
         />
-        if not delivery.questions.is_empty() {
-          <OutcomeFields questions={delivery.questions} entries={edit @entries}/>
+        if not card.questions.is_empty() {
+          <OutcomeFields questions={card.questions} entries={edit @entries}/>
         }
         <NoteAndFollowUp/>
         <footer>
@@ -79,7 +73,7 @@ pub view DeliveryCard(
       </form>
     } else if may_tell and @recording == :attempt {
       <AttemptForm
-        delivery={delivery}
+        card={card}
         last_day={last_day}
         on.tried={
           @recording = none
@@ -89,13 +83,13 @@ pub view DeliveryCard(
       />
     } else if may_tell {
       <div class="row no-print">
-        <button aria-label="Mark as told: {delivery.title}" on.click={start_telling()}>
+        <button aria-label="Mark as told: {card.title}" on.click={start_telling()}>
           <Icon name={icons.check}/>
           "Mark as told"
         </button>
         <button
           class="ghost"
-          aria-label="Couldn't tell it: {delivery.title}"
+          aria-label="Couldn't tell it: {card.title}"
           on.click={@recording = :attempt}
         >
           "Couldn't tell it"
@@ -105,13 +99,13 @@ pub view DeliveryCard(
   </li>
 }
 
-view EarlierTelling(delivery: Delivery) {
-  if delivery.last_told_on is some(day) {
-    if delivery.is_correction {
+view EarlierTelling(card: Card) {
+  if card.last_told_on is some(day) {
+    if card.is_correction {
       <p class="alert warning">
         "The advice has been corrected. What this village heard on {locale.date(day)} is out of date."
       </p>
-    } else if delivery.questions.any(question => question.asked_on <= day) {
+    } else if card.questions.any(question => question.asked_on <= day) {
       <p class="muted">
         "This was told here on {locale.date(day)}, but a question is still owed a telling of its own."
       </p>
