@@ -1,5 +1,5 @@
-// Who may see and do what. Queries and mutations get their rows from these functions, and don't
-// test the user themselves.
+// Who may see and do what. Queries and mutations get every row from these functions, apart from
+// people's names and a village's assignments, and don't test the user themselves.
 import calls
 import time { Date }
 import server/backend { Tx, User }
@@ -123,6 +123,11 @@ pub fn questions_of_thread(
   db.questions.all_with_key(it => it.thread, (village_id, topic_id)).to_list()
 }
 
+// Those that were heard in this telling, or that it has left in the inbox.
+pub fn question_ids_marked_by(db: State, _member: Member, telling_id: Str) -> List<Text> {
+  db.questions.all_with_key(it => it.telling, telling_id).keys()
+}
+
 pub fn questions_settled_by(db: State, _member: Member, telling_id: Str) -> List<Question> {
   db.questions
     .all_with_key(it => it.telling, telling_id)
@@ -187,6 +192,8 @@ pub fn topic(db: State, _member: Member, id: Str) -> Topic {
   db.topics.get(id) else fail calls.not_found("There's no such topic.")
 }
 
+pub fn has_topic(db: State, _member: Member, id: Str) -> Bool { db.topics.has(id) }
+
 // ## Tellings
 
 pub fn tellings_at(db: State, _member: Member, village_id: Str) -> List<(Text, Telling)> {
@@ -234,13 +241,6 @@ fn misfit_in(telling: Telling, question_id: Str) -> Misfit? {
   Misfit { topic_id, version, told_on, told_by, reason }
 }
 
-// This is for a telling or an attempt. An agent who is disabled or given another role has lost
-// their assignments too.
-pub fn may_undo(db: State, member: Member, village_id: Str, recorder_id: Str) -> Bool {
-  is_assigned(db, member, village_id)
-    and (recorder_id == member.id or not db.assignments.has((village_id, recorder_id)))
-}
-
 // ## Attempts
 
 pub fn attempts_at(db: State, _member: Member, village_id: Str) -> List<(Text, Attempt)> {
@@ -254,4 +254,34 @@ pub fn attempts_of_thread(
   topic_id: Str,
 ) -> List<(Text, Attempt)> {
   db.attempts.all_with_key(it => it.thread, (village_id, topic_id)).to_list()
+}
+
+// ## Undoing
+
+// This is for a telling or an attempt. An agent who is disabled or given another role has lost
+// their assignments too.
+pub fn may_undo(db: State, member: Member, village_id: Str, recorder_id: Str) -> Bool {
+  is_assigned(db, member, village_id)
+    and (recorder_id == member.id or not db.assignments.has((village_id, recorder_id)))
+}
+
+pub fn telling_to_undo(db: State, member: Member, id: Str) -> Telling {
+  telling = db.tellings.get(id) else fail calls.not_found("That telling has already been undone.")
+  check_may_undo(db, member, telling.village_id, telling.told_by, "a telling")
+  telling
+}
+
+pub fn attempt_to_undo(db: State, member: Member, id: Str) -> Attempt {
+  attempt = db.attempts.get(id) else fail calls.not_found("That attempt has already been undone.")
+  check_may_undo(db, member, attempt.village_id, attempt.tried_by, "an attempt")
+  attempt
+}
+
+fn check_may_undo(db: State, member: Member, village_id: Str, recorder_id: Str, what: Str) {
+  check_assigned(db, member, village_id)
+  if not may_undo(db, member, village_id, recorder_id) {
+    fail calls.forbidden(
+      "Only the agent who recorded {what} can undo it, while they're assigned to its village."
+    )
+  }
 }

@@ -4,14 +4,13 @@ import time { Date }
 import server/backend { Tx }
 import ./access { Member }
 import ./account
-import ./ledger
 import ./owed
 import ./records { Attempt, Reason }
 import ./rules
 import ./state { State }
 import ./too_late
 
-// `card_ids` are the questions that the agent's card had, which only serve to explain a refusal.
+// `card_ids` are the ids of the card's questions. It keeps that name because open pages send it.
 export mutation record(
   edit db: State,
   edit tx: Tx,
@@ -39,11 +38,7 @@ export mutation record(
 
   agent = access.actor(tx, :carry)
   access.check_assigned(db, agent, village_id)
-  thread = ledger.thread_of(db, agent, village_id, topic_id)
-  if thread.waiting_since() is none {
-    fail too_late.refusal(db, agent, village_id, topic_id, card_ids)
-  }
-
+  thread = too_late.owed_thread(db, agent, village_id, topic_id, question_ids: card_ids)
   first = thread.answers.first() else fail calls.invalid("That answer hasn't been written yet.")
   if tried_on > time.date(tx.now) { fail wrong_day("That day hasn't come yet.") }
   if tried_on < first.written_on {
@@ -69,15 +64,7 @@ export mutation undo(edit db: State, edit tx: Tx, id: Text) {
     db.attempts.row(id) is none and db.attempts.differs_only_at(old db.attempts, id)
   }
 
-  agent = access.actor(tx, :carry)
-  attempt = db.attempts.get(id) else fail calls.not_found("That attempt has already been undone.")
-  access.check_assigned(db, agent, attempt.village_id)
-  if not access.may_undo(db, agent, attempt.village_id, attempt.tried_by) {
-    fail calls.forbidden(
-      "Only the agent who recorded an attempt can undo it, while they're assigned to its village."
-    )
-  }
-
+  _ = access.attempt_to_undo(db, access.actor(tx, :carry), id)
   db.attempts.remove(id)
 }
 

@@ -175,6 +175,10 @@ test "a village's history lists its attempts, which are undone as tellings are"
       expect other.send(undoing) fails e and e.kind is :forbidden
     }
 
+    expect team.bouba.send(undoing) fails e
+      and e.message
+        == "Only the agent who recorded an attempt can undo it, while they're assigned to its village."
+
     tab.click("Undo the attempt at Fencing")
     expect tab.has_text(css("dialog"), "Your reason is deleted")
     tab.click("Undo it")

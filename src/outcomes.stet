@@ -80,12 +80,12 @@ pub fn carry_out(edit db: State, telling_id: Str, telling: Telling) {
 }
 
 // Reopens the questions that the telling settled, and returns those that it has left in the inbox.
-pub fn take_back(edit db: State, telling_id: Str, topic_id: Str) {
+pub fn take_back(edit db: State, agent: Member, telling_id: Str, topic_id: Str) {
   claim every id: Text {
     db.questions.row(id) == as_restored((old db).questions.row(id), telling_id, topic_id)
   }
 
-  ids = db.questions.all_with_key(it => it.telling, telling_id).keys()
+  ids = access.question_ids_marked_by(db, agent, telling_id)
   for done, id in ids {
     invariant every other: Text {
       db.questions.row(other)

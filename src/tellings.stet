@@ -122,12 +122,9 @@ fn check_telling(db: State, agent: Member, seen: Seen<Errand>, telling: Telling,
       and brings_news(db, telling))
 
   Telling { village_id, topic_id, .. } = telling
-  thread = ledger.thread_of(db, agent, village_id, topic_id)
+  proof news_is_owed(db, telling)
+  thread = too_late.owed_thread(db, agent, village_id, topic_id, seen.value.question_ids)
   proof threads_judge_as_rows_do(db, thread, telling, today)
-  if thread.waiting_since() is none {
-    fail too_late.refusal(db, agent, village_id, topic_id, seen.value.question_ids)
-  }
-
   cards.check_is_current(db, agent, seen)
   check_report(thread, telling, today)
   outcomes.check(db, agent, telling)
@@ -211,16 +208,12 @@ export mutation undo(edit db: State, edit tx: Tx, id: Text) {
   }
 
   agent = access.actor(tx, :carry)
-  telling = db.tellings.get(id) else fail calls.not_found("That telling has already been undone.")
-  access.check_assigned(db, agent, telling.village_id)
-  if not access.may_undo(db, agent, telling.village_id, telling.told_by) {
-    fail calls.forbidden(
-      "Only the agent who recorded a telling can undo it, while they're assigned to its village."
-    )
+  telling = access.telling_to_undo(db, agent, id)
+  if not access.has_topic(db, agent, telling.topic_id) {
+    panic("a telling's topic is never removed")
   }
 
-  if not db.topics.has(telling.topic_id) { panic("a telling's topic is never removed") }
-  outcomes.take_back(edit db, id, telling.topic_id)
+  outcomes.take_back(edit db, agent, id, telling.topic_id)
   db.tellings.remove(id)
 }
 
@@ -263,14 +256,21 @@ spec fn has_news(thread: Thread, telling: Telling) -> Bool {
     })
 }
 
+// So a valid telling is never refused as too late.
+proof fn news_is_owed(db: State, telling: Telling) {
+  claim if outcomes.are_possible(db, telling) and brings_news(db, telling) {
+    owed.is_owed(db, telling.village_id, telling.topic_id)
+  }
+
+  owed.unheard_questions_are_owed(db)
+  owed.missed_corrections_are_owed(db, telling.village_id, telling.topic_id)
+}
+
 proof fn threads_judge_as_rows_do(db: State, thread: Thread, telling: Telling, today: Date) {
   require ledger.is_whole(db, telling.village_id, telling.topic_id, thread)
 
   claim fits(thread, telling, today) == could_have_happened(db, telling, today)
   claim has_news(thread, telling) == brings_news(db, telling)
-  claim if outcomes.are_possible(db, telling) and has_news(thread, telling) {
-    thread.waiting_since() is not none
-  }
 
   prove every i, answer in thread.answers {
     thread.has_missed(i)

@@ -2,19 +2,34 @@
 import calls { CallError }
 import ./access { Member }
 import ./account
+import ./ledger
 import ./owed
 import ./records { Question, Telling }
 import ./state { State }
+import ./thread { Thread }
 
-// `card_ids` are the questions that the agent's card had.
-pub fn refusal(
+// Returns the thread that a telling or an attempt is for, or refuses if nothing is owed there.
+// `question_ids` are those that the agent's card had, and only serve to explain a refusal.
+pub fn owed_thread(
   db: State,
   agent: Member,
   village_id: Str,
   topic_id: Str,
-  card_ids: [Text],
-) -> CallError {
-  calls.invalid(match cause(db, agent, village_id, topic_id, card_ids) {
+  question_ids: [Text],
+) -> Thread {
+  claim succeeds == (db.topics.row(topic_id) is not none and owed.is_owed(db, village_id, topic_id))
+  claim if succeeds { ledger.is_whole(db, village_id, topic_id, result) }
+
+  thread = ledger.thread_of(db, agent, village_id, topic_id)
+  if thread.waiting_since() is none {
+    fail refusal(db, cause(db, agent, village_id, topic_id, question_ids))
+  }
+
+  thread
+}
+
+fn refusal(db: State, why: Cause) -> CallError {
+  calls.invalid(match why {
     :told(agent_id) => "{account.name_of(db, agent_id)} has already recorded this as told."
     :left_unheard([one]) => "The question “{one.text}” has left the topic, and hasn't been heard."
     :left_unheard(all) => "{all.size} questions have left the topic, and haven't been heard."
@@ -29,7 +44,7 @@ type Cause =
   | heard_elsewhere(count: Int)
   | not_in_topic
 
-fn cause(db: State, agent: Member, village_id: Str, topic_id: Str, card_ids: [Text]) -> Cause {
+fn cause(db: State, agent: Member, village_id: Str, topic_id: Str, question_ids: [Text]) -> Cause {
   // A colleague is named only for a telling of their own that left nobody waiting.
   claim if succeeds and result is :told(agent_id) {
     any id: Text {
@@ -41,14 +56,14 @@ fn cause(db: State, agent: Member, village_id: Str, topic_id: Str, card_ids: [Te
 
   // Nobody is told that a question was told when it wasn't.
   claim if succeeds and result is :told(_) {
-    every id in card_ids { was_told(db, village_id, topic_id, id) }
+    every id in question_ids { was_told(db, village_id, topic_id, id) }
   }
 
   tellings = access.tellings_of_thread(db, agent, village_id, topic_id)
   telling_ids = Set.of(tellings.map(row => copy row.0))
   prove every id in telling_ids { owed.told(db, village_id, topic_id, id) is not none }
-  untold = card_ids.filter(id => not is_settled_by(access.question(db, agent, id), telling_ids))
-  prove every id in card_ids { untold.has(id) or was_told(db, village_id, topic_id, id) }
+  untold = question_ids.filter(id => not is_settled_by(access.question(db, agent, id), telling_ids))
+  prove every id in question_ids { untold.has(id) or was_told(db, village_id, topic_id, id) }
   if not untold.is_empty() { return having_left(db, agent, untold) }
 
   // The card may also have been kept on the list by a question that joined it later.
