@@ -8,6 +8,7 @@ import ./helpers {
 import ./main { play }
 import ./questions { Asking }
 import ./tellings { Report }
+import ./villages
 
 test "a question that wasn't reached stays on the list, with its whole wait" with scenarios {
   play(() => {
@@ -168,6 +169,22 @@ test "no outcome is chosen when the form is opened again" with scenarios, test_t
     wait(1s)
     tab.click("Mark as told: Fencing")
     expect tab.is_visible("Heard: Wind") and chosen(tab) == []
+  })
+}
+
+test "an open form keeps its outcomes if its agent is unassigned for a while"
+    with scenarios, test_tabs {
+  play(() => {
+    scene = new_scene([:goats, :wind])
+    team = scene.team
+    tab = scene.open_form()
+    for label in ["All heard", "Not reached: Wind"] { tab.click(label) }
+    team.coordinator.send(Server.villages.unassign(team.dori, team.awa_id))
+    wait(5s)
+    expect tab.count(css(".telling-form")) == 0
+    team.coordinator.send(Server.villages.assign(team.dori, team.awa_id))
+    wait(5s)
+    expect chosen(tab) == ["Heard: Goats", "Not reached: Wind"]
   })
 }
 

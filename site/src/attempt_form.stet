@@ -1,25 +1,14 @@
-// What a card shows and asks when its answer couldn't be told.
-import locale
+// The form on a card that records that its answer couldn't be told.
 import time { Date }
 import widgets/toasts
-import ../../src/attempts { RecentAttempts }
+import ../../src/attempts
 import ../../src/cards { Card, Errand }
 import ../../src/records { Reason }
 import ./day_field { DayField, with_local_days }
 
-pub view AttemptsLine(attempts: RecentAttempts) {
-  <div class="attempts">
-    <small>
-      "{attempts.count.with_noun("attempt", "attempts")} to tell this. "
-      "The latest was by {attempts.tried_by} on {locale.date(attempts.tried_on)}"
-    </small>
-    <p dir="auto">{attempts.reason}</p>
-  </div>
-}
-
-// `on.tried` is given the day that was recorded.
-pub view AttemptForm(card: Card, last_day: Date?, on.tried: Date, on.cancel) {
-  live form_id = "attempt-{card.topic_id}"
+// `on.saved` is given the day that was recorded.
+pub view AttemptForm(card: Card, last_day: Date?, on.saved: Date, on.cancel) {
+  live form_id: HtmlName = "attempt-{card.topic_id}"
 
   fn record(tried_on: Date, reason: Reason) {
     Errand { village_id, topic_id, question_ids, .. } = card.errand
@@ -34,12 +23,12 @@ pub view AttemptForm(card: Card, last_day: Date?, on.tried: Date, on.cancel) {
     }
 
     toasts.show("The attempt is recorded. “{card.title}” stays on the list.", kind: :success)
-    await on.tried(tried_on)
+    await on.saved(tried_on)
   }
 
   // allow(unchecked-edit): This only adds an attempt, and suggests its day.
   <form
-    id="attempt-{card.topic_id}"
+    id={@form_id}
     class="telling-form no-print"
     key={card.topic_id}
     on.submit={await record(form)}
