@@ -4,10 +4,11 @@ import widgets/toasts
 import ../../src/attempts
 import ../../src/cards { Card, Errand }
 import ../../src/records { Reason }
-import ./day_field { DayField, with_local_days }
+import ./day_field { DayField }
+import ./refusals { with_local_days }
 
 // `on.saved` is given the day that was recorded.
-pub view AttemptForm(card: Card, last_day: Date?, on.saved: Date, on.cancel) {
+pub view AttemptForm(card: Card, last_saved_day: Date?, on.saved: Date, on.cancel) {
   live form_id: HtmlName = "attempt-{card.topic_id}"
 
   fn record(tried_on: Date, reason: Reason) {
@@ -34,7 +35,12 @@ pub view AttemptForm(card: Card, last_day: Date?, on.saved: Date, on.cancel) {
     on.submit={await record(form)}
   >
     <div class="field-pair">
-      <DayField label="Tried on" form_id={@form_id} name="tried_on" last_day={last_day}/>
+      <DayField
+        label="Tried on"
+        form_id={@form_id}
+        name="tried_on"
+        last_saved_day={last_saved_day}
+      />
     </div>
     <div><label>"Why couldn't it be told?" <textarea name="reason"></textarea></label></div>
     <small class="muted">"The village's wait goes on. Everyone with a role can read this."</small>

@@ -3,7 +3,7 @@ import locale
 import extra/data_table
 import ../../src/attempts
 import ../../src/history { ShownAttempt }
-import ./history_table { TitleAndNote, UndoDialog }
+import ./history_parts { TitleAndNote, UndoDialog }
 
 pub view AttemptsTable(rows: List<ShownAttempt>) {
   live columns = [

@@ -1,21 +1,19 @@
-// The day that something was asked or told. Most entries are typed after a trip, so the agent has
-// to choose it, even if it's today.
-import calls { CallError, Problem }
+// The day that a question was asked, or that an answer was told or tried. Most entries are typed
+// after a trip, so the agent has to choose it, even if it's today.
 import form_state
-import locale
 import time { Date }
 import ../../src/server_time
 
 // What has come of the last press of "Today". It ends once the field has a day.
 type Press = waiting | unsure
 
-// It starts with `last_day`, and from then on only the agent changes it.
-pub view DayField(label: Str, form_id: Str, name: HtmlName, last_day: Date? = none) {
+// It starts with `last_saved_day`, and from then on only the agent changes it.
+pub view DayField(label: Str, form_id: Str, name: HtmlName, last_saved_day: Date? = none) {
   // The page puts unsaved entries back when their screen is next opened, unless their key has gone.
   var opened_at = Clock.now().ms()
 
-  // A field follows its `value` until something is entered, so that mustn't be `last_day` itself.
-  var first_day = last_day
+  // A field follows its `value` until something is entered, so this keeps a later save out of it.
+  var saved_day_at_opening = last_saved_day
   var press: Press? = none
 
   // This stops if the agent types a day, or closes the form.
@@ -36,7 +34,7 @@ pub view DayField(label: Str, form_id: Str, name: HtmlName, last_day: Date? = no
       <input
         name={name}
         type="date"
-        value={@first_day}
+        value={@saved_day_at_opening}
         required
         aria-invalid={if @press == :unsure { "true" }}
         on.input={if value is not none { @press = none }}
@@ -65,21 +63,4 @@ fn find_today() -> Date? {
   taken = max(Clock.now() - called_at, Clock.monotonic() - ticks)
   today = time.date(answered_at)
   if time.date(answered_at - taken) == today { today } else { none }
-}
-
-// The server writes a day as 2027-03-05, since only the page knows how its reader writes them.
-pub fn with_local_days(refusal: CallError) -> CallError {
-  others =
-    refusal.others.map(all => all.map(it => Problem { ..it, message: localized(it.message) }))
-  CallError { ..refusal, message: localized(refusal.message), others }
-}
-
-fn localized(sent: Str) -> Text {
-  var message = Text(sent)
-  for word in sent.words() {
-    day = Date.parse(word.first_bytes(10)) else continue
-    message = message.replace("{day}", locale.date(day))
-  }
-
-  message
 }

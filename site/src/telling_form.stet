@@ -6,16 +6,17 @@ import widgets/toasts
 import ../../src/answers { ShownAnswer }
 import ../../src/cards { Card, Errand }
 import ../../src/tellings { Report }
-import ./day_field { DayField, with_local_days }
+import ./day_field { DayField }
 import ./layout { Field }
 import ./outcome_fields { Entries, OutcomeFields }
+import ./refusals { with_local_days }
 
 // `on.saved` is given the day that was recorded.
 pub view TellingForm(
   card: Card,
   decision: calls.deciding_on<Errand>,
   edit entries: Entries,
-  last_day: Date?,
+  last_saved_day: Date?,
   on.saved: Date,
   on.cancel,
 ) {
@@ -39,7 +40,7 @@ pub view TellingForm(
     key={card.topic_id}
     on.submit={await record(form)}
   >
-    <DayAndVersion answers={card.answers} form_id={@form_id} last_day={last_day}/>
+    <DayAndVersion answers={card.answers} form_id={@form_id} last_saved_day={last_saved_day}/>
     if not card.questions.is_empty() {
       <OutcomeFields questions={card.questions} entries={edit @entries}/>
     }
@@ -53,9 +54,9 @@ pub view TellingForm(
 
 // No version is chosen at first, since a printed list may be older than the answer, and taking it
 // for the newest would leave the village following bad advice.
-view DayAndVersion(answers: List<ShownAnswer>, form_id: Str, last_day: Date?) {
+view DayAndVersion(answers: List<ShownAnswer>, form_id: Str, last_saved_day: Date?) {
   <div class="field-pair">
-    <DayField label="Told on" form_id={form_id} name="told_on" last_day={last_day}/>
+    <DayField label="Told on" form_id={form_id} name="told_on" last_saved_day={last_saved_day}/>
     if answers.size == 1 {
       <input type="hidden" name="version" value="1"/>
     } else {

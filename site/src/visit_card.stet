@@ -12,12 +12,18 @@ import ./telling_form { TellingForm }
 
 type Recording = telling | attempt
 
-// `last_day` is the day that a form starts at. Each handler is given the day that was recorded.
-pub view VisitCard(card: Card, may_tell: Bool, last_day: Date?, on.told: Date, on.tried: Date) {
+// A form opens with `last_saved_day`. Each handler is given the day that was recorded.
+pub view VisitCard(
+  card: Card,
+  may_tell: Bool,
+  last_saved_day: Date?,
+  on.told: Date,
+  on.tried: Date,
+) {
   var recording: Recording? = none
 
-  // These two outlast the telling's form. The card may change before that's opened, and it's hidden
-  // while the agent is unassigned.
+  // These two outlast the telling's form. The card may change before the form is opened, and the
+  // form is hidden while the agent is unassigned.
   live decision = calls.deciding_on(card.errand)
   var entries = Entries {}
 
@@ -42,7 +48,7 @@ pub view VisitCard(card: Card, may_tell: Bool, last_day: Date?, on.told: Date, o
         card={card}
         decision={@decision}
         entries={edit @entries}
-        last_day={last_day}
+        last_saved_day={last_saved_day}
         on.saved={
           @recording = none
           on.told(value)
@@ -52,7 +58,7 @@ pub view VisitCard(card: Card, may_tell: Bool, last_day: Date?, on.told: Date, o
     } else if may_tell and @recording == :attempt {
       <AttemptForm
         card={card}
-        last_day={last_day}
+        last_saved_day={last_saved_day}
         on.saved={
           @recording = none
           on.tried(value)

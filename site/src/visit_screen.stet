@@ -7,9 +7,9 @@ import ../../src/history
 import ../../src/questions { ShownQuestion }
 import ../../src/visits { Visit }
 import ./attempts_table { AttemptsTable }
-import ./history_table { HistoryTable }
 import ./layout { Shell }
 import ./question_parts { QuestionSummary, WaitBadge, WithdrawButton }
+import ./tellings_table { TellingsTable }
 import ./visit_card { VisitCard }
 import ./wording { agent_names }
 
@@ -19,11 +19,11 @@ view VisitScreen(id: Text) at "/visits/{id}" in Shell {
   live tried = await Server.history.attempts_at(id)
 
   // Entries are often typed in after the trip, so each starts from the day of the one before.
-  var visit_day: Date? = none
+  var last_saved_day: Date? = none
 
   // By now, `@visit` is the list as the telling left it.
   fn after_telling(topic_id: Text, day: Date) {
-    @visit_day = day
+    @last_saved_day = day
     left = @visit.deliveries.first_where(it => it.topic_id == topic_id) else return
     if left.questions.is_empty() { return }
     owed = left.questions.size.with_noun("question is", "questions are")
@@ -46,9 +46,9 @@ view VisitScreen(id: Text) at "/visits/{id}" in Shell {
         <VisitCard
           card={card}
           may_tell={@visit.may_tell}
-          last_day={@visit_day}
+          last_saved_day={@last_saved_day}
           on.told={after_telling(card.topic_id, value)}
-          on.tried={@visit_day = value}
+          on.tried={@last_saved_day = value}
         />
       }
     </ol>
@@ -65,7 +65,7 @@ view VisitScreen(id: Text) at "/visits/{id}" in Shell {
   }
   <section class="no-print">
     <h2>"Already told"</h2>
-    <HistoryTable tellings={@told}/>
+    <TellingsTable rows={@told}/>
   </section>
   <AttemptsTable rows={@tried}/>
   if not @visit.withdrawn.is_empty() {

@@ -1,12 +1,12 @@
 // What a village has already been told.
 import locale
 import extra/data_table
-import widgets/dialog
 import ../../src/history { OutcomeCounts, ShownTelling }
-import ./wording { in_days }
 import ../../src/tellings
+import ./history_parts { TitleAndNote, UndoDialog }
+import ./wording { in_days }
 
-pub view HistoryTable(tellings: List<ShownTelling>) {
+pub view TellingsTable(rows: List<ShownTelling>) {
   live columns = [
     data_table.column("title", "Answer", cell_class: "wrap", also_shows: ["note"]),
     data_table.column("told_on", "Told"),
@@ -15,7 +15,7 @@ pub view HistoryTable(tellings: List<ShownTelling>) {
     data_table.column("counts", "Outcomes", cell_class: "wrap", has_data: false),
     data_table.actions_column("Undo", width: 80),
   ]
-  live table = data_table.table(tellings, it => it.id, @columns, default_sort: "-told_on")
+  live table = data_table.table(rows, it => it.id, @columns, default_sort: "-told_on")
   var being_undone: ShownTelling? = none
 
   <data_table.Table table={@table} label="Already told" empty="Nothing has been told here yet.">
@@ -72,31 +72,4 @@ view WhatIsUndone(telling: ShownTelling) {
     "That includes any that it sent back, unless one has been grouped or withdrawn since, which stays where it is. "
   }
   "{if telling.is_own { "Your" } else { "Their" }} note is deleted, along with the outcomes and reasons, and any follow-up stays."
-}
-
-pub view TitleAndNote(topic_id: Str, title: Str, note: Text?) {
-  <div class="two-lines">
-    <a href="/topics/{topic_id}">{title}</a>
-    if note is some(words) { <small>{words}</small> }
-  </div>
-}
-
-// This isn't `dialog.confirm`, which takes its question back when the button goes. That happens if
-// the recorder is assigned again, and the agent should then be told why they can't undo it.
-pub view UndoDialog(title: Str, children: view(), on.undo, on.close) {
-  <dialog.AlertDialog class="confirm" aria-label={title} on.close={on.close()}>
-    <form
-      on.submit={
-        await on.undo()
-        on.close()
-      }
-    >
-      <h2>{title}</h2>
-      <p>children()</p>
-      <footer>
-        <button type="button" autofocus on.click={on.close()}>"Cancel"</button>
-        <button class="danger">"Undo it"</button>
-      </footer>
-    </form>
-  </dialog.AlertDialog>
 }
