@@ -24,13 +24,16 @@ export mutation start_topic(
 
   claim if succeeds {
     db.topics.row(result) == Topic { title }
-      and are_grouped(old db, db, question_ids, result, time.date(old tx.now))
+      and have_joined(old db, db, result, time.date(old tx.now), id => {
+        question_ids.has(id) and is_in_inbox(old db, id)
+      })
   }
 
   agronomist = access.actor(tx, :advise)
   topic_id = tx.new_id()
   db.topics.insert(topic_id, Topic { title })
-  group(edit db, agronomist, question_ids, topic_id, time.date(tx.now))
+  chosen = chosen_from_inbox(db, agronomist, question_ids, topic_id)
+  put_in_topic(edit db, chosen, topic_id, time.date(tx.now))
   topic_id
 }
 
@@ -46,12 +49,15 @@ export mutation add_to_topic(
       and can_join(old db, question_ids, topic_id)
       and might_fit(old db, question_ids, topic_id))
   claim if succeeds {
-    are_grouped(old db, db, question_ids, topic_id, time.date(old tx.now))
+    have_joined(old db, db, topic_id, time.date(old tx.now), id => {
+      question_ids.has(id) and is_in_inbox(old db, id)
+    })
   }
 
   agronomist = access.actor(tx, :advise)
   check_might_fit(db, agronomist, question_ids, topic_id)
-  group(edit db, agronomist, question_ids, topic_id, time.date(tx.now))
+  chosen = chosen_from_inbox(db, agronomist, question_ids, topic_id)
+  put_in_topic(edit db, chosen, topic_id, time.date(tx.now))
 }
 
 fn check_might_fit(db: State, agronomist: Member, question_ids: [Text], topic_id: Str) {
@@ -67,37 +73,33 @@ fn check_might_fit(db: State, agronomist: Member, question_ids: [Text], topic_id
   )
 }
 
-// If someone else has dealt with one of the questions meanwhile, none of them is moved.
-fn group(edit db: State, agronomist: Member, question_ids: [Text], topic_id: Str, today: Date) {
-  claim succeeds == can_join(old db, question_ids, topic_id)
-  claim if succeeds { are_grouped(old db, db, question_ids, topic_id, today) }
+// Returns the chosen questions, without any that are in the topic already. If someone else has
+// withdrawn one meanwhile, or grouped it elsewhere, the whole choice is refused.
+fn chosen_from_inbox(
+  db: State,
+  agronomist: Member,
+  question_ids: [Text],
+  topic_id: Str,
+) -> List<Text> {
+  claim succeeds == can_join(db, question_ids, topic_id)
+  claim if succeeds {
+    every id: Text {
+      result.has(id) == (question_ids.has(id) and is_in_inbox(db, id))
+    }
+  }
 
   if question_ids.is_empty() { fail calls.invalid("Choose at least one question.") }
-  for done, id in question_ids {
-    invariant done == 0 or can_join(old db, question_ids[..done], topic_id)
-    invariant are_grouped(old db, db, question_ids[..done], topic_id, today)
-    invariant every other: Text {
-      is_only_grouped((old db).questions.row(other), db.questions.row(other), today)
-    }
-
+  question_ids.filter(id => {
     question = access.question(db, agronomist, id)
     if question.is_withdrawn { fail calls.invalid("“{question.text}” has been withdrawn.") }
-    if question.topic_id is some(current) {
-      if current == topic_id { continue }
-      title = access.topic(db, agronomist, current).title
-      fail calls.invalid("“{question.text}” has already been grouped under “{title}”.")
-    }
-
-    db.questions.put(id, Question {
-      ..question,
-      topic_id: Text(topic_id),
-      grouped_on: today,
-      sent_back: none,
-    })
-  }
+    current = question.topic_id else return true
+    if current == topic_id { return false }
+    title = access.topic(db, agronomist, current).title
+    fail calls.invalid("“{question.text}” has already been grouped under “{title}”.")
+  })
 }
 
-// Sends a question back to the inbox. It names the topic, since the screen may be out of date.
+// Returns a question to the inbox. It names the topic, since the screen may be out of date.
 export mutation take_out(edit db: State, edit tx: Tx, question_id: Text, topic_id: Text) {
   claim succeeds
     == (is_agronomist(old tx)
@@ -121,7 +123,9 @@ export mutation take_out(edit db: State, edit tx: Tx, question_id: Text, topic_i
 // with the answer that it heard.
 export mutation move_all(edit db: State, edit tx: Tx, from_id: Text, to_id: Text) -> Int {
   claim succeeds == (is_agronomist(old tx) and can_move(old db, from_id, to_id))
-  claim if succeeds { are_moved(old db, db, from_id, to_id, time.date(old tx.now)) }
+  claim if succeeds {
+    have_joined(old db, db, to_id, time.date(old tx.now), id => is_unheard_in(old db, id, from_id))
+  }
 
   // Farmers' names, titles, answers, tellings and attempts stay as they were.
   claim identical(db, State { ..old db, questions: db.questions })
@@ -151,7 +155,7 @@ export mutation move_all(edit db: State, edit tx: Tx, from_id: Text, to_id: Text
   }
 
   check_might_fit(db, agronomist, unheard, to_id)
-  regroup(edit db, agronomist, unheard, to_id, time.date(tx.now))
+  put_in_topic(edit db, unheard, to_id, time.date(tx.now))
   unheard.size
 }
 
@@ -165,16 +169,23 @@ fn unheard_ids(db: State, agronomist: Member, topic_id: Str) -> List<Text> {
     .filter(id => access.question(db, agronomist, id).hearing is none)
 }
 
-fn regroup(edit db: State, agronomist: Member, question_ids: [Text], topic_id: Str, today: Date) {
-  proved require every id in question_ids { db.questions.row(id)?.topic_id is not none }
+// The questions may come from the inbox or from another topic. Either way they join today.
+fn put_in_topic(edit db: State, question_ids: [Text], topic_id: Str, today: Date) {
+  proved require every id in question_ids { db.questions.row(id)?.is_withdrawn == false }
 
-  claim succeeds and are_regrouped(old db, db, question_ids, topic_id, today)
+  claim have_joined(old db, db, topic_id, today, id => question_ids.has(id))
 
   for done, id in question_ids {
-    invariant are_regrouped(old db, db, question_ids[..done], topic_id, today)
+    invariant have_joined(old db, db, topic_id, today, other => question_ids[..done].has(other))
 
-    question = access.question(db, agronomist, id)
-    db.questions.put(id, Question { ..question, topic_id: Text(topic_id), grouped_on: today })
+    _ = db.questions.update(id, question => {
+      question = Question {
+        ..question,
+        topic_id: Text(topic_id),
+        grouped_on: today,
+        sent_back: none,
+      }
+    })
   }
 }
 
@@ -201,32 +212,6 @@ spec fn might_fit(db: State, question_ids: [Text], topic_id: Str) -> Bool {
   }
 }
 
-// Whether the chosen questions have joined the topic today, with no other change to any question.
-spec fn are_grouped(
-  before: State,
-  after: State,
-  question_ids: [Text],
-  topic_id: Str,
-  today: Date,
-) -> Bool {
-  every id: Text {
-    if question_ids.has(id) and before.questions.row(id) is some(it) and is_in_inbox(before, id) {
-      after.questions.row(id)
-        == Question { ..it, topic_id: Text(topic_id), grouped_on: today, sent_back: none }
-    } else {
-      after.questions.row(id) == before.questions.row(id)
-    }
-  }
-}
-
-spec fn is_only_grouped(was: Question?, now: Question?, today: Date) -> Bool {
-  earlier = was else return now is none
-  topic_id = now?.topic_id else return now == was
-  now == was
-    or (earlier.is_unsorted()
-      and now == Question { ..earlier, topic_id, grouped_on: today, sent_back: none })
-}
-
 spec fn is_unheard_in(db: State, id: Str, topic_id: Str) -> Bool {
   db.questions.row(id) is some(it) and it.topic_id == topic_id and it.hearing is none
 }
@@ -243,27 +228,19 @@ spec fn can_move(db: State, from_id: Str, to_id: Str) -> Bool {
     })
 }
 
-// Whether one topic's unheard questions have joined the other today, with no other change to any.
-spec fn are_moved(before: State, after: State, from_id: Str, to_id: Str, today: Date) -> Bool {
-  every id: Text {
-    if is_unheard_in(before, id, from_id) and before.questions.row(id) is some(it) {
-      after.questions.row(id) == Question { ..it, topic_id: Text(to_id), grouped_on: today }
-    } else {
-      after.questions.row(id) == before.questions.row(id)
-    }
-  }
-}
-
-spec fn are_regrouped(
+// Whether the questions that `joins` picks have joined the topic today, with no other change to any
+// question.
+spec fn have_joined(
   before: State,
   after: State,
-  question_ids: [Text],
   topic_id: Str,
   today: Date,
+  joins: fn(Text) -> Bool,
 ) -> Bool {
   every id: Text {
-    if question_ids.has(id) and before.questions.row(id) is some(it) and it.topic_id is not none {
-      after.questions.row(id) == Question { ..it, topic_id: Text(topic_id), grouped_on: today }
+    if joins(id) and before.questions.row(id) is some(it) {
+      after.questions.row(id)
+        == Question { ..it, topic_id: Text(topic_id), grouped_on: today, sent_back: none }
     } else {
       after.questions.row(id) == before.questions.row(id)
     }

@@ -1,5 +1,5 @@
 import server/scenarios
-import ./helpers { ask, new_team, new_topic }
+import ./helpers { ask, new_scene, new_team, new_topic }
 import ./main { play }
 import ./questions
 
@@ -12,6 +12,17 @@ test "a question leaves the inbox when it's grouped, and comes back with its dat
     expect team.awa.send(inbox).map(it => it.days_waited) == [1]
     team.fanta.send(Server.grouping.take_out(sow, topic))
     expect team.awa.send(inbox).map(it => it.days_waited) == [1, 9]
+  })
+}
+
+test "a question that's chosen twice, or is in the topic already, joins it once" with scenarios {
+  play(() => {
+    scene = new_scene([:goats], inbox: [:wind])
+    chosen = [scene.wind, scene.goats, scene.wind]
+    scene.team.fanta.send(Server.grouping.add_to_topic(chosen, scene.fencing))
+    expect scene.listed() == ["Goats 45", "Wind 15"]
+    _ = scene.record(5, except: [(scene.wind, :not_reached)])
+    expect scene.heard() == ["Goats 44"]
   })
 }
 
