@@ -84,7 +84,7 @@ pub fn unheard_questions(
   topic_id: Str,
 ) -> List<(Text, Question)> {
   claim every id: Text {
-    (any row in result { row.0 == id }) == owed.is_unheard(db, village_id, topic_id, id)
+    (any row in result { row.0 == id }) == owed.is_on_card(db, village_id, topic_id, id)
   }
 
   claim every (id, question) in result { db.questions.row(id) == question }
@@ -112,7 +112,7 @@ pub spec fn has_true_contents(db: State, village_id: Str, card: Card) -> Bool {
   answers.are_shown(owed.answers(db, topic_id), card.answers)
     and card.is_correction == owed.is_owed_a_correction(db, village_id, topic_id)
     and (every id: Text {
-      (any it in card.questions { it.id == id }) == owed.is_unheard(db, village_id, topic_id, id)
+      (any it in card.questions { it.id == id }) == owed.is_on_card(db, village_id, topic_id, id)
     })
     and card.errand.village_id == village_id
     and card.errand.topic_id == topic_id
@@ -126,6 +126,6 @@ pub spec fn is_current(db: State, errand: Errand) -> Bool {
       errand.question_ids[i - 1] < errand.question_ids[i]
     })
     and (every id: Text {
-      errand.question_ids.has(id) == owed.is_unheard(db, errand.village_id, errand.topic_id, id)
+      errand.question_ids.has(id) == owed.is_on_card(db, errand.village_id, errand.topic_id, id)
     })
 }

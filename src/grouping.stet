@@ -124,7 +124,13 @@ export mutation take_out(edit db: State, edit tx: Tx, question_id: Text, topic_i
 export mutation move_all(edit db: State, edit tx: Tx, from_id: Text, to_id: Text) -> Int {
   claim succeeds == (is_agronomist(old tx) and can_move(old db, from_id, to_id))
   claim if succeeds {
-    have_joined(old db, db, to_id, time.date(old tx.now), id => is_unheard_in(old db, id, from_id))
+    have_joined(
+      old db,
+      db,
+      to_id,
+      time.date(old tx.now),
+      id => owed.unheard(old db, id)?.topic_id == from_id,
+    )
   }
 
   // Farmers' names, titles, answers, tellings and attempts stay as they were.
@@ -160,9 +166,9 @@ export mutation move_all(edit db: State, edit tx: Tx, from_id: Text, to_id: Text
 }
 
 fn unheard_ids(db: State, agronomist: Member, topic_id: Str) -> List<Text> {
-  claim succeeds and every id in result { is_unheard_in(db, id, topic_id) }
+  claim succeeds and every id in result { owed.unheard(db, id)?.topic_id == topic_id }
   claim succeeds and every id: Text {
-    if is_unheard_in(db, id, topic_id) { result.has(id) }
+    if owed.unheard(db, id)?.topic_id == topic_id { result.has(id) }
   }
 
   access.question_ids_in(db, agronomist, topic_id)
@@ -212,17 +218,13 @@ spec fn might_fit(db: State, question_ids: [Text], topic_id: Str) -> Bool {
   }
 }
 
-spec fn is_unheard_in(db: State, id: Str, topic_id: Str) -> Bool {
-  db.questions.row(id) is some(it) and it.topic_id == topic_id and it.hearing is none
-}
-
 spec fn can_move(db: State, from_id: Str, to_id: Str) -> Bool {
   from_id != to_id
     and db.topics.row(from_id) is not none
     and db.topics.row(to_id) is not none
-    and (any id: Text { is_unheard_in(db, id, from_id) })
+    and (any id: Text { owed.unheard(db, id)?.topic_id == from_id })
     and (every id: Text {
-      if is_unheard_in(db, id, from_id) {
+      if owed.unheard(db, id)?.topic_id == from_id {
         not owed.is_ruled_out(db, id, to_id, owed.answers(db, to_id).size)
       }
     })

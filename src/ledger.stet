@@ -11,7 +11,7 @@ pub fn days_between(first: Date, last: Date) -> Int { last.day_number() - first.
 pub fn thread_of(db: State, member: Member, village_id: Str, topic_id: Str) -> Thread {
   claim if succeeds {
     every id: Text {
-      if unheard(db, village_id, id) is some(question) and question.topic_id == topic_id {
+      if owed.is_on_card(db, village_id, topic_id, id) and db.questions.row(id) is some(question) {
         result.questions.has(question)
       }
     }
@@ -77,7 +77,9 @@ pub fn debts_to(db: State, member: Member, village_id: Str) -> List<Debt> {
   // No unheard question drops off the list, or is made to look newer, however it's grouped.
   claim if succeeds {
     every id: Text {
-      if unheard(db, village_id, id) is some(question) { is_listed(id, question, result) }
+      if owed.unheard(db, id) is some(it) and it.village_id == village_id {
+        is_listed(id, it, result)
+      }
     }
   }
 
@@ -289,13 +291,6 @@ pub spec fn has_true_corrections(
 pub spec fn has_true_wait(db: State, village_id: Str, topic_id: Str, thread: Thread) -> Bool {
   since = thread.waiting_since() else return not owed.is_owed(db, village_id, topic_id)
   owed.began_waiting(db, village_id, topic_id, since)
-}
-
-// The question that has this id, if this village asked it and is still waiting to hear.
-pub spec fn unheard(db: State, village_id: Str, id: Str) -> Question? {
-  question = db.questions.row(id) else return none
-  is_open = question.hearing is none and not question.is_withdrawn
-  if is_open and question.village_id == village_id { question } else { none }
 }
 
 spec fn is_listed(id: Text, question: Question, debts: [Debt]) -> Bool {

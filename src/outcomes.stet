@@ -110,7 +110,7 @@ pub fn take_back(edit db: State, agent: Member, telling_id: Str, topic_id: Str) 
 
 pub spec fn are_possible(db: State, telling: Telling) -> Bool {
   (every id, _ in telling.outcomes {
-    owed.is_unheard(db, telling.village_id, telling.topic_id, id)
+    owed.is_on_card(db, telling.village_id, telling.topic_id, id)
   })
     and (every id: Text {
       if owed.asked(db, telling.village_id, telling.topic_id, id) is some(it)

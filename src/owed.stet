@@ -17,8 +17,15 @@ pub spec fn asked(db: State, village_id: Str, topic_id: Str, id: Str) -> Questio
   if question.village_id == village_id and question.topic_id == topic_id { question } else { none }
 }
 
-pub spec fn is_unheard(db: State, village_id: Str, topic_id: Str, id: Str) -> Bool {
-  asked(db, village_id, topic_id, id) is some(question) and question.hearing is none
+// The question that has this id, if its village is still waiting to hear, in a topic or the inbox.
+pub spec fn unheard(db: State, id: Str) -> Question? {
+  question = db.questions.row(id) else return none
+  if question.hearing is none and not question.is_withdrawn { question } else { none }
+}
+
+// Whether the question belongs on this village's card for this topic.
+pub spec fn is_on_card(db: State, village_id: Str, topic_id: Str, id: Str) -> Bool {
+  unheard(db, id) is some(it) and it.village_id == village_id and it.topic_id == topic_id
 }
 
 // The telling that has this id, if it told this topic's answer in this village.

@@ -283,7 +283,7 @@ pub fn tellings_account_for_each_question(before: State, after: State) -> Bool {
 
 fn leaves_none_out(before: State, telling: Telling) -> Bool {
   claim result == every id: Text {
-    if owed.is_unheard(before, telling.village_id, telling.topic_id, id) {
+    if owed.is_on_card(before, telling.village_id, telling.topic_id, id) {
       telling.outcomes.has(id)
     }
   }

@@ -67,9 +67,10 @@ export mutation tell(
   // Whatever else becomes of it, a question that isn't marked Heard still waits from the day asked.
   claim if succeeds {
     every id: Text {
-      if ledger.unheard(old db, reported.village_id, id) is some(it)
-          and marked.get(id) is not some(:heard) {
-        ledger.unheard(db, reported.village_id, id)?.asked_on == it.asked_on
+      if owed.unheard(old db, id) is some(was) and marked.get(id) is not some(:heard) {
+        owed.unheard(db, id) is some(now)
+          and now.village_id == was.village_id
+          and now.asked_on == was.asked_on
       }
     }
   }

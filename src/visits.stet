@@ -132,7 +132,7 @@ spec fn is_true_visit(db: State, today: Date, village_id: Str, visit: Visit) -> 
 
 spec fn shows_all_unheard(db: State, village_id: Str, visit: Visit) -> Bool {
   every id: Text {
-    if ledger.unheard(db, village_id, id) is not none {
+    if owed.unheard(db, id)?.village_id == village_id {
       (any it in visit.unanswered { it.id == id })
         or (any card in visit.deliveries {
           any it in card.questions { it.id == id }
