@@ -57,7 +57,7 @@ export query page(user: User, db: State, now: Now, query: Query) -> ServerPage<T
   for (id, topic) in access.topics(db, member).reversed() {
     invariant every it in found { it.stage == topics.true_stage(db, it.id) }
 
-    if not is_listed(db, member, id, topic) or not has_words(db, member, id, topic, words) {
+    if not is_on_board(db, member, id, topic) or not has_words(db, member, id, topic, words) {
       continue
     }
 
@@ -69,7 +69,7 @@ export query page(user: User, db: State, now: Now, query: Query) -> ServerPage<T
 }
 
 // A topic that has neither a question nor an answer has nothing left to read, or to join.
-pub fn is_listed(db: State, member: Member, id: Str, topic: Topic) -> Bool {
+pub fn is_on_board(db: State, member: Member, id: Str, topic: Topic) -> Bool {
   not topic.answers.is_empty() or not access.question_ids_in(db, member, id).is_empty()
 }
 

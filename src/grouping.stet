@@ -99,7 +99,8 @@ fn chosen_from_inbox(
   })
 }
 
-// Returns a question to the inbox. It names the topic, since the screen may be out of date.
+// Takes an unheard question out of its topic, which leaves it in the inbox. It names the topic,
+// since the screen may be out of date.
 export mutation take_out(edit db: State, edit tx: Tx, question_id: Text, topic_id: Text) {
   claim succeeds
     == (is_agronomist(old tx)

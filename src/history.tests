@@ -49,7 +49,8 @@ test "a village's history counts each telling's outcomes" with scenarios, test_t
   })
 }
 
-// The rows that the last release saved for a telling on March 4, which settled three questions.
+// The rows of a telling on March 4 that settled three questions, as saved before there were
+// outcomes.
 fn saved_with_no_outcomes() -> State {
   var db = State {}
   db.villages.put("dori", Village {

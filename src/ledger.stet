@@ -9,14 +9,6 @@ import ./thread { Thread }
 pub fn days_between(first: Date, last: Date) -> Int { last.day_number() - first.day_number() }
 
 pub fn thread_of(db: State, member: Member, village_id: Str, topic_id: Str) -> Thread {
-  claim if succeeds {
-    every id: Text {
-      if owed.is_on_card(db, village_id, topic_id, id) and db.questions.row(id) is some(question) {
-        result.questions.has(question)
-      }
-    }
-  }
-
   claim succeeds == (db.topics.row(topic_id) is not none)
   claim if succeeds { is_whole(db, village_id, topic_id, result) }
 
@@ -78,7 +70,7 @@ pub fn debts_to(db: State, member: Member, village_id: Str) -> List<Debt> {
   claim if succeeds {
     every id: Text {
       if owed.unheard(db, id) is some(it) and it.village_id == village_id {
-        is_listed(id, it, result)
+        has_debt_for(id, it, result)
       }
     }
   }
@@ -293,7 +285,7 @@ pub spec fn has_true_wait(db: State, village_id: Str, topic_id: Str, thread: Thr
   owed.began_waiting(db, village_id, topic_id, since)
 }
 
-spec fn is_listed(id: Text, question: Question, debts: [Debt]) -> Bool {
+spec fn has_debt_for(id: Text, question: Question, debts: [Debt]) -> Bool {
   subject: Subject = if question.topic_id is some(topic_id) {
     :topic(topic_id)
   } else {

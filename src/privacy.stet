@@ -30,9 +30,9 @@ spec fn is_hidden(db: State, user: User, question_id: Str) -> Bool {
   user.role != Role.agent.rank() or db.assignments.row((name.owner, user.id)) is none
 }
 
-type Outcome<T, E> = replied(T) | refused(E)
+type Response<T, E> = replied(T) | refused(E)
 
-fn outcome<T, E>(call: fn() -> T fails E) -> Outcome<T, E> {
+fn response_to<T, E>(call: fn() -> T fails E) -> Response<T, E> {
   :replied(call() catch refusal { return :refused(refusal) })
 }
 
@@ -41,8 +41,8 @@ type Verdict = ProofOnly<Bool>
 // Whether the query gives the same reply, or the same refusal, if only hidden names differ.
 fn hides_names<T, E>(a: State, b: State, user: User, query: fn(State) -> T fails E) -> Verdict
     fails nothing {
-  from_a = outcome(() => query(a))
-  from_b = outcome(() => query(b))
+  from_a = response_to(() => query(a))
+  from_b = response_to(() => query(b))
   proof_only(if differ_only_in_hidden_names(a, b, user) { identical(from_a, from_b) })
 }
 

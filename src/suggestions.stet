@@ -29,7 +29,7 @@ export query for_text(
   (wanted, spelled) = (likeness.keywords(text), likeness.spelling(text))
   var scored = List<(Int, Suggestion)>()
   for (id, topic) in access.topics(db, member).reversed() {
-    if except_id == id or not board.is_listed(db, member, id, topic) { continue }
+    if except_id == id or not board.is_on_board(db, member, id, topic) { continue }
     score = best_score(db, member, id, topic, wanted) + title_score(topic, spelled)
     if score > 0 { scored.push((score, Suggestion(id, topic))) }
   }

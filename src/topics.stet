@@ -12,7 +12,8 @@ import ./state { State }
 import ./thread { Thread }
 import ./villages { ListedVillage }
 
-// A topic is unused once all of its questions have been taken out.
+// A topic is unused once all of its questions have been taken out or moved, unless it has been
+// told.
 pub type Stage = needs_answer | being_carried | heard_by_all | unused
 
 // There's a thread for each village in the topic.
