@@ -34,7 +34,7 @@ view ToGroup(rows: List<Unsorted>) {
   // The dialog keeps the questions that it opened with, so that none drops out of it unnoticed.
   var being_grouped: List<ShownQuestion>? = none
 
-  // A question that has left the inbox may be sent back, and mustn't bring its tick with it.
+  // A question that has left the inbox may come back, and mustn't bring its tick with it.
   task untick_those_that_left {
     restart on rows
 
@@ -45,7 +45,7 @@ view ToGroup(rows: List<Unsorted>) {
     if is_ticked { @ticked_ids.add(id) } else { _ = @ticked_ids.swap_remove(id) }
   }
 
-  // The rows may never show that these left, if a colleague sends one straight back.
+  // The rows may never show that these left, if a colleague takes one straight out again.
   fn after_adding(added: List<ShownQuestion>) {
     for question in added { tick(question.id, false) }
     @being_grouped = none
