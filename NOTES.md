@@ -1,7 +1,7 @@
 # Notes
+README.md explains the terms and lists the limits, so those aren't repeated here.
 
 ## Rules that always hold
-A *topic* is a group of similar questions with one answer. A *telling* records that an agent told that answer in one village, with an *outcome* for each question: Heard, Not reached or Didn't fit. An *attempt* records that they couldn't tell it.
 
 ### Who may see and do what
 | Person | Sees | Does |
@@ -12,8 +12,6 @@ A *topic* is a group of similar questions with one answer. A *telling* records t
 | Coordinator | The board, and everyone's email address | Adds villages, assigns agents, and gives roles |
 
 The board is every village, question, answer, telling, attempt, reason and wait. Only a coordinator sees other people's email addresses.
-
-Coordinators are trusted. One could see farmers' names by assigning a second account of their own to a village.
 
 ### Questions
 1. Only an agent assigned to a village can ask for it, and only in their own name.
@@ -39,7 +37,7 @@ Coordinators are trusted. One could see farmers' names by assigning a second acc
 - **A day** is a day in UTC, which is within three hours of the clock anywhere in the Sahel, and waits are whole days. A question can be dated up to a year back. An attempt can't be dated in the future, or before its topic was first answered.
 - **A form's day** starts blank, or with the day of the last save on that screen. Coming to the screen afresh, or to another village's list, starts blank again, and a day that was left unsaved is only quoted in a notice, even after a reload. Once a form is open, only the agent changes its day, even at midnight. With no day, it's refused at that field.
 - **"Today"** enters the day on which it's pressed, by the server's clock, and saves nothing. It clears the field while it asks the server, and a day that's typed meanwhile stays. If there's no answer, or midnight may have come in between, the field stays blank and asks for the day.
-- **A village is flagged** as falling behind once it has waited 14 days for anything, and as neglected at 30. It's out of touch if nothing was asked or told there for 60. The numbers are in share/limits.stet.
+- **A village is out of touch** if nothing was asked or told there for 60 days. This and the other numbers of days are in share/limits.stet.
 - **The typical wait** is the median over the questions heard in the last 90 days. A correction, or a question that was sent back, counts toward neglect and not toward this.
 - **A correction's wait** counts from the day that it was written, or from the day that the village first asked about the topic or was told of it, if that's later. A question that has left the topic isn't counted for that.
 
@@ -48,8 +46,8 @@ Coordinators are trusted. One could see farmers' names by assigning a second acc
 - **"Add a village"** chooses its topic for one question. The choice ends once the tab saves a question, or the agent presses "Not this one" or picks a suggestion. Until then a reload keeps it, unless the browser can't store anything or the page hasn't yet heard whether a save worked. Going to "Ask" leaves the choice behind for Back to return to, and keeps what was typed and any suggestion that was picked.
 - **At most four topics are suggested** for a question or a search, and one whose whole title was typed comes first. A topic with neither a question nor an answer is neither on the board nor suggested, though a question for which it was already chosen still joins it.
 - **A tick in the inbox** goes when its question leaves, and the other ticks stay. The page has to have seen it go, so a tick stays if someone moves its question in and out while the page is hidden or offline.
-- **"Move all to another topic"** is offered on a topic that has a question, and takes those that are unheard when the agronomist confirms. She finds the other topic as when grouping, and it needn't have an answer. She then sees its screen, and is told how many moved. Only those questions move, with their farmers, so one that the first topic sent back still returns there by an undoing. The whole move is refused if there's none to move, if both topics are the same, or if one question can't rejoin the other topic, and that question is named.
-- **A move's confirmation** names both topics, and says if the other had no answer when it was chosen. It counts the questions that will move and those that will stay, and follows changes to the topic.
+- **"Move all to another topic"** is offered on a topic that has a question, and takes those that are unheard when the agronomist confirms. She finds the other topic as when grouping, and it needn't have an answer. She then sees its screen, and is told how many moved. They keep their farmers. One that the first topic has sent back doesn't move, and an undoing still returns it there. The whole move is refused if there's none to move, if both topics are the same, or if one question can't rejoin the other topic, and that question is named.
+- **A move's confirmation** names both topics, and says if the other had no answer when it was chosen. It counts the questions that will move and those that will stay, and follows changes to the topic. Cancelling it changes nothing.
 - **A topic's screen** shows "Heard on" with the day, or else "Not heard yet", beside each question. It goes on showing one that it sent back, as "Sent back", though that doesn't keep the topic open.
 - **A question that was sent back** is grouped or withdrawn like any other. It's shown with the topic, version, agent, day told and reason, for each time that it didn't fit.
 - **A withdrawn question** stays listed under its village, but the farmer's name is erased.
@@ -58,7 +56,7 @@ Coordinators are trusted. One could see farmers' names by assigning a second acc
 ### Tellings and attempts
 - **A telling needs an outcome for each question on its card.** None is chosen at first, or put back after a reload, and "All heard" fills them in and saves nothing. The printed list has boxes for them, and room for a reason. A question that joined after the day told can only be Not reached, and anything else is refused at that question, naming the day that it joined.
 - **A telling needs one Heard or Didn't fit, or has to carry a correction.** If every question joined after the day told, it's refused at its date, naming the earliest day of joining. Once it's saved, the village counts as told that version, and is owed later corrections.
-- **An agent says which version they read out,** since a printed list may be older than the answer. If there are several, none is chosen for them. It can't be older than one that the village has heard, nor dated before the last telling there.
+- **An agent says which version they read out,** since a printed list may be older than the answer. If there are several, none is chosen for them. It can't be older than one that the village has heard.
 - **A follow-up** is a new question from the same village, dated the day of the telling.
 - **Didn't fit and an attempt each need a reason,** which isn't blank, and has up to 1,000 characters. The form says that everyone with a role can read it.
 - **A card counts its attempts** that are dated after the day of the topic's last telling there, or all of them if there's been none. It gives the day, agent and reason of the latest, which on a tie is the one recorded last. An attempt changes no flag, "Last told" or owed correction.
@@ -70,5 +68,3 @@ Coordinators are trusted. One could see farmers' names by assigning a second acc
 ### Villages and people
 - **Two names are the same** whatever their capitals, accents or spacing. Two villages in one district can't share a name. Field agents can, and the coordinator's Villages screen then shows each one's email address, both in the list for assigning and once they're assigned. A disabled agent counts as a namesake. Typing part of an address finds any agent in that list.
 - **An agent who is disabled or given another role** loses their villages.
-- **A village can be renamed but not removed,** so one that leaves the project stays on the board with whatever it's owed.
-- **The page is only in English.** Questions and answers can be typed in any language.
